@@ -1,0 +1,31 @@
+# Notes
+
+## Open questions about the spec
+The spec is silent on these. Each says what the program does today.
+
+1. **Who bears a cost that can't be recovered?** Those who dropped out bear it first, since their
+   refunds are what the group really saves, net of any lost discount. Then come a surcharge, the
+   hardship fund and a deficit. A church that would sooner draw on the fund than surcharge anyone
+   can set the ceiling equal to the price.
+2. **What is a surcharge measured from?** The spec only names a ceiling, so the coordinator also
+   enters the price that was asked. It's the same for every guest, whatever their room or van.
+3. **Is a refund owed while there's a deficit?** Yes. What the group saved on a place isn't held
+   back to cover a price that was set too low, or someone else's unpaid share.
+4. **Does a guest get their money back when they send a substitute?** Only as far as the substitute
+   has paid the trip. The rest stays on the place, for the two of them to settle.
+5. **Which comes first, money or moves?** Money. Among plans that cost the same, fewer moves win.
+6. **Can a trip be settled twice?** Each settlement starts from the bookings as they're entered, and
+   cancels on one date. Nothing remembers an earlier round of withdrawals.
+7. **Who drives the vans?** Drivers aren't modeled, so the coordinator has to check that each van
+   that's kept still has one.
+
+## Rules that must always hold
+1. A family that's marked as staying together is never split.
+2. No room or van is overfilled, and everyone still attending keeps a bed, and a seat if they had one.
+3. Nobody is made to share against a sharing restriction.
+4. Nobody still attending pays more than the promised ceiling.
+5. Payments and subsidy equal vendor costs, refunds and leftover funds to the cent, and any deficit
+   is stated.
+6. The trip only counts on money that it can really get: nothing back from a vendor after the
+   deadline, no discount below its minimum, and no more than the hardship fund holds.
+7. Someone who withdrew is never asked for more, and never gets back more than they paid.
