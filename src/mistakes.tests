@@ -1,0 +1,59 @@
+import ./samples { booking, guest, march, replaced_by, trip_with }
+import ./trip { Extra }
+
+fn sound_trip() -> Trip {
+  guests = [guest("Ann", "Oak"), guest("Bea", "Oak", replaced_by("Cat")), guest("Dot", "Elm")]
+  Trip {
+    ..trip_with([booking("Oak", 2), booking("Elm", 2)], guests),
+    vans: [booking("Oak", 7)],
+    families: [["Ann", "Cat"]],
+    keep_apart: [["Ann", "Dot"]],
+  }
+}
+
+test "a sound trip passes, even with its price at the ceiling" {
+  refuse_mistakes(Trip { ..sound_trip(), price: 120 })
+  expect refuse_mistakes(Trip { ..sound_trip(), price: 120.01 }) fails :price_above_ceiling
+}
+
+test "a name can't stand for two rooms, two vans or two people" {
+  var trip = sound_trip()
+  trip.guests.push(each(guest("Cat", "Elm"), guest("Eve", "Elm", replaced_by("Cat"))))
+  expect refuse_mistakes(trip) fails :repeated_person("Cat")
+  trip.vans.push(booking("Oak", 7))
+  expect refuse_mistakes(trip) fails :repeated_booking(:van, "Oak")
+  trip.rooms.push(booking("Elm", 2))
+  expect refuse_mistakes(trip) fails :repeated_booking(:room, "Elm")
+}
+
+test "a guest's room and van have to be booked" {
+  var trip = sound_trip()
+  trip.guests[0].van = "Elm"
+  expect refuse_mistakes(trip) fails :unknown_booking("Ann", :van, "Elm")
+  trip.guests[0].room = "Ash"
+  expect refuse_mistakes(trip) fails :unknown_booking("Ann", :room, "Ash")
+}
+
+test "a vendor can't refund more than the cost" {
+  var trip = sound_trip()
+  deadlines: List<Deadline> = [Deadline { by: march(1), refund: 30.01 }]
+  trip.extras.push(Extra { name: "Meals", per: :guest, cost: 30, deadlines })
+  expect refuse_mistakes(trip) fails :refund_above_cost("Meals")
+  trip.rooms[0].cost = 199.99
+  expect refuse_mistakes(trip) fails :refund_above_cost("Oak")
+}
+
+test "families and people to keep apart have to be known, and not contradict each other" {
+  trip = sound_trip()
+  expect refuse_mistakes(Trip { ..trip, families: [["Ann", "cat"]] }) fails :unknown_person("cat")
+  expect refuse_mistakes(Trip { ..trip, keep_apart: [["Ann", "Zoe"]] }) fails :unknown_person("Zoe")
+  expect refuse_mistakes(Trip {
+    ..trip,
+    families: [["Ann", "Cat"], ["Cat", "Dot"]],
+  }) fails :in_two_families("Cat")
+
+  expect refuse_mistakes(Trip {
+    ..trip,
+    keep_apart: [["Ann", "Dot", "Cat"]],
+  }) fails :together_and_apart("Ann", "Cat")
+}

@@ -1,0 +1,83 @@
+// What the coordinator enters: the bookings, the guests, and what they've paid and been promised.
+import json { Json }
+import time
+
+pub type Money = Decimal(2)
+
+// An amount that's entered. The upper limit is there so that totals can't overflow.
+pub type Amount = Money where 0 <= it <= 1_000_000_000
+
+pub type Name = Text where not it.is_blank(), "can't be blank"
+
+pub data Trip is Json {
+  settled_on: time.Date,  // The day on which vendors are told of any cancellations.
+  price: Amount,          // What each guest was asked to pay.
+  ceiling: Amount,        // The most that a guest was promised they would pay.
+  hardship_fund: Amount = 0,
+  rooms: List<Booking>,
+  vans: List<Booking> = [],
+  extras: List<Extra> = [],
+  discounts: List<Discount> = [],
+  guests: List<Guest>,
+  families: List<List<Name>> = [],    // The people in each list stay together.
+  keep_apart: List<List<Name>> = [],  // No two people in a list share a room or a van.
+}
+
+// A room or a van.
+pub data Booking { name: Name, capacity: Capacity, cost: Amount, deadlines: List<Deadline> = [] }
+
+pub type Capacity = u32 where it >= 1
+
+// The vendor takes `refund` off the cost of something that's canceled on or before the date.
+pub data Deadline { by: time.Date, refund: Amount }
+
+// A cost besides rooms and vans, such as meals for each guest or a speaker for the whole trip.
+pub data Extra { name: Name, per: Per, cost: Amount, deadlines: List<Deadline> = [] }
+
+pub type Per = guest | trip
+
+// Applies while the trip has at least `minimum` of what it counts.
+pub data Discount {
+  name: Name,
+  counts: Counted,
+  minimum: u32,
+  off_each: Amount = 0,
+  off_once: Amount = 0,
+}
+
+pub type Counted = guests | rooms | vans
+
+pub data Guest {
+  name: Name,
+  shares_with: Name,  // A label, such as "women". Only family share a room across labels.
+  paid: Amount,
+  room: Name,
+  van: Name? = none,
+  status: Status = :attending,
+}
+
+pub type Status = attending | withdrew | replaced_by(Substitute)
+
+// Takes over a guest's bed and seat, but has their own sharing restriction.
+pub data Substitute { name: Name, shares_with: Name, paid: Amount = 0 }
+
+// Rooms and vans are regrouped in the same way, one kind at a time.
+pub type Kind = room | van
+
+pub fn Trip.bookings(self, kind: Kind) -> [Booking] {
+  match kind {
+    :room => @rooms
+    :van => @vans
+  }
+}
+
+pub fn Guest.booked(self, kind: Kind) -> Str? {
+  match kind {
+    :room => @room
+    :van => try @van
+  }
+}
+
+// Reads a trip from JSON. An unknown field is refused, since a misspelled "families" or "status"
+// would otherwise be ignored.
+pub fn read_trip(source: [u8]) -> Trip { json.decode_strict<Trip>(source) }
