@@ -1,0 +1,95 @@
+// Works out what the vendors charge, as the trip was booked and as it now stands.
+import time
+import ./trip { Amount, Booking, Counted, Deadline, Discount, Extra, Kind, Money, Trip }
+
+// A discount's amounts are negative.
+pub data Line { item: Item, name: Text, as_booked: Money, now: Money }
+
+pub type Item = room | van | extra | discount
+
+// What's left of the trip. Each list says whether the booking at that position is released.
+pub data Remaining { guests: Size, released_rooms: List<Bool>, released_vans: List<Bool> }
+
+// Returns what a vendor gives back for a cancellation on the date.
+pub fn refund_on(date: time.Date, deadlines: [Deadline]) -> Amount {
+  // It's the best of the deadlines that haven't passed, and nothing if they all have.
+  claim result == 0
+    or any deadline in deadlines { date <= deadline.by and deadline.refund == result }
+  claim every deadline in deadlines { deadline.by < date or deadline.refund <= result }
+
+  var best: Amount = 0
+  for deadline in deadlines {
+    if date <= deadline.by { best = max(best, deadline.refund) }
+  }
+
+  best
+}
+
+// Returns how much a discount takes off when the trip has `count` of what it counts.
+pub fn amount_off(discount: Discount, count: Size) -> Money {
+  if count < discount.minimum { 0 } else { discount.off_each * count + discount.off_once }
+}
+
+// Returns the total of the discounts that depend on keeping this many rooms, or this many vans.
+pub fn discounts_for_keeping(trip: Trip, kind: Kind, count: Size) -> Money {
+  counted: Counted = match kind {
+    :room => :rooms
+    :van => :vans
+  }
+
+  trip.discounts.sum(discount => if discount.counts == counted {
+    amount_off(discount, count)
+  } else {
+    0
+  })
+}
+
+// Returns a line for each room, then each van, each extra and each discount.
+pub fn itemize(trip: Trip, remaining: Remaining) -> List<Line> {
+  require remaining.released_rooms.size == trip.rooms.size
+  require remaining.released_vans.size == trip.vans.size
+
+  var lines = List<Line>()
+  for at, room in trip.rooms {
+    lines.push(booking_line(:room, room, remaining.released_rooms[at], trip.settled_on))
+  }
+
+  for at, van in trip.vans {
+    lines.push(booking_line(:van, van, remaining.released_vans[at], trip.settled_on))
+  }
+
+  for extra in trip.extras { lines.push(extra_line(trip, extra, remaining.guests)) }
+  for discount in trip.discounts { lines.push(discount_line(trip, discount, remaining)) }
+  lines
+}
+
+fn booking_line(item: Item, booking: Booking, is_released: Bool, date: time.Date) -> Line {
+  refund: Money = if is_released { refund_on(date, booking.deadlines) } else { 0 }
+  Line { item, name: booking.name, as_booked: booking.cost, now: booking.cost - refund }
+}
+
+fn extra_line(trip: Trip, extra: Extra, attending: Size) -> Line {
+  (booked, needed) = match extra.per {
+    :guest => (trip.guests.size, attending)
+    :trip => (1, if attending == 0 { 0 } else { 1 })
+  }
+
+  as_booked = extra.cost * booked
+  refund = refund_on(trip.settled_on, extra.deadlines) * (booked - needed)
+  Line { item: :extra, name: extra.name, as_booked, now: as_booked - refund }
+}
+
+fn discount_line(trip: Trip, discount: Discount, remaining: Remaining) -> Line {
+  (booked, kept) = match discount.counts {
+    :guests => (trip.guests.size, remaining.guests)
+    :rooms => (trip.rooms.size, remaining.released_rooms.count(is_released => not is_released))
+    :vans => (trip.vans.size, remaining.released_vans.count(is_released => not is_released))
+  }
+
+  Line {
+    item: :discount,
+    name: discount.name,
+    as_booked: -amount_off(discount, booked),
+    now: -amount_off(discount, kept),
+  }
+}
