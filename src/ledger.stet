@@ -1,0 +1,100 @@
+// Decides who pays the bill. It's covered, in order, by the price from each guest who attends, what
+// is kept from those who withdrew, a surcharge up to the ceiling and the hardship fund. Whatever
+// remains is the deficit.
+import ./trip { Guest, Money, Trip }
+
+pub data Ledger {
+  accounts: List<Account>,  // In the guests' order, with a substitute after the guest they replace.
+  surcharge: Money,         // What each guest who attends pays above the price.
+  paid: Money,
+  due: Money,
+  subsidy: Money,  // The draw on the hardship fund.
+  deficit: Money,
+  vendor_costs: Money,
+  refunds: Money,
+  leftover: Money,
+}
+
+// `share` is what the trip costs this person in the end, once `refund` or `due` has changed hands.
+pub data Account { name: Text, role: Role, paid: Money, share: Money, refund: Money, due: Money }
+
+pub type Role = attending | substitute | replaced | withdrew
+
+// Shares out `cost`, the vendors' bill, which the withdrawals have lowered by `saved`.
+pub fn share_out(trip: Trip, cost: Money, saved: Money) -> Ledger {
+  require trip.price <= trip.ceiling
+
+  attending = trip.guests.count(guest => guest.status is not :withdrew)
+  gap = cost - trip.price * attending
+  forfeit = smallest_forfeit(trip.guests, gap, largest_forfeit(trip, saved))
+  shortfall = gap - forfeited(trip.guests, forfeit)
+  surcharge = surcharge_for(shortfall, attending, trip.ceiling - trip.price)
+  uncovered = shortfall - surcharge * attending
+  subsidy = uncovered.clamp(0, trip.hardship_fund)
+
+  terms = Terms { price: trip.price + surcharge, forfeit }
+  accounts = trip.guests.flat_map(guest => accounts_for(guest, terms))
+  Ledger {
+    surcharge,
+    paid: accounts.sum(account => account.paid),
+    due: accounts.sum(account => account.due),
+    subsidy,
+    deficit: max(uncovered - subsidy, 0),
+    vendor_costs: cost,
+    refunds: accounts.sum(account => account.refund),
+    leftover: max(-uncovered, 0),
+    accounts,
+  }
+}
+
+// The final price of a place, and the most that's kept from someone who withdrew.
+data Terms { price: Money, forfeit: Money }
+
+// Someone who withdrew loses at most the price, less an equal part of what the group saved.
+fn largest_forfeit(trip: Trip, saved: Money) -> Money {
+  withdrawn = trip.guests.count(guest => guest.status is :withdrew)
+  if withdrawn == 0 { return 0 }
+  (trip.price - saved.div(withdrawn, :down)).clamp(0, trip.price)
+}
+
+// Returns the smallest forfeit that covers the gap, or `largest` if none does. So if the price left
+// a surplus, that goes to refunds, and the trip doesn't profit from a withdrawal.
+fn smallest_forfeit(guests: [Guest], gap: Money, largest: Money) -> Money {
+  var low: Money = 0, high = largest
+  while low < high {
+    middle = (low + high).div(2, :down)
+    if forfeited(guests, middle) >= gap { high = middle } else { low = middle + 0.01 }
+  }
+
+  high
+}
+
+// Nobody who withdrew is asked for more, so a forfeit only takes what they've already paid.
+fn forfeited(guests: [Guest], forfeit: Money) -> Money {
+  guests.sum(guest => if guest.status is :withdrew { min(guest.paid, forfeit) } else { 0 })
+}
+
+// Everyone pays the same surcharge, so it's rounded up, and the odd cents are left over.
+fn surcharge_for(shortfall: Money, attending: Size, limit: Money) -> Money {
+  if attending == 0 { return 0 }
+  shortfall.div(attending, :up).clamp(0, limit)
+}
+
+fn accounts_for(guest: Guest, terms: Terms) -> List<Account> {
+  match guest.status {
+    :attending => [account(guest.name, :attending, guest.paid, terms.price)]
+    :withdrew => [account(guest.name, :withdrew, guest.paid, min(guest.paid, terms.forfeit))]
+    :replaced_by(substitute) => {
+      // The guest's money stays on the place, as far as the substitute hasn't paid for it.
+      passed_on = (terms.price - substitute.paid).clamp(0, guest.paid)
+      [
+        account(guest.name, :replaced, guest.paid, passed_on),
+        account(substitute.name, :substitute, substitute.paid, terms.price - passed_on),
+      ]
+    }
+  }
+}
+
+fn account(name: Str, role: Role, paid: Money, share: Money) -> Account {
+  Account { name, role, paid, share, refund: max(paid - share, 0), due: max(share - paid, 0) }
+}

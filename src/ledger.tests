@@ -1,0 +1,126 @@
+import ./samples { guest, replaced_by, trip_with }
+import ./trip { Amount, Status }
+
+// Three guests attend and two withdrew. The price is 100.00, and the ceiling 120.00.
+fn two_dropouts() -> Trip {
+  trip_with(
+    [],
+    [
+      guest("Ann", "Oak"),
+      guest("Bea", "Oak"),
+      guest("Cat", "Oak"),
+      guest("Dot", "Oak", :withdrew),
+      guest("Eve", "Oak", :withdrew),
+    ],
+  )
+}
+
+fn Ledger.each_refund(self) -> List<Money> { @accounts.map(account => account.refund) }
+fn Ledger.each_due(self) -> List<Money> { @accounts.map(account => account.due) }
+
+test "those who withdrew share what was saved, and the odd cent is left over" {
+  ledger = share_out(two_dropouts(), cost: 379.99, saved: 120.01)
+  expect ledger.each_refund() == [0, 0, 0, 60, 60]
+  expect ledger is Ledger { surcharge: 0, due: 0, subsidy: 0, deficit: 0, leftover: 0.01, .. }
+}
+
+test "a surplus goes to refunds before it's left over" {
+  expect share_out(two_dropouts(), cost: 450, saved: 0).each_refund() == [0, 0, 0, 25, 25]
+  ledger = share_out(two_dropouts(), cost: 270, saved: 0)
+  expect ledger.each_refund() == [0, 0, 0, 100, 100] and ledger.leftover == 30
+}
+
+test "a lost discount falls on a surcharge, then the hardship fund, and then is a deficit" {
+  trip = Trip { ..two_dropouts(), hardship_fund: 25 }
+  (lost, surcharge, subsidy, deficit, leftover): (Money, Money, Money, Money, Money) = each(
+    (10, 3.34, 0, 0, 0.02),
+    (60, 20, 0, 0, 0),
+    (60.01, 20, 0.01, 0, 0),
+    (85, 20, 25, 0, 0),
+    (85.01, 20, 25, 0.01, 0),
+  )
+  ledger = share_out(trip, cost: 500 + lost, saved: -lost)
+  expect ledger.each_due() == [surcharge, surcharge, surcharge, 0, 0] and ledger.refunds == 0
+  expect (ledger.subsidy, ledger.deficit, ledger.leftover) == (subsidy, deficit, leftover)
+}
+
+test "someone who withdrew after a deposit isn't chased, and doesn't cost another their savings" {
+  var trip = two_dropouts()
+  trip.guests[4].paid = 10
+  ledger = share_out(trip, cost: 380, saved: 120)
+  expect ledger.each_refund() == [0, 0, 0, 60, 0] and ledger.each_due() == [10, 10, 10, 0, 0]
+}
+
+test "an unpaid balance is due and an overpayment is refunded, with no surcharge" {
+  trip = trip_with([], [guest("Ann", "Oak", paid: 40), guest("Bea", "Oak", paid: 130)])
+  ledger = share_out(trip, cost: 200, saved: 0)
+  expect ledger.each_due() == [60, 0] and ledger.each_refund() == [0, 30] and ledger.surcharge == 0
+}
+
+test "a guest who sends a substitute is refunded as far as the substitute has paid" {
+  (paid, substitute_paid, refunds, dues): (Amount, Amount, List<Money>, List<Money>) = each(
+    (100, 0, [0, 0], [0, 0]),
+    (100, 30, [30, 0], [0, 0]),
+    (100, 110, [100, 10], [0, 0]),
+    (25, 0, [0, 0], [0, 75]),
+  )
+  trip = trip_with([], [guest("Ann", "Oak", replaced_by("Bea", paid: substitute_paid), paid: paid)])
+  ledger = share_out(trip, cost: 100, saved: 0)
+  expect ledger.each_refund() == refunds and ledger.each_due() == dues
+}
+
+test "with nobody left to surcharge, the fund and the deficit take the rest" {
+  trip = Trip { ..trip_with([], [guest("Ann", "Oak", :withdrew)]), hardship_fund: 30 }
+  expect share_out(trip, cost: 150, saved: 0)
+    is Ledger { surcharge: 0, refunds: 0, subsidy: 30, deficit: 20, .. }
+  expect share_out(trip_with([], []), cost: 5, saved: 0).deficit == 5
+}
+
+type BillInCents = Int where 0 <= it <= 2000
+
+// Tries every forfeit and every surcharge, a cent at a time.
+test "the forfeit and the surcharge are the smallest that cover the bill" (
+  payments: List<(u8, Bool)>,
+  price: u8,
+  headroom: u8,
+  cost: BillInCents,
+  saved: i8,
+) {
+  guests = payments.map(
+    ((paid, has_left)) => guest(
+      "Ann",
+      "Oak",
+      if has_left { :withdrew } else { :attending },
+      paid: Money.units(paid),
+    )
+  )
+  trip = Trip {
+    ..trip_with([], guests),
+    price: Money.units(price),
+    ceiling: Money.units(Int(price) + headroom),
+  }
+
+  left = payments.filter(payment => payment.1).map(payment => Int(payment.0))
+  attending = payments.size - left.size
+
+  var forfeit = 0, surcharge = 0
+  while attending * price + left.sum(paid => min(paid, forfeit)) < cost
+      and forfeit < price
+      and (price - forfeit - 1) * left.size > saved - left.size {
+    forfeit += 1
+  }
+
+  kept = left.map(paid => min(paid, forfeit))
+  while attending > 0
+      and attending * (price + surcharge) + kept.sum() < cost
+      and surcharge < headroom {
+    surcharge += 1
+  }
+
+  ledger = share_out(trip, Money.units(cost), Money.units(saved))
+  expect ledger.surcharge.units == surcharge
+  expect ledger.accounts
+      .filter(account => account.role is :withdrew)
+      .map(account => account.share.units)
+    == kept
+}
