@@ -20,9 +20,55 @@ pub data Account { name: Text, role: Role, paid: Money, share: Money, refund: Mo
 
 pub type Role = attending | substitute | replaced | withdrew
 
+// Money in equals money out, and each total is the sum of the accounts.
+pub spec fn Ledger.balances(self) -> Bool {
+  @paid + @due + @subsidy + @deficit == @vendor_costs + @refunds + @leftover
+    and @paid == @accounts.sum(account => account.paid)
+    and @due == @accounts.sum(account => account.due)
+    and @refunds == @accounts.sum(account => account.refund)
+    and @subsidy >= 0
+    and @deficit >= 0
+    and @leftover >= 0
+}
+
+// What a person is out of pocket in the end.
+pub spec fn Account.outlay(self) -> Money { @paid + @due - @refund }
+
+pub spec fn Account.is_fair(self, ceiling: Money) -> Bool {
+  0 <= @outlay() <= ceiling
+    and @share == @outlay()
+    and 0 <= @refund <= @paid
+    and @due >= 0
+    and if @role is :withdrew | :replaced { @due == 0 }
+}
+
+// The fund isn't overdrawn, a deficit is only stated once it's empty, and it's only drawn on when
+// nothing is left over.
+pub spec fn Ledger.spares(self, fund: Money) -> Bool {
+  @subsidy <= fund
+    and (@deficit == 0 or @subsidy == fund)
+    and (@leftover == 0 or @subsidy + @deficit == 0)
+}
+
+pub spec fn received(guest: Guest) -> Money {
+  if guest.status is :replaced_by(substitute) { guest.paid + substitute.paid } else { guest.paid }
+}
+
 // Shares out `cost`, the vendors' bill, which the withdrawals have lowered by `saved`.
 pub fn share_out(trip: Trip, cost: Money, saved: Money) -> Ledger {
   require trip.price <= trip.ceiling
+  claim result.balances() and result.vendor_costs == cost
+  claim result.paid == trip.guests.sum(guest => received(guest))
+  claim every account in result.accounts { account.is_fair(trip.ceiling) }
+  claim every account in result.accounts {
+    if account.role is :attending { account.outlay() == trip.price + result.surcharge }
+  }
+
+  claim result.spares(trip.hardship_fund)
+  claim if result.subsidy + result.deficit > 0
+      and trip.guests.any(guest => guest.status is not :withdrew) {
+    trip.price + result.surcharge == trip.ceiling
+  }
 
   attending = trip.guests.count(guest => guest.status is not :withdrew)
   gap = cost - trip.price * attending
@@ -32,8 +78,7 @@ pub fn share_out(trip: Trip, cost: Money, saved: Money) -> Ledger {
   uncovered = shortfall - surcharge * attending
   subsidy = uncovered.clamp(0, trip.hardship_fund)
 
-  terms = Terms { price: trip.price + surcharge, forfeit }
-  accounts = trip.guests.flat_map(guest => accounts_for(guest, terms))
+  accounts = open_accounts(trip.guests, Terms { price: trip.price + surcharge, forfeit })
   Ledger {
     surcharge,
     paid: accounts.sum(account => account.paid),
@@ -48,7 +93,7 @@ pub fn share_out(trip: Trip, cost: Money, saved: Money) -> Ledger {
 }
 
 // The final price of a place, and the most that's kept from someone who withdrew.
-data Terms { price: Money, forfeit: Money }
+data Terms { price: Money, forfeit: Money } where 0 <= forfeit <= price
 
 // Someone who withdrew loses at most the price, less an equal part of what the group saved.
 fn largest_forfeit(trip: Trip, saved: Money) -> Money {
@@ -60,6 +105,9 @@ fn largest_forfeit(trip: Trip, saved: Money) -> Money {
 // Returns the smallest forfeit that covers the gap, or `largest` if none does. So if the price left
 // a surplus, that goes to refunds, and the trip doesn't profit from a withdrawal.
 fn smallest_forfeit(guests: [Guest], gap: Money, largest: Money) -> Money {
+  require largest >= 0
+  claim 0 <= result <= largest
+
   var low: Money = 0, high = largest
   while low < high {
     middle = (low + high).div(2, :down)
@@ -80,7 +128,42 @@ fn surcharge_for(shortfall: Money, attending: Size, limit: Money) -> Money {
   shortfall.div(attending, :up).clamp(0, limit)
 }
 
+fn open_accounts(guests: [Guest], terms: Terms) -> List<Account> {
+  claim adds_up(result, guests, terms)
+  claim every account in result { account.follows(terms) }
+
+  var accounts = List<Account>()
+  for at, guest in guests {
+    invariant adds_up(accounts, guests[..at], terms)
+    invariant every account in accounts { account.follows(terms) }
+
+    accounts.append(accounts_for(guest, terms))
+  }
+
+  accounts
+}
+
+spec fn adds_up(accounts: [Account], guests: [Guest], terms: Terms) -> Bool {
+  accounts.sum(account => account.paid) == guests.sum(guest => received(guest))
+    and accounts.sum(account => account.paid)
+        + accounts.sum(account => account.due)
+        - accounts.sum(account => account.refund)
+      == terms.price * guests.count(guest => guest.status is not :withdrew)
+        + guests.sum(guest => if guest.status is :withdrew {
+          min(guest.paid, terms.forfeit)
+        } else {
+          0
+        })
+}
+
+spec fn Account.follows(self, terms: Terms) -> Bool {
+  @is_fair(terms.price) and if @role is :attending { @outlay() == terms.price }
+}
+
 fn accounts_for(guest: Guest, terms: Terms) -> List<Account> {
+  claim adds_up(result, [guest], terms)
+  claim every account in result { account.follows(terms) }
+
   match guest.status {
     :attending => [account(guest.name, :attending, guest.paid, terms.price)]
     :withdrew => [account(guest.name, :withdrew, guest.paid, min(guest.paid, terms.forfeit))]
