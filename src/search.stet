@@ -1,0 +1,146 @@
+// Chooses which spaces to release, and where everyone goes.
+//
+// Finding the best plan is bin packing, so this starts from the bookings and improves on them. It
+// reconsiders each space alone, then each pair and each triple, and at last all of them at once. On
+// a small trip that last step finishes, and the plan is the best there is. On a large one, the
+// search stops when its effort is spent.
+import ./seating { Packing, Puzzle, Seating }
+import ./trip { Money }
+
+// A party's space is none if the search found nowhere for it.
+pub data Plan { space_of: List<Size?>, is_kept: List<Bool> }
+
+// `effort` is about how many times the search may look at a party or a space.
+pub fn find_plan(puzzle: Puzzle, effort: Size) -> Plan {
+  var search = Search { puzzle, seating: Seating.as_booked(puzzle), order: order_to_try(puzzle) }
+  search.run(effort)
+  Plan { space_of: search.seating.space_of, is_kept: search.seating.is_kept }
+}
+
+// Lower is better, and an earlier field matters more.
+data Score { unplaced: Int, cost: Money, moves: Int, kept: Int }
+
+Score is Ordered
+
+type Search { puzzle: read Puzzle, seating: Seating, order: List<Size> }
+
+// How many placings to try for one choice of spaces, beyond one for each party. These trade the
+// time spent on a hard choice against the number of choices that are looked at.
+const tries_for_a_few_spaces = 300
+const tries_for_all_spaces = 50_000
+
+// Spaces that save the most for each place come first, and among those the emptiest.
+fn order_to_try(puzzle: Puzzle) -> List<Size> {
+  var booked = List.filled(puzzle.spaces.size, 0)
+  for party in puzzle.parties {
+    for space in party.booked { booked[space] += 1 }
+  }
+
+  every_space(puzzle)
+    .sorted_by(at => (-puzzle.spaces[at].saving.div(puzzle.spaces[at].capacity, :down), booked[at]))
+}
+
+fn every_space(puzzle: Puzzle) -> List<Size> { List.filled_by(puzzle.spaces.size, at => at) }
+
+fn Search.score(self) -> Score {
+  Score {
+    unplaced: @seating.unplaced,
+    cost: -@seating.saved,
+    moves: @seating.moves,
+    kept: @seating.kept,
+  }
+}
+
+fn Search.run(edit self, effort: Size) {
+  stop_at = @seating.steps + effort
+  var round = 1
+  while round <= 4 {
+    before = @score()
+    match round {
+      // Single spaces are always finished, so no effort is too small to release an empty room.
+      1 => @sweep([], 0, 1, Int.max_value())
+      2 | 3 => @sweep([], 0, round, stop_at)
+      else => @reconsider(every_space(@puzzle), tries_for_all_spaces, stop_at)
+    }
+
+    round = if @score() < before { 1 } else { round + 1 }
+  }
+}
+
+// Reconsiders each set of `width` spaces that adds some of order[from..] to `chosen`.
+fn Search.sweep(edit self, chosen: [Size], from: Size, width: Int, stop_at: Int) {
+  if chosen.size == width { return @reconsider(chosen, tries_for_a_few_spaces, stop_at) }
+  for at in from..@order.size {
+    if @seating.steps >= stop_at { return }
+    @sweep(chosen + [@order[at]], at + 1, width, stop_at)
+  }
+}
+
+// Takes out everyone who is in these spaces or was booked in them, tries each choice of which to
+// keep, and adopts the best plan that it finds. The score never gets worse.
+fn Search.reconsider(edit self, spaces: [Size], extra_tries: Int, stop_at: Int) {
+  var parties = @parties_tied_to(spaces)
+  var best = @score()
+  var best_spaces = parties.map(party => @seating.space_of[party])
+  var best_kept = spaces.map(space => @seating.is_kept[space])
+
+  // Until everyone has a place, nothing is released that might be needed to make room for them.
+  if best.unplaced > 0 and not best_spaces.has(none) { return }
+
+  for party in parties { @seating.place(party, none) }
+  for space in spaces { @seating.set_kept(space, true) }
+  while @seating.steps < stop_at {
+    outlook = Score { ..@score(), unplaced: @seating.unplaced - parties.size }
+    if moves_allowed(outlook, best) is some(max_moves) {
+      ordered = @hardest_first(parties)
+      if @seating.pack(ordered, max_moves, parties.size + extra_tries) is some(packing) {
+        best = Score { ..outlook, moves: packing.moves }
+        parties = ordered
+        best_spaces = packing.spaces
+        best_kept = spaces.map(space => @seating.is_kept[space])
+      }
+    }
+
+    if not @next_choice(spaces) { break }
+  }
+
+  for at, space in spaces { @seating.set_kept(space, best_kept[at]) }
+  for at, party in parties { @seating.place(party, best_spaces[at]) }
+}
+
+// Returns the most moves with which `outlook` would beat `best`, or none if it can't.
+fn moves_allowed(outlook: Score, best: Score) -> Int? {
+  if (outlook.unplaced, outlook.cost) > (best.unplaced, best.cost) { return none }
+  if (outlook.unplaced, outlook.cost) < (best.unplaced, best.cost) { return Int.max_value() }
+  if outlook.kept < best.kept { best.moves } else { best.moves - 1 }
+}
+
+fn Search.parties_tied_to(edit self, spaces: [Size]) -> List<Size> {
+  var is_chosen = List.filled(@puzzle.spaces.size, false), parties = List<Size>()
+  for space in spaces { is_chosen[space] = true }
+  for at, party in @puzzle.parties {
+    is_there = @seating.space_of[at] is some(space) and is_chosen[space]
+    if is_there or party.booked.any(home => is_chosen[home]) { parties.push(at) }
+  }
+
+  @seating.steps += @puzzle.parties.size + 20 * parties.size
+  parties
+}
+
+// Large parties are placed first, and among equals those who can stay where they were booked.
+fn Search.hardest_first(edit self, parties: [Size]) -> List<Size> {
+  @seating.steps += 20 * parties.size
+  parties.sorted_by(party => (-@puzzle.parties[party].size(), @seating.fewest_moves(party)))
+}
+
+// Counts down in binary from keeping all the spaces to keeping none. Returns false at the end.
+fn Search.next_choice(edit self, spaces: [Size]) -> Bool {
+  @seating.steps += 4
+  for space in spaces {
+    was_kept = @seating.is_kept[space]
+    @seating.set_kept(space, not was_kept)
+    if was_kept { return true }
+  }
+
+  false
+}

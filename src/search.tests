@@ -1,0 +1,107 @@
+import random
+import ./seating { Party, Space }
+
+const effort = 2_000_000
+
+// Rooms of four beds, each with this many single guests of one group.
+fn rooms_of_four(occupants: [Size], saving: Money = 100) -> Puzzle {
+  var parties = List<Party>()
+  for room, count in occupants { parties.grow_by(count, Party { booked: [room] }) }
+  Puzzle { spaces: occupants.map(_ => Space { capacity: 4, saving }), parties, group_count: 1 }
+}
+
+// Scores a plan from scratch, or returns none if it breaks a rule.
+fn judge(puzzle: Puzzle, plan: Plan) -> Score? {
+  var score = Score { unplaced: plan.space_of.count(at => at is none), cost: 0, moves: 0, kept: 0 }
+  for at, space in puzzle.spaces {
+    var here = List<Size>(), people = 0
+    for index, party in puzzle.parties {
+      if plan.space_of[index] != at { continue }
+      if here.any(other => puzzle.parties[other].group != party.group or party.avoids.has(other)) {
+        return none
+      }
+
+      here.push(index)
+      people += party.booked.size
+      score.moves += party.booked.count(home => home != at)
+    }
+
+    if people > if plan.is_kept[at] { space.capacity } else { 0 } { return none }
+    if plan.is_kept[at] { score.kept += 1 } else { score.cost -= space.saving }
+  }
+
+  score
+}
+
+// Tries every space for every party, and every choice of spaces to keep.
+fn best_by_brute_force(puzzle: Puzzle) -> Score? {
+  count = puzzle.spaces.size
+  var best: Score? = none
+  for placing in 0..count.pow(puzzle.parties.size) {
+    space_of: List<Size?> =
+      List.filled_by(puzzle.parties.size, at => placing / count.pow(at) % count)
+    for keeping in 0..1 << count {
+      is_kept = List.filled_by(count, at => ((keeping >> at) & 1) == 1)
+      score = judge(puzzle, Plan { space_of, is_kept }) else continue
+      best = min(best else score, score)
+    }
+  }
+
+  best
+}
+
+// Up to four spaces and six parties, whose bookings often break the rules.
+fn small_puzzle(seed: u64) -> Puzzle {
+  var rng = random.new(seed), spaces = List<Space>(), parties = List<Party>()
+  for _ in 0..1 + rng.below(4) {
+    spaces.push(Space { capacity: 1 + rng.below(5), saving: Money.units(rng.below(4)) })
+  }
+
+  for at in 0..rng.below(7) {
+    var party = Party { booked: [rng.below(spaces.size)], group: rng.below(4) / 3 }
+    while rng.below(4) == 0 {
+      party.booked.push(if rng.below(4) == 0 { rng.below(spaces.size) } else { party.booked[0] })
+    }
+
+    if at > 0 and rng.below(4) == 0 {
+      other = rng.below(at)
+      party.avoids.push(other)
+      parties[other].avoids.push(at)
+    }
+
+    parties.push(party)
+  }
+
+  Puzzle { spaces, parties, group_count: 2 }
+}
+
+test "on a small trip, the plan is the cheapest and then has the fewest moves" {
+  set_time_limit(120s)
+  puzzle = small_puzzle(u64(each(0..600)))
+  score = judge(puzzle, find_plan(puzzle, effort)) else panic("the plan breaks a rule")
+  if best_by_brute_force(puzzle) is some(best) {
+    expect score == best
+  } else {
+    expect score.unplaced > 0
+  }
+}
+
+test "the emptiest room is the one that's released" {
+  plan = find_plan(rooms_of_four([3, 1, 3]), effort)
+  expect plan.is_kept == [true, false, true] and plan.space_of == [0, 0, 0, 0, 2, 2, 2]
+}
+
+test "nobody moves if it would save nothing, but an empty room is still released" {
+  plan = find_plan(rooms_of_four([1, 0, 1], saving: 0), effort)
+  expect plan == Plan { space_of: [0, 2], is_kept: [true, false, true] }
+}
+
+test "among 200 like rooms, the fewest are kept with the fewest moves, even with no effort" {
+  var rng = random.new(1)
+  occupants: List<Size> = List.filled_by(200, _ => rng.below(5))
+  puzzle = rooms_of_four(occupants)
+  kept = occupants.sum().ceil_div(4)
+  moves = occupants.sorted()[..200 - kept].sum()
+  expect judge(puzzle, find_plan(puzzle, each(0, effort)))
+    == Score { unplaced: 0, cost: Money.units(-10_000 * (200 - kept)), moves, kept }
+}
