@@ -12,9 +12,18 @@ pub data Plan { space_of: List<Size?>, is_kept: List<Bool> }
 
 // `effort` is about how many times the search may look at a party or a space.
 pub fn find_plan(puzzle: Puzzle, effort: Size) -> Plan {
-  var search = Search { puzzle, seating: Seating.as_booked(puzzle), order: order_to_try(puzzle) }
+  var search = Search.new(puzzle)
   search.run(effort)
-  Plan { space_of: search.seating.space_of, is_kept: search.seating.is_kept }
+  if puzzle.discounts.all(discount => discount == 0) { return search.plan() }
+
+  // A few spaces at a time can't get past a discount's minimum, even if it pays to go well below
+  // it. So a second search releases all that it can, and then takes back what's worth keeping.
+  var from_below = Search { ..Search.new(puzzle), counts_discounts: false }
+  from_below.run(effort)
+  from_below.counts_discounts = true
+  from_below.keep_spaces_for_discounts()
+  from_below.run(effort)
+  if from_below.score() < search.score() { from_below.plan() } else { search.plan() }
 }
 
 // Lower is better, and an earlier field matters more.
@@ -22,12 +31,25 @@ data Score { unplaced: Int, cost: Money, moves: Int, kept: Int }
 
 Score is Ordered
 
-type Search { puzzle: read Puzzle, seating: Seating, order: List<Size> }
+type Search {
+  puzzle: read Puzzle,
+  seating: Seating,
+  order: List<Size>,
+  counts_discounts: Bool = true,
+}
 
 // How many placings to try for one choice of spaces, beyond one for each party. These trade the
 // time spent on a hard choice against the number of choices that are looked at.
 const tries_for_a_few_spaces = 300
 const tries_for_all_spaces = 50_000
+
+fn Search.new(puzzle: Puzzle) -> Search {
+  Search { puzzle, seating: Seating.as_booked(puzzle), order: order_to_try(puzzle) }
+}
+
+fn Search.plan(self) -> Plan {
+  Plan { space_of: @seating.space_of, is_kept: @seating.is_kept }
+}
 
 // Spaces that save the most for each place come first, and among those the emptiest.
 fn order_to_try(puzzle: Puzzle) -> List<Size> {
@@ -43,12 +65,30 @@ fn order_to_try(puzzle: Puzzle) -> List<Size> {
 fn every_space(puzzle: Puzzle) -> List<Size> { List.filled_by(puzzle.spaces.size, at => at) }
 
 fn Search.score(self) -> Score {
+  discount: Money = if @counts_discounts { @puzzle.discounts[@seating.kept] } else { 0 }
   Score {
     unplaced: @seating.unplaced,
-    cost: -@seating.saved,
+    cost: -(@seating.saved + discount),
     moves: @seating.moves,
     kept: @seating.kept,
   }
+}
+
+// Takes back the released spaces that save the least, as many as makes the bill lowest.
+fn Search.keep_spaces_for_discounts(edit self) {
+  released = every_space(@puzzle)
+    .filter(space => not @seating.is_kept[space])
+    .sorted_by(space => @puzzle.spaces[space].saving)
+  var best = @score(), best_count = 0
+  for at, space in released {
+    @seating.set_kept(space, true)
+    if @score() < best {
+      best = @score()
+      best_count = at + 1
+    }
+  }
+
+  for space in released[best_count..] { @seating.set_kept(space, false) }
 }
 
 fn Search.run(edit self, effort: Size) {

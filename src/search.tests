@@ -7,7 +7,8 @@ const effort = 2_000_000
 fn rooms_of_four(occupants: [Size], saving: Money = 100) -> Puzzle {
   var parties = List<Party>()
   for room, count in occupants { parties.grow_by(count, Party { booked: [room] }) }
-  Puzzle { spaces: occupants.map(_ => Space { capacity: 4, saving }), parties, group_count: 1 }
+  spaces = occupants.map(_ => Space { capacity: 4, saving })
+  Puzzle { spaces, parties, group_count: 1, discounts: List.filled(spaces.size + 1, 0) }
 }
 
 // Scores a plan from scratch, or returns none if it breaks a rule.
@@ -30,6 +31,7 @@ fn judge(puzzle: Puzzle, plan: Plan) -> Score? {
     if plan.is_kept[at] { score.kept += 1 } else { score.cost -= space.saving }
   }
 
+  score.cost -= puzzle.discounts[score.kept]
   score
 }
 
@@ -72,7 +74,12 @@ fn small_puzzle(seed: u64) -> Puzzle {
     parties.push(party)
   }
 
-  Puzzle { spaces, parties, group_count: 2 }
+  minimum = rng.below(8)
+  discounts = List.filled_by(
+    spaces.size + 1,
+    kept => Money.units(if kept >= minimum { rng.below(5) } else { 0 }),
+  )
+  Puzzle { spaces, parties, group_count: 2, discounts }
 }
 
 test "on a small trip, the plan is the cheapest and then has the fewest moves" {
@@ -104,4 +111,19 @@ test "among 200 like rooms, the fewest are kept with the fewest moves, even with
   moves = occupants.sorted()[..200 - kept].sum()
   expect judge(puzzle, find_plan(puzzle, each(0, effort)))
     == Score { unplaced: 0, cost: Money.units(-10_000 * (200 - kept)), moves, kept }
+}
+
+// Forty rooms have one guest each, so ten would do. Each saves 100.00.
+test "rooms are kept for a discount only while it's worth more than they are" {
+  (off_at_40, off_at_20, kept): (Money, Money, Int) = each(
+    (3500, 0, 40),
+    (3000, 0, 40),  // It's a tie, so nobody is moved.
+    (2999, 0, 10),
+    (2999, 1001, 20),
+  )
+  var puzzle = rooms_of_four(List.filled(40, 1))
+  for count in 20..40 { puzzle.discounts[count] = off_at_20 }
+  puzzle.discounts[40] = off_at_40
+  score = judge(puzzle, find_plan(puzzle, effort)) else panic("the plan breaks a rule")
+  expect score.kept == kept and score.moves == 40 - kept
 }

@@ -2,7 +2,12 @@
 // room or a van. Spaces and parties are known by their positions in the Puzzle.
 import ./trip { Money }
 
-pub data Puzzle { spaces: List<Space>, parties: List<Party>, group_count: Size }
+pub data Puzzle {
+  spaces: List<Space>,
+  parties: List<Party>,
+  group_count: Size,
+  discounts: List<Money>,  // discounts[n] comes off the bill if exactly n spaces are kept.
+} where discounts.size == spaces.size + 1
 
 // `saving` is what the vendor gives back if the space is released.
 pub data Space { capacity: Int, saving: Money }

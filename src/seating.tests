@@ -1,6 +1,11 @@
 fn puzzle_with(capacities: [Int], parties: [Party]) -> Puzzle {
   spaces = capacities.map(capacity => Space { capacity, saving: 50 })
-  Puzzle { spaces, parties: copy parties, group_count: 2 }
+  Puzzle {
+    spaces,
+    parties: copy parties,
+    group_count: 2,
+    discounts: List.filled(spaces.size + 1, 0),
+  }
 }
 
 test "a booking that breaks a rule leaves its party unplaced" {
