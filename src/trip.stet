@@ -78,6 +78,22 @@ pub fn Guest.booked(self, kind: Kind) -> Str? {
   }
 }
 
+// Someone who is going, and needs a place in a room or a van.
+pub data Traveler { name: Text, shares_with: Text, booked: Text }
+
+pub fn Trip.travelers(self, kind: Kind) -> List<Traveler> {
+  @guests.filter_map(guest => guest.traveler(kind))
+}
+
+fn Guest.traveler(self, kind: Kind) -> Traveler? {
+  booked = try @booked(kind)
+  match @status {
+    :attending => Traveler { name: @name, shares_with: @shares_with, booked }
+    :replaced_by(other) => Traveler { name: other.name, shares_with: other.shares_with, booked }
+    :withdrew => none
+  }
+}
+
 // Reads a trip from JSON. An unknown field is refused, since a misspelled "families" or "status"
 // would otherwise be ignored.
 pub fn read_trip(source: [u8]) -> Trip { json.decode_strict<Trip>(source) }
