@@ -1,0 +1,129 @@
+// Regroups a trip's rooms or its vans: poses the puzzle for the search, and checks its answer.
+import ./bill
+import ./placement { Placement, is_allowed }
+import ./search
+import ./seating { Party, Puzzle, Space }
+import ./trip { Kind, Traveler, Trip }
+
+// The search found no way to place these people within the rules.
+pub data NoPlace { kind: Kind, people: List<Text> }
+
+NoPlace is Shown {
+  fn text(self) -> Text {
+    names = @people.join(", ")
+    "found no {@kind.name} for {names} without overfilling one, splitting a family or breaking a sharing restriction"
+  }
+}
+
+pub data Move { person: Text, kind: Kind, from: Text, to: Text }
+
+// Returns a placement for each booking of this kind. The trip has to be free of mistakes.
+pub fn regroup(trip: Trip, kind: Kind, effort: Size) -> List<Placement> {
+  claim if succeeds { is_allowed(trip, kind, result) }
+
+  placements = propose(trip, kind, effort)
+  if not is_allowed(trip, kind, placements) {
+    panic("the search only makes plans within the rules")
+  }
+
+  placements
+}
+
+// Lists those who aren't where they were booked, in the guests' order.
+pub fn moves(trip: Trip, kind: Kind, placements: [Placement]) -> List<Move> {
+  var place_of = Map<Text, Text>(), moved = List<Move>()
+  for place in placements {
+    for person in place.people { place_of[person] = place.name }
+  }
+
+  for traveler in trip.travelers(kind) {
+    to = place_of.get(traveler.name) else panic("every traveler is placed")
+    if to != traveler.booked {
+      moved.push(Move { person: traveler.name, kind, from: traveler.booked, to })
+    }
+  }
+
+  moved
+}
+
+fn propose(trip: Trip, kind: Kind, effort: Size) -> List<Placement> {
+  parties = form_parties(trip, kind)
+  plan = search.find_plan(pose_puzzle(trip, kind, parties), effort)
+
+  var placements = List<Placement>(), unplaced = List<Text>()
+  for at, booking in trip.bookings(kind) {
+    placements.push(Placement { name: booking.name, is_released: not plan.is_kept[at], people: [] })
+  }
+
+  for at, members in parties {
+    edit people = if plan.space_of[at] is some(space) { placements[space].people } else { unplaced }
+    people.append(members.map(member => member.name))
+  }
+
+  if not unplaced.is_empty() { fail NoPlace { kind, people: unplaced } }
+  placements
+}
+
+// Returns the members of each party. In vans, a family has a party for each van that it's booked
+// in.
+fn form_parties(trip: Trip, kind: Kind) -> List<List<Traveler>> {
+  var family_of = Map<Text, Int>()
+  for family, members in trip.families {
+    for name in members { family_of[name] = family }
+  }
+
+  var parties = List<List<Traveler>>(), party_of = Map<(Int, Text?), Int>()
+  for traveler in trip.travelers(kind) {
+    var party = parties.size
+    if family_of.get(traveler.name) is some(family) {
+      van: Text? = if kind is :van { traveler.booked } else { none }
+      party = party_of.get_or_insert((family, van), party)
+    }
+
+    if party == parties.size { parties.push([]) }
+    parties[party].push(traveler)
+  }
+
+  parties
+}
+
+fn pose_puzzle(trip: Trip, kind: Kind, party_members: [List<Traveler>]) -> Puzzle {
+  var spaces = List<Space>(), space_named = Map<Text, Size>()
+  for at, booking in trip.bookings(kind) {
+    saving = bill.refund_on(trip.settled_on, booking.deadlines)
+    spaces.push(Space { capacity: booking.capacity, saving })
+    space_named[booking.name] = at
+  }
+
+  var parties = List<Party>(), groups = Map<Sharing, Size>(), party_of = Map<Text, Size>()
+  for at, members in party_members {
+    booked =
+      members.map(member => space_named.get(member.booked) else panic("bookings were checked"))
+    group = groups.get_or_insert(sharing(kind, members), groups.size)
+    parties.push(Party { booked, group })
+    for member in members { party_of[member.name] = at }
+  }
+
+  for people in trip.keep_apart {
+    apart = people.filter_map(name => party_of.get(name))
+    for party in apart {
+      parties[party].avoids.append(apart.filter(other => other != party))
+    }
+  }
+
+  discounts = List.filled_by(spaces.size + 1, kept => bill.discounts_for_keeping(trip, kind, kept))
+  Puzzle { spaces, parties, group_count: groups.size, discounts }
+}
+
+// Parties may share a space if this is the same for both.
+type Sharing = anyone | label(Text) | family_of(Text)
+
+fn sharing(kind: Kind, members: [Traveler]) -> Sharing {
+  first = members[0]
+  if kind is :van { return :anyone }
+  if members.all(member => member.shares_with == first.shares_with) {
+    return :label(first.shares_with)
+  }
+
+  :family_of(first.name)
+}

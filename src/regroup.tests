@@ -1,0 +1,89 @@
+import ./samples { booking, guest, march, replaced_by, trip_with }
+import ./trip { Discount, Guest }
+
+const effort = 1_000_000
+
+// Returns text such as "Ann Bea|released|", with a part for each room or van.
+fn layout(trip: Trip, kind: Kind = :room) -> Text {
+  regroup(trip, kind, effort)
+    .map(place => if place.is_released { "released" } else { place.people.join(" ") })
+    .join("|")
+}
+
+fn half_empty() -> Trip {
+  trip_with(
+    [booking("Oak", 3), booking("Elm", 3)],
+    [
+      guest("Ann", "Oak"),
+      guest("Bea", "Oak"),
+      guest("Cat", "Oak", :withdrew),
+      guest("Dot", "Elm"),
+      guest("Eve", "Elm", :withdrew),
+    ],
+  )
+}
+
+test "two rooms become one with a single move, until the deadline has passed" {
+  trip = Trip { ..half_empty(), settled_on: march(10) }
+  expect layout(trip) == "Ann Bea Dot|released"
+  expect moves(trip, :room, regroup(trip, :room, effort))
+    == [Move { person: "Dot", kind: :room, from: "Elm", to: "Oak" }]
+  expect layout(Trip { ..trip, settled_on: march(11) }) == "Ann Bea|Dot"
+}
+
+test "a sharing restriction keeps a room that the numbers alone would release" {
+  var trip = half_empty()
+  if each(true, false) {
+    trip.guests[3].shares_with = "men"
+  } else {
+    trip.keep_apart = [["Dot", "Eve", "Bea", "Bea"]]
+  }
+
+  expect layout(trip) == "Ann Bea|Dot"
+}
+
+test "a room is kept when releasing it would lose a larger discount" {
+  block = Discount { name: "Block", counts: :rooms, minimum: 2, off_once: 200.01 }
+  expect layout(Trip { ..half_empty(), discounts: [block] }) == "Ann Bea|Dot"
+  expect layout(Trip { ..half_empty(), discounts: [Discount { ..block, off_once: 199.99 }] })
+    == "Ann Bea Dot|released"
+}
+
+test "a family isn't spread over spare beds" {
+  trip = trip_with(
+    [booking("Oak", 2, 300), booking("Elm", 2), booking("Ash", 2)],
+    [guest("Ann", "Oak"), guest("Bea", "Oak"), guest("Cat", "Elm"), guest("Dot", "Ash")],
+  )
+  expect layout(trip) == "released|Ann Cat|Bea Dot"
+  expect layout(Trip { ..trip, families: [["Ann", "Bea"]] }) == "released|Ann Bea|Cat Dot"
+}
+
+test "a family with different labels shares with nobody else" {
+  var trip = Trip { ..half_empty(), families: [["Ann", "Bea"]] }
+  trip.guests[1].shares_with = "men"
+  expect layout(trip) == "Ann Bea|Dot"
+}
+
+test "a substitute who can't take over the bed is given another, if there is one" {
+  var trip = Trip { ..half_empty(), rooms: [booking("Oak", 4), booking("Elm", 4)] }
+  trip.guests.push(guest("Fay", "Oak"))
+  trip.guests[2].status = replaced_by("Gus", "men")
+  expect layout(trip) == "Ann Bea Dot Fay|Gus"
+  trip.guests[4].status = :attending
+  expect layout(trip) fails NoPlace { kind: :room, people: ["Gus"] }
+}
+
+test "a family that was booked in two rooms is brought together, but keeps its two vans" {
+  var trip = Trip { ..half_empty(), families: [["Ann", "Bea", "Dot"]], settled_on: march(11) }
+  trip.vans = [booking("Oak", 2), booking("Elm", 2)]
+  trip.guests = trip.guests.map(rider => Guest { ..rider, van: rider.room })
+  expect layout(trip) == "Ann Bea Dot|released" and layout(trip, :van) == "Ann Bea|Dot"
+}
+
+test "vans are shared across labels, and someone who had no seat isn't given one" {
+  var trip = Trip { ..half_empty(), vans: [booking("Red", 7), booking("Blue", 7, 250)] }
+  trip.guests[0].van = "Red"
+  trip.guests[3].van = "Blue"
+  trip.guests[3].shares_with = "men"
+  expect layout(trip, :van) == "Ann Dot|released"
+}
