@@ -10,6 +10,8 @@ pub type Mistake =
   | refund_above_cost(name: Text)
   | in_two_families(name: Text)
   | together_and_apart(first: Text, second: Text)
+  | discounts_above_costs
+  | too_large
 
 Mistake is Shown {
   fn text(self) -> Text {
@@ -23,6 +25,8 @@ Mistake is Shown {
       :in_two_families(name) => "{name} is in two families"
       :together_and_apart(first, second) =>
         "{first} and {second} are marked both to stay together and to be kept apart"
+      :discounts_above_costs => "the discounts come to more than the costs"
+      :too_large => "the amounts are too large to add up"
     }
   }
 }
@@ -35,6 +39,13 @@ pub fn refuse_mistakes(trip: Trip) {
   for kind in Kind.all { check_bookings(trip, kind) }
   for extra in trip.extras { check_deadlines(extra.name, extra.cost, extra.deadlines) }
   check_people(trip)
+  if largest_bill_in_cents(trip) > Int.max_value() / 4 { fail Mistake.too_large }
+}
+
+// An amount's own limit keeps a sum from overflowing, but these amounts are multiplied first.
+fn largest_bill_in_cents(trip: Trip) -> i128 {
+  each = trip.extras.sum(extra => extra.cost) + trip.discounts.sum(discount => discount.off_each)
+  i128(each.units) * max(trip.guests.size, max(trip.rooms.size, trip.vans.size))
 }
 
 fn check_bookings(trip: Trip, kind: Kind) {

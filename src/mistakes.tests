@@ -57,3 +57,9 @@ test "families and people to keep apart have to be known, and not contradict eac
     keep_apart: [["Ann", "Dot", "Cat"]],
   }) fails :together_and_apart("Ann", "Cat")
 }
+
+test "a bill that would overflow is refused" {
+  guests = List.filled_by(10_000, at => guest("Guest {at}", "Oak"))
+  extras = List.filled(10_000, Extra { name: "Gold", per: :guest, cost: 1_000_000_000 })
+  expect refuse_mistakes(Trip { ..trip_with([booking("Oak", 2)], guests), extras }) fails :too_large
+}

@@ -19,8 +19,8 @@ pub data Trip is Json {
   extras: List<Extra> = [],
   discounts: List<Discount> = [],
   guests: List<Guest>,
-  families: List<List<Name>> = [],    // The people in each list stay together.
-  keep_apart: List<List<Name>> = [],  // No two people in a list share a room or a van.
+  families: List<List<Text>> = [],    // The people in each list stay together.
+  keep_apart: List<List<Text>> = [],  // No two people in a list share a room or a van.
 }
 
 // A room or a van.

@@ -1,0 +1,64 @@
+// Settles the withdrawals from a group trip. This is the library's entry point: fill in a Trip, or
+// read one with `trip.read_trip`, and pass it to `settle`. It reads no files and no clock.
+import json { Json }
+import ./bill { Line, Remaining }
+import ./ledger { Ledger }
+import ./mistakes { Mistake }
+import ./placement { Placement, is_allowed }
+import ./regroup { Move }
+import ./trip { Trip }
+
+pub data Settlement is Json {
+  rooms: List<Placement>,  // These are in the order of the trip's bookings.
+  vans: List<Placement>,
+  moves: List<Move>,
+  bill: List<Line>,
+  ledger: Ledger,
+}
+
+// More effort may find a cheaper plan for a large trip, or one with fewer moves.
+pub const default_effort = 100_000_000
+
+// Fails with a `mistakes.Mistake` if the trip's entries contradict each other, and with a
+// `regroup.NoPlace` if someone can't be placed. The same trip and effort give the same settlement.
+pub fn settle(trip: Trip, effort: Size = default_effort) -> Settlement {
+  claim if succeeds {
+    is_allowed(trip, :room, result.rooms) and is_allowed(trip, :van, result.vans)
+  }
+
+  claim if succeeds {
+    result.ledger.balances() and result.ledger.spares(trip.hardship_fund)
+  }
+
+  claim if succeeds {
+    result.ledger.paid == trip.guests.sum(guest => ledger.received(guest))
+  }
+
+  claim if succeeds {
+    result.ledger.vendor_costs == result.bill.sum(line => line.now)
+  }
+
+  claim if succeeds {
+    every account in result.ledger.accounts { account.is_fair(trip.ceiling) }
+  }
+
+  mistakes.refuse_mistakes(trip)
+  rooms = regroup.regroup(trip, :room, effort)
+  vans = regroup.regroup(trip, :van, effort)
+  lines = bill.itemize(trip, Remaining {
+    guests: trip.guests.count(guest => guest.status is not :withdrew),
+    released_rooms: rooms.map(room => room.is_released),
+    released_vans: vans.map(van => van.is_released),
+  })
+
+  as_booked = lines.sum(line => line.as_booked)
+  cost = lines.sum(line => line.now)
+  if as_booked < 0 or cost < 0 { fail Mistake.discounts_above_costs }
+  Settlement {
+    moves: regroup.moves(trip, :room, rooms) + regroup.moves(trip, :van, vans),
+    ledger: ledger.share_out(trip, cost, saved: as_booked - cost),
+    rooms,
+    vans,
+    bill: lines,
+  }
+}

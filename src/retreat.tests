@@ -1,0 +1,192 @@
+import random
+import ./samples { booking, guest, march, replaced_by, trip_with }
+import ./trip { Amount, Booking, Counted, Deadline, Discount, Extra, Guest, Money, Status }
+
+const effort = 300_000
+
+// Six guests paid 100.00 each for three rooms at 220.00, less a discount of 10.00 each for five.
+fn six_guests(statuses: [Status]) -> Trip {
+  rooms = ["Oak", "Elm", "Ash"].map(name => booking(name, 2, 220))
+  names = ["Ann", "Bea", "Cat", "Dot", "Eve", "Fay"]
+  guests =
+    List.filled_by(6, at => guest(names[at], rooms[at % 3].name, statuses.get(at) else :attending))
+  discount = Discount { name: "Group", counts: :guests, minimum: 5, off_each: 10 }
+  Trip { ..trip_with(rooms, guests), discounts: [discount] }
+}
+
+test "with no withdrawals, nothing changes" {
+  settlement = settle(six_guests([]))
+  expect settlement.moves == [] and settlement.rooms.all(room => not room.is_released)
+  expect settlement.ledger is Ledger { vendor_costs: 600, refunds: 0, due: 0, leftover: 0, .. }
+}
+
+test "one withdrawal frees no room, so the others make up the discount on that place" {
+  expect settle(six_guests([:withdrew])).ledger
+    is Ledger { vendor_costs: 610, refunds: 0, surcharge: 2, .. }
+}
+
+test "two withdrawals free a room but lose the discount, and the refunds are what's left" {
+  settlement = settle(six_guests([:withdrew, :withdrew, replaced_by("Gia")]))
+  expect settlement.moves.size == 1 and settlement.rooms.count(room => room.is_released) == 1
+  expect settlement.ledger.accounts.map(account => account.refund) == [80, 80, 0, 0, 0, 0, 0]
+  expect settlement.ledger is Ledger { vendor_costs: 440, surcharge: 0, leftover: 0, .. }
+}
+
+test "after the deadline, the lost discount reaches the ceiling, the fund and a deficit" {
+  trip = Trip {
+    ..six_guests([:withdrew, :withdrew]),
+    settled_on: march(11),
+    ceiling: 110,
+    hardship_fund: 15,
+  }
+
+  settlement = settle(trip)
+  expect settlement.moves == []
+  expect settlement.ledger is Ledger { refunds: 0, surcharge: 10, subsidy: 15, deficit: 5, .. }
+}
+
+test "when everyone withdraws in time, everyone is refunded" {
+  expect settle(six_guests([:withdrew; 6])).ledger
+    is Ledger { vendor_costs: 0, refunds: 600, leftover: 0, .. }
+  expect settle(trip_with([], [])).ledger.accounts == []
+}
+
+test "a vendor never pays the group" {
+  var trip = six_guests([])
+  trip.discounts[0].off_each = 110.01
+  expect settle(trip) fails Mistake.discounts_above_costs
+}
+
+fn amount_below(edit rng: random.Rng, dollars: Int) -> Amount {
+  Money.units(rng.below(dollars * 100))
+}
+
+fn random_booking(edit rng: random.Rng, name: Str, capacity: u32) -> Booking {
+  var deadlines = List<Deadline>()
+  for _ in 0..rng.below(3) {
+    deadlines.push(Deadline { by: march(1 + rng.below(20)), refund: amount_below(edit rng, 200) })
+  }
+
+  Booking { name, capacity, cost: 300 + amount_below(edit rng, 100), deadlines }
+}
+
+// A trip whose bookings keep the rules, so it can always be settled.
+fn random_trip(seed: u64) -> Trip {
+  var rng = random.new(seed), trip = trip_with([], [])
+  trip.settled_on = march(1 + rng.below(20))
+  trip.price = amount_below(edit rng, 400)
+  trip.ceiling = trip.price + amount_below(edit rng, 50)
+  trip.hardship_fund = amount_below(edit rng, 300)
+  for at in 0..1 + rng.below(9) {
+    capacity = u32(1 + rng.below(6))
+    trip.rooms.push(random_booking(edit rng, "Room {at}", capacity))
+    trip.vans.push(random_booking(edit rng, "Van {at}", 7))
+    is_family = rng.below(3) == 0
+    var label = rng.below(2), names = List<Text>()
+    for bed in 0..rng.below(capacity + 1) {
+      if is_family { label = rng.below(2) }
+      name = "Guest {at}.{bed}"
+      status: Status = match rng.below(8) {
+        0 | 1 => :withdrew
+        2 => replaced_by("{name}'s friend", "{label}", amount_below(edit rng, 200))
+        else => :attending
+      }
+
+      paid = if rng.below(4) == 0 { amount_below(edit rng, 500) } else { trip.price }
+      van: Text? = if rng.below(4) == 0 { none } else { "Van {at}" }
+      trip.guests.push(Guest { ..guest(name, "Room {at}", status, "{label}", paid), van })
+      names.push(name)
+      if status is :replaced_by(substitute) { names.push(substitute.name) }
+    }
+
+    if is_family { trip.families.push(names) }
+  }
+
+  for _ in 0..3 {
+    first = rng.choice(trip.guests) else break
+    second = rng.choice(trip.guests) else break
+    if first.room != second.room { trip.keep_apart.push([first.name, second.name]) }
+  }
+
+  deadlines: List<Deadline> = [Deadline { by: march(10), refund: 20 }]
+  trip.extras.push(Extra { name: "Meals", per: :guest, cost: 30, deadlines })
+  for counts in Counted.all {
+    minimum = u32(rng.below(10))
+    trip.discounts.push(Discount {
+      name: counts.name,
+      counts,
+      minimum,
+      off_each: amount_below(edit rng, 10),
+      off_once: amount_below(edit rng, 60),
+    })
+  }
+
+  trip
+}
+
+// Works out the vendors' bill from the trip alone, given which bookings are released.
+fn plain_bill(trip: Trip, released: [Text]) -> Money {
+  var total: Money = 0
+  for booked in trip.rooms + trip.vans {
+    open = booked.deadlines.filter(deadline => deadline.by >= trip.settled_on)
+    total += booked.cost
+    if released.has(booked.name) { total -= open.map(deadline => deadline.refund).max() else 0 }
+  }
+
+  gone = trip.guests.count(each => each.status is :withdrew)
+  total += Money.units(
+    3000 * trip.guests.size - if trip.settled_on <= march(10) { 2000 * gone } else { 0 }
+  )
+  for discount in trip.discounts {
+    count = match discount.counts {
+      :guests => trip.guests.size - gone
+      :rooms => trip.rooms.count(room => not released.has(room.name))
+      :vans => trip.vans.count(van => not released.has(van.name))
+    }
+
+    if count >= discount.minimum { total -= discount.off_each * count + discount.off_once }
+  }
+
+  total
+}
+
+test "any sound trip is settled, for the right bill and no more than if nothing were released" (
+  seed: u64,
+) {
+  set_time_limit(120s)
+  trip = random_trip(seed)
+  settlement = settle(trip, effort)
+  released =
+    (settlement.rooms + settlement.vans).filter(place => place.is_released).map(place => place.name)
+  cost = settlement.ledger.vendor_costs
+  expect cost == plain_bill(trip, released)
+  expect cost < plain_bill(trip, []) or (cost == plain_bill(trip, []) and settlement.moves == [])
+}
+
+test "in any sound trip, each guest has their own account, and is where the moves say" (seed: u64) {
+  set_time_limit(120s)
+  trip = random_trip(seed)
+  settlement = settle(trip, effort)
+  var accounts = settlement.ledger.accounts.reversed()
+  for entered in trip.guests {
+    account = accounts.pop() else panic("each guest has an account")
+    expect account.name == entered.name and account.paid == entered.paid
+    expect (account.role is :withdrew) == (entered.status is :withdrew)
+    var going = entered.name, spent = account.share
+    if entered.status is :replaced_by(substitute) {
+      going = substitute.name
+      spent += (accounts.pop() else panic("so does each substitute")).share
+    }
+
+    rooms = settlement.rooms.filter(room => room.people.has(going)).map(room => room.name)
+    if entered.status is :withdrew {
+      expect rooms == [] and spent <= trip.price
+    } else {
+      move = settlement.moves.first_where(move => move.person == going and move.kind is :room)
+      expect rooms == [move?.to else entered.room]
+      expect spent == trip.price + settlement.ledger.surcharge and spent <= trip.ceiling
+    }
+  }
+
+  expect accounts == []
+}
