@@ -1,0 +1,120 @@
+// Writes a settlement as plain text, for the coordinator to read and pass on.
+import unicode { Align }
+import ./bill { Line }
+import ./ledger { Account, Ledger, Role }
+import ./placement { Placement }
+import ./regroup { Move }
+import ./retreat { Settlement }
+import ./trip { Money }
+
+pub fn as_text(settlement: Settlement) -> Text {
+  sections: List<Text> = [
+    summary(settlement.ledger),
+    section("Rooms", settlement.rooms.map(placement_row)),
+    section("Vans", settlement.vans.map(placement_row)),
+    section("Moves", settlement.moves.map(move_row)),
+    bill_table(settlement.bill),
+    accounts_table(settlement.ledger.accounts),
+    balance_table(settlement.ledger),
+  ]
+
+  sections.filter(text => not text.is_empty()).join("\n")
+}
+
+fn summary(ledger: Ledger) -> Text {
+  rows: List<List<Text>> = [
+    ["Refunds", amount(ledger.refunds)],
+    ["Surcharge for each guest", amount(ledger.surcharge)],
+    ["Draw on the hardship fund", amount(ledger.subsidy)],
+    [
+      if ledger.deficit > 0 { "DEFICIT, which nothing covers" } else { "Deficit" },
+      amount(ledger.deficit),
+    ],
+  ]
+
+  section("Summary", rows, [:left, :right])
+}
+
+fn placement_row(placement: Placement) -> List<Text> {
+  if placement.is_released { return [placement.name, "(release)"] }
+  if placement.people.is_empty() {
+    return [placement.name, "(empty, but keep it for a discount)"]
+  }
+
+  [placement.name, placement.people.join(", ")]
+}
+
+fn move_row(move: Move) -> List<Text> { [move.person, move.kind.name, "{move.from} -> {move.to}"] }
+
+fn bill_table(lines: [Line]) -> Text {
+  var rows: List<List<Text>> = [["", "", "as booked", "now", ""]]
+  for line in lines {
+    is_lost = line.item is :discount and line.as_booked != 0 and line.now == 0
+    rows.push([
+      line.name,
+      line.item.name,
+      amount(line.as_booked),
+      amount(line.now),
+      if is_lost { "lost" } else { "" },
+    ])
+  }
+
+  rows.push([
+    "Total",
+    "",
+    amount(lines.sum(line => line.as_booked)),
+    amount(lines.sum(line => line.now)),
+  ])
+  section("Vendor costs", rows, [:left, :left, :right, :right])
+}
+
+table describe(role: Role) -> Str {
+  :attending  => "attending"
+  :substitute => "substitute"
+  :replaced   => "sent a substitute"
+  :withdrew   => "withdrew"
+}
+
+fn accounts_table(accounts: [Account]) -> Text {
+  var rows: List<List<Text>> = [["", "", "paid", "share", "refund", "due"]]
+  for account in accounts {
+    rows.push([
+      account.name,
+      describe(account.role),
+      amount(account.paid),
+      amount(account.share),
+      amount_or_dash(account.refund),
+      amount_or_dash(account.due),
+    ])
+  }
+
+  section("Guests", rows, [:left, :left, :right, :right, :right, :right])
+}
+
+fn balance_table(ledger: Ledger) -> Text {
+  money_in = ledger.paid + ledger.due + ledger.subsidy + ledger.deficit
+  money_out = ledger.vendor_costs + ledger.refunds + ledger.leftover
+  rows: List<List<Text>> = [
+    ["Paid", amount(ledger.paid), "Vendor costs", amount(ledger.vendor_costs)],
+    ["Still due", amount(ledger.due), "Refunds", amount(ledger.refunds)],
+    ["Hardship fund", amount(ledger.subsidy), "Left over", amount(ledger.leftover)],
+    ["Deficit", amount(ledger.deficit)],
+    ["Total", amount(money_in), "Total", amount(money_out)],
+  ]
+
+  section("Balance", rows, [:left, :right, :left, :right])
+}
+
+fn amount(money: Money) -> Text { money.text().with_commas() }
+
+fn amount_or_dash(money: Money) -> Text {
+  if money == 0 { "-" } else { amount(money) }
+}
+
+// Returns a title over an indented table, or nothing if there are no rows.
+fn section(title: Str, rows: [List<Text>], alignments: [Align] = []) -> Text {
+  if rows.is_empty() { return "" }
+  var text = "{title}\n"
+  for line in unicode.format_table(rows, alignments).lines() { text.add("  {line.trim_end()}\n") }
+  text
+}

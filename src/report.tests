@@ -1,0 +1,65 @@
+import ./retreat { settle }
+import ./samples { booking, guest, replaced_by, trip_with }
+import ./trip { Booking, Discount, Trip }
+
+test "the report has each part of the settlement, and calls out a deficit" {
+  rooms = [booking("Oak", 2, 1000), booking("Elm", 1, 50)]
+  guests = [
+    guest("Ann", "Oak", replaced_by("Bea")),
+    guest("Cat", "Oak", :withdrew),
+    guest("Dot", "Elm"),
+  ]
+  discount = Discount { name: "Group", counts: :guests, minimum: 3, off_once: 20 }
+  trip = Trip { ..trip_with(rooms, guests), discounts: [discount], hardship_fund: 500 }
+  expect as_text(settle(trip)) == """
+    Summary
+      Refunds                         30.00
+      Surcharge for each guest        20.00
+      Draw on the hardship fund      500.00
+      DEFICIT, which nothing covers  190.00
+
+    Rooms
+      Oak  Bea, Dot
+      Elm  (release)
+
+    Moves
+      Dot  room  Elm -> Oak
+
+    Vendor costs
+                       as booked       now
+      Oak    room       1,000.00  1,000.00
+      Elm    room          50.00      0.00
+      Group  discount     -20.00      0.00  lost
+      Total             1,030.00  1,000.00
+
+    Guests
+                                paid   share  refund    due
+      Ann  sent a substitute  100.00  100.00       -      -
+      Bea  substitute           0.00   20.00       -  20.00
+      Cat  withdrew           100.00   70.00   30.00      -
+      Dot  attending          100.00  120.00       -  20.00
+
+    Balance
+      Paid             300.00  Vendor costs  1,000.00
+      Still due         40.00  Refunds          30.00
+      Hardship fund    500.00  Left over         0.00
+      Deficit          190.00
+      Total          1,030.00  Total         1,030.00
+
+    """
+}
+
+test "an empty room that's kept says why" {
+  block = Discount { name: "Block", counts: :rooms, minimum: 1, off_once: 20 }
+  trip = Trip {
+    ..trip_with([Booking { ..booking("Oak", 2), deadlines: [] }], []),
+    discounts: [block],
+  }
+
+  expect as_text(settle(trip)).contains("Oak  (empty, but keep it for a discount)")
+}
+
+test "a name can't forge a line of the report" {
+  trip = trip_with([booking("Oak", 2)], [guest("Ann\nBalance", "Oak")])
+  expect as_text(settle(trip)).count("\nBalance") == 1
+}
