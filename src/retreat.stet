@@ -17,7 +17,7 @@ pub data Settlement is Json {
 }
 
 // More effort may find a cheaper plan for a large trip, or one with fewer moves.
-pub const default_effort = 100_000_000
+pub const default_effort = 300_000_000
 
 // Fails with a `mistakes.Mistake` if the trip's entries contradict each other, and with a
 // `regroup.NoPlace` if someone can't be placed. The same trip and effort give the same settlement.

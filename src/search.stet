@@ -38,10 +38,15 @@ type Search {
   counts_discounts: Bool = true,
 }
 
+// How many spaces are reconsidered at once.
+type Round = singles | pairs | triples | all_quickly | all_patiently
+
+const unlimited = Int.max_value()
+
 // How many placings to try for one choice of spaces, beyond one for each party. These trade the
 // time spent on a hard choice against the number of choices that are looked at.
-const tries_for_a_few_spaces = 300
-const tries_for_all_spaces = 50_000
+const quick_tries = 100
+const patient_tries = 50_000
 
 fn Search.new(puzzle: Puzzle) -> Search {
   Search { puzzle, seating: Seating.as_booked(puzzle), order: order_to_try(puzzle) }
@@ -91,42 +96,79 @@ fn Search.keep_spaces_for_discounts(edit self) {
   for space in released[best_count..] { @seating.set_kept(space, false) }
 }
 
+// Goes through the rounds from the cheapest, and starts again whenever one improves the plan.
 fn Search.run(edit self, effort: Size) {
-  stop_at = @seating.steps + effort
-  var round = 1
-  while round <= 4 {
+  var round = Round.singles, stop_at = @seating.steps + effort
+  loop {
     before = @score()
+
+    // No effort is too small to release an empty room, or to look for a substitute's bed.
     match round {
-      // Single spaces are always finished, so no effort is too small to release an empty room.
-      1 => @sweep([], 0, 1, Int.max_value())
-      2 | 3 => @sweep([], 0, round, stop_at)
-      else => @reconsider(every_space(@puzzle), tries_for_all_spaces, stop_at)
+      :singles => @sweep(1, unlimited)
+      :pairs => @sweep(2, if before.unplaced > 0 { unlimited } else { stop_at })
+      :triples => @sweep(3, stop_at)
+      :all_quickly => @reconsider(every_space(@puzzle), quick_tries, stop_at)
+      :all_patiently => @reconsider(every_space(@puzzle), patient_tries, stop_at)
     }
 
-    round = if @score() < before { 1 } else { round + 1 }
+    // Finding everyone a place doesn't use up the effort that's meant for saving money.
+    if before.unplaced > 0 and @seating.unplaced == 0 { stop_at = @seating.steps + effort }
+    round = if @score() < before { :singles } else { Round.all.get(Int(round) + 1) else return }
   }
 }
 
-// Reconsiders each set of `width` spaces that adds some of order[from..] to `chosen`.
-fn Search.sweep(edit self, chosen: [Size], from: Size, width: Int, stop_at: Int) {
-  if chosen.size == width { return @reconsider(chosen, tries_for_a_few_spaces, stop_at) }
+// Reconsiders each set of `width` spaces. Until everyone has a place, it only looks at the sets
+// that include a space where someone unplaced was booked.
+fn Search.sweep(edit self, width: Int, stop_at: Int) {
+  if @seating.unplaced == 0 { return @sweep_around([], 0, width, stop_at, for_party: none) }
+  for party in 0..@puzzle.parties.size {
+    @sweep_around([@puzzle.parties[party].booked[0]], 0, width, stop_at, for_party: party)
+  }
+}
+
+// Reconsiders each set of `width` spaces that adds some of order[from..] to `chosen`. If that's on
+// behalf of a party, it stops once the party has a place.
+fn Search.sweep_around(
+  edit self,
+  chosen: [Size],
+  from: Size,
+  width: Int,
+  stop_at: Int,
+  for_party: Size?,
+) {
+  if for_party is some(party) and @seating.space_of[party] is not none { return }
+  if chosen.size == width { return @reconsider(chosen, quick_tries, stop_at, for_party) }
   for at in from..@order.size {
     if @seating.steps >= stop_at { return }
-    @sweep(chosen + [@order[at]], at + 1, width, stop_at)
+    if chosen.has(@order[at]) { continue }
+    @sweep_around(chosen + [@order[at]], at + 1, width, stop_at, for_party)
   }
 }
 
 // Takes out everyone who is in these spaces or was booked in them, tries each choice of which to
 // keep, and adopts the best plan that it finds. The score never gets worse.
-fn Search.reconsider(edit self, spaces: [Size], extra_tries: Int, stop_at: Int) {
+fn Search.reconsider(
+  edit self,
+  spaces: [Size],
+  extra_tries: Int,
+  stop_at: Int,
+  for_party: Size? = none,
+) {
   var parties = @parties_tied_to(spaces)
+
+  // A room may have lost people of several groups, who are easier to place a group at a time.
+  if for_party is some(target) {
+    group = @puzzle.parties[target].group
+    parties.retain(
+      party => @seating.space_of[party] is not none or @puzzle.parties[party].group == group
+    )
+  }
+
   var best = @score()
   var best_spaces = parties.map(party => @seating.space_of[party])
   var best_kept = spaces.map(space => @seating.is_kept[space])
 
-  // Until everyone has a place, nothing is released that might be needed to make room for them.
-  if best.unplaced > 0 and not best_spaces.has(none) { return }
-
+  is_placing = best.unplaced > 0
   for party in parties { @seating.place(party, none) }
   for space in spaces { @seating.set_kept(space, true) }
   while @seating.steps < stop_at {
@@ -141,7 +183,8 @@ fn Search.reconsider(edit self, spaces: [Size], extra_tries: Int, stop_at: Int) 
       }
     }
 
-    if not @next_choice(spaces) { break }
+    // Nothing is released while it might be needed to give someone a place.
+    if is_placing or not @next_choice(spaces) { break }
   }
 
   for at, space in spaces { @seating.set_kept(space, best_kept[at]) }
@@ -151,7 +194,7 @@ fn Search.reconsider(edit self, spaces: [Size], extra_tries: Int, stop_at: Int) 
 // Returns the most moves with which `outlook` would beat `best`, or none if it can't.
 fn moves_allowed(outlook: Score, best: Score) -> Int? {
   if (outlook.unplaced, outlook.cost) > (best.unplaced, best.cost) { return none }
-  if (outlook.unplaced, outlook.cost) < (best.unplaced, best.cost) { return Int.max_value() }
+  if (outlook.unplaced, outlook.cost) < (best.unplaced, best.cost) { return unlimited }
   if outlook.kept < best.kept { best.moves } else { best.moves - 1 }
 }
 

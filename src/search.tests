@@ -127,3 +127,17 @@ test "rooms are kept for a discount only while it's worth more than they are" {
   score = judge(puzzle, find_plan(puzzle, effort)) else panic("the plan breaks a rule")
   expect score.kept == kept and score.moves == 40 - kept
 }
+
+// Each of 100 full rooms has a newcomer of another group, and 25 more rooms have one guest each.
+test "rooms are cleared for many substitutes of another group, even with no effort" {
+  var puzzle = rooms_of_four(List.filled(100, 3) + List.filled(25, 1))
+  for room in 0..100 { puzzle.parties.push(Party { booked: [room], group: 1 }) }
+  puzzle.group_count = 2
+  expect judge(puzzle, find_plan(puzzle, 0))?.unplaced == 0
+}
+
+test "a room with three groups in it is sorted out, though that takes two more rooms" {
+  var puzzle = Puzzle { ..rooms_of_four([2, 1, 1]), group_count: 3 }
+  for group in 1..3 { puzzle.parties.push(Party { booked: [0], group }) }
+  expect judge(puzzle, find_plan(puzzle, 0)) == Score { unplaced: 0, cost: 0, moves: 4, kept: 3 }
+}
