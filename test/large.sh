@@ -1,0 +1,37 @@
+#!/bin/sh
+# Settles a trip of 10,000 guests, whose best plan is known, with the built program.
+set -eu
+
+# Rooms of four alternate between two labels, and one guest withdrew from each. Two people in every
+# fifth room are a family. Each van has eight seats.
+awk 'BEGIN {
+  terms = "\"cost\": 400, \"deadlines\": [{\"by\": \"2027-03-10\", \"refund\": 400}]"
+  printf "{\"settled_on\": \"2027-03-01\", \"price\": 150, \"ceiling\": 160, \"rooms\": ["
+  for (i = 0; i < 2500; i++) printf "%s{\"name\": \"R%d\", \"capacity\": 4, %s}", i ? "," : "", i, terms
+  printf "], \"vans\": ["
+  for (i = 0; i < 1250; i++) printf "%s{\"name\": \"V%d\", \"capacity\": 8, %s}", i ? "," : "", i, terms
+  printf "], \"families\": ["
+  for (i = 0; i < 10000; i += 20) printf "%s[\"G%d\", \"G%d\"]", i ? "," : "", i, i + 1
+  printf "], \"guests\": ["
+  for (i = 0; i < 10000; i++) {
+    printf "%s{\"name\": \"G%d\", \"paid\": 150, \"room\": \"R%d\", \"van\": \"V%d\", ", i ? "," : "", i, int(i / 4), int(i / 8)
+    printf "\"shares_with\": \"%s\", ", int(i / 4) % 2 ? "men" : "women"
+    printf "\"status\": \"%s\"}", i % 4 == 3 ? "withdrew" : "attending"
+  }
+  print "]}"
+}' > trip.json
+
+"$PROGRAM" trip.json > report
+
+expect_count() {
+  count=$(grep -c -- "$2" report || true)
+  [ "$count" = "$1" ] || { echo "expected $1 lines with '$2', but got $count"; exit 1; }
+}
+
+# Each label's 3,750 guests need 938 rooms, and all 7,500 need 938 vans. Only those in the rooms and
+# vans that are released have to move.
+expect_count 624 '^  R.*(release)'
+expect_count 312 '^  V.*(release)'
+expect_count 1872 ' room .* -> '
+expect_count 1872 ' van .* -> '
+expect_count 2500 ' withdrew .* 149\.76 '
