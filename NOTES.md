@@ -29,3 +29,27 @@ The spec is silent on these. Each says what the program does today.
 6. The trip only counts on money that it can really get: nothing back from a vendor after the
    deadline, no discount below its minimum, and no more than the hardship fund holds.
 7. Someone who withdrew is never asked for more, and never gets back more than they paid.
+
+## Other rules
+- A deadline includes its own day. If several haven't passed, the largest refund applies.
+- An empty room or van is released even if nothing comes back, unless keeping it earns a discount
+  that's worth more. Nobody is moved just to release one that saves nothing.
+- Discounts add up, so a higher tier is entered as the extra amount that it gives. A percentage is
+  entered as an amount. A discount on guests counts substitutes, and not those who withdrew.
+- An extra that's per trip is only canceled if nobody attends.
+- A booking that already breaks a rule, such as an overfull room or a family in two rooms, is put
+  right by moves. If that can't be done, nothing is settled, and the message names who has no place.
+- Members of a family who were booked in different vans needn't end up in one. Those who were booked
+  in the same van stay together.
+- A family whose members have different labels has its room to itself. Labels don't matter in vans.
+- A substitute starts in the bed and seat of the guest they replace, but is only in a family or kept
+  apart from someone if their own name is listed.
+- Names and labels are compared exactly, so "Women" and "women" don't share. No two people, rooms
+  or vans have the same name, and nobody is in two families.
+- A guest who paid more than their share is refunded the difference, and one who paid less owes it.
+- If someone withdrew before paying their part of the loss, the rest falls first on any surplus that
+  would have gone to other refunds, and then on the surcharge.
+- Equal parts are whole cents, rounded in the trip's favor. The odd cents are left over, and so is
+  any surplus once those who withdrew are refunded in full.
+- An amount is from 0.00 to 1,000,000,000.00, so that totals can't overflow. A trip is refused if
+  its price is above its ceiling, a refund is above its cost, or its discounts are above its costs.
