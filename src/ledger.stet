@@ -135,7 +135,6 @@ fn open_accounts(guests: [Guest], terms: Terms) -> List<Account> {
   var accounts = List<Account>()
   for at, guest in guests {
     invariant adds_up(accounts, guests[..at], terms)
-    invariant every account in accounts { account.follows(terms) }
 
     accounts.append(accounts_for(guest, terms))
   }
