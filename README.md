@@ -64,7 +64,7 @@ fn main() {
 ## How it settles
 
 It looks for the lowest bill, and then for the fewest moves. On a small trip it tries everything. On
-a larger one it stops after a second or two with the best plan so far, and `--effort N` makes it
+a larger one it stops within a few seconds with the best plan so far, and `--effort N` makes it
 search longer. 10,000 guests take about 4 seconds.
 
 The bill is then covered in this order:

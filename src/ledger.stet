@@ -43,13 +43,16 @@ pub spec fn Account.is_fair(self, ceiling: Money) -> Bool {
 }
 
 // The fund isn't overdrawn, a deficit is only stated once it's empty, and it's only drawn on when
-// nothing is left over.
-pub spec fn Ledger.spares(self, fund: Money) -> Bool {
-  @subsidy <= fund
-    and (@deficit == 0 or @subsidy == fund)
-    and (@leftover == 0 or @subsidy + @deficit == 0)
+// nothing is left over and nobody can be surcharged any more.
+pub spec fn Ledger.spares_the_fund(self, trip: Trip) -> Bool {
+  is_at_ceiling = trip.price + @surcharge == trip.ceiling
+  nobody_attends = trip.guests.all(guest => guest.status is :withdrew)
+  @subsidy <= trip.hardship_fund
+    and (@deficit == 0 or @subsidy == trip.hardship_fund)
+    and if @subsidy + @deficit > 0 { @leftover == 0 and (is_at_ceiling or nobody_attends) }
 }
 
+// What was paid toward a guest's place, by them and any substitute.
 pub spec fn received(guest: Guest) -> Money {
   if guest.status is :replaced_by(substitute) { guest.paid + substitute.paid } else { guest.paid }
 }
@@ -64,11 +67,7 @@ pub fn share_out(trip: Trip, cost: Money, saved: Money) -> Ledger {
     if account.role is :attending { account.outlay() == trip.price + result.surcharge }
   }
 
-  claim result.spares(trip.hardship_fund)
-  claim if result.subsidy + result.deficit > 0
-      and trip.guests.any(guest => guest.status is not :withdrew) {
-    trip.price + result.surcharge == trip.ceiling
-  }
+  claim result.spares_the_fund(trip)
 
   attending = trip.guests.count(guest => guest.status is not :withdrew)
   gap = cost - trip.price * attending
@@ -142,6 +141,8 @@ fn open_accounts(guests: [Guest], terms: Terms) -> List<Account> {
   accounts
 }
 
+// The accounts hold every payment, and in the end bring in the price of each place that's filled
+// and the forfeit of each that isn't.
 spec fn adds_up(accounts: [Account], guests: [Guest], terms: Terms) -> Bool {
   accounts.sum(account => account.paid) == guests.sum(guest => received(guest))
     and accounts.sum(account => account.paid)

@@ -1,5 +1,5 @@
-// The rules for who may be put where. They're stated on the trip as it was entered, and share no
-// code with the search, whose every answer is checked against them.
+// The rules for who may be put where. They're stated on the trip's own names, and not on the
+// search's parties and groups, so that they can check each of its answers.
 import ./trip { Booking, Kind, Traveler, Trip }
 
 // What becomes of one room or van.

@@ -27,7 +27,7 @@ pub fn settle(trip: Trip, effort: Size = default_effort) -> Settlement {
   }
 
   claim if succeeds {
-    result.ledger.balances() and result.ledger.spares(trip.hardship_fund)
+    result.ledger.balances() and result.ledger.spares_the_fund(trip)
   }
 
   claim if succeeds {
