@@ -190,3 +190,104 @@ test "in any sound trip, each guest has their own account, and is where the move
 
   expect accounts == []
 }
+
+// A room whose beds were all booked under one label. `substitute` is a name and a label.
+data Lodge {
+  name: Text,
+  beds: u32,
+  label: Text,
+  withdrew: Int = 0,
+  substitute: (Text, Text)? = none,
+}
+
+// A bed costs 100.00. In each room, those who withdrew come first, and one who was replaced last.
+fn full_house(lodges: [Lodge]) -> Trip {
+  var trip = Trip { ..trip_with([], []), settled_on: march(8), ceiling: 110 }
+  for lodge in lodges {
+    trip.rooms.push(booking(lodge.name, lodge.beds, Money.units(10_000 * Int(lodge.beds))))
+    for bed in 1..=lodge.beds {
+      var status: Status = if bed <= lodge.withdrew { :withdrew } else { :attending }
+      if bed == lodge.beds and lodge.substitute is some((name, label)) {
+        status = replaced_by(name, label)
+      }
+
+      trip.guests.push(guest("{lodge.name} {bed}", lodge.name, status, lodge.label))
+    }
+  }
+
+  trip
+}
+
+fn men_and_sue(left_oak: Int, left_elm: Int) -> Trip {
+  full_house([
+    Lodge { name: "Nook", beds: 2, label: "men" },
+    Lodge { name: "Oak", beds: 8, label: "men", withdrew: left_oak },
+    Lodge { name: "Elm", beds: 8, label: "men", withdrew: left_elm },
+    Lodge { name: "Ash", beds: 8, label: "men", substitute: ("Sue", "women") },
+  ])
+}
+
+// Expects the trip to keep all its rooms, with nothing to refund or to make up.
+fn settle_evenly(trip: Trip, moves: Int, vendor_costs: Money) -> Settlement {
+  settlement = settle(trip)
+  expect settlement.moves.size == moves and settlement.ledger.vendor_costs == vendor_costs
+  expect settlement.rooms.all(room => not room.is_released)
+  expect settlement.ledger is Ledger { refunds: 0, surcharge: 0, deficit: 0, .. }
+  settlement
+}
+
+fn Settlement.room_of(self, person: Str) -> Placement {
+  @rooms.first_where(room => room.people.has(person)) else panic("everyone has a room")
+}
+
+test "two men take spare beds so that Sue can have their room, in whatever order it's entered" {
+  (left_oak, left_elm) = (each(0..5), each(0..5))
+  if left_oak + left_elm == 0 { return }
+  var trip = men_and_sue(left_oak, left_elm)
+  if each(false, true) {
+    trip.rooms.reverse()
+    trip.guests.reverse()
+  }
+
+  settlement = settle_evenly(trip, moves: 3, vendor_costs: 2600)
+  if (left_oak, left_elm) == (2, 2) { expect settlement.room_of("Sue").name == "Nook" }
+}
+
+test "a family moves as one so that Sue can have their room" {
+  trip = Trip { ..men_and_sue(3, 3), families: [["Nook 1", "Nook 2"]] }
+  settlement = settle_evenly(trip, moves: 3, vendor_costs: 2600)
+  expect settlement.room_of("Sue").name == "Nook"
+  expect settlement.room_of("Nook 1").people.has("Nook 2")
+  expect settlement.room_of("Nook 1").name is "Oak" | "Elm"
+}
+
+test "25 men and Sue can't be placed when the men would have only 24 beds" {
+  expect settle(men_and_sue(0, 0)) fails regroup.NoPlace { kind: :room, people: ["Sue"] }
+}
+
+test "men who outgrow their room trade it for a larger one" {
+  trip = full_house([
+    Lodge { name: "Nook", beds: 2, label: "men" },
+    Lodge { name: "Fir", beds: 4, label: "women" },
+    Lodge { name: "Oak", beds: 8, label: "women", substitute: ("Tom", "men") },
+    Lodge { name: "Elm", beds: 8, label: "women" },
+    Lodge { name: "Yew", beds: 4, label: "women" },
+    Lodge { name: "Ash", beds: 8, label: "women", withdrew: 2 },
+  ])
+  room = settle_evenly(trip, moves: 7, vendor_costs: 3400).room_of("Tom")
+  expect room.people == ["Nook 1", "Nook 2", "Tom"] and room.name is "Fir" | "Yew"
+}
+
+test "two substitutes are placed among four labels" {
+  trip = full_house([
+    Lodge { name: "A", beds: 4, label: "boys", withdrew: 1 },
+    Lodge { name: "B", beds: 8, label: "men", withdrew: 2 },
+    Lodge { name: "C", beds: 8, label: "boys", withdrew: 1 },
+    Lodge { name: "D", beds: 6, label: "boys", withdrew: 1 },
+    Lodge { name: "E", beds: 8, label: "men", withdrew: 2, substitute: ("Sue", "women") },
+    Lodge { name: "F", beds: 4, label: "girls", substitute: ("Tim", "boys") },
+    Lodge { name: "G", beds: 8, label: "boys", withdrew: 5 },
+  ])
+  expect settle_evenly(trip, moves: 5, vendor_costs: 4600).room_of("Sue")
+    == Placement { name: "A", is_released: false, people: ["Sue"] }
+}
