@@ -1,4 +1,4 @@
-import ./samples { booking, guest, march, replaced_by, trip_with }
+import ./samples { booking, guest, march, placeable_trip, replaced_by, trip_with }
 import ./trip { Discount, Guest }
 
 const effort = 1_000_000
@@ -86,4 +86,12 @@ test "vans are shared across labels, and someone who had no seat isn't given one
   trip.guests[3].van = "Blue"
   trip.guests[3].shares_with = "men"
   expect layout(trip, :van) == "Ann Dot|released"
+}
+
+test "an ordinary retreat in which everyone can be placed is never refused" (
+  seed: u64,
+  kind: Kind,
+) {
+  set_time_limit(120s)
+  expect regroup(placeable_trip(seed), kind, effort) succeeds
 }
