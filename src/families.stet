@@ -1,0 +1,61 @@
+// Decides whether families fit in the free places of some spaces, going by their sizes alone.
+//
+// It fills one space at a time. Families of one size are alike, so all that matters at the next
+// space is how many of each size still wait, and an ordinary retreat has few such states.
+
+// A search forgets what it has seen beyond this many states, so that effort can't use up memory.
+pub const max_remembered = 500_000
+
+// The families that have yet to be placed, part of the way through filling a space.
+data Filling {
+  waiting: List<Size>,  // How many there are of each size, from the largest.
+  space: Size,
+  free: Int,
+  from: Size = 0,  // The space takes no more of the sizes before this one.
+  spare: Int,      // How many more places can be left empty.
+}
+
+// Returns false if the families can't fit. It's exact unless `effort` runs out, and then it's true.
+pub fn may_fit(family_sizes: [Int], free_places: [Int], edit effort: Int) -> Bool {
+  runs = family_sizes.sorted_by(size => -size).group_by(size => size).entry_list()
+  sizes = runs.map(run => run.key)
+  frees = free_places.filter(free => free > 0).sorted_by(free => -free)
+  effort -= 50 + 10 * (family_sizes.size + free_places.size)
+
+  var seen = Set<(Size, List<Size>)>()
+  var to_try: List<Filling> = [
+    Filling {
+      waiting: runs.map(run => run.value.size),
+      space: 0,
+      free: frees.first() else 0,
+      spare: frees.sum() - family_sizes.sum(),
+    },
+  ]
+  while to_try.pop() is some(filling) {
+    largest = filling.waiting.find_where(count => count > 0) else return true
+    if filling.spare < 0 or sizes[largest] > frees[filling.space] { continue }
+    effort -= 15 + sizes.size
+    if effort < 0 { return true }
+
+    var is_full = true
+    for at, size in reverse sizes {
+      if filling.waiting[at] == 0 or size > filling.free { continue }
+      is_full = false
+      if at < filling.from { continue }
+      var next = Filling { ..filling, free: filling.free - size, from: at }
+      next.waiting[at] -= 1
+      to_try.push(next)
+    }
+
+    // It never helps to leave out a family that fits.
+    if not is_full { continue }
+    space = filling.space + 1
+    free = frees.get(space) else continue
+    if seen.size >= max_remembered { seen.clear() }
+    if seen.add((space, filling.waiting)) {
+      to_try.push(Filling { ..filling, space, free, from: 0, spare: filling.spare - filling.free })
+    }
+  }
+
+  false
+}

@@ -1,0 +1,35 @@
+import random
+
+fn fits_with(effort: Int, sizes: [Int], frees: [Int]) -> Bool {
+  var left = effort
+  may_fit(sizes, frees, edit left)
+}
+
+// Tries every space for every family.
+fn fits_by_brute_force(sizes: [Int], edit frees: [Int]) -> Bool {
+  [size, ..] = sizes else return true
+  for at in 0..frees.size {
+    frees[at] -= size
+    fits = frees[at] >= 0 and fits_by_brute_force(sizes[1..], edit frees)
+    frees[at] += size
+    if fits { return true }
+  }
+
+  false
+}
+
+test "families fit just when brute force says so, and too little effort never rules them out" {
+  var rng = random.new(each(0..1000))
+  sizes = List.filled_by(rng.below(9), _ => rng.between(2, 6))
+  var frees = List.filled_by(rng.below(6), _ => rng.below(12))
+  fits = fits_by_brute_force(sizes, edit frees)
+  expect fits_with(1_000_000, sizes, frees) == fits
+  expect fits_with(rng.below(400), sizes, frees) or not fits
+}
+
+test "couples and fours can't fill vans with an odd number of seats" {
+  vans = List.filled_by(20, at => 3 + at % 5 * 2)  // These have 140 seats, and 120 can be used.
+  families = List.filled(30, 2) + List.filled(15, 4)
+  expect fits_with(1_000_000, families, vans)
+  expect not fits_with(1_000_000, families + [2], vans)
+}
