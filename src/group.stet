@@ -1,0 +1,210 @@
+// Fits one group, whose parties may share, into the spaces that it's given.
+import random
+import ./families
+import ./seating { Party, Puzzle }
+
+// `found` holds a space for each party. `unknown` means that the effort ran out.
+pub type Answer = found(List<Size>) | impossible | unknown
+
+pub type Group {
+  pub readonly members: List<Size>,   // The parties' positions in the Puzzle.
+  pub readonly parties: List<Party>,  // Here, `avoids` holds positions in this list.
+  pub readonly people: Int,
+  // No k spaces can hold more than most_in[k] of the people, since some are kept apart. The list
+  // ends once that's everyone.
+  most_in: List<Int>,
+}
+
+pub fn groups_of(puzzle: Puzzle) -> List<Group> {
+  var members = List.filled(puzzle.group_count, List<Size>()), position = List<Size>()
+  for at, party in puzzle.parties {
+    position.push(members[party.group].size)
+    members[party.group].push(at)
+  }
+
+  members.filter(list => not list.is_empty()).map(list => {
+    parties = list.map(at => {
+      party = puzzle.parties[at]
+      in_group = party.avoids.filter(other => puzzle.parties[other].group == party.group)
+      Party { ..party, avoids: Set.of(in_group.map(other => position[other])).keys() }
+    })
+
+    Group {
+      members: list,
+      people: parties.sum(party => party.size()),
+      most_in: most_in_spaces(parties),
+      parties,
+    }
+  })
+}
+
+// Splits the parties into sets that all avoid each other. Each space takes at most one of a set.
+fn most_in_spaces(parties: [Party]) -> List<Int> {
+  var most_in: List<Int> = [0], is_used = List.filled(parties.size, false)
+  for first in List.filled_by(parties.size, at => at).sorted_by(at => -parties[at].avoids.size) {
+    if is_used[first] { continue }
+    var sizes = List<Int>(), candidates = parties[first].avoids.filter(other => not is_used[other])
+    candidates.sort_by(at => parties[at].avoids.size)
+    candidates.push(first)
+    while candidates.pop() is some(next) {
+      is_used[next] = true
+      sizes.push(parties[next].size())
+      avoided = Set.of(parties[next].avoids)
+      candidates.retain(other => avoided.has(other))
+    }
+
+    most_in.grow_to(sizes.size + 1, 0)
+    for rank, size in sizes.sorted_by(size => -size) { most_in[rank + 1] += size }
+  }
+
+  for count in 1..most_in.size { most_in[count] += most_in[count - 1] }
+  most_in
+}
+
+// Returns a number of spaces below which the group can't fit, or none if even all of these are too
+// few. The capacities are sorted from the largest.
+pub fn Group.spaces_needed(self, capacities: [Int]) -> Size? {
+  if @parties.any(party => party.size() > (capacities.first() else 0)) { return none }
+
+  // short[k] is how many people don't fit in the k largest spaces, and need places in the rest.
+  var places = 0, needed = 0
+  for count, capacity in capacities {
+    if @most_in.get(count) is some(most) { needed = max(needed, places + @people - most) }
+    places += capacity
+    if count + 2 >= @most_in.size and places >= needed { return count + 1 }
+  }
+
+  none
+}
+
+// Looks for any way to fit the group in these spaces, which are sorted from the largest. Parties
+// stay where they were booked if they readily can.
+pub fn Group.fit(self, puzzle: Puzzle, spaces: [Size], edit effort: Int) -> Answer {
+  capacities = spaces.map(space => puzzle.spaces[space].capacity)
+  effort -= 50 + spaces.size + @parties.size
+  if @spaces_needed(capacities) is none { return :impossible }
+
+  // A search that starts badly can take very long to recover. So it starts again and again, with
+  // more patience each time, and with those who were hard to place nearer the front.
+  var fitting = Fitting {
+    parties: @parties,
+    spaces,
+    capacities,
+    free: capacities,
+    slot_of: List.filled(@parties.size, none),
+    blame: List.filled(@parties.size, 0),
+    rng: random.new(effort),
+  }
+
+  while effort > 0 {
+    answer = fitting.attempt(edit effort)
+    if answer is not :unknown { return answer }
+    fitting.attempts += 1
+  }
+
+  :unknown
+}
+
+// A slot is a position in `spaces`.
+type Fitting {
+  parties: [Party],
+  spaces: [Size],
+  capacities: [Int],
+  free: List<Int>,
+  slot_of: List<Size?>,
+  blame: List<Int>,  // How often each party has been left with nowhere to go.
+  rng: random.Rng,
+  attempts: Int = 0,
+}
+
+// A depth-first search, which is exact unless it meets too many dead ends. Only those who avoid
+// someone can lead to one, since the families' sizes are checked at each step. So they go first.
+fn Fitting.attempt(edit self, edit effort: Int) -> Answer {
+  order = List.filled_by(@parties.size, at => at).sorted_by(at => {
+    party = @parties[at]
+    (party.avoids.is_empty(), -@blame[at], -party.size(), -party.avoids.size)
+  })
+
+  searched = order.count(at => not @parties[at].avoids.is_empty() or @parties[at].size() > 1)
+  effort -= 30 * order.size
+  for party in order { @place(party, none) }
+
+  // untried[i] holds the slots that order[i] has yet to try.
+  var untried = List<List<Size>>(), dead_ends = 0
+  while effort > 0 and dead_ends <= 10 + @attempts {
+    depth = untried.size
+    sizes = order[depth..searched].map(at => Int(@parties[at].size())).filter(size => size > 1)
+    effort -= searched - depth
+    if sizes.is_empty() or families.may_fit(sizes, @free, edit effort) {
+      if depth == searched { return :found(@finish(order[depth..])) }
+      untried.push(@choices(order[depth], edit effort))
+    }
+
+    if untried.size == depth or untried[depth].is_empty() {
+      dead_ends += 1
+      if untried.size > 0 { @blame[order[untried.size - 1]] += 1 }
+    }
+
+    while untried.last() is some(slots) and slots.is_empty() {
+      @place(order[untried.size - 1], none)
+      untried.truncate(untried.size - 1)
+    }
+
+    if untried.is_empty() { return :impossible }
+    @place(order[untried.size - 1], untried[untried.size - 1].pop())
+  }
+
+  :unknown
+}
+
+fn Fitting.place(edit self, party: Size, slot: Size?) {
+  if @slot_of[party] is some(from) { @free[from] += @parties[party].size() }
+  if slot is some(to) { @free[to] -= @parties[party].size() }
+  @slot_of[party] = slot
+}
+
+// Returns the slots that a party can take, with the most promising last. That's where it was
+// booked, though every other attempt ignores the bookings in case they mislead.
+fn Fitting.choices(edit self, party: Size, edit effort: Int) -> List<Size> {
+  moving = @parties[party]
+  var is_open = @free.map(free => free >= moving.size())
+  for other in moving.avoids {
+    if @slot_of[other] is some(slot) { is_open[slot] = false }
+  }
+
+  var ranked = List<(Int, Int, Int, Size)>()
+  for slot, space in @spaces {
+    if not is_open[slot] { continue }
+    moves = if @attempts % 2 == 0 { moving.moves_to(space) } else { 0 }
+    ranked.push((moves, -@free[slot], @rng.below(@spaces.size), slot))
+  }
+
+  effort -= 20 + @spaces.size + moving.avoids.size + 10 * ranked.size
+  ranked.sort()
+
+  // Empty spaces of one size are alike, so one of them is enough to try.
+  var empty_sizes = Set<Int>()
+  ranked
+    .map(choice => choice.3)
+    .filter(slot => @free[slot] < @capacities[slot] or empty_sizes.add(@capacities[slot]))
+    .reversed()
+}
+
+// Places the single guests who avoid nobody, for whom any free place will do, and returns
+// everyone's space.
+fn Fitting.finish(edit self, singles: [Int]) -> List<Size> {
+  slot_at = Map.of_pairs(List.filled_by(@spaces.size, slot => (@spaces[slot], slot)))
+  for party in singles {
+    home = slot_at.get(@parties[party].booked[0]) else continue
+    if @free[home] > 0 { @place(party, home) }
+  }
+
+  var slot = 0
+  for party in singles {
+    if @slot_of[party] is not none { continue }
+    while @free[slot] == 0 { slot += 1 }
+    @place(party, slot)
+  }
+
+  @slot_of.map(placed => @spaces[placed else panic("everyone is placed")])
+}

@@ -1,0 +1,72 @@
+import ./seating { Space }
+
+fn puzzle_with(capacities: [Int], parties: [Party]) -> Puzzle {
+  spaces = capacities.sorted().reversed().map(capacity => Space { capacity, saving: 0 })
+  Puzzle {
+    spaces,
+    parties: copy parties,
+    group_count: 1,
+    discounts: List.filled(spaces.size + 1, 0),
+  }
+}
+
+fn fit_with(effort: Int, puzzle: Puzzle) -> Answer {
+  var left = effort
+  groups_of(puzzle)[0].fit(puzzle, List.filled_by(puzzle.spaces.size, at => at), edit left)
+}
+
+fn keep_apart(edit parties: [Party], apart: [Size]) {
+  for party in apart {
+    parties[party].avoids.append(apart.filter(other => other != party))
+  }
+}
+
+// Says whether the first parties may have these spaces.
+fn keeps_the_rules(puzzle: Puzzle, spaces: [Size]) -> Bool {
+  var free = puzzle.spaces.map(space => space.capacity)
+  for at, space in spaces {
+    free[space] -= puzzle.parties[at].size()
+    if free[space] < 0 or puzzle.parties[at].avoids.any(other => spaces.get(other) == space) {
+      return false
+    }
+  }
+
+  true
+}
+
+fn fits_by_brute_force(puzzle: Puzzle, spaces: [Size] = []) -> Bool {
+  if not keeps_the_rules(puzzle, spaces) { return false }
+  if spaces.size == puzzle.parties.size { return true }
+  for space in 0..puzzle.spaces.size {
+    if fits_by_brute_force(puzzle, spaces + [space]) { return true }
+  }
+
+  false
+}
+
+test "a group fits just when brute force says so, and too little effort leaves that unknown" {
+  var rng = random.new(each(0..1000))
+  capacities = List.filled_by(rng.between(1, 4), _ => rng.between(1, 7))
+  var parties = List.filled_by(rng.between(1, 8), _ => Party {
+    booked: List.filled(max(1, rng.between(-1, 3)), rng.below(capacities.size)),
+  })
+
+  for _ in 0..rng.below(8) {
+    keep_apart(edit parties, rng.sample(List.filled_by(parties.size, at => at), rng.between(1, 3)))
+  }
+
+  puzzle = puzzle_with(capacities, parties)
+  for effort in [rng.below(1500), 1_000_000] {
+    match fit_with(effort, puzzle) {
+      :found(spaces) => expect spaces.size == parties.size and keeps_the_rules(puzzle, spaces)
+      :impossible => expect not fits_by_brute_force(puzzle)
+      :unknown => expect effort < 1500
+    }
+  }
+}
+
+test "21 people can't be kept apart in 20 spaces, which takes no effort to see" {
+  var parties = List.filled(21, Party { booked: [0] })
+  keep_apart(edit parties, List.filled_by(21, at => at))
+  expect fit_with(0, puzzle_with(List.filled_by(20, at => at + 1), parties)) == :impossible
+}
