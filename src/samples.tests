@@ -29,9 +29,9 @@ pub fn trip_with(rooms: [Booking], guests: [Guest]) -> Trip {
   Trip { settled_on: march(1), price: 100, ceiling: 120, rooms: copy rooms, guests: copy guests }
 }
 
-// A trip of up to 20 rooms, 20 vans and 120 guests in which everyone can be placed, since it's drawn
-// from an arrangement that keeps the rules. That has few places to spare, or none. Then some or all
-// of the guests are booked somewhere else.
+// A trip of up to 20 rooms, 20 vans and 120 guests in which everyone can be placed, since it's
+// drawn from an arrangement that keeps the rules. That has few places to spare, or none. Then some
+// or all of the guests are booked somewhere else.
 pub fn placeable_trip(seed: u64) -> Trip {
   var rng = random.new(seed), trip = trip_with([], []), parties = List<List<Guest>>()
   (label_count, largest_family) = (1 + rng.below(8), 1 + rng.below(6))

@@ -3,7 +3,9 @@
 // Finding the best plan is bin packing, so this starts from the bookings and improves on them. It
 // reconsiders each space alone, then each pair and each triple, and at last all of them at once. On
 // a small trip that last step finishes, and the plan is the best there is. On a large one, the
-// search stops when its effort is spent.
+// search stops when its effort is spent. If that leaves someone without a place, it starts over
+// from an allotment, which is slower to find but misses nothing.
+import ./allotment
 import ./seating { Packing, Puzzle, Seating }
 import ./trip { Money }
 
@@ -12,13 +14,21 @@ pub data Plan { space_of: List<Size?>, is_kept: List<Bool> }
 
 // `effort` is about how many times the search may look at a party or a space.
 pub fn find_plan(puzzle: Puzzle, effort: Size) -> Plan {
-  var search = Search.new(puzzle)
+  var placed = Search.new(puzzle)
+  if placed.seating.unplaced > 0 { placed.run(effort) }
+  if placed.seating.unplaced > 0 {
+    :found(spaces) = allotment.place_everyone(puzzle, effort) else return placed.plan()
+    for party, space in spaces { placed.seating.place(party, space) }
+  }
+
+  // Finding everyone a place doesn't use up the effort that's meant for saving money.
+  var search = copy placed
   search.run(effort)
   if puzzle.discounts.all(discount => discount == 0) { return search.plan() }
 
   // A few spaces at a time can't get past a discount's minimum, even if it pays to go well below
   // it. So a second search releases all that it can, and then takes back what's worth keeping.
-  var from_below = Search { ..Search.new(puzzle), counts_discounts: false }
+  var from_below = Search { ..placed, counts_discounts: false }
   from_below.run(effort)
   from_below.counts_discounts = true
   from_below.keep_spaces_for_discounts()
@@ -96,9 +106,11 @@ fn Search.keep_spaces_for_discounts(edit self) {
   for space in released[best_count..] { @seating.set_kept(space, false) }
 }
 
-// Goes through the rounds from the cheapest, and starts again whenever one improves the plan.
+// Goes through the rounds from the cheapest, and starts again whenever one improves the plan. If
+// it begins with people unplaced, it stops once they all have a place.
 fn Search.run(edit self, effort: Size) {
-  var round = Round.singles, stop_at = @seating.steps + effort
+  stop_at = @seating.steps + effort
+  var round = Round.singles
   loop {
     before = @score()
 
@@ -111,8 +123,7 @@ fn Search.run(edit self, effort: Size) {
       :all_patiently => @reconsider(every_space(@puzzle), patient_tries, stop_at)
     }
 
-    // Finding everyone a place doesn't use up the effort that's meant for saving money.
-    if before.unplaced > 0 and @seating.unplaced == 0 { stop_at = @seating.steps + effort }
+    if before.unplaced > 0 and @seating.unplaced == 0 { return }
     round = if @score() < before { :singles } else { Round.all.get(Int(round) + 1) else return }
   }
 }

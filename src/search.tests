@@ -93,6 +93,25 @@ test "on a small trip, the plan is the cheapest and then has the fewest moves" {
   }
 }
 
+test "an allotment is found just when brute force finds a plan, or the effort runs out" {
+  set_time_limit(120s)
+  puzzle = small_puzzle(u64(each(0..600)))
+  for given in [0, 500, 2000, effort] {
+    match allotment.place_everyone(puzzle, given) {
+      :found(spaces) => {
+        plan = Plan {
+          space_of: spaces.map(space => some(space)),
+          is_kept: puzzle.spaces.map(_ => true),
+        }
+
+        expect judge(puzzle, plan)?.unplaced == 0
+      }
+      :impossible => expect best_by_brute_force(puzzle) is none
+      :unknown => expect given < effort
+    }
+  }
+}
+
 test "the emptiest room is the one that's released" {
   plan = find_plan(rooms_of_four([3, 1, 3]), effort)
   expect plan.is_kept == [true, false, true] and plan.space_of == [0, 0, 0, 0, 2, 2, 2]

@@ -1,0 +1,289 @@
+// Finds everyone a place, or shows that there's no way to, by allotting the spaces among the
+// groups.
+//
+// It gives one group its spaces at a time. Spaces of one capacity, a class, are alike, so all that
+// matters to the next group is how many of each class are left. That keeps the search small.
+import ./families { max_remembered }
+import ./group { Answer, Group, groups_of }
+import ./seating { Party, Puzzle }
+
+// Any plan that it finds has as few moves as the rest of the effort could get it down to.
+pub fn place_everyone(puzzle: Puzzle, effort: Size) -> Answer {
+  var allotment = Allotment.new(puzzle, effort) else return :impossible
+  var answer = allotment.search(max_moves: none)
+  while answer is :unknown and allotment.effort > 0 {
+    allotment.patience *= 2
+    allotment.fitted.retain((_, fit) => fit is not :unknown)
+    answer = allotment.search(max_moves: none)
+  }
+
+  :found(first) = answer else return answer
+
+  // A low limit is quick to try, so this works up from one until it can bisect.
+  var best = first, fewest = 0
+  while fewest < moves_in(puzzle.parties, best) and allotment.effort > 0 {
+    max_moves = min(2 * fewest, (fewest + moves_in(puzzle.parties, best)) / 2)
+    if allotment.search(max_moves) is :found(better) {
+      best = better
+    } else {
+      fewest = max_moves + 1
+    }
+  }
+
+  :found(best)
+}
+
+fn moves_in(parties: [Party], spaces: [Size]) -> Int {
+  var moves = 0
+  for at, party in parties { moves += party.moves_to(spaces[at]) }
+  moves
+}
+
+// `holdings` is sorted from the most people.
+data Class { capacity: Int, spaces: List<Size>, holdings: List<Holding> }
+
+// How many people of one group were booked in a space.
+data Holding { group: Size, space: Size, people: Int }
+
+type Allotment {
+  puzzle: read Puzzle,
+  groups: List<Group>,   // From the smallest, so that the largest can just take what's left.
+  classes: List<Class>,  // From the largest.
+  // By a group and a class, the spaces where that group was booked, from the one with most of it.
+  homes: Map<(Size, Size), List<Size>>,
+  needs: List<Need>,                                // needs[g] is for all the groups from g on.
+  fitted: Map<(Size, List<Size>), Answer> = Map(),  // By a group, and its spaces in each class.
+  patience: Int = 1,                                // This scales the effort that one fit may take.
+  effort: Int,
+}
+
+data Need { people: Int, spaces: Int }
+
+// Returns none if some group wouldn't fit even with every space to itself.
+fn Allotment.new(puzzle: Puzzle, effort: Size) -> Allotment? {
+  groups = groups_of(puzzle).sorted_by(each => each.people)
+  capacities = puzzle.spaces.map(space => space.capacity).sorted_by(capacity => -capacity)
+  var needs = List.filled(groups.size + 1, Need { people: 0, spaces: 0 })
+  var booked = List.filled(puzzle.spaces.size, Map<Size, Int>())
+  for at, each in reverse groups {
+    spaces = try each.spaces_needed(capacities)
+    needs[at] = Need {
+      people: needs[at + 1].people + each.people,
+      spaces: needs[at + 1].spaces + spaces,
+    }
+
+    for home in each.parties.flat_map(party => party.booked) { booked[home].increment(at) }
+  }
+
+  var by_capacity = Map<Int, Class>()
+  for space, holders in booked {
+    capacity = puzzle.spaces[space].capacity
+    edit class = by_capacity.get_or_insert(capacity, Class { capacity, spaces: [], holdings: [] })
+    class.spaces.push(space)
+    for holder, people in holders {
+      class.holdings.push(Holding { group: holder, space, people })
+    }
+  }
+
+  var classes = by_capacity.values().sorted_by(class => -class.capacity)
+  var homes = Map<(Size, Size), List<Size>>()
+  for at in 0..classes.size {
+    classes[at].holdings.sort_by(holding => -holding.people)
+    for holding in classes[at].holdings {
+      homes.get_or_insert((holding.group, at), []).push(holding.space)
+    }
+  }
+
+  Allotment { puzzle, groups, classes, homes, needs, effort }
+}
+
+// The earlier groups are fitted, and this one has taken some spaces.
+data Step {
+  group: Size,
+  taken: List<Size>,  // How many spaces of each class it has.
+  left: List<Size>,
+  from: Size = 0,  // It takes no more of the classes before this one.
+  moves: Int,      // The earlier groups' moves.
+}
+
+// A depth-first search. Without a limit on the moves, it's exact unless it answers `unknown`.
+fn Allotment.search(edit self, max_moves: Int?) -> Answer {
+  var fits = List<List<Size>>(), seen = Map<(Size, List<Size>), Int>(), is_sure = true
+  var to_try: List<Step> = [@first_step(0, @classes.map(class => class.spaces.size), 0)]
+  while to_try.pop() is some(step) {
+    fits.truncate(step.group)
+    if step.group == @groups.size {
+      spaces = @combine(fits)
+      if max_moves is some(limit) and moves_in(@puzzle.parties, spaces) > limit { continue }
+      return :found(spaces)
+    }
+
+    if not @has_enough(step) { continue }
+    if @effort <= 0 { return :unknown }
+    @effort -= 20 + 3 * @classes.size
+    if max_moves is some(limit) and @fewest_moves(step) > limit { continue }
+    answer = @fit(step)
+    if answer is :unknown { is_sure = false }
+
+    // A group that already fits only takes more spaces to save moves.
+    if answer is not :found(_) or max_moves is not none { to_try.append(@with_one_more(step)) }
+    :found(spaces) = answer else continue
+
+    // What's left is only searched again if that's with fewer moves, and they count.
+    moves = if max_moves is none {
+      0
+    } else {
+      step.moves + moves_in(@groups[step.group].parties, spaces)
+    }
+
+    if seen.get((step.group, step.left)) is some(before) and before <= moves { continue }
+    if seen.size >= max_remembered { seen.clear() }
+    if step.group + 1 < @groups.size { seen[(step.group, step.left)] = moves }
+    fits.push(spaces)
+    to_try.push(@first_step(step.group + 1, step.left, moves))
+  }
+
+  if is_sure { :impossible } else { :unknown }
+}
+
+fn Allotment.first_step(self, group: Size, left: [Size], moves: Int) -> Step {
+  nothing = List.filled(left.size, Size(0))
+  if group + 1 == @groups.size {
+    return Step { group, taken: copy left, left: nothing, moves }
+  }
+
+  Step { group, taken: nothing, left: copy left, moves }
+}
+
+// Adds up the places in so many spaces of each class.
+fn Allotment.places(self, counts: [Size], from: Size = 0) -> Int {
+  var places = 0
+  for at in from..counts.size { places += counts[at] * @classes[at].capacity }
+  places
+}
+
+// Returns false if the numbers alone leave this group or the later ones short.
+fn Allotment.has_enough(self, step: Step) -> Bool {
+  short = max(@groups[step.group].people - @places(step.taken), 0)
+  later = @needs[step.group + 1]
+  short <= @places(step.left, step.from)
+    and short + later.people <= @places(step.left)
+    and later.spaces <= step.left.sum()
+    and @needs[step.group].spaces <= step.left.sum() + step.taken.sum()
+}
+
+// Returns the steps that take one more space, with the most promising last: one where the group was
+// booked, and then the largest that it would fill, or else the smallest.
+fn Allotment.with_one_more(edit self, step: Step) -> List<Step> {
+  taking = @groups[step.group]
+  if step.taken.sum() >= taking.parties.size { return [] }
+  short = taking.people - @places(step.taken)
+  var classes = List<Size>()
+  for class in step.from..@classes.size {
+    if step.left[class] > 0 { classes.push(class) }
+  }
+
+  classes.sort_by(class => {
+    capacity = @classes[class].capacity
+    is_home = step.taken[class] < (@homes.get((step.group, class))?.size else 0)
+    (is_home, capacity <= short, -(capacity - short).abs())
+  })
+
+  @effort -= 30 * classes.size
+  classes.map(class => {
+    var next = Step { ..step, from: class }
+    next.taken[class] += 1
+    next.left[class] -= 1
+    next
+  })
+}
+
+// Returns a number of moves that no plan from this step on is below. In each class, it supposes
+// that the spaces go to whoever has the most people booked in them.
+fn Allotment.fewest_moves(edit self, step: Step) -> Int {
+  var moves = step.moves + @needs[step.group].people
+  for at, class in @classes {
+    var taken = step.taken[at], left = step.left[at]
+    for holding in class.holdings {
+      if holding.group == step.group and taken > 0 {
+        taken -= 1
+      } else if left > 0
+          and (holding.group > step.group or (holding.group == step.group and at >= step.from)) {
+        left -= 1
+      } else {
+        continue
+      }
+
+      moves -= min(holding.people, class.capacity)
+    }
+
+    @effort -= class.holdings.size
+  }
+
+  moves
+}
+
+// Fits the group in what it has taken, using the spaces where most of it was booked.
+fn Allotment.fit(edit self, step: Step) -> Answer {
+  fitting = @groups[step.group]
+  if @places(step.taken) < fitting.people { return :impossible }
+  if @fitted.get((step.group, step.taken)) is some(answer) { return answer }
+
+  var spaces = Set<Size>()
+  for at, class in @classes {
+    wanted = spaces.size + step.taken[at]
+    if @homes.get((step.group, at)) is some(homes) {
+      spaces.extend(homes.first_items(step.taken[at]))
+    }
+
+    for space in class.spaces {
+      if spaces.size == wanted { break }
+      _ = spaces.add(space)
+    }
+  }
+
+  // A fit that's hard to decide mustn't hold up the search, since another may be easy.
+  allowed = min(@effort, @patience * 50 * (fitting.parties.size + 20) * (spaces.size + 20))
+  var effort = allowed
+  answer = fitting.fit(@puzzle, spaces.keys(), edit effort)
+  @effort -= allowed - effort
+  if answer is :unknown { @patience += 1 }
+  if @fitted.size >= max_remembered { @fitted.clear() }
+  @fitted[(step.group, step.taken)] = answer
+  answer
+}
+
+// Each group was fitted as if it had first pick in each class. Where several picked one space,
+// those with the most people booked there get it, and the others get another of that class.
+fn Allotment.combine(edit self, fits: [List<Size>]) -> List<Size> {
+  var sharing = Map<(Size, Size), List<Size>>()  // By a group and a space.
+  for at, spaces in fits {
+    for member, space in spaces {
+      sharing.get_or_insert((at, space), []).push(@groups[at].members[member])
+    }
+  }
+
+  var roommates = sharing.entry_list().map(entry => (entry.key.1, entry.value))
+  roommates.sort_by(
+    ((space, parties)) => -parties.sum(
+      party => @puzzle.parties[party].booked.count(home => home == space)
+    )
+  )
+  picked = Set.of(roommates.map(((space, _)) => space))
+  var unpicked =
+    Map.of(@classes, class => (class.capacity, class.spaces.filter(space => not picked.has(space))))
+  var space_of = List.filled(@puzzle.parties.size, Size(0)), given = Set<Size>()
+  for (space, parties) in roommates {
+    final = if given.add(space) {
+      space
+    } else {
+      unpicked.get_or_insert(@puzzle.spaces[space].capacity, []).pop()
+        else panic("no class is overdrawn")
+    }
+
+    for party in parties { space_of[party] = final }
+  }
+
+  @effort -= 50 * (space_of.size + @puzzle.spaces.size)
+  space_of
+}
