@@ -1,6 +1,7 @@
 // These tests run the real main on a simulated machine.
 import server/scenarios { CommandResult, run_command, start_command }
 import ./retreat { Settlement }
+import ./samples { men_and_sue }
 
 const example: Str = embed "../examples/retreat.json"
 
@@ -33,6 +34,24 @@ test "a trip that can't be settled exits with 1, and says why" with scenarios {
     crowded = run_command("", input: example.replace(`"capacity": 8`, `"capacity": 1`))
     expect crowded.exit_code == 1 and crowded.stdout == ""
     expect crowded.stderr.starts_with("settle: found no van for ")
+  })
+}
+
+test "an impossible trip and a search that gave up both exit with 1, in different words"
+    with scenarios {
+  with_tool(() => {
+    expect run_command("", input: json.encode(men_and_sue(0, 0))) == CommandResult {
+      exit_code: 1,
+      stderr: "settle: found no room for Sue without overfilling one, splitting a family or breaking a sharing restriction\n",
+    }
+
+    placeable = json.encode(men_and_sue(2, 2))
+    expect run_command("--effort 0", input: placeable) == CommandResult {
+      exit_code: 1,
+      stderr: "settle: gave up looking for a room for Sue; there may still be a way to place everyone, so try a larger --effort\n",
+    }
+
+    expect run_command("", input: placeable).exit_code == 0
   })
 }
 

@@ -5,13 +5,23 @@ import ./search
 import ./seating { Party, Puzzle, Space }
 import ./trip { Kind, Traveler, Trip }
 
-// The search found no way to place these people within the rules.
+// There's no way to place everyone within the rules. `people` are those who were left over.
 pub data NoPlace { kind: Kind, people: List<Text> }
 
 NoPlace is Shown {
   fn text(self) -> Text {
     names = @people.join(", ")
     "found no {@kind.name} for {names} without overfilling one, splitting a family or breaking a sharing restriction"
+  }
+}
+
+// The effort ran out with these people unplaced, and it isn't known whether they could be placed.
+pub data GaveUp { kind: Kind, people: List<Text> }
+
+GaveUp is Shown {
+  fn text(self) -> Text {
+    names = @people.join(", ")
+    "gave up looking for a {@kind.name} for {names}; there may still be a way to place everyone, so try a larger --effort"
   }
 }
 
@@ -60,7 +70,8 @@ fn propose(trip: Trip, kind: Kind, effort: Size) -> List<Placement> {
     people.append(members.map(member => member.name))
   }
 
-  if not unplaced.is_empty() { fail NoPlace { kind, people: unplaced } }
+  if plan.is_impossible { fail NoPlace { kind, people: unplaced } }
+  if not unplaced.is_empty() { fail GaveUp { kind, people: unplaced } }
   placements
 }
 

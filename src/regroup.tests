@@ -95,3 +95,15 @@ test "an ordinary retreat in which everyone can be placed is never refused" (
   set_time_limit(120s)
   expect regroup(placeable_trip(seed), kind, effort) succeeds
 }
+
+test "however little the effort, a trip in which everyone can be placed isn't called impossible" (
+  seed: u64,
+  kind: Kind,
+  little: u16,
+) {
+  set_time_limit(120s)
+  _ = regroup(placeable_trip(seed), kind, little) catch GaveUp(gave_up) {
+    expect gave_up.kind == kind and not gave_up.people.is_empty()
+    return
+  }
+}

@@ -16,11 +16,13 @@ pub data Settlement is Json {
   ledger: Ledger,
 }
 
-// More effort may find a cheaper plan for a large trip, or one with fewer moves.
+// More effort may find a cheaper plan for a large trip, one with fewer moves, or one where the
+// search gave up.
 pub const default_effort = 300_000_000
 
-// Fails with a `mistakes.Mistake` if the trip's entries contradict each other, and with a
-// `regroup.NoPlace` if someone can't be placed. The same trip and effort give the same settlement.
+// Fails with a `mistakes.Mistake` if the trip's entries contradict each other, with a
+// `regroup.NoPlace` if there's no way to place everyone, and with a `regroup.GaveUp` if the effort
+// ran out before that was known. The same trip and effort give the same settlement.
 pub fn settle(trip: Trip, effort: Size = default_effort) -> Settlement {
   claim if succeeds {
     is_allowed(trip, :room, result.rooms) and is_allowed(trip, :van, result.vans)

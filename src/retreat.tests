@@ -1,5 +1,5 @@
 import random
-import ./samples { booking, guest, march, replaced_by, trip_with }
+import ./samples { Lodge, booking, full_house, guest, march, men_and_sue, replaced_by, trip_with }
 import ./trip { Amount, Booking, Counted, Deadline, Discount, Extra, Guest, Money, Status }
 
 const effort = 300_000
@@ -191,42 +191,6 @@ test "in any sound trip, each guest has their own account, and is where the move
   expect accounts == []
 }
 
-// A room whose beds were all booked under one label. `substitute` is a name and a label.
-data Lodge {
-  name: Text,
-  beds: u32,
-  label: Text,
-  withdrew: Int = 0,
-  substitute: (Text, Text)? = none,
-}
-
-// A bed costs 100.00. In each room, those who withdrew come first, and one who was replaced last.
-fn full_house(lodges: [Lodge]) -> Trip {
-  var trip = Trip { ..trip_with([], []), settled_on: march(8), ceiling: 110 }
-  for lodge in lodges {
-    trip.rooms.push(booking(lodge.name, lodge.beds, Money.units(10_000 * Int(lodge.beds))))
-    for bed in 1..=lodge.beds {
-      var status: Status = if bed <= lodge.withdrew { :withdrew } else { :attending }
-      if bed == lodge.beds and lodge.substitute is some((name, label)) {
-        status = replaced_by(name, label)
-      }
-
-      trip.guests.push(guest("{lodge.name} {bed}", lodge.name, status, lodge.label))
-    }
-  }
-
-  trip
-}
-
-fn men_and_sue(left_oak: Int, left_elm: Int) -> Trip {
-  full_house([
-    Lodge { name: "Nook", beds: 2, label: "men" },
-    Lodge { name: "Oak", beds: 8, label: "men", withdrew: left_oak },
-    Lodge { name: "Elm", beds: 8, label: "men", withdrew: left_elm },
-    Lodge { name: "Ash", beds: 8, label: "men", substitute: ("Sue", "women") },
-  ])
-}
-
 // Expects the trip to keep all its rooms, with nothing to refund or to make up.
 fn settle_evenly(trip: Trip, moves: Int, vendor_costs: Money) -> Settlement {
   settlement = settle(trip)
@@ -263,6 +227,11 @@ test "a family moves as one so that Sue can have their room" {
 
 test "25 men and Sue can't be placed when the men would have only 24 beds" {
   expect settle(men_and_sue(0, 0)) fails regroup.NoPlace { kind: :room, people: ["Sue"] }
+}
+
+test "a search that gives up says so, and more effort takes it further" {
+  expect settle(men_and_sue(2, 2), 0) fails regroup.GaveUp { kind: :room, people: ["Sue"] }
+  expect settle(men_and_sue(2, 2), effort) succeeds
 }
 
 test "men who outgrow their room trade it for a larger one" {

@@ -1,7 +1,7 @@
 // Short ways to write a trip in a test.
 import random
 import time
-import ./trip { Amount, Booking, Deadline, Guest, Status, Substitute, Trip }
+import ./trip { Amount, Booking, Deadline, Guest, Money, Status, Substitute, Trip }
 
 pub fn march(day: Int) -> time.Date { time.Date.of(2027, 3, day) else panic("March has that day") }
 
@@ -27,6 +27,42 @@ pub fn replaced_by(name: Str, shares_with: Str = "women", paid: Amount = 0) -> S
 // A trip at 100.00 each with a ceiling of 120.00, which is settled on 1 March.
 pub fn trip_with(rooms: [Booking], guests: [Guest]) -> Trip {
   Trip { settled_on: march(1), price: 100, ceiling: 120, rooms: copy rooms, guests: copy guests }
+}
+
+// A room whose beds were all booked under one label. `substitute` is a name and a label.
+pub data Lodge {
+  name: Text,
+  beds: u32,
+  label: Text,
+  withdrew: Int = 0,
+  substitute: (Text, Text)? = none,
+}
+
+// A bed costs 100.00. In each room, those who withdrew come first, and one who was replaced last.
+pub fn full_house(lodges: [Lodge]) -> Trip {
+  var trip = Trip { ..trip_with([], []), settled_on: march(8), ceiling: 110 }
+  for lodge in lodges {
+    trip.rooms.push(booking(lodge.name, lodge.beds, Money.units(10_000 * Int(lodge.beds))))
+    for bed in 1..=lodge.beds {
+      var status: Status = if bed <= lodge.withdrew { :withdrew } else { :attending }
+      if bed == lodge.beds and lodge.substitute is some((name, label)) {
+        status = replaced_by(name, label)
+      }
+
+      trip.guests.push(guest("{lodge.name} {bed}", lodge.name, status, lodge.label))
+    }
+  }
+
+  trip
+}
+
+pub fn men_and_sue(left_oak: Int, left_elm: Int) -> Trip {
+  full_house([
+    Lodge { name: "Nook", beds: 2, label: "men" },
+    Lodge { name: "Oak", beds: 8, label: "men", withdrew: left_oak },
+    Lodge { name: "Elm", beds: 8, label: "men", withdrew: left_elm },
+    Lodge { name: "Ash", beds: 8, label: "men", substitute: ("Sue", "women") },
+  ])
 }
 
 // A trip of up to 20 rooms, 20 vans and 120 guests in which everyone can be placed, since it's

@@ -9,16 +9,20 @@ import ./allotment
 import ./seating { Packing, Puzzle, Seating }
 import ./trip { Money }
 
-// A party's space is none if the search found nowhere for it.
-pub data Plan { space_of: List<Size?>, is_kept: List<Bool> }
+// A party's space is none if the search found nowhere for it. That may only be for lack of effort,
+// unless `is_impossible` says that there's no way to place everyone.
+pub data Plan { space_of: List<Size?>, is_kept: List<Bool>, is_impossible: Bool = false }
 
 // `effort` is about how many times the search may look at a party or a space.
 pub fn find_plan(puzzle: Puzzle, effort: Size) -> Plan {
   var placed = Search.new(puzzle)
   if placed.seating.unplaced > 0 { placed.run(effort) }
   if placed.seating.unplaced > 0 {
-    :found(spaces) = allotment.place_everyone(puzzle, effort) else return placed.plan()
-    for party, space in spaces { placed.seating.place(party, space) }
+    match allotment.place_everyone(puzzle, effort) {
+      :found(spaces) => for party, space in spaces { placed.seating.place(party, space) }
+      :impossible => return Plan { ..placed.plan(), is_impossible: true }
+      :unknown => return placed.plan()
+    }
   }
 
   // Finding everyone a place doesn't use up the effort that's meant for saving money.

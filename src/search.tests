@@ -85,11 +85,12 @@ fn small_puzzle(seed: u64) -> Puzzle {
 test "on a small trip, the plan is the cheapest and then has the fewest moves" {
   set_time_limit(120s)
   puzzle = small_puzzle(u64(each(0..600)))
-  score = judge(puzzle, find_plan(puzzle, effort)) else panic("the plan breaks a rule")
+  plan = find_plan(puzzle, effort)
+  score = judge(puzzle, plan) else panic("the plan breaks a rule")
   if best_by_brute_force(puzzle) is some(best) {
-    expect score == best
+    expect score == best and not plan.is_impossible
   } else {
-    expect score.unplaced > 0
+    expect score.unplaced > 0 and plan.is_impossible
   }
 }
 
