@@ -1,7 +1,8 @@
 // Decides whether families fit in the free places of some spaces, going by their sizes alone.
 //
-// It fills one space at a time. Families of one size are alike, so all that matters at the next
-// space is how many of each size still wait, and an ordinary retreat has few such states.
+// It fills one space at a time, from the smallest, which has the fewest ways to be filled. Families
+// of one size are alike, so all that matters at the next space is how many of each size still wait,
+// and an ordinary retreat has few such states.
 
 // A search forgets what it has seen beyond this many states, so that effort can't use up memory.
 pub const max_remembered = 500_000
@@ -19,7 +20,7 @@ data Filling {
 pub fn may_fit(family_sizes: [Int], free_places: [Int], edit effort: Int) -> Bool {
   runs = family_sizes.sorted_by(size => -size).group_by(size => size).entry_list()
   sizes = runs.map(run => run.key)
-  frees = free_places.filter(free => free > 0).sorted_by(free => -free)
+  frees = free_places.filter(free => free > 0).sorted()
   effort -= 50 + 10 * (family_sizes.size + free_places.size)
 
   var seen = Set<(Size, List<Size>)>()
@@ -33,7 +34,7 @@ pub fn may_fit(family_sizes: [Int], free_places: [Int], edit effort: Int) -> Boo
   ]
   while to_try.pop() is some(filling) {
     largest = filling.waiting.find_where(count => count > 0) else return true
-    if filling.spare < 0 or sizes[largest] > frees[filling.space] { continue }
+    if filling.spare < 0 or sizes[largest] > frees[frees.size - 1] { continue }
     effort -= 15 + sizes.size
     if effort < 0 { return true }
 

@@ -33,3 +33,10 @@ test "couples and fours can't fill vans with an odd number of seats" {
   expect fits_with(1_000_000, families, vans)
   expect not fits_with(1_000_000, families + [2], vans)
 }
+
+// There are 120 places for 117 people, but four of the places are no use to a family.
+test "spaces that are too small rule a tight fit out with little effort" {
+  frees: List<Int> = [1, 1, 1, 1, 2, 3, 3, 3, 4, 5, 5, 5, 5, 5, 7, 8, 9, 11, 12, 29]
+  families = List.filled_by(24, at => 2 + at % 6) + [4, 5]
+  expect not fits_with(10_000, families, frees)
+}
