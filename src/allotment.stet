@@ -53,7 +53,8 @@ type Allotment {
   homes: Map<(Size, Size), List<Size>>,
   needs: List<Need>,                                // needs[g] is for all the groups from g on.
   fitted: Map<(Size, List<Size>), Answer> = Map(),  // By a group, and its spaces in each class.
-  patience: Int = 1,                                // This scales the effort that one fit may take.
+  // The effort that one fit may take, for each party and space. It grows as fits go undecided.
+  patience: Int = 64,
   effort: Int,
 }
 
@@ -243,7 +244,7 @@ fn Allotment.fit(edit self, step: Step) -> Answer {
   }
 
   // A fit that's hard to decide mustn't hold up the search, since another may be easy.
-  allowed = min(@effort, @patience * 50 * (fitting.parties.size + 20) * (spaces.size + 20))
+  allowed = min(@effort, @patience * (fitting.parties.size + 20) * (spaces.size + 20))
   var effort = allowed
   answer = fitting.fit(@puzzle, spaces.keys(), edit effort)
   @effort -= allowed - effort

@@ -1,6 +1,6 @@
 // Fits one group, whose parties may share, into the spaces that it's given.
-import random
 import ./families
+import ./repair
 import ./seating { Party, Puzzle }
 
 // `found` holds a space for each party. `unknown` means that the effort ran out.
@@ -66,7 +66,7 @@ fn most_in_spaces(parties: [Party]) -> List<Int> {
 pub fn Group.spaces_needed(self, capacities: [Int]) -> Size? {
   if @parties.any(party => party.size() > (capacities.first() else 0)) { return none }
 
-  // short[k] is how many people don't fit in the k largest spaces, and need places in the rest.
+  // However many of the largest spaces are counted, those whom they can't hold need further places.
   var places = 0, needed = 0
   for count, capacity in capacities {
     if @most_in.get(count) is some(most) { needed = max(needed, places + @people - most) }
@@ -84,65 +84,58 @@ pub fn Group.fit(self, puzzle: Puzzle, spaces: [Size], edit effort: Int) -> Answ
   effort -= 50 + spaces.size + @parties.size
   if @spaces_needed(capacities) is none { return :impossible }
 
-  // A search that starts badly can take very long to recover. So it starts again and again, with
-  // more patience each time, and with those who were hard to place nearer the front.
+  slot_at = Map.of_pairs(List.filled_by(spaces.size, slot => (spaces[slot], Size(slot))))
+  homes = @parties.map(party => slot_at.get(party.booked[0]))
   var fitting = Fitting {
     parties: @parties,
+    homes,
     spaces,
     capacities,
     free: capacities,
     slot_of: List.filled(@parties.size, none),
-    blame: List.filled(@parties.size, 0),
-    rng: random.new(effort),
   }
 
-  while effort > 0 {
-    answer = fitting.attempt(edit effort)
-    if answer is not :unknown { return answer }
-    fitting.attempts += 1
-  }
-
-  :unknown
+  // The exact search soon decides most groups. For the rest, a repair is the better hope.
+  for_repair = effort / 4 * 3
+  effort -= for_repair
+  answer = fitting.search(edit effort)
+  effort += for_repair
+  if answer is not :unknown { return answer }
+  slots = repair.repair(@parties, capacities, homes, edit effort) else return :unknown
+  :found(slots.map(slot => spaces[slot]))
 }
 
 // A slot is a position in `spaces`.
 type Fitting {
   parties: [Party],
+  homes: [Size?],  // The slot where each party was booked, if that space is one of these.
   spaces: [Size],
   capacities: [Int],
   free: List<Int>,
   slot_of: List<Size?>,
-  blame: List<Int>,  // How often each party has been left with nowhere to go.
-  rng: random.Rng,
-  attempts: Int = 0,
 }
 
-// A depth-first search, which is exact unless it meets too many dead ends. Only those who avoid
-// someone can lead to one, since the families' sizes are checked at each step. So they go first.
-fn Fitting.attempt(edit self, edit effort: Int) -> Answer {
+// A depth-first search, which is exact unless the effort runs out. Only those who avoid
+// someone can lead it to a dead end, since the families' sizes are checked at each step. So they go
+// first.
+fn Fitting.search(edit self, edit effort: Int) -> Answer {
   order = List.filled_by(@parties.size, at => at).sorted_by(at => {
     party = @parties[at]
-    (party.avoids.is_empty(), -@blame[at], -party.size(), -party.avoids.size)
+    (party.avoids.is_empty(), -party.size(), -party.avoids.size)
   })
 
   searched = order.count(at => not @parties[at].avoids.is_empty() or @parties[at].size() > 1)
   effort -= 30 * order.size
-  for party in order { @place(party, none) }
 
   // untried[i] holds the slots that order[i] has yet to try.
-  var untried = List<List<Size>>(), dead_ends = 0
-  while effort > 0 and dead_ends <= 10 + @attempts {
+  var untried = List<List<Size>>()
+  while effort > 0 {
     depth = untried.size
     sizes = order[depth..searched].map(at => Int(@parties[at].size())).filter(size => size > 1)
     effort -= searched - depth
     if sizes.is_empty() or families.may_fit(sizes, @free, edit effort) {
       if depth == searched { return :found(@finish(order[depth..])) }
       untried.push(@choices(order[depth], edit effort))
-    }
-
-    if untried.size == depth or untried[depth].is_empty() {
-      dead_ends += 1
-      if untried.size > 0 { @blame[order[untried.size - 1]] += 1 }
     }
 
     while untried.last() is some(slots) and slots.is_empty() {
@@ -163,20 +156,19 @@ fn Fitting.place(edit self, party: Size, slot: Size?) {
   @slot_of[party] = slot
 }
 
-// Returns the slots that a party can take, with the most promising last. That's where it was
-// booked, though every other attempt ignores the bookings in case they mislead.
-fn Fitting.choices(edit self, party: Size, edit effort: Int) -> List<Size> {
+// Returns the slots that a party can take, with the most promising last: where it was booked, and
+// then the roomiest.
+fn Fitting.choices(self, party: Size, edit effort: Int) -> List<Size> {
   moving = @parties[party]
   var is_open = @free.map(free => free >= moving.size())
   for other in moving.avoids {
     if @slot_of[other] is some(slot) { is_open[slot] = false }
   }
 
-  var ranked = List<(Int, Int, Int, Size)>()
+  var ranked = List<(Int, Int, Size)>()
   for slot, space in @spaces {
     if not is_open[slot] { continue }
-    moves = if @attempts % 2 == 0 { moving.moves_to(space) } else { 0 }
-    ranked.push((moves, -@free[slot], @rng.below(@spaces.size), slot))
+    ranked.push((moving.moves_to(space), -@free[slot], slot))
   }
 
   effort -= 20 + @spaces.size + moving.avoids.size + 10 * ranked.size
@@ -185,7 +177,7 @@ fn Fitting.choices(edit self, party: Size, edit effort: Int) -> List<Size> {
   // Empty spaces of one size are alike, so one of them is enough to try.
   var empty_sizes = Set<Int>()
   ranked
-    .map(choice => choice.3)
+    .map(choice => choice.2)
     .filter(slot => @free[slot] < @capacities[slot] or empty_sizes.add(@capacities[slot]))
     .reversed()
 }
@@ -193,9 +185,8 @@ fn Fitting.choices(edit self, party: Size, edit effort: Int) -> List<Size> {
 // Places the single guests who avoid nobody, for whom any free place will do, and returns
 // everyone's space.
 fn Fitting.finish(edit self, singles: [Int]) -> List<Size> {
-  slot_at = Map.of_pairs(List.filled_by(@spaces.size, slot => (@spaces[slot], slot)))
   for party in singles {
-    home = slot_at.get(@parties[party].booked[0]) else continue
+    home = @homes[party] else continue
     if @free[home] > 0 { @place(party, home) }
   }
 

@@ -1,3 +1,4 @@
+import random
 import ./seating { Space }
 
 fn puzzle_with(capacities: [Int], parties: [Party]) -> Puzzle {
@@ -69,4 +70,16 @@ test "21 people can't be kept apart in 20 spaces, which takes no effort to see" 
   var parties = List.filled(21, Party { booked: [0] })
   keep_apart(edit parties, List.filled_by(21, at => at))
   expect fit_with(0, puzzle_with(List.filled_by(20, at => at + 1), parties)) == :impossible
+}
+
+// Guest n can have space n % 20, though they're all booked in the first.
+test "120 people fill 20 spaces, though most of them are on several lists to keep apart" {
+  var rng = random.new(each(0..10)), parties = List.filled(120, Party { booked: [0] })
+  for _ in 0..15 {
+    spaces = rng.sample(List.filled_by(20, at => at), 18)
+    keep_apart(edit parties, spaces.map(space => Size(space + 20 * rng.below(6))))
+  }
+
+  puzzle = puzzle_with(List.filled(20, 6), parties)
+  expect fit_with(10_000_000, puzzle) is :found(spaces) and keeps_the_rules(puzzle, spaces)
 }
