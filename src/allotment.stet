@@ -249,7 +249,9 @@ fn Allotment.fit(edit self, step: Step) -> Answer {
   answer = fitting.fit(@puzzle, spaces.keys(), edit effort)
   @effort -= allowed - effort
   if answer is :unknown { @patience += 1 }
-  if @fitted.size >= max_remembered { @fitted.clear() }
+
+  // An answer grows with the trip, so a trip of over 100 parties keeps fewer.
+  if @fitted.size * @puzzle.parties.size >= 100 * max_remembered { @fitted.clear() }
   @fitted[(step.group, step.taken)] = answer
   answer
 }
