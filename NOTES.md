@@ -1,23 +1,7 @@
 # Notes
 
 ## Open questions about the spec
-The spec is silent on these. Each says what the program does today.
-
-1. **Who bears a cost that can't be recovered?** Those who dropped out bear it first, since their
-   refunds are what the group really saves, net of any lost discount. Then come a surcharge, the
-   hardship fund and a deficit. A church that would sooner draw on the fund than surcharge anyone
-   can set the ceiling equal to the price.
-2. **What is a surcharge measured from?** The spec only names a ceiling, so the coordinator also
-   enters the price that was asked. It's the same for every guest, whatever their room or van.
-3. **Is a refund owed while there's a deficit?** Yes. What the group saved on a place isn't held
-   back to cover a price that was set too low, or someone else's unpaid share.
-4. **Does a guest get their money back when they send a substitute?** Only as far as the substitute
-   has paid the trip. The rest stays on the place, for the two of them to settle.
-5. **Which comes first, money or moves?** Money. Among plans that cost the same, fewer moves win.
-6. **Can a trip be settled twice?** Each settlement starts from the bookings as they're entered, and
-   cancels on one date. Nothing remembers an earlier round of withdrawals.
-7. **Who drives the vans?** Drivers aren't modeled, so the coordinator has to check that each van
-   that's kept still has one.
+None. The earlier ones are under "Decided by the owner".
 
 ## Rules that must always hold
 1. A family that's marked as staying together is never split.
@@ -29,8 +13,26 @@ The spec is silent on these. Each says what the program does today.
 6. The trip only counts on money that it can really get: nothing back from a vendor after the
    deadline, no discount below its minimum, and no more than the hardship fund holds.
 7. Someone who withdrew is never asked for more, and never gets back more than they paid.
+8. A trip is only called impossible when there's no way to place everyone.
 
 ## Other rules
+### Decided by the owner
+- Those who dropped out are the first to bear a cost that can't be recovered, since their refunds
+  are what the group really saves, net of any lost discount. Then come a surcharge, the hardship
+  fund and a deficit. A church that would sooner draw on the fund than surcharge anyone can set the
+  ceiling equal to the price.
+- A surcharge is measured from the price that was asked, which the coordinator enters. It's the same
+  for every guest, whatever their room or van.
+- A refund is owed even while there's a deficit. What the group saved on a place isn't held back to
+  cover a price that was set too low, or someone else's unpaid share.
+- A guest who sends a substitute only gets their money back as far as the substitute has paid the
+  trip. The rest stays on the place, for the two of them to settle.
+- Money comes before moves. Among plans that cost the same, fewer moves win.
+- Each settlement starts from the bookings as they're entered, and cancels on one date. Nothing
+  remembers an earlier round of withdrawals.
+- Drivers aren't modeled, so the coordinator has to check that each van that's kept still has one.
+
+### Finer points
 - A deadline includes its own day. If several haven't passed, the largest refund applies.
 - An empty room or van is released even if nothing comes back, unless keeping it earns a discount
   that's worth more. Nobody is moved just to release one that saves nothing.
@@ -39,6 +41,8 @@ The spec is silent on these. Each says what the program does today.
 - An extra that's per trip is only canceled if nobody attends.
 - A booking that already breaks a rule, such as an overfull room or a family in two rooms, is put
   right by moves. If that can't be done, nothing is settled, and the message names who has no place.
+- A refusal names those who were left over when everyone else was kept near their booking. Others
+  might have been left over in their place. If rooms are refused, vans aren't looked at.
 - Members of a family who were booked in different vans needn't end up in one. Those who were booked
   in the same van stay together.
 - A family whose members have different labels has its room to itself. Labels don't matter in vans.

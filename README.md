@@ -24,7 +24,15 @@ The report begins like this, and goes on to the moves, the vendors' bill and eac
       Birch  (release)
 
 It exits with 0 for a settlement, even one with a deficit. It exits with 1 if the entries contradict
-each other or someone can't be placed, 2 if the input can't be read, and 3 if output was lost.
+each other or someone isn't placed, 2 if the input can't be read, and 3 if output was lost.
+
+When someone isn't placed, nothing is settled, and there are two refusals. Each names who was left
+over. A program can tell them apart by the library's failure, or by how standard error begins.
+
+| Standard error begins | The library fails with | It means |
+|-|-|-|
+| `settle: found no room for`, or `van` | `regroup.NoPlace` | There's no way to place everyone. |
+| `settle: gave up looking for` | `regroup.GaveUp` | There may be a way. A larger `--effort` searches further. |
 
 ## Calling the library
 
@@ -63,9 +71,16 @@ fn main() {
 
 ## How it settles
 
-It looks for the lowest bill, and then for the fewest moves. On a small trip it tries everything. On
-a larger one it stops within a few seconds with the best plan so far, and `--effort N` makes it
-search longer. 10,000 guests take about 4 seconds.
+It first finds everyone a place. An ordinary retreat, of up to 20 rooms, 20 vans and 120 guests,
+settles within seconds at the default `--effort` of 300000000 whenever everyone can be placed. A
+larger trip usually does too, but the search may give up on a tight one. The one exception that's
+known within that limit is a trip with next to no spare places in which hundreds of pairs of people
+are kept apart. That can take 15 seconds, or need more effort. The search may also give up on a trip
+that's impossible, if it can't show that.
+
+Then it looks for the lowest bill, and then for the fewest moves. With a handful of guests it tries
+everything. With more, it stops within a few seconds with the best plan so far, and `--effort N`
+makes it search longer. 10,000 guests take about 4 seconds.
 
 The bill is then covered in this order:
 
@@ -100,7 +115,10 @@ check itself is only tested.
 - That each account belongs to the right person, and that a place costs no more than the ceiling
   when a guest and their substitute both pay toward it.
 - The size of refunds and surcharges, against a version that tries every cent.
-- That a plan is found, and how good it is. It matches brute force on up to four rooms and six
-  families or single guests, and the known best on 10,000 guests in like rooms. On a large, tight
-  trip it may miss a cheaper plan, or fail to place someone who could be placed.
+- That a plan is found, and that a trip is only called impossible when it is. Both match brute force
+  on small trips. Random ordinary retreats that are built around a known plan all settle, and aren't
+  called impossible however little the effort.
+- How good the plan is. It matches brute force on up to four rooms and six families or single
+  guests, and the known best on 10,000 guests in like rooms. On other trips, even ordinary ones, it
+  may miss a cheaper plan or one with fewer moves.
 - Reading the JSON, finding contradictions, the list of moves and the report.
