@@ -260,3 +260,122 @@ test "two substitutes are placed among four labels" {
   expect settle_evenly(trip, moves: 5, vendor_costs: 4600).room_of("Sue")
     == Placement { name: "A", is_released: false, people: ["Sue"] }
 }
+
+// Each room is a name, its beds, a label and how many of its guests withdrew.
+fn house_of(rooms: [(Str, u32, Str, Int)]) -> Trip {
+  full_house(rooms.map(((name, beds, label, withdrew)) => Lodge { name, beds, label, withdrew }))
+}
+
+fn five_rooms() -> Trip {
+  house_of([
+    ("A", 2, "men", 0),
+    ("B", 3, "women", 1),
+    ("C", 8, "women", 0),
+    ("D", 6, "men", 1),
+    ("E", 4, "women", 0),
+  ])
+}
+
+fn eight_rooms() -> Trip {
+  house_of([
+    ("A", 2, "men", 1),
+    ("B", 4, "men", 0),
+    ("C", 2, "women", 1),
+    ("D", 6, "men", 0),
+    ("E", 2, "women", 0),
+    ("F", 4, "men", 1),
+    ("G", 3, "men", 0),
+    ("H", 3, "men", 0),
+  ])
+}
+
+fn twenty_rooms() -> Trip {
+  var lodges = List<Lodge>()
+  for (label, rooms) in [
+    ("women", "3 6 6 8* 8"),
+    ("men", "3 6* 8* 8* 8*"),
+    ("girls", "3* 3 4* 6 8"),
+    ("boys", "3 3 6* 6* 8"),
+  ] {
+    for room in rooms.words() {
+      beds = room.trim_suffix("*").to_int() else panic("it's a number")
+      lodges.push(Lodge {
+        name: "R{lodges.size}",
+        beds: u32(beds),
+        label,
+        withdrew: room.count("*"),
+      })
+    }
+  }
+
+  full_house(lodges)
+}
+
+// Settles the trip as it's entered, and in reverse. `refund` is for each guest who withdrew.
+fn settle_either_way(trip: Trip, vendor_costs: Money, refund: Money) -> Settlement {
+  reversed = Trip { ..trip, rooms: trip.rooms.reversed(), guests: trip.guests.reversed() }
+  settlement = settle(each(trip, reversed), 10 * effort)
+  expect settlement.ledger.vendor_costs == vendor_costs
+  expect settlement.ledger is Ledger { surcharge: 0, deficit: 0, .. }
+  for account in settlement.ledger.accounts {
+    expect account.refund == if account.role is :withdrew { refund } else { 0 }
+  }
+
+  settlement
+}
+
+fn Settlement.released(self) -> List<Text> {
+  @rooms.filter(room => room.is_released).map(room => room.name)
+}
+
+test "the men and the women trade rooms so that one is released, unless a discount is worth as much" {
+  (off_once, is_released): (Amount, Bool) = each((0, true), (150, true), (200, false))
+  var trip = five_rooms()
+  if off_once > 0 {
+    trip.discounts = [Discount { name: "Block", counts: :rooms, minimum: 5, off_once }]
+  }
+
+  settlement = settle_either_way(trip, vendor_costs: 2100, refund: 100)
+  if is_released {
+    expect settlement.released() == ["A"] and settlement.moves.size == 13
+    expect settlement.room_of("A 1").name is "B" | "E"
+  } else {
+    expect settlement.released() == [] and settlement.moves == []
+  }
+}
+
+test "nobody trades rooms to release one whose deadline has passed" {
+  var trip = five_rooms()
+  trip.rooms[0].deadlines[0].by = march(7)
+  settlement = settle_either_way(trip, vendor_costs: 2300, refund: 0)
+  expect settlement.released() == [] and settlement.moves == []
+}
+
+test "the women take one room of three, so that the other can be released" {
+  settlement = settle_either_way(eight_rooms(), vendor_costs: 2300, refund: 100)
+  expect settlement.moves.size == 9
+  expect (settlement.released() + [settlement.room_of("E 1").name]).sorted() == ["G", "H"]
+}
+
+test "the men take a larger room so that one is released, unless that would split a family" {
+  var trip = house_of([
+    ("A", 4, "men", 1),
+    ("B", 8, "women", 0),
+    ("C", 8, "women", 0),
+    ("D", 2, "women", 0),
+    ("E", 6, "men", 2),
+  ])
+  if each(false, true) {
+    trip.families = ["B", "C"].map(room => List.filled_by(7, at => "{room} {at + 1}"))
+    settlement = settle_either_way(trip, vendor_costs: 2800, refund: 0)
+    expect settlement.released() == [] and settlement.moves == []
+  } else {
+    settlement = settle_either_way(trip, vendor_costs: 2600, refund: 66.66)
+    expect settlement.released() == ["D"] and settlement.moves.size == 17
+    expect settlement.room_of("A 2").name is "B" | "C" and settlement.ledger.leftover == 0.02
+  }
+}
+
+test "among twenty rooms and four labels, a bed is given up for each of nine withdrawals" {
+  _ = settle_either_way(twenty_rooms(), vendor_costs: 10_500, refund: 100)
+}
