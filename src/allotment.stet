@@ -6,31 +6,65 @@
 import ./families { max_remembered }
 import ./group { Answer, Group, groups_of }
 import ./seating { Party, Puzzle }
+import ./trip { Money }
 
 // Any plan that it finds has as few moves as the rest of the effort could get it down to.
 pub fn place_everyone(puzzle: Puzzle, effort: Size) -> Answer {
-  var allotment = Allotment.new(puzzle, effort) else return :impossible
-  var answer = allotment.search(max_moves: none)
-  while answer is :unknown and allotment.effort > 0 {
-    allotment.patience *= 2
-    allotment.fitted.retain((_, fit) => fit is not :unknown)
-    answer = allotment.search(max_moves: none)
+  var allotment = Allotment.new(puzzle, :capacity) else return :impossible
+  everything = allotment.supply_of(puzzle.spaces.map(_ => true))
+  var left: Int = effort
+  var answer = allotment.place_within(everything, edit left)
+  while answer is :unknown and left > 0 {
+    allotment.grow_patience()
+    answer = allotment.place_within(everything, edit left)
   }
 
   :found(first) = answer else return answer
+  :found(allotment.with_fewer_moves(first, [everything], left))
+}
+
+// How many spaces of each class may be used. Which ones they are is left to the allotment.
+pub type Supply = List<Size>
+
+pub fn Allotment.supply_of(self, is_kept: [Bool]) -> Supply {
+  @classes.map(class => class.spaces.count(space => is_kept[space]))
+}
+
+// Looks for any way to place everyone in the supply.
+pub fn Allotment.place_within(edit self, supply: Supply, edit effort: Int) -> Answer {
+  @effort = effort
+  answer = @search([supply], max_moves: none)
+  effort = @effort
+  answer
+}
+
+// Has later searches try harder at the fits that are still undecided.
+pub fn Allotment.grow_patience(edit self) {
+  @patience *= 2
+  @fitted.retain((_, fit) => fit is not :unknown)
+}
+
+// Returns `first`, or a plan with fewer moves that's within one of the supplies.
+pub fn Allotment.with_fewer_moves(
+  edit self,
+  first: [Size],
+  supplies: [Supply],
+  effort: Int,
+) -> List<Size> {
+  @effort = effort
 
   // A low limit is quick to try, so this works up from one until it can bisect.
-  var best = first, fewest = 0
-  while fewest < moves_in(puzzle.parties, best) and allotment.effort > 0 {
-    max_moves = min(2 * fewest, (fewest + moves_in(puzzle.parties, best)) / 2)
-    if allotment.search(max_moves) is :found(better) {
+  var best = copy first, fewest = 0
+  while fewest < moves_in(@puzzle.parties, best) and @effort > 0 {
+    max_moves = min(2 * fewest, (fewest + moves_in(@puzzle.parties, best)) / 2)
+    if @search(supplies, max_moves) is :found(better) {
       best = better
     } else {
       fewest = max_moves + 1
     }
   }
 
-  :found(best)
+  best
 }
 
 fn moves_in(parties: [Party], spaces: [Size]) -> Int {
@@ -39,29 +73,32 @@ fn moves_in(parties: [Party], spaces: [Size]) -> Int {
   moves
 }
 
+// What the spaces of a class have in common.
+pub type Likeness = capacity | capacity_and_saving
+
 // `holdings` is sorted from the most people.
-data Class { capacity: Int, spaces: List<Size>, holdings: List<Holding> }
+pub data Class { capacity: Int, spaces: List<Size>, holdings: List<Holding> }
 
 // How many people of one group were booked in a space.
-data Holding { group: Size, space: Size, people: Int }
+pub data Holding { group: Size, space: Size, people: Int }
 
-type Allotment {
+pub type Allotment {
   puzzle: read Puzzle,
-  groups: List<Group>,   // From the smallest, so that the largest can just take what's left.
-  classes: List<Class>,  // From the largest.
+  groups: List<Group>,  // From the smallest, so that the largest can just take what's left.
+  pub readonly classes: List<Class>,  // From the largest.
   // By a group and a class, the spaces where that group was booked, from the one with most of it.
   homes: Map<(Size, Size), List<Size>>,
   needs: List<Need>,                                // needs[g] is for all the groups from g on.
   fitted: Map<(Size, List<Size>), Answer> = Map(),  // By a group, and its spaces in each class.
   // The effort that one fit may take, for each party and space. It grows as fits go undecided.
   patience: Int = 64,
-  effort: Int,
+  effort: Int = 0,
 }
 
 data Need { people: Int, spaces: Int }
 
 // Returns none if some group wouldn't fit even with every space to itself.
-fn Allotment.new(puzzle: Puzzle, effort: Size) -> Allotment? {
+pub fn Allotment.new(puzzle: Puzzle, likeness: Likeness) -> Allotment? {
   groups = groups_of(puzzle).sorted_by(each => each.people)
   capacities = puzzle.spaces.map(space => space.capacity).sorted_by(capacity => -capacity)
   var needs = List.filled(groups.size + 1, Need { people: 0, spaces: 0 })
@@ -76,17 +113,19 @@ fn Allotment.new(puzzle: Puzzle, effort: Size) -> Allotment? {
     for home in each.parties.flat_map(party => party.booked) { booked[home].increment(at) }
   }
 
-  var by_capacity = Map<Int, Class>()
+  var alike = Map<(Int, Money), Class>()
   for space, holders in booked {
     capacity = puzzle.spaces[space].capacity
-    edit class = by_capacity.get_or_insert(capacity, Class { capacity, spaces: [], holdings: [] })
+    saving: Money = if likeness is :capacity { 0 } else { puzzle.spaces[space].saving }
+    edit class =
+      alike.get_or_insert((capacity, saving), Class { capacity, spaces: [], holdings: [] })
     class.spaces.push(space)
     for holder, people in holders {
       class.holdings.push(Holding { group: holder, space, people })
     }
   }
 
-  var classes = by_capacity.values().sorted_by(class => -class.capacity)
+  var classes = alike.values().sorted_by(class => -class.capacity)
   var homes = Map<(Size, Size), List<Size>>()
   for at in 0..classes.size {
     classes[at].holdings.sort_by(holding => -holding.people)
@@ -95,7 +134,7 @@ fn Allotment.new(puzzle: Puzzle, effort: Size) -> Allotment? {
     }
   }
 
-  Allotment { puzzle, groups, classes, homes, needs, effort }
+  Allotment { puzzle, groups, classes, homes, needs }
 }
 
 // The earlier groups are fitted, and this one has taken some spaces.
@@ -108,9 +147,9 @@ data Step {
 }
 
 // A depth-first search. Without a limit on the moves, it's exact unless it answers `unknown`.
-fn Allotment.search(edit self, max_moves: Int?) -> Answer {
+fn Allotment.search(edit self, supplies: [Supply], max_moves: Int?) -> Answer {
   var fits = List<List<Size>>(), seen = Map<(Size, List<Size>), Int>(), is_sure = true
-  var to_try: List<Step> = [@first_step(0, @classes.map(class => class.spaces.size), 0)]
+  var to_try = supplies.map(supply => @first_step(0, supply, 0))
   while to_try.pop() is some(step) {
     fits.truncate(step.group)
     if step.group == @groups.size {
@@ -273,15 +312,18 @@ fn Allotment.combine(edit self, fits: [List<Size>]) -> List<Size> {
     )
   )
   picked = Set.of(roommates.map(((space, _)) => space))
-  var unpicked =
-    Map.of(@classes, class => (class.capacity, class.spaces.filter(space => not picked.has(space))))
+  var unpicked = List<List<Size>>(), class_of = List.filled(@puzzle.spaces.size, 0)
+  for at, class in @classes {
+    unpicked.push(class.spaces.filter(space => not picked.has(space)))
+    for space in class.spaces { class_of[space] = at }
+  }
+
   var space_of = List.filled(@puzzle.parties.size, Size(0)), given = Set<Size>()
   for (space, parties) in roommates {
     final = if given.add(space) {
       space
     } else {
-      unpicked.get_or_insert(@puzzle.spaces[space].capacity, []).pop()
-        else panic("no class is overdrawn")
+      unpicked[class_of[space]].pop() else panic("no class is overdrawn")
     }
 
     for party in parties { space_of[party] = final }

@@ -1,0 +1,38 @@
+import ./seating { Space }
+
+// Rooms 0 and 1 have two beds, and room 2 has three. Each has one guest, of a group of their own
+// in room 2.
+fn three_rooms() -> Puzzle {
+  Puzzle {
+    spaces: [
+      Space { capacity: 2, saving: 10 },
+      Space { capacity: 2, saving: 20 },
+      Space { capacity: 3, saving: 30 },
+    ],
+    parties: [Party { booked: [0] }, Party { booked: [1] }, Party { booked: [2], group: 1 }],
+    group_count: 2,
+    discounts: [0, 0, 0, 0],
+  }
+}
+
+test "everyone is placed within a supply, if it has enough spaces" {
+  (is_kept, spaces): (List<Bool>, List<Size>?) = each(
+    ([false, true, true], [1, 1, 2]),
+    ([true, false, true], [0, 0, 2]),
+    ([false, false, true], none),
+  )
+  puzzle = three_rooms()
+  var allotment = Allotment.new(puzzle, :capacity_and_saving) else panic("each group fits")
+  var effort = 100_000
+  answer = allotment.place_within(allotment.supply_of(is_kept), edit effort)
+  expect answer == if spaces is some(found) { :found(found) } else { :impossible }
+}
+
+test "of several supplies, the one that takes the fewest moves is used" {
+  puzzle = three_rooms()
+  var allotment = Allotment.new(puzzle, :capacity_and_saving) else panic("each group fits")
+  var supplies =
+    [[true, true, false], [false, true, true]].map(is_kept => allotment.supply_of(is_kept))
+  if each(false, true) { supplies.reverse() }
+  expect allotment.with_fewer_moves([1, 1, 0], supplies, 100_000) == [1, 1, 2]
+}
