@@ -9,6 +9,9 @@ pub data Puzzle {
   discounts: List<Money>,  // discounts[n] comes off the bill if exactly n spaces are kept.
 } where discounts.size == spaces.size + 1
 
+// Returns what a plan adds to the bill, over keeping every space with no discount.
+pub fn Puzzle.cost(self, saved: Money, kept: Size) -> Money { -(saved + @discounts[kept]) }
+
 // `saving` is what the vendor gives back if the space is released.
 pub data Space { capacity: Int, saving: Money }
 
