@@ -31,6 +31,8 @@ data Partial { class: Size = 0, released: Size = 0, spare: Int, saved: Money = 0
 
 // There's one class for each capacity.
 pub fn Choices.new(puzzle: Puzzle, classes: [Class]) -> Choices {
+  from puzzle
+
   var offers = List<Offer>(), total: Money = 0, rate: Money = 0
   for class in reverse classes {
     savings = class.spaces.map(space => puzzle.spaces[space].saving).sorted().reversed()

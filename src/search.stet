@@ -4,14 +4,21 @@
 // reconsiders each space alone, then each pair and each triple, and at last all of them at once. On
 // a small trip that last step finishes, and the plan is the best there is. On a large one, the
 // search stops when its effort is spent. If that leaves someone without a place, it starts over
-// from an allotment, which is slower to find but misses nothing.
+// from an allotment, which is slower to find but misses nothing. Savings that take a wider
+// rearrangement are left to `cheapest`, whose plan is then tidied here.
 import ./allotment
+import ./cheapest { Priced }
 import ./seating { Packing, Puzzle, Seating }
 import ./trip { Money }
 
 // A party's space is none if the search found nowhere for it. That may only be for lack of effort,
 // unless `is_impossible` says that there's no way to place everyone.
-pub data Plan { space_of: List<Size?>, is_kept: List<Bool>, is_impossible: Bool = false }
+pub data Plan {
+  space_of: List<Size?>,
+  is_kept: List<Bool>,
+  is_impossible: Bool = false,
+  is_cheapest: Bool = false,  // It's known that no plan costs less.
+}
 
 // `effort` is about how many times the search may look at a party or a space.
 pub fn find_plan(puzzle: Puzzle, effort: Size) -> Plan {
@@ -26,9 +33,29 @@ pub fn find_plan(puzzle: Puzzle, effort: Size) -> Plan {
   }
 
   // Finding everyone a place doesn't use up the effort that's meant for saving money.
+  var search = save_nearby(placed, effort)
+  start = Priced {
+    spaces: search.seating.space_of.map(space => space else panic("everyone has a place")),
+    cost: search.score().cost,
+  }
+
+  outcome = cheapest.improve(puzzle, start, effort)
+  if outcome.best != start {
+    search.start_over(outcome.best.spaces)
+    search.run(effort)
+  }
+
+  Plan {
+    ..search.plan(),
+    is_cheapest: outcome.is_lowest and search.score().cost == outcome.best.cost,
+  }
+}
+
+// Finds the savings that come from rearranging a few spaces at a time.
+fn save_nearby(placed: Search, effort: Size) -> Search {
   var search = copy placed
   search.run(effort)
-  if puzzle.discounts.all(discount => discount == 0) { return search.plan() }
+  if placed.puzzle.discounts.all(discount => discount == 0) { return search }
 
   // A few spaces at a time can't get past a discount's minimum, even if it pays to go well below
   // it. So a second search releases all that it can, and then takes back what's worth keeping.
@@ -37,7 +64,7 @@ pub fn find_plan(puzzle: Puzzle, effort: Size) -> Plan {
   from_below.counts_discounts = true
   from_below.keep_spaces_for_discounts()
   from_below.run(effort)
-  if from_below.score() < search.score() { from_below.plan() } else { search.plan() }
+  if from_below.score() < search.score() { from_below } else { search }
 }
 
 // Lower is better, and an earlier field matters more.
@@ -91,6 +118,15 @@ fn Search.score(self) -> Score {
     moves: @seating.moves,
     kept: @seating.kept,
   }
+}
+
+// Puts each party in its space, and only keeps an empty one for a discount.
+fn Search.start_over(edit self, spaces: [Size]) {
+  for party in 0..spaces.size { @seating.place(party, none) }
+  used = Set.of(spaces)
+  for space in every_space(@puzzle) { @seating.set_kept(space, used.has(space)) }
+  for party, space in spaces { @seating.place(party, space) }
+  @keep_spaces_for_discounts()
 }
 
 // Takes back the released spaces that save the least, as many as makes the bill lowest.

@@ -88,7 +88,7 @@ test "on a small trip, the plan is the cheapest and then has the fewest moves" {
   plan = find_plan(puzzle, effort)
   score = judge(puzzle, plan) else panic("the plan breaks a rule")
   if best_by_brute_force(puzzle) is some(best) {
-    expect score == best and not plan.is_impossible
+    expect score == best and plan.is_cheapest and not plan.is_impossible
   } else {
     expect score.unplaced > 0 and plan.is_impossible
   }
@@ -120,7 +120,7 @@ test "the emptiest room is the one that's released" {
 
 test "nobody moves if it would save nothing, but an empty room is still released" {
   plan = find_plan(rooms_of_four([1, 0, 1], saving: 0), effort)
-  expect plan == Plan { space_of: [0, 2], is_kept: [true, false, true] }
+  expect plan == Plan { space_of: [0, 2], is_kept: [true, false, true], is_cheapest: true }
 }
 
 test "among 200 like rooms, the fewest are kept with the fewest moves, even with no effort" {

@@ -1,0 +1,109 @@
+// Finds the plan with the lowest bill, and shows that none is lower.
+//
+// The bill only depends on which spaces are kept. So this goes through every choice of spaces that
+// would cost less than the best plan so far, and asks for an allotment within each.
+import ./allotment { Allotment, Supply }
+import ./choices { Choices }
+import ./families { max_remembered }
+import ./seating { Puzzle }
+import ./trip { Money }
+
+// A space for each party, and what that costs with the best choice of empty spaces to keep.
+pub data Priced { spaces: List<Size>, cost: Money }
+
+// `is_lowest` is false if the effort ran out before every cheaper choice was ruled out.
+pub data Outcome { best: Priced, is_lowest: Bool }
+
+// Returns `start` unless it finds a better plan.
+pub fn improve(puzzle: Puzzle, start: Priced, effort: Size) -> Outcome {
+  allotment = Allotment.new(puzzle, :capacity) else panic("everyone has a place")
+  var hunt = Hunt { puzzle, allotment, best: start }, left: Int = effort
+  is_lowest = hunt.lower_the_cost(edit left)
+  Outcome { best: hunt.best, is_lowest }
+}
+
+type Hunt {
+  puzzle: read Puzzle,
+  allotment: Allotment,
+  best: Priced,
+  too_small: List<Supply> = [],  // These can't hold everyone.
+}
+
+// The effort that one choice may take at first.
+const first_allowance = 1_000_000
+
+// Returns true once no plan can cost less. A choice that's hard to decide mustn't hold up the
+// others, so it's left for another round, which allows more.
+fn Hunt.lower_the_cost(edit self, edit effort: Int) -> Bool {
+  var allowance = first_allowance
+  loop {
+    var choices = Choices.new(@puzzle, @allotment.classes)
+    var undecided = List<Supply>(), is_sure = true
+    while choices.next(@best.cost - 0.01, edit effort) is some(choice) {
+      if is_within_any(choice.supply, edit @too_small, edit effort) { continue }
+      if is_within_any(choice.supply, edit undecided, edit effort) { continue }
+      var left = min(allowance, effort)
+      effort -= left
+      match @allotment.place_within(choice.supply, edit left) {
+        :found(spaces) => @best = Priced { spaces: @in_cheapest_spaces(spaces), cost: choice.cost }
+        :impossible => remember(choice.supply, edit @too_small)
+        :unknown => {
+          remember(choice.supply, edit undecided)
+          is_sure = false
+        }
+      }
+
+      effort += left
+    }
+
+    if is_sure and choices.is_finished() { return true }
+    if effort <= 0 { return false }
+    allowance = min(2 * allowance, effort)
+    @allotment.grow_patience()
+  }
+}
+
+fn remember(supply: Supply, edit known: List<Supply>) {
+  if known.size * supply.size >= max_remembered { known.remove_range(0, known.size / 2) }
+  known.push(supply)
+}
+
+// Says whether one of `known` is at least as roomy as this supply. That one goes to the end, which
+// is looked at first, since the next supply is likely to be much the same.
+fn is_within_any(supply: Supply, edit known: List<Supply>, edit effort: Int) -> Bool {
+  for at in reverse 0..known.size {
+    effort -= 1 + supply.size / 4
+    if is_within(supply, known[at]) {
+      known.push(known.remove(at))
+      return true
+    }
+  }
+
+  false
+}
+
+// Says whether each of these spaces can be matched with one of the others that's at least as large.
+fn is_within(supply: Supply, other: Supply) -> Bool {
+  var unmatched = 0
+  for class, count in supply {
+    unmatched += other[class] - count
+    if unmatched < 0 { return false }
+  }
+
+  true
+}
+
+// An allotment treats the spaces of one capacity as alike. This takes roommates out of those that
+// are better released, and puts them in empty ones that save less.
+fn Hunt.in_cheapest_spaces(self, spaces: [Size]) -> List<Size> {
+  used = Set.of(spaces)
+  var instead = Map<Size, Size>()
+  for class in @allotment.classes {
+    ranked = class.spaces.sorted_by(space => (@puzzle.spaces[space].saving, not used.has(space)))
+    count = ranked.count(space => used.has(space))
+    empty = ranked[..count].filter(space => not used.has(space))
+    for at, space in ranked[count..].filter(space => used.has(space)) { instead[space] = empty[at] }
+  }
+
+  spaces.map(space => instead.get(space) else space)
+}
