@@ -213,6 +213,17 @@ test "an ordinary retreat gets the lowest bill, in whatever order it's entered" 
   trip = drawn_retreat(seed)
   lowest = lowest_bill(trip)
   for entered in [trip, in_another_order(trip, seed)] {
-    expect settle(entered, effort).ledger.vendor_costs == lowest
+    settlement = settle(entered, effort)
+    expect settlement.ledger.vendor_costs == lowest and settlement.bill_is_lowest
+  }
+}
+
+test "however little the effort, a bill is only called the lowest when it is" (seed: u64) {
+  set_time_limit(120s)
+  trip = drawn_retreat(seed)
+  lowest = lowest_bill(trip)
+  for little in [0, 30, 100, 300, 1000, 3000, 10_000, 30_000] {
+    settlement = settle(trip, little)
+    expect settlement.ledger.vendor_costs == lowest or not settlement.bill_is_lowest
   }
 }

@@ -1,7 +1,8 @@
 // These tests run the real main on a simulated machine.
 import server/scenarios { CommandResult, run_command, start_command }
 import ./retreat { Settlement }
-import ./samples { men_and_sue }
+import ./samples { eight_rooms, five_rooms, men_and_sue, twenty_rooms }
+import ./trip { Money, Trip }
 
 const example: Str = embed "../examples/retreat.json"
 
@@ -52,6 +53,26 @@ test "an impossible trip and a search that gave up both exit with 1, in differen
     }
 
     expect run_command("", input: placeable).exit_code == 0
+  })
+}
+
+test "with little effort a trip still settles, and says so if a cheaper plan may exist"
+    with scenarios {
+  (entered, lowest): (Trip, Money) =
+    each((five_rooms(), 2100), (eight_rooms(), 2300), (twenty_rooms(), 10_500))
+  (effort, input) = (each(1, 20_000), json.encode(entered))
+  with_tool(() => {
+    printed = run_command("--effort {effort}", input: input)
+    as_json = run_command("--json --effort {effort}", input: input)
+    expect printed.exit_code == 0 and as_json.exit_code == 0
+    settlement = json.decode_strict<Settlement>(as_json.stdout)
+    expect settlement.ledger.vendor_costs == lowest or not settlement.bill_is_lowest
+    expect printed.stdout.lines()[5]
+      == if settlement.bill_is_lowest {
+        ""
+      } else {
+        "  A cheaper plan may exist. A larger --effort searches further."
+      }
   })
 }
 

@@ -27,16 +27,19 @@ GaveUp is Shown {
 
 pub data Move { person: Text, kind: Kind, from: Text, to: Text }
 
-// Returns a placement for each booking of this kind. The trip has to be free of mistakes.
-pub fn regroup(trip: Trip, kind: Kind, effort: Size) -> List<Placement> {
-  claim if succeeds { is_allowed(trip, kind, result) }
+// There's a placement for each booking. `is_cheapest` is only true if no other way costs less.
+pub data Regrouping { placements: List<Placement>, is_cheapest: Bool }
 
-  placements = propose(trip, kind, effort)
-  if not is_allowed(trip, kind, placements) {
+// Regroups the bookings of this kind. The trip has to be free of mistakes.
+pub fn regroup(trip: Trip, kind: Kind, effort: Size) -> Regrouping {
+  claim if succeeds { is_allowed(trip, kind, result.placements) }
+
+  proposed = propose(trip, kind, effort)
+  if not is_allowed(trip, kind, proposed.placements) {
     panic("the search only makes plans within the rules")
   }
 
-  placements
+  proposed
 }
 
 // Lists those who aren't where they were booked, in the guests' order.
@@ -56,7 +59,7 @@ pub fn moves(trip: Trip, kind: Kind, placements: [Placement]) -> List<Move> {
   moved
 }
 
-fn propose(trip: Trip, kind: Kind, effort: Size) -> List<Placement> {
+fn propose(trip: Trip, kind: Kind, effort: Size) -> Regrouping {
   parties = form_parties(trip, kind)
   plan = search.find_plan(pose_puzzle(trip, kind, parties), effort)
 
@@ -72,7 +75,7 @@ fn propose(trip: Trip, kind: Kind, effort: Size) -> List<Placement> {
 
   if plan.is_impossible { fail NoPlace { kind, people: unplaced } }
   if not unplaced.is_empty() { fail GaveUp { kind, people: unplaced } }
-  placements
+  Regrouping { placements, is_cheapest: plan.is_cheapest }
 }
 
 // Returns the members of each party. In vans, a family has a party for each van that it's booked

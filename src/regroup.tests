@@ -5,7 +5,7 @@ const effort = 1_000_000
 
 // Returns text such as "Ann Bea|released|", with a part for each room or van.
 fn layout(trip: Trip, kind: Kind = :room) -> Text {
-  regroup(trip, kind, effort)
+  regroup(trip, kind, effort).placements
     .map(place => if place.is_released { "released" } else { place.people.join(" ") })
     .join("|")
 }
@@ -26,7 +26,7 @@ fn half_empty() -> Trip {
 test "two rooms become one with a single move, until the deadline has passed" {
   trip = Trip { ..half_empty(), settled_on: march(10) }
   expect layout(trip) == "Ann Bea Dot|released"
-  expect moves(trip, :room, regroup(trip, :room, effort))
+  expect moves(trip, :room, regroup(trip, :room, effort).placements)
     == [Move { person: "Dot", kind: :room, from: "Elm", to: "Oak" }]
   expect layout(Trip { ..trip, settled_on: march(11) }) == "Ann Bea|Dot"
 }

@@ -7,9 +7,11 @@ import ./regroup { Move }
 import ./retreat { Settlement }
 import ./trip { Money }
 
+const cheaper_plan_line = "  A cheaper plan may exist. A larger --effort searches further.\n"
+
 pub fn as_text(settlement: Settlement) -> Text {
   sections: List<Text> = [
-    summary(settlement.ledger),
+    summary(settlement.ledger) + if settlement.bill_is_lowest { "" } else { cheaper_plan_line },
     section("Rooms", settlement.rooms.map(placement_row)),
     section("Vans", settlement.vans.map(placement_row)),
     section("Moves", settlement.moves.map(move_row)),

@@ -63,3 +63,11 @@ test "a name can't forge a line of the report" {
   trip = trip_with([booking("Oak", 2)], [guest("Ann\nBalance", "Oak")])
   expect as_text(settle(trip)).count("\nBalance") == 1
 }
+
+test "a bill that may not be the lowest adds one line, just after the summary's amounts" {
+  settlement = settle(trip_with([booking("Oak", 2)], [guest("Ann", "Oak")]))
+  var lines = as_text(settlement).lines().map(line => "{line}")
+  lines.insert(5, "  A cheaper plan may exist. A larger --effort searches further.")
+  expect lines[4].starts_with("  DEFICIT")
+  expect as_text(Settlement { ..settlement, bill_is_lowest: false }) == lines.join("\n") + "\n"
+}

@@ -13,6 +13,7 @@ pub data Settlement is Json {
   vans: List<Placement>,
   moves: List<Move>,
   bill: List<Line>,
+  bill_is_lowest: Bool,  // If this is false, more effort may find a plan that costs less.
   ledger: Ledger,
 }
 
@@ -49,18 +50,21 @@ pub fn settle(trip: Trip, effort: Size = default_effort) -> Settlement {
   vans = regroup.regroup(trip, :van, effort)
   lines = bill.itemize(trip, Remaining {
     guests: trip.guests.count(guest => guest.status is not :withdrew),
-    released_rooms: rooms.map(room => room.is_released),
-    released_vans: vans.map(van => van.is_released),
+    released_rooms: rooms.placements.map(room => room.is_released),
+    released_vans: vans.placements.map(van => van.is_released),
   })
 
   as_booked = lines.sum(line => line.as_booked)
   cost = lines.sum(line => line.now)
   if as_booked < 0 or cost < 0 { fail Mistake.discounts_above_costs }
   Settlement {
-    moves: regroup.moves(trip, :room, rooms) + regroup.moves(trip, :van, vans),
+    moves: regroup.moves(trip, :room, rooms.placements)
+      + regroup.moves(trip, :van, vans.placements),
     ledger: ledger.share_out(trip, cost, saved: as_booked - cost),
-    rooms,
-    vans,
+    rooms: rooms.placements,
+    vans: vans.placements,
     bill: lines,
+    // No discount counts both rooms and vans, so the cheapest of each make the lowest bill.
+    bill_is_lowest: rooms.is_cheapest and vans.is_cheapest,
   }
 }

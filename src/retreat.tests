@@ -1,5 +1,8 @@
 import random
-import ./samples { Lodge, booking, full_house, guest, march, men_and_sue, replaced_by, trip_with }
+import ./samples {
+  Lodge, booking, eight_rooms, five_rooms, full_house, guest, house_of, march, men_and_sue,
+  twenty_rooms, replaced_by, trip_with,
+}
 import ./trip { Amount, Booking, Counted, Deadline, Discount, Extra, Guest, Money, Status }
 
 const effort = 300_000
@@ -261,61 +264,11 @@ test "two substitutes are placed among four labels" {
     == Placement { name: "A", is_released: false, people: ["Sue"] }
 }
 
-// Each room is a name, its beds, a label and how many of its guests withdrew.
-fn house_of(rooms: [(Str, u32, Str, Int)]) -> Trip {
-  full_house(rooms.map(((name, beds, label, withdrew)) => Lodge { name, beds, label, withdrew }))
-}
-
-fn five_rooms() -> Trip {
-  house_of([
-    ("A", 2, "men", 0),
-    ("B", 3, "women", 1),
-    ("C", 8, "women", 0),
-    ("D", 6, "men", 1),
-    ("E", 4, "women", 0),
-  ])
-}
-
-fn eight_rooms() -> Trip {
-  house_of([
-    ("A", 2, "men", 1),
-    ("B", 4, "men", 0),
-    ("C", 2, "women", 1),
-    ("D", 6, "men", 0),
-    ("E", 2, "women", 0),
-    ("F", 4, "men", 1),
-    ("G", 3, "men", 0),
-    ("H", 3, "men", 0),
-  ])
-}
-
-fn twenty_rooms() -> Trip {
-  var lodges = List<Lodge>()
-  for (label, rooms) in [
-    ("women", "3 6 6 8* 8"),
-    ("men", "3 6* 8* 8* 8*"),
-    ("girls", "3* 3 4* 6 8"),
-    ("boys", "3 3 6* 6* 8"),
-  ] {
-    for room in rooms.words() {
-      beds = room.trim_suffix("*").to_int() else panic("it's a number")
-      lodges.push(Lodge {
-        name: "R{lodges.size}",
-        beds: u32(beds),
-        label,
-        withdrew: room.count("*"),
-      })
-    }
-  }
-
-  full_house(lodges)
-}
-
 // Settles the trip as it's entered, and in reverse. `refund` is for each guest who withdrew.
 fn settle_either_way(trip: Trip, vendor_costs: Money, refund: Money) -> Settlement {
   reversed = Trip { ..trip, rooms: trip.rooms.reversed(), guests: trip.guests.reversed() }
   settlement = settle(each(trip, reversed), 10 * effort)
-  expect settlement.ledger.vendor_costs == vendor_costs
+  expect settlement.ledger.vendor_costs == vendor_costs and settlement.bill_is_lowest
   expect settlement.ledger is Ledger { surcharge: 0, deficit: 0, .. }
   for account in settlement.ledger.accounts {
     expect account.refund == if account.role is :withdrew { refund } else { 0 }

@@ -65,6 +65,56 @@ pub fn men_and_sue(left_oak: Int, left_elm: Int) -> Trip {
   ])
 }
 
+// Each room is a name, its beds, a label and how many of its guests withdrew.
+pub fn house_of(rooms: [(Str, u32, Str, Int)]) -> Trip {
+  full_house(rooms.map(((name, beds, label, withdrew)) => Lodge { name, beds, label, withdrew }))
+}
+
+pub fn five_rooms() -> Trip {
+  house_of([
+    ("A", 2, "men", 0),
+    ("B", 3, "women", 1),
+    ("C", 8, "women", 0),
+    ("D", 6, "men", 1),
+    ("E", 4, "women", 0),
+  ])
+}
+
+pub fn eight_rooms() -> Trip {
+  house_of([
+    ("A", 2, "men", 1),
+    ("B", 4, "men", 0),
+    ("C", 2, "women", 1),
+    ("D", 6, "men", 0),
+    ("E", 2, "women", 0),
+    ("F", 4, "men", 1),
+    ("G", 3, "men", 0),
+    ("H", 3, "men", 0),
+  ])
+}
+
+pub fn twenty_rooms() -> Trip {
+  var lodges = List<Lodge>()
+  for (label, rooms) in [
+    ("women", "3 6 6 8* 8"),
+    ("men", "3 6* 8* 8* 8*"),
+    ("girls", "3* 3 4* 6 8"),
+    ("boys", "3 3 6* 6* 8"),
+  ] {
+    for room in rooms.words() {
+      beds = room.trim_suffix("*").to_int() else panic("it's a number")
+      lodges.push(Lodge {
+        name: "R{lodges.size}",
+        beds: u32(beds),
+        label,
+        withdrew: room.count("*"),
+      })
+    }
+  }
+
+  full_house(lodges)
+}
+
 // A trip of up to 20 rooms, 20 vans and 120 guests in which everyone can be placed, since it's
 // drawn from an arrangement that keeps the rules. That has few places to spare, or none. Then some
 // or all of the guests are booked somewhere else.

@@ -34,4 +34,5 @@ expect_count 624 '^  R.*(release)'
 expect_count 312 '^  V.*(release)'
 expect_count 1872 ' room .* -> '
 expect_count 1872 ' van .* -> '
+expect_count 0 'cheaper plan'
 expect_count 2500 ' withdrew .* 149\.76 '

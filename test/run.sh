@@ -24,6 +24,7 @@ expect_text out 'Birch -> Aspen'
 
 expect_exit 0 "$PROGRAM" --json < trip.json
 expect_text out '"refunds": 420.00'
+expect_text out '"bill_is_lowest": true'
 
 sed 's/"room": "Cabin"/"room": "Cave"/' trip.json > mistaken.json
 expect_exit 1 "$PROGRAM" mistaken.json
