@@ -13,6 +13,9 @@ pub type Group {
   // No k spaces can hold more than most_in[k] of the people, since some are kept apart. The list
   // ends once that's everyone.
   most_in: List<Int>,
+  // The group needs a different space for each of these, with at least so many places. They're
+  // sorted from the largest.
+  least_places: List<Int>,
 }
 
 pub fn groups_of(puzzle: Puzzle) -> List<Group> {
@@ -33,9 +36,51 @@ pub fn groups_of(puzzle: Puzzle) -> List<Group> {
       members: list,
       people: parties.sum(party => party.size()),
       most_in: most_in_spaces(parties),
+      least_places: least_places(parties),
       parties,
     }
   })
+}
+
+// Returns `first` and some of the candidates, who all avoid each other. The candidates have to
+// avoid `first`.
+fn clique_around(parties: [Party], first: Size, take candidates: List<Size>) -> List<Size> {
+  var clique = List<Size>()
+  candidates.sort_by(at => parties[at].avoids.size)
+  candidates.push(first)
+  while candidates.pop() is some(next) {
+    clique.push(next)
+    avoided = Set.of(parties[next].avoids)
+    candidates.retain(other => avoided.has(other))
+  }
+
+  clique
+}
+
+// Returns cliques, which may overlap, with each party in at least one. It starts from those who
+// avoid the fewest, since someone who is on a single list leads to the whole of that list.
+fn cliques_of(parties: [Party]) -> List<List<Size>> {
+  var cliques = List<List<Size>>(), covered = Set<Size>()
+  for first in List.filled_by(parties.size, at => at).sorted_by(at => parties[at].avoids.size) {
+    if covered.has(first) { continue }
+    clique = clique_around(parties, first, parties[first].avoids)
+    covered.extend(clique)
+    cliques.push(clique)
+  }
+
+  cliques
+}
+
+fn least_places(parties: [Party]) -> List<Int> {
+  var least = List<Int>()
+  for clique in cliques_of(parties) {
+    least.grow_to(clique.size, 0)
+    for rank, size in clique.map(at => parties[at].size()).sorted_by(size => -size) {
+      least[rank] = max(least[rank], size)
+    }
+  }
+
+  least
 }
 
 // Splits the parties into sets that all avoid each other. Each space takes at most one of a set.
@@ -43,16 +88,10 @@ fn most_in_spaces(parties: [Party]) -> List<Int> {
   var most_in: List<Int> = [0], is_used = List.filled(parties.size, false)
   for first in List.filled_by(parties.size, at => at).sorted_by(at => -parties[at].avoids.size) {
     if is_used[first] { continue }
-    var sizes = List<Int>(), candidates = parties[first].avoids.filter(other => not is_used[other])
-    candidates.sort_by(at => parties[at].avoids.size)
-    candidates.push(first)
-    while candidates.pop() is some(next) {
-      is_used[next] = true
-      sizes.push(parties[next].size())
-      avoided = Set.of(parties[next].avoids)
-      candidates.retain(other => avoided.has(other))
-    }
-
+    clique =
+      clique_around(parties, first, parties[first].avoids.filter(other => not is_used[other]))
+    for at in clique { is_used[at] = true }
+    sizes = clique.map(at => parties[at].size())
     most_in.grow_to(sizes.size + 1, 0)
     for rank, size in sizes.sorted_by(size => -size) { most_in[rank + 1] += size }
   }
@@ -64,14 +103,16 @@ fn most_in_spaces(parties: [Party]) -> List<Int> {
 // Returns a number of spaces below which the group can't fit, or none if even all of these are too
 // few. The capacities are sorted from the largest.
 pub fn Group.spaces_needed(self, capacities: [Int]) -> Size? {
-  if @parties.any(party => party.size() > (capacities.first() else 0)) { return none }
+  for rank, places in @least_places {
+    if places > (capacities.get(rank) else 0) { return none }
+  }
 
   // However many of the largest spaces are counted, those whom they can't hold need further places.
   var places = 0, needed = 0
   for count, capacity in capacities {
     if @most_in.get(count) is some(most) { needed = max(needed, places + @people - most) }
     places += capacity
-    if count + 2 >= @most_in.size and places >= needed { return count + 1 }
+    if count + 2 >= @most_in.size and places >= needed { return max(count + 1, @least_places.size) }
   }
 
   none

@@ -83,3 +83,14 @@ test "120 people fill 20 spaces, though most of them are on several lists to kee
   puzzle = puzzle_with(List.filled(20, 6), parties)
   expect fit_with(10_000_000, puzzle) is :found(spaces) and keeps_the_rules(puzzle, spaces)
 }
+
+// The first party is on both lists, and the shorter one has the people who avoid the most.
+test "a list needs a space for each family on it, though it overlaps another" {
+  var parties = List.filled(16, Party { booked: [0, 0] })
+  keep_apart(edit parties, [0, 1, 2, 3, 4])
+  keep_apart(edit parties, [0, 5, 6])
+  for other in 7..16 { keep_apart(edit parties, [5 + other % 2, other]) }
+  expect fit_with(0, puzzle_with([40, 40, 40, 40] + List.filled(each(0, 1), 1), parties))
+    == :impossible
+  expect fit_with(1_000_000, puzzle_with([40, 40, 40, 40, 2], parties)) is :found(_)
+}
