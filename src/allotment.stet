@@ -30,6 +30,9 @@ pub fn Allotment.supply_of(self, is_kept: [Bool]) -> Supply {
   @classes.map(class => class.spaces.count(space => is_kept[space]))
 }
 
+// Returns a number of spaces below which not everyone can be placed.
+pub fn Allotment.fewest_spaces(self) -> Int { @needs[0].spaces }
+
 // Looks for any way to place everyone in the supply.
 pub fn Allotment.place_within(edit self, supply: Supply, edit effort: Int) -> Answer {
   @effort = effort

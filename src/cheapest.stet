@@ -40,13 +40,17 @@ fn Hunt.lower_the_cost(edit self, edit effort: Int) -> Bool {
     var choices = Choices.new(@puzzle, @allotment.classes)
     var undecided = List<Supply>(), is_sure = true
     while choices.next(@best.cost - 0.01, edit effort) is some(choice) {
+      if choice.supply.sum() < @allotment.fewest_spaces() { continue }
       if is_within_any(choice.supply, edit @too_small, edit effort) { continue }
       if is_within_any(choice.supply, edit undecided, edit effort) { continue }
-      var left = min(allowance, effort)
+      allowed = min(allowance, effort)
+      var left = allowed
       effort -= left
       match @allotment.place_within(choice.supply, edit left) {
         :found(spaces) => @best = Priced { spaces: @in_cheapest_spaces(spaces), cost: choice.cost }
-        :impossible => remember(choice.supply, edit @too_small)
+        :impossible => if allowed - left > 50 * @too_small.size {
+          remember(choice.supply, edit @too_small)
+        }
         :unknown => {
           remember(choice.supply, edit undecided)
           is_sure = false
