@@ -10,7 +10,7 @@ import ./trip { Money }
 
 // Any plan that it finds has as few moves as the rest of the effort could get it down to.
 pub fn place_everyone(puzzle: Puzzle, effort: Size) -> Answer {
-  var allotment = Allotment.new(puzzle, :capacity) else return :impossible
+  var allotment = Allotment.new(puzzle, :placing) else return :impossible
   everything = allotment.supply_of(puzzle.spaces.map(_ => true))
   var left: Int = effort
   var answer = allotment.place_within(everything, edit left)
@@ -76,8 +76,11 @@ fn moves_in(parties: [Party], spaces: [Size]) -> Int {
   moves
 }
 
-// What the spaces of a class have in common.
-pub type Likeness = capacity | capacity_and_saving
+// What an allotment is for.
+// - `placing` expects that there's a way, so all of a hard fit's effort goes to finding one.
+// - `saving` asks about many supplies that are barely too small, so it works harder to show that.
+// - `moving` has to keep the very spaces that it's given, so a class has just one saving.
+pub type Purpose = placing | saving | moving
 
 // `holdings` is sorted from the most people.
 pub data Class { capacity: Int, spaces: List<Size>, holdings: List<Holding> }
@@ -87,6 +90,7 @@ pub data Holding { group: Size, space: Size, people: Int }
 
 pub type Allotment {
   puzzle: read Puzzle,
+  purpose: Purpose,
   groups: List<Group>,  // From the smallest, so that the largest can just take what's left.
   pub readonly classes: List<Class>,  // From the largest.
   // By a group and a class, the spaces where that group was booked, from the one with most of it.
@@ -101,7 +105,7 @@ pub type Allotment {
 data Need { people: Int, spaces: Int }
 
 // Returns none if some group wouldn't fit even with every space to itself.
-pub fn Allotment.new(puzzle: Puzzle, likeness: Likeness) -> Allotment? {
+pub fn Allotment.new(puzzle: Puzzle, purpose: Purpose) -> Allotment? {
   groups = groups_of(puzzle).sorted_by(each => each.people)
   capacities = puzzle.spaces.map(space => space.capacity).sorted_by(capacity => -capacity)
   var needs = List.filled(groups.size + 1, Need { people: 0, spaces: 0 })
@@ -119,7 +123,7 @@ pub fn Allotment.new(puzzle: Puzzle, likeness: Likeness) -> Allotment? {
   var alike = Map<(Int, Money), Class>()
   for space, holders in booked {
     capacity = puzzle.spaces[space].capacity
-    saving: Money = if likeness is :capacity { 0 } else { puzzle.spaces[space].saving }
+    saving: Money = if purpose is :moving { puzzle.spaces[space].saving } else { 0 }
     edit class =
       alike.get_or_insert((capacity, saving), Class { capacity, spaces: [], holdings: [] })
     class.spaces.push(space)
@@ -137,7 +141,7 @@ pub fn Allotment.new(puzzle: Puzzle, likeness: Likeness) -> Allotment? {
     }
   }
 
-  Allotment { puzzle, groups, classes, homes, needs }
+  Allotment { puzzle, purpose, groups, classes, homes, needs }
 }
 
 // The earlier groups are fitted, and this one has taken some spaces.
@@ -288,7 +292,7 @@ fn Allotment.fit(edit self, step: Step) -> Answer {
   // A fit that's hard to decide mustn't hold up the search, since another may be easy.
   allowed = min(@effort, @patience * (fitting.parties.size + 20) * (spaces.size + 20))
   var effort = allowed
-  answer = fitting.fit(@puzzle, spaces.keys(), edit effort)
+  answer = fitting.fit(@puzzle, spaces.keys(), edit effort, is_tight: @purpose is :saving)
   @effort -= allowed - effort
   if answer is :unknown { @patience += 1 }
 

@@ -22,7 +22,7 @@ test "everyone is placed within a supply, if it has enough spaces" {
     ([false, false, true], none),
   )
   puzzle = three_rooms()
-  var allotment = Allotment.new(puzzle, :capacity_and_saving) else panic("each group fits")
+  var allotment = Allotment.new(puzzle, :moving) else panic("each group fits")
   var effort = 100_000
   answer = allotment.place_within(allotment.supply_of(is_kept), edit effort)
   expect answer == if spaces is some(found) { :found(found) } else { :impossible }
@@ -30,7 +30,7 @@ test "everyone is placed within a supply, if it has enough spaces" {
 
 test "of several supplies, the one that takes the fewest moves is used" {
   puzzle = three_rooms()
-  var allotment = Allotment.new(puzzle, :capacity_and_saving) else panic("each group fits")
+  var allotment = Allotment.new(puzzle, :moving) else panic("each group fits")
   var supplies =
     [[true, true, false], [false, true, true]].map(is_kept => allotment.supply_of(is_kept))
   if each(false, true) { supplies.reverse() }

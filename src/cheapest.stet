@@ -16,7 +16,7 @@ pub data Outcome { best: Priced, is_lowest: Bool }
 
 // Returns `start` unless it finds a better plan.
 pub fn improve(puzzle: Puzzle, start: Priced, effort: Size) -> Outcome {
-  allotment = Allotment.new(puzzle, :capacity) else panic("everyone has a place")
+  allotment = Allotment.new(puzzle, :saving) else panic("everyone has a place")
   var hunt = Hunt { puzzle, allotment, best: start }, left: Int = effort
   is_lowest = hunt.lower_the_cost(edit left)
   Outcome { best: hunt.best, is_lowest }

@@ -36,7 +36,7 @@ test "every supply that's cheap enough comes up once, unless it says that it did
     spaces,
   }
 
-  allotment = Allotment.new(puzzle, :capacity) else panic("everyone fits")
+  allotment = Allotment.new(puzzle, :saving) else panic("everyone fits")
   max_cost = Money.units(-rng.below(30))
   var expected = costs_by_brute_force(puzzle, allotment)
   expected.retain((_, cost) => cost <= max_cost)

@@ -2,6 +2,7 @@
 import ./families
 import ./repair
 import ./seating { Party, Puzzle }
+import ./tight
 
 // `found` holds a space for each party. `unknown` means that the effort ran out.
 pub type Answer = found(List<Size>) | impossible | unknown
@@ -16,6 +17,7 @@ pub type Group {
   // The group needs a different space for each of these, with at least so many places. They're
   // sorted from the largest.
   least_places: List<Int>,
+  cliques: List<List<Size>>,  // The parties in each all avoid each other.
 }
 
 pub fn groups_of(puzzle: Puzzle) -> List<Group> {
@@ -32,11 +34,13 @@ pub fn groups_of(puzzle: Puzzle) -> List<Group> {
       Party { ..party, avoids: Set.of(in_group.map(other => position[other])).keys() }
     })
 
+    cliques = cliques_of(parties)
     Group {
       members: list,
       people: parties.sum(party => party.size()),
       most_in: most_in_spaces(parties),
-      least_places: least_places(parties),
+      least_places: least_places(parties, cliques),
+      cliques,
       parties,
     }
   })
@@ -71,9 +75,9 @@ fn cliques_of(parties: [Party]) -> List<List<Size>> {
   cliques
 }
 
-fn least_places(parties: [Party]) -> List<Int> {
+fn least_places(parties: [Party], cliques: [List<Size>]) -> List<Int> {
   var least = List<Int>()
-  for clique in cliques_of(parties) {
+  for clique in cliques {
     least.grow_to(clique.size, 0)
     for rank, size in clique.map(at => parties[at].size()).sorted_by(size => -size) {
       least[rank] = max(least[rank], size)
@@ -119,8 +123,14 @@ pub fn Group.spaces_needed(self, capacities: [Int]) -> Size? {
 }
 
 // Looks for any way to fit the group in these spaces, which are sorted from the largest. Parties
-// stay where they were booked if they readily can.
-pub fn Group.fit(self, puzzle: Puzzle, spaces: [Size], edit effort: Int) -> Answer {
+// stay where they were booked if they readily can. `is_tight` says that there may well be no way.
+pub fn Group.fit(
+  self,
+  puzzle: Puzzle,
+  spaces: [Size],
+  edit effort: Int,
+  is_tight: Bool = false,
+) -> Answer {
   capacities = spaces.map(space => puzzle.spaces[space].capacity)
   effort -= 50 + spaces.size + @parties.size
   if @spaces_needed(capacities) is none { return :impossible }
@@ -136,11 +146,14 @@ pub fn Group.fit(self, puzzle: Puzzle, spaces: [Size], edit effort: Int) -> Answ
     slot_of: List.filled(@parties.size, none),
   }
 
-  // The exact search soon decides most groups. For the rest, a repair is the better hope.
-  for_repair = effort / 4 * 3
-  effort -= for_repair
-  answer = fitting.search(edit effort)
-  effort += for_repair
+  // The first search soon decides most groups, and the second most tight ones. For the rest, a
+  // repair is the better hope.
+  quarter = effort / 4
+  effort -= 3 * quarter
+  var answer = fitting.search(edit effort)
+  effort += quarter
+  if answer is :unknown and is_tight { answer = fitting.fill_tightly(@cliques, edit effort) }
+  effort += 2 * quarter
   if answer is not :unknown { return answer }
   slots = repair.repair(@parties, capacities, homes, edit effort) else return :unknown
   :found(slots.map(slot => spaces[slot]))
@@ -189,6 +202,17 @@ fn Fitting.search(edit self, edit effort: Int) -> Answer {
   }
 
   :unknown
+}
+
+fn Fitting.fill_tightly(edit self, cliques: [List<Size>], edit effort: Int) -> Answer {
+  match tight.fill(@parties, cliques, @capacities, edit effort) {
+    :found(slots) => {
+      for party, slot in slots { @place(party, slot) }
+      :found(@finish(List.filled_by(slots.size, at => at).filter(at => slots[at] is none)))
+    }
+    :impossible => :impossible
+    :unknown => :unknown
+  }
 }
 
 fn Fitting.place(edit self, party: Size, slot: Size?) {

@@ -11,9 +11,10 @@ fn puzzle_with(capacities: [Int], parties: [Party]) -> Puzzle {
   }
 }
 
-fn fit_with(effort: Int, puzzle: Puzzle) -> Answer {
+fn fit_with(effort: Int, puzzle: Puzzle, is_tight: Bool = false) -> Answer {
   var left = effort
-  groups_of(puzzle)[0].fit(puzzle, List.filled_by(puzzle.spaces.size, at => at), edit left)
+  groups_of(puzzle)[0]
+    .fit(puzzle, List.filled_by(puzzle.spaces.size, at => at), edit left, is_tight)
 }
 
 fn keep_apart(edit parties: [Party], apart: [Size]) {
@@ -45,8 +46,7 @@ fn fits_by_brute_force(puzzle: Puzzle, spaces: [Size] = []) -> Bool {
   false
 }
 
-test "a group fits just when brute force says so, and too little effort leaves that unknown" {
-  var rng = random.new(each(0..1000))
+fn small_puzzle(edit rng: random.Rng) -> Puzzle {
   capacities = List.filled_by(rng.between(1, 4), _ => rng.between(1, 7))
   var parties = List.filled_by(rng.between(1, 8), _ => Party {
     booked: List.filled(max(1, rng.between(-1, 3)), rng.below(capacities.size)),
@@ -56,13 +56,42 @@ test "a group fits just when brute force says so, and too little effort leaves t
     keep_apart(edit parties, rng.sample(List.filled_by(parties.size, at => at), rng.between(1, 3)))
   }
 
-  puzzle = puzzle_with(capacities, parties)
+  puzzle_with(capacities, parties)
+}
+
+test "a group fits just when brute force says so, and too little effort leaves that unknown" {
+  var rng = random.new(each(0..1000))
+  puzzle = small_puzzle(edit rng)
+  parties = puzzle.parties
   for effort in [rng.below(1500), 1_000_000] {
     match fit_with(effort, puzzle) {
       :found(spaces) => expect spaces.size == parties.size and keeps_the_rules(puzzle, spaces)
       :impossible => expect not fits_by_brute_force(puzzle)
       :unknown => expect effort < 1500
     }
+  }
+}
+
+// A small group never gets as far as this search, so it's called by itself.
+test "filling a space at a time finds a way just when brute force does" {
+  var rng = random.new(each(0..2000)), effort = 1_000_000
+  puzzle = small_puzzle(edit rng)
+  (group, capacities) = (groups_of(puzzle)[0], puzzle.spaces.map(space => space.capacity))
+  if group.people > capacities.sum() { return }
+  var fitting = Fitting {
+    parties: group.parties,
+    homes: group.parties.map(_ => none),
+    spaces: List.filled_by(capacities.size, at => at),
+    capacities,
+    free: capacities,
+    slot_of: List.filled(group.parties.size, none),
+  }
+
+  answer = fitting.fill_tightly(group.cliques, edit effort)
+  if fits_by_brute_force(puzzle) {
+    expect answer is :found(spaces) and keeps_the_rules(puzzle, spaces)
+  } else {
+    expect answer == :impossible
   }
 }
 
@@ -93,4 +122,17 @@ test "a list needs a space for each family on it, though it overlaps another" {
   expect fit_with(0, puzzle_with([40, 40, 40, 40] + List.filled(each(0, 1), 1), parties))
     == :impossible
   expect fit_with(1_000_000, puzzle_with([40, 40, 40, 40, 2], parties)) is :found(_)
+}
+
+test "it's soon decided whether families on overlapping lists fill spaces of many sizes" {
+  var rng = random.new(each(0..30))
+  var parties = List.filled_by(18, _ => Party { booked: List.filled(rng.between(2, 8), 0) })
+  for _ in 0..3 {
+    keep_apart(edit parties, rng.sample(List.filled_by(18, at => at), 8))
+  }
+
+  capacities: List<Int> = [4, 5, 6, 7, 8, 10, 12, 14]
+  rest = max(parties.sum(party => party.size()) - capacities.sum(), 1)
+  expect fit_with(2_000_000, puzzle_with(capacities + [rest], parties), is_tight: true)
+    is not :unknown
 }
