@@ -70,7 +70,7 @@ pub fn Allotment.with_fewer_moves(
   best
 }
 
-fn moves_in(parties: [Party], spaces: [Size]) -> Int {
+pub fn moves_in(parties: [Party], spaces: [Size]) -> Int {
   var moves = 0
   for at, party in parties { moves += party.moves_to(spaces[at]) }
   moves

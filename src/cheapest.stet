@@ -19,6 +19,7 @@ pub fn improve(puzzle: Puzzle, start: Priced, effort: Size) -> Outcome {
   allotment = Allotment.new(puzzle, :saving) else panic("everyone has a place")
   var hunt = Hunt { puzzle, allotment, best: start }, left: Int = effort
   is_lowest = hunt.lower_the_cost(edit left)
+  hunt.lower_the_moves(effort / 4)
   Outcome { best: hunt.best, is_lowest }
 }
 
@@ -65,6 +66,36 @@ fn Hunt.lower_the_cost(edit self, edit effort: Int) -> Bool {
     allowance = min(2 * allowance, effort)
     @allotment.grow_patience()
   }
+}
+
+// Looks for fewer moves, among all the choices that cost the same as the best plan.
+fn Hunt.lower_the_moves(edit self, effort: Size) {
+  if allotment.moves_in(@puzzle.parties, @best.spaces) == 0 { return }
+  var moving = Allotment.new(@puzzle, :moving) else panic("everyone has a place")
+  var choices = Choices.new(@puzzle, @allotment.classes), supplies = List<Supply>()
+  var left = effort / 4
+  while choices.next(@best.cost, edit left) is some(choice) {
+    if choice.cost < @best.cost or is_within_any(choice.supply, edit @too_small, edit left) {
+      continue
+    }
+
+    supplies.push(moving.supply_of(@kept_in(choice.supply)))
+    left -= 50 * @puzzle.spaces.size
+    if supplies.size * @puzzle.spaces.size >= max_remembered { break }
+  }
+
+  @best.spaces = moving.with_fewer_moves(@best.spaces, supplies, effort)
+}
+
+// Says of each space whether it's kept, if the supply is made up of those that save the least.
+fn Hunt.kept_in(self, supply: Supply) -> List<Bool> {
+  var is_kept = List.filled(@puzzle.spaces.size, false)
+  for at, class in @allotment.classes {
+    ranked = class.spaces.sorted_by(space => @puzzle.spaces[space].saving)
+    for space in ranked[..supply[at]] { is_kept[space] = true }
+  }
+
+  is_kept
 }
 
 fn remember(supply: Supply, edit known: List<Supply>) {

@@ -1,0 +1,36 @@
+import ./seating { Party, Space }
+
+// Each room has so many beds, which save 1.00 each, and so many guests, all of one group.
+fn rooms_with(rooms: [(Int, Size)]) -> Puzzle {
+  var parties = List<Party>()
+  for at, (_, guests) in rooms { parties.grow_by(guests, Party { booked: [at] }) }
+  spaces = rooms.map(((capacity, _)) => Space { capacity, saving: Money.units(100 * capacity) })
+  Puzzle { spaces, parties, group_count: 1, discounts: List.filled(spaces.size + 1, 0) }
+}
+
+test "of two ways to give up four beds, the one with fewer moves is taken" {
+  puzzle = rooms_with([(4, 3), (2, 1), (2, 1), (5, 4)])
+  without_the_four = Priced { spaces: [1, 2, 3, 1, 2, 3, 3, 3, 3], cost: -4 }
+  outcome = improve(puzzle, without_the_four, 100_000)
+  expect outcome.is_lowest and outcome.best.cost == -4
+  expect Set.of(outcome.best.spaces) == Set.of([0, 3])
+  expect allotment.moves_in(puzzle.parties, outcome.best.spaces) == 2
+}
+
+test "of two rooms of one size, the one that saves more is released, though it's the fuller" {
+  var puzzle = rooms_with([(4, 3), (4, 1)])
+  puzzle.spaces[0].saving += 0.01
+  as_booked = Priced { spaces: [0, 0, 0, 1], cost: 0 }
+  expect improve(puzzle, as_booked, 0) == Outcome { best: as_booked, is_lowest: false }
+  expect improve(puzzle, as_booked, 100_000)
+    == Outcome { best: Priced { spaces: [1, 1, 1, 1], cost: -4.01 }, is_lowest: true }
+}
+
+// The classes go from the largest.
+test is_within {
+  [1, 1], [1, 1] => true
+  [0, 2], [1, 1] => true
+  [1, 1], [0, 2] => false
+  [0, 2], [1, 0] => false
+  [1, 0], [0, 9] => false
+}
