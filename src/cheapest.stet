@@ -30,7 +30,8 @@ type Hunt {
   too_small: List<Supply> = [],  // These can't hold everyone.
 }
 
-// The effort that one choice may take at first.
+// The effort that one choice may take at first. It grows as choices go undecided, since on a large
+// trip they all take more, and a round may never end.
 const first_allowance = 1_000_000
 
 // Returns true once no plan can cost less. A choice that's hard to decide mustn't hold up the
@@ -55,6 +56,7 @@ fn Hunt.lower_the_cost(edit self, edit effort: Int) -> Bool {
         :unknown => {
           remember(choice.supply, edit undecided)
           is_sure = false
+          allowance += allowed / 16
         }
       }
 
