@@ -19,18 +19,18 @@ fn drawn_booking(edit rng: random.Rng, name: Str, is_priced_by_the_bed: Bool) ->
   booked
 }
 
-// A retreat of five to eight full rooms and up to five vans, whose bookings keep the rules. It has
-// withdrawals, and may have families, people kept apart, missed deadlines and discounts.
-fn drawn_retreat(seed: u64) -> Trip {
+// A retreat of full rooms, whose bookings keep the rules. It has withdrawals, and may have
+// families, people kept apart, missed deadlines and discounts.
+fn drawn_retreat(seed: u64, most_rooms: Int = 8, most_vans: Int = 5) -> Trip {
   var rng = random.new(seed), trip = Trip { ..trip_with([], []), settled_on: march(8) }
   (is_priced_by_the_bed, label_count) = (rng.below(2) == 0, rng.between(2, 4))
   (largest_family, withdrawal_odds) = (rng.between(1, 5), rng.between(4, 10))
-  for at in 0..rng.below(6) {
+  for at in 0..rng.below(most_vans + 1) {
     trip.vans.push(drawn_booking(edit rng, "Van {at}", is_priced_by_the_bed))
   }
 
   var free_seats = trip.vans.map(van => Int(van.capacity))
-  for at in 0..rng.between(5, 8) {
+  for at in 0..rng.between(most_rooms - 3, most_rooms) {
     room = drawn_booking(edit rng, "Room {at}", is_priced_by_the_bed)
     trip.rooms.push(room)
     is_mixed_family = room.capacity <= largest_family and rng.below(4) == 0
@@ -76,7 +76,7 @@ fn drawn_retreat(seed: u64) -> Trip {
     trip.discounts.push(Discount {
       name: "Block",
       counts,
-      minimum: u32(rng.between(3, 8)),
+      minimum: u32(rng.between(most_rooms - 5, most_rooms)),
       off_each,
       off_once,
     })
@@ -216,6 +216,18 @@ test "an ordinary retreat gets the lowest bill, in whatever order it's entered" 
     settlement = settle(entered, effort)
     expect settlement.ledger.vendor_costs == lowest and settlement.bill_is_lowest
   }
+}
+
+// These are too large for the model.
+test "with up to 20 rooms and 20 vans, the bill is known to be the lowest, and is the same in any order" (
+  seed: u64,
+) {
+  set_time_limit(120s)
+  trip = drawn_retreat(seed, most_rooms: 20, most_vans: 20)
+  (settlement, shuffled) = (settle(trip, effort), settle(in_another_order(trip, seed), effort))
+  expect settlement.bill_is_lowest and shuffled.bill_is_lowest
+  expect settlement.ledger.vendor_costs == shuffled.ledger.vendor_costs
+  expect settlement.ledger.refunds == shuffled.ledger.refunds
 }
 
 test "however little the effort, a bill is only called the lowest when it is" (seed: u64) {

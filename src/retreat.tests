@@ -267,7 +267,7 @@ test "two substitutes are placed among four labels" {
 // Settles the trip as it's entered, and in reverse. `refund` is for each guest who withdrew.
 fn settle_either_way(trip: Trip, vendor_costs: Money, refund: Money) -> Settlement {
   reversed = Trip { ..trip, rooms: trip.rooms.reversed(), guests: trip.guests.reversed() }
-  settlement = settle(each(trip, reversed), 10 * effort)
+  settlement = settle(each(trip, reversed))
   expect settlement.ledger.vendor_costs == vendor_costs and settlement.bill_is_lowest
   expect settlement.ledger is Ledger { surcharge: 0, deficit: 0, .. }
   for account in settlement.ledger.accounts {
@@ -330,5 +330,5 @@ test "the men take a larger room so that one is released, unless that would spli
 }
 
 test "among twenty rooms and four labels, a bed is given up for each of nine withdrawals" {
-  _ = settle_either_way(twenty_rooms(), vendor_costs: 10_500, refund: 100)
+  expect settle_either_way(twenty_rooms(), vendor_costs: 10_500, refund: 100).moves.size == 32
 }
