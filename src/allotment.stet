@@ -23,53 +23,6 @@ pub fn place_everyone(puzzle: Puzzle, effort: Size) -> Answer {
   :found(allotment.with_fewer_moves(first, [everything], left))
 }
 
-// How many spaces of each class may be used. Which ones they are is left to the allotment.
-pub type Supply = List<Size>
-
-pub fn Allotment.supply_of(self, is_kept: [Bool]) -> Supply {
-  @classes.map(class => class.spaces.count(space => is_kept[space]))
-}
-
-// Returns a number of spaces below which not everyone can be placed.
-pub fn Allotment.fewest_spaces(self) -> Int { @needs[0].spaces }
-
-// Looks for any way to place everyone in the supply.
-pub fn Allotment.place_within(edit self, supply: Supply, edit effort: Int) -> Answer {
-  @effort = effort
-  answer = @search([supply], max_moves: none)
-  effort = @effort
-  answer
-}
-
-// Has later searches try harder at the fits that are still undecided.
-pub fn Allotment.grow_patience(edit self) {
-  @patience *= 2
-  @fitted.retain((_, fit) => fit is not :unknown)
-}
-
-// Returns `first`, or a plan with fewer moves that's within one of the supplies.
-pub fn Allotment.with_fewer_moves(
-  edit self,
-  first: [Size],
-  supplies: [Supply],
-  effort: Int,
-) -> List<Size> {
-  @effort = effort
-
-  // A low limit is quick to try, so this works up from one until it can bisect.
-  var best = copy first, fewest = 0
-  while fewest < moves_in(@puzzle.parties, best) and @effort > 0 {
-    max_moves = min(2 * fewest, (fewest + moves_in(@puzzle.parties, best)) / 2)
-    if @search(supplies, max_moves) is :found(better) {
-      best = better
-    } else {
-      fewest = max_moves + 1
-    }
-  }
-
-  best
-}
-
 pub fn moves_in(parties: [Party], spaces: [Size]) -> Int {
   var moves = 0
   for at, party in parties { moves += party.moves_to(spaces[at]) }
@@ -142,6 +95,53 @@ pub fn Allotment.new(puzzle: Puzzle, purpose: Purpose) -> Allotment? {
   }
 
   Allotment { puzzle, purpose, groups, classes, homes, needs }
+}
+
+// How many spaces of each class may be used. Which ones they are is left to the allotment.
+pub type Supply = List<Size>
+
+pub fn Allotment.supply_of(self, is_kept: [Bool]) -> Supply {
+  @classes.map(class => class.spaces.count(space => is_kept[space]))
+}
+
+// Returns a number of spaces below which not everyone can be placed.
+pub fn Allotment.fewest_spaces(self) -> Int { @needs[0].spaces }
+
+// Looks for any way to place everyone in the supply.
+pub fn Allotment.place_within(edit self, supply: Supply, edit effort: Int) -> Answer {
+  @effort = effort
+  answer = @search([supply], max_moves: none)
+  effort = @effort
+  answer
+}
+
+// Has later searches try harder at the fits that are still undecided.
+pub fn Allotment.grow_patience(edit self) {
+  @patience *= 2
+  @fitted.retain((_, fit) => fit is not :unknown)
+}
+
+// Returns `first`, or a plan with fewer moves that's within one of the supplies.
+pub fn Allotment.with_fewer_moves(
+  edit self,
+  first: [Size],
+  supplies: [Supply],
+  effort: Int,
+) -> List<Size> {
+  @effort = effort
+
+  // A low limit is quick to try, so this works up from one until it can bisect.
+  var best = copy first, fewest = 0
+  while fewest < moves_in(@puzzle.parties, best) and @effort > 0 {
+    max_moves = min(2 * fewest, (fewest + moves_in(@puzzle.parties, best)) / 2)
+    if @search(supplies, max_moves) is :found(better) {
+      best = better
+    } else {
+      fewest = max_moves + 1
+    }
+  }
+
+  best
 }
 
 // The earlier groups are fitted, and this one has taken some spaces.

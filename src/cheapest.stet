@@ -8,7 +8,7 @@ import ./families { max_remembered }
 import ./seating { Puzzle }
 import ./trip { Money }
 
-// A space for each party, and what that costs with the best choice of empty spaces to keep.
+// A space for each party. With the right empty spaces kept, that costs no more than `cost`.
 pub data Priced { spaces: List<Size>, cost: Money }
 
 // `is_lowest` is false if the effort ran out before every cheaper choice was ruled out.
@@ -50,6 +50,7 @@ fn Hunt.lower_the_cost(edit self, edit effort: Int) -> Bool {
       effort -= left
       match @allotment.place_within(choice.supply, edit left) {
         :found(spaces) => @best = Priced { spaces: @in_cheapest_spaces(spaces), cost: choice.cost }
+        // If it was quick to decide, looking through a longer list would cost more than it saved.
         :impossible => if allowed - left > 50 * @too_small.size {
           remember(choice.supply, edit @too_small)
         }

@@ -17,8 +17,8 @@ pub data Settlement is Json {
   ledger: Ledger,
 }
 
-// More effort may find a cheaper plan for a large trip, one with fewer moves, or one where the
-// search gave up.
+// More effort may find a cheaper plan where `bill_is_lowest` is false, one with fewer moves, or one
+// where the search gave up.
 pub const default_effort = 300_000_000
 
 // Fails with a `mistakes.Mistake` if the trip's entries contradict each other, with a

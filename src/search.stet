@@ -51,7 +51,8 @@ pub fn find_plan(puzzle: Puzzle, effort: Size) -> Plan {
   }
 }
 
-// Finds the savings that come from rearranging a few spaces at a time.
+// Finds the savings that come from rearranging a few spaces at a time. On a large trip, they may be
+// all that there's effort for.
 fn save_nearby(placed: Search, effort: Size) -> Search {
   var search = copy placed
   search.run(effort)
