@@ -14,6 +14,7 @@ None. The earlier ones are under "Decided by the owner".
    deadline, no discount below its minimum, and no more than the hardship fund holds.
 7. Someone who withdrew is never asked for more, and never gets back more than they paid.
 8. A trip is only called impossible when there's no way to place everyone.
+9. A bill is only called the lowest when no plan within the rules costs less.
 
 ## Other rules
 ### Decided by the owner
@@ -34,6 +35,10 @@ None. The earlier ones are under "Decided by the owner".
 
 ### Finer points
 - A deadline includes its own day. If several haven't passed, the largest refund applies.
+- Where several plans have the lowest bill, the order of entry may decide which rooms and vans are
+  released, and who moves. It doesn't change the bill's total or anyone's share.
+- `bill_is_lowest` is about rooms and vans together, and says nothing of the moves. It can be false
+  for a bill that is the lowest, if the search couldn't show that.
 - An empty room or van is released even if nothing comes back, unless keeping it earns a discount
   that's worth more. Nobody is moved just to release one that saves nothing.
 - Discounts add up, so a higher tier is entered as the extra amount that it gives. A percentage is

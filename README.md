@@ -23,8 +23,14 @@ The report begins like this, and goes on to the moves, the vendors' bill and eac
       Aspen  Ada, Beth, Cora, Edie
       Birch  (release)
 
-It exits with 0 for a settlement, even one with a deficit. It exits with 1 if the entries contradict
-each other or someone isn't placed, 2 if the input can't be read, and 3 if output was lost.
+If the search couldn't show that the bill is the lowest, the summary ends with one more line. In
+the library and the JSON, the settlement's `bill_is_lowest` is then false.
+
+      A cheaper plan may exist. A larger --effort searches further.
+
+It exits with 0 for a settlement, even one with that line or a deficit. It exits with 1 if the
+entries contradict each other or someone isn't placed, 2 if the input can't be read, and 3 if output
+was lost.
 
 When someone isn't placed, nothing is settled, and there are two refusals. Each names who was left
 over. A program can tell them apart by the library's failure, or by how standard error begins.
@@ -78,9 +84,17 @@ known within that limit is a trip with next to no spare places in which hundreds
 are kept apart. That can take 15 seconds, or need more effort. The search may also give up on a trip
 that's impossible, if it can't show that.
 
-Then it looks for the lowest bill, and then for the fewest moves. With a handful of guests it tries
-everything. With more, it stops within a few seconds with the best plan so far, and `--effort N`
-makes it search longer. 10,000 guests take about 4 seconds.
+Then it looks for the lowest bill, counting each booking's own refund and deadline, and the
+discounts. An ordinary retreat gets it within seconds at the default effort, so the order of entry
+changes no amount, and `bill_is_lowest` is true. The exception is again a trip in which hundreds of
+pairs are kept apart, and the cheapest plans have next to no spare places. A list of 15 names is 105
+pairs, and keeping two guests apart keeps their families apart too. So where most guests are in
+families and the rooms or vans are of many sizes, a few long lists that overlap can be enough.
+
+On such a trip, or a larger one, the search may stop with the best plan so far and `bill_is_lowest`
+false. A larger `--effort N` then searches further. 10,000 guests take about 4 seconds.
+
+Among plans with that bill, it makes as few moves as it readily can.
 
 The bill is then covered in this order:
 
@@ -118,7 +132,11 @@ check itself is only tested.
 - That a plan is found, and that a trip is only called impossible when it is. Both match brute force
   on small trips. Random ordinary retreats that are built around a known plan all settle, and aren't
   called impossible however little the effort.
-- How good the plan is. It matches brute force on up to four rooms and six families or single
-  guests, and the known best on 10,000 guests in like rooms. On other trips, even ordinary ones, it
-  may miss a cheaper plan or one with fewer moves.
+- That the bill is the lowest, and is only called so when it is. On random retreats of up to eight
+  rooms and five vans, it matches a model that tries every set of bookings, and no higher bill is
+  called the lowest however little the effort. With up to 20 of each, it's called the lowest and is
+  the same in another order. It's also the known best on 10,000 guests in like rooms.
+- The number of moves. It matches brute force on up to four rooms and six families or single
+  guests, and the known best on those 10,000. On other trips, even ordinary ones, a plan with the
+  same bill may have fewer.
 - Reading the JSON, finding contradictions, the list of moves and the report.
