@@ -39,6 +39,7 @@ pub spec fn Account.is_fair(self, ceiling: Money) -> Bool {
     and @share == @outlay()
     and 0 <= @refund <= @paid
     and @due >= 0
+    and (@due == 0 or @refund == 0)
     and if @role is :withdrew | :replaced { @due == 0 }
 }
 
@@ -57,6 +58,38 @@ pub spec fn received(guest: Guest) -> Money {
   if guest.status is :replaced_by(substitute) { guest.paid + substitute.paid } else { guest.paid }
 }
 
+// Where the account of the guest at this position is. A substitute's comes just after it.
+pub spec fn account_index(guests: [Guest], at: Int) -> Int {
+  require 0 <= at <= guests.size
+
+  at + guests[..at].count(guest => guest.status is :replaced_by(_))
+}
+
+// Each guest and each substitute has an account, and there are no others. A place that's filled
+// costs `price` in all, however many people pay toward it.
+pub spec fn charges_each_place(accounts: [Account], guests: [Guest], price: Money) -> Bool {
+  accounts.size == account_index(guests, guests.size)
+    and every at, guest in guests { charges(accounts, account_index(guests, at), guest, price) }
+}
+
+spec fn charges(accounts: [Account], at: Int, guest: Guest, price: Money) -> Bool {
+  own = accounts.get(at) else return false
+  match guest.status {
+    :attending => own.is_for(guest.name, :attending, guest.paid) and own.outlay() == price
+    :withdrew => own.is_for(guest.name, :withdrew, guest.paid)
+    :replaced_by(substitute) => own.is_for(guest.name, :replaced, guest.paid)
+      and accounts.get(at + 1) is some(next)
+      and next.is_for(substitute.name, :substitute, substitute.paid)
+      and own.outlay() + next.outlay() == price
+      // The guest gets back what the two have paid beyond the price, before the substitute does.
+      and own.refund == min(guest.paid, max(guest.paid + substitute.paid - price, 0))
+  }
+}
+
+spec fn Account.is_for(self, name: Str, role: Role, paid: Money) -> Bool {
+  @name == name and @role == role and @paid == paid
+}
+
 // Shares out `cost`, the vendors' bill, which the withdrawals have lowered by `saved`.
 pub fn share_out(trip: Trip, cost: Money, saved: Money) -> Ledger {
   require trip.price <= trip.ceiling
@@ -67,6 +100,8 @@ pub fn share_out(trip: Trip, cost: Money, saved: Money) -> Ledger {
     if account.role is :attending { account.outlay() == trip.price + result.surcharge }
   }
 
+  claim charges_each_place(result.accounts, trip.guests, trip.price + result.surcharge)
+  claim 0 <= result.surcharge <= trip.ceiling - trip.price
   claim result.spares_the_fund(trip)
 
   attending = trip.guests.count(guest => guest.status is not :withdrew)
@@ -128,12 +163,16 @@ fn surcharge_for(shortfall: Money, attending: Size, limit: Money) -> Money {
 }
 
 fn open_accounts(guests: [Guest], terms: Terms) -> List<Account> {
-  claim adds_up(result, guests, terms)
+  claim adds_up(result, guests, terms) and charges_each_place(result, guests, terms.price)
   claim every account in result { account.follows(terms) }
 
   var accounts = List<Account>()
   for at, guest in guests {
     invariant adds_up(accounts, guests[..at], terms)
+    invariant accounts.size == account_index(guests, at)
+    invariant every done in 0..at {
+      charges(accounts, account_index(guests, done), guests[done], terms.price)
+    }
 
     accounts.append(accounts_for(guest, terms))
   }
@@ -161,7 +200,7 @@ spec fn Account.follows(self, terms: Terms) -> Bool {
 }
 
 fn accounts_for(guest: Guest, terms: Terms) -> List<Account> {
-  claim adds_up(result, [guest], terms)
+  claim adds_up(result, [guest], terms) and charges(result, 0, guest, terms.price)
   claim every account in result { account.follows(terms) }
 
   match guest.status {

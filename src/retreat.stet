@@ -45,6 +45,14 @@ pub fn settle(trip: Trip, effort: Size = default_effort) -> Settlement {
     every account in result.ledger.accounts { account.is_fair(trip.ceiling) }
   }
 
+  claim if succeeds {
+    ledger.charges_each_place(
+      result.ledger.accounts,
+      trip.guests,
+      trip.price + result.ledger.surcharge,
+    ) and 0 <= result.ledger.surcharge <= trip.ceiling - trip.price
+  }
+
   mistakes.refuse_mistakes(trip)
   rooms = regroup.regroup(trip, :room, effort)
   vans = regroup.regroup(trip, :van, effort)
