@@ -1,7 +1,7 @@
 // Decides who pays the bill. It's covered, in order, by the price from each guest who attends, what
 // is kept from those who withdrew, a surcharge up to the ceiling and the hardship fund. Whatever
 // remains is the deficit.
-import ./trip { Guest, Money, Trip }
+import ./trip { Guest, Money, Trip, have_distinct_names }
 
 pub data Ledger {
   accounts: List<Account>,  // In the guests' order, with a substitute after the guest they replace.
@@ -90,6 +90,24 @@ spec fn Account.is_for(self, name: Str, role: Role, paid: Money) -> Bool {
   @name == name and @role == role and @paid == paid
 }
 
+// What a guest and their substitute can count on when they look themselves up by name. This goes by
+// what was entered, and not by the role, payment or share that an account shows.
+pub spec fn keeps_promises_to(guest: Guest, accounts: [Account], ceiling: Money) -> Bool {
+  every own in accounts {
+    own.name != guest.name or match guest.status {
+      :attending => guest.paid + own.due - own.refund <= ceiling
+      :withdrew => own.due == 0 and 0 <= own.refund <= guest.paid
+      :replaced_by(substitute) => own.due == 0
+        and 0 <= own.refund <= guest.paid
+        and every other in accounts {
+          if other.name == substitute.name {
+            guest.paid - own.refund + substitute.paid + other.due - other.refund <= ceiling
+          }
+        }
+    }
+  }
+}
+
 // Shares out `cost`, the vendors' bill, which the withdrawals have lowered by `saved`.
 pub fn share_out(trip: Trip, cost: Money, saved: Money) -> Ledger {
   require trip.price <= trip.ceiling
@@ -103,6 +121,9 @@ pub fn share_out(trip: Trip, cost: Money, saved: Money) -> Ledger {
   claim charges_each_place(result.accounts, trip.guests, trip.price + result.surcharge)
   claim 0 <= result.surcharge <= trip.ceiling - trip.price
   claim result.spares_the_fund(trip)
+  claim if have_distinct_names(trip.guests) {
+    every guest in trip.guests { keeps_promises_to(guest, result.accounts, trip.ceiling) }
+  }
 
   attending = trip.guests.count(guest => guest.status is not :withdrew)
   gap = cost - trip.price * attending
@@ -165,6 +186,9 @@ fn surcharge_for(shortfall: Money, attending: Size, limit: Money) -> Money {
 fn open_accounts(guests: [Guest], terms: Terms) -> List<Account> {
   claim adds_up(result, guests, terms) and charges_each_place(result, guests, terms.price)
   claim every account in result { account.follows(terms) }
+  claim if have_distinct_names(guests) {
+    every guest in guests { keeps_promises_to(guest, result, terms.price) }
+  }
 
   var accounts = List<Account>()
   for at, guest in guests {
@@ -172,6 +196,16 @@ fn open_accounts(guests: [Guest], terms: Terms) -> List<Account> {
     invariant accounts.size == account_index(guests, at)
     invariant every done in 0..at {
       charges(accounts, account_index(guests, done), guests[done], terms.price)
+    }
+
+    invariant if have_distinct_names(guests) {
+      every later in at..guests.size {
+        every account in accounts { not guests[later].involves(account.name) }
+      }
+    }
+
+    invariant if have_distinct_names(guests) {
+      every done in 0..at { keeps_promises_to(guests[done], accounts, terms.price) }
     }
 
     accounts.append(accounts_for(guest, terms))
@@ -201,7 +235,7 @@ spec fn Account.follows(self, terms: Terms) -> Bool {
 
 fn accounts_for(guest: Guest, terms: Terms) -> List<Account> {
   claim adds_up(result, [guest], terms) and charges(result, 0, guest, terms.price)
-  claim every account in result { account.follows(terms) }
+  claim every account in result { account.follows(terms) and guest.involves(account.name) }
 
   match guest.status {
     :attending => [account(guest.name, :attending, guest.paid, terms.price)]

@@ -1,5 +1,5 @@
 // Finds the entries in a trip that contradict each other, before anything is worked out from them.
-import ./trip { Amount, Deadline, Kind, Trip }
+import ./trip { Amount, Deadline, Kind, Trip, have_distinct_names }
 
 pub type Mistake =
   | price_above_ceiling
@@ -33,7 +33,9 @@ Mistake is Shown {
 
 // Fails with the first mistake that it finds.
 pub fn refuse_mistakes(trip: Trip) {
-  claim if succeeds { trip.price <= trip.ceiling }
+  claim if succeeds {
+    trip.price <= trip.ceiling and have_distinct_names(trip.guests)
+  }
 
   if trip.price > trip.ceiling { fail Mistake.price_above_ceiling }
   for kind in Kind.all { check_bookings(trip, kind) }
@@ -66,8 +68,15 @@ fn check_deadlines(name: Str, cost: Amount, deadlines: [Deadline]) {
 }
 
 fn check_people(trip: Trip) {
+  claim if succeeds { have_distinct_names(trip.guests) }
+
   var names = Set<Text>()
-  for guest in trip.guests {
+  for at, guest in trip.guests {
+    invariant have_distinct_names(trip.guests[..at])
+    invariant every earlier in trip.guests[..at] {
+      names.has(earlier.name) and if earlier.status is :replaced_by(other) { names.has(other.name) }
+    }
+
     if not names.add(guest.name) { fail Mistake.repeated_person(guest.name) }
     if guest.status is :replaced_by(substitute) and not names.add(substitute.name) {
       fail Mistake.repeated_person(substitute.name)

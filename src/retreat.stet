@@ -53,6 +53,12 @@ pub fn settle(trip: Trip, effort: Size = default_effort) -> Settlement {
     ) and 0 <= result.ledger.surcharge <= trip.ceiling - trip.price
   }
 
+  claim if succeeds {
+    every guest in trip.guests {
+      ledger.keeps_promises_to(guest, result.ledger.accounts, trip.ceiling)
+    }
+  }
+
   mistakes.refuse_mistakes(trip)
   rooms = regroup.regroup(trip, :room, effort)
   vans = regroup.regroup(trip, :van, effort)

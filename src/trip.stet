@@ -61,6 +61,22 @@ pub type Status = attending | withdrew | replaced_by(Substitute)
 // Takes over a guest's bed and seat, but has their own sharing restriction.
 pub data Substitute { name: Name, shares_with: Name, paid: Amount = 0 }
 
+// Says whether this is the guest's name, or their substitute's.
+pub spec fn Guest.involves(self, name: Str) -> Bool {
+  @name == name or (@status is :replaced_by(substitute) and substitute.name == name)
+}
+
+// No two people have the same name, counting substitutes.
+pub spec fn have_distinct_names(guests: [Guest]) -> Bool {
+  every at, guest in guests {
+    (every earlier in 0..at { not guests[earlier].involves(guest.name) })
+      and if guest.status is :replaced_by(substitute) {
+        substitute.name != guest.name
+          and every earlier in 0..at { not guests[earlier].involves(substitute.name) }
+      }
+  }
+}
+
 // Rooms and vans are regrouped in the same way, one kind at a time.
 pub type Kind = room | van
 
