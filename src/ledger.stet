@@ -53,6 +53,41 @@ pub spec fn Ledger.spares_the_fund(self, trip: Trip) -> Bool {
     and if @subsidy + @deficit > 0 { @leftover == 0 and (is_at_ceiling or nobody_attends) }
 }
 
+// Those who withdrew bear the same loss, as far as they've paid. It's no more than what couldn't be
+// recovered of their price, and it's all of that if anyone else has to make up the bill.
+pub spec fn Ledger.refunds_the_savings(self, trip: Trip, saved: Money) -> Bool {
+  is_short = @surcharge + @subsidy + @deficit > 0
+  every account in @accounts {
+    if account.role is :withdrew {
+      most = min(account.paid, unrecovered(trip, saved))
+      account.share <= most
+        and (not is_short or account.share == most)
+        and every other in @accounts {
+          if other.role is :withdrew and other.share < account.share { other.share == other.paid }
+        }
+    }
+  }
+}
+
+// The price, less an equal part of what was saved for each guest who withdrew.
+spec fn unrecovered(trip: Trip, saved: Money) -> Money {
+  opaque
+
+  withdrawn = trip.guests.count(guest => guest.status is :withdrew)
+  if withdrawn == 0 { return 0 }
+  max(trip.price - Money.units(max(saved.units, 0) / withdrawn), 0)
+}
+
+// While anyone is surcharged or loses money by withdrawing, only odd cents are left over.
+pub spec fn Ledger.takes_no_more_than_needed(self, trip: Trip) -> Bool {
+  if @surcharge > 0 {
+    @leftover.units < trip.guests.count(guest => guest.status is not :withdrew)
+  } else {
+    @leftover.units < trip.guests.count(guest => guest.status is :withdrew)
+      or every account in @accounts { account.role is not :withdrew or account.share == 0 }
+  }
+}
+
 // What was paid toward a guest's place, by them and any substitute.
 pub spec fn received(guest: Guest) -> Money {
   if guest.status is :replaced_by(substitute) { guest.paid + substitute.paid } else { guest.paid }
@@ -121,6 +156,8 @@ pub fn share_out(trip: Trip, cost: Money, saved: Money) -> Ledger {
   claim charges_each_place(result.accounts, trip.guests, trip.price + result.surcharge)
   claim 0 <= result.surcharge <= trip.ceiling - trip.price
   claim result.spares_the_fund(trip)
+  claim result.refunds_the_savings(trip, saved)
+  claim result.takes_no_more_than_needed(trip)
   claim if have_distinct_names(trip.guests) {
     every guest in trip.guests { keeps_promises_to(guest, result.accounts, trip.ceiling) }
   }
@@ -133,6 +170,9 @@ pub fn share_out(trip: Trip, cost: Money, saved: Money) -> Ledger {
   uncovered = shortfall - surcharge * attending
   subsidy = uncovered.clamp(0, trip.hardship_fund)
 
+  // Nobody else makes up the bill until the forfeit can't go any higher.
+  prove if surcharge > 0 or uncovered > 0 { forfeit == unrecovered(trip, saved) }
+  proof a_cent_less(trip.guests, forfeit)
   accounts = open_accounts(trip.guests, Terms { price: trip.price + surcharge, forfeit })
   Ledger {
     surcharge,
@@ -152,6 +192,8 @@ data Terms { price: Money, forfeit: Money } where 0 <= forfeit <= price
 
 // Someone who withdrew loses at most the price, less an equal part of what the group saved.
 fn largest_forfeit(trip: Trip, saved: Money) -> Money {
+  claim result == unrecovered(trip, saved) and 0 <= result <= trip.price
+
   withdrawn = trip.guests.count(guest => guest.status is :withdrew)
   if withdrawn == 0 { return 0 }
   (trip.price - saved.div(withdrawn, :down)).clamp(0, trip.price)
@@ -162,6 +204,8 @@ fn largest_forfeit(trip: Trip, saved: Money) -> Money {
 fn smallest_forfeit(guests: [Guest], gap: Money, largest: Money) -> Money {
   require largest >= 0
   claim 0 <= result <= largest
+  claim result == largest or total_kept(guests, result) >= gap
+  claim result == 0 or total_kept(guests, result - 0.01) < gap
 
   var low: Money = 0, high = largest
   while low < high {
@@ -172,13 +216,26 @@ fn smallest_forfeit(guests: [Guest], gap: Money, largest: Money) -> Money {
   high
 }
 
+spec fn total_kept(guests: [Guest], forfeit: Money) -> Money {
+  guests.sum(guest => if guest.status is :withdrew { min(guest.paid, forfeit) } else { 0 })
+}
+
 // Nobody who withdrew is asked for more, so a forfeit only takes what they've already paid.
 fn forfeited(guests: [Guest], forfeit: Money) -> Money {
   guests.sum(guest => if guest.status is :withdrew { min(guest.paid, forfeit) } else { 0 })
 }
 
+// Lowering the forfeit by a cent gives back at most a cent to each guest who withdrew.
+proof fn a_cent_less(guests: [Guest], forfeit: Money) {
+  claim total_kept(guests, forfeit).units - total_kept(guests, forfeit - 0.01).units
+    <= guests.count(guest => guest.status is :withdrew)
+}
+
 // Everyone pays the same surcharge, so it's rounded up, and the odd cents are left over.
 fn surcharge_for(shortfall: Money, attending: Size, limit: Money) -> Money {
+  claim result <= 0 or (shortfall > 0 and (result * attending - shortfall).units < attending)
+  claim attending == 0 or result == limit or result * attending >= shortfall
+
   if attending == 0 { return 0 }
   shortfall.div(attending, :up).clamp(0, limit)
 }
@@ -222,15 +279,13 @@ spec fn adds_up(accounts: [Account], guests: [Guest], terms: Terms) -> Bool {
         + accounts.sum(account => account.due)
         - accounts.sum(account => account.refund)
       == terms.price * guests.count(guest => guest.status is not :withdrew)
-        + guests.sum(guest => if guest.status is :withdrew {
-          min(guest.paid, terms.forfeit)
-        } else {
-          0
-        })
+        + total_kept(guests, terms.forfeit)
 }
 
 spec fn Account.follows(self, terms: Terms) -> Bool {
-  @is_fair(terms.price) and if @role is :attending { @outlay() == terms.price }
+  @is_fair(terms.price)
+    and (@role is not :attending or @outlay() == terms.price)
+    and (@role is not :withdrew or @outlay() == min(@paid, terms.forfeit))
 }
 
 fn accounts_for(guest: Guest, terms: Terms) -> List<Account> {

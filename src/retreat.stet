@@ -59,6 +59,11 @@ pub fn settle(trip: Trip, effort: Size = default_effort) -> Settlement {
     }
   }
 
+  claim if succeeds {
+    saved = result.bill.sum(line => line.as_booked) - result.bill.sum(line => line.now)
+    result.ledger.refunds_the_savings(trip, saved) and result.ledger.takes_no_more_than_needed(trip)
+  }
+
   mistakes.refuse_mistakes(trip)
   rooms = regroup.regroup(trip, :room, effort)
   vans = regroup.regroup(trip, :van, effort)
