@@ -27,6 +27,8 @@ pub fn refund_on(date: time.Date, deadlines: [Deadline]) -> Amount {
 
 // Returns how much a discount takes off when the trip has `count` of what it counts.
 pub fn amount_off(discount: Discount, count: Size) -> Money {
+  claim result == earned(discount, count)
+
   if count < discount.minimum { 0 } else { discount.off_each * count + discount.off_once }
 }
 
@@ -44,10 +46,74 @@ pub fn discounts_for_keeping(trip: Trip, kind: Kind, count: Size) -> Money {
   })
 }
 
+// There's a line for everything that was booked, at the vendor's terms for what's left of the trip.
+pub spec fn is_itemized(lines: [Line], trip: Trip, remaining: Remaining) -> Bool {
+  first_van = trip.rooms.size
+  first_extra = first_van + trip.vans.size
+  first_discount = first_extra + trip.extras.size
+  lines.size == first_discount + trip.discounts.size
+    and remaining.released_rooms.size == trip.rooms.size
+    and remaining.released_vans.size == trip.vans.size
+    and (every at, room in trip.rooms {
+      lines[at].is_for_booking(:room, room, remaining.released_rooms[at], trip)
+    })
+    and (every at, van in trip.vans {
+      lines[first_van + at].is_for_booking(:van, van, remaining.released_vans[at], trip)
+    })
+    and (every at, extra in trip.extras {
+      lines[first_extra + at].is_for_extra(extra, trip, remaining.guests)
+    })
+    and every at, discount in trip.discounts {
+      lines[first_discount + at].is_for_discount(discount, trip, remaining)
+    }
+}
+
+spec fn Line.is_for_booking(
+  self,
+  item: Item,
+  booking: Booking,
+  is_released: Bool,
+  trip: Trip,
+) -> Bool {
+  @item == item
+    and @name == booking.name
+    and @as_booked == booking.cost
+    and @as_booked - @now
+      == if is_released { refund_on(trip.settled_on, booking.deadlines) } else { 0 }
+}
+
+spec fn Line.is_for_extra(self, extra: Extra, trip: Trip, attending: Int) -> Bool {
+  refund = refund_on(trip.settled_on, extra.deadlines)
+  @item is :extra and @name == extra.name and match extra.per {
+    :guest => @as_booked == extra.cost * trip.guests.size
+      and @as_booked - @now == refund * (trip.guests.size - attending)
+    :trip => @as_booked == extra.cost
+      and @as_booked - @now == if attending == 0 { refund } else { 0 }
+  }
+}
+
+spec fn Line.is_for_discount(self, discount: Discount, trip: Trip, remaining: Remaining) -> Bool {
+  (booked, left) = match discount.counts {
+    :guests => (trip.guests.size, remaining.guests)
+    :rooms => (trip.rooms.size, remaining.released_rooms.count(is_released => not is_released))
+    :vans => (trip.vans.size, remaining.released_vans.count(is_released => not is_released))
+  }
+
+  @item is :discount
+    and @name == discount.name
+    and @as_booked == -earned(discount, booked)
+    and @now == -earned(discount, left)
+}
+
+pub spec fn earned(discount: Discount, count: Int) -> Money {
+  if count >= discount.minimum { discount.off_once + discount.off_each * count } else { 0 }
+}
+
 // Returns a line for each room, then each van, each extra and each discount.
 pub fn itemize(trip: Trip, remaining: Remaining) -> List<Line> {
   require remaining.released_rooms.size == trip.rooms.size
   require remaining.released_vans.size == trip.vans.size
+  claim is_itemized(result, trip, remaining)
 
   var lines = List<Line>()
   for at, room in trip.rooms {
@@ -69,6 +135,8 @@ fn booking_line(item: Item, booking: Booking, is_released: Bool, date: time.Date
 }
 
 fn extra_line(trip: Trip, extra: Extra, attending: Size) -> Line {
+  claim result.is_for_extra(extra, trip, attending)
+
   (booked, needed) = match extra.per {
     :guest => (trip.guests.size, attending)
     :trip => (1, if attending == 0 { 0 } else { 1 })
@@ -80,6 +148,8 @@ fn extra_line(trip: Trip, extra: Extra, attending: Size) -> Line {
 }
 
 fn discount_line(trip: Trip, discount: Discount, remaining: Remaining) -> Line {
+  claim result.is_for_discount(discount, trip, remaining)
+
   (booked, kept) = match discount.counts {
     :guests => (trip.guests.size, remaining.guests)
     :rooms => (trip.rooms.size, remaining.released_rooms.count(is_released => not is_released))

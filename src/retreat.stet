@@ -6,7 +6,7 @@ import ./ledger { Ledger }
 import ./mistakes { Mistake }
 import ./placement { Placement, is_allowed }
 import ./regroup { Move }
-import ./trip { Trip }
+import ./trip { Booking, Trip }
 
 pub data Settlement is Json {
   rooms: List<Placement>,  // These are in the order of the trip's bookings.
@@ -64,6 +64,9 @@ pub fn settle(trip: Trip, effort: Size = default_effort) -> Settlement {
     result.ledger.refunds_the_savings(trip, saved) and result.ledger.takes_no_more_than_needed(trip)
   }
 
+  claim if succeeds { bill.is_itemized(result.bill, trip, result.remaining(trip)) }
+  claim if succeeds { result.counts_on_real_money(trip) }
+
   mistakes.refuse_mistakes(trip)
   rooms = regroup.regroup(trip, :room, effort)
   vans = regroup.regroup(trip, :van, effort)
@@ -73,6 +76,10 @@ pub fn settle(trip: Trip, effort: Size = default_effort) -> Settlement {
     released_vans: vans.placements.map(van => van.is_released),
   })
 
+  prove rooms.placements.map(room => room.is_released).count(is_released => not is_released)
+    == rooms.placements.count(room => not room.is_released)
+  prove vans.placements.map(van => van.is_released).count(is_released => not is_released)
+    == vans.placements.count(van => not van.is_released)
   as_booked = lines.sum(line => line.as_booked)
   cost = lines.sum(line => line.now)
   if as_booked < 0 or cost < 0 { fail Mistake.discounts_above_costs }
@@ -85,5 +92,49 @@ pub fn settle(trip: Trip, effort: Size = default_effort) -> Settlement {
     bill: lines,
     // No discount counts both rooms and vans, so the cheapest of each make the lowest bill.
     bill_is_lowest: rooms.is_cheapest and vans.is_cheapest,
+  }
+}
+
+spec fn Settlement.remaining(self, trip: Trip) -> Remaining {
+  Remaining {
+    guests: trip.guests.count(guest => guest.status is not :withdrew),
+    released_rooms: @rooms.map(room => room.is_released),
+    released_vans: @vans.map(van => van.is_released),
+  }
+}
+
+// No vendor could dispute the bill: nothing comes off for a room or a van that's used or is past
+// its deadlines, or for a discount that's below its minimum.
+spec fn Settlement.counts_on_real_money(self, trip: Trip) -> Bool {
+  every line in @bill {
+    match line.item {
+      :room => is_backed(line, trip.rooms, @rooms, trip)
+      :van => is_backed(line, trip.vans, @vans, trip)
+      :extra => any extra in trip.extras {
+        extra.name == line.name
+          and (line.now == line.as_booked
+            or any deadline in extra.deadlines { trip.settled_on <= deadline.by })
+      }
+      :discount => line.now == 0 or any discount in trip.discounts {
+        discount.name == line.name
+          and discount.minimum <= match discount.counts {
+            :guests => trip.guests.count(guest => guest.status is not :withdrew)
+            :rooms => @rooms.count(room => not room.is_released)
+            :vans => @vans.count(van => not van.is_released)
+          }
+      }
+    }
+  }
+}
+
+spec fn is_backed(line: Line, bookings: [Booking], placements: [Placement], trip: Trip) -> Bool {
+  any at, booking in bookings {
+    is_given_up =
+      placements.get(at) is some(place) and place.is_released and place.people.is_empty()
+    is_refunded = any deadline in booking.deadlines {
+      trip.settled_on <= deadline.by and line.now == booking.cost - deadline.refund
+    }
+
+    booking.name == line.name and (line.now == booking.cost or (is_given_up and is_refunded))
   }
 }
