@@ -1,17 +1,46 @@
-// The rules for who may be put where. They're stated on the trip's own names, and not on the
-// search's parties and groups, so that they can check each of its answers.
-import ./trip { Booking, Kind, Traveler, Trip }
+// Checks a plan against `rules`. It goes by the trip's own names, and not by the search's parties
+// and groups, so that it can check each of the search's answers.
+import ./rules
+import ./trip { Booking, Guest, Kind, Traveler, Trip }
 
 // What becomes of one room or van.
 pub data Placement { name: Text, is_released: Bool, people: List<Text> }
 
 pub fn is_allowed(trip: Trip, kind: Kind, placements: [Placement]) -> Bool {
+  claim result == rules.are_kept(trip, kind, placements)
+
   travelers = trip.travelers(kind)
+
+  // The search uses this list too, so it's compared with the guests' own entries.
+  prove every guest in trip.guests {
+    rules.occupant(guest, kind) is none
+      or any traveler in travelers { stands_for(traveler, guest, kind) }
+  }
+
+  prove every traveler in travelers {
+    any guest in trip.guests { stands_for(traveler, guest, kind) }
+  }
+
+  prove every name: Text {
+    travelers.map(traveler => traveler.name).count_of(name)
+      == trip.guests.count(guest => rules.occupant(guest, kind) == name)
+  }
+
   fits(trip.bookings(kind), placements)
     and places_everyone(travelers, placements)
     and trip.families.all(family => keeps_together(family, kind, travelers, placements))
     and trip.keep_apart.all(people => keeps_apart(people, placements))
     and (kind is :van or placements.all(room => may_share(room.people, travelers, trip)))
+}
+
+spec fn stands_for(traveler: Traveler, guest: Guest, kind: Kind) -> Bool {
+  rules.occupant(guest, kind) == traveler.name
+    and rules.occupant_label(guest) == traveler.shares_with
+    and if kind is :room {
+      guest.room == traveler.booked
+    } else {
+      guest.van is some(van) and van == traveler.booked
+    }
 }
 
 // There's a placement for each booking, and it holds no more people than it has room for.
@@ -27,6 +56,11 @@ fn fits(bookings: [Booking], placements: [Placement]) -> Bool {
 
 // Each traveler has exactly one place, and nobody else has any.
 fn places_everyone(travelers: [Traveler], placements: [Placement]) -> Bool {
+  spec placed = placements.flat_map(placement => placement.people)
+  spec going = travelers.map(traveler => traveler.name)
+
+  claim result == every name: Text { placed.count_of(name) == going.count_of(name) }
+
   placements.flat_map(placement => placement.people).sorted()
     == travelers.map(traveler => traveler.name).sorted()
 }
@@ -39,6 +73,17 @@ fn keeps_together(
   travelers: [Traveler],
   placements: [Placement],
 ) -> Bool {
+  claim if kind is :room { result == rules.has_one_room(family, placements) }
+  claim if kind is :van {
+    result == every first in travelers {
+      every second in travelers {
+        if first.booked == second.booked and family.has(first.name) and family.has(second.name) {
+          rules.are_together(first.name, second.name, placements)
+        }
+      }
+    }
+  }
+
   match kind {
     :room => are_in_one_place(family, placements)
     :van => {
@@ -54,10 +99,14 @@ fn keeps_together(
 }
 
 fn are_in_one_place(people: [Text], placements: [Placement]) -> Bool {
+  claim result == rules.has_one_room(people, placements)
+
   placements.count(placement => placement.people.any(name => people.has(name))) <= 1
 }
 
 fn keeps_apart(people: [Text], placements: [Placement]) -> Bool {
+  claim result == rules.are_apart(people, placements)
+
   placements.all(placement => placement.people.count(name => people.has(name)) <= 1)
 }
 

@@ -4,9 +4,10 @@ import json { Json }
 import ./bill { Line, Remaining }
 import ./ledger { Ledger }
 import ./mistakes { Mistake }
-import ./placement { Placement, is_allowed }
+import ./placement { Placement }
 import ./regroup { Move }
-import ./trip { Booking, Trip }
+import ./rules
+import ./trip { Booking, Trip, have_distinct_names }
 
 pub data Settlement is Json {
   rooms: List<Placement>,  // These are in the order of the trip's bookings.
@@ -25,8 +26,10 @@ pub const default_effort = 300_000_000
 // `regroup.NoPlace` if there's no way to place everyone, and with a `regroup.GaveUp` if the effort
 // ran out before that was known. The same trip and effort give the same settlement.
 pub fn settle(trip: Trip, effort: Size = default_effort) -> Settlement {
+  // The other claims know people by their names, so each name has to be one person's.
+  claim if succeeds { have_distinct_names(trip.guests) }
   claim if succeeds {
-    is_allowed(trip, :room, result.rooms) and is_allowed(trip, :van, result.vans)
+    rules.are_kept(trip, :room, result.rooms) and rules.are_kept(trip, :van, result.vans)
   }
 
   claim if succeeds {
