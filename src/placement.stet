@@ -36,11 +36,7 @@ pub fn is_allowed(trip: Trip, kind: Kind, placements: [Placement]) -> Bool {
 spec fn stands_for(traveler: Traveler, guest: Guest, kind: Kind) -> Bool {
   rules.occupant(guest, kind) == traveler.name
     and rules.occupant_label(guest) == traveler.shares_with
-    and if kind is :room {
-      guest.room == traveler.booked
-    } else {
-      guest.van is some(van) and van == traveler.booked
-    }
+    and rules.booking(guest, kind) == traveler.booked
 }
 
 // There's a placement for each booking, and it holds no more people than it has room for.

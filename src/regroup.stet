@@ -1,9 +1,10 @@
 // Regroups a trip's rooms or its vans: poses the puzzle for the search, and checks its answer.
 import ./bill
 import ./placement { Placement, is_allowed }
+import ./rules
 import ./search
 import ./seating { Party, Puzzle, Space }
-import ./trip { Kind, Traveler, Trip }
+import ./trip { Guest, Kind, Traveler, Trip }
 
 // There's no way to place everyone within the rules. `people` are those who were left over.
 pub data NoPlace { kind: Kind, people: List<Text> }
@@ -42,11 +43,41 @@ pub fn regroup(trip: Trip, kind: Kind, effort: Size) -> Regrouping {
   proposed
 }
 
+// Each move takes someone from their booking to their place, and anyone without a move stays put.
+pub spec fn lead_to(moved: [Move], trip: Trip, kind: Kind, places: [Placement]) -> Bool {
+  (every move in moved {
+    if move.kind == kind {
+      move.from != move.to and is_in(move.person, move.to, places) and any guest in trip.guests {
+        rules.occupant(guest, kind) == move.person and rules.booking(guest, kind) == move.from
+      }
+    }
+  })
+    and every guest in trip.guests {
+      if rules.occupant(guest, kind) is some(person)
+          and rules.booking(guest, kind) is some(booked) {
+        is_in(person, booked, places)
+          or any move in moved { move.kind == kind and move.person == person }
+      }
+    }
+}
+
+spec fn is_in(person: Text, place_name: Text, places: [Placement]) -> Bool {
+  any place in places { place.name == place_name and place.people.has(person) }
+}
+
 // Lists those who aren't where they were booked, in the guests' order.
 pub fn moves(trip: Trip, kind: Kind, placements: [Placement]) -> List<Move> {
+  claim lead_to(result, trip, kind, placements) and every move in result { move.kind == kind }
+
   var place_of = Map<Text, Text>(), moved = List<Move>()
   for place in placements {
-    for person in place.people { place_of[person] = place.name }
+    invariant every name, to in place_of { is_in(name, to, placements) }
+
+    for person in place.people {
+      invariant every name, to in place_of { is_in(name, to, placements) }
+
+      place_of[person] = place.name
+    }
   }
 
   for traveler in trip.travelers(kind) {

@@ -33,6 +33,11 @@ pub fn settle(trip: Trip, effort: Size = default_effort) -> Settlement {
   }
 
   claim if succeeds {
+    regroup.lead_to(result.moves, trip, :room, result.rooms)
+      and regroup.lead_to(result.moves, trip, :van, result.vans)
+  }
+
+  claim if succeeds {
     result.ledger.balances() and result.ledger.spares_the_fund(trip)
   }
 

@@ -30,6 +30,10 @@ pub spec fn occupant_label(guest: Guest) -> Text {
   if guest.status is :replaced_by(substitute) { substitute.shares_with } else { guest.shares_with }
 }
 
+pub spec fn booking(guest: Guest, kind: Kind) -> Text? {
+  if kind is :room { guest.room } else { try guest.van }
+}
+
 pub spec fn is_among(people: [Text], guest: Guest, kind: Kind) -> Bool {
   occupant(guest, kind) is some(name) and people.has(name)
 }
