@@ -34,6 +34,8 @@ pub fn amount_off(discount: Discount, count: Size) -> Money {
 
 // Returns the total of the discounts that depend on keeping this many rooms, or this many vans.
 pub fn discounts_for_keeping(trip: Trip, kind: Kind, count: Size) -> Money {
+  claim result == earned_by_keeping(trip, kind, count)
+
   counted: Counted = match kind {
     :room => :rooms
     :van => :vans
@@ -105,8 +107,15 @@ spec fn Line.is_for_discount(self, discount: Discount, trip: Trip, remaining: Re
     and @now == -earned(discount, left)
 }
 
-pub spec fn earned(discount: Discount, count: Int) -> Money {
+spec fn earned(discount: Discount, count: Int) -> Money {
   if count >= discount.minimum { discount.off_once + discount.off_each * count } else { 0 }
+}
+
+pub spec fn earned_by_keeping(trip: Trip, kind: Kind, count: Int) -> Money {
+  trip.discounts.sum(discount => match (kind, discount.counts) {
+    (:room, :rooms) | (:van, :vans) => earned(discount, count)
+    else => 0
+  })
 }
 
 // Returns a line for each room, then each van, each extra and each discount.

@@ -133,6 +133,17 @@ fn form_parties(trip: Trip, kind: Kind) -> List<List<Traveler>> {
 }
 
 fn pose_puzzle(trip: Trip, kind: Kind, party_members: [List<Traveler>]) -> Puzzle {
+  // The search weighs each choice at the amounts that the bill will charge for it.
+  claim result.spaces.size == trip.bookings(kind).size
+    and every at, booking in trip.bookings(kind) {
+      result.spaces[at].capacity == booking.capacity
+        and result.spaces[at].saving == bill.refund_on(trip.settled_on, booking.deadlines)
+    }
+
+  claim every kept, amount in result.discounts {
+    amount == bill.earned_by_keeping(trip, kind, kept)
+  }
+
   var spaces = List<Space>(), space_named = Map<Text, Size>()
   for at, booking in trip.bookings(kind) {
     saving = bill.refund_on(trip.settled_on, booking.deadlines)

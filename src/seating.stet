@@ -39,6 +39,10 @@ pub type Seating {
   pub readonly saved: Money = 0,
   pub steps: Int = 0,  // The work done so far, in parties and spaces looked at.
 }
+  claim @is_kept.size == @puzzle.spaces.size and @kept == @is_kept.count_of(true)
+  claim @saved == range_list(0, @is_kept.size)
+    .sum(at => if @is_kept[at] { 0 } else { @puzzle.spaces[at].saving })
+  claim @unplaced == @space_of.count(space => space is none)
 
 // Keeps every space, and leaves each party where it was booked if the rules allow that. The others
 // are unplaced.
