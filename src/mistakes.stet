@@ -31,11 +31,58 @@ Mistake is Shown {
   }
 }
 
+pub spec fn is_consistent(trip: Trip) -> Bool {
+  trip.price <= trip.ceiling
+    and has_consistent_bookings(trip, :room)
+    and has_consistent_bookings(trip, :van)
+    and (every extra in trip.extras { refunds_at_most(extra.cost, extra.deadlines) })
+    and has_consistent_people(trip)
+}
+
+spec fn has_consistent_bookings(trip: Trip, kind: Kind) -> Bool {
+  bookings = trip.bookings(kind)
+  (every at, booking in bookings {
+    refunds_at_most(booking.cost, booking.deadlines)
+      and every earlier in 0..at { bookings[earlier].name != booking.name }
+  })
+    and every guest in trip.guests {
+      if guest.booked(kind) is some(name) {
+        any booking in bookings { booking.name == name }
+      }
+    }
+}
+
+spec fn refunds_at_most(cost: Amount, deadlines: [Deadline]) -> Bool {
+  every deadline in deadlines { deadline.refund <= cost }
+}
+
+spec fn has_consistent_people(trip: Trip) -> Bool {
+  have_distinct_names(trip.guests)
+    and (every at, family in trip.families {
+      every name in family {
+        is_known(name, trip) and every earlier in 0..at { not trip.families[earlier].has(name) }
+      }
+    })
+    and every people in trip.keep_apart { can_be_apart(people, trip) }
+}
+
+spec fn can_be_apart(people: [Text], trip: Trip) -> Bool {
+  every name in people {
+    is_known(name, trip) and every other in people {
+      name == other
+        or every family in trip.families { not (family.has(name) and family.has(other)) }
+    }
+  }
+}
+
+spec fn is_known(name: Text, trip: Trip) -> Bool {
+  any guest in trip.guests { guest.involves(name) }
+}
+
 // Fails with the first mistake that it finds.
 pub fn refuse_mistakes(trip: Trip) {
-  claim if succeeds {
-    trip.price <= trip.ceiling and have_distinct_names(trip.guests)
-  }
+  claim if succeeds { is_consistent(trip) }
+  claim if is_consistent(trip) { succeeds or fails Mistake.too_large }
 
   if trip.price > trip.ceiling { fail Mistake.price_above_ceiling }
   for kind in Kind.all { check_bookings(trip, kind) }
@@ -51,6 +98,8 @@ fn largest_bill_in_cents(trip: Trip) -> i128 {
 }
 
 fn check_bookings(trip: Trip, kind: Kind) {
+  claim succeeds == has_consistent_bookings(trip, kind)
+
   var names = Set<Text>()
   for booking in trip.bookings(kind) {
     if not names.add(booking.name) { fail Mistake.repeated_booking(kind, booking.name) }
@@ -68,13 +117,24 @@ fn check_deadlines(name: Str, cost: Amount, deadlines: [Deadline]) {
 }
 
 fn check_people(trip: Trip) {
-  claim if succeeds { have_distinct_names(trip.guests) }
+  claim succeeds == has_consistent_people(trip)
+
+  names = distinct_names(trip)
+  family_of = family_of_each(trip.families, names)
+  for people in trip.keep_apart { check_apart(people, names, family_of) }
+}
+
+fn distinct_names(trip: Trip) -> Set<Text> {
+  claim succeeds == have_distinct_names(trip.guests)
+  claim if succeeds {
+    every name: Text { result.has(name) == is_known(name, trip) }
+  }
 
   var names = Set<Text>()
   for at, guest in trip.guests {
     invariant have_distinct_names(trip.guests[..at])
-    invariant every earlier in trip.guests[..at] {
-      names.has(earlier.name) and if earlier.status is :replaced_by(other) { names.has(other.name) }
+    invariant every name: Text {
+      names.has(name) == any earlier in 0..at { trip.guests[earlier].involves(name) }
     }
 
     if not names.add(guest.name) { fail Mistake.repeated_person(guest.name) }
@@ -83,21 +143,68 @@ fn check_people(trip: Trip) {
     }
   }
 
+  names
+}
+
+// Returns the position of each member's family.
+fn family_of_each(families: [List<Text>], names: Set<Text>) -> Map<Text, Int> {
+  claim succeeds == every at, family in families {
+    every name in family {
+      names.has(name) and every earlier in 0..at { not families[earlier].has(name) }
+    }
+  }
+
+  claim if succeeds {
+    (every at, family in families {
+      every name in family { result.get(name) == at }
+    }) and every name, at in result { 0 <= at < families.size and families[at].has(name) }
+  }
+
   var family_of = Map<Text, Int>()
-  for family, members in trip.families {
-    for name in members {
+  for family, members in families {
+    invariant every known, at in family_of { 0 <= at < family and families[at].has(known) }
+    invariant every at in 0..family {
+      every known in families[at] { names.has(known) and family_of.get(known) == at }
+    }
+
+    for done, name in members {
+      invariant every known, at in family_of { 0 <= at <= family and families[at].has(known) }
+      invariant every at in 0..family {
+        every known in families[at] { names.has(known) and family_of.get(known) == at }
+      }
+
+      invariant every known in members[..done] {
+        names.has(known) and family_of.get(known) == family
+      }
+
       if not names.has(name) { fail Mistake.unknown_person(name) }
       if family_of.get_or_insert(name, family) != family { fail Mistake.in_two_families(name) }
     }
   }
 
-  for people in trip.keep_apart {
-    var first_in_family = Map<Int, Text>()
-    for name in people {
-      if not names.has(name) { fail Mistake.unknown_person(name) }
-      family = family_of.get(name) else continue
-      first = first_in_family.get_or_insert(family, name)
-      if first != name { fail Mistake.together_and_apart(first, name) }
+  family_of
+}
+
+fn check_apart(people: [Text], names: Set<Text>, family_of: Map<Text, Int>) {
+  claim succeeds == every name in people {
+    names.has(name) and every other in people {
+      name == other or not family_of.has(name) or family_of.get(name) != family_of.get(other)
     }
+  }
+
+  var first_in_family = Map<Int, Text>()
+  for done, name in people {
+    invariant every at, known in first_in_family {
+      people.has(known) and family_of.get(known) == at
+    }
+
+    invariant every known in people[..done] {
+      names.has(known) and if family_of.get(known) is some(at) { first_in_family.get(at) == known }
+    }
+
+    if not names.has(name) { fail Mistake.unknown_person(name) }
+    family = family_of.get(name) else continue
+    first = first_in_family.get_or_insert(family, name)
+    if first != name { fail Mistake.together_and_apart(first, name) }
   }
 }

@@ -7,7 +7,7 @@ import ./mistakes { Mistake }
 import ./placement { Placement }
 import ./regroup { Move }
 import ./rules
-import ./trip { Booking, Trip, have_distinct_names }
+import ./trip { Booking, Trip }
 
 pub data Settlement is Json {
   rooms: List<Placement>,  // These are in the order of the trip's bookings.
@@ -26,8 +26,18 @@ pub const default_effort = 300_000_000
 // `regroup.NoPlace` if there's no way to place everyone, and with a `regroup.GaveUp` if the effort
 // ran out before that was known. The same trip and effort give the same settlement.
 pub fn settle(trip: Trip, effort: Size = default_effort) -> Settlement {
-  // The other claims know people by their names, so each name has to be one person's.
-  claim if succeeds { have_distinct_names(trip.guests) }
+  claim if succeeds {
+    mistakes.is_consistent(trip) and result.ledger.vendor_costs >= 0
+  }
+
+  claim if mistakes.is_consistent(trip) {
+    succeeds
+      or fails regroup.NoPlace
+      or fails regroup.GaveUp
+      or fails Mistake.too_large
+      or fails Mistake.discounts_above_costs
+  }
+
   claim if succeeds {
     rules.are_kept(trip, :room, result.rooms) and rules.are_kept(trip, :van, result.vans)
   }
