@@ -1,0 +1,139 @@
+// A slow, plain way to find the lowest bill. It calls none of the program's code.
+import ./trip { Booking, Deadline, Kind, Money, Trip }
+
+// Someone who needs a place.
+data Person { name: Text, shares_with: Text, booked: Text }
+
+fn people(trip: Trip, kind: Kind) -> List<Person> {
+  var going = List<Person>()
+  for guest in trip.guests {
+    booked = if kind is :room { guest.room } else { guest.van else continue }
+    match guest.status {
+      :attending => going.push(Person { name: guest.name, shares_with: guest.shares_with, booked })
+      :replaced_by(sent) =>
+        going.push(Person { name: sent.name, shares_with: sent.shares_with, booked })
+      :withdrew => {}
+    }
+  }
+
+  going
+}
+
+fn bookings_of(trip: Trip, kind: Kind) -> [Booking] {
+  if kind is :room { trip.rooms } else { trip.vans }
+}
+
+fn best_refund(trip: Trip, deadlines: [Deadline]) -> Money {
+  deadlines.filter(deadline => deadline.by >= trip.settled_on).map(open => open.refund).max() else 0
+}
+
+// In the model, a set of bookings is a number with a bit for each.
+fn is_in(set: Int, at: Int) -> Bool { ((set >> at) & 1) == 1 }
+
+// Returns the people who have to stay together, by whom they may share with.
+fn households(trip: Trip, kind: Kind) -> Map<Text, List<List<Person>>> {
+  var found = Map<Text, List<List<Person>>>()
+  together = people(trip, kind).group_by(
+    person => (
+      trip.families.first_where(family => family.has(person.name))?.first() else person.name,
+      if kind is :van { person.booked } else { "" },
+    )
+  )
+  for _, members in together {
+    labels = Set.of(members.map(member => member.shares_with))
+    sharing = if kind is :van {
+      "anyone"
+    } else if labels.size == 1 {
+      "label {members[0].shares_with}"
+    } else {
+      "family {members[0].name}"
+    }
+
+    found.get_or_insert(sharing, []).push(members)
+  }
+
+  found
+}
+
+// A room or a van, as it's filled.
+data Place { free: Int, people: List<Text> }
+
+// Tries every place for every household. There have to be enough places in all, since a single
+// guest who isn't kept apart is left to take any that's free at the end.
+fn can_fill(trip: Trip, waiting: [List<Person>], edit places: [Place]) -> Bool {
+  [next, ..] = waiting else return true
+  avoided = trip.keep_apart.filter(list => next.any(member => list.has(member.name)))
+  if next.size == 1 and avoided.is_empty() { return can_fill(trip, waiting[1..], edit places) }
+
+  for at in 0..places.size {
+    before = places[at]
+    if before.free < next.size or before.people.any(name => avoided.any(list => list.has(name))) {
+      continue
+    }
+
+    places[at] = Place {
+      free: before.free - next.size,
+      people: before.people + next.map(member => member.name),
+    }
+
+    fits = can_fill(trip, waiting[1..], edit places)
+    places[at] = before
+    if fits { return true }
+  }
+
+  false
+}
+
+// Returns whether everyone can be placed in each set of bookings. It tries every way to divide the
+// set among those who can't share.
+fn sets_that_suffice(trip: Trip, kind: Kind) -> List<Bool> {
+  bookings = bookings_of(trip, kind)
+  var suffices = List.filled(1 << bookings.size, true)
+  for _, sharers in households(trip, kind) {
+    waiting = sharers.sorted_by(members => -members.size)
+    var with_them = List.filled(suffices.size, false)
+    for theirs in 0..suffices.size {
+      var places = List<Place>()
+      for at, booked in bookings {
+        if is_in(theirs, at) { places.push(Place { free: booked.capacity, people: [] }) }
+      }
+
+      if waiting.sum(members => members.size) > places.sum(place => place.free) { continue }
+      if with_them[theirs] or not can_fill(trip, waiting, edit places) { continue }
+      for others in 0..suffices.size {
+        if suffices[others] and (others & theirs) == 0 { with_them[others | theirs] = true }
+      }
+    }
+
+    suffices = with_them
+  }
+
+  suffices
+}
+
+fn cost_of_keeping(trip: Trip, kind: Kind, kept: Int) -> Money {
+  var cost: Money = 0, count = 0
+  for at, booked in bookings_of(trip, kind) {
+    cost += booked.cost
+    if is_in(kept, at) { count += 1 } else { cost -= best_refund(trip, booked.deadlines) }
+  }
+
+  for discount in trip.discounts {
+    if discount.counts.name == "{kind.name}s" and count >= discount.minimum {
+      cost -= discount.off_each * count + discount.off_once
+    }
+  }
+
+  cost
+}
+
+pub fn lowest_bill(trip: Trip) -> Money {
+  Kind.all.sum(kind => {
+    var costs = List<Money>()
+    for kept, suffices in sets_that_suffice(trip, kind) {
+      if suffices { costs.push(cost_of_keeping(trip, kind, kept)) }
+    }
+
+    costs.min() else panic("the bookings keep the rules")
+  })
+}
