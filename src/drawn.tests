@@ -1,7 +1,7 @@
 // Draws retreats at random, to compare with `model`.
 import random
-import ./samples { booking, guest, march, trip_with }
-import ./trip { Amount, Booking, Counted, Discount, Money, Trip }
+import ./samples { booking, guest, march, replaced_by, trip_with }
+import ./trip { Amount, Booking, Counted, Deadline, Discount, Extra, Money, Trip }
 
 fn drawn_booking(edit rng: random.Rng, name: Str, is_priced_by_the_bed: Bool) -> Booking {
   capacity = rng.between(1, 8)
@@ -82,10 +82,136 @@ pub fn drawn_retreat(seed: u64, most_rooms: Int = 8, most_vans: Int = 5) -> Trip
   trip
 }
 
+// A drawn retreat with substitutes, several deadlines, tiers of discounts, and bookings that start
+// out breaking the rules. It may be impossible.
+pub fn untidy_retreat(seed: u64, most_rooms: Int = 8, most_vans: Int = 5) -> Trip {
+  var rng = random.new(~seed), trip = drawn_retreat(seed, most_rooms, most_vans)
+  send_substitutes(edit rng, edit trip)
+  break_rules(edit rng, edit trip)
+  vary_terms(edit rng, edit trip)
+  trip
+}
+
+// Up to three rooms, three vans and six guests, who are booked anywhere.
+pub fn tiny_retreat(seed: u64) -> Trip {
+  var rng = random.new(seed)
+  var trip = Trip { ..trip_with([], []), settled_on: march(8), families: [[], []] }
+  trip.rooms = List.filled_by(rng.between(2, 3), at => booking("Room {at}", u32(rng.between(1, 4))))
+  trip.vans = List.filled_by(rng.between(1, 3), at => booking("Van {at}", u32(rng.between(1, 4))))
+  for at in 0..rng.between(1, 6) {
+    var entered =
+      guest("Guest {at}", "Room {rng.below(trip.rooms.size)}", shares_with: "{rng.below(4) / 3}")
+    if rng.below(4) > 0 { entered.van = "Van {rng.below(trip.vans.size)}" }
+    if rng.below(6) == 0 { entered.status = :withdrew }
+    if rng.below(2) == 0 { trip.families[rng.below(2)].push(entered.name) }
+    trip.guests.push(entered)
+  }
+
+  send_substitutes(edit rng, edit trip)
+  break_rules(edit rng, edit trip)
+  vary_terms(edit rng, edit trip)
+  trip
+}
+
+// A substitute may have another label, and be in the guest's family, in another or in none.
+fn send_substitutes(edit rng: random.Rng, edit trip: Trip) {
+  for count in 0..rng.below(4) {
+    edit replaced = trip.guests[rng.below(trip.guests.size)]
+    if replaced.status is not :attending { continue }
+    name = "Substitute {count}"
+    label = if rng.below(2) == 0 { copy replaced.shares_with } else { "{rng.below(3)}" }
+    replaced.status = replaced_by(name, label, Money.units(rng.below(15_000)))
+    family: Int? = match rng.below(4) {
+      0 => trip.families.find_where(members => members.has(replaced.name))
+      1 => rng.below(trip.families.size)
+      else => none
+    }
+
+    if family is some(at) { trip.families[at].push(name) }
+  }
+}
+
+// Overfills bookings, splits families, mixes labels, and keeps apart people who may be together.
+fn break_rules(edit rng: random.Rng, edit trip: Trip) {
+  for _ in 0..rng.below(3) * rng.below(8) {
+    edit rebooked = trip.guests[rng.below(trip.guests.size)]
+    rebooked.room = trip.rooms[rng.below(trip.rooms.size)].name
+    if rebooked.van is not none { rebooked.van = trip.vans[rng.below(trip.vans.size)].name }
+  }
+
+  // Vans are drawn with seats to spare. This leaves about as many as are needed, in the wrong vans.
+  if rng.below(3) == 0 {
+    var seats = trip.vans.map(
+      van => trip.guests.count(rider => rider.van == van.name and rider.status is not :withdrew)
+    )
+    rng.shuffle(edit seats)
+    for at, needed in seats {
+      trip.vans[at].capacity = u32(max(needed + rng.between(-1, 1), 1))
+    }
+  }
+
+  var names = List<Text>()
+  for entered in trip.guests {
+    names.push(entered.name)
+    if entered.status is :replaced_by(substitute) { names.push(substitute.name) }
+  }
+
+  for _ in 0..rng.below(4) {
+    var apart = List<Text>()
+    for _ in 0..rng.between(2, 4) {
+      name = names[rng.below(names.size)]
+      if not trip.families.any(
+        family => family.has(name) and apart.any(other => other != name and family.has(other))
+      ) {
+        apart.push(name)
+      }
+    }
+
+    trip.keep_apart.push(apart)
+  }
+}
+
+// Every plan pays this, and it's more than all the discounts, so no bill is refused as negative.
+pub const hall_cost: Amount = 5000
+
+// Deadlines come in any order, and fall before, on and after the day of the settlement.
+fn vary_terms(edit rng: random.Rng, edit trip: Trip) {
+  for edit room in trip.rooms { vary_deadlines(edit rng, edit room) }
+  for edit van in trip.vans { vary_deadlines(edit rng, edit van) }
+  for _ in 0..rng.below(3) {
+    (counts, booked): (Counted, Int) = if rng.below(2) == 0 {
+      (:rooms, trip.rooms.size)
+    } else {
+      (:vans, trip.vans.size)
+    }
+
+    minimum = u32(max(booked - rng.below(5), 0))
+    trip.discounts.push(Discount {
+      name: "Tier",
+      counts,
+      minimum,
+      off_once: Money.units(5000 * rng.below(7)),
+    })
+  }
+
+  trip.extras.push(Extra { name: "Hall", per: :trip, cost: hall_cost })
+}
+
+fn vary_deadlines(edit rng: random.Rng, edit booked: Booking) {
+  if rng.below(2) == 0 { return }
+  booked.deadlines.clear()
+  for _ in 0..rng.below(4) {
+    refund = (booked.cost * rng.between(1, 4)).div(4, :down)
+    booked.deadlines.push(Deadline { by: march(rng.between(6, 10)), refund })
+  }
+}
+
 pub fn in_another_order(trip: Trip, seed: u64) -> Trip {
   var rng = random.new(seed), shuffled = copy trip
   rng.shuffle(edit shuffled.rooms)
   rng.shuffle(edit shuffled.vans)
   rng.shuffle(edit shuffled.guests)
+  rng.shuffle(edit shuffled.families)
+  rng.shuffle(edit shuffled.keep_apart)
   shuffled
 }

@@ -1,7 +1,11 @@
 // Compares the bill of drawn retreats with the lowest that a slow, plain model can find.
-import ./drawn { drawn_retreat, in_another_order }
-import ./model { lowest_bill }
+import ./bill
+import ./drawn { drawn_retreat, hall_cost, in_another_order, tiny_retreat, untidy_retreat }
+import ./model { lowest_bill, lowest_cost }
+import ./placement { Placement, is_allowed }
+import ./regroup { GaveUp, NoPlace }
 import ./retreat { settle }
+import ./trip { Kind, Money, Trip }
 
 const effort = 1_000_000
 
@@ -35,4 +39,109 @@ test "however little the effort, a bill is only called the lowest when it is" (s
     settlement = settle(trip, little)
     expect settlement.ledger.vendor_costs == lowest or not settlement.bill_is_lowest
   }
+}
+
+type Verdict = lowest(Money) | unsure(Money) | impossible(Kind) | gave_up
+
+fn verdict(trip: Trip, given: Size) -> Verdict {
+  settlement = settle(trip, given) catch e {
+    match e {
+      NoPlace(refusal) => return :impossible(refusal.kind)
+      GaveUp(_) => return :gave_up
+      else => panic("a drawn retreat has no mistakes")
+    }
+  }
+
+  cost = settlement.ledger.vendor_costs - hall_cost
+  if settlement.bill_is_lowest { :lowest(cost) } else { :unsure(cost) }
+}
+
+// `rooms` and `vans` are the least that those can cost, or none if they can't hold everyone. With
+// enough effort the verdict is the true one, and with less it's that or says that it isn't sure.
+fn expect_true_verdicts(trip: Trip, rooms: Money?, vans: Money?) {
+  truth: Verdict = match (rooms, vans) {
+    (none, _) => :impossible(:room)
+    (_, none) => :impossible(:van)
+    (some(for_rooms), some(for_vans)) => :lowest(for_rooms + for_vans)
+  }
+
+  expect verdict(trip, effort) == truth
+  for little in [0, 100, 1000, 3000, 10_000, 30_000] {
+    hurried = verdict(trip, little)
+    match hurried {
+      :unsure(cost) => expect truth is :lowest(lowest) and lowest <= cost
+      :lowest(_) | :impossible(_) => expect hurried == truth
+      :gave_up => {}
+    }
+  }
+}
+
+test "an untidy retreat is only called impossible, or its bill the lowest, when the model agrees" (
+  seed: u64,
+) {
+  set_time_limit(120s)
+  trip = untidy_retreat(seed)
+  expect_true_verdicts(trip, lowest_cost(trip, :room), lowest_cost(trip, :van))
+}
+
+test "untidy retreats are often impossible, and more often not" {
+  set_time_limit(120s)
+  verdicts = List.filled_by(100, seed => verdict(untidy_retreat(u64(seed)), 30_000))
+  expect verdicts.count(found => found is :lowest(_)) >= 50
+  for kind in Kind.all {
+    expect verdicts.count(found => found == :impossible(kind)) >= 5
+  }
+}
+
+fn shares(trip: Trip) -> List<(Text, Money)>? {
+  settlement = settle(trip, effort) catch NoPlace(_) { return none }
+  settlement.ledger.accounts.map(account => (account.name, account.share)).sorted()
+}
+
+test "the order of entry changes nobody's share" (seed: u64) {
+  set_time_limit(120s)
+  var trip = untidy_retreat(seed)
+
+  // At a price that just covers the bookings, any change in the bill shows in the shares.
+  trip.price =
+    (hall_cost + (trip.rooms + trip.vans).sum(booked => booked.cost)).div(trip.guests.size, :up)
+  trip.ceiling = trip.price * 2
+  expect shares(trip) == shares(in_another_order(trip, seed))
+}
+
+// Tries every place for every person, and every choice of what to release. It knows nothing of
+// families, labels or deadlines, and leaves those to the check and the bill, which are proved.
+fn lowest_cost_of_any_plan(trip: Trip, kind: Kind) -> Money? {
+  (bookings, travelers) = (trip.bookings(kind), trip.travelers(kind))
+  var costs = List<Money>()
+  for placing in 0..bookings.size.pow(travelers.size) {
+    var places =
+      bookings.map(booked => Placement { name: booked.name, is_released: false, people: [] })
+    for at, traveler in travelers {
+      places[placing / bookings.size.pow(at) % bookings.size].people.push(traveler.name)
+    }
+
+    for releasing in 0..1 << places.size {
+      for at in 0..places.size { places[at].is_released = ((releasing >> at) & 1) == 1 }
+      if not is_allowed(trip, kind, places) { continue }
+      var cost =
+        -bill.discounts_for_keeping(trip, kind, places.count(place => not place.is_released))
+      for at, booked in bookings {
+        cost += booked.cost
+        if places[at].is_released { cost -= bill.refund_on(trip.settled_on, booked.deadlines) }
+      }
+
+      costs.push(cost)
+    }
+  }
+
+  try costs.min()
+}
+
+test "on a tiny retreat, the verdict and the model agree with trying every plan" {
+  set_time_limit(120s)
+  trip = tiny_retreat(u64(each(0..500)))
+  (rooms, vans) = (lowest_cost_of_any_plan(trip, :room), lowest_cost_of_any_plan(trip, :van))
+  expect rooms == lowest_cost(trip, :room) and vans == lowest_cost(trip, :van)
+  expect_true_verdicts(trip, rooms, vans)
 }

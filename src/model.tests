@@ -127,13 +127,16 @@ fn cost_of_keeping(trip: Trip, kind: Kind, kept: Int) -> Money {
   cost
 }
 
-pub fn lowest_bill(trip: Trip) -> Money {
-  Kind.all.sum(kind => {
-    var costs = List<Money>()
-    for kept, suffices in sets_that_suffice(trip, kind) {
-      if suffices { costs.push(cost_of_keeping(trip, kind, kept)) }
-    }
+// Returns the least that the rooms or the vans can cost, or none if not everyone can be placed.
+pub fn lowest_cost(trip: Trip, kind: Kind) -> Money? {
+  var costs = List<Money>()
+  for kept, suffices in sets_that_suffice(trip, kind) {
+    if suffices { costs.push(cost_of_keeping(trip, kind, kept)) }
+  }
 
-    costs.min() else panic("the bookings keep the rules")
-  })
+  try costs.min()
+}
+
+pub fn lowest_bill(trip: Trip) -> Money {
+  Kind.all.sum(kind => lowest_cost(trip, kind) else panic("the bookings keep the rules"))
 }
