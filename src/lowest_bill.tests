@@ -1,7 +1,7 @@
 // Compares the bill of drawn retreats with the lowest that a slow, plain model can find.
 import ./bill
 import ./drawn { drawn_retreat, hall_cost, in_another_order, tiny_retreat, untidy_retreat }
-import ./model { lowest_bill, lowest_cost }
+import ./model { lowest_bill, lowest_cost, lowest_cost_by_capacities }
 import ./placement { Placement, is_allowed }
 import ./regroup { GaveUp, NoPlace }
 import ./retreat { settle }
@@ -19,7 +19,6 @@ test "an ordinary retreat gets the lowest bill, in whatever order it's entered" 
   }
 }
 
-// These are too large for the model.
 test "with up to 20 rooms and 20 vans, the bill is known to be the lowest, and is the same in any order" (
   seed: u64,
 ) {
@@ -82,6 +81,23 @@ test "an untidy retreat is only called impossible, or its bill the lowest, when 
   set_time_limit(120s)
   trip = untidy_retreat(seed)
   expect_true_verdicts(trip, lowest_cost(trip, :room), lowest_cost(trip, :van))
+}
+
+test "the two models agree" (seed: u64, kind: Kind) {
+  set_time_limit(120s)
+  trip = untidy_retreat(seed)
+  expect lowest_cost_by_capacities(trip, kind) == lowest_cost(trip, kind)
+}
+
+test "with 9 to 20 rooms and up to 20 vans, the verdict is still the model's" {
+  set_time_limit(120s)
+  most = each(12, 16, 20)
+  trip = untidy_retreat(u64(each(0..40)), most, most)
+  expect_true_verdicts(
+    trip,
+    lowest_cost_by_capacities(trip, :room),
+    lowest_cost_by_capacities(trip, :van),
+  )
 }
 
 test "untidy retreats are often impossible, and more often not" {

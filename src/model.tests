@@ -1,4 +1,4 @@
-// A slow, plain way to find the lowest bill. It calls none of the program's code.
+// Two slow, plain ways to find the lowest bill. They call none of the program's code.
 import ./trip { Booking, Deadline, Kind, Money, Trip }
 
 // Someone who needs a place.
@@ -139,4 +139,102 @@ pub fn lowest_cost(trip: Trip, kind: Kind) -> Money? {
 
 pub fn lowest_bill(trip: Trip) -> Money {
   Kind.all.sum(kind => lowest_cost(trip, kind) else panic("the bookings keep the rules"))
+}
+
+// Gives the same answer as `lowest_cost`, and reaches 20 bookings. It only tries one set for each
+// number of bookings of each capacity, and stops at the cheapest that holds everyone.
+pub fn lowest_cost_by_capacities(trip: Trip, kind: Kind) -> Money? {
+  bookings = bookings_of(trip, kind)
+  if not can_hold(trip, kind, bookings.map(booked => Int(booked.capacity))) { return none }
+
+  positions = List.filled_by(bookings.size, at => at)
+  var sets: List<Int> = [0]
+  for _, alike in positions.group_by(at => bookings[at].capacity) {
+    var with_more = copy sets
+    for at in alike.sorted_by(one => best_refund(trip, bookings[one].deadlines)) {
+      for edit set in with_more { set += 1 << at }
+      sets.extend(with_more)
+    }
+  }
+
+  needed = people(trip, kind).size
+  var priced = List<(Money, List<Int>)>()
+  for set in sets {
+    capacities = positions.filter(at => is_in(set, at)).map(at => Int(bookings[at].capacity))
+    if capacities.sum() >= needed { priced.push((cost_of_keeping(trip, kind, set), capacities)) }
+  }
+
+  priced.sort()
+  (try priced.first_where(((_, capacities)) => can_hold(trip, kind, capacities))).0
+}
+
+// `lists` are the positions of the lists to keep apart that a household is on.
+data Household { size: Int, lists: List<Int> }
+
+// `open` has the free places of each booking that the current sharers are in, and their lists.
+data Progress { placed: Int, empty: List<Int>, open: List<(Int, List<Int>)> }
+
+// Says whether bookings of these capacities can hold everyone.
+pub fn can_hold(trip: Trip, kind: Kind, capacities: [Int]) -> Bool {
+  // After each set of sharers there's a none, at which their bookings are closed.
+  var queue = List<Household?>()
+  for sharers in households(trip, kind).values().sorted_by(together => together.size) {
+    var waiting = sharers.map(members => Household { size: members.size, lists: [] })
+    for list, names in trip.keep_apart {
+      is_listed = sharers.map(members => members.any(member => names.has(member.name)))
+      if is_listed.count(is_on => is_on) < 2 { continue }
+      for at, is_on in is_listed {
+        if is_on { waiting[at].lists.push(list) }
+      }
+    }
+
+    for next in waiting.sorted_by(one => (-one.size, -one.lists.size)) { queue.push(next) }
+    queue.push(none)
+  }
+
+  var seen = Set<Progress>()
+  var to_try: List<Progress> = [Progress { placed: 0, empty: capacities.sorted(), open: [] }]
+  while to_try.pop() is some(progress) {
+    if progress.placed == queue.size { return true }
+    free = progress.empty.sum() + progress.open.sum(place => place.0)
+    if free < queue[progress.placed..].sum(one => one?.size else 0) or not seen.add(progress) {
+      continue
+    }
+
+    if queue[progress.placed] is some(next) {
+      to_try.append(progress.ways_to_place(next))
+    } else {
+      to_try.push(Progress { placed: progress.placed + 1, empty: progress.empty, open: [] })
+    }
+  }
+
+  false
+}
+
+fn Progress.ways_to_place(self, next: Household) -> List<Progress> {
+  var ways = List<Progress>()
+  for at, capacity in @empty {
+    if capacity < next.size or @empty[..at].has(capacity) { continue }
+    var way = Progress { ..self, placed: @placed + 1 }
+    way.leave_open(way.empty.remove(at) - next.size, next.lists)
+    ways.push(way)
+  }
+
+  for at, (free, lists) in @open {
+    if free < next.size or lists.any(list => next.lists.has(list)) { continue }
+    var way = Progress { ..self, placed: @placed + 1 }
+    way.open.remove(at)
+    way.leave_open(free - next.size, lists + next.lists)
+
+    // Single guests who aren't kept apart come last, and any free place will do for them.
+    if next.size == 1 and next.lists.is_empty() { return [way] }
+    ways.push(way)
+  }
+
+  ways
+}
+
+fn Progress.leave_open(edit self, free: Int, lists: [Int]) {
+  if free > 0 { @open.push((free, lists.sorted())) }
+  @open.sort()
 }
