@@ -1,3 +1,8 @@
+import random
+import ./allotment { Allotment, Purpose }
+import ./cheapest { Priced }
+import ./drawn { untidy_retreat }
+import ./model
 import ./samples { booking, guest, march, placeable_trip, replaced_by, trip_with }
 import ./trip { Discount, Guest }
 
@@ -105,5 +110,58 @@ test "however little the effort, a trip in which everyone can be placed isn't ca
   _ = regroup(placeable_trip(seed), kind, little) catch GaveUp(gave_up) {
     expect gave_up.kind == kind and not gave_up.people.is_empty()
     return
+  }
+}
+
+// Rearranging a few spaces at a time settles most trips, which would hide a slip in the searches
+// that rule plans out. So these two tests call those by themselves.
+fn puzzle_of(trip: Trip, kind: Kind) -> Puzzle { pose_puzzle(trip, kind, form_parties(trip, kind)) }
+
+test "some of a retreat's bookings are only called too few when the model agrees" {
+  set_time_limit(120s)
+  (seed, kind) = (u64(each(0..400)), each(Kind.all))
+  trip = untidy_retreat(seed, most_rooms: 12, most_vans: 12)
+  puzzle = puzzle_of(trip, kind)
+
+  // Bookings are given up at random, for as long as there are enough places by numbers alone.
+  var rng = random.new(seed), is_kept = puzzle.spaces.map(_ => true), kept = List<Int>()
+  var spare = puzzle.spaces.sum(space => space.capacity) - trip.travelers(kind).size
+  for at in rng.sample(List.filled_by(is_kept.size, space => space), is_kept.size) {
+    capacity = puzzle.spaces[at].capacity
+    is_kept[at] = capacity > spare
+    if is_kept[at] { kept.push(capacity) } else { spare -= capacity }
+  }
+
+  can_hold = model.can_hold(trip, kind, kept)
+  for purpose in Purpose.all {
+    var asked = Allotment.new(puzzle, purpose) else {
+      expect not can_hold
+      continue
+    }
+
+    // It's asked again and again, so that what it remembers from a hurried search is tested too.
+    for given in [0, 300, 1000, 3000, 10_000, 100 * effort] {
+      if given > effort { asked.grow_patience() }
+      var left = given
+      match asked.place_within(asked.supply_of(is_kept), edit left) {
+        :found(_) => expect can_hold
+        :impossible => expect not can_hold
+        :unknown => expect given < effort
+      }
+    }
+  }
+}
+
+test "from a plan that releases nothing, the lowest cost is found, and no other is called that" {
+  set_time_limit(120s)
+  (trip, kind) = (untidy_retreat(u64(each(0..300)), most_rooms: 12, most_vans: 12), each(Kind.all))
+  lowest = model.lowest_cost_by_capacities(trip, kind) else return
+  puzzle = puzzle_of(trip, kind)
+  :found(spaces) = allotment.place_everyone(puzzle, effort / 10) else panic("the model found a way")
+  start = Priced { spaces, cost: puzzle.cost(saved: 0, kept: puzzle.spaces.size) }
+  for given in [0, 300, 1000, 3000, 10_000, 30_000, effort] {
+    outcome = cheapest.improve(puzzle, start, given)
+    cost = trip.bookings(kind).sum(booked => booked.cost) + outcome.best.cost
+    expect if outcome.is_lowest { cost == lowest } else { cost >= lowest and given < effort }
   }
 }
