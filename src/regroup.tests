@@ -1,10 +1,10 @@
 import random
 import ./allotment { Allotment, Purpose }
 import ./cheapest { Priced }
-import ./drawn { untidy_retreat }
+import ./drawn { drawn_retreat, untidy_retreat }
 import ./model
 import ./samples { booking, guest, march, placeable_trip, replaced_by, trip_with }
-import ./trip { Discount, Guest }
+import ./trip { Discount, Guest, Money }
 
 const effort = 1_000_000
 
@@ -164,4 +164,56 @@ test "from a plan that releases nothing, the lowest cost is found, and no other 
     cost = trip.bookings(kind).sum(booked => booked.cost) + outcome.best.cost
     expect if outcome.is_lowest { cost == lowest } else { cost >= lowest and given < effort }
   }
+}
+
+// Its bookings keep the rules, many rooms are empty, and round amounts make plans tie.
+fn retreat_with_ties(seed: u64) -> Trip {
+  var rng = random.new(~seed), trip = drawn_retreat(seed, rng.between(8, 20))
+  gone = trip.rooms.map(room => room.name).filter(_ => rng.below(3) == 0)
+  for edit entered in trip.guests {
+    if gone.has(entered.room) { entered.status = :withdrew }
+  }
+
+  for edit room in trip.rooms { room.deadlines[0].refund = Money.units(5000 * rng.below(3)) }
+  trip.discounts = List.filled_by(rng.below(3), _ => Discount {
+    name: "Block",
+    counts: :rooms,
+    minimum: u32(trip.rooms.size - rng.below(5)),
+    off_once: Money.units(5000 * rng.below(10)),
+  })
+
+  trip
+}
+
+// Returns what comes off the bill if none of the empty rooms is released, or one, and so on.
+fn savings_from_empty_rooms(trip: Trip, is_used: fn(Str) -> Bool) -> List<Money> {
+  refunds = trip.rooms
+    .filter(room => not is_used(room.name))
+    .map(room => bill.refund_on(trip.settled_on, room.deadlines))
+    .sorted()
+    .reversed()
+  List.filled_by(
+    refunds.size + 1,
+    count => refunds[..count].sum()
+      + bill.discounts_for_keeping(trip, :room, trip.rooms.size - count),
+  )
+}
+
+test "sound bookings are never refused, and only a saving keeps an empty room or moves anyone" {
+  set_time_limit(120s)
+  (given, count) = each((0, 1000), (10_000, 400), (effort, 100))
+  trip = retreat_with_ties(u64(each(0..count)))
+  places = regroup(trip, :room, given).placements
+  released = places.count(place => place.is_released)
+  savings = savings_from_empty_rooms(
+    trip,
+    name => places.any(place => place.name == name and not place.people.is_empty()),
+  )
+  expect savings[released + 1..].all(with_more => with_more < savings[released])
+
+  unmoved = savings_from_empty_rooms(
+    trip,
+    name => trip.travelers(:room).any(traveler => traveler.booked == name),
+  )
+  expect moves(trip, :room, places) == [] or unmoved.all(saving => saving < savings[released])
 }

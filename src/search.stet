@@ -34,15 +34,18 @@ pub fn find_plan(puzzle: Puzzle, effort: Size) -> Plan {
 
   // Finding everyone a place doesn't use up the effort that's meant for saving money.
   var search = save_nearby(placed, effort)
-  start = Priced {
-    spaces: search.seating.space_of.map(space => space else panic("everyone has a place")),
-    cost: search.score().cost,
-  }
-
+  start = Priced { spaces: search.spaces(), cost: search.score().cost }
   outcome = cheapest.improve(puzzle, start, effort)
   if outcome.best != start {
     search.start_over(outcome.best.spaces)
     search.run(effort)
+  }
+
+  // A search that ran out of effort may have kept an empty space, or moved people, for no gain.
+  for spaces in [search.spaces(), placed.spaces()] {
+    var plain = copy placed
+    plain.start_over(spaces)
+    if plain.score() < search.score() { search = plain }
   }
 
   Plan {
@@ -96,6 +99,10 @@ fn Search.new(puzzle: Puzzle) -> Search {
 
 fn Search.plan(self) -> Plan {
   Plan { space_of: @seating.space_of, is_kept: @seating.is_kept }
+}
+
+fn Search.spaces(self) -> List<Size> {
+  @seating.space_of.map(space => space else panic("everyone has a place"))
 }
 
 // Spaces that save the most for each place come first, and among those the emptiest.

@@ -148,6 +148,16 @@ test "rooms are kept for a discount only while it's worth more than they are" {
   expect score.kept == kept and score.moves == 40 - kept
 }
 
+// The discount lets just one room go. The first saves the most for each bed, so it's tried first.
+test "with no effort, nobody is moved out of a room if an empty one would save as much" {
+  var puzzle = rooms_of_four([1, 1, 0])
+  puzzle.spaces[0].capacity = 1
+  puzzle.spaces[2].saving = each(100, 150)
+  puzzle.discounts = [0, 0, 500, 500]
+  plan = find_plan(puzzle, 0)
+  expect plan.space_of == [0, 1] and plan.is_kept == [true, true, false]
+}
+
 // Each of 100 full rooms has a newcomer of another group, and 25 more rooms have one guest each.
 test "rooms are cleared for many substitutes of another group, even with no effort" {
   var puzzle = rooms_of_four(List.filled(100, 3) + List.filled(25, 1))
