@@ -36,3 +36,15 @@ test "of several supplies, the one that takes the fewest moves is used" {
   if each(false, true) { supplies.reverse() }
   expect allotment.with_fewer_moves([1, 1, 0], supplies, 100_000) == [1, 1, 2]
 }
+
+test "each of two groups can take many small spaces" {
+  count = each(1..=10)
+  puzzle = Puzzle {
+    spaces: List.filled(2 * count, Space { capacity: 1, saving: 0 }),
+    parties: List.filled_by(2 * count, at => Party { booked: [0], group: at % 2 }),
+    group_count: 2,
+    discounts: List.filled(2 * count + 1, 0),
+  }
+
+  expect place_everyone(puzzle, 100_000) is :found(spaces) and Set.of(spaces).size == 2 * count
+}

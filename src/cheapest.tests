@@ -1,3 +1,4 @@
+import random
 import ./seating { Party, Space }
 
 // Each room has so many beds, which save 1.00 each, and so many guests, all of one group.
@@ -24,6 +25,34 @@ test "of two rooms of one size, the one that saves more is released, though it's
   expect improve(puzzle, as_booked, 0) == Outcome { best: as_booked, is_lowest: false }
   expect improve(puzzle, as_booked, 100_000)
     == Outcome { best: Priced { spaces: [1, 1, 1, 1], cost: -4.01 }, is_lowest: true }
+}
+
+test "a plan isn't called the cheapest while one cent can be saved" {
+  var puzzle = rooms_with([(4, 3), (4, 1)])
+  puzzle.spaces[0].saving += 0.01
+  expect improve(puzzle, Priced { spaces: [0, 0, 0, 0], cost: -4 }, 100_000).best.cost == -4.01
+}
+
+// Guest n can have room n % 20, so one of the 21 can go. They're all booked in the first.
+test "a choice that's too hard for the first round is decided in a later one" {
+  set_time_limit(120s)
+  var rng = random.new(1), puzzle = rooms_with([(6, 120)] + List.filled(20, (6, 0)))
+  for _ in 0..30 {
+    rooms = rng.sample(List.filled_by(20, at => at), 18)
+    apart = rooms.map(room => Size(room + 20 * rng.below(6)))
+    for party in apart {
+      puzzle.parties[party].avoids.append(apart.filter(other => other != party))
+    }
+  }
+
+  var first_round = Allotment.new(puzzle, :saving) else panic("everyone fits")
+  var allowed = first_allowance
+  expect first_round.place_within([20], edit allowed) == :unknown
+
+  start = Priced { spaces: List.filled_by(120, at => at % 20), cost: 0 }
+  var hunt = Hunt { puzzle, allotment: first_round, best: start }, effort = 300_000_000
+  expect hunt.lower_the_cost(edit effort)
+  expect hunt.best.cost == -6
 }
 
 // The classes go from the largest.

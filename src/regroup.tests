@@ -114,7 +114,7 @@ test "however little the effort, a trip in which everyone can be placed isn't ca
 }
 
 // Rearranging a few spaces at a time settles most trips, which would hide a slip in the searches
-// that rule plans out. So these two tests call those by themselves.
+// that rule plans out. So these tests call those by themselves.
 fn puzzle_of(trip: Trip, kind: Kind) -> Puzzle { pose_puzzle(trip, kind, form_parties(trip, kind)) }
 
 test "some of a retreat's bookings are only called too few when the model agrees" {
@@ -150,6 +150,15 @@ test "some of a retreat's bookings are only called too few when the model agrees
       }
     }
   }
+}
+
+test "an allotment never rules out a retreat that's built around a known plan" (
+  seed: u64,
+  kind: Kind,
+) {
+  set_time_limit(120s)
+  expect allotment.place_everyone(puzzle_of(placeable_trip(seed), kind), effort / 10)
+    is not :impossible
 }
 
 test "from a plan that releases nothing, the lowest cost is found, and no other is called that" {
@@ -202,7 +211,15 @@ fn savings_from_empty_rooms(trip: Trip, is_used: fn(Str) -> Bool) -> List<Money>
 test "sound bookings are never refused, and only a saving keeps an empty room or moves anyone" {
   set_time_limit(120s)
   (given, count) = each((0, 1000), (10_000, 400), (effort, 100))
-  trip = retreat_with_ties(u64(each(0..count)))
+  expect_nothing_needless(retreat_with_ties(u64(each(0..count))), given)
+}
+
+// In these, people move for a saving, and then the empty rooms are only worth releasing together.
+test "empty rooms are released after other moves, even with no effort" {
+  expect_nothing_needless(retreat_with_ties(each(9303, 18_413)), 0)
+}
+
+fn expect_nothing_needless(trip: Trip, given: Size) {
   places = regroup(trip, :room, given).placements
   released = places.count(place => place.is_released)
   savings = savings_from_empty_rooms(
@@ -216,4 +233,13 @@ test "sound bookings are never refused, and only a saving keeps an empty room or
     name => trip.travelers(:room).any(traveler => traveler.booked == name),
   )
   expect moves(trip, :room, places) == [] or unmoved.all(saving => saving < savings[released])
+}
+
+test "once every deadline has passed, nobody with a sound booking is moved" (
+  seed: u64,
+  kind: Kind,
+) {
+  set_time_limit(120s)
+  trip = Trip { ..drawn_retreat(seed, most_rooms: 20, most_vans: 20), settled_on: march(11) }
+  expect moves(trip, kind, regroup(trip, kind, 10_000).placements) == []
 }
