@@ -1,4 +1,5 @@
 import random
+import time
 import ./samples {
   Lodge, booking, eight_rooms, five_rooms, full_house, guest, house_of, march, men_and_sue,
   twenty_rooms, replaced_by, trip_with,
@@ -58,6 +59,47 @@ test "a vendor never pays the group" {
   var trip = six_guests([])
   trip.discounts[0].off_each = 110.01
   expect settle(trip) fails Mistake.discounts_above_costs
+  trip.discounts[0].off_each = 110
+  expect settle(trip).ledger.vendor_costs == 0
+}
+
+test "a discount is also refused if it's only above the costs that are left" {
+  var trip = six_guests([:withdrew; 6])
+  trip.discounts = [Discount { name: "Block", counts: :rooms, minimum: 1, off_once: 220.01 }]
+  expect settle(trip) fails Mistake.discounts_above_costs
+}
+
+// The claims only cover calls that return, so they wouldn't notice an overflow.
+test "the largest amounts and capacities are settled, until the last day that there is" {
+  most: Amount = 1_000_000_000
+  last_day = time.Date.of(9999, 12, 31) else panic("that's a date")
+  var trip = Trip {
+    ..twenty_rooms(),
+    settled_on: last_day,
+    price: most,
+    ceiling: most,
+    hardship_fund: most,
+  }
+
+  for edit room in trip.rooms {
+    room = Booking {
+      name: room.name,
+      capacity: 4_294_967_295,
+      cost: most,
+      deadlines: [Deadline { by: last_day, refund: most }],
+    }
+  }
+
+  for edit entered in trip.guests { entered.paid = most }
+  trip.extras = [Extra { name: "Meals", per: :guest, cost: most }]
+  trip.discounts = [Discount { name: "Block", counts: :rooms, minimum: 4, off_once: most }]
+
+  // Four rooms and 114 meals, less the discount, are 12 more than the 105 who attend pay. The rooms
+  // that are released cover the other nine's refunds.
+  settlement = settle(trip, effort)
+  expect settlement.bill_is_lowest and settlement.ledger.vendor_costs == 117_000_000_000
+  expect settlement.ledger.refunds == 9_000_000_000
+  expect settlement.ledger.subsidy == most and settlement.ledger.deficit == 11_000_000_000
 }
 
 fn amount_below(edit rng: random.Rng, dollars: Int) -> Amount {
