@@ -132,7 +132,6 @@ fn distinct_names(trip: Trip) -> Set<Text> {
 
   var names = Set<Text>()
   for at, guest in trip.guests {
-    invariant have_distinct_names(trip.guests[..at])
     invariant every name: Text {
       names.has(name) == any earlier in 0..at { trip.guests[earlier].involves(name) }
     }
@@ -162,11 +161,6 @@ fn family_of_each(families: [List<Text>], names: Set<Text>) -> Map<Text, Int> {
 
   var family_of = Map<Text, Int>()
   for family, members in families {
-    invariant every known, at in family_of { 0 <= at < family and families[at].has(known) }
-    invariant every at in 0..family {
-      every known in families[at] { names.has(known) and family_of.get(known) == at }
-    }
-
     for done, name in members {
       invariant every known, at in family_of { 0 <= at <= family and families[at].has(known) }
       invariant every at in 0..family {

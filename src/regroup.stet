@@ -73,11 +73,7 @@ pub fn moves(trip: Trip, kind: Kind, placements: [Placement]) -> List<Move> {
   for place in placements {
     invariant every name, to in place_of { is_in(name, to, placements) }
 
-    for person in place.people {
-      invariant every name, to in place_of { is_in(name, to, placements) }
-
-      place_of[person] = place.name
-    }
+    for person in place.people { place_of[person] = place.name }
   }
 
   for traveler in trip.travelers(kind) {
