@@ -41,6 +41,8 @@ None. The earlier ones are under "Decided by the owner".
   for a bill that is the lowest, if the search couldn't show that.
 - An empty room or van is released even if nothing comes back, unless keeping it earns a discount
   that's worth more. Nobody is moved just to release one that saves nothing.
+- Where the bookings keep the rules, a plan only has moves if it costs less than any plan without
+  them, however little the effort.
 - Discounts add up, so a higher tier is entered as the extra amount that it gives. A percentage is
   entered as an amount. A discount on guests counts substitutes, and not those who withdrew.
 - An extra that's per trip is only canceled if nobody attends.

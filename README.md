@@ -109,34 +109,62 @@ The bill is then covered in this order:
 
 ## How far it can be trusted
 
-**Proved** for every settlement that's returned:
-- Payments (made and still due), the subsidy and the deficit equal vendor costs, refunds and
-  leftover funds, to the cent. The totals are the sums of the accounts and the bill's lines, and the
-  payments made add up to those that were entered.
-- No account ends up paying more than the ceiling, or is refunded more than it paid. An account
-  that's marked as withdrawn or replaced is never asked for more.
-- The hardship fund is never overdrawn, and isn't touched while money is left over or a surcharge
-  is still possible. A deficit is only stated once the fund is empty.
+The rules are numbered as in NOTES.md. The proofs are about `retreat.settle`, and cover the calls
+that end in a settlement or a refusal. That it doesn't panic, overflow or run on is only tested.
 
-**Checked on every call,** by a check that's proved not to be skipped: no family is split, no room
-or van is overfilled or used after its release, no sharing restriction is broken, and everyone who
-attends has one bed, and one seat if they had one. A plan that failed would stop the program. The
-check itself is only tested.
+**Proved** for every settlement that's returned:
+- Each guest and each substitute has one account, with their name, role and payment as entered.
+- Each place that's filled costs the price plus the stated surcharge, and no more than the ceiling,
+  even when a guest and their substitute both pay toward it (rule 4). The guest is the first to get
+  back what the two have paid beyond that.
+- A guest who withdrew or sent a substitute is never asked for more, and nobody gets back more than
+  they paid (rule 7).
+- Payments (made and still due), the subsidy and the deficit equal vendor costs, refunds and
+  leftover funds, to the cent. The totals are the sums of the accounts and the bill's lines (rule 5).
+- The bill has a line for each room, van, extra and discount, at the vendor's terms. Only a booking
+  that's released and empty, or an extra that's no longer needed, earns a refund, which is that of
+  the best deadline that hasn't passed. No discount counts below its minimum (rule 6).
+- Those who withdrew all lose the same, as far as they've paid. That's at most the price less an
+  equal part, in whole cents, of any fall in the bill. It's just that if there's a surcharge, a draw
+  on the fund or a deficit. While they lose anything or anyone is surcharged, less than a cent for
+  each guest is left over.
+- The hardship fund is never overdrawn (rule 6), and isn't touched while money is left over or a
+  surcharge is still possible. A deficit is only stated once the fund is empty.
+- Each move that's listed takes someone from their booking to their new place, and everyone else
+  stays where they were booked.
+
+It's also proved that a trip is refused for its price, a name, a family, a list to keep apart or a
+refund above its cost only when its entries do contradict each other, and that such a trip is never
+settled.
+
+**Checked on every call** (rules 1 to 3): no family is split, no room or van is overfilled or used
+after its release, no sharing restriction is broken, and everyone who attends has one bed, and one
+seat if they had one. A plan that failed would stop the program. The check is proved not to be
+skipped, and to accept just the plans that keep [src/rules.stet](src/rules.stet), which reads the
+guests' entries for itself. That the search's plans pass it is only tested.
 
 **Only tested:**
-- The vendors' bill, against a plain version on random trips. Choosing the best deadline that hasn't
-  passed is proved.
-- That each account belongs to the right person, and that a place costs no more than the ceiling
-  when a guest and their substitute both pay toward it.
-- The size of refunds and surcharges, against a version that tries every cent.
-- That a plan is found, and that a trip is only called impossible when it is. Both match brute force
-  on small trips. Random ordinary retreats that are built around a known plan all settle, and aren't
-  called impossible however little the effort.
-- That the bill is the lowest, and is only called so when it is. On random retreats of up to eight
-  rooms and five vans, it matches a model that tries every set of bookings, and no higher bill is
-  called the lowest however little the effort. With up to 20 of each, it's called the lowest and is
-  the same in another order. It's also the known best on 10,000 guests in like rooms.
+- That a plan is found, that a trip is only called impossible when it is (rule 8), and that a bill
+  is only called the lowest when it is (rule 9). It's proved that the search is given the bill's own
+  refunds and discounts, but not that it misses no plan. Its verdicts are compared, at high and low
+  effort, on random retreats with substitutes, bookings that break the rules and several deadlines:
+
+  | Up to | Compared with |
+  |-|-|
+  | 3 rooms, 3 vans and 6 guests | Every place for every person |
+  | 8 rooms and 5 vans | A model that tries every set of bookings |
+  | 20 rooms and 20 vans | A model that tries every number of bookings of each capacity |
+
+  Those retreats have rooms of up to eight beds, and a few short lists to keep apart. Others, with
+  larger rooms and long lists, are built around a known plan. They all settle, and aren't called
+  impossible however little the effort, but their bills aren't compared with a model's. Above 20
+  rooms, the bill is only compared with the known best in like rooms, for up to 10,000 guests.
+- That the order of entry changes neither the bill nor anyone's share.
 - The number of moves. It matches brute force on up to four rooms and six families or single
   guests, and the known best on those 10,000. On other trips, even ordinary ones, a plan with the
   same bill may have fewer.
-- Reading the JSON, finding contradictions, the list of moves and the report.
+- That an empty room is only kept for a saving, and that rooms whose bookings keep the rules are
+  only regrouped for one, however little the effort.
+- Whom or what a refusal names, and refusing amounts that are too large. A bill is proved never to
+  be negative, but that no other is refused for its discounts is only tested.
+- Reading and writing the JSON, the report and the exit codes.

@@ -26,6 +26,7 @@ pub const default_effort = 300_000_000
 // `regroup.NoPlace` if there's no way to place everyone, and with a `regroup.GaveUp` if the effort
 // ran out before that was known. The same trip and effort give the same settlement.
 pub fn settle(trip: Trip, effort: Size = default_effort) -> Settlement {
+  // Contradictory entries are refused, so each name in the claims below is one person's.
   claim if succeeds {
     mistakes.is_consistent(trip) and result.ledger.vendor_costs >= 0
   }
@@ -38,6 +39,7 @@ pub fn settle(trip: Trip, effort: Size = default_effort) -> Settlement {
       or fails Mistake.discounts_above_costs
   }
 
+  // Rules 1 to 3 in NOTES.md: families, capacity and sharing.
   claim if succeeds {
     rules.are_kept(trip, :room, result.rooms) and rules.are_kept(trip, :van, result.vans)
   }
@@ -47,6 +49,7 @@ pub fn settle(trip: Trip, effort: Size = default_effort) -> Settlement {
       and regroup.lead_to(result.moves, trip, :van, result.vans)
   }
 
+  // Rule 5: the money balances.
   claim if succeeds {
     result.ledger.balances() and result.ledger.spares_the_fund(trip)
   }
@@ -59,6 +62,7 @@ pub fn settle(trip: Trip, effort: Size = default_effort) -> Settlement {
     result.ledger.vendor_costs == result.bill.sum(line => line.now)
   }
 
+  // Rules 4 and 7: the ceiling and those who withdrew, by account, by place and by name.
   claim if succeeds {
     every account in result.ledger.accounts { account.is_fair(trip.ceiling) }
   }
@@ -82,6 +86,7 @@ pub fn settle(trip: Trip, effort: Size = default_effort) -> Settlement {
     result.ledger.refunds_the_savings(trip, saved) and result.ledger.takes_no_more_than_needed(trip)
   }
 
+  // Rule 6: the deadlines and the discounts' minimums.
   claim if succeeds { bill.is_itemized(result.bill, trip, result.remaining(trip)) }
   claim if succeeds { result.counts_on_real_money(trip) }
 
@@ -94,6 +99,7 @@ pub fn settle(trip: Trip, effort: Size = default_effort) -> Settlement {
     released_vans: vans.placements.map(van => van.is_released),
   })
 
+  // The discounts count the very bookings that the settlement shows as kept.
   prove rooms.placements.map(room => room.is_released).count(is_released => not is_released)
     == rooms.placements.count(room => not room.is_released)
   prove vans.placements.map(van => van.is_released).count(is_released => not is_released)
