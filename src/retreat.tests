@@ -1,8 +1,8 @@
 import random
 import time
 import ./samples {
-  Lodge, booking, eight_rooms, five_rooms, full_house, guest, house_of, march, men_and_sue,
-  twenty_rooms, replaced_by, trip_with,
+  Lodge, book_family, booking, eight_rooms, five_rooms, full_house, guest, house_of, march,
+  men_and_sue, twenty_rooms, replaced_by, trip_with,
 }
 import ./trip { Amount, Booking, Counted, Deadline, Discount, Extra, Guest, Money, Status }
 
@@ -373,4 +373,28 @@ test "the men take a larger room so that one is released, unless that would spli
 
 test "among twenty rooms and four labels, a bed is given up for each of nine withdrawals" {
   expect settle_either_way(twenty_rooms(), vendor_costs: 10_500, refund: 100).moves.size == 32
+}
+
+// 23 families attend. The rooms of 5, 10, 11, 15, 17, 20, 21 and 22 beds hold them with six to
+// spare, and no other rooms waste fewer.
+test "families of five get the rooms that waste the fewest beds, among twenty sizes" {
+  set_time_limit(120s)
+  var trip = trip_with([], [])
+  rooms: List<(Str, List<(Int, Int)>)> = [  // Each room's beds, and the families booked in it.
+    ("north", [(4, 0), (6, 1)]),
+    ("east", [(17, 1), (18, 1), (21, 4)]),
+    ("south", [(2, 0), (3, 0), (7, 1), (10, 1), (12, 1), (15, 1), (20, 4)]),
+    ("west", [(5, 1), (8, 1), (11, 0), (13, 2), (19, 1), (22, 1), (23, 2), (24, 0)]),
+  ]
+  for (label, theirs) in rooms {
+    for (beds, families) in theirs {
+      trip.rooms.push(booking("Room of {beds}", u32(beds), Money.units(10_000 * beds)))
+      for _ in 0..families { book_family(edit trip, "Room of {beds}", 5, label) }
+    }
+  }
+
+  book_family(edit trip, "Room of 24", 5, "west", :withdrew)
+  trip.rooms.sort_by(room => room.capacity)
+  settlement = settle(trip)
+  expect settlement.ledger.vendor_costs == 12_100 and settlement.bill_is_lowest
 }

@@ -115,6 +115,13 @@ pub fn twenty_rooms() -> Trip {
   full_house(lodges)
 }
 
+// Books a family that has one label into a room.
+pub fn book_family(edit trip: Trip, room: Str, size: Int, label: Str, status: Status = :attending) {
+  names = List.filled_by(size, at => "Guest {trip.guests.size + at}")
+  trip.guests.append(names.map(name => guest(name, room, status, label)))
+  trip.families.push(names)
+}
+
 // A trip of up to 20 rooms, 20 vans and 120 guests in which everyone can be placed, since it's
 // drawn from an arrangement that keeps the rules. That has few places to spare, or none. Then some
 // or all of the guests are booked somewhere else.
