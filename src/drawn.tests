@@ -1,7 +1,7 @@
 // Draws retreats at random, to compare with `model`.
 import random
-import ./samples { booking, guest, march, replaced_by, trip_with }
-import ./trip { Amount, Booking, Counted, Deadline, Discount, Extra, Money, Trip }
+import ./samples { book_family, booking, guest, march, replaced_by, trip_with }
+import ./trip { Amount, Booking, Counted, Deadline, Discount, Extra, Money, Status, Trip }
 
 fn drawn_booking(edit rng: random.Rng, name: Str, is_priced_by_the_bed: Bool) -> Booking {
   capacity = rng.between(1, 8)
@@ -89,6 +89,31 @@ pub fn untidy_retreat(seed: u64, most_rooms: Int = 8, most_vans: Int = 5) -> Tri
   send_substitutes(edit rng, edit trip)
   break_rules(edit rng, edit trip)
   vary_terms(edit rng, edit trip)
+  trip
+}
+
+// A retreat of up to 120 guests, in rooms of up to 24 beds that are priced by the bed. Its families
+// are of few sizes, so many beds are no use to anyone. Its bookings keep the rules.
+pub fn family_camp(seed: u64, room_count: Int) -> Trip {
+  var rng = random.new(seed), trip = Trip { ..trip_with([], []), settled_on: march(8) }
+  (largest_room, label_count) = (rng.between(12, 24), rng.between(1, 8))
+  sizes = List.filled_by(rng.between(1, 3), _ => rng.between(2, 7))
+  trip.rooms = List.filled_by(room_count, at => {
+    beds = rng.between(1, largest_room)
+    booking("Room {at}", u32(beds), Money.units(10_000 * beds))
+  })
+
+  labels = trip.rooms.map(_ => rng.below(label_count))
+  var free_beds = trip.rooms.map(room => Int(room.capacity))
+  for _ in 0..5 * room_count {
+    at = rng.below(room_count)
+    size = if rng.below(30) == 0 { rng.between(1, 7) } else { sizes[labels[at] % sizes.size] }
+    if size > min(free_beds[at], 6 * room_count - trip.guests.size) { continue }
+    free_beds[at] -= size
+    status: Status = if rng.below(15) == 0 { :withdrew } else { :attending }
+    book_family(edit trip, trip.rooms[at].name, size, "{labels[at]}", status)
+  }
+
   trip
 }
 

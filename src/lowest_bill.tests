@@ -1,10 +1,12 @@
 // Compares the bill of drawn retreats with the lowest that a slow, plain model can find.
 import ./bill
-import ./drawn { drawn_retreat, hall_cost, in_another_order, tiny_retreat, untidy_retreat }
+import ./drawn {
+  drawn_retreat, family_camp, hall_cost, in_another_order, tiny_retreat, untidy_retreat,
+}
 import ./model { lowest_bill, lowest_cost, lowest_cost_by_capacities }
 import ./placement { Placement, is_allowed }
 import ./regroup { GaveUp, NoPlace }
-import ./retreat { settle }
+import ./retreat { default_effort, settle }
 import ./trip { Kind, Money, Trip }
 
 const effort = 1_000_000
@@ -38,6 +40,19 @@ test "however little the effort, a bill is only called the lowest when it is" (s
     settlement = settle(trip, little)
     expect settlement.ledger.vendor_costs == lowest or not settlement.bill_is_lowest
   }
+}
+
+test "a camp of families in 20 rooms gets a bill that's known to be the lowest, with effort to spare" {
+  set_time_limit(120s)
+  expect settle(family_camp(u64(each(0..100)), room_count: 20), default_effort / 10).bill_is_lowest
+}
+
+test "a camp of families in 10 rooms gets the model's lowest bill" (seed: u64) {
+  set_time_limit(120s)
+  trip = family_camp(seed, room_count: 10)
+  settlement = settle(trip, 10 * effort)
+  expect settlement.bill_is_lowest
+  expect settlement.ledger.vendor_costs == lowest_cost_by_capacities(trip, :room)
 }
 
 type Verdict = lowest(Money) | unsure(Money) | impossible(Kind) | gave_up
