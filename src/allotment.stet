@@ -48,6 +48,7 @@ pub type Allotment {
   pub readonly classes: List<Class>,  // From the largest.
   // By a group and a class, the spaces where that group was booked, from the one with most of it.
   homes: Map<(Size, Size), List<Size>>,
+  lot_sizes: List<Int>,
   needs: List<Need>,                                // needs[g] is for all the groups from g on.
   fitted: Map<(Size, List<Size>), Answer> = Map(),  // By a group, and its spaces in each class.
   // The effort that one fit may take, for each party and space. It grows as fits go undecided.
@@ -55,19 +56,33 @@ pub type Allotment {
   effort: Int = 0,
 }
 
-data Need { people: Int, spaces: Int }
+// `lots` has a count for each of the lot sizes.
+data Need { people: Int, spaces: Int, lots: List<Int> }
+
+// Counting people alone overlooks the places that no family can use. So both are also counted in
+// whole lots: a room of nine holds one lot of five, and a family of five or six takes one.
+fn lot_sizes_for(parties: [Party]) -> List<Int> {
+  sizes = Set.of(parties.map(party => Int(party.size()))).keys()
+  List.filled_by(sizes.max() else 0, at => at + 1).filter(lot => sizes.any(size => size % lot == 0))
+}
 
 // Returns none if some group wouldn't fit even with every space to itself.
 pub fn Allotment.new(puzzle: Puzzle, purpose: Purpose) -> Allotment? {
   groups = groups_of(puzzle).sorted_by(each => each.people)
   capacities = puzzle.spaces.map(space => space.capacity).sorted_by(capacity => -capacity)
-  var needs = List.filled(groups.size + 1, Need { people: 0, spaces: 0 })
+  lot_sizes = lot_sizes_for(puzzle.parties)
+  var needs =
+    List.filled(groups.size + 1, Need { people: 0, spaces: 0, lots: lot_sizes.map(_ => 0) })
   var booked = List.filled(puzzle.spaces.size, Map<Size, Int>())
   for at, each in reverse groups {
     spaces = try each.spaces_needed(capacities)
     needs[at] = Need {
       people: needs[at + 1].people + each.people,
       spaces: needs[at + 1].spaces + spaces,
+      lots: List.filled_by(
+        lot_sizes.size,
+        lot => needs[at + 1].lots[lot] + each.lots_of(lot_sizes[lot]),
+      ),
     }
 
     for home in each.parties.flat_map(party => party.booked) { booked[home].increment(at) }
@@ -94,7 +109,7 @@ pub fn Allotment.new(puzzle: Puzzle, purpose: Purpose) -> Allotment? {
     }
   }
 
-  Allotment { puzzle, purpose, groups, classes, homes, needs }
+  Allotment { puzzle, purpose, groups, classes, homes, lot_sizes, needs }
 }
 
 // How many spaces of each class may be used. Which ones they are is left to the allotment.
@@ -104,8 +119,16 @@ pub fn Allotment.supply_of(self, is_kept: [Bool]) -> Supply {
   @classes.map(class => class.spaces.count(space => is_kept[space]))
 }
 
-// Returns a number of spaces below which not everyone can be placed.
-pub fn Allotment.fewest_spaces(self) -> Int { @needs[0].spaces }
+// Returns false if the numbers alone show that the supply can't hold everyone.
+pub fn Allotment.may_hold(self, supply: Supply, edit effort: Int) -> Bool {
+  if supply.sum() < @needs[0].spaces { return false }
+  for at, lot_size in reverse @lot_sizes {
+    effort -= supply.size / 4
+    if @lots_in(supply, lot_size) < @needs[0].lots[at] { return false }
+  }
+
+  true
+}
 
 // Looks for any way to place everyone in the supply.
 pub fn Allotment.place_within(edit self, supply: Supply, edit effort: Int) -> Answer {
@@ -203,20 +226,24 @@ fn Allotment.first_step(self, group: Size, left: [Size], moves: Int) -> Step {
 }
 
 // Adds up the places in so many spaces of each class.
-fn Allotment.places(self, counts: [Size], from: Size = 0) -> Int {
-  var places = 0
-  for at in from..counts.size { places += counts[at] * @classes[at].capacity }
-  places
+fn Allotment.places(self, counts: [Size]) -> Int { @lots_in(counts, 1) }
+
+fn Allotment.lots_in(self, counts: [Size], lot_size: Int, from: Size = 0) -> Int {
+  var lots = 0
+  for at in from..counts.size { lots += counts[at] * (@classes[at].capacity / lot_size) }
+  lots
 }
 
 // Returns false if the numbers alone leave this group or the later ones short.
 fn Allotment.has_enough(self, step: Step) -> Bool {
-  short = max(@groups[step.group].people - @places(step.taken), 0)
-  later = @needs[step.group + 1]
-  short <= @places(step.left, step.from)
-    and short + later.people <= @places(step.left)
-    and later.spaces <= step.left.sum()
-    and @needs[step.group].spaces <= step.left.sum() + step.taken.sum()
+  (all, later) = (@needs[step.group], @needs[step.group + 1])
+  for at, lot_size in reverse @lot_sizes {
+    short = max(all.lots[at] - later.lots[at] - @lots_in(step.taken, lot_size), 0)
+    if short > @lots_in(step.left, lot_size, step.from) { return false }
+    if short + later.lots[at] > @lots_in(step.left, lot_size) { return false }
+  }
+
+  later.spaces <= step.left.sum() and all.spaces <= step.left.sum() + step.taken.sum()
 }
 
 // Returns the steps that take one more space, with the most promising last: one where the group was

@@ -42,7 +42,7 @@ fn Hunt.lower_the_cost(edit self, edit effort: Int) -> Bool {
     var choices = Choices.new(@puzzle, @allotment.classes)
     var undecided = List<Supply>(), is_sure = true
     while choices.next(@best.cost - 0.01, edit effort) is some(choice) {
-      if choice.supply.sum() < @allotment.fewest_spaces() { continue }
+      if not @allotment.may_hold(choice.supply, edit effort) { continue }
       if is_within_any(choice.supply, edit @too_small, edit effort) { continue }
       if is_within_any(choice.supply, edit undecided, edit effort) { continue }
       allowed = min(allowance, effort)

@@ -104,6 +104,9 @@ fn most_in_spaces(parties: [Party]) -> List<Int> {
   most_in
 }
 
+// Adds up the whole lots of this many people that each party makes.
+pub fn Group.lots_of(self, lot_size: Int) -> Int { @parties.sum(party => party.size() / lot_size) }
+
 // Returns a number of spaces below which the group can't fit, or none if even all of these are too
 // few. The capacities are sorted from the largest.
 pub fn Group.spaces_needed(self, capacities: [Int]) -> Size? {
