@@ -31,7 +31,8 @@ pub fn moves_in(parties: [Party], spaces: [Size]) -> Int {
 
 // What an allotment is for.
 // - `placing` expects that there's a way, so all of a hard fit's effort goes to finding one.
-// - `saving` asks about many supplies that are barely too small, so it works harder to show that.
+// - `saving` asks about many supplies that are barely too small, so it works harder to show that,
+//   and gives a group no larger a space than it needs, whatever that does to the moves.
 // - `moving` has to keep the very spaces that it's given, so a class has just one saving.
 pub type Purpose = placing | saving | moving
 
@@ -192,12 +193,13 @@ fn Allotment.search(edit self, supplies: [Supply], max_moves: Int?) -> Answer {
     if @effort <= 0 { return :unknown }
     @effort -= 20 + 3 * @classes.size
     if max_moves is some(limit) and @fewest_moves(step) > limit { continue }
-    answer = @fit(step)
+    answer = @fit(step.group, step.taken)
     if answer is :unknown { is_sure = false }
 
     // A group that already fits only takes more spaces to save moves.
     if answer is not :found(_) or max_moves is not none { to_try.append(@with_one_more(step)) }
     :found(spaces) = answer else continue
+    if @purpose is :saving and @fits_in_less(step) { continue }
 
     // What's left is only searched again if that's with fewer moves, and they count.
     moves = if max_moves is none {
@@ -272,6 +274,17 @@ fn Allotment.with_one_more(edit self, step: Step) -> List<Step> {
   })
 }
 
+// Says whether the group would also fit with the next smaller space in place of the last that it
+// took. The search tries that step too, and it leaves the later groups more.
+fn Allotment.fits_in_less(edit self, step: Step) -> Bool {
+  skipped = step.left[step.from + 1..].find_where(count => count > 0) else return false
+  smaller = step.from + 1 + skipped
+  var taken = copy step.taken
+  taken[step.from] -= 1
+  taken[smaller] += 1
+  @fit(step.group, taken) is :found(_)
+}
+
 // Returns a number of moves that no plan from this step on is below. In each class, it supposes
 // that the spaces go to whoever has the most people booked in them.
 fn Allotment.fewest_moves(edit self, step: Step) -> Int {
@@ -298,17 +311,15 @@ fn Allotment.fewest_moves(edit self, step: Step) -> Int {
 }
 
 // Fits the group in what it has taken, using the spaces where most of it was booked.
-fn Allotment.fit(edit self, step: Step) -> Answer {
-  fitting = @groups[step.group]
-  if @places(step.taken) < fitting.people { return :impossible }
-  if @fitted.get((step.group, step.taken)) is some(answer) { return answer }
+fn Allotment.fit(edit self, group: Size, taken: List<Size>) -> Answer {
+  fitting = @groups[group]
+  if @places(taken) < fitting.people { return :impossible }
+  if @fitted.get((group, taken)) is some(answer) { return answer }
 
   var spaces = Set<Size>()
   for at, class in @classes {
-    wanted = spaces.size + step.taken[at]
-    if @homes.get((step.group, at)) is some(homes) {
-      spaces.extend(homes.first_items(step.taken[at]))
-    }
+    wanted = spaces.size + taken[at]
+    if @homes.get((group, at)) is some(homes) { spaces.extend(homes.first_items(taken[at])) }
 
     for space in class.spaces {
       if spaces.size == wanted { break }
@@ -325,7 +336,7 @@ fn Allotment.fit(edit self, step: Step) -> Answer {
 
   // An answer grows with the trip, so a trip of over 100 parties keeps fewer.
   if @fitted.size * @puzzle.parties.size >= 100 * max_remembered { @fitted.clear() }
-  @fitted[(step.group, step.taken)] = answer
+  @fitted[(group, taken)] = answer
   answer
 }
 
