@@ -171,3 +171,29 @@ test "a room with three groups in it is sorted out, though that takes two more r
   for group in 1..3 { puzzle.parties.push(Party { booked: [0], group }) }
   expect judge(puzzle, find_plan(puzzle, 0)) == Score { unplaced: 0, cost: 0, moves: 4, kept: 3 }
 }
+
+// Its bookings are drawn with no regard for the rules, often among just a few of the spaces, and
+// there may be too few places.
+fn large_broken_puzzle(seed: u64) -> Puzzle {
+  var rng = random.new(seed), puzzle = rooms_of_four(List.filled(400, 0))
+  for edit space in puzzle.spaces { space.capacity = rng.between(3, 6) }
+  (used, largest_party) = (400 / 20.pow(rng.below(3)), rng.between(1, 4))
+  puzzle.group_count = rng.between(1, 4)
+  var people = rng.between(1500, 2000)
+  while people > 0 {
+    booked: List<Size> = List.filled(rng.between(1, largest_party), rng.below(used))
+    people -= booked.size
+    puzzle.parties.push(Party { booked, group: rng.below(puzzle.group_count) })
+  }
+
+  puzzle
+}
+
+test "however broken the bookings, mending them takes little more than the effort that's given" {
+  set_time_limit(120s)
+  puzzle = large_broken_puzzle(u64(each(0..20)))
+  given = each(0, effort)
+  var search = Search.new(puzzle)
+  search.run(given)
+  expect search.seating.steps <= given + 20_000_000
+}
