@@ -88,6 +88,9 @@ type Round = singles | pairs | triples | all_quickly | all_patiently
 
 const unlimited = Int.max_value()
 
+// How far past the effort a search may go to give someone a place nearby.
+const placing_allowance = 10_000_000
+
 // How many placings to try for one choice of spaces, beyond one for each party. These trade the
 // time spent on a hard choice against the number of choices that are looked at.
 const quick_tries = 100
@@ -163,15 +166,16 @@ fn Search.run(edit self, effort: Size) {
     before = @score()
 
     // No effort is too small to release an empty room, or to look for a substitute's bed.
+    is_placing = before.unplaced > 0
     match round {
-      :singles => @sweep(1, unlimited)
-      :pairs => @sweep(2, if before.unplaced > 0 { unlimited } else { stop_at })
+      :singles => @sweep(1, if is_placing { stop_at + placing_allowance } else { unlimited })
+      :pairs => @sweep(2, if is_placing { stop_at + placing_allowance } else { stop_at })
       :triples => @sweep(3, stop_at)
       :all_quickly => @reconsider(every_space(@puzzle), quick_tries, stop_at)
       :all_patiently => @reconsider(every_space(@puzzle), patient_tries, stop_at)
     }
 
-    if before.unplaced > 0 and @seating.unplaced == 0 { return }
+    if is_placing and @seating.unplaced == 0 { return }
     round = if @score() < before { :singles } else { Round.all.get(Int(round) + 1) else return }
   }
 }
@@ -181,6 +185,7 @@ fn Search.run(edit self, effort: Size) {
 fn Search.sweep(edit self, width: Int, stop_at: Int) {
   if @seating.unplaced == 0 { return @sweep_around([], 0, width, stop_at, for_party: none) }
   for party in 0..@puzzle.parties.size {
+    if @seating.steps >= stop_at { return }
     @sweep_around([@puzzle.parties[party].booked[0]], 0, width, stop_at, for_party: party)
   }
 }
