@@ -69,10 +69,14 @@ fn Seating.free_places(self, space: Size) -> Int { @puzzle.spaces[space].capacit
 
 fn Seating.admits(self, space: Size, party: Size) -> Bool {
   joining = @puzzle.parties[party]
+  @has_room_for(joining, space) and joining.avoids.all(other => @space_of[other] != space)
+}
+
+// Says whether the party may have the space, if nobody that it avoids is there.
+fn Seating.has_room_for(self, joining: Party, space: Size) -> Bool {
   @is_kept[space]
     and joining.size() <= @free_places(space)
     and (@load[space] == 0 or @group_in[space] == joining.group)
-    and joining.avoids.all(other => @space_of[other] != space)
 }
 
 // Takes the party out of wherever it is, and puts it in `space` if there is one.
@@ -169,13 +173,20 @@ fn Seating.choices(edit self, party: Size, max_moves: Int) -> List<Size> {
       if @admits(home, party) { spaces.push_unique(home) }
     }
   } else {
+    // A list to keep apart can be as long as the list of spaces, so it's only gone through once.
+    var is_avoided = List.filled(@load.size, false)
+    for other in moving.avoids {
+      if @space_of[other] is some(space) { is_avoided[space] = true }
+    }
+
     for space in 0..@load.size {
-      if @admits(space, party) { spaces.push(space) }
+      if not is_avoided[space] and @has_room_for(moving, space) { spaces.push(space) }
     }
 
     @steps += @load.size + 8 * spaces.size
   }
 
+  @steps += moving.avoids.size
   spaces.sort_by(space => (-moving.moves_to(space), @load[space] > 0, -@free_places(space), -space))
   spaces
 }
