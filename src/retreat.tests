@@ -1,8 +1,8 @@
 import random
 import time
 import ./samples {
-  Lodge, book_family, booking, eight_rooms, five_rooms, full_house, guest, house_of, march,
-  men_and_sue, twenty_rooms, replaced_by, trip_with,
+  Lodge, book_family, booking, eight_rooms, feuding_families, five_rooms, full_house, guest,
+  house_of, march, men_and_sue, twenty_rooms, replaced_by, trip_with,
 }
 import ./trip { Amount, Booking, Counted, Deadline, Discount, Extra, Guest, Money, Status }
 
@@ -397,4 +397,17 @@ test "families of five get the rooms that waste the fewest beds, among twenty si
   trip.rooms.sort_by(room => room.capacity)
   settlement = settle(trip)
   expect settlement.ledger.vendor_costs == 12_100 and settlement.bill_is_lowest
+}
+
+test "23 families are placed with next to no beds to spare, though 28 pairs of them are kept apart" {
+  set_time_limit(120s)
+  trip = feuding_families(
+    beds: List.filled(9, 1) + [3, 3, 3, 4, 4, 5, 7, 10, 11, 13, 32],
+    sizes: [5, 5, 3, 5, 7, 3, 7, 5, 3, 3, 3, 7, 3, 3, 3, 3, 3, 3, 7, 3, 3, 3, 3],
+    pairs: """
+      0-1 0-14 1-7 1-11 1-22 2-7 2-8 2-13 3-7 3-8 3-16 5-20 6-12 7-10 7-19 7-21 9-16 9-17 9-20
+      11-12 13-17 13-19 14-20 15-18 15-22 16-20 19-20 20-21
+      """,
+  )
+  expect settle(trip).ledger.vendor_costs == 9500
 }

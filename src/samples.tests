@@ -122,6 +122,23 @@ pub fn book_family(edit trip: Trip, room: Str, size: Int, label: Str, status: St
   trip.families.push(names)
 }
 
+// Families of one label, who are all booked in the first room. A bed costs 100.00. `pairs` has
+// the positions of the families that are kept apart, as in "0-1 0-2".
+pub fn feuding_families(beds: [Int], sizes: [Int], pairs: Str) -> Trip {
+  var trip = trip_with([], [])
+  for at, count in beds {
+    trip.rooms.push(booking("Room {at}", u32(count), Money.units(10_000 * count)))
+  }
+
+  for size in sizes { book_family(edit trip, "Room 0", size, "families") }
+  for pair in pairs.words() {
+    positions = pair.split('-').map(word => word.to_int() else panic("it's a number"))
+    trip.keep_apart.push(positions.map(at => trip.families[at][0]))
+  }
+
+  trip
+}
+
 // A trip of up to 20 rooms, 20 vans and 120 guests in which everyone can be placed, since it's
 // drawn from an arrangement that keeps the rules. That has few places to spare, or none. Then some
 // or all of the guests are booked somewhere else.
