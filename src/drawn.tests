@@ -1,6 +1,6 @@
 // Draws retreats at random, to compare with `model`.
 import random
-import ./samples { book_family, booking, guest, march, replaced_by, trip_with }
+import ./samples { book_family, booking, guest, march, replaced_by, rooms_of, trip_with }
 import ./trip { Amount, Booking, Counted, Deadline, Discount, Extra, Money, Status, Trip }
 
 fn drawn_booking(edit rng: random.Rng, name: Str, is_priced_by_the_bed: Bool) -> Booking {
@@ -112,6 +112,32 @@ pub fn family_camp(seed: u64, room_count: Int) -> Trip {
     free_beds[at] -= size
     status: Status = if rng.below(15) == 0 { :withdrew } else { :attending }
     book_family(edit trip, trip.rooms[at].name, size, "{labels[at]}", status)
+  }
+
+  trip
+}
+
+// A retreat of up to 120 guests, whose families are of few sizes, with up to `most_pairs` of them
+// kept apart. Its rooms, some of them large, are sized to an arrangement that keeps the rules, with
+// few beds to spare or none. Then the families are booked anywhere.
+pub fn feuding_camp(seed: u64, most_pairs: Int) -> Trip {
+  var rng = random.new(seed), trip = trip_with([], []), planned = List<Int>()
+  sizes = List.filled_by(rng.between(2, 5), _ => rng.between(2, 9))
+  (room_count, spare_odds) = (rng.between(8, 20), 10.pow(rng.below(3)))
+  var beds = List.filled_by(room_count, _ => if rng.below(spare_odds) == 0 { 1 } else { 0 })
+  least_guests = rng.between(70, 112)
+  while trip.guests.size < least_guests {
+    (size, room) = (sizes[rng.below(sizes.size)], min(rng.below(room_count), rng.below(room_count)))
+    beds[room] += size
+    planned.push(room)
+    book_family(edit trip, "Room {rng.below(room_count)}", size, "families")
+  }
+
+  trip.rooms = rooms_of(beds.map(count => max(count, 1)))
+  for _ in 0..rng.between(most_pairs / 2, most_pairs) {
+    (one, other) = (rng.below(planned.size), rng.below(planned.size))
+    if planned[one] == planned[other] { continue }
+    trip.keep_apart.push([trip.families[one][0], trip.families[other][0]])
   }
 
   trip

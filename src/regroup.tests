@@ -1,8 +1,9 @@
 import random
 import ./allotment { Allotment, Purpose }
 import ./cheapest { Priced }
-import ./drawn { drawn_retreat, untidy_retreat }
+import ./drawn { drawn_retreat, feuding_camp, untidy_retreat }
 import ./model
+import ./retreat { default_effort }
 import ./samples { booking, guest, march, placeable_trip, replaced_by, trip_with }
 import ./trip { Discount, Guest, Money }
 
@@ -99,6 +100,18 @@ test "an ordinary retreat in which everyone can be placed is never refused" (
 ) {
   set_time_limit(120s)
   expect regroup(placeable_trip(seed), kind, effort) succeeds
+}
+
+// Most camps need far less than the default effort, so starting low keeps this quick.
+test "a camp of families that can be placed is, though dozens of pairs are kept apart" {
+  set_time_limit(120s)
+  trip = feuding_camp(u64(each(0..500)), most_pairs: 90)
+  for divisor in [3000, 300, 30] {
+    _ = regroup(trip, :room, default_effort / divisor) catch GaveUp(_) { continue }
+    return
+  }
+
+  expect regroup(trip, :room, default_effort) succeeds
 }
 
 test "however little the effort, a trip in which everyone can be placed isn't called impossible" (

@@ -122,14 +122,18 @@ pub fn book_family(edit trip: Trip, room: Str, size: Int, label: Str, status: St
   trip.families.push(names)
 }
 
-// Families of one label, who are all booked in the first room. A bed costs 100.00. `pairs` has
-// the positions of the families that are kept apart, as in "0-1 0-2".
-pub fn feuding_families(beds: [Int], sizes: [Int], pairs: Str) -> Trip {
-  var trip = trip_with([], [])
-  for at, count in beds {
-    trip.rooms.push(booking("Room {at}", u32(count), Money.units(10_000 * count)))
-  }
+// Rooms with so many beds, at 100.00 each.
+pub fn rooms_of(beds: [Int]) -> List<Booking> {
+  List.filled_by(
+    beds.size,
+    at => booking("Room {at}", u32(beds[at]), Money.units(10_000 * beds[at])),
+  )
+}
 
+// Families of one label, who are all booked in the first room. `pairs` has the positions of the
+// families that are kept apart, as in "0-1 0-2".
+pub fn feuding_families(beds: [Int], sizes: [Int], pairs: Str) -> Trip {
+  var trip = trip_with(rooms_of(beds), [])
   for size in sizes { book_family(edit trip, "Room 0", size, "families") }
   for pair in pairs.words() {
     positions = pair.split('-').map(word => word.to_int() else panic("it's a number"))
