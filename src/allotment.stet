@@ -30,9 +30,9 @@ pub fn moves_in(parties: [Party], spaces: [Size]) -> Int {
 }
 
 // What an allotment is for.
-// - `placing` expects that there's a way, so all of a hard fit's effort goes to finding one.
-// - `saving` asks about many supplies that are barely too small, so it works harder to show that,
-//   and gives a group no larger a space than it needs, whatever that does to the moves.
+// - `placing` looks for any way, and prefers one that's near the bookings.
+// - `saving` asks about many supplies that are barely too small. To show that sooner, it gives a
+//   group no larger a space than it needs, whatever that does to the moves.
 // - `moving` has to keep the very spaces that it's given, so a class has just one saving.
 pub type Purpose = placing | saving | moving
 
@@ -330,7 +330,7 @@ fn Allotment.fit(edit self, group: Size, taken: List<Size>) -> Answer {
   // A fit that's hard to decide mustn't hold up the search, since another may be easy.
   allowed = min(@effort, @patience * (fitting.parties.size + 20) * (spaces.size + 20))
   var effort = allowed
-  answer = fitting.fit(@puzzle, spaces.keys(), edit effort, is_tight: @purpose is :saving)
+  answer = fitting.fit(@puzzle, spaces.keys(), edit effort)
   @effort -= allowed - effort
   if answer is :unknown { @patience += 1 }
 

@@ -126,14 +126,8 @@ pub fn Group.spaces_needed(self, capacities: [Int]) -> Size? {
 }
 
 // Looks for any way to fit the group in these spaces, which are sorted from the largest. Parties
-// stay where they were booked if they readily can. `is_tight` says that there may well be no way.
-pub fn Group.fit(
-  self,
-  puzzle: Puzzle,
-  spaces: [Size],
-  edit effort: Int,
-  is_tight: Bool = false,
-) -> Answer {
+// stay where they were booked if they readily can.
+pub fn Group.fit(self, puzzle: Puzzle, spaces: [Size], edit effort: Int) -> Answer {
   capacities = spaces.map(space => puzzle.spaces[space].capacity)
   effort -= 50 + spaces.size + @parties.size
   if @spaces_needed(capacities) is none { return :impossible }
@@ -155,7 +149,7 @@ pub fn Group.fit(
   effort -= 3 * quarter
   var answer = fitting.search(edit effort)
   effort += quarter
-  if answer is :unknown and is_tight { answer = fitting.fill_tightly(@cliques, edit effort) }
+  if answer is :unknown { answer = fitting.fill_tightly(@cliques, edit effort) }
   effort += 2 * quarter
   if answer is not :unknown { return answer }
   slots = repair.repair(@parties, capacities, homes, edit effort) else return :unknown

@@ -11,10 +11,9 @@ fn puzzle_with(capacities: [Int], parties: [Party]) -> Puzzle {
   }
 }
 
-fn fit_with(effort: Int, puzzle: Puzzle, is_tight: Bool = false) -> Answer {
+fn fit_with(effort: Int, puzzle: Puzzle) -> Answer {
   var left = effort
-  groups_of(puzzle)[0]
-    .fit(puzzle, List.filled_by(puzzle.spaces.size, at => at), edit left, is_tight)
+  groups_of(puzzle)[0].fit(puzzle, List.filled_by(puzzle.spaces.size, at => at), edit left)
 }
 
 fn keep_apart(edit parties: [Party], apart: [Size]) {
@@ -133,6 +132,5 @@ test "it's soon decided whether families on overlapping lists fill spaces of man
 
   capacities: List<Int> = [4, 5, 6, 7, 8, 10, 12, 14]
   rest = max(parties.sum(party => party.size()) - capacities.sum(), 1)
-  expect fit_with(2_000_000, puzzle_with(capacities + [rest], parties), is_tight: true)
-    is not :unknown
+  expect fit_with(2_000_000, puzzle_with(capacities + [rest], parties)) is not :unknown
 }

@@ -106,12 +106,12 @@ test "an ordinary retreat in which everyone can be placed is never refused" (
 test "a camp of families that can be placed is, though dozens of pairs are kept apart" {
   set_time_limit(120s)
   trip = feuding_camp(u64(each(0..500)), most_pairs: 90)
-  for divisor in [3000, 300, 30] {
-    _ = regroup(trip, :room, default_effort / divisor) catch GaveUp(_) { continue }
-    return
-  }
+  expect [3000, 300, 30, 1].any(divisor => is_placed(trip, default_effort / divisor))
+}
 
-  expect regroup(trip, :room, default_effort) succeeds
+fn is_placed(trip: Trip, given: Size) -> Bool {
+  _ = regroup(trip, :room, given) catch GaveUp(_) { return false }
+  true
 }
 
 test "however little the effort, a trip in which everyone can be placed isn't called impossible" (
