@@ -411,3 +411,18 @@ test "23 families are placed with next to no beds to spare, though 28 pairs of t
   )
   expect settle(trip).ledger.vendor_costs == 9500
 }
+
+// Some cheaper rooms would hold families of these sizes, but not with these pairs kept apart.
+test "the bill of 17 families is known to be the lowest, though 30 pairs of them are kept apart" {
+  set_time_limit(120s)
+  trip = feuding_families(
+    beds: List.filled(7, 1) + [5, 5, 5, 5, 6, 6, 6, 7, 7, 7, 15, 16, 16],
+    sizes: [5, 6, 6, 4, 4, 4, 5, 5, 6, 5, 5, 9, 6, 4, 5, 9, 5],
+    pairs: """
+      0-3 0-6 0-12 0-15 1-6 2-4 2-5 2-7 3-4 3-5 3-8 3-14 3-15 4-6 4-13 5-6 5-7 5-8 5-10 5-11 7-16
+      8-10 8-15 8-16 9-10 9-12 10-14 11-13 13-16 14-15
+      """,
+  )
+  settlement = settle(trip)
+  expect settlement.ledger.vendor_costs == 10_600 and settlement.bill_is_lowest
+}
