@@ -120,12 +120,12 @@ pub fn family_camp(seed: u64, room_count: Int) -> Trip {
 // A retreat of up to 120 guests, whose families are of few sizes, with up to `most_pairs` of them
 // kept apart. Its rooms, some of them large, are sized to an arrangement that keeps the rules, with
 // few beds to spare or none. Then the families are booked anywhere.
-pub fn feuding_camp(seed: u64, most_pairs: Int) -> Trip {
+pub fn feuding_camp(seed: u64, most_pairs: Int, most_rooms: Int = 20) -> Trip {
   var rng = random.new(seed), trip = trip_with([], []), planned = List<Int>()
   sizes = List.filled_by(rng.between(2, 5), _ => rng.between(2, 9))
-  (room_count, spare_odds) = (rng.between(8, 20), 10.pow(rng.below(3)))
+  (room_count, spare_odds) = (rng.between(2 * most_rooms / 5, most_rooms), 10.pow(rng.below(3)))
   var beds = List.filled_by(room_count, _ => if rng.below(spare_odds) == 0 { 1 } else { 0 })
-  least_guests = rng.between(70, 112)
+  least_guests = rng.between(7 * most_rooms / 2, 6 * most_rooms - 8)
   while trip.guests.size < least_guests {
     (size, room) = (sizes[rng.below(sizes.size)], min(rng.below(room_count), rng.below(room_count)))
     beds[room] += size

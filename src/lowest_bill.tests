@@ -1,7 +1,8 @@
 // Compares the bill of drawn retreats with the lowest that a slow, plain model can find.
 import ./bill
 import ./drawn {
-  drawn_retreat, family_camp, hall_cost, in_another_order, tiny_retreat, untidy_retreat,
+  drawn_retreat, family_camp, feuding_camp, hall_cost, in_another_order, tiny_retreat,
+  untidy_retreat,
 }
 import ./model { lowest_bill, lowest_cost, lowest_cost_by_capacities }
 import ./placement { Placement, is_allowed }
@@ -53,6 +54,20 @@ test "a camp of families in 20 rooms gets a bill that's known to be the lowest, 
 test "a camp of families in 10 rooms gets the model's lowest bill" (seed: u64) {
   set_time_limit(120s)
   trip = family_camp(seed, room_count: 10)
+  settlement = settle(trip, 10 * effort)
+  expect settlement.bill_is_lowest
+  expect settlement.ledger.vendor_costs == lowest_cost_by_capacities(trip, :room)
+}
+
+test "a camp's bill is known to be the lowest, though up to 150 pairs of families are kept apart" {
+  set_time_limit(120s)
+  trip = feuding_camp(u64(each(0..1000)), most_pairs: 150)
+  expect [3000, 300, 30, 5, 1].any(divisor => verdict(trip, default_effort / divisor) is :lowest(_))
+}
+
+test "a camp of up to 6 rooms, with many families kept apart, gets the model's lowest bill" {
+  set_time_limit(120s)
+  trip = feuding_camp(u64(each(0..200)), most_pairs: 20, most_rooms: 6)
   settlement = settle(trip, 10 * effort)
   expect settlement.bill_is_lowest
   expect settlement.ledger.vendor_costs == lowest_cost_by_capacities(trip, :room)
