@@ -72,11 +72,9 @@ test "a group fits just when brute force says so, and too little effort leaves t
 }
 
 // A small group never gets as far as this search, so it's called by itself.
-test "filling a space at a time finds a way just when brute force does" {
-  var rng = random.new(each(0..2000)), effort = 1_000_000
-  puzzle = small_puzzle(edit rng)
+fn fill_with(effort: Int, puzzle: Puzzle) -> Answer {
   (group, capacities) = (groups_of(puzzle)[0], puzzle.spaces.map(space => space.capacity))
-  if group.people > capacities.sum() { return }
+  if group.people > capacities.sum() { return :impossible }
   var fitting = Fitting {
     parties: group.parties,
     homes: group.parties.map(_ => none),
@@ -86,11 +84,22 @@ test "filling a space at a time finds a way just when brute force does" {
     slot_of: List.filled(group.parties.size, none),
   }
 
-  answer = fitting.fill_tightly(group.cliques, edit effort)
-  if fits_by_brute_force(puzzle) {
-    expect answer is :found(spaces) and keeps_the_rules(puzzle, spaces)
-  } else {
-    expect answer == :impossible
+  var left = effort
+  fitting.fill_tightly(group.cliques, edit left)
+}
+
+// It only starts from the largest space when the effort runs out from the smallest.
+test "filling a space at a time finds a way just when brute force does" {
+  var rng = random.new(each(0..2000))
+  puzzle = small_puzzle(edit rng)
+  fits = fits_by_brute_force(puzzle)
+  for effort in [1000, 1500, 2000, 3000, 5000, 1_000_000] {
+    match fill_with(effort, puzzle) {
+      :found(spaces) =>
+        expect spaces.size == puzzle.parties.size and keeps_the_rules(puzzle, spaces)
+      :impossible => expect not fits
+      :unknown => expect effort < 1_000_000
+    }
   }
 }
 

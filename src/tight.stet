@@ -2,6 +2,7 @@
 //
 // Like `families`, it fills one space at a time from the smallest, which has the fewest ways to be
 // filled. Placing one party at a time only finds out at the end that a small space goes to waste.
+// If that doesn't decide it, it starts from the largest, which needs the most who get along.
 import ./families { max_remembered }
 import ./seating { Party }
 
@@ -30,6 +31,24 @@ pub fn fill(
   capacities: [Int],
   edit effort: Int,
 ) -> Filled {
+  half = effort / 2
+  effort -= half
+  from_smallest = fill_backward(parties, cliques, capacities, edit effort)
+  effort += half
+  if from_smallest is not :unknown { return from_smallest }
+
+  from_largest = fill_backward(parties, cliques, capacities.reversed(), edit effort)
+  :found(slots) = from_largest else return from_largest
+  :found(slots.map(slot => slot.map(at => Size(capacities.size - 1 - at))))
+}
+
+// Fills the slots from the last to the first. It's exact unless the effort runs out.
+fn fill_backward(
+  parties: [Party],
+  cliques: [List<Size>],
+  capacities: [Int],
+  edit effort: Int,
+) -> Filled {
   effort -= parties.sum(party => 50 + 5 * party.avoids.size)
   (sorts, sort_of) = sorts_of(parties)
   lists = cliques
@@ -40,6 +59,7 @@ pub fn fill(
         .sorted()
     )
   var seen = Set<(Size, List<Size>)>(), taken = List.filled(capacities.size, List<Size>())
+  var may_fit = Map<(Size, List<Int>), Bool>()  // By a slot, and the families who wait after it.
   var to_try: List<Filling> = [
     Filling {
       waiting: sorts.map(sort => sort.members.size),
@@ -69,9 +89,15 @@ pub fn fill(
       return :found(slots_of(parties.size, sorts, taken, filling.slot))
     }
 
-    effort -= lists.sum(list => list.size)
-    later = capacities[..filling.slot]
+    (later, sizes) = (capacities[..filling.slot].sorted().reversed(), filling.family_sizes(sorts))
+    effort -= later.size + sizes.size + lists.sum(list => list.size)
     if later.is_empty() or not lists.all(list => filling.can_part(list, sorts, later)) { continue }
+    if may_fit.size * parties.size >= 20 * max_remembered { may_fit.clear() }
+    has_room = may_fit.get_or_insert_by(
+      (filling.slot, sizes),
+      () => families.may_fit(sizes, later, edit effort),
+    )
+    if not has_room { continue }
     if seen.size * sorts.size >= 20 * max_remembered { seen.clear() }
     if seen.add((filling.slot, filling.waiting)) {
       slot = filling.slot - 1
@@ -121,7 +147,18 @@ fn Filling.open_sorts(self, sorts: [Sort]) -> List<Bool> {
   is_open
 }
 
-// Says whether those on the list who still wait can each have one of these spaces.
+// Returns the size of each family that still waits.
+fn Filling.family_sizes(self, sorts: [Sort]) -> List<Int> {
+  var sizes = List<Int>()
+  for at, sort in sorts {
+    if sort.size > 1 { sizes.grow_by(@waiting[at], sort.size) }
+  }
+
+  sizes
+}
+
+// Says whether those on the list who still wait can each have one of these spaces, which are sorted
+// from the largest.
 fn Filling.can_part(self, list: [Size], sorts: [Sort], capacities: [Int]) -> Bool {
   var count = 0
   for sort in list {
