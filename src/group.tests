@@ -143,3 +143,8 @@ test "it's soon decided whether families on overlapping lists fill spaces of man
   rest = max(parties.sum(party => party.size()) - capacities.sum(), 1)
   expect fit_with(2_000_000, puzzle_with(capacities + [rest], parties)) is not :unknown
 }
+
+test "thousands of families that fit at the first try take little effort each" {
+  parties = List.filled_by(2000, at => Party { booked: List.filled(3 + at % 2, 0) })
+  expect fill_with(1_000_000, puzzle_with(List.filled(1000, 7), parties)) is :found(_)
+}

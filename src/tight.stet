@@ -33,17 +33,18 @@ pub fn fill(
 ) -> Filled {
   half = effort / 2
   effort -= half
-  from_smallest = fill_backward(parties, cliques, capacities, edit effort)
+  filled = fill_from(:smallest, parties, cliques, capacities, edit effort)
   effort += half
-  if from_smallest is not :unknown { return from_smallest }
-
-  from_largest = fill_backward(parties, cliques, capacities.reversed(), edit effort)
-  :found(slots) = from_largest else return from_largest
-  :found(slots.map(slot => slot.map(at => Size(capacities.size - 1 - at))))
+  if filled is not :unknown { return filled }
+  fill_from(:largest, parties, cliques, capacities, edit effort)
 }
 
-// Fills the slots from the last to the first. It's exact unless the effort runs out.
-fn fill_backward(
+// The space that's filled first.
+type Start = smallest | largest
+
+// A depth-first search, which is exact unless the effort runs out.
+fn fill_from(
+  start: Start,
   parties: [Party],
   cliques: [List<Size>],
   capacities: [Int],
@@ -60,11 +61,12 @@ fn fill_backward(
     )
   var seen = Set<(Size, List<Size>)>(), taken = List.filled(capacities.size, List<Size>())
   var may_fit = Map<(Size, List<Int>), Bool>()  // By a slot, and the families who wait after it.
+  (first, step) = if start is :smallest { (capacities.size - 1, -1) } else { (0, 1) }
   var to_try: List<Filling> = [
     Filling {
       waiting: sorts.map(sort => sort.members.size),
-      slot: capacities.size - 1,
-      free: capacities[capacities.size - 1],
+      slot: first,
+      free: capacities[first],
       spare: capacities.sum() - sorts.sum(sort => sort.size * sort.members.size),
     },
   ]
@@ -86,24 +88,38 @@ fn fill_backward(
     if is_open.has(true) or filling.free > filling.spare { continue }
     taken[filling.slot] = filling.here
     if filling.waiting.all(count => count == 0) {
-      return :found(slots_of(parties.size, sorts, taken, filling.slot))
+      return :found(
+        slots_of(parties.size, sorts, taken, min(first, filling.slot), max(first, filling.slot))
+      )
     }
 
-    (later, sizes) = (capacities[..filling.slot].sorted().reversed(), filling.family_sizes(sorts))
-    effort -= later.size + sizes.size + lists.sum(list => list.size)
-    if later.is_empty() or not lists.all(list => filling.can_part(list, sorts, later)) { continue }
-    if may_fit.size * parties.size >= 20 * max_remembered { may_fit.clear() }
-    has_room = may_fit.get_or_insert_by(
-      (filling.slot, sizes),
-      () => families.may_fit(sizes, later, edit effort),
-    )
-    if not has_room { continue }
-    if seen.size * sorts.size >= 20 * max_remembered { seen.clear() }
-    if seen.add((filling.slot, filling.waiting)) {
-      slot = filling.slot - 1
-      spare = filling.spare - filling.free
-      to_try.push(Filling { waiting: filling.waiting, slot, free: capacities[slot], spare })
+    effort -= lists.sum(list => list.size)
+    later = if start is :smallest {
+      capacities[..filling.slot]
+    } else {
+      capacities[filling.slot + 1..]
     }
+
+    if later.is_empty() or not lists.all(list => filling.can_part(list, sorts, later)) { continue }
+    if seen.size * sorts.size >= 20 * max_remembered { seen.clear() }
+    if not seen.add((filling.slot, filling.waiting)) { continue }
+
+    // Checking the families' sizes is slow for a large group, so it waits until the search is
+    // stuck.
+    if seen.size > capacities.size {
+      sizes = filling.family_sizes(sorts)
+      effort -= sizes.size
+      if may_fit.size * parties.size >= 20 * max_remembered { may_fit.clear() }
+      has_room = may_fit.get_or_insert_by(
+        (filling.slot, sizes),
+        () => families.may_fit(sizes, later, edit effort),
+      )
+      if not has_room { continue }
+    }
+
+    slot = filling.slot + step
+    spare = filling.spare - filling.free
+    to_try.push(Filling { waiting: filling.waiting, slot, free: capacities[slot], spare })
   }
 
   :impossible
@@ -170,9 +186,15 @@ fn Filling.can_part(self, list: [Size], sorts: [Sort], capacities: [Int]) -> Boo
   true
 }
 
-fn slots_of(party_count: Size, sorts: [Sort], taken: [List<Size>], first: Size) -> List<Size?> {
+fn slots_of(
+  party_count: Size,
+  sorts: [Sort],
+  taken: [List<Size>],
+  first: Size,
+  last: Size,
+) -> List<Size?> {
   var slots: List<Size?> = List.filled(party_count, none), used = List.filled(sorts.size, 0)
-  for slot in first..taken.size {
+  for slot in first..=last {
     for sort in taken[slot] {
       slots[sorts[sort].members[used[sort]]] = slot
       used[sort] += 1
