@@ -1,5 +1,5 @@
 #!/bin/sh
-# Settles 10,000 guests who stay together in large parties, in about the time that single guests take.
+# Settles 10,000 guests within seconds, whatever the size of their families.
 set -eu
 
 # Each family of $1 has a room and a van of its own, and one of them withdrew.
@@ -24,7 +24,7 @@ write_trip() {
   }' > trip.json
 }
 
-for size in 500; do
+for size in 5 50 500 5000; do
   write_trip "$size"
   timeout 40 "$PROGRAM" trip.json > report || { echo "families of $size weren't settled within 40 seconds"; exit 1; }
   if grep -q -e ' -> ' -e '(release)' report; then echo "families of $size were regrouped"; exit 1; fi
