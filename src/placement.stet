@@ -84,14 +84,28 @@ fn keeps_together(
     :room => are_in_one_place(family, placements)
     :van => {
       riders = travelers.filter(traveler => family.has(traveler.name))
-      riders.all(
-        rider => are_in_one_place(
-          riders.filter(other => other.booked == rider.booked).map(other => other.name),
-          placements,
-        )
-      )
+      vans = Set.of(riders.map(rider => rider.booked))
+      prove every rider in riders { vans.has(rider.booked) }
+      for van in vans {
+        if not stay_together(riders, van, placements) { return false }
+      }
+
+      true
     }
   }
+}
+
+// Those of the riders who were booked in this van are still in one.
+fn stay_together(riders: [Traveler], van: Text, placements: [Placement]) -> Bool {
+  claim result == every first in riders {
+    every second in riders {
+      if first.booked == van and second.booked == van {
+        rules.are_together(first.name, second.name, placements)
+      }
+    }
+  }
+
+  are_in_one_place(riders.filter(rider => rider.booked == van).map(rider => rider.name), placements)
 }
 
 fn are_in_one_place(people: [Text], placements: [Placement]) -> Bool {

@@ -37,7 +37,7 @@ pub type Seating {
   pub readonly moves: Int = 0,
   pub readonly kept: Int,
   pub readonly saved: Money = 0,
-  pub steps: Int = 0,  // The work done so far, in parties and spaces looked at.
+  pub steps: Int = 0,  // The work done so far, in people and spaces looked at.
 }
   claim @is_kept.size == @puzzle.spaces.size and @kept == @is_kept.count_of(true)
   claim @saved == range_list(0, @is_kept.size)
@@ -116,7 +116,7 @@ pub fn Seating.pack(edit self, parties: [Size], max_moves: Int, max_tries: Int) 
   // forced[i] is how many moves the parties from i on need, whatever else happens.
   var forced = List.filled(parties.size + 1, 0)
   for at, party in reverse parties { forced[at] = forced[at + 1] + @fewest_moves(party) }
-  @steps += parties.size + 1
+  @steps += parties.sum(party => @puzzle.parties[party].size()) + 1
   if @moves + forced[0] > max_moves or not @has_places_for(parties) { return none }
   if parties.is_empty() { return Packing { spaces: [], moves: @moves } }
 
@@ -156,7 +156,9 @@ pub fn Seating.pack(edit self, parties: [Size], max_moves: Int, max_tries: Int) 
 pub fn Seating.fewest_moves(self, party: Size) -> Size {
   moving = @puzzle.parties[party]
   var fewest = moving.size()
-  for home in moving.booked {
+  for at, home in moving.booked {
+    // Members mostly share a booking, and each booking is only looked at once.
+    if moving.booked[..at].find_last_where(earlier => earlier == home) is not none { continue }
     if @admits(home, party) { fewest = min(fewest, moving.moves_to(home)) }
   }
 
@@ -183,7 +185,7 @@ fn Seating.choices(edit self, party: Size, max_moves: Int) -> List<Size> {
       if not is_avoided[space] and @has_room_for(moving, space) { spaces.push(space) }
     }
 
-    @steps += @load.size + 8 * spaces.size
+    @steps += @load.size + (7 + moving.size()) * spaces.size
   }
 
   @steps += moving.avoids.size
