@@ -20,7 +20,7 @@ pub data Plan {
   is_cheapest: Bool = false,  // It's known that no plan costs less.
 }
 
-// `effort` is about how many times the search may look at a person or a space.
+// `effort` is about how many times the search may look at a party or a space.
 pub fn find_plan(puzzle: Puzzle, effort: Size) -> Plan {
   var placed = Search.new(puzzle)
   if placed.seating.unplaced > 0 { placed.run(effort) }
@@ -268,7 +268,7 @@ fn Search.parties_tied_to(edit self, spaces: [Size]) -> List<Size> {
   for at, party in @puzzle.parties {
     is_there = @seating.space_of[at] is some(space) and is_chosen[space]
     if is_there or party.booked.any(home => is_chosen[home]) { parties.push(at) }
-    @seating.steps += party.size()
+    @seating.steps += party.steps()
   }
 
   @seating.steps += 20 * parties.size
@@ -277,7 +277,7 @@ fn Search.parties_tied_to(edit self, spaces: [Size]) -> List<Size> {
 
 // Large parties are placed first, and among equals those who can stay where they were booked.
 fn Search.hardest_first(edit self, parties: [Size]) -> List<Size> {
-  @seating.steps += parties.sum(party => 19 + @puzzle.parties[party].size())
+  @seating.steps += parties.sum(party => 19 + @puzzle.parties[party].steps())
   parties.sorted_by(party => (-@puzzle.parties[party].size(), @seating.fewest_moves(party)))
 }
 

@@ -24,6 +24,9 @@ pub data Party {
 
 pub fn Party.size(self) -> Size { @booked.size }
 
+// The work of looking at a party once. One step covers a family of up to nine.
+pub fn Party.steps(self) -> Int { max(@size() - 8, 1) }
+
 pub fn Party.moves_to(self, space: Size) -> Size { @booked.count(booked => booked != space) }
 
 pub type Seating {
@@ -37,7 +40,7 @@ pub type Seating {
   pub readonly moves: Int = 0,
   pub readonly kept: Int,
   pub readonly saved: Money = 0,
-  pub steps: Int = 0,  // The work done so far, in people and spaces looked at.
+  pub steps: Int = 0,  // The work done so far, in parties and spaces looked at.
 }
   claim @is_kept.size == @puzzle.spaces.size and @kept == @is_kept.count_of(true)
   claim @saved == range_list(0, @is_kept.size)
@@ -116,7 +119,7 @@ pub fn Seating.pack(edit self, parties: [Size], max_moves: Int, max_tries: Int) 
   // forced[i] is how many moves the parties from i on need, whatever else happens.
   var forced = List.filled(parties.size + 1, 0)
   for at, party in reverse parties { forced[at] = forced[at + 1] + @fewest_moves(party) }
-  @steps += parties.sum(party => @puzzle.parties[party].size()) + 1
+  @steps += parties.sum(party => @puzzle.parties[party].steps()) + 1
   if @moves + forced[0] > max_moves or not @has_places_for(parties) { return none }
   if parties.is_empty() { return Packing { spaces: [], moves: @moves } }
 
@@ -185,7 +188,7 @@ fn Seating.choices(edit self, party: Size, max_moves: Int) -> List<Size> {
       if not is_avoided[space] and @has_room_for(moving, space) { spaces.push(space) }
     }
 
-    @steps += @load.size + (7 + moving.size()) * spaces.size
+    @steps += @load.size + (7 + moving.steps()) * spaces.size
   }
 
   @steps += moving.avoids.size
