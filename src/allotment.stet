@@ -330,7 +330,7 @@ fn Allotment.fit(edit self, group: Size, taken: List<Size>) -> Answer {
   // A fit that's hard to decide mustn't hold up the search, since another may be easy.
   allowed = min(@effort, @patience * (fitting.parties.size + 20) * (spaces.size + 20))
   var effort = allowed
-  answer = fitting.fit(@puzzle, spaces.keys(), edit effort)
+  answer = fitting.fit(@puzzle, spaces.keys(), edit effort, spares_moves: @purpose is :moving)
   @effort -= allowed - effort
   if answer is :unknown { @patience += 1 }
 

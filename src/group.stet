@@ -126,8 +126,15 @@ pub fn Group.spaces_needed(self, capacities: [Int]) -> Size? {
 }
 
 // Looks for any way to fit the group in these spaces, which are sorted from the largest. Parties
-// stay where they were booked if they readily can.
-pub fn Group.fit(self, puzzle: Puzzle, spaces: [Size], edit effort: Int) -> Answer {
+// stay where they were booked if they readily can. `spares_moves` leaves out the search that
+// ignores the bookings.
+pub fn Group.fit(
+  self,
+  puzzle: Puzzle,
+  spaces: [Size],
+  edit effort: Int,
+  spares_moves: Bool = false,
+) -> Answer {
   capacities = spaces.map(space => puzzle.spaces[space].capacity)
   effort -= 50 + spaces.size + @parties.size
   if @spaces_needed(capacities) is none { return :impossible }
@@ -149,7 +156,10 @@ pub fn Group.fit(self, puzzle: Puzzle, spaces: [Size], edit effort: Int) -> Answ
   effort -= 3 * quarter
   var answer = fitting.search(edit effort)
   effort += quarter
-  if answer is :unknown { answer = fitting.fill_tightly(@cliques, edit effort) }
+  if answer is :unknown and not spares_moves {
+    answer = fitting.fill_tightly(@cliques, edit effort)
+  }
+
   effort += 2 * quarter
   if answer is not :unknown { return answer }
   slots = repair.repair(@parties, capacities, homes, edit effort) else return :unknown

@@ -114,6 +114,14 @@ fn is_placed(trip: Trip, given: Size) -> Bool {
   true
 }
 
+// These counts are the fewest that are known, and a plan that ignores the bookings has more.
+test "families that only just fit are still kept near their bookings" {
+  set_time_limit(120s)
+  (seed, known): (u64, Int) = each((129, 49), (216, 87), (284, 41))
+  trip = feuding_camp(seed, most_pairs: 30)
+  expect moves(trip, :room, regroup(trip, :room, 10 * effort).placements).size <= known
+}
+
 test "however little the effort, a trip in which everyone can be placed isn't called impossible" (
   seed: u64,
   kind: Kind,
