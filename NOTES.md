@@ -1,7 +1,14 @@
 # Notes
 
 ## Open questions about the spec
-None. The earlier ones are under "Decided by the owner".
+1. What is a discount worth once it's more than the costs that are left? Today it always counts in
+   full, and a trip whose bill would fall below zero is refused, even if it was sound as booked. So
+   if everyone withdraws in time from a trip with a voucher that has no minimum, no refunds are
+   worked out until the voucher is taken out. The alternative is to stop the bill at zero.
+2. May a discount on rooms come off other costs? Today it may, since vendors aren't modeled. With
+   250.00 off for keeping one room of 225.00, an empty room is kept and 25.00 comes off the
+   speaker's fee, which the lodge may never pay (rule 6). The alternative is to limit a discount on
+   rooms or vans to what those cost.
 
 ## Rules that must always hold
 1. A family that's marked as staying together is never split.
@@ -52,7 +59,8 @@ None. The earlier ones are under "Decided by the owner".
   might have been left over in their place. If rooms are refused, vans aren't looked at.
 - Members of a family who were booked in different vans needn't end up in one. Those who were booked
   in the same van stay together.
-- A family whose members have different labels has its room to itself. Labels don't matter in vans.
+- A family has its room to itself if those of it who attend have different labels. Otherwise it may
+  share with others of its label. Labels don't matter in vans.
 - A substitute starts in the bed and seat of the guest they replace, but is only in a family or kept
   apart from someone if their own name is listed.
 - Names and labels are compared exactly, so "Women" and "women" don't share. No two people, rooms
@@ -63,4 +71,5 @@ None. The earlier ones are under "Decided by the owner".
 - Equal parts are whole cents, rounded in the trip's favor. The odd cents are left over, and so is
   any surplus once those who withdrew are refunded in full.
 - An amount is from 0.00 to 1,000,000,000.00, so that totals can't overflow. A trip is refused if
-  its price is above its ceiling, a refund is above its cost, or its discounts are above its costs.
+  its price is above its ceiling, a refund is above its cost, or its discounts are above its costs,
+  as booked or in the cheapest plan that's found.

@@ -29,8 +29,8 @@ the library and the JSON, the settlement's `bill_is_lowest` is then false.
       A cheaper plan may exist. A larger --effort searches further.
 
 It exits with 0 for a settlement, even one with that line or a deficit. It exits with 1 if the
-entries contradict each other or someone isn't placed, 2 if the input can't be read, and 3 if output
-was lost.
+entries contradict each other, the discounts come to more than the costs or someone isn't placed, 2
+if the input can't be read, and 3 if output was lost.
 
 When someone isn't placed, nothing is settled, and there are two refusals. Each names who was left
 over. A program can tell them apart by the library's failure, or by how standard error begins.
@@ -89,10 +89,12 @@ discounts. An ordinary retreat gets it within seconds at the default effort, so 
 changes no amount, and `bill_is_lowest` is true. The exception is again a trip in which hundreds of
 pairs are kept apart, and the cheapest plans have next to no spare places. A list of 15 names is 105
 pairs, and keeping two guests apart keeps their families apart too. So where most guests are in
-families and the rooms or vans are of many sizes, a few long lists that overlap can be enough.
+families and the rooms or vans are of many sizes, a few long lists that overlap can be enough. Very
+rarely, so can a few dozen pairs.
 
 On such a trip, or a larger one, the search may stop with the best plan so far and `bill_is_lowest`
-false. A larger `--effort N` then searches further. 10,000 guests take about 4 seconds.
+false. A larger `--effort N` then searches further. 10,000 guests take a few seconds. Beyond that,
+the time grows with the square of their number, whatever the effort.
 
 Among plans with that bill, it makes as few moves as it readily can.
 
@@ -155,10 +157,11 @@ guests' entries for itself. That the search's plans pass it is only tested.
   | 8 rooms and 5 vans | A model that tries every set of bookings |
   | 20 rooms and 20 vans | A model that tries every number of bookings of each capacity |
 
-  Those retreats have rooms of up to eight beds, and a few short lists to keep apart. Others, with
-  larger rooms and long lists, are built around a known plan. They all settle, and aren't called
-  impossible however little the effort, but their bills aren't compared with a model's. Above 20
-  rooms, the bill is only compared with the known best in like rooms, for up to 10,000 guests.
+  Those retreats have rooms of up to eight beds, and a few short lists to keep apart. Camps of
+  families in larger rooms are compared with the last model at 10 rooms, or at 6 if many are kept
+  apart. Others, of up to 20 large rooms or with long lists, are built around a known plan. They
+  all settle, but their bills aren't compared with a model's. Above 20 rooms, the bill is only
+  compared with the known best in like rooms, for up to 10,000 guests.
 - That the order of entry changes neither the bill nor anyone's share.
 - The number of moves. It matches brute force on up to four rooms and six families or single
   guests, and the known best on those 10,000. On other trips, even ordinary ones, a plan with the
