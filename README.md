@@ -162,6 +162,8 @@ guests' entries for itself. That the search's plans pass it is only tested.
   apart. Others, of up to 20 large rooms or with long lists, are built around a known plan. They
   all settle, but their bills aren't compared with a model's. Above 20 rooms, the bill is only
   compared with the known best in like rooms, for up to 10,000 guests.
+- That a search gives the same verdict when it has to forget what it has seen. The tests let it
+  remember just a few states.
 - That the order of entry changes neither the bill nor anyone's share.
 - The number of moves. It matches brute force on up to four rooms and six families or single
   guests, and the known best on those 10,000. On other trips, even ordinary ones, a plan with the

@@ -3,7 +3,6 @@
 //
 // It gives one group its spaces at a time. Spaces of one capacity, a class, are alike, so all that
 // matters to the next group is how many of each class are left. That keeps the search small.
-import ./families { max_remembered }
 import ./group { Answer, Group, groups_of }
 import ./seating { Party, Puzzle }
 import ./trip { Money }
@@ -209,7 +208,7 @@ fn Allotment.search(edit self, supplies: [Supply], max_moves: Int?) -> Answer {
     }
 
     if seen.get((step.group, step.left)) is some(before) and before <= moves { continue }
-    if seen.size >= max_remembered { seen.clear() }
+    if seen.size >= @puzzle.memory { seen.clear() }
     if step.group + 1 < @groups.size { seen[(step.group, step.left)] = moves }
     fits.push(spaces)
     to_try.push(@first_step(step.group + 1, step.left, moves))
@@ -335,7 +334,7 @@ fn Allotment.fit(edit self, group: Size, taken: List<Size>) -> Answer {
   if answer is :unknown { @patience += 1 }
 
   // An answer grows with the trip, so a trip of over 100 parties keeps fewer.
-  if @fitted.size * @puzzle.parties.size >= 100 * max_remembered { @fitted.clear() }
+  if @fitted.size * @puzzle.parties.size >= 100 * @puzzle.memory { @fitted.clear() }
   @fitted[(group, taken)] = answer
   answer
 }

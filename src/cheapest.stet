@@ -4,7 +4,6 @@
 // would cost less than the best plan so far, and asks for an allotment within each.
 import ./allotment { Allotment, Supply }
 import ./choices { Choices }
-import ./families { max_remembered }
 import ./seating { Puzzle }
 import ./trip { Money }
 
@@ -52,10 +51,10 @@ fn Hunt.lower_the_cost(edit self, edit effort: Int) -> Bool {
         :found(spaces) => @best = Priced { spaces: @in_cheapest_spaces(spaces), cost: choice.cost }
         // If it was quick to decide, looking through a longer list would cost more than it saved.
         :impossible => if allowed - left > 50 * @too_small.size {
-          remember(choice.supply, edit @too_small)
+          remember(choice.supply, edit @too_small, @puzzle.memory)
         }
         :unknown => {
-          remember(choice.supply, edit undecided)
+          remember(choice.supply, edit undecided, @puzzle.memory)
           is_sure = false
           allowance += allowed / 16
         }
@@ -84,7 +83,7 @@ fn Hunt.lower_the_moves(edit self, effort: Size) {
 
     supplies.push(moving.supply_of(@kept_in(choice.supply)))
     left -= 50 * @puzzle.spaces.size
-    if supplies.size * @puzzle.spaces.size >= max_remembered { break }
+    if supplies.size * @puzzle.spaces.size >= @puzzle.memory { break }
   }
 
   @best.spaces = moving.with_fewer_moves(@best.spaces, supplies, effort)
@@ -101,8 +100,8 @@ fn Hunt.kept_in(self, supply: Supply) -> List<Bool> {
   is_kept
 }
 
-fn remember(supply: Supply, edit known: List<Supply>) {
-  if known.size * supply.size >= max_remembered { known.remove_range(0, known.size / 2) }
+fn remember(supply: Supply, edit known: List<Supply>, memory: Size) {
+  if known.size * supply.size >= memory { known.remove_range(0, known.size / 2) }
   known.push(supply)
 }
 

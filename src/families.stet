@@ -17,7 +17,8 @@ data Filling {
 }
 
 // Returns false if the families can't fit. It's exact unless `effort` runs out, and then it's true.
-pub fn may_fit(family_sizes: [Int], free_places: [Int], edit effort: Int) -> Bool {
+// It remembers up to `memory` states.
+pub fn may_fit(family_sizes: [Int], free_places: [Int], memory: Size, edit effort: Int) -> Bool {
   runs = family_sizes.sorted_by(size => -size).group_by(size => size).entry_list()
   sizes = runs.map(run => run.key)
   frees = free_places.filter(free => free > 0).sorted()
@@ -52,7 +53,7 @@ pub fn may_fit(family_sizes: [Int], free_places: [Int], edit effort: Int) -> Boo
     if not is_full { continue }
     space = filling.space + 1
     free = frees.get(space) else continue
-    if seen.size >= max_remembered { seen.clear() }
+    if seen.size >= memory { seen.clear() }
     if seen.add((space, filling.waiting)) {
       to_try.push(Filling { ..filling, space, free, from: 0, spare: filling.spare - filling.free })
     }

@@ -1,8 +1,8 @@
 import random
 
-fn fits_with(effort: Int, sizes: [Int], frees: [Int]) -> Bool {
+fn fits_with(effort: Int, sizes: [Int], frees: [Int], memory: Size = max_remembered) -> Bool {
   var left = effort
-  may_fit(sizes, frees, edit left)
+  may_fit(sizes, frees, memory, edit left)
 }
 
 // Tries every space for every family.
@@ -25,6 +25,14 @@ test "families fit just when brute force says so, and too little effort never ru
   fits = fits_by_brute_force(sizes, edit frees)
   expect fits_with(1_000_000, sizes, frees) == fits
   expect fits_with(rng.below(400), sizes, frees) or not fits
+}
+
+test "forgetting what it has seen doesn't change whether families fit" {
+  var rng = random.new(each(0..300))
+  sizes = List.filled_by(rng.between(4, 8), _ => rng.between(2, 6))
+  var frees = List.filled_by(rng.between(3, 6), _ => rng.between(2, 10))
+  expect fits_with(1_000_000, sizes, frees, memory: each(1, 3))
+    == fits_by_brute_force(sizes, edit frees)
 }
 
 test "couples and fours can't fill vans with an odd number of seats" {

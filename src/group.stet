@@ -148,6 +148,7 @@ pub fn Group.fit(
     capacities,
     free: capacities,
     slot_of: List.filled(@parties.size, none),
+    memory: puzzle.memory,
   }
 
   // The first search soon decides most groups, and the second most tight ones. For the rest, a
@@ -174,6 +175,7 @@ type Fitting {
   capacities: [Int],
   free: List<Int>,
   slot_of: List<Size?>,
+  memory: Size,
 }
 
 // A depth-first search, which is exact unless the effort runs out. Only those who avoid
@@ -194,7 +196,7 @@ fn Fitting.search(edit self, edit effort: Int) -> Answer {
     depth = untried.size
     sizes = order[depth..searched].map(at => Int(@parties[at].size())).filter(size => size > 1)
     effort -= searched - depth
-    if sizes.is_empty() or families.may_fit(sizes, @free, edit effort) {
+    if sizes.is_empty() or families.may_fit(sizes, @free, @memory, edit effort) {
       if depth == searched { return :found(@finish(order[depth..])) }
       untried.push(@choices(order[depth], edit effort))
     }
@@ -212,7 +214,7 @@ fn Fitting.search(edit self, edit effort: Int) -> Answer {
 }
 
 fn Fitting.fill_tightly(edit self, cliques: [List<Size>], edit effort: Int) -> Answer {
-  match tight.fill(@parties, cliques, @capacities, edit effort) {
+  match tight.fill(@parties, cliques, @capacities, @memory, edit effort) {
     :found(slots) => {
       for party, slot in slots { @place(party, slot) }
       :found(@finish(List.filled_by(slots.size, at => at).filter(at => slots[at] is none)))

@@ -82,6 +82,7 @@ fn fill_with(effort: Int, puzzle: Puzzle) -> Answer {
     capacities,
     free: capacities,
     slot_of: List.filled(group.parties.size, none),
+    memory: puzzle.memory,
   }
 
   var left = effort
@@ -99,6 +100,21 @@ test "filling a space at a time finds a way just when brute force does" {
         expect spaces.size == puzzle.parties.size and keeps_the_rules(puzzle, spaces)
       :impossible => expect not fits
       :unknown => expect effort < 1_000_000
+    }
+  }
+}
+
+// Filling a space at a time remembers more states than `memory` if they're small, so this goes down
+// to 0.
+test "forgetting what it has seen doesn't change whether a group fits" {
+  var rng = random.new(each(0..1000))
+  puzzle = Puzzle { ..small_puzzle(edit rng), memory: each(0, 1) }
+  fits = fits_by_brute_force(puzzle)
+  for answer in [fit_with(1_000_000, puzzle), fill_with(1_000_000, puzzle)] {
+    expect if answer is :found(spaces) {
+      spaces.size == puzzle.parties.size and keeps_the_rules(puzzle, spaces)
+    } else {
+      answer is :impossible and not fits
     }
   }
 }

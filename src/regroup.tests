@@ -4,7 +4,7 @@ import ./cheapest { Priced }
 import ./drawn { drawn_retreat, feuding_camp, untidy_retreat }
 import ./model
 import ./retreat { default_effort }
-import ./samples { booking, guest, march, placeable_trip, replaced_by, trip_with }
+import ./samples { booking, guest, march, placeable_trip, replaced_by, trip_with, twenty_rooms }
 import ./trip { Discount, Guest, Money }
 
 const effort = 1_000_000
@@ -194,6 +194,34 @@ test "from a plan that releases nothing, the lowest cost is found, and no other 
     cost = trip.bookings(kind).sum(booked => booked.cost) + outcome.best.cost
     expect if outcome.is_lowest { cost == lowest } else { cost >= lowest and given < effort }
   }
+}
+
+test "twenty rooms still cost 10,500.00 where a search remembers only 3 states" {
+  trip = twenty_rooms()
+  plan = search.find_plan(Puzzle { ..puzzle_of(trip, :room), memory: 3 }, 10 * effort)
+  var cost: Money = 0
+  for at, room in trip.rooms {
+    if plan.is_kept[at] { cost += room.cost }
+  }
+
+  expect cost == 10_500 and plan.is_cheapest
+}
+
+test "searches that keep forgetting what they've seen still agree with the model" {
+  set_time_limit(120s)
+  (trip, kind) = (untidy_retreat(u64(each(0..200))), each(Kind.all))
+  puzzle = Puzzle { ..puzzle_of(trip, kind), memory: each(0, 3) }
+  placed = allotment.place_everyone(puzzle, effort)
+  lowest = model.lowest_cost_by_capacities(trip, kind) else {
+    expect placed is :impossible
+    return
+  }
+
+  :found(spaces) = placed else panic("the model found a way")
+  start = Priced { spaces, cost: puzzle.cost(saved: 0, kept: puzzle.spaces.size) }
+  outcome = cheapest.improve(puzzle, start, effort)
+  expect outcome.is_lowest
+  expect trip.bookings(kind).sum(booked => booked.cost) + outcome.best.cost == lowest
 }
 
 // Its bookings keep the rules, many rooms are empty, and round amounts make plans tie.

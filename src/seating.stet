@@ -1,12 +1,14 @@
 // Tracks who is where during a search, and packs people into the spaces that are kept. A space is a
 // room or a van. Spaces and parties are known by their positions in the Puzzle.
+import ./families { max_remembered }
 import ./trip { Money }
 
 pub data Puzzle {
   spaces: List<Space>,
   parties: List<Party>,
   group_count: Size,
-  discounts: List<Money>,  // discounts[n] comes off the bill if exactly n spaces are kept.
+  discounts: List<Money>,         // discounts[n] comes off the bill if exactly n spaces are kept.
+  memory: Size = max_remembered,  // How many states a search remembers. Tests make it small.
 } where discounts.size == spaces.size + 1
 
 // Returns what a plan adds to the bill, over keeping every space with no discount.

@@ -3,7 +3,7 @@
 // Like `families`, it fills one space at a time from the smallest, which has the fewest ways to be
 // filled. Placing one party at a time only finds out at the end that a small space goes to waste.
 // If that doesn't decide it, it starts from the largest, which needs the most who get along.
-import ./families { max_remembered }
+import ./families
 import ./seating { Party }
 
 // `found` holds a slot, which is a position in the capacities, for each party. It's none for a
@@ -24,19 +24,20 @@ data Filling {
 }
 
 // The capacities are sorted from the largest, and have a place for everyone. The parties in each
-// clique all avoid each other.
+// clique all avoid each other. `memory` is as in a Puzzle.
 pub fn fill(
   parties: [Party],
   cliques: [List<Size>],
   capacities: [Int],
+  memory: Size,
   edit effort: Int,
 ) -> Filled {
   half = effort / 2
   effort -= half
-  filled = fill_from(:smallest, parties, cliques, capacities, edit effort)
+  filled = fill_from(:smallest, parties, cliques, capacities, memory, edit effort)
   effort += half
   if filled is not :unknown { return filled }
-  fill_from(:largest, parties, cliques, capacities, edit effort)
+  fill_from(:largest, parties, cliques, capacities, memory, edit effort)
 }
 
 // The space that's filled first.
@@ -48,6 +49,7 @@ fn fill_from(
   parties: [Party],
   cliques: [List<Size>],
   capacities: [Int],
+  memory: Size,
   edit effort: Int,
 ) -> Filled {
   effort -= parties.sum(party => 50 + 5 * party.avoids.size)
@@ -101,7 +103,7 @@ fn fill_from(
     }
 
     if later.is_empty() or not lists.all(list => filling.can_part(list, sorts, later)) { continue }
-    if seen.size * sorts.size >= 20 * max_remembered { seen.clear() }
+    if seen.size * sorts.size >= 20 * memory { seen.clear() }
     if not seen.add((filling.slot, filling.waiting)) { continue }
 
     // Checking the families' sizes is slow for a large group, so it waits until the search is
@@ -109,10 +111,10 @@ fn fill_from(
     if seen.size > capacities.size {
       sizes = filling.family_sizes(sorts)
       effort -= sizes.size
-      if may_fit.size * parties.size >= 20 * max_remembered { may_fit.clear() }
+      if may_fit.size * parties.size >= 20 * memory { may_fit.clear() }
       has_room = may_fit.get_or_insert_by(
         (filling.slot, sizes),
-        () => families.may_fit(sizes, later, edit effort),
+        () => families.may_fit(sizes, later, memory, edit effort),
       )
       if not has_room { continue }
     }
