@@ -1,0 +1,94 @@
+// Settles trips whose discounts are worth more than the costs that they apply to.
+import ./retreat { Settlement, settle }
+import ./samples { booking, guest, march, trip_with }
+import ./trip { Amount, Counted, Discount, Extra, Money, Trip }
+
+// Rooms A, B and so on each have two guests, who paid the price. `withdrew` has a number for each.
+fn rooms_of_two(price: Amount, cost: Amount, withdrew: [Int], discounts: [Discount]) -> Trip {
+  var trip = Trip { ..trip_with([], []), settled_on: march(8), price, ceiling: price + 10 }
+  trip.discounts.extend(discounts)
+  for at, gone in withdrew {
+    room = ["A", "B", "C"][at]
+    trip.rooms.push(booking(room, 2, cost))
+    for bed in 1..=2 {
+      trip.guests.push(
+        guest("{room} {bed}", room, if bed <= gone { :withdrew } else { :attending }, paid: price)
+      )
+    }
+  }
+
+  trip
+}
+
+fn off(off_once: Amount, counts: Counted, minimum: u32 = 1) -> Discount {
+  Discount { name: "Voucher", counts, minimum, off_once }
+}
+
+// `discounts` has each one's line, as booked and now.
+data Summary {
+  released: List<Text>,
+  moves: Int = 0,
+  discounts: List<(Money, Money)>,
+  vendor_costs: Money,
+  refunds: List<Money>,
+  leftover: Money,
+}
+
+fn summary(trip: Trip) -> Summary {
+  settlement = settle(trip)
+  expect settlement.bill_is_lowest
+  expect settlement.ledger.surcharge == 0 and settlement.ledger.deficit == 0
+  Summary {
+    released: (settlement.rooms + settlement.vans)
+      .filter(place => place.is_released)
+      .map(place => place.name),
+    moves: settlement.moves.size,
+    discounts: settlement.bill
+      .filter(line => line.item is :discount)
+      .map(line => (line.as_booked, line.now)),
+    vendor_costs: settlement.ledger.vendor_costs,
+    refunds: settlement.ledger.accounts.map(account => account.refund).filter(refund => refund > 0),
+    leftover: settlement.ledger.leftover,
+  }
+}
+
+fn with_a_speaker(withdrew: [Int], discounts: [Discount]) -> Trip {
+  Trip {
+    ..rooms_of_two(price: 75, cost: 225, withdrew, discounts),
+    extras: [Extra { name: "Speaker", per: :trip, cost: 100 }],
+  }
+}
+
+test "no empty room is kept to take a discount on rooms off the speaker's fee" {
+  expect summary(with_a_speaker([2, 2], [off(250, :rooms)])) == Summary {
+    released: ["A", "B"],
+    discounts: [(-250, 0)],
+    vendor_costs: 100,
+    refunds: [50, 50, 50, 50],
+    leftover: 0,
+  }
+}
+
+test "a discount on rooms takes off no more than the room that's left costs" {
+  expect summary(with_a_speaker([0, 2], [off(250, :rooms)])) == Summary {
+    released: ["B"],
+    discounts: [(-250, -225)],
+    vendor_costs: 100,
+    refunds: [75, 75],
+    leftover: 50,
+  }
+}
+
+test "nobody changes vans when a discount already pays for both" {
+  var trip = rooms_of_two(price: 100, cost: 200, [1, 1], [off(250, :vans)])
+  for edit room in trip.rooms { room.deadlines.clear() }
+  trip.vans = [booking("Van A", 2, 100), booking("Van B", 2, 100)]
+  for edit rider in trip.guests { rider.van = "Van {rider.room}" }
+  expect summary(trip) == Summary {
+    released: [],
+    discounts: [(-200, -200)],
+    vendor_costs: 400,
+    refunds: [],
+    leftover: 0,
+  }
+}
