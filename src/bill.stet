@@ -118,6 +118,34 @@ pub spec fn earned_by_keeping(trip: Trip, kind: Kind, count: Int) -> Money {
   })
 }
 
+// The bill's two sets of amounts.
+pub type Column = as_booked | now
+
+spec fn Line.amount(self, column: Column) -> Money {
+  if column is :as_booked { @as_booked } else { @now }
+}
+
+// No vendor pays toward another's bill. This goes by the lines alone, and not by any discount's
+// terms.
+pub spec fn keeps_discounts_within_costs(lines: [Line], trip: Trip, column: Column) -> Bool {
+  lines.size >= trip.discounts.size
+    and taken_off(lines, trip.discounts, :rooms, column) <= charged_for(lines, :room, column)
+    and taken_off(lines, trip.discounts, :vans, column) <= charged_for(lines, :van, column)
+}
+
+spec fn charged_for(lines: [Line], item: Item, column: Column) -> Money {
+  lines.sum(line => if line.item == item { line.amount(column) } else { 0 })
+}
+
+// The discounts' lines come last.
+spec fn taken_off(lines: [Line], discounts: [Discount], counted: Counted, column: Column) -> Money {
+  require lines.size >= discounts.size
+
+  first = lines.size - discounts.size
+  range_list(0, discounts.size)
+    .sum(at => if discounts[at].counts == counted { -lines[first + at].amount(column) } else { 0 })
+}
+
 // Returns a line for each room, then each van, each extra and each discount.
 pub fn itemize(trip: Trip, remaining: Remaining) -> List<Line> {
   require remaining.released_rooms.size == trip.rooms.size

@@ -1,4 +1,6 @@
 // Settles trips whose discounts are worth more than the costs that they apply to.
+import ./drawn { drawn_retreat, with_large_discounts }
+import ./model
 import ./retreat { Settlement, settle }
 import ./samples { booking, guest, march, trip_with }
 import ./trip { Amount, Counted, Discount, Extra, Money, Trip }
@@ -91,4 +93,16 @@ test "nobody changes vans when a discount already pays for both" {
     refunds: [],
     leftover: 0,
   }
+}
+
+test "however large the discounts on rooms and vans, the bill is the model's lowest" (seed: u64) {
+  set_time_limit(120s)
+  trip = Trip {
+    ..with_large_discounts(drawn_retreat(seed), seed, [:rooms, :vans]),
+    extras: [Extra { name: "Hall", per: :trip, cost: 100_000 }],
+  }
+
+  settlement = settle(trip, 1_000_000)
+  expect settlement.ledger.vendor_costs == model.lowest_bill(trip) + 100_000
+  expect settlement.bill_is_lowest
 }

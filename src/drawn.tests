@@ -257,6 +257,37 @@ fn vary_deadlines(edit rng: random.Rng, edit booked: Booking) {
   }
 }
 
+// Has many more guests withdraw, and puts discounts on the trip that are often worth more than the
+// costs that are left. Each is drawn for one of `counted`.
+pub fn with_large_discounts(trip: Trip, seed: u64, counted: [Counted]) -> Trip {
+  var rng = random.new(seed +% 1), generous = Trip { ..trip, discounts: [] }
+  odds = rng.between(1, 4)
+  for edit entered in generous.guests {
+    if entered.status is :attending and rng.below(odds) == 0 { entered.status = :withdrew }
+  }
+
+  for _ in 0..rng.between(1, 4) {
+    counts = counted[rng.below(counted.size)]
+    (booked, count) = match counts {
+      :guests => (trip.rooms + trip.vans, trip.guests.size)
+      :rooms => (trip.rooms, trip.rooms.size)
+      :vans => (trip.vans, trip.vans.size)
+    }
+
+    amount = (booked.sum(one => one.cost) * rng.between(1, 8)).div(8, :down)
+    var discount = Discount { name: "Voucher", counts, minimum: u32(rng.below(count / 2 + 2)) }
+    if rng.below(3) == 0 {
+      discount.off_each = amount.div(max(count, 1), :down)
+    } else {
+      discount.off_once = amount
+    }
+
+    generous.discounts.push(discount)
+  }
+
+  generous
+}
+
 pub fn in_another_order(trip: Trip, seed: u64) -> Trip {
   var rng = random.new(seed), shuffled = copy trip
   rng.shuffle(edit shuffled.rooms)

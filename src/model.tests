@@ -124,7 +124,7 @@ fn cost_of_keeping(trip: Trip, kind: Kind, kept: Int) -> Money {
     }
   }
 
-  cost
+  max(cost, 0)
 }
 
 // Returns the least that the rooms or the vans can cost, or none if not everyone can be placed.

@@ -1,7 +1,7 @@
 // Settles the withdrawals from a group trip. This is the library's entry point: fill in a Trip, or
 // read one with `trip.read_trip`, and pass it to `settle`. It reads no files and no clock.
 import json { Json }
-import ./bill { Line, Remaining }
+import ./bill { Column, Line, Remaining }
 import ./ledger { Ledger }
 import ./mistakes { Mistake }
 import ./placement { Placement }
@@ -89,6 +89,11 @@ pub fn settle(trip: Trip, effort: Size = default_effort) -> Settlement {
   // Rule 6: the deadlines and the discounts' minimums.
   claim if succeeds { bill.is_itemized(result.bill, trip, result.remaining(trip)) }
   claim if succeeds { result.counts_on_real_money(trip) }
+
+  // Rule 10: no discount takes off more than the costs that it applies to.
+  claim if succeeds {
+    every column: Column { bill.keeps_discounts_within_costs(result.bill, trip, column) }
+  }
 
   mistakes.refuse_mistakes(trip)
   rooms = regroup.regroup(trip, :room, effort)
