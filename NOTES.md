@@ -5,10 +5,6 @@
    full, and a trip whose bill would fall below zero is refused, even if it was sound as booked. So
    if everyone withdraws in time from a trip with a voucher that has no minimum, no refunds are
    worked out until the voucher is taken out. The alternative is to stop the bill at zero.
-2. May a discount on rooms come off other costs? Today it may, since vendors aren't modeled. With
-   250.00 off for keeping one room of 225.00, an empty room is kept and 25.00 comes off the
-   speaker's fee, which the lodge may never pay (rule 6). The alternative is to limit a discount on
-   rooms or vans to what those cost.
 
 ## Rules that must always hold
 1. A family that's marked as staying together is never split.
@@ -39,6 +35,9 @@
 - Money comes before moves. Among plans that cost the same, fewer moves win.
 - Each settlement starts from the bookings as they're entered, and cancels on one date. Nothing
   remembers an earlier round of withdrawals.
+- The discounts on rooms together take off no more than the rooms cost, after any refunds for those
+  released, and the same goes for vans. Those that meet one limit are taken in the order of entry,
+  and each line shows what its discount really takes off, both as booked and now.
 - Drivers aren't modeled, so the coordinator has to check that each van that's kept still has one.
 
 ### Finer points

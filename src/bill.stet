@@ -7,6 +7,13 @@ pub data Line { item: Item, name: Text, as_booked: Money, now: Money }
 
 pub type Item = room | van | extra | discount
 
+// The bill's two sets of amounts.
+pub type Column = as_booked | now
+
+fn Line.amount(self, column: Column) -> Money {
+  if column is :as_booked { @as_booked } else { @now }
+}
+
 // What's left of the trip. Each list says whether the booking at that position is released.
 pub data Remaining { guests: Size, released_rooms: List<Bool>, released_vans: List<Bool> }
 
@@ -25,14 +32,14 @@ pub fn refund_on(date: time.Date, deadlines: [Deadline]) -> Amount {
   best
 }
 
-// Returns how much a discount takes off when the trip has `count` of what it counts.
+// Returns a discount's face value when the trip has `count` of what it counts.
 pub fn amount_off(discount: Discount, count: Size) -> Money {
   claim result == earned(discount, count)
 
   if count < discount.minimum { 0 } else { discount.off_each * count + discount.off_once }
 }
 
-// Returns the total of the discounts that depend on keeping this many rooms, or this many vans.
+// Returns the face value of the discounts for keeping this many rooms, or this many vans.
 pub fn discounts_for_keeping(trip: Trip, kind: Kind, count: Size) -> Money {
   claim result == earned_by_keeping(trip, kind, count)
 
@@ -65,8 +72,8 @@ pub spec fn is_itemized(lines: [Line], trip: Trip, remaining: Remaining) -> Bool
     and (every at, extra in trip.extras {
       lines[first_extra + at].is_for_extra(extra, trip, remaining.guests)
     })
-    and every at, discount in trip.discounts {
-      lines[first_discount + at].is_for_discount(discount, trip, remaining)
+    and every at in 0..trip.discounts.size {
+      lines[first_discount + at].is_for_discount(at, lines[..first_discount], trip, remaining)
     }
 }
 
@@ -94,17 +101,52 @@ spec fn Line.is_for_extra(self, extra: Extra, trip: Trip, attending: Int) -> Boo
   }
 }
 
-spec fn Line.is_for_discount(self, discount: Discount, trip: Trip, remaining: Remaining) -> Bool {
-  (booked, left) = match discount.counts {
+spec fn Line.is_for_discount(
+  self,
+  at: Int,
+  costs: [Line],
+  trip: Trip,
+  remaining: Remaining,
+) -> Bool {
+  require 0 <= at < trip.discounts.size
+
+  @item is :discount
+    and @name == trip.discounts[at].name
+    and @as_booked == -usable(at, costs, trip, remaining, :as_booked)
+    and @now == -usable(at, costs, trip, remaining, :now)
+}
+
+// The discount at this position takes off what it earns, as far as the earlier ones of its kind
+// have left any of their limit.
+spec fn usable(at: Int, costs: [Line], trip: Trip, remaining: Remaining, column: Column) -> Money {
+  require 0 <= at < trip.discounts.size
+
+  discount = trip.discounts[at]
+  count = number_of(discount.counts, trip, remaining, column)
+  limit = match discount.counts {
+    :rooms => charged_for(costs, :room, column)
+    :vans => charged_for(costs, :van, column)
+    :guests => return earned(discount, count)
+  }
+
+  min(
+    earned(discount, count),
+    max(limit - earned_by(trip.discounts[..at], discount.counts, count), 0),
+  )
+}
+
+spec fn number_of(counted: Counted, trip: Trip, remaining: Remaining, column: Column) -> Int {
+  (booked, left) = match counted {
     :guests => (trip.guests.size, remaining.guests)
     :rooms => (trip.rooms.size, remaining.released_rooms.count(is_released => not is_released))
     :vans => (trip.vans.size, remaining.released_vans.count(is_released => not is_released))
   }
 
-  @item is :discount
-    and @name == discount.name
-    and @as_booked == -earned(discount, booked)
-    and @now == -earned(discount, left)
+  if column is :as_booked { booked } else { left }
+}
+
+spec fn earned_by(discounts: [Discount], counted: Counted, count: Int) -> Money {
+  discounts.sum(discount => if discount.counts == counted { earned(discount, count) } else { 0 })
 }
 
 spec fn earned(discount: Discount, count: Int) -> Money {
@@ -116,13 +158,6 @@ pub spec fn earned_by_keeping(trip: Trip, kind: Kind, count: Int) -> Money {
     (:room, :rooms) | (:van, :vans) => earned(discount, count)
     else => 0
   })
-}
-
-// The bill's two sets of amounts.
-pub type Column = as_booked | now
-
-spec fn Line.amount(self, column: Column) -> Money {
-  if column is :as_booked { @as_booked } else { @now }
 }
 
 // No vendor pays toward another's bill. This goes by the lines alone, and not by any discount's
@@ -162,7 +197,17 @@ pub fn itemize(trip: Trip, remaining: Remaining) -> List<Line> {
   }
 
   for extra in trip.extras { lines.push(extra_line(trip, extra, remaining.guests)) }
-  for discount in trip.discounts { lines.push(discount_line(trip, discount, remaining)) }
+  as_booked = amounts_taken(lines, trip, remaining, :as_booked)
+  now = amounts_taken(lines, trip, remaining, :now)
+  for at, discount in trip.discounts {
+    lines.push(Line {
+      item: :discount,
+      name: discount.name,
+      as_booked: -as_booked[at],
+      now: -now[at],
+    })
+  }
+
   lines
 }
 
@@ -184,19 +229,60 @@ fn extra_line(trip: Trip, extra: Extra, attending: Size) -> Line {
   Line { item: :extra, name: extra.name, as_booked, now: as_booked - refund }
 }
 
-fn discount_line(trip: Trip, discount: Discount, remaining: Remaining) -> Line {
-  claim result.is_for_discount(discount, trip, remaining)
+// Returns what each discount really takes off the `costs`, in one column of the bill.
+fn amounts_taken(costs: [Line], trip: Trip, remaining: Remaining, column: Column) -> List<Money> {
+  claim result.size == trip.discounts.size
+    and every at, amount in result { amount == usable(at, costs, trip, remaining, column) }
 
-  (booked, kept) = match discount.counts {
-    :guests => (trip.guests.size, remaining.guests)
-    :rooms => (trip.rooms.size, remaining.released_rooms.count(is_released => not is_released))
-    :vans => (trip.vans.size, remaining.released_vans.count(is_released => not is_released))
+  counts = if column is :as_booked { Counts.as_booked(trip) } else { Counts.now(remaining) }
+  var for_rooms = subtotal(costs, :room, column), for_vans = subtotal(costs, :van, column)
+  var amounts = List<Money>()
+  for discount in trip.discounts {
+    var amount = amount_off(discount, counts.of(discount.counts))
+    if discount.counts is not :guests {
+      edit left = if discount.counts is :rooms { for_rooms } else { for_vans }
+      amount = min(amount, left)
+      left -= amount
+    }
+
+    amounts.push(amount)
   }
 
-  Line {
-    item: :discount,
-    name: discount.name,
-    as_booked: -amount_off(discount, booked),
-    now: -amount_off(discount, kept),
+  amounts
+}
+
+fn subtotal(lines: [Line], item: Item, column: Column) -> Money {
+  lines.sum(line => if line.item == item { line.amount(column) } else { 0 })
+}
+
+// How many there are of each thing that a discount can count.
+data Counts { guests: Size, rooms: Size, vans: Size }
+
+fn Counts.as_booked(trip: Trip) -> Counts {
+  Counts { guests: trip.guests.size, rooms: trip.rooms.size, vans: trip.vans.size }
+}
+
+fn Counts.now(remaining: Remaining) -> Counts {
+  Counts {
+    guests: remaining.guests,
+    rooms: remaining.released_rooms.count(is_released => not is_released),
+    vans: remaining.released_vans.count(is_released => not is_released),
   }
+}
+
+fn Counts.of(self, counted: Counted) -> Size {
+  match counted {
+    :guests => @guests
+    :rooms => @rooms
+    :vans => @vans
+  }
+}
+
+// Says whether the discounts, at face value, come to more than all the costs as booked.
+pub fn discounts_exceed_costs(trip: Trip) -> Bool {
+  booked = Counts.as_booked(trip)
+  trip.discounts.sum(discount => amount_off(discount, booked.of(discount.counts)))
+    > trip.rooms.sum(room => room.cost)
+      + trip.vans.sum(van => van.cost)
+      + trip.extras.sum(extra => extra.cost * if extra.per is :guest { booked.guests } else { 1 })
 }

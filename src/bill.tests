@@ -52,3 +52,16 @@ test "a discount holds at its minimum, and is lost below it" {
   expect [1, 2].map(count => discounts_for_keeping(trip, :room, count)) == [0, 40]
   expect [0, 1].map(count => discounts_for_keeping(trip, :van, count)) == [0, 7]
 }
+
+test "discounts on rooms or vans share what those cost, in the order of entry" {
+  var trip = four_guests()
+  trip.rooms[1].deadlines[0].refund = 150
+  trip.discounts = [
+    Discount { name: "Block", counts: :rooms, minimum: 1, off_each: 160 },
+    Discount { name: "Fleet", counts: :vans, minimum: 1, off_once: 100 },
+    Discount { name: "Winter", counts: :rooms, minimum: 1, off_once: 120 },
+    Discount { name: "Repeat", counts: :rooms, minimum: 1, off_once: 5 },
+  ]
+  expect itemize(trip, without_elm(4))[3..].map(line => line.as_booked) == [-320, -90, -80, 0]
+  expect itemize(trip, without_elm(4))[3..].map(line => line.now) == [-160, -90, -90, 0]
+}

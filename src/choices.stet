@@ -97,5 +97,5 @@ pub fn Choices.is_finished(self) -> Bool { @to_try.is_empty() }
 fn Choices.lowest_cost(self, partial: Partial) -> Money {
   offer = @offers.get(partial.class) else return @puzzle.cost(partial.saved, partial.kept)
   further = min(i128(offer.total.units), i128(offer.rate.units) * partial.spare)
-  -(partial.saved + Money.units(Int(further)) + @best_discounts[partial.kept])
+  @puzzle.cost_with(partial.saved + Money.units(Int(further)) + @best_discounts[partial.kept])
 }

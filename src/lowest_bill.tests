@@ -180,7 +180,7 @@ fn lowest_cost_of_any_plan(trip: Trip, kind: Kind) -> Money? {
         if places[at].is_released { cost -= bill.refund_on(trip.settled_on, booked.deadlines) }
       }
 
-      costs.push(cost)
+      costs.push(max(cost, 0))
     }
   }
 

@@ -140,6 +140,8 @@ fn pose_puzzle(trip: Trip, kind: Kind, party_members: [List<Traveler>]) -> Puzzl
     amount == bill.earned_by_keeping(trip, kind, kept)
   }
 
+  claim result.most_off == trip.bookings(kind).sum(booking => booking.cost)
+
   var spaces = List<Space>(), space_named = Map<Text, Size>()
   for at, booking in trip.bookings(kind) {
     saving = bill.refund_on(trip.settled_on, booking.deadlines)
@@ -164,7 +166,8 @@ fn pose_puzzle(trip: Trip, kind: Kind, party_members: [List<Traveler>]) -> Puzzl
   }
 
   discounts = List.filled_by(spaces.size + 1, kept => bill.discounts_for_keeping(trip, kind, kept))
-  Puzzle { spaces, parties, group_count: groups.size, discounts }
+  most_off = trip.bookings(kind).sum(booking => booking.cost)
+  Puzzle { spaces, parties, group_count: groups.size, discounts, most_off }
 }
 
 // Parties may share a space if this is the same for both.

@@ -111,7 +111,7 @@ pub fn settle(trip: Trip, effort: Size = default_effort) -> Settlement {
     == vans.placements.count(van => not van.is_released)
   as_booked = lines.sum(line => line.as_booked)
   cost = lines.sum(line => line.now)
-  if as_booked < 0 or cost < 0 { fail Mistake.discounts_above_costs }
+  if bill.discounts_exceed_costs(trip) or cost < 0 { fail Mistake.discounts_above_costs }
   Settlement {
     moves: regroup.moves(trip, :room, rooms.placements)
       + regroup.moves(trip, :van, vans.placements),

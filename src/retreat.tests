@@ -63,10 +63,10 @@ test "a vendor never pays the group" {
   expect settle(trip).ledger.vendor_costs == 0
 }
 
-test "a discount is also refused if it's only above the costs that are left" {
+test "a discount on rooms isn't refused for being above the costs that are left" {
   var trip = six_guests([:withdrew; 6])
   trip.discounts = [Discount { name: "Block", counts: :rooms, minimum: 1, off_once: 220.01 }]
-  expect settle(trip) fails Mistake.discounts_above_costs
+  expect settle(trip).ledger is Ledger { vendor_costs: 0, refunds: 600, leftover: 0, .. }
 }
 
 // The claims only cover calls that return, so they wouldn't notice an overflow.

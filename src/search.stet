@@ -125,7 +125,7 @@ fn Search.score(self) -> Score {
   discount: Money = if @counts_discounts { @puzzle.discounts[@seating.kept] } else { 0 }
   Score {
     unplaced: @seating.unplaced,
-    cost: -(@seating.saved + discount),
+    cost: @puzzle.cost_with(@seating.saved + discount),
     moves: @seating.moves,
     kept: @seating.kept,
   }

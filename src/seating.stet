@@ -9,10 +9,15 @@ pub data Puzzle {
   group_count: Size,
   discounts: List<Money>,         // discounts[n] comes off the bill if exactly n spaces are kept.
   memory: Size = max_remembered,  // How many states a search remembers. Tests make it small.
+  // Refunds and discounts together lower the bill by no more than this.
+  most_off: Money = Money.units(Int.max_value()),
 } where discounts.size == spaces.size + 1
 
 // Returns what a plan adds to the bill, over keeping every space with no discount.
-pub fn Puzzle.cost(self, saved: Money, kept: Size) -> Money { -(saved + @discounts[kept]) }
+pub fn Puzzle.cost(self, saved: Money, kept: Size) -> Money { @cost_with(saved + @discounts[kept]) }
+
+// The same, for a plan whose refunds and discounts come to `off`.
+pub fn Puzzle.cost_with(self, off: Money) -> Money { -min(off, @most_off) }
 
 // `saving` is what the vendor gives back if the space is released.
 pub data Space { capacity: Int, saving: Money }
