@@ -1,5 +1,6 @@
 // Settles trips whose discounts are worth more than the costs that they apply to.
 import ./drawn { drawn_retreat, with_large_discounts }
+import ./mistakes { Mistake }
 import ./model
 import ./retreat { Settlement, settle }
 import ./samples { booking, guest, march, trip_with }
@@ -92,6 +93,49 @@ test "nobody changes vans when a discount already pays for both" {
     vendor_costs: 400,
     refunds: [],
     leftover: 0,
+  }
+}
+
+fn six_guests(withdrew: [Int], discounts: [Discount]) -> Trip {
+  rooms_of_two(price: 50, cost: 200, withdrew, discounts)
+}
+
+test "vouchers that outgrow the bill stop it at zero, and those who withdrew are refunded" {
+  (vouchers, discounts): (List<Amount>, List<(Money, Money)>) = each(
+    ([300], [(-300, -200)]),
+    ([120, 180], [(-120, -120), (-180, -80)]),
+    ([600], [(-600, -200)]),
+  )
+  expect summary(six_guests([0, 2, 2], vouchers.map(amount => off(amount, :guests)))) == Summary {
+    released: ["B", "C"],
+    discounts,
+    vendor_costs: 0,
+    refunds: [50, 50, 50, 50],
+    leftover: 100,
+  }
+}
+
+test "a voucher that's above all the costs as booked is a slip in entry" {
+  expect settle(six_guests([0, 2, 2], [off(600.01, :guests)])) fails Mistake.discounts_above_costs
+}
+
+test "when everyone withdraws, a voucher with no minimum takes nothing off" {
+  expect summary(six_guests([2, 2, 2], [off(300, :guests, minimum: 0)])) == Summary {
+    released: ["A", "B", "C"],
+    discounts: [(-300, 0)],
+    vendor_costs: 0,
+    refunds: [50, 50, 50, 50, 50, 50],
+    leftover: 0,
+  }
+}
+
+test "a discount on guests gets what the one on rooms leaves, though it's entered first" {
+  expect summary(with_a_speaker([0, 2], [off(150, :guests), off(250, :rooms)])) == Summary {
+    released: ["B"],
+    discounts: [(-150, -100), (-250, -225)],
+    vendor_costs: 0,
+    refunds: [75, 75],
+    leftover: 150,
   }
 }
 
