@@ -18,7 +18,8 @@
 7. Someone who withdrew is never asked for more, and never gets back more than they paid.
 8. A trip is only called impossible when there's no way to place everyone.
 9. A bill is only called the lowest when no plan within the rules costs less.
-10. No discount takes off more than the costs that it applies to.
+10. No discount takes off more than the costs that it applies to, and no bill is below zero.
+11. Withdrawals never get a trip refused for its discounts.
 
 ## Other rules
 ### Decided by the owner

@@ -278,6 +278,16 @@ fn Counts.of(self, counted: Counted) -> Size {
   }
 }
 
+// This reads nothing of the guests but how many booked, so no withdrawal can change it.
+pub spec fn is_overdiscounted(trip: Trip) -> Bool {
+  earned_by(trip.discounts, :guests, trip.guests.size)
+    + earned_by(trip.discounts, :rooms, trip.rooms.size)
+    + earned_by(trip.discounts, :vans, trip.vans.size)
+    > trip.rooms.sum(room => room.cost)
+      + trip.vans.sum(van => van.cost)
+      + trip.extras.sum(extra => if extra.per is :guest { extra.cost * trip.guests.size } else { extra.cost })
+}
+
 // Says whether the discounts, at face value, come to more than all the costs as booked.
 pub fn discounts_exceed_costs(trip: Trip) -> Bool {
   booked = Counts.as_booked(trip)

@@ -1,10 +1,10 @@
 // Settles trips whose discounts are worth more than the costs that they apply to.
-import ./drawn { drawn_retreat, with_large_discounts }
+import ./drawn { drawn_retreat, with_an_extra, with_large_discounts }
 import ./mistakes { Mistake }
 import ./model
-import ./retreat { Settlement, settle }
+import ./retreat { settle }
 import ./samples { booking, guest, march, trip_with }
-import ./trip { Amount, Counted, Discount, Extra, Money, Trip }
+import ./trip { Amount, Counted, Discount, Extra, Guest, Money, Trip }
 
 // Rooms A, B and so on each have two guests, who paid the price. `withdrew` has a number for each.
 fn rooms_of_two(price: Amount, cost: Amount, withdrew: [Int], discounts: [Discount]) -> Trip {
@@ -147,6 +147,31 @@ test "however large the discounts on rooms and vans, the bill is the model's low
   }
 
   settlement = settle(trip, 1_000_000)
-  expect settlement.ledger.vendor_costs == model.lowest_bill(trip) + 100_000
+  expect settlement.ledger.vendor_costs == model.lowest_bill(trip)
   expect settlement.bill_is_lowest
+}
+
+fn is_refused(trip: Trip) -> Bool {
+  _ = settle(trip, 0) catch Mistake.discounts_above_costs { return true }
+  false
+}
+
+test "a trip that's accepted as booked gets the model's lowest bill, whoever withdraws" {
+  set_time_limit(120s)
+  seed = u64(each(0..500))
+  trip = with_large_discounts(with_an_extra(drawn_retreat(seed), seed), seed, Counted.all)
+  as_booked = Trip { ..trip, guests: trip.guests.map(one => Guest { ..one, status: :attending }) }
+  expect is_refused(trip) == is_refused(as_booked)
+  if is_refused(trip) { return }
+
+  lowest = model.lowest_bill(trip)
+  for given in [0, 300, 3000, 1_000_000] {
+    settlement = settle(trip, given)
+    cost = settlement.ledger.vendor_costs
+    expect if settlement.bill_is_lowest {
+      cost == lowest
+    } else {
+      cost >= lowest and cost > 0 and given <= 3000
+    }
+  }
 }

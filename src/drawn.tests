@@ -1,7 +1,7 @@
 // Draws retreats at random, to compare with `model`.
 import random
 import ./samples { book_family, booking, guest, march, replaced_by, rooms_of, trip_with }
-import ./trip { Amount, Booking, Counted, Deadline, Discount, Extra, Money, Status, Trip }
+import ./trip { Amount, Booking, Counted, Deadline, Discount, Extra, Money, Per, Status, Trip }
 
 fn drawn_booking(edit rng: random.Rng, name: Str, is_priced_by_the_bed: Bool) -> Booking {
   capacity = rng.between(1, 8)
@@ -286,6 +286,19 @@ pub fn with_large_discounts(trip: Trip, seed: u64, counted: [Counted]) -> Trip {
   }
 
   generous
+}
+
+// Adds a small extra, so that a discount on guests has more than rooms and vans to come off.
+pub fn with_an_extra(trip: Trip, seed: u64) -> Trip {
+  var rng = random.new(seed +% 2)
+  extra = Extra {
+    name: "Program",
+    per: Per.all[rng.below(2)],
+    cost: 20,
+    deadlines: [Deadline { by: march(rng.between(7, 9)), refund: 15 }],
+  }
+
+  Trip { ..trip, extras: [extra] }
 }
 
 pub fn in_another_order(trip: Trip, seed: u64) -> Trip {

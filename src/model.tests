@@ -138,7 +138,29 @@ pub fn lowest_cost(trip: Trip, kind: Kind) -> Money? {
 }
 
 pub fn lowest_bill(trip: Trip) -> Money {
-  Kind.all.sum(kind => lowest_cost(trip, kind) else panic("the bookings keep the rules"))
+  bill_with(trip, Kind.all.sum(kind => lowest_cost(trip, kind) else panic("the bookings keep the rules")))
+}
+
+// Returns the whole bill, given what the rooms and vans cost after their own discounts.
+pub fn bill_with(trip: Trip, bookings: Money) -> Money {
+  gone = trip.guests.count(guest => guest.status is :withdrew)
+  attending = trip.guests.size - gone
+  var total = bookings
+  for extra in trip.extras {
+    refund = best_refund(trip, extra.deadlines)
+    total += match extra.per {
+      :guest => extra.cost * trip.guests.size - refund * gone
+      :trip => if attending == 0 { extra.cost - refund } else { extra.cost }
+    }
+  }
+
+  for discount in trip.discounts {
+    if discount.counts is :guests and attending >= discount.minimum {
+      total -= discount.off_each * attending + discount.off_once
+    }
+  }
+
+  max(total, 0)
 }
 
 // Gives the same answer as `lowest_cost`, and reaches 20 bookings. It only tries one set for each

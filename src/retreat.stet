@@ -39,6 +39,10 @@ pub fn settle(trip: Trip, effort: Size = default_effort) -> Settlement {
       or fails Mistake.discounts_above_costs
   }
 
+  // Rule 11: only a slip in entry gets a trip refused for its discounts, and it's never settled.
+  claim if fails Mistake.discounts_above_costs { bill.is_overdiscounted(trip) }
+  claim if succeeds { not bill.is_overdiscounted(trip) }
+
   // Rules 1 to 3 in NOTES.md: families, capacity and sharing.
   claim if succeeds {
     rules.are_kept(trip, :room, result.rooms) and rules.are_kept(trip, :van, result.vans)
