@@ -1,10 +1,7 @@
 # Notes
 
 ## Open questions about the spec
-1. What is a discount worth once it's more than the costs that are left? Today it always counts in
-   full, and a trip whose bill would fall below zero is refused, even if it was sound as booked. So
-   if everyone withdraws in time from a trip with a voucher that has no minimum, no refunds are
-   worked out until the voucher is taken out. The alternative is to stop the bill at zero.
+None.
 
 ## Rules that must always hold
 1. A family that's marked as staying together is never split.
@@ -37,8 +34,11 @@
 - Each settlement starts from the bookings as they're entered, and cancels on one date. Nothing
   remembers an earlier round of withdrawals.
 - The discounts on rooms together take off no more than the rooms cost, after any refunds for those
-  released, and the same goes for vans. Those that meet one limit are taken in the order of entry,
-  and each line shows what its discount really takes off, both as booked and now.
+  released, and the same goes for vans. The discounts on guests then take off no more than what's
+  left of the whole bill. Those that meet one limit are taken in the order of entry, and each line
+  shows what its discount really takes off, both as booked and now.
+- A trip whose discounts, at face value, come to more than all of its costs as booked is refused as
+  a slip in entry. No other trip is refused for its discounts.
 - Drivers aren't modeled, so the coordinator has to check that each van that's kept still has one.
 
 ### Finer points
@@ -46,13 +46,18 @@
 - Where several plans have the lowest bill, the order of entry may decide which rooms and vans are
   released, and who moves. It doesn't change the bill's total or anyone's share.
 - `bill_is_lowest` is about rooms and vans together, and says nothing of the moves. It can be false
-  for a bill that is the lowest, if the search couldn't show that.
+  for a bill that is the lowest, if the search couldn't show that. It's always true for a bill of
+  0.00.
 - An empty room or van is released even if nothing comes back, unless keeping it earns a discount
   that's worth more. Nobody is moved just to release one that saves nothing.
 - Where the bookings keep the rules, a plan only has moves if it costs less than any plan without
   them, however little the effort.
 - Discounts add up, so a higher tier is entered as the extra amount that it gives. A percentage is
   entered as an amount. A discount on guests counts substitutes, and not those who withdrew.
+- A discount's face value as booked is what it earns with every guest, room and van that was
+  entered, so it's nothing if they're below its minimum.
+- The report marks a discount as lost if it took something off as booked and takes nothing now,
+  whether it's below its minimum or has no costs left to come off.
 - An extra that's per trip is only canceled if nobody attends.
 - A booking that already breaks a rule, such as an overfull room or a family in two rooms, is put
   right by moves. If that can't be done, nothing is settled, and the message names who has no place.
@@ -72,5 +77,4 @@
 - Equal parts are whole cents, rounded in the trip's favor. The odd cents are left over, and so is
   any surplus once those who withdrew are refunded in full.
 - An amount is from 0.00 to 1,000,000,000.00, so that totals can't overflow. A trip is refused if
-  its price is above its ceiling, a refund is above its cost, or its discounts are above its costs,
-  as booked or in the cheapest plan that's found.
+  its price is above its ceiling, or a refund is above its cost.

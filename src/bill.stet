@@ -48,7 +48,13 @@ pub fn discounts_for_keeping(trip: Trip, kind: Kind, count: Size) -> Money {
     :van => :vans
   }
 
-  trip.discounts.sum(discount => if discount.counts == counted {
+  face_value(trip.discounts, counted, count)
+}
+
+fn face_value(discounts: [Discount], counted: Counted, count: Size) -> Money {
+  claim result == earned_by(discounts, counted, count)
+
+  discounts.sum(discount => if discount.counts == counted {
     amount_off(discount, count)
   } else {
     0
@@ -126,13 +132,28 @@ spec fn usable(at: Int, costs: [Line], trip: Trip, remaining: Remaining, column:
   limit = match discount.counts {
     :rooms => charged_for(costs, :room, column)
     :vans => charged_for(costs, :van, column)
-    :guests => return earned(discount, count)
+    :guests => after_discounts(:room, costs, trip, remaining, column)
+      + after_discounts(:van, costs, trip, remaining, column)
+      + charged_for(costs, :extra, column)
   }
 
   min(
     earned(discount, count),
     max(limit - earned_by(trip.discounts[..at], discount.counts, count), 0),
   )
+}
+
+// What the rooms or the vans cost, once their own discounts have come off.
+spec fn after_discounts(
+  kind: Kind,
+  costs: [Line],
+  trip: Trip,
+  remaining: Remaining,
+  column: Column,
+) -> Money {
+  (item, counted): (Item, Counted) = if kind is :room { (:room, :rooms) } else { (:van, :vans) }
+  count = number_of(counted, trip, remaining, column)
+  max(charged_for(costs, item, column) - earned_by(trip.discounts, counted, count), 0)
 }
 
 spec fn number_of(counted: Counted, trip: Trip, remaining: Remaining, column: Column) -> Int {
@@ -154,18 +175,16 @@ spec fn earned(discount: Discount, count: Int) -> Money {
 }
 
 pub spec fn earned_by_keeping(trip: Trip, kind: Kind, count: Int) -> Money {
-  trip.discounts.sum(discount => match (kind, discount.counts) {
-    (:room, :rooms) | (:van, :vans) => earned(discount, count)
-    else => 0
-  })
+  earned_by(trip.discounts, if kind is :room { :rooms } else { :vans }, count)
 }
 
-// No vendor pays toward another's bill. This goes by the lines alone, and not by any discount's
-// terms.
+// No vendor pays toward another's bill, or pays the group. This goes by the lines alone, and not by
+// any discount's terms.
 pub spec fn keeps_discounts_within_costs(lines: [Line], trip: Trip, column: Column) -> Bool {
   lines.size >= trip.discounts.size
     and taken_off(lines, trip.discounts, :rooms, column) <= charged_for(lines, :room, column)
     and taken_off(lines, trip.discounts, :vans, column) <= charged_for(lines, :van, column)
+    and lines.sum(line => line.amount(column)) >= 0
 }
 
 spec fn charged_for(lines: [Line], item: Item, column: Column) -> Money {
@@ -236,15 +255,21 @@ fn amounts_taken(costs: [Line], trip: Trip, remaining: Remaining, column: Column
 
   counts = if column is :as_booked { Counts.as_booked(trip) } else { Counts.now(remaining) }
   var for_rooms = subtotal(costs, :room, column), for_vans = subtotal(costs, :van, column)
+
+  // The discounts on guests get what the others leave, wherever they were entered.
+  var for_guests = max(for_rooms - face_value(trip.discounts, :rooms, counts.rooms), 0)
+    + max(for_vans - face_value(trip.discounts, :vans, counts.vans), 0)
+    + subtotal(costs, :extra, column)
   var amounts = List<Money>()
   for discount in trip.discounts {
-    var amount = amount_off(discount, counts.of(discount.counts))
-    if discount.counts is not :guests {
-      edit left = if discount.counts is :rooms { for_rooms } else { for_vans }
-      amount = min(amount, left)
-      left -= amount
+    edit left = match discount.counts {
+      :guests => for_guests
+      :rooms => for_rooms
+      :vans => for_vans
     }
 
+    amount = min(amount_off(discount, counts.of(discount.counts)), left)
+    left -= amount
     amounts.push(amount)
   }
 
@@ -281,18 +306,26 @@ fn Counts.of(self, counted: Counted) -> Size {
 // This reads nothing of the guests but how many booked, so no withdrawal can change it.
 pub spec fn is_overdiscounted(trip: Trip) -> Bool {
   earned_by(trip.discounts, :guests, trip.guests.size)
-    + earned_by(trip.discounts, :rooms, trip.rooms.size)
-    + earned_by(trip.discounts, :vans, trip.vans.size)
+      + earned_by(trip.discounts, :rooms, trip.rooms.size)
+      + earned_by(trip.discounts, :vans, trip.vans.size)
     > trip.rooms.sum(room => room.cost)
       + trip.vans.sum(van => van.cost)
-      + trip.extras.sum(extra => if extra.per is :guest { extra.cost * trip.guests.size } else { extra.cost })
+      + trip.extras.sum(extra => if extra.per is :guest {
+        extra.cost * trip.guests.size
+      } else {
+        extra.cost
+      })
 }
 
 // Says whether the discounts, at face value, come to more than all the costs as booked.
 pub fn discounts_exceed_costs(trip: Trip) -> Bool {
+  claim result == is_overdiscounted(trip)
+
   booked = Counts.as_booked(trip)
-  trip.discounts.sum(discount => amount_off(discount, booked.of(discount.counts)))
+  face_value(trip.discounts, :guests, booked.guests)
+      + face_value(trip.discounts, :rooms, booked.rooms)
+      + face_value(trip.discounts, :vans, booked.vans)
     > trip.rooms.sum(room => room.cost)
       + trip.vans.sum(van => van.cost)
-      + trip.extras.sum(extra => extra.cost * if extra.per is :guest { booked.guests } else { 1 })
+      + trip.extras.sum(extra => extra_line(trip, extra, booked.guests).as_booked)
 }

@@ -65,3 +65,15 @@ test "discounts on rooms or vans share what those cost, in the order of entry" {
   expect itemize(trip, without_elm(4))[3..].map(line => line.as_booked) == [-320, -90, -80, 0]
   expect itemize(trip, without_elm(4))[3..].map(line => line.now) == [-160, -90, -90, 0]
 }
+
+test "discounts on guests share what the others leave of the whole bill" {
+  var trip = Trip { ..four_guests(), extras: [Extra { name: "Speaker", per: :trip, cost: 75 }] }
+  trip.discounts = [
+    Discount { name: "Group", counts: :guests, minimum: 1, off_each: 50 },
+    Discount { name: "Voucher", counts: :guests, minimum: 1, off_once: 400 },
+    Discount { name: "Block", counts: :rooms, minimum: 1, off_once: 150 },
+    Discount { name: "Fleet", counts: :vans, minimum: 1, off_once: 100 },
+  ]
+  expect itemize(trip, without_elm(2))[4..].map(line => line.as_booked) == [-200, -125, -150, -90]
+  expect itemize(trip, without_elm(2))[4..].map(line => line.now) == [-100, -25, -150, -90]
+}

@@ -222,7 +222,7 @@ fn break_rules(edit rng: random.Rng, edit trip: Trip) {
   }
 }
 
-// Every plan pays this, and it's more than all the discounts, so no bill is refused as negative.
+// Every plan pays this, and it's more than all the discounts, so no trip is refused for them.
 pub const hall_cost: Amount = 5000
 
 // Deadlines come in any order, and fall before, on and after the day of the settlement.

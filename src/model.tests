@@ -138,7 +138,10 @@ pub fn lowest_cost(trip: Trip, kind: Kind) -> Money? {
 }
 
 pub fn lowest_bill(trip: Trip) -> Money {
-  bill_with(trip, Kind.all.sum(kind => lowest_cost(trip, kind) else panic("the bookings keep the rules")))
+  bill_with(
+    trip,
+    Kind.all.sum(kind => lowest_cost(trip, kind) else panic("the bookings keep the rules")),
+  )
 }
 
 // Returns the whole bill, given what the rooms and vans cost after their own discounts.

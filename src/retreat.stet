@@ -94,7 +94,8 @@ pub fn settle(trip: Trip, effort: Size = default_effort) -> Settlement {
   claim if succeeds { bill.is_itemized(result.bill, trip, result.remaining(trip)) }
   claim if succeeds { result.counts_on_real_money(trip) }
 
-  // Rule 10: no discount takes off more than the costs that it applies to.
+  // Rule 10: no discount takes off more than the costs that it applies to, and no bill is below
+  // zero.
   claim if succeeds {
     every column: Column { bill.keeps_discounts_within_costs(result.bill, trip, column) }
   }
@@ -102,6 +103,7 @@ pub fn settle(trip: Trip, effort: Size = default_effort) -> Settlement {
   mistakes.refuse_mistakes(trip)
   rooms = regroup.regroup(trip, :room, effort)
   vans = regroup.regroup(trip, :van, effort)
+  if bill.discounts_exceed_costs(trip) { fail Mistake.discounts_above_costs }
   lines = bill.itemize(trip, Remaining {
     guests: trip.guests.count(guest => guest.status is not :withdrew),
     released_rooms: rooms.placements.map(room => room.is_released),
@@ -115,7 +117,6 @@ pub fn settle(trip: Trip, effort: Size = default_effort) -> Settlement {
     == vans.placements.count(van => not van.is_released)
   as_booked = lines.sum(line => line.as_booked)
   cost = lines.sum(line => line.now)
-  if bill.discounts_exceed_costs(trip) or cost < 0 { fail Mistake.discounts_above_costs }
   Settlement {
     moves: regroup.moves(trip, :room, rooms.placements)
       + regroup.moves(trip, :van, vans.placements),
@@ -124,7 +125,7 @@ pub fn settle(trip: Trip, effort: Size = default_effort) -> Settlement {
     vans: vans.placements,
     bill: lines,
     // No discount counts both rooms and vans, so the cheapest of each make the lowest bill.
-    bill_is_lowest: rooms.is_cheapest and vans.is_cheapest,
+    bill_is_lowest: cost == 0 or (rooms.is_cheapest and vans.is_cheapest),
   }
 }
 
