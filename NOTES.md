@@ -37,6 +37,8 @@ None.
   released, and the same goes for vans. The discounts on guests then take off no more than what's
   left of the whole bill. Those that meet one limit are taken in the order of entry, and each line
   shows what its discount really takes off, both as booked and now.
+- The lowest bill is reckoned with those limits. Nobody is moved, and no empty room or van is kept,
+  for a part of a discount that can't be used.
 - A trip whose discounts, at face value, come to more than all of its costs as booked is refused as
   a slip in entry. No other trip is refused for its discounts.
 - Drivers aren't modeled, so the coordinator has to check that each van that's kept still has one.

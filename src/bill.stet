@@ -61,6 +61,14 @@ fn face_value(discounts: [Discount], counted: Counted, count: Size) -> Money {
   })
 }
 
+// Returns how much the rooms and vans may cost, after their own discounts, with the bill still at
+// zero. It's negative if the discounts on guests don't even pay for the extras.
+pub fn covered_by_guest_discounts(trip: Trip) -> Money {
+  attending = trip.guests.count(guest => guest.status is not :withdrew)
+  face_value(trip.discounts, :guests, attending)
+    - trip.extras.sum(extra => extra_line(trip, extra, attending).now)
+}
+
 // There's a line for everything that was booked, at the vendor's terms for what's left of the trip.
 pub spec fn is_itemized(lines: [Line], trip: Trip, remaining: Remaining) -> Bool {
   first_van = trip.rooms.size

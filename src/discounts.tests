@@ -4,7 +4,7 @@ import ./mistakes { Mistake }
 import ./model
 import ./retreat { settle }
 import ./samples { booking, guest, march, trip_with }
-import ./trip { Amount, Counted, Discount, Extra, Guest, Money, Trip }
+import ./trip { Amount, Counted, Discount, Extra, Guest, Kind, Money, Trip }
 
 // Rooms A, B and so on each have two guests, who paid the price. `withdrew` has a number for each.
 fn rooms_of_two(price: Amount, cost: Amount, withdrew: [Int], discounts: [Discount]) -> Trip {
@@ -129,6 +129,13 @@ test "when everyone withdraws, a voucher with no minimum takes nothing off" {
   }
 }
 
+test "someone only moves if the voucher doesn't already pay for both rooms" {
+  (voucher, moves): (Amount, Int) = each((400, 0), (399.99, 1), (300, 1))
+  found = summary(six_guests([1, 1, 2], [off(voucher, :guests)]))
+  expect found.moves == moves and found.released.size == 1 + moves and found.released.has("C")
+  expect found.vendor_costs == 0 and found.refunds == [50, 50, 50, 50] and found.leftover == 100
+}
+
 test "a discount on guests gets what the one on rooms leaves, though it's entered first" {
   expect summary(with_a_speaker([0, 2], [off(150, :guests), off(250, :rooms)])) == Summary {
     released: ["B"],
@@ -173,5 +180,34 @@ test "a trip that's accepted as booked gets the model's lowest bill, whoever wit
     } else {
       cost >= lowest and cost > 0 and given <= 3000
     }
+  }
+}
+
+// Returns each way to release some of these bookings.
+fn subsets(names: [Text]) -> List<List<Text>> {
+  var found: List<List<Text>> = [[]]
+  for name in names { found.append(found.map(others => others + [name])) }
+  found
+}
+
+test "however little the effort, only a lower bill keeps an empty booking or moves anyone" {
+  set_time_limit(120s)
+  seed = u64(each(0..1500))
+  trip = with_large_discounts(with_an_extra(drawn_retreat(seed), seed), seed, Counted.all)
+  if is_refused(trip) { return }
+
+  in_use = Kind.all.flat_map(kind => trip.travelers(kind).map(traveler => traveler.booked))
+  unused = (trip.rooms + trip.vans).map(booked => booked.name).filter(name => not in_use.has(name))
+  unmoved = subsets(unused).map(released => model.bill_without(trip, released)).min()
+  for given in [0, 3000, 100_000] {
+    settlement = settle(trip, given)
+    cost = settlement.ledger.vendor_costs
+    expect unmoved is some(least)
+      and if settlement.moves == [] { cost == least } else { cost < least }
+
+    empty = (settlement.rooms + settlement.vans).filter(place => place.people.is_empty())
+    released = empty.filter(place => place.is_released).map(place => place.name)
+    kept = empty.filter(place => not place.is_released).map(place => place.name)
+    expect subsets(kept)[1..].all(more => model.bill_without(trip, released + more) > cost)
   }
 }

@@ -137,6 +137,18 @@ pub fn lowest_cost(trip: Trip, kind: Kind) -> Money? {
   try costs.min()
 }
 
+// Returns the whole bill if just the rooms and vans with these names are released.
+pub fn bill_without(trip: Trip, released: [Text]) -> Money {
+  bill_with(trip, Kind.all.sum(kind => {
+    var kept = 0
+    for at, booked in bookings_of(trip, kind) {
+      if not released.has(booked.name) { kept += 1 << at }
+    }
+
+    cost_of_keeping(trip, kind, kept)
+  }))
+}
+
 pub fn lowest_bill(trip: Trip) -> Money {
   bill_with(
     trip,

@@ -2,8 +2,9 @@
 import ./bill
 import ./placement { Placement, is_allowed }
 import ./rules
-import ./search
+import ./search { Plan }
 import ./seating { Party, Puzzle, Space }
+import ./slack { Side }
 import ./trip { Guest, Kind, Traveler, Trip }
 
 // There's no way to place everyone within the rules. `people` are those who were left over.
@@ -28,19 +29,43 @@ GaveUp is Shown {
 
 pub data Move { person: Text, kind: Kind, from: Text, to: Text }
 
-// There's a placement for each booking. `is_cheapest` is only true if no other way costs less.
-pub data Regrouping { placements: List<Placement>, is_cheapest: Bool }
+// There's a placement for each booking, as the plan has it.
+pub data Regrouping { placements: List<Placement>, plan: Plan }
 
-// Regroups the bookings of this kind. The trip has to be free of mistakes.
-pub fn regroup(trip: Trip, kind: Kind, effort: Size) -> Regrouping {
+// Regroups the rooms and the vans for the lowest bill. The trip has to be free of mistakes.
+pub fn regroup_both(trip: Trip, effort: Size) -> (Regrouping, Regrouping) {
+  claim if succeeds {
+    is_allowed(trip, :room, result.0.placements) and is_allowed(trip, :van, result.1.placements)
+  }
+
+  (rooms, vans) = (regroup(trip, :room, effort), regroup(trip, :van, effort))
+  covered = bill.covered_by_guest_discounts(trip)
+  if covered <= 0 { return (rooms, vans) }
+  cheapest = [
+    Side { puzzle: puzzle_of(trip, :room), plan: rooms.plan },
+    Side { puzzle: puzzle_of(trip, :van), plan: vans.plan },
+  ]
+  if covered <= slack.cost_of(cheapest) { return (rooms, vans) }
+  eased = slack.spend(cheapest, covered, effort)
+  (carry_out(trip, :room, eased[0].plan), carry_out(trip, :van, eased[1].plan))
+}
+
+// Regroups the bookings of this kind for their own lowest cost.
+fn regroup(trip: Trip, kind: Kind, effort: Size) -> Regrouping {
   claim if succeeds { is_allowed(trip, kind, result.placements) }
 
-  proposed = propose(trip, kind, effort)
-  if not is_allowed(trip, kind, proposed.placements) {
+  carry_out(trip, kind, search.find_plan(puzzle_of(trip, kind), effort))
+}
+
+fn carry_out(trip: Trip, kind: Kind, plan: Plan) -> Regrouping {
+  claim if succeeds { is_allowed(trip, kind, result.placements) }
+
+  placements = placements_in(trip, kind, plan)
+  if not is_allowed(trip, kind, placements) {
     panic("the search only makes plans within the rules")
   }
 
-  proposed
+  Regrouping { placements, plan }
 }
 
 // Each move takes someone from their booking to their place, and anyone without a move stays put.
@@ -86,23 +111,20 @@ pub fn moves(trip: Trip, kind: Kind, placements: [Placement]) -> List<Move> {
   moved
 }
 
-fn propose(trip: Trip, kind: Kind, effort: Size) -> Regrouping {
-  parties = form_parties(trip, kind)
-  plan = search.find_plan(pose_puzzle(trip, kind, parties), effort)
-
+fn placements_in(trip: Trip, kind: Kind, plan: Plan) -> List<Placement> {
   var placements = List<Placement>(), unplaced = List<Text>()
   for at, booking in trip.bookings(kind) {
     placements.push(Placement { name: booking.name, is_released: not plan.is_kept[at], people: [] })
   }
 
-  for at, members in parties {
+  for at, members in form_parties(trip, kind) {
     edit people = if plan.space_of[at] is some(space) { placements[space].people } else { unplaced }
     people.append(members.map(member => member.name))
   }
 
   if plan.is_impossible { fail NoPlace { kind, people: unplaced } }
   if not unplaced.is_empty() { fail GaveUp { kind, people: unplaced } }
-  Regrouping { placements, is_cheapest: plan.is_cheapest }
+  placements
 }
 
 // Returns the members of each party. In vans, a family has a party for each van that it's booked
@@ -128,7 +150,7 @@ fn form_parties(trip: Trip, kind: Kind) -> List<List<Traveler>> {
   parties
 }
 
-fn pose_puzzle(trip: Trip, kind: Kind, party_members: [List<Traveler>]) -> Puzzle {
+fn puzzle_of(trip: Trip, kind: Kind) -> Puzzle {
   // The search weighs each choice at the amounts that the bill will charge for it.
   claim result.spaces.size == trip.bookings(kind).size
     and every at, booking in trip.bookings(kind) {
@@ -150,7 +172,7 @@ fn pose_puzzle(trip: Trip, kind: Kind, party_members: [List<Traveler>]) -> Puzzl
   }
 
   var parties = List<Party>(), groups = Map<Sharing, Size>(), party_of = Map<Text, Size>()
-  for at, members in party_members {
+  for at, members in form_parties(trip, kind) {
     booked =
       members.map(member => space_named.get(member.booked) else panic("bookings were checked"))
     group = groups.get_or_insert(sharing(kind, members), groups.size)

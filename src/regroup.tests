@@ -136,8 +136,6 @@ test "however little the effort, a trip in which everyone can be placed isn't ca
 
 // Rearranging a few spaces at a time settles most trips, which would hide a slip in the searches
 // that rule plans out. So these tests call those by themselves.
-fn puzzle_of(trip: Trip, kind: Kind) -> Puzzle { pose_puzzle(trip, kind, form_parties(trip, kind)) }
-
 test "some of a retreat's bookings are only called too few when the model agrees" {
   set_time_limit(120s)
   (seed, kind) = (u64(each(0..400)), each(Kind.all))

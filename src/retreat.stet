@@ -101,8 +101,7 @@ pub fn settle(trip: Trip, effort: Size = default_effort) -> Settlement {
   }
 
   mistakes.refuse_mistakes(trip)
-  rooms = regroup.regroup(trip, :room, effort)
-  vans = regroup.regroup(trip, :van, effort)
+  (rooms, vans) = regroup.regroup_both(trip, effort)
   if bill.discounts_exceed_costs(trip) { fail Mistake.discounts_above_costs }
   lines = bill.itemize(trip, Remaining {
     guests: trip.guests.count(guest => guest.status is not :withdrew),
@@ -125,7 +124,7 @@ pub fn settle(trip: Trip, effort: Size = default_effort) -> Settlement {
     vans: vans.placements,
     bill: lines,
     // No discount counts both rooms and vans, so the cheapest of each make the lowest bill.
-    bill_is_lowest: cost == 0 or (rooms.is_cheapest and vans.is_cheapest),
+    bill_is_lowest: cost == 0 or (rooms.plan.is_cheapest and vans.plan.is_cheapest),
   }
 }
 

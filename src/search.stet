@@ -20,20 +20,32 @@ pub data Plan {
   is_cheapest: Bool = false,  // It's known that no plan costs less.
 }
 
-// `effort` is about how many times the search may look at a party or a space.
-pub fn find_plan(puzzle: Puzzle, effort: Size) -> Plan {
+pub fn Plan.spaces(self) -> List<Size> {
+  @space_of.map(space => space else panic("everyone has a place"))
+}
+
+// `effort` is about how many times the search may look at a party or a space. If a plan that
+// places everyone is `known`, the result is no worse.
+pub fn find_plan(puzzle: Puzzle, effort: Size, known: Plan? = none) -> Plan {
   var placed = Search.new(puzzle)
   if placed.seating.unplaced > 0 { placed.run(effort) }
   if placed.seating.unplaced > 0 {
     match allotment.place_everyone(puzzle, effort) {
       :found(spaces) => for party, space in spaces { placed.seating.place(party, space) }
       :impossible => return Plan { ..placed.plan(), is_impossible: true }
-      :unknown => return placed.plan()
+      :unknown => placed.start_over((known else return placed.plan()).spaces())
     }
   }
 
   // Finding everyone a place doesn't use up the effort that's meant for saving money.
   var search = save_nearby(placed, effort)
+  if known is some(plan) {
+    var from_known = copy placed
+    from_known.start_over(plan.spaces())
+    from_known.run(effort)
+    if from_known.score() < search.score() { search = from_known }
+  }
+
   start = Priced { spaces: search.spaces(), cost: search.score().cost }
   outcome = cheapest.improve(puzzle, start, effort)
   if outcome.best != start {
@@ -52,6 +64,14 @@ pub fn find_plan(puzzle: Puzzle, effort: Size) -> Plan {
     ..search.plan(),
     is_cheapest: outcome.is_lowest and search.score().cost == outcome.best.cost,
   }
+}
+
+// Returns the cheapest plan in which nobody moves, or none if the bookings break the rules.
+pub fn unmoved_plan(puzzle: Puzzle) -> Plan? {
+  var search = Search.new(puzzle)
+  if search.seating.unplaced > 0 { return none }
+  search.start_over(search.spaces())
+  search.plan()
 }
 
 // Finds the savings that come from rearranging a few spaces at a time. On a large trip, they may be
@@ -104,9 +124,7 @@ fn Search.plan(self) -> Plan {
   Plan { space_of: @seating.space_of, is_kept: @seating.is_kept }
 }
 
-fn Search.spaces(self) -> List<Size> {
-  @seating.space_of.map(space => space else panic("everyone has a place"))
-}
+fn Search.spaces(self) -> List<Size> { @plan().spaces() }
 
 // Spaces that save the most for each place come first, and among those the emptiest.
 fn order_to_try(puzzle: Puzzle) -> List<Size> {
