@@ -1,5 +1,6 @@
 // Settles trips whose discounts are worth more than the costs that they apply to.
-import ./drawn { drawn_retreat, with_an_extra, with_large_discounts }
+import random
+import ./drawn { drawn_retreat, plain_retreat, with_an_extra, with_large_discounts }
 import ./mistakes { Mistake }
 import ./model
 import ./retreat { settle }
@@ -209,5 +210,31 @@ test "however little the effort, only a lower bill keeps an empty booking or mov
     released = empty.filter(place => place.is_released).map(place => place.name)
     kept = empty.filter(place => not place.is_released).map(place => place.name)
     expect subsets(kept)[1..].all(more => model.bill_without(trip, released + more) > cost)
+  }
+}
+
+// Adds a voucher that's worth from the lowest bill to the bill with nothing released.
+fn with_just_enough_off(trip: Trip, seed: u64) -> Trip {
+  var rng = random.new(~seed)
+  (low, high) = (model.lowest_bill(trip), model.bill_without(trip, []))
+  voucher = off(Money.units(rng.between(low.units, high.units)), :guests, minimum: 0)
+  Trip { ..trip, discounts: trip.discounts + [voucher] }
+}
+
+test "rooms and vans together reach a bill of zero with the fewest moves, and then keep the fewest" {
+  set_time_limit(120s)
+  seed = u64(each(0..1000))
+  var trip = plain_retreat(seed, most: 6)
+  if seed % 2 == 0 {
+    trip.discounts = [off(300, :rooms, minimum: 3), off(150, :vans, minimum: 2)]
+  }
+
+  trip = with_just_enough_off(trip, seed)
+  if is_refused(trip) { return }
+  settlement = settle(trip)
+  expect model.best_outcome(trip) == model.Outcome {
+    bill: settlement.ledger.vendor_costs,
+    moves: settlement.moves.size,
+    kept: (settlement.rooms + settlement.vans).count(place => not place.is_released),
   }
 }

@@ -1,7 +1,9 @@
 // Draws retreats at random, to compare with `model`.
 import random
 import ./samples { book_family, booking, guest, march, replaced_by, rooms_of, trip_with }
-import ./trip { Amount, Booking, Counted, Deadline, Discount, Extra, Money, Per, Status, Trip }
+import ./trip {
+  Amount, Booking, Counted, Deadline, Discount, Extra, Guest, Money, Per, Status, Trip,
+}
 
 fn drawn_booking(edit rng: random.Rng, name: Str, is_priced_by_the_bed: Bool) -> Booking {
   capacity = rng.between(1, 8)
@@ -138,6 +140,25 @@ pub fn feuding_camp(seed: u64, most_pairs: Int, most_rooms: Int = 20) -> Trip {
     (one, other) = (rng.below(planned.size), rng.below(planned.size))
     if planned[one] == planned[other] { continue }
     trip.keep_apart.push([trip.families[one][0], trip.families[other][0]])
+  }
+
+  trip
+}
+
+// Up to `most` rooms and as many vans, whose guests may all share with each other. Its bookings
+// keep the rules.
+pub fn plain_retreat(seed: u64, most: Int) -> Trip {
+  var rng = random.new(seed), trip = Trip { ..trip_with([], []), settled_on: march(8) }
+  trip.rooms =
+    List.filled_by(rng.between(2, most), at => drawn_booking(edit rng, "Room {at}", false))
+  trip.vans = List.filled_by(rng.between(2, most), at => drawn_booking(edit rng, "Van {at}", false))
+  var seats = trip.vans.flat_map(van => List.filled(van.capacity, copy van.name))
+  rng.shuffle(edit seats)
+  for room in trip.rooms {
+    for bed in 0..room.capacity {
+      status: Status = if rng.below(2) == 0 { :withdrew } else { :attending }
+      trip.guests.push(Guest { ..guest("{room.name}.{bed}", room.name, status), van: seats.pop() })
+    }
   }
 
   trip

@@ -137,6 +137,38 @@ pub fn lowest_cost(trip: Trip, kind: Kind) -> Money? {
   try costs.min()
 }
 
+pub data Outcome { bill: Money, moves: Int, kept: Int }
+
+pub Outcome is Ordered
+
+// Tries every set of rooms with every set of vans. The bookings have to keep the rules, and anyone
+// may share with anyone, so just those whose booking is released have to move.
+pub fn best_outcome(trip: Trip) -> Outcome {
+  (rooms, vans) = (outcomes(trip, :room), outcomes(trip, :van))
+  rooms
+      .flat_map(room => vans.map(van => Outcome {
+        bill: bill_with(trip, room.bill + van.bill),
+        moves: room.moves + van.moves,
+        kept: room.kept + van.kept,
+      }))
+      .min()
+    else panic("everything can be kept")
+}
+
+fn outcomes(trip: Trip, kind: Kind) -> List<Outcome> {
+  (bookings, going) = (bookings_of(trip, kind), people(trip, kind))
+  var found = List<Outcome>()
+  for set in 0..1 << bookings.size {
+    kept =
+      List.filled_by(bookings.size, at => at).filter(at => is_in(set, at)).map(at => bookings[at])
+    if kept.sum(booked => Int(booked.capacity)) < going.size { continue }
+    moves = going.count(person => kept.all(booked => booked.name != person.booked))
+    found.push(Outcome { bill: cost_of_keeping(trip, kind, set), moves, kept: kept.size })
+  }
+
+  found
+}
+
 // Returns the whole bill if just the rooms and vans with these names are released.
 pub fn bill_without(trip: Trip, released: [Text]) -> Money {
   bill_with(trip, Kind.all.sum(kind => {

@@ -25,17 +25,54 @@ pub fn spend(cheapest: Sides, covered: Money, effort: Size) -> Sides {
   require cost_of(cheapest) <= covered
 
   unmoved = arrays.map(cheapest, side => side.unmoved())
-  var best = if cost_of(unmoved) <= covered { unmoved } else { cheapest }
+  start = if cost_of(unmoved) <= covered { unmoved } else { cheapest }
+  var best = try_splits(cheapest, start, covered, effort)
+
+  // If the effort ran out, one side may still be saving more than the other needs it to.
   loop {
     var has_improved = false
     for at in 0..2 {
-      eased = best[at].within(covered - best[1 - at].cost(), effort)
+      eased = best[at].within(covered - best[1 - at].cost(), 0)
       if eased.upheaval() < best[at].upheaval() { (best[at], has_improved) = (eased, true) }
     }
 
     if not has_improved { return best }
   }
 }
+
+// Returns `best`, or better plans for some way to split `covered` between the sides. They take
+// turns to spend all that the other can spare, and then the other is allowed a cent more than that
+// left it. So the splits are gone through from both ends, until none that's left can be better.
+fn try_splits(cheapest: Sides, take best: Sides, covered: Money, effort: Size) -> Sides {
+  // In the splits that are left, each side is allowed at least so much, and has at least so much
+  // upheaval.
+  var allowed = arrays.map(cheapest, side => side.cost())
+  var least = [Upheaval { moves: 0, kept: 0 }; 2]
+  var left: Int = effort, turn = 0
+  one_sweep = cheapest.sum(side => side.puzzle.spaces.size * side.puzzle.parties.size)
+  while allowed.sum() <= covered and total(least) < upheaval_of(best) {
+    share = left / 8
+    if turn >= 2 and share <= one_sweep { break }
+    (first, other) = (turn % 2, 1 - turn % 2)
+    var tried = copy cheapest
+    tried[first] = cheapest[first].within(covered - allowed[other], share)
+    rest = covered - tried[first].cost()
+    tried[other] = cheapest[other].within(rest, share)
+    allowed[other] = rest + 0.01
+    least[first] = tried[first].upheaval()
+    if upheaval_of(tried) < upheaval_of(best) { best = tried }
+    left -= share
+    turn += 1
+  }
+
+  best
+}
+
+fn total(parts: [Upheaval]) -> Upheaval {
+  Upheaval { moves: parts.sum(part => part.moves), kept: parts.sum(part => part.kept) }
+}
+
+fn upheaval_of(sides: Sides) -> Upheaval { total(sides.map(side => side.upheaval())) }
 
 pub fn cost_of(sides: Sides) -> Money { sides.sum(side => side.cost()) }
 
