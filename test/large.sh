@@ -36,3 +36,13 @@ expect_count 1872 ' room .* -> '
 expect_count 1872 ' van .* -> '
 expect_count 0 'cheaper plan'
 expect_count 2500 ' withdrew .* 149\.76 '
+
+# With this voucher, 700 releases bring the bill to zero. A room takes three moves and a van six, so
+# all 624 rooms go, and only 76 vans.
+voucher='{"name": "Voucher", "counts": "guests", "minimum": 1, "off_once": 1220000}'
+sed "s/^{/{\"discounts\": [$voucher], /" trip.json | "$PROGRAM" > report
+expect_count 624 '^  R.*(release)'
+expect_count 76 '^  V.*(release)'
+expect_count 2328 ' -> '
+expect_count 0 'cheaper plan'
+expect_count 1 '^  Total  *280,000\.00  *0\.00$'
