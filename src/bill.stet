@@ -71,10 +71,18 @@ pub fn covered_by_guest_discounts(trip: Trip) -> Money {
 
 // There's a line for everything that was booked, at the vendor's terms for what's left of the trip.
 pub spec fn is_itemized(lines: [Line], trip: Trip, remaining: Remaining) -> Bool {
+  first_discount = trip.rooms.size + trip.vans.size + trip.extras.size
+  lines.size == first_discount + trip.discounts.size
+    and lists_the_costs(lines[..first_discount], trip, remaining)
+    and every at in 0..trip.discounts.size {
+      lines[first_discount + at].is_for_discount(at, lines[..first_discount], trip, remaining)
+    }
+}
+
+spec fn lists_the_costs(lines: [Line], trip: Trip, remaining: Remaining) -> Bool {
   first_van = trip.rooms.size
   first_extra = first_van + trip.vans.size
-  first_discount = first_extra + trip.extras.size
-  lines.size == first_discount + trip.discounts.size
+  lines.size == first_extra + trip.extras.size
     and remaining.released_rooms.size == trip.rooms.size
     and remaining.released_vans.size == trip.vans.size
     and (every at, room in trip.rooms {
@@ -83,11 +91,8 @@ pub spec fn is_itemized(lines: [Line], trip: Trip, remaining: Remaining) -> Bool
     and (every at, van in trip.vans {
       lines[first_van + at].is_for_booking(:van, van, remaining.released_vans[at], trip)
     })
-    and (every at, extra in trip.extras {
+    and every at, extra in trip.extras {
       lines[first_extra + at].is_for_extra(extra, trip, remaining.guests)
-    })
-    and every at in 0..trip.discounts.size {
-      lines[first_discount + at].is_for_discount(at, lines[..first_discount], trip, remaining)
     }
 }
 
@@ -137,18 +142,28 @@ spec fn usable(at: Int, costs: [Line], trip: Trip, remaining: Remaining, column:
 
   discount = trip.discounts[at]
   count = number_of(discount.counts, trip, remaining, column)
-  limit = match discount.counts {
+  limit = limit_on(discount.counts, costs, trip, remaining, column)
+  min(
+    earned(discount, count),
+    max(limit - earned_by(trip.discounts[..at], discount.counts, count), 0),
+  )
+}
+
+// The most that the discounts of one kind take off together.
+spec fn limit_on(
+  counted: Counted,
+  costs: [Line],
+  trip: Trip,
+  remaining: Remaining,
+  column: Column,
+) -> Money {
+  match counted {
     :rooms => charged_for(costs, :room, column)
     :vans => charged_for(costs, :van, column)
     :guests => after_discounts(:room, costs, trip, remaining, column)
       + after_discounts(:van, costs, trip, remaining, column)
       + charged_for(costs, :extra, column)
   }
-
-  min(
-    earned(discount, count),
-    max(limit - earned_by(trip.discounts[..at], discount.counts, count), 0),
-  )
 }
 
 // What the rooms or the vans cost, once their own discounts have come off.
@@ -189,9 +204,11 @@ pub spec fn earned_by_keeping(trip: Trip, kind: Kind, count: Int) -> Money {
 // No vendor pays toward another's bill, or pays the group. This goes by the lines alone, and not by
 // any discount's terms.
 pub spec fn keeps_discounts_within_costs(lines: [Line], trip: Trip, column: Column) -> Bool {
-  lines.size >= trip.discounts.size
-    and taken_off(lines, trip.discounts, :rooms, column) <= charged_for(lines, :room, column)
-    and taken_off(lines, trip.discounts, :vans, column) <= charged_for(lines, :van, column)
+  first_discount = lines.size - trip.discounts.size
+  if first_discount < 0 { return false }
+  (costs, discounts) = (lines[..first_discount], lines[first_discount..])
+  taken_off(discounts, trip, :rooms, column) <= charged_for(costs, :room, column)
+    and taken_off(discounts, trip, :vans, column) <= charged_for(costs, :van, column)
     and lines.sum(line => line.amount(column)) >= 0
 }
 
@@ -199,20 +216,63 @@ spec fn charged_for(lines: [Line], item: Item, column: Column) -> Money {
   lines.sum(line => if line.item == item { line.amount(column) } else { 0 })
 }
 
-// The discounts' lines come last.
-spec fn taken_off(lines: [Line], discounts: [Discount], counted: Counted, column: Column) -> Money {
-  require lines.size >= discounts.size
+// The lines are those of the trip's first discounts.
+spec fn taken_off(lines: [Line], trip: Trip, counted: Counted, column: Column) -> Money {
+  require lines.size <= trip.discounts.size
 
-  first = lines.size - discounts.size
-  range_list(0, discounts.size)
-    .sum(at => if discounts[at].counts == counted { -lines[first + at].amount(column) } else { 0 })
+  range_list(0, lines.size)
+    .sum(at => if trip.discounts[at].counts == counted { -lines[at].amount(column) } else { 0 })
 }
 
 // Returns a line for each room, then each van, each extra and each discount.
 pub fn itemize(trip: Trip, remaining: Remaining) -> List<Line> {
   require remaining.released_rooms.size == trip.rooms.size
   require remaining.released_vans.size == trip.vans.size
+  proved require refunds_no_more_than_it_costs(trip)
   claim is_itemized(result, trip, remaining)
+  claim every column: Column { keeps_discounts_within_costs(result, trip, column) }
+
+  costs = cost_lines(trip, remaining)
+  as_booked = amounts_taken(costs, trip, remaining, :as_booked)
+  now = amounts_taken(costs, trip, remaining, :now)
+  var discounts = List<Line>()
+  for at, discount in trip.discounts {
+    invariant discounts.size == at
+    invariant every done in 0..at {
+      discounts[done].is_for_discount(done, costs, trip, remaining)
+    }
+
+    discounts.push(Line {
+      item: :discount,
+      name: discount.name,
+      as_booked: -as_booked[at],
+      now: -now[at],
+    })
+  }
+
+  prove (costs + discounts)[..costs.size] == costs
+  proof stays_within_costs(costs, discounts, trip, remaining, :as_booked)
+  proof stays_within_costs(costs, discounts, trip, remaining, :now)
+  costs + discounts
+}
+
+pub spec fn refunds_no_more_than_it_costs(trip: Trip) -> Bool {
+  (every room in trip.rooms { refund_on(trip.settled_on, room.deadlines) <= room.cost })
+    and (every van in trip.vans { refund_on(trip.settled_on, van.deadlines) <= van.cost })
+    and every extra in trip.extras { refund_on(trip.settled_on, extra.deadlines) <= extra.cost }
+}
+
+spec fn are_costs(lines: [Line]) -> Bool {
+  every line in lines {
+    line.item is not :discount and line.as_booked >= 0 and line.now >= 0
+  }
+}
+
+fn cost_lines(trip: Trip, remaining: Remaining) -> List<Line> {
+  require remaining.released_rooms.size == trip.rooms.size
+  require remaining.released_vans.size == trip.vans.size
+  proved require refunds_no_more_than_it_costs(trip)
+  claim lists_the_costs(result, trip, remaining) and are_costs(result)
 
   var lines = List<Line>()
   for at, room in trip.rooms {
@@ -224,18 +284,51 @@ pub fn itemize(trip: Trip, remaining: Remaining) -> List<Line> {
   }
 
   for extra in trip.extras { lines.push(extra_line(trip, extra, remaining.guests)) }
-  as_booked = amounts_taken(lines, trip, remaining, :as_booked)
-  now = amounts_taken(lines, trip, remaining, :now)
-  for at, discount in trip.discounts {
-    lines.push(Line {
-      item: :discount,
-      name: discount.name,
-      as_booked: -as_booked[at],
-      now: -now[at],
-    })
+  lines
+}
+
+// The discounts of one kind take off what they earn or their limit, whichever is less.
+proof fn adds_up(costs: [Line], lines: [Line], trip: Trip, remaining: Remaining, column: Column) {
+  require are_costs(costs) and lines.size <= trip.discounts.size
+  require every at, line in lines { line.is_for_discount(at, costs, trip, remaining) }
+  claim every counted: Counted {
+    count = number_of(counted, trip, remaining, column)
+    taken_off(lines, trip, counted, column) == min(
+      limit_on(counted, costs, trip, remaining, column),
+      earned_by(trip.discounts[..lines.size], counted, count),
+    )
   }
 
-  lines
+  claim -lines.sum(line => line.amount(column))
+    == taken_off(lines, trip, :guests, column)
+      + taken_off(lines, trip, :rooms, column)
+      + taken_off(lines, trip, :vans, column)
+
+  if lines.size > 0 {
+    adds_up(costs, lines[..lines.size - 1], trip, remaining, column)
+  }
+}
+
+proof fn stays_within_costs(
+  costs: [Line],
+  discounts: [Line],
+  trip: Trip,
+  remaining: Remaining,
+  column: Column,
+) {
+  require are_costs(costs) and discounts.size == trip.discounts.size
+  require every at, line in discounts { line.is_for_discount(at, costs, trip, remaining) }
+  claim keeps_discounts_within_costs(costs + discounts, trip, column)
+
+  adds_up(costs, discounts, trip, remaining, column)
+  prove costs.sum(line => line.amount(column))
+    == charged_for(costs, :room, column)
+      + charged_for(costs, :van, column)
+      + charged_for(costs, :extra, column)
+  prove (costs + discounts)[..costs.size] == costs
+    and (costs + discounts)[costs.size..] == discounts
+  prove trip.discounts[..discounts.size] == trip.discounts
+  prove costs.sum(line => line.amount(column)) + discounts.sum(line => line.amount(column)) >= 0
 }
 
 fn booking_line(item: Item, booking: Booking, is_released: Bool, date: time.Date) -> Line {
@@ -258,6 +351,7 @@ fn extra_line(trip: Trip, extra: Extra, attending: Size) -> Line {
 
 // Returns what each discount really takes off the `costs`, in one column of the bill.
 fn amounts_taken(costs: [Line], trip: Trip, remaining: Remaining, column: Column) -> List<Money> {
+  proved require are_costs(costs)
   claim result.size == trip.discounts.size
     and every at, amount in result { amount == usable(at, costs, trip, remaining, column) }
 
@@ -268,8 +362,16 @@ fn amounts_taken(costs: [Line], trip: Trip, remaining: Remaining, column: Column
   var for_guests = max(for_rooms - face_value(trip.discounts, :rooms, counts.rooms), 0)
     + max(for_vans - face_value(trip.discounts, :vans, counts.vans), 0)
     + subtotal(costs, :extra, column)
+  spec start = (for_rooms, for_vans, for_guests)
   var amounts = List<Money>()
-  for discount in trip.discounts {
+  for at, discount in trip.discounts {
+    invariant amounts.size == at
+      and every done, amount in amounts { amount == usable(done, costs, trip, remaining, column) }
+    invariant for_rooms == max(start.0 - earned_by(trip.discounts[..at], :rooms, counts.rooms), 0)
+    invariant for_vans == max(start.1 - earned_by(trip.discounts[..at], :vans, counts.vans), 0)
+    invariant for_guests
+      == max(start.2 - earned_by(trip.discounts[..at], :guests, counts.guests), 0)
+
     edit left = match discount.counts {
       :guests => for_guests
       :rooms => for_rooms
