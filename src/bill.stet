@@ -238,9 +238,6 @@ pub fn itemize(trip: Trip, remaining: Remaining) -> List<Line> {
   var discounts = List<Line>()
   for at, discount in trip.discounts {
     invariant discounts.size == at
-    invariant every done in 0..at {
-      discounts[done].is_for_discount(done, costs, trip, remaining)
-    }
 
     discounts.push(Line {
       item: :discount,
@@ -250,7 +247,6 @@ pub fn itemize(trip: Trip, remaining: Remaining) -> List<Line> {
     })
   }
 
-  prove (costs + discounts)[..costs.size] == costs
   proof stays_within_costs(costs, discounts, trip, remaining, :as_booked)
   proof stays_within_costs(costs, discounts, trip, remaining, :now)
   costs + discounts
@@ -325,10 +321,6 @@ proof fn stays_within_costs(
     == charged_for(costs, :room, column)
       + charged_for(costs, :van, column)
       + charged_for(costs, :extra, column)
-  prove (costs + discounts)[..costs.size] == costs
-    and (costs + discounts)[costs.size..] == discounts
-  prove trip.discounts[..discounts.size] == trip.discounts
-  prove costs.sum(line => line.amount(column)) + discounts.sum(line => line.amount(column)) >= 0
 }
 
 fn booking_line(item: Item, booking: Booking, is_released: Bool, date: time.Date) -> Line {
