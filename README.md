@@ -29,8 +29,8 @@ the library and the JSON, the settlement's `bill_is_lowest` is then false.
       A cheaper plan may exist. A larger --effort searches further.
 
 It exits with 0 for a settlement, even one with that line or a deficit. It exits with 1 if the
-entries contradict each other, the discounts come to more than the costs or someone isn't placed, 2
-if the input can't be read, and 3 if output was lost.
+entries contradict each other, the discounts at face value come to more than all the costs as booked
+or someone isn't placed, 2 if the input can't be read, and 3 if output was lost.
 
 When someone isn't placed, nothing is settled, and there are two refusals. Each names who was left
 over. A program can tell them apart by the library's failure, or by how standard error begins.
@@ -96,7 +96,12 @@ On such a trip, or a larger one, the search may stop with the best plan so far a
 false. A larger `--effort N` then searches further. 10,000 guests take a few seconds. Beyond that,
 the time grows with the square of their number, whatever the effort.
 
-Among plans with that bill, it makes as few moves as it readily can.
+A discount only counts as far as it can be used. Those on rooms take off no more than the rooms
+cost, and the same goes for vans. Those on guests then take off no more than what's left of the
+bill, which stops at 0.00.
+
+Among plans with the lowest bill, it makes as few moves as it readily can. So once the bill is 0.00,
+nobody moves to save more.
 
 The bill is then covered in this order:
 
@@ -126,6 +131,9 @@ that end in a settlement or a refusal. That it doesn't panic, overflow or run on
 - The bill has a line for each room, van, extra and discount, at the vendor's terms. Only a booking
   that's released and empty, or an extra that's no longer needed, earns a refund, which is that of
   the best deadline that hasn't passed. No discount counts below its minimum (rule 6).
+- The discounts on rooms take off no more than the rooms cost, nor those on vans more than the vans,
+  and the bill isn't below zero, as booked or now (rule 10). Each takes off all that it earns, as
+  far as those entered before it have left any of its limit.
 - Those who withdrew all lose the same, as far as they've paid. That's at most the price less an
   equal part, in whole cents, of any fall in the bill. It's just that if there's a surcharge, a draw
   on the fund or a deficit. While they lose anything or anyone is surcharged, less than a cent for
@@ -137,7 +145,8 @@ that end in a settlement or a refusal. That it doesn't panic, overflow or run on
 
 It's also proved that a trip is refused for its price, a name, a family, a list to keep apart or a
 refund above its cost only when its entries do contradict each other, and that such a trip is never
-settled.
+settled. A trip is refused for its discounts only when, at face value, they come to more than all
+its costs as booked, which no withdrawal changes (rule 11). Such a trip is never settled either.
 
 **Checked on every call** (rules 1 to 3): no family is split, no room or van is overfilled or used
 after its release, no sharing restriction is broken, and everyone who attends has one bed, and one
@@ -161,15 +170,16 @@ guests' entries for itself. That the search's plans pass it is only tested.
   families in larger rooms are compared with the last model at 10 rooms, or at 6 if many are kept
   apart. Others, of up to 20 large rooms or with long lists, are built around a known plan. They
   all settle, but their bills aren't compared with a model's. Above 20 rooms, the bill is only
-  compared with the known best in like rooms, for up to 10,000 guests.
+  compared with the known best in like rooms, for up to 10,000 guests. Discounts that outgrow their
+  costs, of every kind, are compared with the first model.
 - That a search gives the same verdict when it has to forget what it has seen. The tests let it
   remember just a few states.
 - That the order of entry changes neither the bill nor anyone's share.
 - The number of moves. It matches brute force on up to four rooms and six families or single
-  guests, and the known best on those 10,000. On other trips, even ordinary ones, a plan with the
-  same bill may have fewer.
-- That an empty room is only kept for a saving, and that rooms whose bookings keep the rules are
+  guests, and the known best on those 10,000. Where a voucher brings the bill to zero, it matches a
+  model on up to six rooms and six vans of single guests who may all share. On other trips, even
+  ordinary ones, a plan with the same bill may have fewer.
+- That an empty room or van is only kept for a lower bill, and that bookings that keep the rules are
   only regrouped for one, however little the effort.
-- Whom or what a refusal names, and refusing amounts that are too large. A bill is proved never to
-  be negative, but that no other is refused for its discounts is only tested.
+- Whom or what a refusal names, and refusing amounts that are too large.
 - Reading and writing the JSON, the report and the exit codes.

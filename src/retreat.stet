@@ -123,7 +123,7 @@ pub fn settle(trip: Trip, effort: Size = default_effort) -> Settlement {
     rooms: rooms.placements,
     vans: vans.placements,
     bill: lines,
-    // No discount counts both rooms and vans, so the cheapest of each make the lowest bill.
+    // No bill is below zero. Above it, the cheapest rooms and the cheapest vans make the lowest.
     bill_is_lowest: cost == 0 or (rooms.plan.is_cheapest and vans.plan.is_cheapest),
   }
 }
