@@ -114,6 +114,22 @@ pub fn settle(trip: Trip, effort: Size = default_effort) -> Settlement {
     == rooms.placements.count(room => not room.is_released)
   prove vans.placements.map(van => van.is_released).count(is_released => not is_released)
     == vans.placements.count(van => not van.is_released)
+
+  // Each line is backed by the entry at its own position.
+  spec first_discount = trip.rooms.size + trip.vans.size + trip.extras.size
+  prove every at in 0..first_discount { lines[at].item is not :discount }
+  prove every at, discount in trip.discounts {
+    line = lines[first_discount + at]
+    line.item is :discount
+      and line.name == discount.name
+      and (line.now == 0
+        or discount.minimum <= match discount.counts {
+          :guests => trip.guests.count(guest => guest.status is not :withdrew)
+          :rooms => rooms.placements.count(room => not room.is_released)
+          :vans => vans.placements.count(van => not van.is_released)
+        })
+  }
+
   as_booked = lines.sum(line => line.as_booked)
   cost = lines.sum(line => line.now)
   Settlement {

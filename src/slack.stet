@@ -2,7 +2,6 @@
 //
 // The bill is then zero for any plans whose rooms and vans together cost no more than those
 // discounts cover. So the two are no longer independent: each may cost what the other leaves.
-import arrays
 import ./allotment
 import ./search { Plan }
 import ./seating { Puzzle }
@@ -24,7 +23,7 @@ Upheaval is Ordered
 pub fn spend(cheapest: Sides, covered: Money, effort: Size) -> Sides {
   require cost_of(cheapest) <= covered
 
-  unmoved = arrays.map(cheapest, side => side.unmoved())
+  unmoved = [cheapest[0].unmoved(), cheapest[1].unmoved()]
   start = if cost_of(unmoved) <= covered { unmoved } else { cheapest }
   var best = try_splits(cheapest, start, covered, effort)
 
@@ -46,7 +45,7 @@ pub fn spend(cheapest: Sides, covered: Money, effort: Size) -> Sides {
 fn try_splits(cheapest: Sides, take best: Sides, covered: Money, effort: Size) -> Sides {
   // In the splits that are left, each side is allowed at least so much, and has at least so much
   // upheaval.
-  var allowed = arrays.map(cheapest, side => side.cost())
+  var allowed = cheapest.map(side => side.cost())
   var least = [Upheaval { moves: 0, kept: 0 }; 2]
   var left: Int = effort, turn = 0
   one_sweep = cheapest.sum(side => side.puzzle.spaces.size * side.puzzle.parties.size)
