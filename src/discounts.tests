@@ -195,8 +195,32 @@ test "however little the effort, only a lower bill keeps an empty booking or mov
   set_time_limit(120s)
   seed = u64(each(0..1500))
   trip = with_large_discounts(with_an_extra(drawn_retreat(seed), seed), seed, Counted.all)
-  if is_refused(trip) { return }
+  if not is_refused(trip) { expect_nothing_needless(trip) }
+}
 
+// Each spare booking earns more than it costs, so the rooms and the vans both have a use for what
+// the voucher covers, and either could leave the other needing a move.
+test "spare rooms and vans are kept for their discounts just as far as the voucher needs them" {
+  set_time_limit(120s)
+  seed = u64(each(0..300))
+  var trip = plain_retreat(seed, most: 4)
+  for at in 0..3 {
+    trip.rooms.push(booking("Spare room {at}", 1, 10))
+    trip.vans.push(booking("Spare van {at}", 1, 10))
+  }
+
+  trip.discounts = [Counted.rooms, Counted.vans].map(counts => Discount {
+    name: "Block",
+    counts,
+    minimum: 1,
+    off_each: 60,
+  })
+
+  trip = with_just_enough_off(trip, seed)
+  if not is_refused(trip) { expect_nothing_needless(trip) }
+}
+
+fn expect_nothing_needless(trip: Trip) {
   in_use = Kind.all.flat_map(kind => trip.travelers(kind).map(traveler => traveler.booked))
   unused = (trip.rooms + trip.vans).map(booked => booked.name).filter(name => not in_use.has(name))
   unmoved = subsets(unused).map(released => model.bill_without(trip, released)).min()
