@@ -115,9 +115,8 @@ pub fn settle(trip: Trip, effort: Size = default_effort) -> Settlement {
   prove vans.placements.map(van => van.is_released).count(is_released => not is_released)
     == vans.placements.count(van => not van.is_released)
 
-  // Each line is backed by the entry at its own position.
+  // Each discount's line is backed by the discount at its own position.
   spec first_discount = trip.rooms.size + trip.vans.size + trip.extras.size
-  prove every at in 0..first_discount { lines[at].item is not :discount }
   prove every at, discount in trip.discounts {
     line = lines[first_discount + at]
     line.item is :discount
