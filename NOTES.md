@@ -8,15 +8,21 @@ None.
 2. No room or van is overfilled, and everyone still attending keeps a bed, and a seat if they had one.
 3. Nobody is made to share against a sharing restriction.
 4. Nobody still attending pays more than the promised ceiling.
-5. Payments and subsidy equal vendor costs, refunds and leftover funds to the cent, and any deficit
-   is stated.
+5. Over all rounds, payments and subsidy equal vendor costs, refunds and leftover funds to the cent,
+   and any deficit is stated.
 6. The trip only counts on money that it can really get: nothing back from a vendor after the
    deadline, no discount below its minimum, and no more than the hardship fund holds.
-7. Someone who withdrew is never asked for more, and never gets back more than they paid.
-8. A trip is only called impossible when there's no way to place everyone.
-9. A bill is only called the lowest when no plan within the rules costs less.
+7. Someone who withdrew is never asked for more, or to return a refund. Over all rounds, nobody gets
+   back more than they paid.
+8. A trip is only called impossible when there's no way to place everyone in the bookings that are
+   left.
+9. A bill is only called the lowest when no plan within the rules, in the bookings that are left,
+   costs less.
 10. No discount takes off more than the costs that it applies to, and no bill is below zero.
 11. Withdrawals never get a trip refused for its discounts.
+12. A room or van that was released is never used again.
+13. Nothing is refunded twice. Where the bill was the lowest, settling the `--next` trip, that day or
+    later, moves nobody, refunds nothing and changes nobody's share.
 
 ## Other rules
 ### Decided by the owner
@@ -31,8 +37,18 @@ None.
 - A guest who sends a substitute only gets their money back as far as the substitute has paid the
   trip. The rest stays on the place, for the two of them to settle.
 - Money comes before moves. Among plans that cost the same, fewer moves win.
-- Each settlement starts from the bookings as they're entered, and cancels on one date. Nothing
-  remembers an earlier round of withdrawals.
+- Each settlement starts from the trip as it's entered, which is the only record of earlier rounds.
+  The bill as booked is still the original trip, and savings are measured from it.
+- A room or van that was released keeps the refund of that day, and counts toward no discount now.
+  Anyone attending who's still entered in it is moved.
+- An extra per guest is refunded as of each guest's own withdrawal.
+- Each rule about payments goes by what the trip still holds of someone's: `paid` less `refunded`.
+- The savings are shared equally among all who withdrew in any round, so a later saving can add to
+  an earlier refund. But someone from an earlier round keeps what they've had, which is the price
+  less what the trip still holds of theirs. If that's more than the equal part, the others share
+  whatever savings remain.
+- The surcharge, the draw on the fund and the deficit are totals for all rounds, as are
+  `hardship_fund` and the ceiling.
 - The discounts on rooms together take off no more than the rooms cost, after any refunds for those
   released, and the same goes for vans. The discounts on guests then take off no more than what's
   left of the whole bill. Those that meet one limit are taken in the order of entry, and each line
@@ -60,7 +76,13 @@ None.
   entered, so it's nothing if they're below its minimum.
 - The report marks a discount as lost if it took something off as booked and takes nothing now,
   whether it's below its minimum or has no costs left to come off.
-- An extra that's per trip is only canceled if nobody attends.
+- An extra that's per trip is only canceled if nobody attends, and then as of the latest withdrawal.
+- What a released room or van still costs is part of the limit on discounts, in whichever round it
+  was released. Otherwise the bill would rise from one round to the next with nothing changed.
+- Once those who've had more than the equal part are set aside, the others' part is smaller. Anyone
+  from an earlier round who's had more than that is set aside too, and so on.
+- `--next` prints JSON, with or without `--json`, and writes out the amounts and lists that were left
+  to their defaults. Those who withdrew stay entered in the room and van that they had.
 - A booking that already breaks a rule, such as an overfull room or a family in two rooms, is put
   right by moves. If that can't be done, nothing is settled, and the message names who has no place.
 - A refusal names those who were left over when everyone else was kept near their booking. Others
@@ -79,4 +101,5 @@ None.
 - Equal parts are whole cents, rounded in the trip's favor. The odd cents are left over, and so is
   any surplus once those who withdrew are refunded in full.
 - An amount is from 0.00 to 1,000,000,000.00, so that totals can't overflow. A trip is refused if
-  its price is above its ceiling, or a refund is above its cost.
+  its price is above its ceiling, a refund is above its cost, a release or a withdrawal is dated
+  after `settled_on`, or someone's `refunded` is above their `paid`.
