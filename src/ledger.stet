@@ -11,33 +11,45 @@ pub data Ledger {
   subsidy: Money,  // The draw on the hardship fund.
   deficit: Money,
   vendor_costs: Money,
-  refunds: Money,
+  refunded: Money,  // What was paid back before this round.
+  refunds: Money,   // What's to be paid back now.
   leftover: Money,
 }
 
 // `share` is what the trip costs this person in the end, once `refund` or `due` has changed hands.
-pub data Account { name: Text, role: Role, paid: Money, share: Money, refund: Money, due: Money }
+pub data Account {
+  name: Text,
+  role: Role,
+  paid: Money,
+  refunded: Money,
+  share: Money,
+  refund: Money,
+  due: Money,
+}
 
 pub type Role = attending | substitute | replaced | withdrew
 
 // Money in equals money out, and each total is the sum of the accounts.
 pub spec fn Ledger.balances(self) -> Bool {
-  @paid + @due + @subsidy + @deficit == @vendor_costs + @refunds + @leftover
+  @paid + @due + @subsidy + @deficit == @vendor_costs + @refunded + @refunds + @leftover
     and @paid == @accounts.sum(account => account.paid)
     and @due == @accounts.sum(account => account.due)
+    and @refunded == @accounts.sum(account => account.refunded)
     and @refunds == @accounts.sum(account => account.refund)
     and @subsidy >= 0
     and @deficit >= 0
     and @leftover >= 0
 }
 
+spec fn Account.held(self) -> Money { @paid - @refunded }
+
 // What a person is out of pocket in the end.
-pub spec fn Account.outlay(self) -> Money { @paid + @due - @refund }
+pub spec fn Account.outlay(self) -> Money { @held() + @due - @refund }
 
 pub spec fn Account.is_fair(self, ceiling: Money) -> Bool {
   0 <= @outlay() <= ceiling
     and @share == @outlay()
-    and 0 <= @refund <= @paid
+    and 0 <= @refund <= @held()
     and @due >= 0
     and (@due == 0 or @refund == 0)
     and if @role is :withdrew | :replaced { @due == 0 }
@@ -53,17 +65,18 @@ pub spec fn Ledger.spares_the_fund(self, trip: Trip) -> Bool {
     and if @subsidy + @deficit > 0 { @leftover == 0 and (is_at_ceiling or nobody_attends) }
 }
 
-// Those who withdrew bear the same loss, as far as they've paid. It's no more than what couldn't be
-// recovered of their price, and it's all of that if anyone else has to make up the bill.
+// Those who withdrew bear the same loss, as far as the trip holds their money. It's no more than
+// what couldn't be recovered of their price, and it's all of that if anyone else has to make up the
+// bill.
 pub spec fn Ledger.refunds_the_savings(self, trip: Trip, saved: Money) -> Bool {
   is_short = @surcharge + @subsidy + @deficit > 0
   every account in @accounts {
     if account.role is :withdrew {
-      most = min(account.paid, unrecovered(trip, saved))
+      most = min(account.held(), unrecovered(trip, saved))
       account.share <= most
         and (not is_short or account.share == most)
         and every other in @accounts {
-          if other.role is :withdrew and other.share < account.share { other.share == other.paid }
+          if other.role is :withdrew and other.share < account.share { other.share == other.held() }
         }
     }
   }
@@ -93,6 +106,11 @@ pub spec fn received(guest: Guest) -> Money {
   if guest.status is :replaced_by(substitute) { guest.paid + substitute.paid } else { guest.paid }
 }
 
+// What had been paid back of that before this round.
+pub spec fn returned(guest: Guest) -> Money {
+  guest.refunded + if guest.status is :replaced_by(substitute) { substitute.refunded } else { 0 }
+}
+
 // Where the account of the guest at this position is. A substitute's comes just after it.
 pub spec fn account_index(guests: [Guest], at: Int) -> Int {
   require 0 <= at <= guests.size
@@ -110,19 +128,20 @@ pub spec fn charges_each_place(accounts: [Account], guests: [Guest], price: Mone
 spec fn charges(accounts: [Account], at: Int, guest: Guest, price: Money) -> Bool {
   own = accounts.get(at) else return false
   match guest.status {
-    :attending => own.is_for(guest.name, :attending, guest.paid) and own.outlay() == price
-    :withdrew => own.is_for(guest.name, :withdrew, guest.paid)
-    :replaced_by(substitute) => own.is_for(guest.name, :replaced, guest.paid)
+    :attending =>
+      own.is_for(guest.name, :attending, guest.paid, guest.refunded) and own.outlay() == price
+    :withdrew => own.is_for(guest.name, :withdrew, guest.paid, guest.refunded)
+    :replaced_by(substitute) => own.is_for(guest.name, :replaced, guest.paid, guest.refunded)
       and accounts.get(at + 1) is some(next)
-      and next.is_for(substitute.name, :substitute, substitute.paid)
+      and next.is_for(substitute.name, :substitute, substitute.paid, substitute.refunded)
       and own.outlay() + next.outlay() == price
       // The guest gets back what the two have paid beyond the price, before the substitute does.
-      and own.refund == min(guest.paid, max(guest.paid + substitute.paid - price, 0))
+      and own.refund == min(own.held(), max(own.held() + next.held() - price, 0))
   }
 }
 
-spec fn Account.is_for(self, name: Str, role: Role, paid: Money) -> Bool {
-  @name == name and @role == role and @paid == paid
+spec fn Account.is_for(self, name: Str, role: Role, paid: Money, refunded: Money) -> Bool {
+  @name == name and @role == role and @paid == paid and @refunded == refunded
 }
 
 // What a guest and their substitute can count on when they look themselves up by name. This goes by
@@ -130,13 +149,13 @@ spec fn Account.is_for(self, name: Str, role: Role, paid: Money) -> Bool {
 pub spec fn keeps_promises_to(guest: Guest, accounts: [Account], ceiling: Money) -> Bool {
   every own in accounts {
     own.name != guest.name or match guest.status {
-      :attending => guest.paid + own.due - own.refund <= ceiling
-      :withdrew => own.due == 0 and 0 <= own.refund <= guest.paid
+      :attending => guest.paid - guest.refunded + own.due - own.refund <= ceiling
+      :withdrew => own.due == 0 and 0 <= own.refund <= guest.paid - guest.refunded
       :replaced_by(substitute) => own.due == 0
-        and 0 <= own.refund <= guest.paid
+        and 0 <= own.refund <= guest.paid - guest.refunded
         and every other in accounts {
           if other.name == substitute.name {
-            guest.paid - own.refund + substitute.paid + other.due - other.refund <= ceiling
+            received(guest) - returned(guest) - own.refund + other.due - other.refund <= ceiling
           }
         }
     }
@@ -146,8 +165,10 @@ pub spec fn keeps_promises_to(guest: Guest, accounts: [Account], ceiling: Money)
 // Shares out `cost`, the vendors' bill, which the withdrawals have lowered by `saved`.
 pub fn share_out(trip: Trip, cost: Money, saved: Money) -> Ledger {
   require trip.price <= trip.ceiling
+  proved require every guest in trip.guests { guest.is_refunded_within_payments() }
   claim result.balances() and result.vendor_costs == cost
   claim result.paid == trip.guests.sum(guest => received(guest))
+  claim result.refunded == trip.guests.sum(guest => returned(guest))
   claim every account in result.accounts { account.is_fair(trip.ceiling) }
   claim every account in result.accounts {
     if account.role is :attending { account.outlay() == trip.price + result.surcharge }
@@ -181,6 +202,7 @@ pub fn share_out(trip: Trip, cost: Money, saved: Money) -> Ledger {
     subsidy,
     deficit: max(uncovered - subsidy, 0),
     vendor_costs: cost,
+    refunded: accounts.sum(account => account.refunded),
     refunds: accounts.sum(account => account.refund),
     leftover: max(-uncovered, 0),
     accounts,
@@ -217,12 +239,16 @@ fn smallest_forfeit(guests: [Guest], gap: Money, largest: Money) -> Money {
 }
 
 spec fn total_kept(guests: [Guest], forfeit: Money) -> Money {
-  guests.sum(guest => if guest.status is :withdrew { min(guest.paid, forfeit) } else { 0 })
+  guests.sum(guest => if guest.status is :withdrew {
+    min(guest.paid - guest.refunded, forfeit)
+  } else {
+    0
+  })
 }
 
-// Nobody who withdrew is asked for more, so a forfeit only takes what they've already paid.
+// Nobody who withdrew is asked for more, so a forfeit only takes what the trip still holds.
 fn forfeited(guests: [Guest], forfeit: Money) -> Money {
-  guests.sum(guest => if guest.status is :withdrew { min(guest.paid, forfeit) } else { 0 })
+  guests.sum(guest => if guest.status is :withdrew { min(guest.held(), forfeit) } else { 0 })
 }
 
 // Lowering the forfeit by a cent gives back at most a cent to each guest who withdrew.
@@ -241,6 +267,7 @@ fn surcharge_for(shortfall: Money, attending: Size, limit: Money) -> Money {
 }
 
 fn open_accounts(guests: [Guest], terms: Terms) -> List<Account> {
+  proved require every guest in guests { guest.is_refunded_within_payments() }
   claim adds_up(result, guests, terms) and charges_each_place(result, guests, terms.price)
   claim every account in result { account.follows(terms) }
   claim if have_distinct_names(guests) {
@@ -275,7 +302,9 @@ fn open_accounts(guests: [Guest], terms: Terms) -> List<Account> {
 // and the forfeit of each that isn't.
 spec fn adds_up(accounts: [Account], guests: [Guest], terms: Terms) -> Bool {
   accounts.sum(account => account.paid) == guests.sum(guest => received(guest))
+    and accounts.sum(account => account.refunded) == guests.sum(guest => returned(guest))
     and accounts.sum(account => account.paid)
+        - accounts.sum(account => account.refunded)
         + accounts.sum(account => account.due)
         - accounts.sum(account => account.refund)
       == terms.price * guests.count(guest => guest.status is not :withdrew)
@@ -285,27 +314,47 @@ spec fn adds_up(accounts: [Account], guests: [Guest], terms: Terms) -> Bool {
 spec fn Account.follows(self, terms: Terms) -> Bool {
   @is_fair(terms.price)
     and (@role is not :attending or @outlay() == terms.price)
-    and (@role is not :withdrew or @outlay() == min(@paid, terms.forfeit))
+    and (@role is not :withdrew or @outlay() == min(@held(), terms.forfeit))
 }
 
 fn accounts_for(guest: Guest, terms: Terms) -> List<Account> {
+  proved require guest.is_refunded_within_payments()
   claim adds_up(result, [guest], terms) and charges(result, 0, guest, terms.price)
   claim every account in result { account.follows(terms) and guest.involves(account.name) }
 
   match guest.status {
-    :attending => [account(guest.name, :attending, guest.paid, terms.price)]
-    :withdrew => [account(guest.name, :withdrew, guest.paid, min(guest.paid, terms.forfeit))]
+    :attending => [own_account(guest, :attending, terms.price)]
+    :withdrew => [own_account(guest, :withdrew, min(guest.held(), terms.forfeit))]
     :replaced_by(substitute) => {
       // The guest's money stays on the place, as far as the substitute hasn't paid for it.
-      passed_on = (terms.price - substitute.paid).clamp(0, guest.paid)
+      passed_on = (terms.price - substitute.held()).clamp(0, guest.held())
       [
-        account(guest.name, :replaced, guest.paid, passed_on),
-        account(substitute.name, :substitute, substitute.paid, terms.price - passed_on),
+        own_account(guest, :replaced, passed_on),
+        account(
+          substitute.name,
+          :substitute,
+          substitute.paid,
+          substitute.refunded,
+          terms.price - passed_on,
+        ),
       ]
     }
   }
 }
 
-fn account(name: Str, role: Role, paid: Money, share: Money) -> Account {
-  Account { name, role, paid, share, refund: max(paid - share, 0), due: max(share - paid, 0) }
+fn own_account(guest: Guest, role: Role, share: Money) -> Account {
+  account(guest.name, role, guest.paid, guest.refunded, share)
+}
+
+fn account(name: Str, role: Role, paid: Money, refunded: Money, share: Money) -> Account {
+  held = paid - refunded
+  Account {
+    name,
+    role,
+    paid,
+    refunded,
+    share,
+    refund: max(held - share, 0),
+    due: max(share - held, 0),
+  }
 }

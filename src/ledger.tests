@@ -69,6 +69,29 @@ test "a guest who sends a substitute is refunded as far as the substitute has pa
   expect ledger.each_refund() == refunds and ledger.each_due() == dues
 }
 
+test "what was already refunded isn't refunded again, or asked for from someone who withdrew" {
+  var trip = two_dropouts()
+  trip.guests[0] = guest("Ann", "Oak", paid: 130, refunded: 30)
+  trip.guests[3].refunded = 25
+  trip.guests[4].refunded = 70
+  ledger = share_out(trip, cost: 380, saved: 120)
+  expect ledger.each_refund() == [0, 0, 0, 35, 0] and ledger.each_due() == [3.34, 3.34, 3.34, 0, 0]
+  expect ledger is Ledger { paid: 530, refunded: 125, refunds: 35, leftover: 0.02, .. }
+}
+
+test "a place is paid for by what the trip still holds of the guest's and the substitute's" {
+  (refunded, substitute_refunded, refunds, dues): (Amount, Amount, List<Money>, List<Money>) = each(
+    (60, 0, [40, 10], [0, 0]),
+    (100, 10, [0, 0], [0, 0]),
+    (0, 80, [30, 0], [0, 0]),
+    (100, 80, [0, 0], [0, 70]),
+  )
+  sent = replaced_by("Bea", paid: 110, refunded: substitute_refunded)
+  ledger =
+    share_out(trip_with([], [guest("Ann", "Oak", sent, refunded: refunded)]), cost: 100, saved: 0)
+  expect ledger.each_refund() == refunds and ledger.each_due() == dues
+}
+
 test "with nobody left to surcharge, the fund and the deficit take the rest" {
   trip = Trip { ..trip_with([], [guest("Ann", "Oak", :withdrew)]), hardship_fund: 30 }
   expect share_out(trip, cost: 150, saved: 0)

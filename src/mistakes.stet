@@ -1,5 +1,5 @@
 // Finds the entries in a trip that contradict each other, before anything is worked out from them.
-import ./trip { Amount, Deadline, Kind, Trip, have_distinct_names }
+import ./trip { Amount, Deadline, Guest, Kind, Trip, have_distinct_names }
 
 pub type Mistake =
   | price_above_ceiling
@@ -8,6 +8,7 @@ pub type Mistake =
   | unknown_booking(guest: Text, kind: Kind, name: Text)
   | unknown_person(name: Text)
   | refund_above_cost(name: Text)
+  | refunded_above_paid(name: Text)
   | in_two_families(name: Text)
   | together_and_apart(first: Text, second: Text)
   | discounts_above_costs
@@ -22,6 +23,7 @@ Mistake is Shown {
       :unknown_booking(guest, kind, name) => "{guest}'s {kind.name}, {name}, isn't booked"
       :unknown_person(name) => "{name} is in a family or kept apart, but isn't on the trip"
       :refund_above_cost(name) => "a deadline for {name} refunds more than it costs"
+      :refunded_above_paid(name) => "{name} has been refunded more than they paid"
       :in_two_families(name) => "{name} is in two families"
       :together_and_apart(first, second) =>
         "{first} and {second} are marked both to stay together and to be kept apart"
@@ -37,6 +39,7 @@ pub spec fn is_consistent(trip: Trip) -> Bool {
     and has_consistent_bookings(trip, :van)
     and (every extra in trip.extras { refunds_at_most(extra.cost, extra.deadlines) })
     and has_consistent_people(trip)
+    and every guest in trip.guests { guest.is_refunded_within_payments() }
 }
 
 spec fn has_consistent_bookings(trip: Trip, kind: Kind) -> Bool {
@@ -88,6 +91,7 @@ pub fn refuse_mistakes(trip: Trip) {
   for kind in Kind.all { check_bookings(trip, kind) }
   for extra in trip.extras { check_deadlines(extra.name, extra.cost, extra.deadlines) }
   check_people(trip)
+  for guest in trip.guests { check_refunded(guest) }
   if largest_bill_in_cents(trip) > Int.max_value() / 4 { fail Mistake.too_large }
 }
 
@@ -114,6 +118,13 @@ fn check_bookings(trip: Trip, kind: Kind) {
 
 fn check_deadlines(name: Str, cost: Amount, deadlines: [Deadline]) {
   if deadlines.any(deadline => deadline.refund > cost) { fail Mistake.refund_above_cost(name) }
+}
+
+fn check_refunded(guest: Guest) {
+  if guest.held() < 0 { fail Mistake.refunded_above_paid(guest.name) }
+  if guest.status is :replaced_by(substitute) and substitute.held() < 0 {
+    fail Mistake.refunded_above_paid(substitute.name)
+  }
 }
 
 fn check_people(trip: Trip) {

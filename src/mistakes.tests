@@ -43,6 +43,16 @@ test "a vendor can't refund more than the cost" {
   expect refuse_mistakes(trip) fails :refund_above_cost("Oak")
 }
 
+test "a guest or a substitute may have been refunded all that they paid, but no more" {
+  var trip = sound_trip()
+  trip.guests[1] = guest("Bea", "Oak", replaced_by("Cat", paid: 30, refunded: 30), refunded: 100)
+  refuse_mistakes(trip)
+  trip.guests[1].status = replaced_by("Cat", paid: 30, refunded: 30.01)
+  expect refuse_mistakes(trip) fails :refunded_above_paid("Cat")
+  trip.guests[0].refunded = 100.01
+  expect refuse_mistakes(trip) fails :refunded_above_paid("Ann")
+}
+
 test "families and people to keep apart have to be known, and not contradict each other" {
   trip = sound_trip()
   expect refuse_mistakes(Trip { ..trip, families: [["Ann", "cat"]] }) fails :unknown_person("cat")

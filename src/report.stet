@@ -1,7 +1,7 @@
 // Writes a settlement as plain text, for the coordinator to read and pass on.
 import unicode { Align }
 import ./bill { Line }
-import ./ledger { Account, Ledger, Role }
+import ./ledger { Ledger, Role }
 import ./placement { Placement }
 import ./regroup { Move }
 import ./retreat { Settlement }
@@ -16,7 +16,7 @@ pub fn as_text(settlement: Settlement) -> Text {
     section("Vans", settlement.vans.map(placement_row)),
     section("Moves", settlement.moves.map(move_row)),
     bill_table(settlement.bill),
-    accounts_table(settlement.ledger.accounts),
+    accounts_table(settlement.ledger),
     balance_table(settlement.ledger),
   ]
 
@@ -77,30 +77,42 @@ table describe(role: Role) -> Str {
   :withdrew   => "withdrew"
 }
 
-fn accounts_table(accounts: [Account]) -> Text {
-  var rows: List<List<Text>> = [["", "", "paid", "share", "refund", "due"]]
-  for account in accounts {
+fn accounts_table(ledger: Ledger) -> Text {
+  var rows: List<List<Text>> = [["", "", "paid", "refunded", "share", "refund", "due"]]
+  for account in ledger.accounts {
     rows.push([
       account.name,
       describe(account.role),
       amount(account.paid),
+      amount_or_dash(account.refunded),
       amount(account.share),
       amount_or_dash(account.refund),
       amount_or_dash(account.due),
     ])
   }
 
-  section("Guests", rows, [:left, :left, :right, :right, :right, :right])
+  if ledger.refunded == 0 {
+    refunded_column = 3
+    for edit row in rows { _ = row.remove(refunded_column) }
+  }
+
+  section("Guests", rows, [:left, :left, :right, :right, :right, :right, :right])
 }
 
 fn balance_table(ledger: Ledger) -> Text {
   money_in = ledger.paid + ledger.due + ledger.subsidy + ledger.deficit
-  money_out = ledger.vendor_costs + ledger.refunds + ledger.leftover
+  money_out = ledger.vendor_costs + ledger.refunded + ledger.refunds + ledger.leftover
+  refunded: List<Text> = if ledger.refunded == 0 {
+    []
+  } else {
+    ["Already refunded", amount(ledger.refunded)]
+  }
+
   rows: List<List<Text>> = [
     ["Paid", amount(ledger.paid), "Vendor costs", amount(ledger.vendor_costs)],
     ["Still due", amount(ledger.due), "Refunds", amount(ledger.refunds)],
     ["Hardship fund", amount(ledger.subsidy), "Left over", amount(ledger.leftover)],
-    ["Deficit", amount(ledger.deficit)],
+    ["Deficit", amount(ledger.deficit)] + refunded,
     ["Total", amount(money_in), "Total", amount(money_out)],
   ]
 

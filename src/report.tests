@@ -49,6 +49,25 @@ test "the report has each part of the settlement, and calls out a deficit" {
     """
 }
 
+test "what was already refunded is in the accounts and in the balance" {
+  guests = [guest("Ann", "Oak"), guest("Bea", "Elm", :withdrew, refunded: 30)]
+  trip = trip_with([booking("Oak", 1, 100), booking("Elm", 1, 100)], guests)
+  expect as_text(settle(trip)).ends_with("""
+    Guests
+                        paid  refunded   share  refund  due
+      Ann  attending  100.00         -  100.00       -    -
+      Bea  withdrew   100.00     30.00    0.00   70.00    -
+
+    Balance
+      Paid           200.00  Vendor costs      100.00
+      Still due        0.00  Refunds            70.00
+      Hardship fund    0.00  Left over           0.00
+      Deficit          0.00  Already refunded   30.00
+      Total          200.00  Total             200.00
+
+    """)
+}
+
 test "an empty room that's kept says why" {
   block = Discount { name: "Block", counts: :rooms, minimum: 1, off_once: 20 }
   trip = Trip {

@@ -60,6 +60,7 @@ pub fn settle(trip: Trip, effort: Size = default_effort) -> Settlement {
 
   claim if succeeds {
     result.ledger.paid == trip.guests.sum(guest => ledger.received(guest))
+      and result.ledger.refunded == trip.guests.sum(guest => ledger.returned(guest))
   }
 
   claim if succeeds {

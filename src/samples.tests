@@ -16,12 +16,18 @@ pub fn guest(
   status: Status = :attending,
   shares_with: Str = "women",
   paid: Amount = 100,
+  refunded: Amount = 0,
 ) -> Guest {
-  Guest { name, shares_with, paid, room, status }
+  Guest { name, shares_with, paid, refunded, room, status }
 }
 
-pub fn replaced_by(name: Str, shares_with: Str = "women", paid: Amount = 0) -> Status {
-  :replaced_by(Substitute { name, shares_with, paid })
+pub fn replaced_by(
+  name: Str,
+  shares_with: Str = "women",
+  paid: Amount = 0,
+  refunded: Amount = 0,
+) -> Status {
+  :replaced_by(Substitute { name, shares_with, paid, refunded })
 }
 
 // A trip at 100.00 each with a ceiling of 120.00, which is settled on 1 March.

@@ -49,8 +49,9 @@ pub type Counted = guests | rooms | vans
 
 pub data Guest {
   name: Name,
-  shares_with: Name,  // A label, such as "women". Only family share a room across labels.
-  paid: Amount,
+  shares_with: Name,     // A label, such as "women". Only family share a room across labels.
+  paid: Amount,          // All that they ever paid in.
+  refunded: Amount = 0,  // All that's been paid back so far.
   room: Name,
   van: Name? = none,
   status: Status = :attending,
@@ -59,7 +60,17 @@ pub data Guest {
 pub type Status = attending | withdrew | replaced_by(Substitute)
 
 // Takes over a guest's bed and seat, but has their own sharing restriction.
-pub data Substitute { name: Name, shares_with: Name, paid: Amount = 0 }
+pub data Substitute { name: Name, shares_with: Name, paid: Amount = 0, refunded: Amount = 0 }
+
+// What the trip still holds of someone's money.
+pub fn Guest.held(self) -> Money { @paid - @refunded }
+pub fn Substitute.held(self) -> Money { @paid - @refunded }
+
+// Neither the guest nor their substitute has had back more than they paid.
+pub spec fn Guest.is_refunded_within_payments(self) -> Bool {
+  @refunded <= @paid
+    and if @status is :replaced_by(substitute) { substitute.refunded <= substitute.paid }
+}
 
 // Says whether this is the guest's name, or their substitute's.
 pub spec fn Guest.involves(self, name: Str) -> Bool {
