@@ -1,6 +1,8 @@
 // Works out what the vendors charge, as the trip was booked and as it now stands.
 import time
-import ./trip { Amount, Booking, Counted, Deadline, Discount, Extra, Kind, Money, Trip }
+import ./trip {
+  Amount, Booking, Counted, Deadline, Discount, Extra, Guest, Kind, Money, Trip, refunds_at_most,
+}
 
 // A discount's amounts are negative.
 pub data Line { item: Item, name: Text, as_booked: Money, now: Money }
@@ -14,8 +16,8 @@ fn Line.amount(self, column: Column) -> Money {
   if column is :as_booked { @as_booked } else { @now }
 }
 
-// What's left of the trip. Each list says whether the booking at that position is released.
-pub data Remaining { guests: Size, released_rooms: List<Bool>, released_vans: List<Bool> }
+// What's left of the bookings. Each list says whether the booking at that position is released.
+pub data Remaining { released_rooms: List<Bool>, released_vans: List<Bool> }
 
 // Returns what a vendor gives back for a cancellation on the date.
 pub fn refund_on(date: time.Date, deadlines: [Deadline]) -> Amount {
@@ -64,9 +66,9 @@ fn face_value(discounts: [Discount], counted: Counted, count: Size) -> Money {
 // Returns how much the rooms and vans may cost, after their own discounts, with the bill still at
 // zero. It's negative if the discounts on guests don't even pay for the extras.
 pub fn covered_by_guest_discounts(trip: Trip) -> Money {
-  attending = trip.guests.count(guest => guest.status is not :withdrew)
+  attending = trip.guests.count(guest => not guest.has_withdrawn())
   face_value(trip.discounts, :guests, attending)
-    - trip.extras.sum(extra => extra_line(trip, extra, attending).now)
+    - trip.extras.sum(extra => extra_line(trip, extra).now)
 }
 
 // There's a line for everything that was booked, at the vendor's terms for what's left of the trip.
@@ -91,9 +93,7 @@ spec fn lists_the_costs(lines: [Line], trip: Trip, remaining: Remaining) -> Bool
     and (every at, van in trip.vans {
       lines[first_van + at].is_for_booking(:van, van, remaining.released_vans[at], trip)
     })
-    and every at, extra in trip.extras {
-      lines[first_extra + at].is_for_extra(extra, trip, remaining.guests)
-    }
+    and every at, extra in trip.extras { lines[first_extra + at].is_for_extra(extra, trip) }
 }
 
 spec fn Line.is_for_booking(
@@ -110,14 +110,34 @@ spec fn Line.is_for_booking(
       == if is_released { refund_on(trip.settled_on, booking.deadlines) } else { 0 }
 }
 
-spec fn Line.is_for_extra(self, extra: Extra, trip: Trip, attending: Int) -> Bool {
-  refund = refund_on(trip.settled_on, extra.deadlines)
+spec fn Line.is_for_extra(self, extra: Extra, trip: Trip) -> Bool {
   @item is :extra and @name == extra.name and match extra.per {
     :guest => @as_booked == extra.cost * trip.guests.size
-      and @as_booked - @now == refund * (trip.guests.size - attending)
+      and @as_booked - @now == trip.guests.sum(guest => refund_for(guest, extra, trip))
     :trip => @as_booked == extra.cost
-      and @as_booked - @now == if attending == 0 { refund } else { 0 }
+      and if trip.guests.all(guest => guest.has_withdrawn()) {
+        any date: time.Date {
+          is_latest_withdrawal(date, trip) and @as_booked - @now == refund_on(date, extra.deadlines)
+        }
+      } else {
+        @now == @as_booked
+      }
   }
+}
+
+spec fn refund_for(guest: Guest, extra: Extra, trip: Trip) -> Money {
+  match guest.status {
+    :withdrew => refund_on(trip.settled_on, extra.deadlines)
+    :withdrew_on(date) => refund_on(date, extra.deadlines)
+    :attending | :replaced_by(_) => 0
+  }
+}
+
+spec fn is_latest_withdrawal(date: time.Date, trip: Trip) -> Bool {
+  if trip.guests.is_empty() { return date == trip.settled_on }
+  days =
+    trip.guests.map(guest => if guest.status is :withdrew_on(day) { day } else { trip.settled_on })
+  days.has(date) and every day in days { day <= date }
 }
 
 spec fn Line.is_for_discount(
@@ -181,7 +201,7 @@ spec fn after_discounts(
 
 spec fn number_of(counted: Counted, trip: Trip, remaining: Remaining, column: Column) -> Int {
   (booked, left) = match counted {
-    :guests => (trip.guests.size, remaining.guests)
+    :guests => (trip.guests.size, trip.guests.count(guest => not guest.has_withdrawn()))
     :rooms => (trip.rooms.size, remaining.released_rooms.count(is_released => not is_released))
     :vans => (trip.vans.size, remaining.released_vans.count(is_released => not is_released))
   }
@@ -253,9 +273,9 @@ pub fn itemize(trip: Trip, remaining: Remaining) -> List<Line> {
 }
 
 pub spec fn refunds_no_more_than_it_costs(trip: Trip) -> Bool {
-  (every room in trip.rooms { refund_on(trip.settled_on, room.deadlines) <= room.cost })
-    and (every van in trip.vans { refund_on(trip.settled_on, van.deadlines) <= van.cost })
-    and every extra in trip.extras { refund_on(trip.settled_on, extra.deadlines) <= extra.cost }
+  (every room in trip.rooms { refunds_at_most(room.cost, room.deadlines) })
+    and (every van in trip.vans { refunds_at_most(van.cost, van.deadlines) })
+    and every extra in trip.extras { refunds_at_most(extra.cost, extra.deadlines) }
 }
 
 spec fn are_costs(lines: [Line]) -> Bool {
@@ -279,7 +299,7 @@ fn cost_lines(trip: Trip, remaining: Remaining) -> List<Line> {
     lines.push(booking_line(:van, van, remaining.released_vans[at], trip.settled_on))
   }
 
-  for extra in trip.extras { lines.push(extra_line(trip, extra, remaining.guests)) }
+  for extra in trip.extras { lines.push(extra_line(trip, extra)) }
   lines
 }
 
@@ -328,17 +348,31 @@ fn booking_line(item: Item, booking: Booking, is_released: Bool, date: time.Date
   Line { item, name: booking.name, as_booked: booking.cost, now: booking.cost - refund }
 }
 
-fn extra_line(trip: Trip, extra: Extra, attending: Size) -> Line {
-  claim result.is_for_extra(extra, trip, attending)
+fn extra_line(trip: Trip, extra: Extra) -> Line {
+  claim result.is_for_extra(extra, trip)
 
-  (booked, needed) = match extra.per {
-    :guest => (trip.guests.size, attending)
-    :trip => (1, if attending == 0 { 0 } else { 1 })
+  as_booked = booked_cost(trip, extra)
+  refund: Money = match extra.per {
+    :guest => trip.guests.sum(guest => refund_if_canceled(trip.withdrawal_day(guest), extra))
+    :trip => refund_if_canceled(day_called_off(trip), extra)
   }
 
-  as_booked = extra.cost * booked
-  refund = refund_on(trip.settled_on, extra.deadlines) * (booked - needed)
   Line { item: :extra, name: extra.name, as_booked, now: as_booked - refund }
+}
+
+fn booked_cost(trip: Trip, extra: Extra) -> Money {
+  if extra.per is :guest { extra.cost * trip.guests.size } else { extra.cost }
+}
+
+fn refund_if_canceled(day: time.Date?, extra: Extra) -> Money {
+  refund_on(day else return 0, extra.deadlines)
+}
+
+// Returns the day of the latest withdrawal, or none while anyone attends. A trip that never had a
+// guest is called off in this round.
+fn day_called_off(trip: Trip) -> time.Date? {
+  if not trip.guests.all(guest => guest.has_withdrawn()) { return none }
+  trip.guests.filter_map(guest => trip.withdrawal_day(guest)).max() else trip.settled_on
 }
 
 // Returns what each discount really takes off the `costs`, in one column of the bill.
@@ -347,7 +381,7 @@ fn amounts_taken(costs: [Line], trip: Trip, remaining: Remaining, column: Column
   claim result.size == trip.discounts.size
     and every at, amount in result { amount == usable(at, costs, trip, remaining, column) }
 
-  counts = if column is :as_booked { Counts.as_booked(trip) } else { Counts.now(remaining) }
+  counts = if column is :as_booked { Counts.as_booked(trip) } else { Counts.now(trip, remaining) }
   var for_rooms = subtotal(costs, :room, column), for_vans = subtotal(costs, :van, column)
 
   // The discounts on guests get what the others leave, wherever they were entered.
@@ -389,9 +423,9 @@ fn Counts.as_booked(trip: Trip) -> Counts {
   Counts { guests: trip.guests.size, rooms: trip.rooms.size, vans: trip.vans.size }
 }
 
-fn Counts.now(remaining: Remaining) -> Counts {
+fn Counts.now(trip: Trip, remaining: Remaining) -> Counts {
   Counts {
-    guests: remaining.guests,
+    guests: trip.guests.count(guest => not guest.has_withdrawn()),
     rooms: remaining.released_rooms.count(is_released => not is_released),
     vans: remaining.released_vans.count(is_released => not is_released),
   }
@@ -429,5 +463,5 @@ pub fn discounts_exceed_costs(trip: Trip) -> Bool {
       + face_value(trip.discounts, :vans, booked.vans)
     > trip.rooms.sum(room => room.cost)
       + trip.vans.sum(van => van.cost)
-      + trip.extras.sum(extra => extra_line(trip, extra, booked.guests).as_booked)
+      + trip.extras.sum(extra => booked_cost(trip, extra))
 }

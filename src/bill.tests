@@ -1,4 +1,5 @@
 import ./samples { booking, guest, march, trip_with }
+import ./trip { Status }
 
 test "a refund is the best deadline that hasn't passed, counting its own day, in any order" {
   late = Deadline { by: march(20), refund: 50 }
@@ -16,17 +17,19 @@ fn four_guests() -> Trip {
   }
 }
 
-fn without_elm(guests: Size) -> Remaining {
-  Remaining { guests, released_rooms: [false, true], released_vans: [false] }
+// Returns the bill once Elm is released, and all but the first few guests have withdrawn.
+fn without_elm(take trip: Trip, attending: Size) -> List<Line> {
+  for edit gone in trip.guests[attending..] { gone.status = :withdrew }
+  itemize(trip, Remaining { released_rooms: [false, true], released_vans: [false] })
 }
 
 test "only a booking that's released in time comes off the bill" {
-  expect itemize(four_guests(), without_elm(4)) == [
+  expect without_elm(four_guests(), 4) == [
     Line { item: :room, name: "Oak", as_booked: 200, now: 200 },
     Line { item: :room, name: "Elm", as_booked: 200, now: 0 },
     Line { item: :van, name: "Bus", as_booked: 90, now: 90 },
   ]
-  expect itemize(Trip { ..four_guests(), settled_on: march(11) }, without_elm(4))[1].now == 200
+  expect without_elm(Trip { ..four_guests(), settled_on: march(11) }, 4)[1].now == 200
 }
 
 test "an extra is canceled for each guest who's gone, or once nobody is left" {
@@ -34,9 +37,41 @@ test "an extra is canceled for each guest who's gone, or once nobody is left" {
   deadlines: List<Deadline> = [Deadline { by: march(10), refund: 20 }]
   trip.extras.push(Extra { name: "Meals", per: :guest, cost: 30, deadlines })
   trip.extras.push(Extra { name: "Speaker", per: :trip, cost: 75, deadlines })
-  expect itemize(trip, without_elm(1))[3..].map(line => line.as_booked) == [120, 75]
-  expect itemize(trip, without_elm(1))[3..].map(line => line.now) == [60, 75]
-  expect itemize(trip, without_elm(0))[3..].map(line => line.now) == [40, 55]
+  expect without_elm(trip, 1)[3..].map(line => line.as_booked) == [120, 75]
+  expect without_elm(trip, 1)[3..].map(line => line.now) == [60, 75]
+  expect without_elm(trip, 0)[3..].map(line => line.now) == [40, 55]
+}
+
+test "an extra is refunded as of each guest's own withdrawal, or for the whole trip the latest" {
+  var trip = Trip { ..four_guests(), settled_on: march(20) }
+  deadlines: List<Deadline> = [
+    Deadline { by: march(5), refund: 20 },
+    Deadline { by: march(10), refund: 7 },
+  ]
+  trip.extras.push(Extra { name: "Meals", per: :guest, cost: 30, deadlines })
+  trip.extras.push(Extra { name: "Speaker", per: :trip, cost: 75, deadlines })
+  for at, day in [5, 10, 1] { trip.guests[at].status = :withdrew_on(march(day)) }
+  (last, now): (Status, List<Money>) = each(
+    (:attending, [73, 75]),
+    (:withdrew, [73, 75]),
+    (:withdrew_on(march(11)), [73, 75]),
+    (:withdrew_on(march(2)), [53, 68]),
+  )
+  trip.guests[3].status = last
+  expect without_elm(trip, 4)[3..].map(line => line.now) == now
+}
+
+test "a trip that never had a guest cancels its extras on the day that it's settled" {
+  (day, now): (Int, Money) = each((10, 55), (11, 75))
+  speaker = Extra {
+    name: "Speaker",
+    per: :trip,
+    cost: 75,
+    deadlines: [Deadline { by: march(10), refund: 20 }],
+  }
+
+  trip = Trip { ..four_guests(), settled_on: march(day), guests: [], extras: [speaker] }
+  expect without_elm(trip, 0)[3].now == now
 }
 
 test "a discount holds at its minimum, and is lost below it" {
@@ -46,9 +81,9 @@ test "a discount holds at its minimum, and is lost below it" {
     Discount { name: "Block", counts: :rooms, minimum: 2, off_once: 40 },
     Discount { name: "Fleet", counts: :vans, minimum: 1, off_each: 7 },
   ]
-  expect itemize(trip, without_elm(3))[3..].map(line => line.as_booked) == [-21, -40, -7]
-  expect itemize(trip, without_elm(3))[3..].map(line => line.now) == [-16, 0, -7]
-  expect itemize(trip, without_elm(2))[3].now == 0
+  expect without_elm(trip, 3)[3..].map(line => line.as_booked) == [-21, -40, -7]
+  expect without_elm(trip, 3)[3..].map(line => line.now) == [-16, 0, -7]
+  expect without_elm(trip, 2)[3].now == 0
   expect [1, 2].map(count => discounts_for_keeping(trip, :room, count)) == [0, 40]
   expect [0, 1].map(count => discounts_for_keeping(trip, :van, count)) == [0, 7]
 }
@@ -62,8 +97,8 @@ test "discounts on rooms or vans share what those cost, in the order of entry" {
     Discount { name: "Winter", counts: :rooms, minimum: 1, off_once: 120 },
     Discount { name: "Repeat", counts: :rooms, minimum: 1, off_once: 5 },
   ]
-  expect itemize(trip, without_elm(4))[3..].map(line => line.as_booked) == [-320, -90, -80, 0]
-  expect itemize(trip, without_elm(4))[3..].map(line => line.now) == [-160, -90, -90, 0]
+  expect without_elm(trip, 4)[3..].map(line => line.as_booked) == [-320, -90, -80, 0]
+  expect without_elm(trip, 4)[3..].map(line => line.now) == [-160, -90, -90, 0]
 }
 
 test "discounts on guests share what the others leave of the whole bill" {
@@ -74,6 +109,6 @@ test "discounts on guests share what the others leave of the whole bill" {
     Discount { name: "Block", counts: :rooms, minimum: 1, off_once: 150 },
     Discount { name: "Fleet", counts: :vans, minimum: 1, off_once: 100 },
   ]
-  expect itemize(trip, without_elm(2))[4..].map(line => line.as_booked) == [-200, -125, -150, -90]
-  expect itemize(trip, without_elm(2))[4..].map(line => line.now) == [-100, -25, -150, -90]
+  expect without_elm(trip, 2)[4..].map(line => line.as_booked) == [-200, -125, -150, -90]
+  expect without_elm(trip, 2)[4..].map(line => line.now) == [-100, -25, -150, -90]
 }

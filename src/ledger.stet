@@ -59,7 +59,7 @@ pub spec fn Account.is_fair(self, ceiling: Money) -> Bool {
 // nothing is left over and nobody can be surcharged any more.
 pub spec fn Ledger.spares_the_fund(self, trip: Trip) -> Bool {
   is_at_ceiling = trip.price + @surcharge == trip.ceiling
-  nobody_attends = trip.guests.all(guest => guest.status is :withdrew)
+  nobody_attends = trip.guests.all(guest => guest.has_withdrawn())
   @subsidy <= trip.hardship_fund
     and (@deficit == 0 or @subsidy == trip.hardship_fund)
     and if @subsidy + @deficit > 0 { @leftover == 0 and (is_at_ceiling or nobody_attends) }
@@ -86,7 +86,7 @@ pub spec fn Ledger.refunds_the_savings(self, trip: Trip, saved: Money) -> Bool {
 spec fn unrecovered(trip: Trip, saved: Money) -> Money {
   opaque
 
-  withdrawn = trip.guests.count(guest => guest.status is :withdrew)
+  withdrawn = trip.guests.count(guest => guest.has_withdrawn())
   if withdrawn == 0 { return 0 }
   max(trip.price - Money.units(max(saved.units, 0) / withdrawn), 0)
 }
@@ -94,9 +94,9 @@ spec fn unrecovered(trip: Trip, saved: Money) -> Money {
 // While anyone is surcharged or loses money by withdrawing, only odd cents are left over.
 pub spec fn Ledger.takes_no_more_than_needed(self, trip: Trip) -> Bool {
   if @surcharge > 0 {
-    @leftover.units < trip.guests.count(guest => guest.status is not :withdrew)
+    @leftover.units < trip.guests.count(guest => not guest.has_withdrawn())
   } else {
-    @leftover.units < trip.guests.count(guest => guest.status is :withdrew)
+    @leftover.units < trip.guests.count(guest => guest.has_withdrawn())
       or every account in @accounts { account.role is not :withdrew or account.share == 0 }
   }
 }
@@ -130,7 +130,7 @@ spec fn charges(accounts: [Account], at: Int, guest: Guest, price: Money) -> Boo
   match guest.status {
     :attending =>
       own.is_for(guest.name, :attending, guest.paid, guest.refunded) and own.outlay() == price
-    :withdrew => own.is_for(guest.name, :withdrew, guest.paid, guest.refunded)
+    :withdrew | :withdrew_on(_) => own.is_for(guest.name, :withdrew, guest.paid, guest.refunded)
     :replaced_by(substitute) => own.is_for(guest.name, :replaced, guest.paid, guest.refunded)
       and accounts.get(at + 1) is some(next)
       and next.is_for(substitute.name, :substitute, substitute.paid, substitute.refunded)
@@ -150,7 +150,7 @@ pub spec fn keeps_promises_to(guest: Guest, accounts: [Account], ceiling: Money)
   every own in accounts {
     own.name != guest.name or match guest.status {
       :attending => guest.paid - guest.refunded + own.due - own.refund <= ceiling
-      :withdrew => own.due == 0 and 0 <= own.refund <= guest.paid - guest.refunded
+      :withdrew | :withdrew_on(_) => own.due == 0 and 0 <= own.refund <= guest.paid - guest.refunded
       :replaced_by(substitute) => own.due == 0
         and 0 <= own.refund <= guest.paid - guest.refunded
         and every other in accounts {
@@ -183,7 +183,7 @@ pub fn share_out(trip: Trip, cost: Money, saved: Money) -> Ledger {
     every guest in trip.guests { keeps_promises_to(guest, result.accounts, trip.ceiling) }
   }
 
-  attending = trip.guests.count(guest => guest.status is not :withdrew)
+  attending = trip.guests.count(guest => not guest.has_withdrawn())
   gap = cost - trip.price * attending
   forfeit = smallest_forfeit(trip.guests, gap, largest_forfeit(trip, saved))
   shortfall = gap - forfeited(trip.guests, forfeit)
@@ -216,7 +216,7 @@ data Terms { price: Money, forfeit: Money } where 0 <= forfeit <= price
 fn largest_forfeit(trip: Trip, saved: Money) -> Money {
   claim result == unrecovered(trip, saved) and 0 <= result <= trip.price
 
-  withdrawn = trip.guests.count(guest => guest.status is :withdrew)
+  withdrawn = trip.guests.count(guest => guest.has_withdrawn())
   if withdrawn == 0 { return 0 }
   (trip.price - saved.div(withdrawn, :down)).clamp(0, trip.price)
 }
@@ -239,7 +239,7 @@ fn smallest_forfeit(guests: [Guest], gap: Money, largest: Money) -> Money {
 }
 
 spec fn total_kept(guests: [Guest], forfeit: Money) -> Money {
-  guests.sum(guest => if guest.status is :withdrew {
+  guests.sum(guest => if guest.has_withdrawn() {
     min(guest.paid - guest.refunded, forfeit)
   } else {
     0
@@ -248,13 +248,13 @@ spec fn total_kept(guests: [Guest], forfeit: Money) -> Money {
 
 // Nobody who withdrew is asked for more, so a forfeit only takes what the trip still holds.
 fn forfeited(guests: [Guest], forfeit: Money) -> Money {
-  guests.sum(guest => if guest.status is :withdrew { min(guest.held(), forfeit) } else { 0 })
+  guests.sum(guest => if guest.has_withdrawn() { min(guest.held(), forfeit) } else { 0 })
 }
 
 // Lowering the forfeit by a cent gives back at most a cent to each guest who withdrew.
 proof fn a_cent_less(guests: [Guest], forfeit: Money) {
   claim total_kept(guests, forfeit).units - total_kept(guests, forfeit - 0.01).units
-    <= guests.count(guest => guest.status is :withdrew)
+    <= guests.count(guest => guest.has_withdrawn())
 }
 
 // Everyone pays the same surcharge, so it's rounded up, and the odd cents are left over.
@@ -307,7 +307,7 @@ spec fn adds_up(accounts: [Account], guests: [Guest], terms: Terms) -> Bool {
         - accounts.sum(account => account.refunded)
         + accounts.sum(account => account.due)
         - accounts.sum(account => account.refund)
-      == terms.price * guests.count(guest => guest.status is not :withdrew)
+      == terms.price * guests.count(guest => not guest.has_withdrawn())
         + total_kept(guests, terms.forfeit)
 }
 
@@ -324,7 +324,7 @@ fn accounts_for(guest: Guest, terms: Terms) -> List<Account> {
 
   match guest.status {
     :attending => [own_account(guest, :attending, terms.price)]
-    :withdrew => [own_account(guest, :withdrew, min(guest.held(), terms.forfeit))]
+    :withdrew | :withdrew_on(_) => [own_account(guest, :withdrew, min(guest.held(), terms.forfeit))]
     :replaced_by(substitute) => {
       // The guest's money stays on the place, as far as the substitute hasn't paid for it.
       passed_on = (terms.price - substitute.held()).clamp(0, guest.held())

@@ -1,5 +1,6 @@
 // Finds the entries in a trip that contradict each other, before anything is worked out from them.
-import ./trip { Amount, Deadline, Guest, Kind, Trip, have_distinct_names }
+import time
+import ./trip { Amount, Deadline, Guest, Kind, Trip, have_distinct_names, refunds_at_most }
 
 pub type Mistake =
   | price_above_ceiling
@@ -9,6 +10,7 @@ pub type Mistake =
   | unknown_person(name: Text)
   | refund_above_cost(name: Text)
   | refunded_above_paid(name: Text)
+  | withdrew_after_settling(name: Text)
   | in_two_families(name: Text)
   | together_and_apart(first: Text, second: Text)
   | discounts_above_costs
@@ -24,6 +26,7 @@ Mistake is Shown {
       :unknown_person(name) => "{name} is in a family or kept apart, but isn't on the trip"
       :refund_above_cost(name) => "a deadline for {name} refunds more than it costs"
       :refunded_above_paid(name) => "{name} has been refunded more than they paid"
+      :withdrew_after_settling(name) => "{name}'s withdrew_on is after settled_on"
       :in_two_families(name) => "{name} is in two families"
       :together_and_apart(first, second) =>
         "{first} and {second} are marked both to stay together and to be kept apart"
@@ -39,7 +42,10 @@ pub spec fn is_consistent(trip: Trip) -> Bool {
     and has_consistent_bookings(trip, :van)
     and (every extra in trip.extras { refunds_at_most(extra.cost, extra.deadlines) })
     and has_consistent_people(trip)
-    and every guest in trip.guests { guest.is_refunded_within_payments() }
+    and every guest in trip.guests {
+      guest.is_refunded_within_payments()
+        and if guest.status is :withdrew_on(date) { date <= trip.settled_on }
+    }
 }
 
 spec fn has_consistent_bookings(trip: Trip, kind: Kind) -> Bool {
@@ -53,10 +59,6 @@ spec fn has_consistent_bookings(trip: Trip, kind: Kind) -> Bool {
         any booking in bookings { booking.name == name }
       }
     }
-}
-
-spec fn refunds_at_most(cost: Amount, deadlines: [Deadline]) -> Bool {
-  every deadline in deadlines { deadline.refund <= cost }
 }
 
 spec fn has_consistent_people(trip: Trip) -> Bool {
@@ -91,7 +93,7 @@ pub fn refuse_mistakes(trip: Trip) {
   for kind in Kind.all { check_bookings(trip, kind) }
   for extra in trip.extras { check_deadlines(extra.name, extra.cost, extra.deadlines) }
   check_people(trip)
-  for guest in trip.guests { check_refunded(guest) }
+  for guest in trip.guests { check_earlier_rounds(guest, trip.settled_on) }
   if largest_bill_in_cents(trip) > Int.max_value() / 4 { fail Mistake.too_large }
 }
 
@@ -120,7 +122,11 @@ fn check_deadlines(name: Str, cost: Amount, deadlines: [Deadline]) {
   if deadlines.any(deadline => deadline.refund > cost) { fail Mistake.refund_above_cost(name) }
 }
 
-fn check_refunded(guest: Guest) {
+fn check_earlier_rounds(guest: Guest, settled_on: time.Date) {
+  if guest.status is :withdrew_on(date) and date > settled_on {
+    fail Mistake.withdrew_after_settling(guest.name)
+  }
+
   if guest.held() < 0 { fail Mistake.refunded_above_paid(guest.name) }
   if guest.status is :replaced_by(substitute) and substitute.held() < 0 {
     fail Mistake.refunded_above_paid(substitute.name)

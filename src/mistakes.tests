@@ -53,6 +53,14 @@ test "a guest or a substitute may have been refunded all that they paid, but no 
   expect refuse_mistakes(trip) fails :refunded_above_paid("Ann")
 }
 
+test "an earlier withdrawal may be dated the day of the settlement, but no later" {
+  var trip = sound_trip()
+  trip.guests[2].status = :withdrew_on(trip.settled_on)
+  refuse_mistakes(trip)
+  trip.guests[2].status = :withdrew_on(march(2))
+  expect refuse_mistakes(trip) fails :withdrew_after_settling("Dot")
+}
+
 test "families and people to keep apart have to be known, and not contradict each other" {
   trip = sound_trip()
   expect refuse_mistakes(Trip { ..trip, families: [["Ann", "cat"]] }) fails :unknown_person("cat")

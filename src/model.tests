@@ -1,4 +1,5 @@
 // Two slow, plain ways to find the lowest bill. They call none of the program's code.
+import time
 import ./trip { Booking, Deadline, Kind, Money, Trip }
 
 // Someone who needs a place.
@@ -12,7 +13,7 @@ fn people(trip: Trip, kind: Kind) -> List<Person> {
       :attending => going.push(Person { name: guest.name, shares_with: guest.shares_with, booked })
       :replaced_by(sent) =>
         going.push(Person { name: sent.name, shares_with: sent.shares_with, booked })
-      :withdrew => {}
+      :withdrew | :withdrew_on(_) => {}
     }
   }
 
@@ -23,8 +24,8 @@ fn bookings_of(trip: Trip, kind: Kind) -> [Booking] {
   if kind is :room { trip.rooms } else { trip.vans }
 }
 
-fn best_refund(trip: Trip, deadlines: [Deadline]) -> Money {
-  deadlines.filter(deadline => deadline.by >= trip.settled_on).map(open => open.refund).max() else 0
+fn best_refund(day: time.Date, deadlines: [Deadline]) -> Money {
+  deadlines.filter(deadline => deadline.by >= day).map(open => open.refund).max() else 0
 }
 
 // In the model, a set of bookings is a number with a bit for each.
@@ -115,7 +116,11 @@ fn cost_of_keeping(trip: Trip, kind: Kind, kept: Int) -> Money {
   var cost: Money = 0, count = 0
   for at, booked in bookings_of(trip, kind) {
     cost += booked.cost
-    if is_in(kept, at) { count += 1 } else { cost -= best_refund(trip, booked.deadlines) }
+    if is_in(kept, at) {
+      count += 1
+    } else {
+      cost -= best_refund(trip.settled_on, booked.deadlines)
+    }
   }
 
   for discount in trip.discounts {
@@ -190,14 +195,20 @@ pub fn lowest_bill(trip: Trip) -> Money {
 
 // Returns the whole bill, given what the rooms and vans cost after their own discounts.
 pub fn bill_with(trip: Trip, bookings: Money) -> Money {
-  gone = trip.guests.count(guest => guest.status is :withdrew)
-  attending = trip.guests.size - gone
+  var withdrawals = List<time.Date>()
+  for guest in trip.guests {
+    if guest.status is :withdrew { withdrawals.push(trip.settled_on) }
+    if guest.status is :withdrew_on(day) { withdrawals.push(day) }
+  }
+
+  attending = trip.guests.size - withdrawals.size
   var total = bookings
   for extra in trip.extras {
-    refund = best_refund(trip, extra.deadlines)
+    latest = best_refund(withdrawals.max() else trip.settled_on, extra.deadlines)
     total += match extra.per {
-      :guest => extra.cost * trip.guests.size - refund * gone
-      :trip => if attending == 0 { extra.cost - refund } else { extra.cost }
+      :guest =>
+        extra.cost * trip.guests.size - withdrawals.sum(day => best_refund(day, extra.deadlines))
+      :trip => if attending == 0 { extra.cost - latest } else { extra.cost }
     }
   }
 
@@ -220,7 +231,7 @@ pub fn lowest_cost_by_capacities(trip: Trip, kind: Kind) -> Money? {
   var sets: List<Int> = [0]
   for _, alike in positions.group_by(at => bookings[at].capacity) {
     var with_more = copy sets
-    for at in alike.sorted_by(one => best_refund(trip, bookings[one].deadlines)) {
+    for at in alike.sorted_by(one => best_refund(trip.settled_on, bookings[one].deadlines)) {
       for edit set in with_more { set += 1 << at }
       sets.extend(with_more)
     }

@@ -7,7 +7,7 @@ import ./mistakes { Mistake }
 import ./placement { Placement }
 import ./regroup { Move }
 import ./rules
-import ./trip { Booking, Trip }
+import ./trip { Booking, Deadline, Trip }
 
 pub data Settlement is Json {
   rooms: List<Placement>,  // These are in the order of the trip's bookings.
@@ -92,7 +92,7 @@ pub fn settle(trip: Trip, effort: Size = default_effort) -> Settlement {
   }
 
   // Rule 6: the deadlines and the discounts' minimums.
-  claim if succeeds { bill.is_itemized(result.bill, trip, result.remaining(trip)) }
+  claim if succeeds { bill.is_itemized(result.bill, trip, result.remaining()) }
   claim if succeeds { result.counts_on_real_money(trip) }
 
   // Rule 10: no discount takes off more than the costs that it applies to, and no bill is below
@@ -105,7 +105,6 @@ pub fn settle(trip: Trip, effort: Size = default_effort) -> Settlement {
   (rooms, vans) = regroup.regroup_both(trip, effort)
   if bill.discounts_exceed_costs(trip) { fail Mistake.discounts_above_costs }
   lines = bill.itemize(trip, Remaining {
-    guests: trip.guests.count(guest => guest.status is not :withdrew),
     released_rooms: rooms.placements.map(room => room.is_released),
     released_vans: vans.placements.map(van => van.is_released),
   })
@@ -124,7 +123,7 @@ pub fn settle(trip: Trip, effort: Size = default_effort) -> Settlement {
       and line.name == discount.name
       and (line.now == 0
         or discount.minimum <= match discount.counts {
-          :guests => trip.guests.count(guest => guest.status is not :withdrew)
+          :guests => trip.guests.count(guest => not guest.has_withdrawn())
           :rooms => rooms.placements.count(room => not room.is_released)
           :vans => vans.placements.count(van => not van.is_released)
         })
@@ -144,9 +143,8 @@ pub fn settle(trip: Trip, effort: Size = default_effort) -> Settlement {
   }
 }
 
-spec fn Settlement.remaining(self, trip: Trip) -> Remaining {
+spec fn Settlement.remaining(self) -> Remaining {
   Remaining {
-    guests: trip.guests.count(guest => guest.status is not :withdrew),
     released_rooms: @rooms.map(room => room.is_released),
     released_vans: @vans.map(van => van.is_released),
   }
@@ -162,18 +160,24 @@ spec fn Settlement.counts_on_real_money(self, trip: Trip) -> Bool {
       :extra => any extra in trip.extras {
         extra.name == line.name
           and (line.now == line.as_booked
-            or any deadline in extra.deadlines { trip.settled_on <= deadline.by })
+            or any deadline in extra.deadlines { was_met(deadline, trip) })
       }
       :discount => line.now == 0 or any discount in trip.discounts {
         discount.name == line.name
           and discount.minimum <= match discount.counts {
-            :guests => trip.guests.count(guest => guest.status is not :withdrew)
+            :guests => trip.guests.count(guest => not guest.has_withdrawn())
             :rooms => @rooms.count(room => not room.is_released)
             :vans => @vans.count(van => not van.is_released)
           }
       }
     }
   }
+}
+
+// The deadline hadn't passed in this round, or in an earlier one in which someone withdrew.
+spec fn was_met(deadline: Deadline, trip: Trip) -> Bool {
+  trip.settled_on <= deadline.by
+    or any guest in trip.guests { guest.status is :withdrew_on(date) and date <= deadline.by }
 }
 
 spec fn is_backed(line: Line, bookings: [Booking], placements: [Placement], trip: Trip) -> Bool {

@@ -22,7 +22,7 @@ pub spec fn occupant(guest: Guest, kind: Kind) -> Text? {
   match guest.status {
     :attending => guest.name
     :replaced_by(substitute) => substitute.name
-    :withdrew => none
+    :withdrew | :withdrew_on(_) => none
   }
 }
 

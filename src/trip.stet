@@ -31,6 +31,10 @@ pub type Capacity = u32 where it >= 1
 // The vendor takes `refund` off the cost of something that's canceled on or before the date.
 pub data Deadline { by: time.Date, refund: Amount }
 
+pub spec fn refunds_at_most(cost: Amount, deadlines: [Deadline]) -> Bool {
+  every deadline in deadlines { deadline.refund <= cost }
+}
+
 // A cost besides rooms and vans, such as meals for each guest or a speaker for the whole trip.
 pub data Extra { name: Name, per: Per, cost: Amount, deadlines: List<Deadline> = [] }
 
@@ -57,7 +61,25 @@ pub data Guest {
   status: Status = :attending,
 }
 
-pub type Status = attending | withdrew | replaced_by(Substitute)
+// `withdrew` means in this round. `withdrew_on` is for an earlier one, and has the day on which the
+// vendors were told.
+pub type Status = attending | withdrew | withdrew_on(time.Date) | replaced_by(Substitute)
+
+// Says whether the guest withdrew in any round.
+pub fn Guest.has_withdrawn(self) -> Bool {
+  claim result == (@status is not :attending and @status is not :replaced_by(_))
+
+  @status is :withdrew | :withdrew_on(_)
+}
+
+// Returns the day on which vendors are told that the guest withdrew, or none if they haven't.
+pub fn Trip.withdrawal_day(self, guest: Guest) -> time.Date? {
+  match guest.status {
+    :withdrew => @settled_on
+    :withdrew_on(date) => date
+    :attending | :replaced_by(_) => none
+  }
+}
 
 // Takes over a guest's bed and seat, but has their own sharing restriction.
 pub data Substitute { name: Name, shares_with: Name, paid: Amount = 0, refunded: Amount = 0 }
@@ -117,7 +139,7 @@ fn Guest.traveler(self, kind: Kind) -> Traveler? {
   match @status {
     :attending => Traveler { name: @name, shares_with: @shares_with, booked }
     :replaced_by(other) => Traveler { name: other.name, shares_with: other.shares_with, booked }
-    :withdrew => none
+    :withdrew | :withdrew_on(_) => none
   }
 }
 

@@ -1,4 +1,4 @@
-import ./samples { booking, guest, replaced_by, trip_with }
+import ./samples { booking, guest, march, replaced_by, trip_with }
 
 const source = """
   \{"settled_on": "2027-03-01", "price": 100, "ceiling": 120.00,
@@ -15,6 +15,11 @@ test "a trip is read from JSON" {
     [booking("Oak", 2)],
     [guest("Ann", "Oak", :withdrew, paid: 99.95), guest("Bea", "Oak", replaced_by("Cal", "men"))],
   )
+}
+
+test "an earlier withdrawal and its refund are read" {
+  trip = read_trip(source.replace(`"withdrew"`, `{"withdrew_on": "2027-03-01"}, "refunded": 9.5`))
+  expect trip.guests[0] == guest("Ann", "Oak", :withdrew_on(march(1)), paid: 99.95, refunded: 9.5)
 }
 
 test "an amount has to be whole cents, from nothing to a billion" {
