@@ -69,10 +69,16 @@ pub spec fn Ledger.spares_the_fund(self, trip: Trip) -> Bool {
 // what couldn't be recovered of their price, and it's all of that if anyone else has to make up the
 // bill.
 pub spec fn Ledger.refunds_the_savings(self, trip: Trip, saved: Money) -> Bool {
+  any unrecovered: Money {
+    is_unrecovered(unrecovered, trip, saved) and @spreads(unrecovered)
+  }
+}
+
+spec fn Ledger.spreads(self, unrecovered: Money) -> Bool {
   is_short = @surcharge + @subsidy + @deficit > 0
   every account in @accounts {
     if account.role is :withdrew {
-      most = min(account.held(), unrecovered(trip, saved))
+      most = min(account.held(), unrecovered)
       account.share <= most
         and (not is_short or account.share == most)
         and every other in @accounts {
@@ -82,13 +88,21 @@ pub spec fn Ledger.refunds_the_savings(self, trip: Trip, saved: Money) -> Bool {
   }
 }
 
-// The price, less an equal part of what was saved for each guest who withdrew.
-spec fn unrecovered(trip: Trip, saved: Money) -> Money {
-  opaque
+// The amount is the price, less the largest equal part that the savings are enough for.
+spec fn is_unrecovered(amount: Money, trip: Trip, saved: Money) -> Bool {
+  part = trip.price - amount
+  0 <= part <= trip.price
+    and (part == 0 or savings_needed(trip, part) <= saved)
+    and (part == trip.price or savings_needed(trip, part + 0.01) > saved)
+}
 
-  withdrawn = trip.guests.count(guest => guest.has_withdrawn())
-  if withdrawn == 0 { return 0 }
-  max(trip.price - Money.units(max(saved.units, 0) / withdrawn), 0)
+// Each guest who withdrew gets the part, unless they had more than that in an earlier round.
+spec fn savings_needed(trip: Trip, part: Money) -> Money {
+  trip.guests.sum(guest => match guest.status {
+    :withdrew => part
+    :withdrew_on(_) => max(part, trip.price - (guest.paid - guest.refunded))
+    :attending | :replaced_by(_) => 0
+  })
 }
 
 // While anyone is surcharged or loses money by withdrawing, only odd cents are left over.
@@ -185,14 +199,15 @@ pub fn share_out(trip: Trip, cost: Money, saved: Money) -> Ledger {
 
   attending = trip.guests.count(guest => not guest.has_withdrawn())
   gap = cost - trip.price * attending
-  forfeit = smallest_forfeit(trip.guests, gap, largest_forfeit(trip, saved))
+  largest = trip.price - equal_part(trip, saved)
+  forfeit = smallest_forfeit(trip.guests, gap, largest)
   shortfall = gap - forfeited(trip.guests, forfeit)
   surcharge = surcharge_for(shortfall, attending, trip.ceiling - trip.price)
   uncovered = shortfall - surcharge * attending
   subsidy = uncovered.clamp(0, trip.hardship_fund)
 
   // Nobody else makes up the bill until the forfeit can't go any higher.
-  prove if surcharge > 0 or uncovered > 0 { forfeit == unrecovered(trip, saved) }
+  prove if surcharge > 0 or uncovered > 0 { forfeit == largest }
   proof a_cent_less(trip.guests, forfeit)
   accounts = open_accounts(trip.guests, Terms { price: trip.price + surcharge, forfeit })
   Ledger {
@@ -212,13 +227,31 @@ pub fn share_out(trip: Trip, cost: Money, saved: Money) -> Ledger {
 // The final price of a place, and the most that's kept from someone who withdrew.
 data Terms { price: Money, forfeit: Money } where 0 <= forfeit <= price
 
-// Someone who withdrew loses at most the price, less an equal part of what the group saved.
-fn largest_forfeit(trip: Trip, saved: Money) -> Money {
-  claim result == unrecovered(trip, saved) and 0 <= result <= trip.price
+// Returns how much of the savings each guest who withdrew gets, up to the price. Those who've
+// already had more keep it, which leaves less for the others.
+fn equal_part(trip: Trip, saved: Money) -> Money {
+  claim is_unrecovered(trip.price - result, trip, saved)
 
-  withdrawn = trip.guests.count(guest => guest.has_withdrawn())
-  if withdrawn == 0 { return 0 }
-  (trip.price - saved.div(withdrawn, :down)).clamp(0, trip.price)
+  var low: Money = 0, high: Money = trip.price
+  while low < high {
+    middle = (low + high).div(2, :up)
+    if handed_out(trip, middle) <= saved { low = middle } else { high = middle - 0.01 }
+  }
+
+  low
+}
+
+fn handed_out(trip: Trip, part: Money) -> Money {
+  trip.guests.sum(guest => if guest.has_withdrawn() {
+    max(part, already_had(guest, trip.price))
+  } else {
+    0
+  })
+}
+
+// This counts any part of the price that they never paid, as well as their refunds.
+fn already_had(guest: Guest, price: Money) -> Money {
+  if guest.status is :withdrew_on(_) { price - guest.held() } else { 0 }
 }
 
 // Returns the smallest forfeit that covers the gap, or `largest` if none does. So if the price left

@@ -1,4 +1,4 @@
-import ./samples { guest, replaced_by, trip_with }
+import ./samples { guest, march, replaced_by, trip_with }
 import ./trip { Amount, Status }
 
 // Three guests attend and two withdrew. The price is 100.00, and the ceiling 120.00.
@@ -79,6 +79,27 @@ test "what was already refunded isn't refunded again, or asked for from someone 
   expect ledger is Ledger { paid: 530, refunded: 125, refunds: 35, leftover: 0.02, .. }
 }
 
+test "those from earlier rounds keep what they've had, and the others share what's left" {
+  var trip = two_dropouts()
+  trip.guests[2].status = :withdrew
+  for at, refunded in [Amount(90), 30] {
+    trip.guests[3 + at].status = :withdrew_on(march(1))
+    trip.guests[3 + at].refunded = refunded
+  }
+
+  // With 130.00 saved, Eve has had less than a third, but more than half of what Dot leaves.
+  (saved, refunds): (Money, List<Money>) = each(
+    (300, [100, 10, 70]),
+    (270, [90, 0, 60]),
+    (200.01, [55, 0, 25]),
+    (130, [10, 0, 0]),
+    (100, [0, 0, 0]),
+    (-5, [0, 0, 0]),
+  )
+  ledger = share_out(trip, cost: 500 - saved, saved)
+  expect ledger.each_refund()[2..] == refunds and ledger.each_due()[2..] == [0, 0, 0]
+}
+
 test "a place is paid for by what the trip still holds of the guest's and the substitute's" {
   (refunded, substitute_refunded, refunds, dues): (Amount, Amount, List<Money>, List<Money>) = each(
     (60, 0, [40, 10], [0, 0]),
@@ -146,4 +167,32 @@ test "the forfeit and the surcharge are the smallest that cover the bill" (
       .filter(account => account.role is :withdrew)
       .map(account => account.share.units)
     == kept
+}
+
+// Shares out the savings as the owner words it. `had` is none for a withdrawal in this round.
+fn part_by_setting_aside(had: [Int?], saved: Int) -> Int {
+  if had.is_empty() or saved <= 0 { return 0 }
+  part = saved / had.size
+  at = had.find_where(one => one is some(amount) and amount > part) else return part
+  part_by_setting_aside(had[..at] + had[at + 1..], saved - (had[at] else 0))
+}
+
+// The bill is so high that the trip needs all that it may keep.
+test "the equal part is what setting aside those who've had more, one at a time, leaves" (
+  payments: List<(u8, u8?)>,
+  price: u8,
+  saved: BillInCents,
+) {
+  var trip = Trip { ..trip_with([], []), price: Money.units(price) }
+  for (held, refunded) in payments {
+    status: Status = if refunded is none { :withdrew } else { :withdrew_on(march(1)) }
+    back = Money.units(refunded else 0)
+    trip.guests.push(guest("Ann", "Oak", status, paid: Money.units(held) + back, refunded: back))
+  }
+
+  had = payments.map(((held, refunded)) => refunded.map(_ => Int(price) - held))
+  loss = max(price - part_by_setting_aside(had, saved), 0)
+  ledger = share_out(trip, cost: 1_000_000, saved: Money.units(saved))
+  expect ledger.accounts.map(account => account.share.units)
+    == payments.map(((held, _)) => min(Int(held), loss))
 }
