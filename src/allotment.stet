@@ -85,7 +85,9 @@ pub fn Allotment.new(puzzle: Puzzle, purpose: Purpose) -> Allotment? {
       ),
     }
 
-    for home in each.parties.flat_map(party => party.booked) { booked[home].increment(at) }
+    for home in each.parties.flat_map(party => party.booked) {
+      if home is some(space) { booked[space].increment(at) }
+    }
   }
 
   var alike = Map<(Int, Money), Class>()

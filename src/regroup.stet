@@ -173,8 +173,7 @@ fn puzzle_of(trip: Trip, kind: Kind) -> Puzzle {
 
   var parties = List<Party>(), groups = Map<Sharing, Size>(), party_of = Map<Text, Size>()
   for at, members in form_parties(trip, kind) {
-    booked =
-      members.map(member => space_named.get(member.booked) else panic("bookings were checked"))
+    booked = members.map(member => space_named.get(member.booked))
     group = groups.get_or_insert(sharing(kind, members), groups.size)
     parties.push(Party { booked, group })
     for member in members { party_of[member.name] = at }

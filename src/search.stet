@@ -130,7 +130,9 @@ fn Search.spaces(self) -> List<Size> { @plan().spaces() }
 fn order_to_try(puzzle: Puzzle) -> List<Size> {
   var booked = List.filled(puzzle.spaces.size, 0)
   for party in puzzle.parties {
-    for space in party.booked { booked[space] += 1 }
+    for home in party.booked {
+      if home is some(space) { booked[space] += 1 }
+    }
   }
 
   every_space(puzzle)
@@ -199,12 +201,15 @@ fn Search.run(edit self, effort: Size) {
 }
 
 // Reconsiders each set of `width` spaces. Until everyone has a place, it only looks at the sets
-// that include a space where someone unplaced was booked.
+// that include a space where someone unplaced was booked, even one that's gone.
 fn Search.sweep(edit self, width: Int, stop_at: Int) {
   if @seating.unplaced == 0 { return @sweep_around([], 0, width, stop_at, for_party: none) }
   for party in 0..@puzzle.parties.size {
     if @seating.steps >= stop_at { return }
-    @sweep_around([@puzzle.parties[party].booked[0]], 0, width, stop_at, for_party: party)
+    match @puzzle.parties[party].booked[0] {
+      some(home) => @sweep_around([home], 0, width, stop_at, for_party: party)
+      none => @sweep_around([], 0, width - 1, stop_at, for_party: party)
+    }
   }
 }
 
@@ -236,7 +241,7 @@ fn Search.reconsider(
   stop_at: Int,
   for_party: Size? = none,
 ) {
-  var parties = @parties_tied_to(spaces)
+  var parties = @parties_tied_to(spaces, for_party)
 
   // A room may have lost people of several groups, who are easier to place a group at a time.
   if for_party is some(target) {
@@ -280,12 +285,21 @@ fn moves_allowed(outlook: Score, best: Score) -> Int? {
   if outlook.kept < best.kept { best.moves } else { best.moves - 1 }
 }
 
-fn Search.parties_tied_to(edit self, spaces: [Size]) -> List<Size> {
+// Someone unplaced may be tied to no space at all, if theirs is gone. So this also returns the
+// party that the search is for, or else everyone who's unplaced.
+fn Search.parties_tied_to(edit self, spaces: [Size], for_party: Size?) -> List<Size> {
   var is_chosen = List.filled(@puzzle.spaces.size, false), parties = List<Size>()
   for space in spaces { is_chosen[space] = true }
   for at, party in @puzzle.parties {
-    is_there = @seating.space_of[at] is some(space) and is_chosen[space]
-    if is_there or party.booked.any(home => is_chosen[home]) { parties.push(at) }
+    is_wanted = match @seating.space_of[at] {
+      some(space) => is_chosen[space]
+      none => for_party is none or for_party == at
+    }
+
+    if is_wanted or party.booked.any(booked => booked is some(home) and is_chosen[home]) {
+      parties.push(at)
+    }
+
     @seating.steps += party.steps()
   }
 

@@ -82,9 +82,30 @@ fn small_puzzle(seed: u64) -> Puzzle {
   Puzzle { spaces, parties, group_count: 2, discounts }
 }
 
+// Takes away the last space, so that those who were booked in it have none.
+fn without_last_space(take puzzle: Puzzle) -> Puzzle {
+  last = puzzle.spaces.size - 1
+  for edit party in puzzle.parties {
+    for edit home in party.booked {
+      if home == last { home = none }
+    }
+  }
+
+  Puzzle {
+    ..puzzle,
+    spaces: copy puzzle.spaces[..last],
+    discounts: copy puzzle.discounts[..last + 1],
+  }
+}
+
+fn each_small_puzzle() -> Puzzle {
+  puzzle = small_puzzle(u64(each(0..600)))
+  if each(false, true) { without_last_space(puzzle) } else { puzzle }
+}
+
 test "on a small trip, the plan is the cheapest and then has the fewest moves" {
   set_time_limit(120s)
-  puzzle = small_puzzle(u64(each(0..600)))
+  puzzle = each_small_puzzle()
   plan = find_plan(puzzle, effort)
   score = judge(puzzle, plan) else panic("the plan breaks a rule")
   if best_by_brute_force(puzzle) is some(best) {
@@ -96,7 +117,7 @@ test "on a small trip, the plan is the cheapest and then has the fewest moves" {
 
 test "an allotment is found just when brute force finds a plan, or the effort runs out" {
   set_time_limit(120s)
-  puzzle = small_puzzle(u64(each(0..600)))
+  puzzle = each_small_puzzle()
   for given in [0, 500, 2000, effort] {
     match allotment.place_everyone(puzzle, given) {
       :found(spaces) => {
@@ -166,6 +187,19 @@ test "rooms are cleared for many substitutes of another group, even with no effo
   expect judge(puzzle, find_plan(puzzle, 0))?.unplaced == 0
 }
 
+test "those whose room is gone take the spare beds, and nobody else moves, even with no effort" {
+  var puzzle = rooms_of_four(List.filled(100, 3))
+  puzzle.parties.grow_by(100, Party { booked: [none] })
+  expect judge(puzzle, find_plan(puzzle, 0))
+    == Score { unplaced: 0, cost: 0, moves: 100, kept: 100 }
+}
+
+test "a room is cleared for someone of another group whose own is gone, even with no effort" {
+  var puzzle = Puzzle { ..rooms_of_four([3, 1]), group_count: 2 }
+  puzzle.parties.push(Party { booked: [none], group: 1 })
+  expect judge(puzzle, find_plan(puzzle, 0)) == Score { unplaced: 0, cost: 0, moves: 2, kept: 2 }
+}
+
 test "a room with three groups in it is sorted out, though that takes two more rooms" {
   var puzzle = Puzzle { ..rooms_of_four([2, 1, 1]), group_count: 3 }
   for group in 1..3 { puzzle.parties.push(Party { booked: [0], group }) }
@@ -181,7 +215,7 @@ fn large_broken_puzzle(seed: u64) -> Puzzle {
   puzzle.group_count = rng.between(1, 4)
   var people = rng.between(1500, 2000)
   while people > 0 {
-    booked: List<Size> = List.filled(rng.between(1, largest_party), rng.below(used))
+    booked: List<Size?> = List.filled(rng.between(1, largest_party), rng.below(used))
     people -= booked.size
     puzzle.parties.push(Party { booked, group: rng.below(puzzle.group_count) })
   }
