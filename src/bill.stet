@@ -107,7 +107,11 @@ spec fn Line.is_for_booking(
     and @name == booking.name
     and @as_booked == booking.cost
     and @as_booked - @now
-      == if is_released { refund_on(trip.settled_on, booking.deadlines) } else { 0 }
+      == if is_released {
+        refund_on(booking.released_on else trip.settled_on, booking.deadlines)
+      } else {
+        0
+      }
 }
 
 spec fn Line.is_for_extra(self, extra: Extra, trip: Trip) -> Bool {
@@ -343,7 +347,8 @@ proof fn stays_within_costs(
       + charged_for(costs, :extra, column)
 }
 
-fn booking_line(item: Item, booking: Booking, is_released: Bool, date: time.Date) -> Line {
+fn booking_line(item: Item, booking: Booking, is_released: Bool, settled_on: time.Date) -> Line {
+  date = booking.released_on else settled_on
   refund: Money = if is_released { refund_on(date, booking.deadlines) } else { 0 }
   Line { item, name: booking.name, as_booked: booking.cost, now: booking.cost - refund }
 }

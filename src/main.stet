@@ -32,7 +32,7 @@ fn main() -> u8 {
   output = if options.as_json {
     json.pretty(json.encode(settlement)) + "\n"
   } else {
-    report.as_text(settlement)
+    report.as_text(entered, settlement)
   }
 
   io.with_stdout(add => add(output)) catch e {

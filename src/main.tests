@@ -91,7 +91,8 @@ test "damaged input is settled or refused, and never panics" (position: u16, new
   var input = copy example.bytes
   at = Int(position) % input.size
   if new_byte is some(byte) { input[at] = byte } else { input.truncate(at) }
-  _ = report.as_text(retreat.settle(trip.read_trip(input), 10_000)) catch _ { return }
+  entered = trip.read_trip(input) catch _ { return }
+  _ = report.as_text(entered, retreat.settle(entered, 10_000)) catch _ { return }
 }
 
 test "a reader that goes away ends the tool with 141" with scenarios {

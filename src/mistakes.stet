@@ -10,6 +10,7 @@ pub type Mistake =
   | unknown_person(name: Text)
   | refund_above_cost(name: Text)
   | refunded_above_paid(name: Text)
+  | released_after_settling(kind: Kind, name: Text)
   | withdrew_after_settling(name: Text)
   | in_two_families(name: Text)
   | together_and_apart(first: Text, second: Text)
@@ -26,7 +27,9 @@ Mistake is Shown {
       :unknown_person(name) => "{name} is in a family or kept apart, but isn't on the trip"
       :refund_above_cost(name) => "a deadline for {name} refunds more than it costs"
       :refunded_above_paid(name) => "{name} has been refunded more than they paid"
-      :withdrew_after_settling(name) => "{name}'s withdrew_on is after settled_on"
+      :released_after_settling(kind, name) =>
+        "the {kind.name} {name} has a released_on that's after settled_on"
+      :withdrew_after_settling(name) => "{name} has a withdrew_on that's after settled_on"
       :in_two_families(name) => "{name} is in two families"
       :together_and_apart(first, second) =>
         "{first} and {second} are marked both to stay together and to be kept apart"
@@ -52,6 +55,7 @@ spec fn has_consistent_bookings(trip: Trip, kind: Kind) -> Bool {
   bookings = trip.bookings(kind)
   (every at, booking in bookings {
     refunds_at_most(booking.cost, booking.deadlines)
+      and (if booking.released_on is some(date) { date <= trip.settled_on })
       and every earlier in 0..at { bookings[earlier].name != booking.name }
   })
     and every guest in trip.guests {
@@ -110,6 +114,9 @@ fn check_bookings(trip: Trip, kind: Kind) {
   for booking in trip.bookings(kind) {
     if not names.add(booking.name) { fail Mistake.repeated_booking(kind, booking.name) }
     check_deadlines(booking.name, booking.cost, booking.deadlines)
+    if booking.released_on is some(date) and date > trip.settled_on {
+      fail Mistake.released_after_settling(kind, booking.name)
+    }
   }
 
   for guest in trip.guests {

@@ -61,6 +61,16 @@ test "an earlier withdrawal may be dated the day of the settlement, but no later
   expect refuse_mistakes(trip) fails :withdrew_after_settling("Dot")
 }
 
+test "an earlier release may be dated the day of the settlement, but no later" {
+  var trip = sound_trip()
+  trip.rooms[1].released_on = trip.settled_on
+  refuse_mistakes(trip)
+  trip.vans[0].released_on = march(2)
+  expect refuse_mistakes(trip) fails :released_after_settling(:van, "Oak")
+  trip.rooms[1].released_on = march(2)
+  expect refuse_mistakes(trip) fails :released_after_settling(:room, "Elm")
+}
+
 test "families and people to keep apart have to be known, and not contradict each other" {
   trip = sound_trip()
   expect refuse_mistakes(Trip { ..trip, families: [["Ann", "cat"]] }) fails :unknown_person("cat")

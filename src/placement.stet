@@ -3,8 +3,8 @@
 import ./rules
 import ./trip { Booking, Guest, Kind, Traveler, Trip }
 
-// What becomes of one room or van.
-pub data Placement { name: Text, is_released: Bool, people: List<Text> }
+// What becomes of one room or van. If it `was_released` in an earlier round, it `is_released` too.
+pub data Placement { name: Text, is_released: Bool, was_released: Bool = false, people: List<Text> }
 
 pub fn is_allowed(trip: Trip, kind: Kind, placements: [Placement]) -> Bool {
   claim result == rules.are_kept(trip, kind, placements)
@@ -39,12 +39,15 @@ spec fn stands_for(traveler: Traveler, guest: Guest, kind: Kind) -> Bool {
     and rules.booking(guest, kind) == traveler.booked
 }
 
-// There's a placement for each booking, and it holds no more people than it has room for.
+// There's a placement for each booking, and it holds no more people than it has room for. One that
+// was released stays so.
 fn fits(bookings: [Booking], placements: [Placement]) -> Bool {
   if placements.size != bookings.size { return false }
   for at, placement in placements {
     capacity = if placement.is_released { 0 } else { bookings[at].capacity }
     if placement.name != bookings[at].name or placement.people.size > capacity { return false }
+    if placement.was_released != bookings[at].was_released() { return false }
+    if placement.was_released and not placement.is_released { return false }
   }
 
   true

@@ -1,4 +1,4 @@
-import ./samples { booking, guest, replaced_by, trip_with }
+import ./samples { booking, guest, march, replaced_by, trip_with }
 
 // Ann and Bob are a family, and Cat and Dot are kept apart. Eve withdrew, and Fay sent Gus.
 fn sample() -> Trip {
@@ -54,6 +54,15 @@ test "nobody is put in a space that's full, released or not booked" {
   var placements = placed("Ann Bob|Cat|Dot|Gus")
   if each(true, false) { placements[3].is_released = true } else { placements[3].name = "E" }
   expect not is_allowed(sample(), each(Kind.all), placements)
+}
+
+test "a space that was released stays so, and no other is said to have been" {
+  var trip = sample(), placements = placed("Ann Bob Gus|Cat|Dot|")
+  trip.vans[3].released_on = march(1)
+  (is_released, was_released) = (each(false, true), each(false, true))
+  placements[3] = Placement { name: "D", is_released, was_released, people: [] }
+  expect is_allowed(trip, :van, placements) == (is_released and was_released)
+  expect is_allowed(sample(), :van, placements) == (not was_released)
 }
 
 test "a family isn't split, except between the vans that it was booked in" {

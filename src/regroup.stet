@@ -5,7 +5,7 @@ import ./rules
 import ./search { Plan }
 import ./seating { Party, Puzzle, Space }
 import ./slack { Side }
-import ./trip { Guest, Kind, Traveler, Trip }
+import ./trip { Booking, Guest, Kind, Money, Traveler, Trip }
 
 // There's no way to place everyone within the rules. `people` are those who were left over.
 pub data NoPlace { kind: Kind, people: List<Text> }
@@ -113,12 +113,21 @@ pub fn moves(trip: Trip, kind: Kind, placements: [Placement]) -> List<Move> {
 
 fn placements_in(trip: Trip, kind: Kind, plan: Plan) -> List<Placement> {
   var placements = List<Placement>(), unplaced = List<Text>()
+  var position_of = List<Size>()  // Where each of the plan's spaces is among the bookings.
   for at, booking in trip.bookings(kind) {
-    placements.push(Placement { name: booking.name, is_released: not plan.is_kept[at], people: [] })
+    was_released = booking.was_released()
+    is_released = was_released or not plan.is_kept[position_of.size]
+    placements.push(Placement { name: booking.name, is_released, was_released, people: [] })
+    if not was_released { position_of.push(at) }
   }
 
   for at, members in form_parties(trip, kind) {
-    edit people = if plan.space_of[at] is some(space) { placements[space].people } else { unplaced }
+    edit people = if plan.space_of[at] is some(space) {
+      placements[position_of[space]].people
+    } else {
+      unplaced
+    }
+
     people.append(members.map(member => member.name))
   }
 
@@ -150,22 +159,28 @@ fn form_parties(trip: Trip, kind: Kind) -> List<List<Traveler>> {
   parties
 }
 
+// A booking that was released in an earlier round isn't a space, so no plan can use it or count it
+// toward a discount.
 fn puzzle_of(trip: Trip, kind: Kind) -> Puzzle {
+  spec left = trip.bookings(kind).filter(booking => booking.released_on is none)
+
   // The search weighs each choice at the amounts that the bill will charge for it.
-  claim result.spaces.size == trip.bookings(kind).size
-    and every at, booking in trip.bookings(kind) {
-      result.spaces[at].capacity == booking.capacity
-        and result.spaces[at].saving == bill.refund_on(trip.settled_on, booking.deadlines)
-    }
+  claim result.spaces.size == left.size and every at, booking in left {
+    result.spaces[at].capacity == booking.capacity
+      and result.spaces[at].saving == bill.refund_on(trip.settled_on, booking.deadlines)
+  }
 
   claim every kept, amount in result.discounts {
     amount == bill.earned_by_keeping(trip, kind, kept)
   }
 
-  claim result.most_off == trip.bookings(kind).sum(booking => booking.cost)
+  claim result.most_off == trip.bookings(kind).sum(booking => match booking.released_on {
+    some(date) => booking.cost - bill.refund_on(date, booking.deadlines)
+    none => booking.cost
+  })
 
   var spaces = List<Space>(), space_named = Map<Text, Size>()
-  for at, booking in trip.bookings(kind) {
+  for at, booking in trip.bookings(kind).filter(one => not one.was_released()) {
     saving = bill.refund_on(trip.settled_on, booking.deadlines)
     spaces.push(Space { capacity: booking.capacity, saving })
     space_named[booking.name] = at
@@ -187,8 +202,14 @@ fn puzzle_of(trip: Trip, kind: Kind) -> Puzzle {
   }
 
   discounts = List.filled_by(spaces.size + 1, kept => bill.discounts_for_keeping(trip, kind, kept))
-  most_off = trip.bookings(kind).sum(booking => booking.cost)
+  most_off = trip.bookings(kind).sum(cost_so_far)
   Puzzle { spaces, parties, group_count: groups.size, discounts, most_off }
+}
+
+// Returns what a booking costs unless this round releases it.
+fn cost_so_far(booking: Booking) -> Money {
+  date = booking.released_on else return booking.cost
+  booking.cost - bill.refund_on(date, booking.deadlines)
 }
 
 // Parties may share a space if this is the same for both.

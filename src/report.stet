@@ -5,15 +5,16 @@ import ./ledger { Ledger, Role }
 import ./placement { Placement }
 import ./regroup { Move }
 import ./retreat { Settlement }
-import ./trip { Money }
+import ./trip { Booking, Money, Trip }
 
 const cheaper_plan_line = "  A cheaper plan may exist. A larger --effort searches further.\n"
 
-pub fn as_text(settlement: Settlement) -> Text {
+// The settlement has to be this trip's.
+pub fn as_text(trip: Trip, settlement: Settlement) -> Text {
   sections: List<Text> = [
     summary(settlement.ledger) + if settlement.bill_is_lowest { "" } else { cheaper_plan_line },
-    section("Rooms", settlement.rooms.map(placement_row)),
-    section("Vans", settlement.vans.map(placement_row)),
+    section("Rooms", placement_rows(trip.rooms, settlement.rooms)),
+    section("Vans", placement_rows(trip.vans, settlement.vans)),
     section("Moves", settlement.moves.map(move_row)),
     bill_table(settlement.bill),
     accounts_table(settlement.ledger),
@@ -37,7 +38,12 @@ fn summary(ledger: Ledger) -> Text {
   section("Summary", rows, [:left, :right])
 }
 
-fn placement_row(placement: Placement) -> List<Text> {
+fn placement_rows(bookings: [Booking], placements: [Placement]) -> List<List<Text>> {
+  List.filled_by(placements.size, at => placement_row(bookings[at], placements[at]))
+}
+
+fn placement_row(booking: Booking, placement: Placement) -> List<Text> {
+  if booking.released_on is some(date) { return [placement.name, "(released {date})"] }
   if placement.is_released { return [placement.name, "(release)"] }
   if placement.people.is_empty() {
     return [placement.name, "(empty, but keep it for a discount)"]

@@ -1,5 +1,5 @@
 import ./retreat { settle }
-import ./samples { booking, guest, replaced_by, trip_with }
+import ./samples { booking, guest, march, replaced_by, trip_with }
 import ./trip { Booking, Discount, Trip }
 
 test "the report has each part of the settlement, and calls out a deficit" {
@@ -11,7 +11,7 @@ test "the report has each part of the settlement, and calls out a deficit" {
   ]
   discount = Discount { name: "Group", counts: :guests, minimum: 3, off_once: 20 }
   trip = Trip { ..trip_with(rooms, guests), discounts: [discount], hardship_fund: 500 }
-  expect as_text(settle(trip)) == """
+  expect as_text(trip, settle(trip)) == """
     Summary
       Refunds                         30.00
       Surcharge for each guest        20.00
@@ -52,7 +52,7 @@ test "the report has each part of the settlement, and calls out a deficit" {
 test "what was already refunded is in the accounts and in the balance" {
   guests = [guest("Ann", "Oak"), guest("Bea", "Elm", :withdrew, refunded: 30)]
   trip = trip_with([booking("Oak", 1, 100), booking("Elm", 1, 100)], guests)
-  expect as_text(settle(trip)).ends_with("""
+  expect as_text(trip, settle(trip)).ends_with("""
     Guests
                         paid  refunded   share  refund  due
       Ann  attending  100.00         -  100.00       -    -
@@ -75,18 +75,34 @@ test "an empty room that's kept says why" {
     discounts: [block],
   }
 
-  expect as_text(settle(trip)).contains("Oak  (empty, but keep it for a discount)")
+  expect as_text(trip, settle(trip)).contains("Oak  (empty, but keep it for a discount)")
+}
+
+test "a booking that was released earlier says when" {
+  gone = Booking { ..booking("Oak", 2), released_on: march(1) }
+  trip = Trip { ..trip_with([gone, booking("Elm", 2)], []), vans: [booking("Bus", 2), gone] }
+  expect as_text(trip, settle(trip)).contains("""
+    Rooms
+      Oak  (released 2027-03-01)
+      Elm  (release)
+
+    Vans
+      Bus  (release)
+      Oak  (released 2027-03-01)
+    """)
 }
 
 test "a name can't forge a line of the report" {
   trip = trip_with([booking("Oak", 2)], [guest("Ann\nBalance", "Oak")])
-  expect as_text(settle(trip)).count("\nBalance") == 1
+  expect as_text(trip, settle(trip)).count("\nBalance") == 1
 }
 
 test "a bill that may not be the lowest adds one line, just after the summary's amounts" {
-  settlement = settle(trip_with([booking("Oak", 2)], [guest("Ann", "Oak")]))
-  var lines = as_text(settlement).lines().map(line => "{line}")
+  trip = trip_with([booking("Oak", 2)], [guest("Ann", "Oak")])
+  settlement = settle(trip)
+  var lines = as_text(trip, settlement).lines().map(line => "{line}")
   lines.insert(5, "  A cheaper plan may exist. A larger --effort searches further.")
   expect lines[4].starts_with("  DEFICIT")
-  expect as_text(Settlement { ..settlement, bill_is_lowest: false }) == lines.join("\n") + "\n"
+  expect as_text(trip, Settlement { ..settlement, bill_is_lowest: false })
+    == lines.join("\n") + "\n"
 }

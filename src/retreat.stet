@@ -43,7 +43,7 @@ pub fn settle(trip: Trip, effort: Size = default_effort) -> Settlement {
   claim if fails Mistake.discounts_above_costs { bill.is_overdiscounted(trip) }
   claim if succeeds { not bill.is_overdiscounted(trip) }
 
-  // Rules 1 to 3 in NOTES.md: families, capacity and sharing.
+  // Rules 1 to 3 and 12 in NOTES.md: families, capacity, sharing and earlier releases.
   claim if succeeds {
     rules.are_kept(trip, :room, result.rooms) and rules.are_kept(trip, :van, result.vans)
   }
@@ -185,7 +185,8 @@ spec fn is_backed(line: Line, bookings: [Booking], placements: [Placement], trip
     is_given_up =
       placements.get(at) is some(place) and place.is_released and place.people.is_empty()
     is_refunded = any deadline in booking.deadlines {
-      trip.settled_on <= deadline.by and line.now == booking.cost - deadline.refund
+      (booking.released_on else trip.settled_on) <= deadline.by
+        and line.now == booking.cost - deadline.refund
     }
 
     booking.name == line.name and (line.now == booking.cost or (is_given_up and is_refunded))

@@ -1,8 +1,10 @@
 // Settles trips whose withdrawals come in several rounds.
 import ./ledger { Ledger }
+import ./mistakes { Mistake }
+import ./regroup { Move, NoPlace }
 import ./retreat { Settlement }
-import ./samples { booking, guest, march, trip_with }
-import ./trip { Amount, Deadline, Extra, Guest, Money, Trip }
+import ./samples { booking, guest, march, replaced_by, trip_with }
+import ./trip { Amount, Deadline, Discount, Extra, Guest, Money, Trip }
 
 // Rooms A, B and C each have two guests, such as A1 and A2, who paid the price.
 fn six_guests(day: Int, price: Amount = 100) -> Trip {
@@ -65,4 +67,118 @@ test "a later saving adds to an earlier refund, unless it's too late to save any
 
   trip.settled_on = march(20)
   expect settle_evenly(trip, moves: 0, vendor_costs: 800).ledger.refunds == 0
+}
+
+// B1 and B2 withdrew on the 8th, when B was released, and each has had the price back.
+fn without_b(day: Int, price: Amount = 100) -> Trip {
+  var trip = six_guests(day, price)
+  trip.rooms[1].released_on = march(8)
+  trip.withdrew_earlier("B1 B2", day: 8, refunded: price)
+  trip
+}
+
+test "a released room keeps the refund of its day, and nothing is refunded twice" {
+  settlement = settle_evenly(without_b(day: 20), moves: 0, vendor_costs: 400)
+  expect settlement.ledger.refunded == 200 and settlement.ledger.refunds == 0
+  expect settlement.rooms.map(room => (room.is_released, room.was_released))
+    == [(false, false), (true, true), (false, false)]
+}
+
+test "those who withdraw later get what's saved later, and earlier refunds stand" {
+  var trip = without_b(day: 15)
+  trip.withdraw("C1 C2")
+  settlement = settle_evenly(trip, moves: 0, vendor_costs: 300)
+  expect settlement.released() == ["B", "C"] and not settlement.rooms[2].was_released
+  expect settlement.each_refund() == [0, 0, 0, 0, 50, 50]
+  expect settlement.ledger.accounts.map(account => account.share) == [100, 100, 0, 0, 50, 50]
+
+  trip.settled_on = march(20)
+  expect settle_evenly(trip, moves: 0, vendor_costs: 400).ledger.refunds == 0
+}
+
+test "a discount that's lost later falls on those who attend, and not on earlier refunds" {
+  var trip = Trip { ..without_b(day: 20, price: 90), hardship_fund: 6 }
+  trip.discounts = [Discount { name: "Group", counts: :guests, minimum: 4, off_once: 60 }]
+  trip.withdraw("C1")
+  has_substitute = each(false, true)
+  if has_substitute {
+    trip.guest("A2").status = replaced_by("Sue", paid: 90)
+    trip.guest("A2").refunded = 90
+  }
+
+  settlement = retreat.settle(trip)
+  expect settlement.bill_is_lowest and settlement.bill[3].now == 0
+  expect settlement.ledger
+    is Ledger { vendor_costs: 400, refunds: 0, surcharge: 10, subsidy: 6, deficit: 4, .. }
+  expected: List<(Money, Money)> = if has_substitute { [(0, 0), (100, 10)] } else { [(100, 10)] }
+  expect settlement.ledger.accounts.map(account => (account.share, account.due))[1..]
+    == expected + [(0, 0), (0, 0), (90, 0), (100, 10)]
+}
+
+test "a released room is no use to a substitute who needs one" {
+  var trip = without_b(day: 15)
+  trip.guest("A2").status = replaced_by("Tom", "men")
+  expect retreat.settle(trip) fails NoPlace { kind: :room, people: ["Tom"] }
+}
+
+test "someone who's still entered in a released room is moved" {
+  var trip = six_guests(day: 15)
+  trip.rooms[1].released_on = march(8)
+  trip.withdrew_earlier("B1 C1", day: 8)
+  settlement = settle_evenly(trip, moves: 1, vendor_costs: 400)
+  expect settlement.moves == [Move { person: "B2", kind: :room, from: "B", to: "C" }]
+  expect settlement.each_refund() == [0, 0, 100, 0, 100, 0]
+
+  for edit room in trip.rooms { room.released_on = march(8) }
+  expect retreat.settle(trip) fails NoPlace { kind: :room, people: ["A1", "A2", "B2", "C2"] }
+}
+
+test "the part of the price that an earlier guest never paid counts as what they've had" {
+  var trip = without_b(day: 20)
+  paid: Amount = each(30, 0)
+  trip.guest("B2").paid = paid
+  trip.guest("B2").refunded = paid
+  trip.withdraw("C1")
+  expect settle_evenly(trip, moves: 0, vendor_costs: 400).ledger.refunds == 0
+}
+
+fn called_off() -> Trip {
+  var trip = six_guests(day: 20, price: 110)
+  trip.extras = [
+    Extra {
+      name: "Speaker",
+      per: :trip,
+      cost: 60,
+      deadlines: [Deadline { by: march(10), refund: 60 }],
+    },
+  ]
+  for edit room in trip.rooms { room.released_on = march(8) }
+  trip.withdrew_earlier("A1 A2 B1 B2 C1 C2", day: 8)
+  trip
+}
+
+test "once nobody attends, the speaker is canceled as of the latest withdrawal" {
+  (day, vendor_costs, refund): (Int, Money, Money) = each((8, 0, 110), (12, 60, 100))
+  var trip = called_off()
+  trip.withdrew_earlier("C2", day)
+  expect settle_evenly(trip, moves: 0, vendor_costs).each_refund() == List.filled(6, refund)
+}
+
+test "a date after the settlement, or more refunded than was paid, is refused" {
+  var trip = called_off()
+  trip.withdrew_earlier("C2", day: 21)
+  expect retreat.settle(trip) fails Mistake.withdrew_after_settling("C2")
+  trip.withdrew_earlier("C2", day: 8, refunded: 110.01)
+  expect retreat.settle(trip) fails Mistake.refunded_above_paid("C2")
+  trip = called_off()
+  trip.rooms[0].released_on = march(21)
+  expect retreat.settle(trip) fails Mistake.released_after_settling(:room, "A")
+}
+
+test "a released room earns no discount, but what it still costs can have one taken off" {
+  (minimum, vendor_costs): (u32, Money) = each((3, 500), (2, 50))
+  var trip = without_b(day: 20)
+  trip.rooms[1].released_on = march(15)
+  trip.discounts = [Discount { name: "Block", counts: :rooms, minimum, off_once: 450 }]
+  expect retreat.settle(trip).ledger.vendor_costs == vendor_costs
 }

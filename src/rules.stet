@@ -44,6 +44,8 @@ pub spec fn none_is_overfilled(trip: Trip, kind: Kind, places: [Placement]) -> B
     place.name == bookings[at].name
       and place.people.size <= bookings[at].capacity
       and (not place.is_released or place.people.size == 0)
+      and place.was_released == (bookings[at].released_on is not none)
+      and (not place.was_released or place.is_released)
   }
 }
 

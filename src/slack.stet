@@ -8,7 +8,7 @@ import ./seating { Puzzle }
 import ./trip { Money }
 
 // The rooms or the vans, with a plan that places everyone. The puzzle's `most_off` is what they
-// cost as booked.
+// cost before this round releases any.
 pub data Side { puzzle: Puzzle, plan: Plan }
 
 pub type Sides = [Side; 2]

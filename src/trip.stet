@@ -24,7 +24,15 @@ pub data Trip is Json {
 }
 
 // A room or a van.
-pub data Booking { name: Name, capacity: Capacity, cost: Amount, deadlines: List<Deadline> = [] }
+pub data Booking {
+  name: Name,
+  capacity: Capacity,
+  cost: Amount,
+  deadlines: List<Deadline> = [],
+  released_on: time.Date? = none,  // The day that it was canceled, in an earlier round.
+}
+
+pub fn Booking.was_released(self) -> Bool { @released_on is not none }
 
 pub type Capacity = u32 where it >= 1
 
