@@ -1,4 +1,4 @@
-// settle [FILE] [--json] [--effort N]
+// settle [FILE] [--json] [--next] [--effort N]
 //
 // The command that drives the library. It's the only module that reads or writes anything.
 import cli
@@ -7,16 +7,20 @@ import json
 import system
 import ./report
 import ./retreat
-import ./trip
+import ./rounds
+import ./trip { Trip }
 
 // Settles the withdrawals from a group trip, which is read as JSON from FILE or standard input.
 data Options {
   file: cli.File?,
-  as_json: Bool,                          // print the settlement as JSON
+  as_json: Bool,  // print the settlement as JSON
+  prints_next: Bool,  // print the trip as it stands afterward, in place of the settlement
   effort: Size = retreat.default_effort,  // search for about N steps
 }
 
-Options is cli.Cli { file as "FILE", as_json as "--json", effort as "--effort N" }
+Options is cli.Cli {
+  file as "FILE", as_json as "--json", prints_next as "--next", effort as "--effort N"
+}
 
 fn read_input(file: cli.File?) -> List<u8> { io.reader_or_stdin(file?.path()).read_all() }
 
@@ -25,16 +29,18 @@ fn report_error(exit_code: u8, message: Str) -> u8 {
   io.report(exit_code, "settle: {system.unquoted_line(message)}")
 }
 
+fn output_for(entered: Trip, options: Options) -> Text {
+  if options.prints_next { return as_json(rounds.next_trip(entered, options.effort)) }
+  settlement = retreat.settle(entered, options.effort)
+  if options.as_json { as_json(settlement) } else { report.as_text(entered, settlement) }
+}
+
+fn as_json<T: json.Json>(value: T) -> Text { json.pretty(json.encode(value)) + "\n" }
+
 fn main() -> u8 {
   options = cli.read<Options>("settle") catch e { return cli.report(e) }
   entered = trip.read_trip(read_input(options.file)) catch e { return report_error(2, "{e}") }
-  settlement = retreat.settle(entered, options.effort) catch e { return report_error(1, "{e}") }
-  output = if options.as_json {
-    json.pretty(json.encode(settlement)) + "\n"
-  } else {
-    report.as_text(entered, settlement)
-  }
-
+  output = output_for(entered, options) catch e { return report_error(1, "{e}") }
   io.with_stdout(add => add(output)) catch e {
     return report_error(3, "the output is incomplete: {e}")
   }

@@ -1,7 +1,8 @@
 // These tests run the real main on a simulated machine.
 import server/scenarios { CommandResult, run_command, start_command }
+import ./ledger { Ledger }
 import ./retreat { Settlement }
-import ./samples { eight_rooms, five_rooms, men_and_sue, twenty_rooms }
+import ./samples { eight_rooms, five_rooms, march, men_and_sue, twenty_rooms }
 import ./trip { Money, Trip }
 
 const example: Str = embed "../examples/retreat.json"
@@ -25,6 +26,48 @@ test "--json prints what the library returns" with scenarios {
   with_tool(() => {
     printed = run_command("trip.json --json --effort 0").stdout
     expect json.decode_strict<Settlement>(printed) == retreat.settle(trip.read_trip(example), 0)
+  })
+}
+
+test "--next prints the library's next trip, and refuses what can't be settled" with scenarios {
+  with_tool(() => {
+    result = run_command("trip.json --next")
+    expect trip.read_trip(result.stdout) == rounds.next_trip(trip.read_trip(example))
+    expect result.exit_code == 0 and run_command("trip.json --next --json") == result
+    too_early = result.stdout.replace(`"settled_on": "2027-03-08"`, `"settled_on": "2027-03-07"`)
+    expect run_command(each("--next", ""), input: too_early) == CommandResult {
+      exit_code: 1,
+      stderr: "settle: the room Birch has a released_on that's after settled_on\n",
+    }
+  })
+}
+
+test "when Ken withdraws in a second round, the first one stands" with scenarios {
+  with_tool(() => {
+    var next = trip.read_trip(run_command("trip.json --next").stdout)
+    next.settled_on = march(20)
+    for edit guest in next.guests {
+      if guest.name == "Ken" { guest.status = :withdrew }
+    }
+
+    printed = run_command("", input: json.encode(next)).stdout
+    expect printed.contains("Birch  (released 2027-03-08)")
+    expect printed.contains("Blue van   (released 2027-03-08)")
+
+    settlement =
+      json.decode_strict<Settlement>(run_command("--json", input: json.encode(next)).stdout)
+    expect settlement.moves == [] and settlement.bill_is_lowest
+    expect settlement.ledger
+      is Ledger { vendor_costs: 1680, refunded: 420, refunds: 0, surcharge: 0, due: 100, .. }
+    for account in settlement.ledger.accounts {
+      match account.name {
+        "Dina" | "Faye" | "Gwen" | "Nia Okafor" =>
+          expect account.refunded == 105 and account.share == 45
+        "Ken" => expect account.share == 150
+        "Cora" => expect account.due == 100
+        else => expect account.refunded == 0
+      }
+    }
   })
 }
 

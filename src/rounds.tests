@@ -2,9 +2,8 @@
 import ./ledger { Ledger }
 import ./mistakes { Mistake }
 import ./regroup { Move, NoPlace }
-import ./retreat { Settlement }
 import ./samples { booking, guest, march, replaced_by, trip_with }
-import ./trip { Amount, Deadline, Discount, Extra, Guest, Money, Trip }
+import ./trip { Amount, Deadline, Discount, Extra }
 
 // Rooms A, B and C each have two guests, such as A1 and A2, who paid the price.
 fn six_guests(day: Int, price: Amount = 100) -> Trip {
@@ -181,4 +180,42 @@ test "a released room earns no discount, but what it still costs can have one ta
   trip.rooms[1].released_on = march(15)
   trip.discounts = [Discount { name: "Block", counts: :rooms, minimum, off_once: 450 }]
   expect retreat.settle(trip).ledger.vendor_costs == vendor_costs
+}
+
+test "the next trip has this round's releases, withdrawals and refunds" {
+  var trip = six_guests(day: 8)
+  trip.withdraw("B1 B2")
+  settlement = settle_evenly(trip, moves: 0, vendor_costs: 400)
+  expect settlement.released() == ["B"] and settlement.each_refund() == [0, 0, 100, 100, 0, 0]
+  expect next_trip(trip) == without_b(day: 8)
+}
+
+test "the next trip keeps earlier dates, and adds to earlier refunds" {
+  var trip = without_b(day: 15)
+  trip.guest("B1").refunded = 60
+  trip.withdraw("C1 C2")
+  var expected = without_b(day: 15)
+  expected.rooms[2].released_on = march(15)
+  expected.withdrew_earlier("B1", day: 8, refunded: 66.66)
+  expected.withdrew_earlier("C1 C2", day: 15, refunded: 66.66)
+  expect next_trip(trip) == expected
+}
+
+test "the next trip has a substitute's move and refund, and what's due is still due" {
+  var trip = six_guests(day: 8)
+  trip.vans = [booking("Red", 2, 0), booking("Blue", 2, 50)]
+  trip.rooms[1].capacity = 1
+  trip.withdraw("B1 C1")
+  trip.guest("A1").paid = 10
+  trip.guest("A1").van = "Red"
+  trip.guest("B2").van = "Blue"
+  trip.guest("B2").status = replaced_by("Sue", paid: 130, refunded: 10)
+  var next = next_trip(trip)
+  expect next.guest("B2") == Guest {
+    ..guest("B2", "C", replaced_by("Sue", paid: 130, refunded: 30), refunded: 100),
+    van: "Red",
+  }
+
+  expect next.guest("A1") == trip.guest("A1") and next.guest("B1").room == "B"
+  expect next.vans.map(van => van.released_on) == [none, march(8)]
 }

@@ -26,6 +26,13 @@ expect_exit 0 "$PROGRAM" --json < trip.json
 expect_text out '"refunds": 420.00'
 expect_text out '"bill_is_lowest": true'
 
+expect_exit 0 "$PROGRAM" --next trip.json
+mv out next.json
+expect_exit 0 "$PROGRAM" --json next.json
+expect_text out '"was_released": true'
+expect_text out '"refunded": 420.00'
+expect_text out '"refunds": 0.00'
+
 sed 's/"room": "Cabin"/"room": "Cave"/' trip.json > mistaken.json
 expect_exit 1 "$PROGRAM" mistaken.json
 expect_text err "Lena Okafor's room, Cave, isn't booked"
