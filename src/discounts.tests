@@ -1,6 +1,8 @@
 // Settles trips whose discounts are worth more than the costs that they apply to.
 import random
-import ./drawn { drawn_retreat, plain_retreat, with_an_extra, with_large_discounts }
+import ./drawn {
+  drawn_retreat, plain_retreat, with_an_extra, with_earlier_rounds, with_large_discounts,
+}
 import ./mistakes { Mistake }
 import ./model
 import ./retreat { settle }
@@ -261,4 +263,25 @@ test "rooms and vans together reach a bill of zero with the fewest moves, and th
     moves: settlement.moves.size,
     kept: (settlement.rooms + settlement.vans).count(place => not place.is_released),
   }
+}
+
+test "after earlier rounds too, large discounts get the lowest bill with the fewest moves" {
+  set_time_limit(120s)
+  seed = u64(each(0..500))
+  var trip = with_earlier_rounds(with_an_extra(plain_retreat(seed, most: 6), seed), seed)
+  if Kind.all.any(kind => model.lowest_cost(trip, kind) is none) { return }
+  trip = if seed % 2 == 0 {
+    with_large_discounts(trip, seed, Counted.all)
+  } else {
+    with_just_enough_off(trip, seed)
+  }
+
+  if is_refused(trip) { return }
+  settlement = settle(trip)
+  expect settlement.bill_is_lowest
+    and model.best_outcome(trip) == model.Outcome {
+      bill: settlement.ledger.vendor_costs,
+      moves: settlement.moves.size,
+      kept: (settlement.rooms + settlement.vans).count(place => not place.is_released),
+    }
 }

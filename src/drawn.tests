@@ -322,6 +322,33 @@ pub fn with_an_extra(trip: Trip, seed: u64) -> Trip {
   Trip { ..trip, extras: [extra] }
 }
 
+// Dates some withdrawals in earlier rounds, and has a few bookings released then, whoever is in
+// them.
+pub fn with_earlier_rounds(take trip: Trip, seed: u64) -> Trip {
+  var rng = random.new(seed +% 3)
+  for edit entered in trip.guests {
+    if rng.below(4) == 0 { entered.status = :withdrew_on(march(rng.between(6, 8))) }
+  }
+
+  names = trip.guests.flat_map(one => if one.status is :replaced_by(sent) {
+    [one.name, sent.name]
+  } else {
+    [one.name]
+  })
+
+  for edit family in trip.families { family.retain(name => names.has(name)) }
+  for edit people in trip.keep_apart { people.retain(name => names.has(name)) }
+  for edit room in trip.rooms {
+    if rng.below(6) == 0 { room.released_on = march(rng.between(6, 8)) }
+  }
+
+  for edit van in trip.vans {
+    if rng.below(6) == 0 { van.released_on = march(rng.between(6, 8)) }
+  }
+
+  trip
+}
+
 pub fn in_another_order(trip: Trip, seed: u64) -> Trip {
   var rng = random.new(seed), shuffled = copy trip
   rng.shuffle(edit shuffled.rooms)

@@ -2,7 +2,7 @@
 import ./bill
 import ./drawn {
   drawn_retreat, family_camp, feuding_camp, hall_cost, in_another_order, tiny_retreat,
-  untidy_retreat,
+  untidy_retreat, with_earlier_rounds,
 }
 import ./model { lowest_bill, lowest_cost, lowest_cost_by_capacities }
 import ./placement { Placement, is_allowed }
@@ -116,6 +116,24 @@ test "an untidy retreat is only called impossible, or its bill the lowest, when 
   expect_true_verdicts(trip, lowest_cost(trip, :room), lowest_cost(trip, :van))
 }
 
+test "after earlier rounds, the verdict is the model's for the bookings that are left" {
+  set_time_limit(120s)
+  seed = u64(each(0..300))
+  trip = with_earlier_rounds(untidy_retreat(seed), seed)
+  expect_true_verdicts(trip, lowest_cost(trip, :room), lowest_cost(trip, :van))
+}
+
+test "after earlier rounds, the verdict on 20 rooms and up to 20 vans is still the model's" {
+  set_time_limit(120s)
+  seed = u64(each(0..30))
+  trip = with_earlier_rounds(untidy_retreat(seed, most_rooms: 20, most_vans: 20), seed)
+  expect_true_verdicts(
+    trip,
+    lowest_cost_by_capacities(trip, :room),
+    lowest_cost_by_capacities(trip, :van),
+  )
+}
+
 test "the two models agree" (seed: u64, kind: Kind) {
   set_time_limit(120s)
   trip = untidy_retreat(seed)
@@ -140,6 +158,16 @@ test "untidy retreats are often impossible, and more often not" {
   for kind in Kind.all {
     expect verdicts.count(found => found == :impossible(kind)) >= 5
   }
+}
+
+test "after earlier rounds too, they're often impossible and often not" {
+  set_time_limit(120s)
+  verdicts = List.filled_by(
+    100,
+    seed => verdict(with_earlier_rounds(untidy_retreat(u64(seed)), u64(seed)), 30_000),
+  )
+  expect verdicts.count(found => found is :lowest(_)) >= 30
+  expect verdicts.count(found => found is :impossible(_)) >= 10
 }
 
 fn shares(trip: Trip) -> List<(Text, Money)>? {

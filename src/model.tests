@@ -20,8 +20,13 @@ fn people(trip: Trip, kind: Kind) -> List<Person> {
   going
 }
 
-fn bookings_of(trip: Trip, kind: Kind) -> [Booking] {
+fn all_bookings(trip: Trip, kind: Kind) -> [Booking] {
   if kind is :room { trip.rooms } else { trip.vans }
+}
+
+// The bookings that earlier rounds have left.
+fn bookings_of(trip: Trip, kind: Kind) -> List<Booking> {
+  all_bookings(trip, kind).filter(booked => booked.released_on is none)
 }
 
 fn best_refund(day: time.Date, deadlines: [Deadline]) -> Money {
@@ -123,6 +128,10 @@ fn cost_of_keeping(trip: Trip, kind: Kind, kept: Int) -> Money {
     }
   }
 
+  for booked in all_bookings(trip, kind) {
+    if booked.released_on is some(day) { cost += booked.cost - best_refund(day, booked.deadlines) }
+  }
+
   for discount in trip.discounts {
     if discount.counts.name == "{kind.name}s" and count >= discount.minimum {
       cost -= discount.off_each * count + discount.off_once
@@ -146,8 +155,8 @@ pub data Outcome { bill: Money, moves: Int, kept: Int }
 
 pub Outcome is Ordered
 
-// Tries every set of rooms with every set of vans. The bookings have to keep the rules, and anyone
-// may share with anyone, so just those whose booking is released have to move.
+// Tries every set of rooms with every set of vans. Anyone may share with anyone, and no booking is
+// overfull, so just those whose booking is released have to move.
 pub fn best_outcome(trip: Trip) -> Outcome {
   (rooms, vans) = (outcomes(trip, :room), outcomes(trip, :van))
   rooms

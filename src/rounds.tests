@@ -1,9 +1,12 @@
 // Settles trips whose withdrawals come in several rounds.
+import json
+import random
+import ./drawn { drawn_retreat, untidy_retreat, with_an_extra, with_large_discounts }
 import ./ledger { Ledger }
 import ./mistakes { Mistake }
 import ./regroup { Move, NoPlace }
 import ./samples { booking, guest, march, replaced_by, trip_with }
-import ./trip { Amount, Deadline, Discount, Extra }
+import ./trip { Amount, Counted, Deadline, Discount, Extra }
 
 // Rooms A, B and C each have two guests, such as A1 and A2, who paid the price.
 fn six_guests(day: Int, price: Amount = 100) -> Trip {
@@ -218,4 +221,90 @@ test "the next trip has a substitute's move and refund, and what's due is still 
 
   expect next.guest("A1") == trip.guest("A1") and next.guest("B1").room == "B"
   expect next.vans.map(van => van.released_on) == [none, march(8)]
+}
+
+// A retreat whose price is near its costs, and whose guests have paid more or less than that.
+fn drawn_first_round(edit rng: random.Rng, seed: u64) -> Trip {
+  var trip = if seed % 3 == 0 {
+    with_large_discounts(with_an_extra(drawn_retreat(seed), seed), seed, Counted.all)
+  } else {
+    untidy_retreat(seed)
+  }
+
+  trip.settled_on = march(6)
+  trip.extras.push(Extra {
+    name: "Meals",
+    per: :guest,
+    cost: 30,
+    deadlines: [Deadline { by: march(7), refund: 25 }],
+  })
+
+  costs = (trip.rooms + trip.vans).sum(booked => booked.cost) + trip.extras.sum(extra => extra.cost)
+  trip.price = (costs * rng.between(7, 14)).div(10 * trip.guests.size, :up)
+  trip.ceiling = trip.price + Money.units(rng.below(5000))
+  trip.hardship_fund = Money.units(rng.below(30_000))
+  for edit entered in trip.guests {
+    entered.paid = if rng.below(4) == 0 {
+      Money.units(rng.below(2 * trip.price.units))
+    } else {
+      trip.price
+    }
+  }
+
+  trip
+}
+
+fn Settlement.shares(self) -> List<Money> { @ledger.accounts.map(account => account.share) }
+
+fn expect_nothing_more_to_do(take next: Trip, settlement: Settlement, day: Int) {
+  next.settled_on = march(day)
+  again = retreat.settle(next, effort)
+  expect again.moves == [] and again.ledger.refunds == 0 and again.shares() == settlement.shares()
+  expect again.ledger == Ledger {
+    ..settlement.ledger,
+    accounts: again.ledger.accounts,
+    refunded: settlement.ledger.refunded + settlement.ledger.refunds,
+    refunds: 0,
+  }
+}
+
+const effort = 1_000_000
+
+// It keeps its own record of what was released and paid back, to compare with the trips'.
+test "over four rounds nothing is undone or refunded twice, and the money balances" {
+  set_time_limit(120s)
+  seed = u64(each(0..200))
+  var rng = random.new(seed), trip = drawn_first_round(edit rng, seed)
+  var gone = Set<Text>(), paid_back = Map<Text, Money>()
+  for day in [6, 8, 9, 11] {
+    trip.settled_on = march(day)
+    settlement = retreat.settle(trip, effort) catch e {
+      expect day == 6 and e is NoPlace(_) | Mistake(:discounts_above_costs)
+      return
+    }
+
+    for place in settlement.rooms + settlement.vans {
+      expect place.was_released == gone.has(place.name)
+      if place.is_released { _ = gone.add(place.name) }
+      if gone.has(place.name) { expect place.is_released and place.people.is_empty() }
+    }
+
+    ledger = settlement.ledger
+    for account in ledger.accounts {
+      edit total = paid_back.get_or_insert(account.name, 0)
+      expect account.refunded == total and (account.role is not :withdrew or account.due == 0)
+      total += account.refund
+      expect total <= account.paid
+    }
+
+    expect ledger.paid + ledger.due + ledger.subsidy + ledger.deficit
+      == ledger.vendor_costs + paid_back.values().sum() + ledger.leftover
+
+    trip = json.decode_strict<Trip>(json.encode(next_trip(trip, effort)))
+    expect settlement.bill_is_lowest
+    for later in [day, day + 2] { expect_nothing_more_to_do(trip, settlement, later) }
+    for edit entered in trip.guests {
+      if entered.status is :attending and rng.below(4) == 0 { entered.status = :withdrew }
+    }
+  }
 }

@@ -46,3 +46,17 @@ expect_count 76 '^  V.*(release)'
 expect_count 2328 ' -> '
 expect_count 0 'cheaper plan'
 expect_count 1 '^  Total  *280,000\.00  *0\.00$'
+
+# In a second round, nothing is left to do.
+"$PROGRAM" --next trip.json | sed 's/"settled_on": "2027-03-01"/"settled_on": "2027-03-20"/' > next.json
+"$PROGRAM" next.json > report
+expect_count 936 '(released 2027-03-01)'
+expect_count 0 '(release)\| -> \|cheaper plan'
+expect_count 2500 ' withdrew .* 149\.76  *0\.24  *-  *-$'
+
+# Those rooms and vans are released, but their guests are still entered in them.
+awk '/\(released / { printf "s/\"name\": \"%s\",/& \"released_on\": \"2027-03-01\",/\n", $1 }' report > releases.sed
+sed 's/{"name"/\n&/g' trip.json | sed -f releases.sed | "$PROGRAM" > report
+expect_count 936 '(released 2027-03-01)'
+expect_count 3744 ' -> '
+expect_count 0 '(release)\|cheaper plan'
