@@ -85,9 +85,7 @@ pub fn Allotment.new(puzzle: Puzzle, purpose: Purpose) -> Allotment? {
       ),
     }
 
-    for home in each.parties.flat_map(party => party.booked) {
-      if home is some(space) { booked[space].increment(at) }
-    }
+    for home in each.parties.flat_map(party => party.booked) { booked[home].increment(at) }
   }
 
   var alike = Map<(Int, Money), Class>()

@@ -140,7 +140,7 @@ pub fn Group.fit(
   if @spaces_needed(capacities) is none { return :impossible }
 
   slot_at = Map.of_pairs(List.filled_by(spaces.size, slot => (spaces[slot], Size(slot))))
-  homes = @parties.map(party => slot_at.get(try party.booked[0]))
+  homes = @parties.map(party => slot_at.get(try party.booked.first()))
   var fitting = Fitting {
     parties: @parties,
     homes,

@@ -188,9 +188,9 @@ fn puzzle_of(trip: Trip, kind: Kind) -> Puzzle {
 
   var parties = List<Party>(), groups = Map<Sharing, Size>(), party_of = Map<Text, Size>()
   for at, members in form_parties(trip, kind) {
-    booked = members.map(member => space_named.get(member.booked))
+    booked = members.filter_map(member => space_named.get(member.booked))
     group = groups.get_or_insert(sharing(kind, members), groups.size)
-    parties.push(Party { booked, group })
+    parties.push(Party { booked, displaced: members.size - booked.size, group })
     for member in members { party_of[member.name] = at }
   }
 

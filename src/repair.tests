@@ -1,6 +1,6 @@
 fn repair_with(parties: [Party], capacities: [Int]) -> List<Size>? {
   var effort = 100_000
-  repair(parties, capacities, parties.map(party => party.booked[0]), edit effort)
+  repair(parties, capacities, parties.map(party => some(party.booked[0])), edit effort)
 }
 
 test "two who are kept apart in a full space are parted by one swap" {

@@ -100,6 +100,7 @@ type Search {
   puzzle: read Puzzle,
   seating: Seating,
   order: List<Size>,
+  scan_steps: Int,  // The work of looking at every party once.
   counts_discounts: Bool = true,
 }
 
@@ -117,7 +118,12 @@ const quick_tries = 100
 const patient_tries = 50_000
 
 fn Search.new(puzzle: Puzzle) -> Search {
-  Search { puzzle, seating: Seating.as_booked(puzzle), order: order_to_try(puzzle) }
+  Search {
+    puzzle,
+    seating: Seating.as_booked(puzzle),
+    order: order_to_try(puzzle),
+    scan_steps: puzzle.parties.sum(party => party.steps()),
+  }
 }
 
 fn Search.plan(self) -> Plan {
@@ -130,9 +136,7 @@ fn Search.spaces(self) -> List<Size> { @plan().spaces() }
 fn order_to_try(puzzle: Puzzle) -> List<Size> {
   var booked = List.filled(puzzle.spaces.size, 0)
   for party in puzzle.parties {
-    for home in party.booked {
-      if home is some(space) { booked[space] += 1 }
-    }
+    for space in party.booked { booked[space] += 1 }
   }
 
   every_space(puzzle)
@@ -206,7 +210,7 @@ fn Search.sweep(edit self, width: Int, stop_at: Int) {
   if @seating.unplaced == 0 { return @sweep_around([], 0, width, stop_at, for_party: none) }
   for party in 0..@puzzle.parties.size {
     if @seating.steps >= stop_at { return }
-    match @puzzle.parties[party].booked[0] {
+    match @puzzle.parties[party].booked.first() {
       some(home) => @sweep_around([home], 0, width, stop_at, for_party: party)
       none => @sweep_around([], 0, width - 1, stop_at, for_party: party)
     }
@@ -296,14 +300,10 @@ fn Search.parties_tied_to(edit self, spaces: [Size], for_party: Size?) -> List<S
       none => for_party is none or for_party == at
     }
 
-    if is_wanted or party.booked.any(booked => booked is some(home) and is_chosen[home]) {
-      parties.push(at)
-    }
-
-    @seating.steps += party.steps()
+    if is_wanted or party.booked.any(home => is_chosen[home]) { parties.push(at) }
   }
 
-  @seating.steps += 20 * parties.size
+  @seating.steps += @scan_steps + 20 * parties.size
   parties
 }
 

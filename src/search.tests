@@ -23,8 +23,8 @@ fn judge(puzzle: Puzzle, plan: Plan) -> Score? {
       }
 
       here.push(index)
-      people += party.booked.size
-      score.moves += party.booked.count(home => home != at)
+      people += party.booked.size + party.displaced
+      score.moves += party.booked.count(home => home != at) + party.displaced
     }
 
     if people > if plan.is_kept[at] { space.capacity } else { 0 } { return none }
@@ -86,9 +86,8 @@ fn small_puzzle(seed: u64) -> Puzzle {
 fn without_last_space(take puzzle: Puzzle) -> Puzzle {
   last = puzzle.spaces.size - 1
   for edit party in puzzle.parties {
-    for edit home in party.booked {
-      if home == last { home = none }
-    }
+    party.displaced = party.booked.count(home => home == last)
+    party.booked.retain(home => home != last)
   }
 
   Puzzle {
@@ -189,14 +188,14 @@ test "rooms are cleared for many substitutes of another group, even with no effo
 
 test "those whose room is gone take the spare beds, and nobody else moves, even with no effort" {
   var puzzle = rooms_of_four(List.filled(100, 3))
-  puzzle.parties.grow_by(100, Party { booked: [none] })
+  puzzle.parties.grow_by(100, Party { booked: [], displaced: 1 })
   expect judge(puzzle, find_plan(puzzle, 0))
     == Score { unplaced: 0, cost: 0, moves: 100, kept: 100 }
 }
 
 test "a room is cleared for someone of another group whose own is gone, even with no effort" {
   var puzzle = Puzzle { ..rooms_of_four([3, 1]), group_count: 2 }
-  puzzle.parties.push(Party { booked: [none], group: 1 })
+  puzzle.parties.push(Party { booked: [], displaced: 1, group: 1 })
   expect judge(puzzle, find_plan(puzzle, 0)) == Score { unplaced: 0, cost: 0, moves: 2, kept: 2 }
 }
 
@@ -215,7 +214,7 @@ fn large_broken_puzzle(seed: u64) -> Puzzle {
   puzzle.group_count = rng.between(1, 4)
   var people = rng.between(1500, 2000)
   while people > 0 {
-    booked: List<Size?> = List.filled(rng.between(1, largest_party), rng.below(used))
+    booked: List<Size> = List.filled(rng.between(1, largest_party), rng.below(used))
     people -= booked.size
     puzzle.parties.push(Party { booked, group: rng.below(puzzle.group_count) })
   }

@@ -24,17 +24,22 @@ pub data Space { capacity: Int, saving: Money }
 
 // People who move as one: a family, or one person.
 pub data Party {
-  booked: List<Size?>,      // The space that each member was booked in, or none if that's gone.
+  booked: List<Size>,  // The space that each member was booked in, unless that's gone.
+  // How many more members there are, whose space is gone. Optionals in `booked` would slow a large
+  // search by a quarter.
+  displaced: Size = 0,
   group: Size = 0,          // Only parties of the same group share a space.
   avoids: List<Size> = [],  // Parties that this one never shares with. They avoid it too.
 }
 
-pub fn Party.size(self) -> Size { @booked.size }
+pub fn Party.size(self) -> Size { @booked.size + @displaced }
 
 // The work of looking at a party once. One step covers a family of up to nine.
 pub fn Party.steps(self) -> Int { max(@size() - 8, 1) }
 
-pub fn Party.moves_to(self, space: Size) -> Size { @booked.count(booked => booked != space) }
+pub fn Party.moves_to(self, space: Size) -> Size {
+  @displaced + @booked.count(booked => booked != space)
+}
 
 pub type Seating {
   puzzle: read Puzzle,
@@ -68,7 +73,7 @@ pub fn Seating.as_booked(puzzle: Puzzle) -> Seating {
   }
 
   for at, party in puzzle.parties {
-    home = party.booked[0] else continue
+    home = party.booked.first() else continue
     if party.moves_to(home) == 0 and seating.admits(home, at) { seating.place(at, home) }
   }
 
@@ -166,9 +171,7 @@ pub fn Seating.pack(edit self, parties: [Size], max_moves: Int, max_tries: Int) 
 pub fn Seating.fewest_moves(self, party: Size) -> Size {
   moving = @puzzle.parties[party]
   var fewest = moving.size()
-  for at, booked in moving.booked {
-    home = booked else continue
-
+  for at, home in moving.booked {
     // Members mostly share a booking, and each booking is only looked at once.
     if moving.booked[..at].find_last_where(earlier => earlier == home) is not none { continue }
     if @admits(home, party) { fewest = min(fewest, moving.moves_to(home)) }
@@ -183,8 +186,8 @@ fn Seating.choices(edit self, party: Size, max_moves: Int) -> List<Size> {
   moving = @puzzle.parties[party]
   var spaces = List<Size>()
   if max_moves < moving.size() {
-    for booked in moving.booked {
-      if booked is some(home) and @admits(home, party) { spaces.push_unique(home) }
+    for home in moving.booked {
+      if @admits(home, party) { spaces.push_unique(home) }
     }
   } else {
     // A list to keep apart can be as long as the list of spaces, so it's only gone through once.
