@@ -144,6 +144,23 @@ spec fn is_latest_withdrawal(date: time.Date, trip: Trip) -> Bool {
   days.has(date) and every day in days { day <= date }
 }
 
+// One of its deadlines hadn't passed in this round, or in an earlier one in which someone withdrew.
+pub spec fn met_a_deadline(extra: Extra, trip: Trip) -> Bool {
+  any deadline in extra.deadlines {
+    trip.settled_on <= deadline.by
+      or any guest in trip.guests { guest.status is :withdrew_on(date) and date <= deadline.by }
+  }
+}
+
+pub proof fn needs_a_deadline(line: Line, extra: Extra, trip: Trip) {
+  require line.is_for_extra(extra, trip)
+  claim line.now == line.as_booked or met_a_deadline(extra, trip)
+
+  if not met_a_deadline(extra, trip) {
+    prove every guest in trip.guests { refund_for(guest, extra, trip) == 0 }
+  }
+}
+
 spec fn Line.is_for_discount(
   self,
   at: Int,

@@ -161,18 +161,26 @@ spec fn Account.is_for(self, name: Str, role: Role, paid: Money, refunded: Money
 // What a guest and their substitute can count on when they look themselves up by name. This goes by
 // what was entered, and not by the role, payment or share that an account shows.
 pub spec fn keeps_promises_to(guest: Guest, accounts: [Account], ceiling: Money) -> Bool {
-  every own in accounts {
+  refunds_within_payments(guest, accounts) and every own in accounts {
     own.name != guest.name or match guest.status {
       :attending => guest.paid - guest.refunded + own.due - own.refund <= ceiling
-      :withdrew | :withdrew_on(_) => own.due == 0 and 0 <= own.refund <= guest.paid - guest.refunded
-      :replaced_by(substitute) => own.due == 0
-        and 0 <= own.refund <= guest.paid - guest.refunded
-        and every other in accounts {
-          if other.name == substitute.name {
-            received(guest) - returned(guest) - own.refund + other.due - other.refund <= ceiling
-          }
+      :withdrew | :withdrew_on(_) => own.due == 0
+      :replaced_by(substitute) => own.due == 0 and every other in accounts {
+        if other.name == substitute.name {
+          received(guest) - returned(guest) - own.refund + other.due - other.refund <= ceiling
         }
+      }
     }
+  }
+}
+
+// Over all rounds, neither the guest nor their substitute gets back more than they paid.
+pub spec fn refunds_within_payments(guest: Guest, accounts: [Account]) -> Bool {
+  every account in accounts {
+    (if account.name == guest.name { 0 <= account.refund <= guest.paid - guest.refunded })
+      and if guest.status is :replaced_by(substitute) and account.name == substitute.name {
+        0 <= account.refund <= substitute.paid - substitute.refunded
+      }
   }
 }
 
@@ -209,6 +217,11 @@ pub fn share_out(trip: Trip, cost: Money, saved: Money) -> Ledger {
   // Nobody else makes up the bill until the forfeit can't go any higher.
   prove if surcharge > 0 or uncovered > 0 { forfeit == largest }
   proof a_cent_less(trip.guests, forfeit)
+  prove forfeit == 0 or -shortfall.units < trip.guests.count(guest => guest.has_withdrawn())
+  prove forfeit == 0
+    or surcharge > 0
+    or max(-uncovered, 0).units < trip.guests.count(guest => guest.has_withdrawn())
+    or trip.guests.count(guest => guest.has_withdrawn()) == 0
   accounts = open_accounts(trip.guests, Terms { price: trip.price + surcharge, forfeit })
   Ledger {
     surcharge,
@@ -234,6 +247,10 @@ fn equal_part(trip: Trip, saved: Money) -> Money {
 
   var low: Money = 0, high: Money = trip.price
   while low < high {
+    invariant 0 <= low <= high <= trip.price
+    invariant low == 0 or savings_needed(trip, low) <= saved
+    invariant high == trip.price or savings_needed(trip, high + 0.01) > saved
+
     middle = (low + high).div(2, :up)
     if handed_out(trip, middle) <= saved { low = middle } else { high = middle - 0.01 }
   }
@@ -242,6 +259,9 @@ fn equal_part(trip: Trip, saved: Money) -> Money {
 }
 
 fn handed_out(trip: Trip, part: Money) -> Money {
+  require part >= 0
+  claim result == savings_needed(trip, part)
+
   trip.guests.sum(guest => if guest.has_withdrawn() {
     max(part, already_had(guest, trip.price))
   } else {

@@ -1,6 +1,5 @@
 // Finds the entries in a trip that contradict each other, before anything is worked out from them.
-import time
-import ./trip { Amount, Deadline, Guest, Kind, Trip, have_distinct_names, refunds_at_most }
+import ./trip { Amount, Deadline, Kind, Trip, have_distinct_names, refunds_at_most }
 
 pub type Mistake =
   | price_above_ceiling
@@ -45,10 +44,14 @@ pub spec fn is_consistent(trip: Trip) -> Bool {
     and has_consistent_bookings(trip, :van)
     and (every extra in trip.extras { refunds_at_most(extra.cost, extra.deadlines) })
     and has_consistent_people(trip)
-    and every guest in trip.guests {
-      guest.is_refunded_within_payments()
-        and if guest.status is :withdrew_on(date) { date <= trip.settled_on }
-    }
+    and has_consistent_rounds(trip)
+}
+
+spec fn has_consistent_rounds(trip: Trip) -> Bool {
+  every guest in trip.guests {
+    guest.is_refunded_within_payments()
+      and if guest.status is :withdrew_on(date) { date <= trip.settled_on }
+  }
 }
 
 spec fn has_consistent_bookings(trip: Trip, kind: Kind) -> Bool {
@@ -92,12 +95,13 @@ spec fn is_known(name: Text, trip: Trip) -> Bool {
 pub fn refuse_mistakes(trip: Trip) {
   claim if succeeds { is_consistent(trip) }
   claim if is_consistent(trip) { succeeds or fails Mistake.too_large }
+  claim never fails Mistake.discounts_above_costs
 
   if trip.price > trip.ceiling { fail Mistake.price_above_ceiling }
   for kind in Kind.all { check_bookings(trip, kind) }
   for extra in trip.extras { check_deadlines(extra.name, extra.cost, extra.deadlines) }
   check_people(trip)
-  for guest in trip.guests { check_earlier_rounds(guest, trip.settled_on) }
+  check_earlier_rounds(trip)
   if largest_bill_in_cents(trip) > Int.max_value() / 4 { fail Mistake.too_large }
 }
 
@@ -129,19 +133,25 @@ fn check_deadlines(name: Str, cost: Amount, deadlines: [Deadline]) {
   if deadlines.any(deadline => deadline.refund > cost) { fail Mistake.refund_above_cost(name) }
 }
 
-fn check_earlier_rounds(guest: Guest, settled_on: time.Date) {
-  if guest.status is :withdrew_on(date) and date > settled_on {
-    fail Mistake.withdrew_after_settling(guest.name)
-  }
+fn check_earlier_rounds(trip: Trip) {
+  claim succeeds == has_consistent_rounds(trip)
+  claim never fails Mistake.discounts_above_costs
 
-  if guest.held() < 0 { fail Mistake.refunded_above_paid(guest.name) }
-  if guest.status is :replaced_by(substitute) and substitute.held() < 0 {
-    fail Mistake.refunded_above_paid(substitute.name)
+  for guest in trip.guests {
+    if guest.status is :withdrew_on(date) and date > trip.settled_on {
+      fail Mistake.withdrew_after_settling(guest.name)
+    }
+
+    if guest.held() < 0 { fail Mistake.refunded_above_paid(guest.name) }
+    if guest.status is :replaced_by(substitute) and substitute.held() < 0 {
+      fail Mistake.refunded_above_paid(substitute.name)
+    }
   }
 }
 
 fn check_people(trip: Trip) {
   claim succeeds == has_consistent_people(trip)
+  claim never fails Mistake.discounts_above_costs
 
   names = distinct_names(trip)
   family_of = family_of_each(trip.families, names)

@@ -7,7 +7,7 @@ import ./mistakes { Mistake }
 import ./placement { Placement }
 import ./regroup { Move }
 import ./rules
-import ./trip { Booking, Deadline, Trip }
+import ./trip { Booking, Trip }
 
 pub data Settlement is Json {
   rooms: List<Placement>,  // These are in the order of the trip's bookings.
@@ -115,6 +115,17 @@ pub fn settle(trip: Trip, effort: Size = default_effort) -> Settlement {
   prove vans.placements.map(van => van.is_released).count(is_released => not is_released)
     == vans.placements.count(van => not van.is_released)
 
+  // Each extra's line is backed by the extra at its own position.
+  spec first_extra = trip.rooms.size + trip.vans.size
+  prove every at, extra in trip.extras {
+    line = lines[first_extra + at]
+    line.item is :extra
+      and line.name == extra.name
+      and (line.now == line.as_booked or bill.met_a_deadline(extra, trip))
+  } by {
+    bill.needs_a_deadline(lines[first_extra + at], extra, trip)
+  }
+
   // Each discount's line is backed by the discount at its own position.
   spec first_discount = trip.rooms.size + trip.vans.size + trip.extras.size
   prove every at, discount in trip.discounts {
@@ -158,9 +169,7 @@ spec fn Settlement.counts_on_real_money(self, trip: Trip) -> Bool {
       :room => is_backed(line, trip.rooms, @rooms, trip)
       :van => is_backed(line, trip.vans, @vans, trip)
       :extra => any extra in trip.extras {
-        extra.name == line.name
-          and (line.now == line.as_booked
-            or any deadline in extra.deadlines { was_met(deadline, trip) })
+        extra.name == line.name and (line.now == line.as_booked or bill.met_a_deadline(extra, trip))
       }
       :discount => line.now == 0 or any discount in trip.discounts {
         discount.name == line.name
@@ -172,12 +181,6 @@ spec fn Settlement.counts_on_real_money(self, trip: Trip) -> Bool {
       }
     }
   }
-}
-
-// The deadline hadn't passed in this round, or in an earlier one in which someone withdrew.
-spec fn was_met(deadline: Deadline, trip: Trip) -> Bool {
-  trip.settled_on <= deadline.by
-    or any guest in trip.guests { guest.status is :withdrew_on(date) and date <= deadline.by }
 }
 
 spec fn is_backed(line: Line, bookings: [Booking], placements: [Placement], trip: Trip) -> Bool {

@@ -1,5 +1,6 @@
 // Carries a settlement out, so that the next round of withdrawals can start from it.
 import time
+import ./ledger
 import ./placement { Placement }
 import ./retreat { Settlement }
 import ./trip { Booking, Guest, Kind, Money, Name, Trip }
@@ -8,8 +9,31 @@ import ./trip { Booking, Guest, Kind, Money, Name, Trip }
 // so that no settlement can be carried out twice, and fails as `retreat.settle` does. What's still
 // due isn't marked as paid.
 pub fn next_trip(trip: Trip, effort: Size = retreat.default_effort) -> Trip {
+  // Only the rooms, the vans and the guests change.
+  claim if succeeds {
+    result == Trip { ..trip, rooms: result.rooms, vans: result.vans, guests: result.guests }
+  }
+
+  // Rules 7 and 12 in NOTES.md: what's done is never undone, and nobody gets back more than they
+  // paid.
+  claim if succeeds {
+    keep_their_releases(trip.rooms, result.rooms, trip.settled_on)
+      and keep_their_releases(trip.vans, result.vans, trip.settled_on)
+  }
+
+  claim if succeeds {
+    result.guests.size == trip.guests.size and every at, guest in trip.guests {
+      keeps_their_record(guest, result.guests[at], trip.settled_on)
+    }
+  }
+
   settlement = retreat.settle(trip, effort)
   changes = Changes.new(trip.settled_on, settlement)
+  prove every guest in trip.guests {
+    ledger.refunds_within_payments(guest, settlement.ledger.accounts)
+  }
+
+  prove every guest in trip.guests { changes.stays_within_payments(guest) }
   Trip {
     ..trip,
     rooms: with_releases(trip.rooms, settlement.rooms, trip.settled_on),
@@ -18,7 +42,31 @@ pub fn next_trip(trip: Trip, effort: Size = retreat.default_effort) -> Trip {
   }
 }
 
+// A booking only changes by being released today, and an earlier release keeps its date.
+spec fn keep_their_releases(before: [Booking], after: [Booking], today: time.Date) -> Bool {
+  after.size == before.size and every at, booking in before {
+    after[at] == booking
+      or (booking.released_on is none and after[at] == Booking { ..booking, released_on: today })
+  }
+}
+
+// Payments and earlier withdrawals stay as they were, and what's refunded only grows, up to what
+// was paid.
+spec fn keeps_their_record(before: Guest, after: Guest, today: time.Date) -> Bool {
+  (after.name, after.shares_with, after.paid) == (before.name, before.shares_with, before.paid)
+    and before.refunded <= after.refunded <= before.paid
+    and match before.status {
+      :attending | :withdrew_on(_) => after.status == before.status
+      :withdrew => after.status is :withdrew_on(date) and date == today
+      :replaced_by(sent) => after.status is :replaced_by(same)
+        and (same.name, same.shares_with, same.paid) == (sent.name, sent.shares_with, sent.paid)
+        and sent.refunded <= same.refunded <= sent.paid
+    }
+}
+
 fn with_releases(bookings: [Booking], placements: [Placement], date: time.Date) -> List<Booking> {
+  claim keep_their_releases(bookings, result, date)
+
   List.filled_by(bookings.size, at => {
     var booking = copy bookings[at]
     if placements[at].is_released and not booking.was_released() { booking.released_on = date }
@@ -30,6 +78,11 @@ fn with_releases(bookings: [Booking], placements: [Placement], date: time.Date) 
 data Changes { date: time.Date, refunds: Map<Text, Money>, moved_to: Map<(Kind, Text), Name> }
 
 fn Changes.new(date: time.Date, settlement: Settlement) -> Changes {
+  claim result.date == date
+  claim every name, refund in result.refunds {
+    any account in settlement.ledger.accounts { account.name == name and account.refund == refund }
+  }
+
   Changes {
     date,
     refunds: Map.of(settlement.ledger.accounts, account => (account.name, account.refund)),
@@ -37,7 +90,16 @@ fn Changes.new(date: time.Date, settlement: Settlement) -> Changes {
   }
 }
 
+spec fn Changes.stays_within_payments(self, guest: Guest) -> Bool {
+  (if @refunds.get(guest.name) is some(refund) { 0 <= refund <= guest.paid - guest.refunded })
+    and if guest.status is :replaced_by(sent) and @refunds.get(sent.name) is some(refund) {
+      0 <= refund <= sent.paid - sent.refunded
+    }
+}
+
 fn Changes.applied_to(self, take guest: Guest) -> Guest {
+  claim if @stays_within_payments(old guest) { keeps_their_record(old guest, result, @date) }
+
   guest.refunded += @refund_to(guest.name)
   var going = copy guest.name
   match edit guest.status {
