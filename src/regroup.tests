@@ -5,7 +5,7 @@ import ./drawn { drawn_retreat, feuding_camp, untidy_retreat }
 import ./model
 import ./retreat { default_effort }
 import ./samples { booking, guest, march, placeable_trip, replaced_by, trip_with, twenty_rooms }
-import ./trip { Discount, Guest, Money }
+import ./trip { Booking, Discount, Guest, Money }
 
 const effort = 1_000_000
 
@@ -100,6 +100,24 @@ test "an ordinary retreat in which everyone can be placed is never refused" (
 ) {
   set_time_limit(120s)
   expect regroup(placeable_trip(seed), kind, effort) succeeds
+}
+
+test "an ordinary retreat is placed though some guests, or all, are entered in a released booking" {
+  set_time_limit(120s)
+  (seed, kind) = (u64(each(0..100)), each(Kind.all))
+  var rng = random.new(seed), trip = placeable_trip(seed)
+  gone = Booking { ..booking("Gone", 120), released_on: march(1) }
+  trip.rooms.insert(0, gone)
+  trip.vans.insert(0, gone)
+  odds = rng.between(1, 4)
+  for family in trip.families {
+    if rng.below(odds) > 0 { continue }
+    for edit entered in trip.guests {
+      if family.has(entered.name) { entered = Guest { ..entered, room: "Gone", van: "Gone" } }
+    }
+  }
+
+  expect regroup(trip, kind, effort) succeeds
 }
 
 // Most camps need far less than the default effort, so starting low keeps this quick.
