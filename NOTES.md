@@ -81,8 +81,8 @@ None.
   was released. Otherwise the bill would rise from one round to the next with nothing changed.
 - Once those who've had more than the equal part are set aside, the others' part is smaller. Anyone
   from an earlier round who's had more than that is set aside too, and so on.
-- `--next` prints JSON, with or without `--json`, and writes out the amounts and lists that were left
-  to their defaults. Those who withdrew stay entered in the room and van that they had.
+- `--next` prints JSON, with or without `--json`, and writes out the entries that were left to their
+  defaults. Those who withdrew stay entered in the room and van that they had.
 - A booking that already breaks a rule, such as an overfull room or a family in two rooms, is put
   right by moves. If that can't be done, nothing is settled, and the message names who has no place.
 - A refusal names those who were left over when everyone else was kept near their booking. Others

@@ -40,6 +40,35 @@ over. A program can tell them apart by the library's failure, or by how standard
 | `settle: found no room for`, or `van` | `regroup.NoPlace` | There's no way to place everyone. |
 | `settle: gave up looking for` | `regroup.GaveUp` | There may be a way. A larger `--effort` searches further. |
 
+## Several rounds
+
+`--next` prints, in place of the settlement, the whole trip as it stands once that's carried out.
+Everyone attending is in their new room and van, new releases and withdrawals are dated
+`settled_on`, and each refund is added to `refunded`. What's due isn't marked as paid, so add to
+`paid` as it comes in. The example is settled on March 8, and then Ken withdraws on March 20:
+
+    tmp/main examples/retreat.json                       # the first round's report
+    tmp/main --next examples/retreat.json > second.json
+    # In second.json, set "settled_on" to "2027-03-20", and Ken's "status" to "withdrew".
+    tmp/main second.json                                 # the second round's report
+
+Birch and the Blue van stay released, and the 420.00 stays refunded. It's too late to save anything
+on Ken's place, so there's no new refund, and no surcharge.
+
+    Rooms
+      Aspen  Ada, Beth, Cora, Edie
+      Birch  (released 2027-03-08)
+    …
+    Guests
+                                        paid  refunded   share  refund     due
+      Cora         attending           50.00         -  150.00       -  100.00
+      Dina         withdrew           150.00    105.00   45.00       -       -
+      Ken          withdrew           150.00         -  150.00       -       -
+
+In the JSON, such a booking has `was_released` true, as well as `is_released`. Each account and the
+ledger have `refunded`, while `refund` and `refunds` are only what's to be paid now. The surcharge,
+the draw on the fund and the deficit are totals for all rounds.
+
 ## Calling the library
 
 `retreat.settle` takes a `Trip`, which you can build in code or read with `trip.read_trip`. It uses
@@ -58,6 +87,9 @@ fn main() {
 }
 ```
 
+`rounds.next_trip(trip)` returns what `--next` prints, and fails as `retreat.settle` does.
+`report.as_text(trip, settlement)` writes the report.
+
 ## Entering a trip
 
 [examples/retreat.json](examples/retreat.json) is a whole trip. Fields in brackets can be left out.
@@ -66,23 +98,24 @@ fn main() {
 |-|-|
 | `settled_on` | The day on which vendors will be told of cancellations |
 | `price`, `ceiling` | What each guest was asked to pay, and the most they were promised it would be |
-| [`hardship_fund`] | What the fund can give |
-| `rooms`, [`vans`] | Each has a `name`, `capacity`, `cost` and [`deadlines`]. A deadline gives a `refund` for canceling `by` a date |
+| [`hardship_fund`] | What the fund can give, over all rounds |
+| `rooms`, [`vans`] | Each has a `name`, `capacity`, `cost`, [`deadlines`] and [`released_on`], the day that an earlier round canceled it. A deadline gives a `refund` for canceling `by` a date |
 | [`extras`] | Other costs, each with a `name`, `cost`, [`deadlines`] and `per`, which is `"guest"` or `"trip"` |
 | [`discounts`] | Each has a `name`, `counts` (`"guests"`, `"rooms"` or `"vans"`), a `minimum` count, and [`off_each`] or [`off_once`] |
-| `guests` | Each has a `name`, `paid`, `room`, [`van`], [`status`] and a `shares_with` label such as `"women"`. Roommates have the same label, unless they're all one family |
-| a guest's `status` | `"attending"`, `"withdrew"`, or `{"replaced_by": …}` with the substitute's `name`, `shares_with` and [`paid`] |
+| `guests` | Each has a `name`, `paid`, [`refunded`], `room`, [`van`], [`status`] and a `shares_with` label such as `"women"`. Roommates have the same label, unless they're all one family |
+| a guest's `status` | `"attending"`, `"withdrew"` for this round, `{"withdrew_on": date}` for an earlier one, or `{"replaced_by": …}` with the substitute's `name`, `shares_with`, [`paid`] and [`refunded`] |
+| `paid`, `refunded` | All that someone ever paid in, and all that's been paid back to them |
 | [`families`] | Lists of names. The people in each stay together |
 | [`keep_apart`] | Lists of names. No two people in a list share a room or a van |
 
 ## How it settles
 
-It first finds everyone a place. An ordinary retreat, of up to 20 rooms, 20 vans and 120 guests,
-settles within seconds at the default `--effort` of 300000000 whenever everyone can be placed. A
-larger trip usually does too, but the search may give up on a tight one. The one exception that's
-known within that limit is a trip with next to no spare places in which hundreds of pairs of people
-are kept apart. That can take 15 seconds, or need more effort. The search may also give up on a trip
-that's impossible, if it can't show that.
+It first finds everyone a place, in the rooms and vans that earlier rounds have left. An ordinary
+retreat, of up to 20 rooms, 20 vans and 120 guests, settles within seconds at the default `--effort`
+of 300000000 whenever everyone can be placed. A larger trip usually does too, but the search may
+give up on a tight one. The one exception that's known within that limit is a trip with next to no
+spare places in which hundreds of pairs of people are kept apart. That can take 15 seconds, or need
+more effort. The search may also give up on a trip that's impossible, if it can't show that.
 
 Then it looks for the lowest bill, counting each booking's own refund and deadline, and the
 discounts. An ordinary retreat gets it within seconds at the default effort, so the order of entry
@@ -106,8 +139,10 @@ nobody moves to save more.
 The bill is then covered in this order:
 
 1. Each guest who attends pays the price.
-2. Those who withdrew share equally whatever the group saved, net of any lost discount. The trip
-   keeps as much of the rest of their price as it needs, and refunds what it doesn't.
+2. Those who withdrew, in any round, share equally whatever the group saved, net of any lost
+   discount. Anyone who's had more than that in an earlier round keeps it, and the others share what
+   remains. The trip keeps as much of the rest of their price as it needs, and refunds what it
+   doesn't.
 3. Each guest who attends pays an equal surcharge, up to the ceiling.
 4. The hardship fund gives what it can.
 5. What remains is stated as a deficit.
@@ -116,43 +151,53 @@ The bill is then covered in this order:
 
 ## How far it can be trusted
 
-The rules are numbered as in NOTES.md. The proofs are about `retreat.settle`, and cover the calls
-that end in a settlement or a refusal. That it doesn't panic, overflow or run on is only tested.
+The rules are numbered as in NOTES.md. The proofs are about `retreat.settle` and `rounds.next_trip`,
+and cover the calls that end in an answer or a refusal. That they don't panic, overflow or run on is
+only tested.
 
 **Proved** for every settlement that's returned:
-- Each guest and each substitute has one account, with their name, role and payment as entered.
+- Each guest and each substitute has one account, with their name, role, payment and earlier refunds
+  as entered.
 - Each place that's filled costs the price plus the stated surcharge, and no more than the ceiling,
   even when a guest and their substitute both pay toward it (rule 4). The guest is the first to get
   back what the two have paid beyond that.
-- A guest who withdrew or sent a substitute is never asked for more, and nobody gets back more than
-  they paid (rule 7).
-- Payments (made and still due), the subsidy and the deficit equal vendor costs, refunds and
-  leftover funds, to the cent. The totals are the sums of the accounts and the bill's lines (rule 5).
+- A guest who withdrew or sent a substitute is never asked for more, or to return a refund. With
+  their earlier refunds, nobody gets back more than they paid (rule 7).
+- Payments (made and still due), the subsidy and the deficit equal vendor costs, refunds (earlier
+  and new) and leftover funds, to the cent. The totals are the sums of the accounts and the bill's
+  lines (rule 5).
 - The bill has a line for each room, van, extra and discount, at the vendor's terms. Only a booking
   that's released and empty, or an extra that's no longer needed, earns a refund, which is that of
-  the best deadline that hasn't passed. No discount counts below its minimum (rule 6).
+  the best deadline that hadn't passed on the day of the release or the withdrawal. No discount
+  counts below its minimum (rule 6).
 - The discounts on rooms take off no more than the rooms cost, nor those on vans more than the vans,
   and the bill isn't below zero, as booked or now (rule 10). Each takes off all that it earns, as
   far as those entered before it have left any of its limit.
-- Those who withdrew all lose the same, as far as they've paid. That's at most the price less an
-  equal part, in whole cents, of any fall in the bill. It's just that if there's a surcharge, a draw
-  on the fund or a deficit. While they lose anything or anyone is surcharged, less than a cent for
-  each guest is left over.
+- Those who withdrew all lose the same, as far as the trip still holds their money. That's at most
+  the price less an equal part, in whole cents, of any fall in the bill, once those from earlier
+  rounds have kept what they've had. It's just that if there's a surcharge, a draw on the fund or a
+  deficit. While they lose anything or anyone is surcharged, less than a cent for each guest is left
+  over.
 - The hardship fund is never overdrawn (rule 6), and isn't touched while money is left over or a
   surcharge is still possible. A deficit is only stated once the fund is empty.
 - Each move that's listed takes someone from their booking to their new place, and everyone else
   stays where they were booked.
 
-It's also proved that a trip is refused for its price, a name, a family, a list to keep apart or a
-refund above its cost only when its entries do contradict each other, and that such a trip is never
-settled. A trip is refused for its discounts only when, at face value, they come to more than all
-its costs as booked, which no withdrawal changes (rule 11). Such a trip is never settled either.
+It's also proved that a trip is refused for its price, a name, a family, a list to keep apart, a date,
+or a refund above its cost or above what was paid only when its entries do contradict each other,
+and that such a trip is never settled. A trip is refused for its discounts only when, at face value,
+they come to more than all its costs as booked, which no withdrawal changes (rule 11). Such a trip
+is never settled either.
 
-**Checked on every call** (rules 1 to 3): no family is split, no room or van is overfilled or used
-after its release, no sharing restriction is broken, and everyone who attends has one bed, and one
-seat if they had one. A plan that failed would stop the program. The check is proved not to be
-skipped, and to accept just the plans that keep [src/rules.stet](src/rules.stet), which reads the
-guests' entries for itself. That the search's plans pass it is only tested.
+**Proved** for the next trip: earlier releases and withdrawals keep their dates, and new ones are
+dated `settled_on`. Nobody's `refunded` falls, or goes above their `paid`. Apart from those, and the
+guests' rooms and vans, nothing changes.
+
+**Checked on every call** (rules 1 to 3, and 12): no family is split, no room or van is overfilled
+or used after its release in any round, no sharing restriction is broken, and everyone who attends
+has one bed, and one seat if they had one. A plan that failed would stop the program. The check is
+proved not to be skipped, and to accept just the plans that keep [src/rules.stet](src/rules.stet),
+which reads the guests' entries for itself. That the search's plans pass it is only tested.
 
 **Only tested:**
 - That a plan is found, that a trip is only called impossible when it is (rule 8), and that a bill
@@ -171,7 +216,11 @@ guests' entries for itself. That the search's plans pass it is only tested.
   apart. Others, of up to 20 large rooms or with long lists, are built around a known plan. They
   all settle, but their bills aren't compared with a model's. Above 20 rooms, the bill is only
   compared with the known best in like rooms, for up to 10,000 guests. Discounts that outgrow their
-  costs, of every kind, are compared with the first model.
+  costs, of every kind, are compared with the first model. Retreats with earlier releases and
+  withdrawals are compared with the last two.
+- That the next trip has just this round's moves, releases and refunds, and that settling it again
+  moves nobody, refunds nothing and changes no share (rule 13). Random retreats are taken through
+  four rounds.
 - That a search gives the same verdict when it has to forget what it has seen. The tests let it
   remember just a few states.
 - That the order of entry changes neither the bill nor anyone's share.
