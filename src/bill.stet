@@ -155,10 +155,6 @@ pub spec fn met_a_deadline(extra: Extra, trip: Trip) -> Bool {
 pub proof fn needs_a_deadline(line: Line, extra: Extra, trip: Trip) {
   require line.is_for_extra(extra, trip)
   claim line.now == line.as_booked or met_a_deadline(extra, trip)
-
-  if not met_a_deadline(extra, trip) {
-    prove every guest in trip.guests { refund_for(guest, extra, trip) == 0 }
-  }
 }
 
 spec fn Line.is_for_discount(

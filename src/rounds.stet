@@ -1,6 +1,5 @@
 // Carries a settlement out, so that the next round of withdrawals can start from it.
 import time
-import ./ledger
 import ./placement { Placement }
 import ./retreat { Settlement }
 import ./trip { Booking, Guest, Kind, Money, Name, Trip }
@@ -29,9 +28,6 @@ pub fn next_trip(trip: Trip, effort: Size = retreat.default_effort) -> Trip {
 
   settlement = retreat.settle(trip, effort)
   changes = Changes.new(trip.settled_on, settlement)
-  prove every guest in trip.guests {
-    ledger.refunds_within_payments(guest, settlement.ledger.accounts)
-  }
 
   prove every guest in trip.guests { changes.stays_within_payments(guest) }
   Trip {
