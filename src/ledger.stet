@@ -216,12 +216,15 @@ pub fn share_out(trip: Trip, cost: Money, saved: Money) -> Ledger {
 
   // Nobody else makes up the bill until the forfeit can't go any higher.
   prove if surcharge > 0 or uncovered > 0 { forfeit == largest }
+
+  // A cent less wouldn't cover the gap, so a forfeit leaves only odd cents over.
+  spec withdrawn = trip.guests.count(guest => guest.has_withdrawn())
   proof a_cent_less(trip.guests, forfeit)
-  prove forfeit == 0 or -shortfall.units < trip.guests.count(guest => guest.has_withdrawn())
-  prove forfeit == 0
-    or surcharge > 0
-    or max(-uncovered, 0).units < trip.guests.count(guest => guest.has_withdrawn())
-    or trip.guests.count(guest => guest.has_withdrawn()) == 0
+  prove forfeit == 0 or -shortfall.units < withdrawn
+  prove if forfeit != 0 and surcharge <= 0 and withdrawn != 0 {
+    max(-uncovered, 0).units < withdrawn
+  }
+
   accounts = open_accounts(trip.guests, Terms { price: trip.price + surcharge, forfeit })
   Ledger {
     surcharge,
