@@ -1,7 +1,10 @@
 # Notes
 
 ## Open questions about the spec
-None.
+- What should the surcharge be when rounding it up would pass the ceiling? The ticket for
+  `round_surcharge_to` doesn't say, and rule 4 comes first. So it stops at the ceiling, even if that
+  isn't a multiple of the step: with 28.00 allowed and a step of 5.00, 26.00 becomes 28.00. Rounding
+  down to 25.00 would be easier to collect, but would draw on the fund or leave a deficit.
 
 ## Rules that must always hold
 1. A family that's marked as staying together is never split.
@@ -23,6 +26,8 @@ None.
 12. A room or van that was released is never used again.
 13. Nothing is refunded twice. Where the bill was the lowest, settling the `--next` trip, that day or
     later, moves nobody, refunds nothing and changes nobody's share.
+14. Rounding the surcharge adds less than one step to anyone's share, and changes nothing for those
+    who withdrew. Every cent that it brings in is accounted for.
 
 ## Other rules
 ### Decided by the owner
@@ -32,6 +37,8 @@ None.
   ceiling equal to the price.
 - A surcharge is measured from the price that was asked, which the coordinator enters. It's the same
   for every guest, whatever their room or van.
+- It's the surcharge that's rounded up to `round_surcharge_to`, and not the price or what someone
+  still owes. What that brings in beyond the bill is left over, and doesn't go to those who withdrew.
 - A refund is owed even while there's a deficit. What the group saved on a place isn't held back to
   cover a price that was set too low, or someone else's unpaid share.
 - A guest who sends a substitute only gets their money back as far as the substitute has paid the
@@ -100,6 +107,9 @@ None.
   would have gone to other refunds, and then on the surcharge.
 - Equal parts are whole cents, rounded in the trip's favor. The odd cents are left over, and so is
   any surplus once those who withdrew are refunded in full.
+- The surcharge is rounded afresh in each round, from the total that's needed. So what rounding left
+  over in one round can cover a later one's shortfall.
+- Where a guest's money stays on their substitute's place, it goes toward the rounded surcharge too.
 - An amount is from 0.00 to 1,000,000,000.00, so that totals can't overflow. A trip is refused if
   its price is above its ceiling, a refund is above its cost, a release or a withdrawal is dated
   after `settled_on`, or someone's `refunded` is above their `paid`.
