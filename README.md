@@ -99,6 +99,7 @@ fn main() {
 | `settled_on` | The day on which vendors will be told of cancellations |
 | `price`, `ceiling` | What each guest was asked to pay, and the most they were promised it would be |
 | [`hardship_fund`] | What the fund can give, over all rounds |
+| [`round_surcharge_to`] | A step above 0.00, such as 0.25 or 5.00. The surcharge is rounded up to a multiple of it, but never past the ceiling. The default is 0.01 |
 | `rooms`, [`vans`] | Each has a `name`, `capacity`, `cost`, [`deadlines`] and [`released_on`], the day that an earlier round canceled it. A deadline gives a `refund` for canceling `by` a date |
 | [`extras`] | Other costs, each with a `name`, `cost`, [`deadlines`] and `per`, which is `"guest"` or `"trip"` |
 | [`discounts`] | Each has a `name`, `counts` (`"guests"`, `"rooms"` or `"vans"`), a `minimum` count, and [`off_each`] or [`off_once`] |
@@ -143,7 +144,9 @@ The bill is then covered in this order:
    discount. Anyone who's had more than that in an earlier round keeps it, and the others share what
    remains. The trip keeps as much of the rest of their price as it needs, and refunds what it
    doesn't.
-3. Each guest who attends pays an equal surcharge, up to the ceiling.
+3. Each guest who attends pays an equal surcharge, up to the ceiling. It's rounded up to a multiple
+   of `round_surcharge_to`, and what that brings in beyond the bill is left over. If that multiple
+   would pass the ceiling, the surcharge stops at the ceiling.
 4. The hardship fund gives what it can.
 5. What remains is stated as a deficit.
 

@@ -1,7 +1,7 @@
 // Decides who pays the bill. It's covered, in order, by the price from each guest who attends, what
 // is kept from those who withdrew, a surcharge up to the ceiling and the hardship fund. Whatever
 // remains is the deficit.
-import ./trip { Guest, Money, Trip, have_distinct_names }
+import ./trip { Guest, Money, Step, Trip, have_distinct_names }
 
 pub data Ledger {
   accounts: List<Account>,  // In the guests' order, with a substitute after the guest they replace.
@@ -105,10 +105,15 @@ spec fn savings_needed(trip: Trip, part: Money) -> Money {
   })
 }
 
-// While anyone is surcharged or loses money by withdrawing, only odd cents are left over.
+// A surcharge is a multiple of the step, or else at the ceiling, and the multiple below it wouldn't
+// cover the bill. With none, only odd cents are left over while anyone loses money by withdrawing.
 pub spec fn Ledger.takes_no_more_than_needed(self, trip: Trip) -> Bool {
   if @surcharge > 0 {
-    @leftover.units < trip.guests.count(guest => not guest.has_withdrawn())
+    step = trip.round_surcharge_to.units
+    multiple_below = (@surcharge.units - 1) / step * step
+    attending = trip.guests.count(guest => not guest.has_withdrawn())
+    (@surcharge.units % step == 0 or trip.price + @surcharge == trip.ceiling)
+      and @leftover.units < (@surcharge.units - multiple_below) * attending
   } else {
     @leftover.units < trip.guests.count(guest => guest.has_withdrawn())
       or every account in @accounts { account.role is not :withdrew or account.share == 0 }
@@ -210,7 +215,8 @@ pub fn share_out(trip: Trip, cost: Money, saved: Money) -> Ledger {
   largest = trip.price - equal_part(trip, saved)
   forfeit = smallest_forfeit(trip.guests, gap, largest)
   shortfall = gap - forfeited(trip.guests, forfeit)
-  surcharge = surcharge_for(shortfall, attending, trip.ceiling - trip.price)
+  limit = trip.ceiling - trip.price
+  surcharge = surcharge_for(shortfall, attending, trip.round_surcharge_to, limit)
   uncovered = shortfall - surcharge * attending
   subsidy = uncovered.clamp(0, trip.hardship_fund)
 
@@ -313,13 +319,16 @@ proof fn a_cent_less(guests: [Guest], forfeit: Money) {
     <= guests.count(guest => guest.has_withdrawn())
 }
 
-// Everyone pays the same surcharge, so it's rounded up, and the odd cents are left over.
-fn surcharge_for(shortfall: Money, attending: Size, limit: Money) -> Money {
-  claim result <= 0 or (shortfall > 0 and (result * attending - shortfall).units < attending)
+// Everyone pays the same surcharge, so it's rounded up, and what that brings in is left over. The
+// ceiling is a promise, so the limit holds even where it isn't a multiple of the step.
+fn surcharge_for(shortfall: Money, attending: Size, step: Step, limit: Money) -> Money {
+  claim result.units % step.units == 0 or result == limit
+  claim result <= 0 or (result.units - 1) / step.units * step.units * attending < shortfall.units
   claim attending == 0 or result == limit or result * attending >= shortfall
 
   if attending == 0 { return 0 }
-  shortfall.div(attending, :up).clamp(0, limit)
+  needed = shortfall.div(attending, :up)
+  Money.units(needed.units.round_up(step.units)).clamp(0, limit)
 }
 
 fn open_accounts(guests: [Guest], terms: Terms) -> List<Account> {

@@ -129,6 +129,19 @@ test "input that can't be read exits with 2, and says where" with scenarios {
   })
 }
 
+test "a step is read and kept by --next, unless it isn't an amount above zero" with scenarios {
+  with_tool(() => {
+    with_step = example.replace(`"ceiling": 165`, `"ceiling": 165, "round_surcharge_to": STEP`)
+    next = run_command("--next", input: with_step.replace("STEP", "0.25"))
+    expect next.exit_code == 0 and next.stdout.contains(`"round_surcharge_to": 0.25`)
+
+    step = each("0.00", "-5.00", "0.001", "1000000000.01")
+    refused = run_command("", input: with_step.replace("STEP", step))
+    expect refused.exit_code == 2 and refused.stdout == ""
+    expect refused.stderr.contains("round_surcharge_to")
+  })
+}
+
 // Changes one byte of the example, or cuts it off there.
 test "damaged input is settled or refused, and never panics" (position: u16, new_byte: u8?) {
   var input = copy example.bytes

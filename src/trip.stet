@@ -7,6 +7,9 @@ pub type Money = Decimal(2)
 // An amount that's entered. The upper limit is there so that totals can't overflow.
 pub type Amount = Money where 0 <= it <= 1_000_000_000
 
+// What the surcharge is rounded up to a multiple of.
+pub type Step = Amount where it > 0
+
 pub type Name = Text where not it.is_blank(), "can't be blank"
 
 pub data Trip is Json {
@@ -14,6 +17,7 @@ pub data Trip is Json {
   price: Amount,          // What each guest was asked to pay.
   ceiling: Amount,        // The most that a guest was promised they would pay.
   hardship_fund: Amount = 0,
+  round_surcharge_to: Step = 0.01,
   rooms: List<Booking>,
   vans: List<Booking> = [],
   extras: List<Extra> = [],
