@@ -121,15 +121,18 @@ test "with nobody left to surcharge, the fund and the deficit take the rest" {
 }
 
 type BillInCents = Int where 0 <= it <= 2000
+type StepInCents = Int where 1 <= it <= 100
 
-// Tries every forfeit and every surcharge, a cent at a time.
+// Tries every forfeit and every surcharge, a cent at a time, and then goes on to a whole step.
 test "the forfeit and the surcharge are the smallest that cover the bill" (
   payments: List<(u8, Bool)>,
   price: u8,
   headroom: u8,
   cost: BillInCents,
   saved: i8,
+  drawn_step: StepInCents,
 ) {
+  step = each(1, drawn_step)
   guests = payments.map(
     ((paid, has_left)) => guest(
       "Ann",
@@ -142,6 +145,7 @@ test "the forfeit and the surcharge are the smallest that cover the bill" (
     ..trip_with([], guests),
     price: Money.units(price),
     ceiling: Money.units(Int(price) + headroom),
+    round_surcharge_to: Money.units(step),
   }
 
   left = payments.filter(payment => payment.1).map(payment => Int(payment.0))
@@ -160,6 +164,8 @@ test "the forfeit and the surcharge are the smallest that cover the bill" (
       and surcharge < headroom {
     surcharge += 1
   }
+
+  while surcharge % step != 0 and surcharge < headroom { surcharge += 1 }
 
   ledger = share_out(trip, Money.units(cost), Money.units(saved))
   expect ledger.surcharge.units == surcharge

@@ -6,7 +6,7 @@ import ./ledger { Ledger }
 import ./mistakes { Mistake }
 import ./regroup { Move, NoPlace }
 import ./samples { booking, guest, march, replaced_by, trip_with }
-import ./trip { Amount, Counted, Deadline, Discount, Extra }
+import ./trip { Amount, Counted, Deadline, Discount, Extra, Step }
 
 // Rooms A, B and C each have two guests, such as A1 and A2, who paid the price.
 fn six_guests(day: Int, price: Amount = 100) -> Trip {
@@ -270,11 +270,31 @@ fn expect_nothing_more_to_do(take next: Trip, settlement: Settlement, day: Int) 
 
 const effort = 1_000_000
 
+// Settles the trip again without its step. Rounding only adds to the shares of places that are
+// filled, and all that it adds is left over.
+fn expect_only_rounding(trip: Trip, rounded: Settlement) {
+  exact = retreat.settle(Trip { ..trip, round_surcharge_to: 0.01 }, effort)
+  expect rounded == Settlement { ..exact, ledger: rounded.ledger }
+  expect rounded.ledger.subsidy == exact.ledger.subsidy
+  expect rounded.ledger.deficit == exact.ledger.deficit
+  expect rounded.ledger.leftover - exact.ledger.leftover
+    == rounded.shares().sum() - exact.shares().sum()
+  for at, account in rounded.ledger.accounts {
+    unrounded = exact.ledger.accounts[at]
+    expect 0 <= account.share - unrounded.share < trip.round_surcharge_to
+    expect account.share <= trip.ceiling and (account.role is not :withdrew or account == unrounded)
+  }
+}
+
+const steps: List<Step> = [0.07, 0.25, 1, 5, 20]
+
 // It keeps its own record of what was released and paid back, to compare with the trips'.
 test "over four rounds nothing is undone or refunded twice, and the money balances" {
   set_time_limit(120s)
   seed = u64(each(0..200))
   var rng = random.new(seed), trip = drawn_first_round(edit rng, seed)
+  is_rounded = each(false, true)
+  if is_rounded { trip.round_surcharge_to = steps[Int(seed) % steps.size] }
   var gone = Set<Text>(), paid_back = Map<Text, Money>()
   for day in [6, 8, 9, 11] {
     trip.settled_on = march(day)
@@ -300,6 +320,7 @@ test "over four rounds nothing is undone or refunded twice, and the money balanc
     expect ledger.paid + ledger.due + ledger.subsidy + ledger.deficit
       == ledger.vendor_costs + paid_back.values().sum() + ledger.leftover
 
+    if is_rounded { expect_only_rounding(trip, settlement) }
     trip = json.decode_strict<Trip>(json.encode(next_trip(trip, effort)))
     expect settlement.bill_is_lowest
     for later in [day, day + 2] { expect_nothing_more_to_do(trip, settlement, later) }

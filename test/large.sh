@@ -47,6 +47,13 @@ expect_count 2328 ' -> '
 expect_count 0 'cheaper plan'
 expect_count 1 '^  Total  *280,000\.00  *0\.00$'
 
+# At a price of 100.00, the 7,500 who attend are 375,600.00 short of the bill. Their surcharge of
+# 50.08 is rounded up to 55.00.
+sed 's/"price": 150/"price": 100, "round_surcharge_to": 5/' trip.json | "$PROGRAM" > report
+expect_count 7500 ' attending .* 155\.00  *-  *5\.00$'
+expect_count 2500 ' withdrew .* 0\.00  *150\.00  *-$'
+expect_count 1 'Left over  *36,900\.00$'
+
 # In a second round, nothing is left to do.
 "$PROGRAM" --next trip.json | sed 's/"settled_on": "2027-03-01"/"settled_on": "2027-03-20"/' > next.json
 "$PROGRAM" next.json > report
