@@ -139,6 +139,7 @@ test "a step is read and kept by --next, unless it isn't an amount above zero" w
     refused = run_command("", input: with_step.replace("STEP", step))
     expect refused.exit_code == 2 and refused.stdout == ""
     expect refused.stderr.contains("round_surcharge_to")
+    expect step == "0.001" or refused.stderr.contains("must be 0.01 to ")
   })
 }
 

@@ -7,8 +7,8 @@ pub type Money = Decimal(2)
 // An amount that's entered. The upper limit is there so that totals can't overflow.
 pub type Amount = Money where 0 <= it <= 1_000_000_000
 
-// What the surcharge is rounded up to a multiple of.
-pub type Step = Amount where it > 0
+// An amount above zero. The surcharge is rounded up to a multiple of it.
+pub type Step = Money where 0.01 <= it <= 1_000_000_000
 
 pub type Name = Text where not it.is_blank(), "can't be blank"
 
