@@ -256,6 +256,7 @@ pub proof fn rounding_does_no_harm(trip: Trip, cost: Money, saved: Money) {
   require every guest in trip.guests { guest.is_refunded_within_payments() }
   claim share_out(trip, cost, saved).is_rounded_from(share_out(unrounded(trip), cost, saved), trip)
 
+  // Only one equal part fits the savings, so both trips have the same.
   part = equal_part(trip, saved)
   other_part = equal_part(unrounded(trip), saved)
   a_larger_part_needs_more(trip, part + 0.01, other_part)
