@@ -154,9 +154,9 @@ The bill is then covered in this order:
 
 ## How far it can be trusted
 
-The rules are numbered as in NOTES.md. The proofs are about `retreat.settle` and `rounds.next_trip`,
-and cover the calls that end in an answer or a refusal. That they don't panic, overflow or run on is
-only tested.
+The rules are numbered as in NOTES.md. The proofs are about `retreat.settle`, `ledger.share_out` and
+`rounds.next_trip`, and cover the calls that end in an answer or a refusal. That they don't panic,
+overflow or run on is only tested.
 
 **Proved** for every settlement that's returned:
 - Each guest and each substitute has one account, with their name, role, payment and earlier refunds
@@ -179,8 +179,10 @@ only tested.
 - Those who withdrew all lose the same, as far as the trip still holds their money. That's at most
   the price less an equal part, in whole cents, of any fall in the bill, once those from earlier
   rounds have kept what they've had. It's just that if there's a surcharge, a draw on the fund or a
-  deficit. While they lose anything or anyone is surcharged, less than a cent for each guest is left
-  over.
+  deficit. While they lose anything and nobody is surcharged, less than a cent for each guest is
+  left over.
+- A surcharge is the smallest multiple of `round_surcharge_to` that covers the bill, or all that the
+  ceiling allows if that's less.
 - The hardship fund is never overdrawn (rule 6), and isn't touched while money is left over or a
   surcharge is still possible. A deficit is only stated once the fund is empty.
 - Each move that's listed takes someone from their booking to their new place, and everyone else
@@ -191,6 +193,11 @@ or a refund above its cost or above what was paid only when its entries do contr
 and that such a trip is never settled. A trip is refused for its discounts only when, at face value,
 they come to more than all its costs as booked, which no withdrawal changes (rule 11). Such a trip
 is never settled either.
+
+**Proved** for sharing out any one bill, with a step and without (rule 14): rounding adds less than
+one step to anyone's share, and all that it brings in is left over. It changes nothing in the
+accounts of those who withdrew, the draw on the fund or the deficit. That the plan and the bill are
+the same either way is only tested.
 
 **Proved** for the next trip: earlier releases and withdrawals keep their dates, and new ones are
 dated `settled_on`. Nobody's `refunded` falls, or goes above their `paid`. Apart from those, and the
@@ -223,7 +230,7 @@ which reads the guests' entries for itself. That the search's plans pass it is o
   withdrawals are compared with the last two.
 - That the next trip has just this round's moves, releases and refunds, and that settling it again
   moves nobody, refunds nothing and changes no share (rule 13). Random retreats are taken through
-  four rounds.
+  four rounds, with a step and without.
 - That a search gives the same verdict when it has to forget what it has seen. The tests let it
   remember just a few states.
 - That the order of entry changes neither the bill nor anyone's share.
