@@ -174,12 +174,12 @@ overflow or run on is only tested.
   the best deadline that hadn't passed on the day of the release or the withdrawal. No discount
   counts below its minimum (rule 6).
 - The discounts on rooms take off no more than the rooms cost, nor those on vans more than the vans,
-  and the bill isn't below zero, as booked or now (rule 10). Each takes off all that it earns, as
-  far as those entered before it have left any of its limit.
-- Those who withdrew all lose the same, as far as the trip still holds their money. That's at most
-  the price less an equal part, in whole cents, of any fall in the bill, once those from earlier
-  rounds have kept what they've had. It's just that if there's a surcharge, a draw on the fund or a
-  deficit. While they lose anything and nobody is surcharged, less than a cent for each guest is
+  and the bill isn't below zero, as booked or now (rule 10). Within those limits, each discount
+  counts in full. Those that share a limit use it up in the order of entry.
+- Those who withdrew all lose the same amount, or all that the trip still holds of theirs if that's
+  less. The amount is at most the price less their part of the savings (step 2 above). It's only
+  lower when there's no surcharge, draw on the fund or deficit.
+- If anyone loses money by withdrawing and there's no surcharge, less than a cent for each guest is
   left over.
 - A surcharge is the smallest multiple of `round_surcharge_to` that covers the bill, or all that the
   ceiling allows if that's less.
@@ -188,11 +188,12 @@ overflow or run on is only tested.
 - Each move that's listed takes someone from their booking to their new place, and everyone else
   stays where they were booked.
 
-It's also proved that a trip is refused for its price, a name, a family, a list to keep apart, a date,
-or a refund above its cost or above what was paid only when its entries do contradict each other,
-and that such a trip is never settled. A trip is refused for its discounts only when, at face value,
-they come to more than all its costs as booked, which no withdrawal changes (rule 11). Such a trip
-is never settled either.
+**Proved** for two kinds of refusal. These trips are never settled, and no others are refused for
+these reasons:
+- The entries contradict each other, as with a price above the ceiling, a repeated or unknown name,
+  or a refund above what was paid.
+- The discounts, at face value, come to more than all the costs as booked. No withdrawal changes
+  that (rule 11).
 
 **Proved** for sharing out any one bill, with a step and without (rule 14): rounding adds less than
 one step to anyone's share, and all that it brings in is left over. It changes nothing in the
@@ -201,7 +202,8 @@ the same either way is only tested.
 
 **Proved** for the next trip: earlier releases and withdrawals keep their dates, and new ones are
 dated `settled_on`. Nobody's `refunded` falls, or goes above their `paid`. Apart from those, and the
-guests' rooms and vans, nothing changes.
+guests' rooms and vans, nothing changes. That it records this round's refunds, releases and moves,
+so that nothing is refunded twice, is only tested.
 
 **Checked on every call** (rules 1 to 3, and 12): no family is split, no room or van is overfilled
 or used after its release in any round, no sharing restriction is broken, and everyone who attends
@@ -209,11 +211,16 @@ has one bed, and one seat if they had one. A plan that failed would stop the pro
 proved not to be skipped, and to accept just the plans that keep [src/rules.stet](src/rules.stet),
 which reads the guests' entries for itself. That the search's plans pass it is only tested.
 
+In vans, the check ignores `shares_with`, and only keeps together those of a family who were booked
+in the same van. A substitute is only in a family, or kept apart from someone, if their own name is
+listed.
+
 **Only tested:**
 - That a plan is found, that a trip is only called impossible when it is (rule 8), and that a bill
   is only called the lowest when it is (rule 9). It's proved that the search is given the bill's own
-  refunds and discounts, but not that it misses no plan. Its verdicts are compared, at high and low
-  effort, on random retreats with substitutes, bookings that break the rules and several deadlines:
+  refunds and discounts for rooms and vans. It isn't proved that it allows rightly for the discounts
+  on guests, or that it misses no plan. Its verdicts are compared, at high and low effort, on random
+  retreats with substitutes, bookings that break the rules and several deadlines:
 
   | Up to | Compared with |
   |-|-|
