@@ -1,0 +1,83 @@
+// Settles trips in which a guest has sent a substitute, as the coordinator would enter them.
+import json
+import ./ledger { Ledger, Role }
+import ./mistakes { Mistake }
+import ./retreat { settle }
+import ./rounds
+import ./samples { booking, guest, march, trip_with }
+import ./trip { Amount, Deadline, Discount, Extra, Money, Trip, read_trip }
+
+// Rooms A, B and C each have two guests, who paid the price. C2 sent S, whose further entries are
+// given as JSON, and has been refunded so much.
+fn with_s(entries: Str, day: Int, refunded: Amount = 0, price: Amount = 100) -> Trip {
+  var trip = Trip { ..trip_with([], []), settled_on: march(day), price, ceiling: 130 }
+  for name in ["A", "B", "C"] {
+    var room = booking(name, 2)
+    room.deadlines.push(Deadline { by: march(17), refund: 100 })
+    trip.rooms.push(room)
+    for bed in 1..=2 { trip.guests.push(guest("{name}{bed}", name, paid: price)) }
+  }
+
+  trip.guests[5].refunded = refunded
+  trip.guests[5].status = :withdrew
+  sent = `{"replaced_by": {"name": "S", "shares_with": "women", ` + entries + "}}"
+  read_trip(json.encode(trip).replace(`"withdrew"`, sent))
+}
+
+fn after_c1_and_s_withdraw(day: Int, paid_by_s: Amount, refunded: Amount = 0) -> Trip {
+  var trip = with_s("\"status\": \"withdrew\", \"paid\": {paid_by_s}", day, refunded)
+  trip.guests[4].status = :withdrew
+  trip
+}
+
+// The refunds of C1, C2 and S.
+fn refunds_in_c(ledger: Ledger) -> List<Money> {
+  ledger.accounts[4..].map(account => account.refund)
+}
+
+test "a substitute who withdraws gives up the bed, keeps their account and is refunded" {
+  (day, vendor_costs, refund): (Int, Money, Money) = each((9, 400, 100), (15, 500, 50))
+  settlement = settle(after_c1_and_s_withdraw(day, paid_by_s: 100, refunded: 100))
+  expect settlement.rooms.map(room => room.is_released) == [false, false, true]
+  ledger = settlement.ledger
+  expect ledger is Ledger { paid: 700, refunded: 100, surcharge: 0, due: 0, leftover: 0, .. }
+  expect ledger.vendor_costs == vendor_costs and refunds_in_c(ledger) == [refund, 0, refund]
+  expect ledger.accounts[5..].map(account => (account.name, account.role))
+    == [("C2", Role.replaced), ("S", Role.withdrew)]
+}
+
+test "the next trip dates a substitute's withdrawal, and they aren't refunded twice" {
+  var next = rounds.next_trip(after_c1_and_s_withdraw(day: 15, paid_by_s: 100, refunded: 100))
+  recorded = `"paid": 100, "refunded": 50, "status": {"withdrew_on": "2027-03-15"}`
+  expect next.guests[5] == with_s(recorded, day: 15, refunded: 100).guests[5]
+  next.settled_on = march(20)
+  expect settle(next).ledger is Ledger { vendor_costs: 500, refunds: 0, due: 0, .. }
+}
+
+test "the place's loss comes first from the substitute's money, and then from the guest's" {
+  (paid_by_s, to_c2, to_s): (Amount, Money, Money) = each((0, 50, 0), (30, 80, 0), (70, 100, 20))
+  ledger = settle(after_c1_and_s_withdraw(day: 15, paid_by_s)).ledger
+  expect refunds_in_c(ledger) == [50, to_c2, to_s] and ledger.due == 0
+}
+
+test "a substitute's withdrawal counts for extras as of its day, and against a discount" {
+  entries = `"paid": 118, "status": {"withdrew_on": "2027-03-09"}`
+  var trip = with_s(entries, day: 20, refunded: 118, price: 118)
+  deadlines: List<Deadline> = [Deadline { by: march(10), refund: 20 }]
+  trip.extras = [Extra { name: "Meals", per: :guest, cost: 20, deadlines }]
+  trip.discounts = [Discount { name: "Group", counts: :guests, minimum: 6, off_once: 12 }]
+  settlement = settle(trip)
+  expect settlement.bill[4].now == 0 and refunds_in_c(settlement.ledger) == [0, 0, 8]
+  expect settlement.ledger is Ledger { vendor_costs: 700, surcharge: 0, .. }
+}
+
+test "a substitute can't send another" {
+  entries = `"status": {"replaced_by": {"name": "T", "shares_with": "women"}}`
+  expect with_s(entries, day: 9) fails json.Error { .. }
+}
+
+test "a substitute's withdrawal can't be dated after the settlement" {
+  entries = `"status": {"withdrew_on": "2027-03-10"}`
+  expect settle(with_s(entries, day: 9)) fails Mistake.withdrew_after_settling("S")
+  expect settle(with_s(entries, day: 10)) succeeds
+}
