@@ -130,25 +130,30 @@ spec fn Line.is_for_extra(self, extra: Extra, trip: Trip) -> Bool {
 }
 
 spec fn refund_for(guest: Guest, extra: Extra, trip: Trip) -> Money {
-  match guest.status {
+  match guest.attendance() {
     :withdrew => refund_on(trip.settled_on, extra.deadlines)
     :withdrew_on(date) => refund_on(date, extra.deadlines)
-    :attending | :replaced_by(_) => 0
+    :attending => 0
   }
 }
 
 spec fn is_latest_withdrawal(date: time.Date, trip: Trip) -> Bool {
   if trip.guests.is_empty() { return date == trip.settled_on }
-  days =
-    trip.guests.map(guest => if guest.status is :withdrew_on(day) { day } else { trip.settled_on })
+  days = trip.guests.map(guest => if guest.attendance() is :withdrew_on(day) {
+    day
+  } else {
+    trip.settled_on
+  })
+
   days.has(date) and every day in days { day <= date }
 }
 
 // One of its deadlines hadn't passed in this round, or in an earlier one in which someone withdrew.
 pub spec fn met_a_deadline(extra: Extra, trip: Trip) -> Bool {
   any deadline in extra.deadlines {
-    trip.settled_on <= deadline.by
-      or any guest in trip.guests { guest.status is :withdrew_on(date) and date <= deadline.by }
+    trip.settled_on <= deadline.by or any guest in trip.guests {
+      guest.attendance() is :withdrew_on(date) and date <= deadline.by
+    }
   }
 }
 

@@ -323,7 +323,7 @@ pub fn with_an_extra(trip: Trip, seed: u64) -> Trip {
 }
 
 // Dates some withdrawals in earlier rounds, and has a few bookings released then, whoever is in
-// them.
+// them. Some substitutes withdraw too, then or now.
 pub fn with_earlier_rounds(take trip: Trip, seed: u64) -> Trip {
   var rng = random.new(seed +% 3)
   for edit entered in trip.guests {
@@ -344,6 +344,16 @@ pub fn with_earlier_rounds(take trip: Trip, seed: u64) -> Trip {
 
   for edit van in trip.vans {
     if rng.below(6) == 0 { van.released_on = march(rng.between(6, 8)) }
+  }
+
+  for edit entered in trip.guests {
+    if edit entered.status is :replaced_by(sent) {
+      match rng.below(4) {
+        0 => sent.status = :withdrew
+        1 => sent.status = :withdrew_on(march(rng.between(6, 8)))
+        else => {}
+      }
+    }
   }
 
   trip

@@ -65,27 +65,33 @@ pub spec fn Ledger.spares_the_fund(self, trip: Trip) -> Bool {
     and if @subsidy + @deficit > 0 { @leftover == 0 and (is_at_ceiling or nobody_attends) }
 }
 
-// Those who withdrew bear the same loss, as far as the trip holds their money. It's no more than
-// what couldn't be recovered of their price, and it's all of that if anyone else has to make up the
-// bill.
+// The places that were given up bear the same loss, as far as the trip holds their money. It's no
+// more than what couldn't be recovered of their price, and it's all of that if anyone else has to
+// make up the bill.
 pub spec fn Ledger.refunds_the_savings(self, trip: Trip, saved: Money) -> Bool {
   any unrecovered: Money {
-    is_unrecovered(unrecovered, trip, saved) and @spreads(unrecovered)
+    is_unrecovered(unrecovered, trip, saved) and @spreads(unrecovered, trip.guests)
   }
 }
 
-spec fn Ledger.spreads(self, unrecovered: Money) -> Bool {
+spec fn Ledger.spreads(self, unrecovered: Money, guests: [Guest]) -> Bool {
   is_short = @surcharge + @subsidy + @deficit > 0
-  every account in @accounts {
-    if account.role is :withdrew {
-      most = min(account.held(), unrecovered)
-      account.share <= most
-        and (not is_short or account.share == most)
-        and every other in @accounts {
-          if other.role is :withdrew and other.share < account.share { other.share == other.held() }
-        }
-    }
+  any loss: Money {
+    loss <= unrecovered and (not is_short or loss == unrecovered) and lose(loss, @accounts, guests)
   }
+}
+
+// Each place that was given up loses this much, or all that the trip holds for it if that's less.
+spec fn lose(loss: Money, accounts: [Account], guests: [Guest]) -> Bool {
+  every at, guest in guests { loses(loss, accounts, account_index(guests, at), guest) }
+}
+
+spec fn loses(loss: Money, accounts: [Account], at: Int, guest: Guest) -> Bool {
+  if not guest.has_withdrawn() { return true }
+  own = accounts.get(at) else return false
+  lost = min(received(guest) - returned(guest), loss)
+  if guest.status is not :replaced_by(_) { return own.share == lost }
+  accounts.get(at + 1) is some(next) and own.share + next.share == lost
 }
 
 // The amount is the price, less the largest equal part that the savings are enough for.
@@ -96,12 +102,12 @@ spec fn is_unrecovered(amount: Money, trip: Trip, saved: Money) -> Bool {
     and (part == trip.price or savings_needed(trip, part + 0.01) > saved)
 }
 
-// Each guest who withdrew gets the part, unless they had more than that in an earlier round.
+// Each place that was given up gets the part, unless it had more than that in an earlier round.
 spec fn savings_needed(trip: Trip, part: Money) -> Money {
-  trip.guests.sum(guest => match guest.status {
+  trip.guests.sum(guest => match guest.attendance() {
     :withdrew => part
-    :withdrew_on(_) => max(part, trip.price - (guest.paid - guest.refunded))
-    :attending | :replaced_by(_) => 0
+    :withdrew_on(_) => max(part, trip.price - (received(guest) - returned(guest)))
+    :attending => 0
   })
 }
 
@@ -116,7 +122,7 @@ pub spec fn Ledger.takes_no_more_than_needed(self, trip: Trip) -> Bool {
       and @leftover.units < (@surcharge.units - multiple_below) * attending
   } else {
     @leftover.units < trip.guests.count(guest => guest.has_withdrawn())
-      or every account in @accounts { account.role is not :withdrew or account.share == 0 }
+      or lose(0, @accounts, trip.guests)
   }
 }
 
@@ -152,10 +158,18 @@ spec fn charges(accounts: [Account], at: Int, guest: Guest, price: Money) -> Boo
     :withdrew | :withdrew_on(_) => own.is_for(guest.name, :withdrew, guest.paid, guest.refunded)
     :replaced_by(substitute) => own.is_for(guest.name, :replaced, guest.paid, guest.refunded)
       and accounts.get(at + 1) is some(next)
-      and next.is_for(substitute.name, :substitute, substitute.paid, substitute.refunded)
-      and own.outlay() + next.outlay() == price
-      // The guest gets back what the two have paid beyond the price, before the substitute does.
-      and own.refund == min(own.held(), max(own.held() + next.held() - price, 0))
+      and if substitute.status is :attending {
+        next.is_for(substitute.name, :substitute, substitute.paid, substitute.refunded)
+          and own.outlay() + next.outlay() == price
+          // The guest gets back what the two have paid beyond the price, before the substitute
+          // does.
+          and own.refund == min(own.held(), max(own.held() + next.held() - price, 0))
+      } else {
+        next.is_for(substitute.name, :withdrew, substitute.paid, substitute.refunded)
+          // The guest loses nothing until the substitute has lost all that the trip holds of
+          // theirs.
+          and (own.outlay() == 0 or next.outlay() == next.held())
+      }
   }
 }
 
@@ -173,6 +187,7 @@ pub spec fn keeps_promises_to(guest: Guest, accounts: [Account], ceiling: Money)
       :replaced_by(substitute) => own.due == 0 and every other in accounts {
         if other.name == substitute.name {
           received(guest) - returned(guest) - own.refund + other.due - other.refund <= ceiling
+            and (substitute.status is :attending or other.due == 0)
         }
       }
     }
@@ -290,7 +305,11 @@ spec fn adds_at_most(
   rounded: [Account],
   exact: [Account],
 ) -> Bool {
-  if guest.has_withdrawn() { return rounded[at] == exact[at] }
+  if guest.has_withdrawn() {
+    return rounded[at] == exact[at]
+      and if guest.status is :replaced_by(_) { rounded[at + 1] == exact[at + 1] }
+  }
+
   0 <= rounded[at].share - exact[at].share <= added
     and if guest.status is :replaced_by(_) {
       0 <= rounded[at + 1].share - exact[at + 1].share <= added
@@ -357,7 +376,7 @@ fn smallest_forfeit(guests: [Guest], gap: Money, largest: Money) -> Money {
 
 spec fn total_kept(guests: [Guest], forfeit: Money) -> Money {
   guests.sum(guest => if guest.has_withdrawn() {
-    min(guest.paid - guest.refunded, forfeit)
+    min(received(guest) - returned(guest), forfeit)
   } else {
     0
   })

@@ -50,7 +50,7 @@ pub spec fn is_consistent(trip: Trip) -> Bool {
 spec fn has_consistent_rounds(trip: Trip) -> Bool {
   every guest in trip.guests {
     guest.is_refunded_within_payments()
-      and if guest.status is :withdrew_on(date) { date <= trip.settled_on }
+      and if guest.attendance() is :withdrew_on(date) { date <= trip.settled_on }
   }
 }
 

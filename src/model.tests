@@ -11,9 +11,9 @@ fn people(trip: Trip, kind: Kind) -> List<Person> {
     booked = if kind is :room { guest.room } else { guest.van else continue }
     match guest.status {
       :attending => going.push(Person { name: guest.name, shares_with: guest.shares_with, booked })
-      :replaced_by(sent) =>
+      :replaced_by(sent) if sent.status is :attending =>
         going.push(Person { name: sent.name, shares_with: sent.shares_with, booked })
-      :withdrew | :withdrew_on(_) => {}
+      :replaced_by(_) | :withdrew | :withdrew_on(_) => {}
     }
   }
 
@@ -208,6 +208,9 @@ pub fn bill_with(trip: Trip, bookings: Money) -> Money {
   for guest in trip.guests {
     if guest.status is :withdrew { withdrawals.push(trip.settled_on) }
     if guest.status is :withdrew_on(day) { withdrawals.push(day) }
+    :replaced_by(sent) = guest.status else continue
+    if sent.status is :withdrew { withdrawals.push(trip.settled_on) }
+    if sent.status is :withdrew_on(day) { withdrawals.push(day) }
   }
 
   attending = trip.guests.size - withdrawals.size

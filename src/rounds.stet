@@ -57,6 +57,7 @@ spec fn keeps_their_record(before: Guest, after: Guest, today: time.Date) -> Boo
       :replaced_by(sent) => after.status is :replaced_by(same)
         and (same.name, same.shares_with, same.paid) == (sent.name, sent.shares_with, sent.paid)
         and sent.refunded <= same.refunded <= sent.paid
+        and same.status == if sent.status is :withdrew { :withdrew_on(today) } else { sent.status }
     }
 }
 

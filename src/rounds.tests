@@ -326,6 +326,9 @@ test "over four rounds nothing is undone or refunded twice, and the money balanc
     for later in [day, day + 2] { expect_nothing_more_to_do(trip, settlement, later) }
     for edit entered in trip.guests {
       if entered.status is :attending and rng.below(4) == 0 { entered.status = :withdrew }
+      if edit entered.status is :replaced_by(sent) {
+        if sent.status is :attending and rng.below(4) == 0 { sent.status = :withdrew }
+      }
     }
   }
 }

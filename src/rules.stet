@@ -21,8 +21,8 @@ pub spec fn occupant(guest: Guest, kind: Kind) -> Text? {
   if kind is :van and guest.van is none { return none }
   match guest.status {
     :attending => guest.name
-    :replaced_by(substitute) => substitute.name
-    :withdrew | :withdrew_on(_) => none
+    :replaced_by(substitute) if substitute.status is :attending => substitute.name
+    :replaced_by(_) | :withdrew | :withdrew_on(_) => none
   }
 }
 

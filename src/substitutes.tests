@@ -1,11 +1,13 @@
 // Settles trips in which a guest has sent a substitute, as the coordinator would enter them.
 import json
+import random
+import ./drawn { plain_retreat, with_an_extra }
 import ./ledger { Ledger, Role }
 import ./mistakes { Mistake }
-import ./retreat { settle }
+import ./retreat { Settlement, settle }
 import ./rounds
 import ./samples { booking, guest, march, trip_with }
-import ./trip { Amount, Deadline, Discount, Extra, Money, Trip, read_trip }
+import ./trip { Amount, Attendance, Deadline, Discount, Extra, Money, Substitute, Trip, read_trip }
 
 // Rooms A, B and C each have two guests, who paid the price. C2 sent S, whose further entries are
 // given as JSON, and has been refunded so much.
@@ -80,4 +82,65 @@ test "a substitute's withdrawal can't be dated after the settlement" {
   entries = `"status": {"withdrew_on": "2027-03-10"}`
   expect settle(with_s(entries, day: 9)) fails Mistake.withdrew_after_settling("S")
   expect settle(with_s(entries, day: 10)) succeeds
+}
+
+fn amount_up_to(edit rng: random.Rng, most: Money) -> Amount {
+  Money.units(rng.between(0, most.units))
+}
+
+// A retreat whose price is near its costs. Withdrawals are in this round or an earlier one.
+fn drawn_trip(edit rng: random.Rng, seed: u64) -> Trip {
+  var trip = with_an_extra(plain_retreat(seed, most: 4), seed)
+  minimum = u32(rng.below(trip.guests.size))
+  trip.discounts = [Discount { name: "Group", counts: :guests, minimum, off_each: 5 }]
+  costs = (trip.rooms + trip.vans).sum(booked => booked.cost)
+  trip.price = (costs * rng.between(7, 14)).div(10 * trip.guests.size, :up)
+  trip.ceiling = trip.price + 20
+  for edit entered in trip.guests {
+    entered.paid = amount_up_to(edit rng, trip.price * 2)
+    if entered.status is :withdrew and rng.below(2) == 0 {
+      entered.status = :withdrew_on(march(rng.between(6, 8)))
+      entered.refunded = amount_up_to(edit rng, entered.paid)
+    }
+  }
+
+  trip
+}
+
+// Each guest who withdrew is made into one who sent a substitute, who withdrew on that day. What
+// was paid and refunded is split between the two.
+test "a place whose substitute withdrew is settled as one guest who withdrew" (seed: u64) {
+  set_time_limit(120s)
+  var rng = random.new(seed)
+  alone = drawn_trip(edit rng, seed)
+  var split = copy alone
+  for edit entered in split.guests {
+    status: Attendance = match entered.status {
+      :withdrew => :withdrew
+      :withdrew_on(date) => :withdrew_on(date)
+      else => continue
+    }
+
+    refunded = amount_up_to(edit rng, entered.refunded)
+    paid: Amount = refunded + amount_up_to(edit rng, entered.paid - entered.refunded)
+    sent = Substitute { name: "For {entered.name}", shares_with: "men", paid, refunded, status }
+    entered.status = :replaced_by(sent)
+    entered.paid -= paid
+    entered.refunded -= refunded
+  }
+
+  (expected, settlement) = (settle(alone, 10_000), settle(split, 10_000))
+  expect settlement == Settlement { ..expected, ledger: settlement.ledger }
+  expect settlement.ledger == Ledger { ..expected.ledger, accounts: settlement.ledger.accounts }
+  var accounts = settlement.ledger.accounts.reversed()
+  for whole in expected.ledger.accounts {
+    own = accounts.pop() else panic("each guest has an account")
+    if whole.role is :attending {
+      expect own == whole
+    } else {
+      sent = accounts.pop() else panic("so does each substitute")
+      expect sent.share == min(whole.share, sent.paid - sent.refunded)
+      expect own.share == whole.share - sent.share and own.due == 0 and sent.due == 0
+    }
+  }
 }

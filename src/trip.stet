@@ -77,9 +77,28 @@ pub data Guest {
 // vendors were told.
 pub type Status = attending | withdrew | withdrew_on(time.Date) | replaced_by(Substitute)
 
-// Says whether the guest withdrew in any round.
+// A substitute's status, which is a guest's except that they can't send another.
+pub type Attendance = attending | withdrew | withdrew_on(time.Date)
+
+// Says what has become of the guest's place. If they sent a substitute, that's up to the
+// substitute.
+pub fn Guest.attendance(self) -> Attendance {
+  match @status {
+    :attending => :attending
+    :withdrew => :withdrew
+    :withdrew_on(date) => :withdrew_on(date)
+    :replaced_by(substitute) => substitute.status
+  }
+}
+
+// Says whether the guest, or else their substitute, withdrew in any round.
 pub fn Guest.has_withdrawn(self) -> Bool {
-  claim result == (@status is not :attending and @status is not :replaced_by(_))
+  claim result
+    == if @status is :replaced_by(substitute) {
+      substitute.status is not :attending
+    } else {
+      @status is not :attending
+    }
 
   @status is :withdrew | :withdrew_on(_)
 }
@@ -94,7 +113,13 @@ pub fn Trip.withdrawal_day(self, guest: Guest) -> time.Date? {
 }
 
 // Takes over a guest's bed and seat, but has their own sharing restriction.
-pub data Substitute { name: Name, shares_with: Name, paid: Amount = 0, refunded: Amount = 0 }
+pub data Substitute {
+  name: Name,
+  shares_with: Name,
+  paid: Amount = 0,
+  refunded: Amount = 0,
+  status: Attendance = :attending,
+}
 
 // What the trip still holds of someone's money.
 pub fn Guest.held(self) -> Money { @paid - @refunded }
