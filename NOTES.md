@@ -12,11 +12,11 @@
 3. Nobody is made to share against a sharing restriction.
 4. Nobody still attending pays more than the promised ceiling.
 5. Over all rounds, payments and subsidy equal vendor costs, refunds and leftover funds to the cent,
-   and any deficit is stated.
+   and any deficit is stated. Every cent that a guest or a substitute paid stays in the accounts.
 6. The trip only counts on money that it can really get: nothing back from a vendor after the
    deadline, no discount below its minimum, and no more than the hardship fund holds.
-7. Someone who withdrew is never asked for more, or to return a refund. Over all rounds, nobody gets
-   back more than they paid.
+7. A guest or a substitute who withdrew is never asked for more, or to return a refund. Over all
+   rounds, nobody gets back more than they paid.
 8. A trip is only called impossible when there's no way to place everyone in the bookings that are
    left.
 9. A bill is only called the lowest when no plan within the rules, in the bookings that are left,
@@ -78,7 +78,7 @@
 - Where the bookings keep the rules, a plan only has moves if it costs less than any plan without
   them, however little the effort.
 - Discounts add up, so a higher tier is entered as the extra amount that it gives. A percentage is
-  entered as an amount. A discount on guests counts substitutes, and not those who withdrew.
+  entered as an amount. A discount on guests counts substitutes who attend, and nobody who withdrew.
 - A discount's face value as booked is what it earns with every guest, room and van that was
   entered, so it's nothing if they're below its minimum.
 - The report marks a discount as lost if it took something off as booked and takes nothing now,
@@ -100,6 +100,8 @@
   share with others of its label. Labels don't matter in vans.
 - A substitute starts in the bed and seat of the guest they replace, but is only in a family or kept
   apart from someone if their own name is listed.
+- A guest whose substitute withdrew is still listed as having sent one. Other rules here about a
+  guest who withdrew apply to the two of them as one.
 - Names and labels are compared exactly, so "Women" and "women" don't share. No two people, rooms
   or vans have the same name, and nobody is in two families.
 - A guest who paid more than their share is refunded the difference, and one who paid less owes it.

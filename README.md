@@ -104,7 +104,8 @@ fn main() {
 | [`extras`] | Other costs, each with a `name`, `cost`, [`deadlines`] and `per`, which is `"guest"` or `"trip"` |
 | [`discounts`] | Each has a `name`, `counts` (`"guests"`, `"rooms"` or `"vans"`), a `minimum` count, and [`off_each`] or [`off_once`] |
 | `guests` | Each has a `name`, `paid`, [`refunded`], `room`, [`van`], [`status`] and a `shares_with` label such as `"women"`. Roommates have the same label, unless they're all one family |
-| a guest's `status` | `"attending"`, `"withdrew"` for this round, `{"withdrew_on": date}` for an earlier one, or `{"replaced_by": …}` with the substitute's `name`, `shares_with`, [`paid`] and [`refunded`] |
+| a guest's `status` | `"attending"`, `"withdrew"` for this round, `{"withdrew_on": date}` for an earlier one, or `{"replaced_by": …}` with the substitute's `name`, `shares_with`, [`paid`], [`refunded`] and [`status`] |
+| a substitute's `status` | `"attending"`, `"withdrew"` or `{"withdrew_on": date}`. A substitute can't send another. If they drop out, mark it here, and leave the guest's `replaced_by` as it is |
 | `paid`, `refunded` | All that someone ever paid in, and all that's been paid back to them |
 | [`families`] | Lists of names. The people in each stay together |
 | [`keep_apart`] | Lists of names. No two people in a list share a room or a van |
@@ -150,6 +151,11 @@ The bill is then covered in this order:
 4. The hardship fund gives what it can.
 5. What remains is stated as a deficit.
 
+If a substitute withdraws, the place counts as one guest who withdrew on the substitute's day, for
+beds, seats, extras, discounts and step 2. What the trip holds for it is what it holds of the two
+together. Its loss comes first from the substitute's money, and then from the guest's. Both keep
+their accounts, with the roles `replaced` and `withdrew`.
+
 [NOTES.md](NOTES.md) has the choices that the spec left open, and the finer rules.
 
 ## How far it can be trusted
@@ -164,8 +170,8 @@ overflow or run on is only tested.
 - Each place that's filled costs the price plus the stated surcharge, and no more than the ceiling,
   even when a guest and their substitute both pay toward it (rule 4). The guest is the first to get
   back what the two have paid beyond that.
-- A guest who withdrew or sent a substitute is never asked for more, or to return a refund. With
-  their earlier refunds, nobody gets back more than they paid (rule 7).
+- A guest or substitute who withdrew, or a guest who sent a substitute, is never asked for more, or
+  to return a refund. With their earlier refunds, nobody gets back more than they paid (rule 7).
 - Payments (made and still due), the subsidy and the deficit equal vendor costs, refunds (earlier
   and new) and leftover funds, to the cent. The totals are the sums of the accounts and the bill's
   lines (rule 5).
@@ -176,9 +182,10 @@ overflow or run on is only tested.
 - The discounts on rooms take off no more than the rooms cost, nor those on vans more than the vans,
   and the bill isn't below zero, as booked or now (rule 10). Within those limits, each discount
   counts in full. Those that share a limit use it up in the order of entry.
-- Those who withdrew all lose the same amount, or all that the trip still holds of theirs if that's
-  less. The amount is at most the price less their part of the savings (step 2 above). It's only
-  lower when there's no surcharge, draw on the fund or deficit.
+- The places that were given up all lose the same amount, or all that the trip still holds for them
+  if that's less. The amount is at most the price less their part of the savings (step 2 above).
+  It's only lower when there's no surcharge, draw on the fund or deficit. Where a substitute
+  withdrew, the guest only bears what the substitute's money doesn't cover.
 - If anyone loses money by withdrawing and there's no surcharge, less than a cent for each guest is
   left over.
 - A surcharge is the smallest multiple of `round_surcharge_to` that covers the bill, or all that the
@@ -200,10 +207,10 @@ one step to anyone's share, and all that it brings in is left over. It changes n
 accounts of those who withdrew, the draw on the fund or the deficit. That the plan and the bill are
 the same either way is only tested.
 
-**Proved** for the next trip: earlier releases and withdrawals keep their dates, and new ones are
-dated `settled_on`. Nobody's `refunded` falls, or goes above their `paid`. Apart from those, and the
-guests' rooms and vans, nothing changes. That it records this round's refunds, releases and moves,
-so that nothing is refunded twice, is only tested.
+**Proved** for the next trip: earlier releases and withdrawals, substitutes' too, keep their dates,
+and new ones are dated `settled_on`. Nobody's `refunded` falls, or goes above their `paid`. Apart
+from those, and the guests' rooms and vans, nothing changes. That it records this round's refunds,
+releases and moves, so that nothing is refunded twice, is only tested.
 
 **Checked on every call** (rules 1 to 3, and 12): no family is split, no room or van is overfilled
 or used after its release in any round, no sharing restriction is broken, and everyone who attends

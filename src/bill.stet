@@ -394,6 +394,9 @@ fn refund_if_canceled(day: time.Date?, extra: Extra) -> Money {
 // Returns the day of the latest withdrawal, or none while anyone attends. A trip that never had a
 // guest is called off in this round.
 fn day_called_off(trip: Trip) -> time.Date? {
+  claim (result is none) == trip.guests.any(guest => not guest.has_withdrawn())
+  claim if result is some(date) { is_latest_withdrawal(date, trip) }
+
   if not trip.guests.all(guest => guest.has_withdrawn()) { return none }
   trip.guests.filter_map(guest => trip.withdrawal_day(guest)).max() else trip.settled_on
 }

@@ -247,9 +247,7 @@ pub fn share_out(trip: Trip, cost: Money, saved: Money) -> Ledger {
   }
 
   accounts = open_accounts(trip.guests, Terms { price: trip.price + surcharge, forfeit })
-  prove if forfeit == 0 or withdrawn == 0 {
-    every account in accounts { account.role is not :withdrew or account.share == 0 }
-  }
+  prove if forfeit == 0 or withdrawn == 0 { lose(0, accounts, trip.guests) }
 
   Ledger {
     surcharge,
@@ -354,7 +352,7 @@ fn handed_out(trip: Trip, part: Money) -> Money {
 
 // This counts any part of the price that they never paid, as well as their refunds.
 fn already_had(guest: Guest, price: Money) -> Money {
-  if guest.status is :withdrew_on(_) { price - guest.held() } else { 0 }
+  if guest.attendance() is :withdrew_on(_) { price - guest.held_for_place() } else { 0 }
 }
 
 // Returns the smallest forfeit that covers the gap, or `largest` if none does. So if the price left
@@ -384,7 +382,7 @@ spec fn total_kept(guests: [Guest], forfeit: Money) -> Money {
 
 // Nobody who withdrew is asked for more, so a forfeit only takes what the trip still holds.
 fn forfeited(guests: [Guest], forfeit: Money) -> Money {
-  guests.sum(guest => if guest.has_withdrawn() { min(guest.held(), forfeit) } else { 0 })
+  guests.sum(guest => if guest.has_withdrawn() { min(guest.held_for_place(), forfeit) } else { 0 })
 }
 
 // Lowering the forfeit by a cent gives back at most a cent to each guest who withdrew.
@@ -408,6 +406,7 @@ fn surcharge_for(shortfall: Money, attending: Size, step: Step, limit: Money) ->
 fn open_accounts(guests: [Guest], terms: Terms) -> List<Account> {
   proved require every guest in guests { guest.is_refunded_within_payments() }
   claim adds_up(result, guests, terms) and charges_each_place(result, guests, terms.price)
+  claim lose(terms.forfeit, result, guests)
   claim every account in result { account.follows(terms) }
   claim if have_distinct_names(guests) {
     every guest in guests { keeps_promises_to(guest, result, terms.price) }
@@ -419,6 +418,7 @@ fn open_accounts(guests: [Guest], terms: Terms) -> List<Account> {
     invariant accounts.size == account_index(guests, at)
     invariant every done in 0..at {
       charges(accounts, account_index(guests, done), guests[done], terms.price)
+        and loses(terms.forfeit, accounts, account_index(guests, done), guests[done])
     }
 
     invariant if have_distinct_names(guests) {
@@ -451,31 +451,30 @@ spec fn adds_up(accounts: [Account], guests: [Guest], terms: Terms) -> Bool {
 }
 
 spec fn Account.follows(self, terms: Terms) -> Bool {
-  @is_fair(terms.price)
-    and (@role is not :attending or @outlay() == terms.price)
-    and (@role is not :withdrew or @outlay() == min(@held(), terms.forfeit))
+  @is_fair(terms.price) and (@role is not :attending or @outlay() == terms.price)
 }
 
 fn accounts_for(guest: Guest, terms: Terms) -> List<Account> {
   proved require guest.is_refunded_within_payments()
   claim adds_up(result, [guest], terms) and charges(result, 0, guest, terms.price)
+  claim loses(terms.forfeit, result, 0, guest)
   claim every account in result { account.follows(terms) and guest.involves(account.name) }
 
   match guest.status {
     :attending => [own_account(guest, :attending, terms.price)]
     :withdrew | :withdrew_on(_) => [own_account(guest, :withdrew, min(guest.held(), terms.forfeit))]
     :replaced_by(substitute) => {
+      (role, cost): (Role, Money) = if substitute.status is :attending {
+        (:substitute, terms.price)
+      } else {
+        (:withdrew, min(guest.held_for_place(), terms.forfeit))
+      }
+
       // The guest's money stays on the place, as far as the substitute hasn't paid for it.
-      passed_on = (terms.price - substitute.held()).clamp(0, guest.held())
+      passed_on = (cost - substitute.held()).clamp(0, guest.held())
       [
         own_account(guest, :replaced, passed_on),
-        account(
-          substitute.name,
-          :substitute,
-          substitute.paid,
-          substitute.refunded,
-          terms.price - passed_on,
-        ),
+        account(substitute.name, role, substitute.paid, substitute.refunded, cost - passed_on),
       ]
     }
   }

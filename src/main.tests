@@ -129,6 +129,20 @@ test "input that can't be read exits with 2, and says where" with scenarios {
   })
 }
 
+test "a substitute can't send another, or withdraw after the day of the settlement" with scenarios {
+  with_tool(() => {
+    with_status = example.replace(`"name": "Ivan",`, `"name": "Ivan", "status": STATUS,`)
+    another = `{"replaced_by": {"name": "Igor", "shares_with": "men"}}`
+    unread = run_command("", input: with_status.replace("STATUS", another))
+    expect unread.exit_code == 2 and unread.stderr.contains("guests[8].status.replaced_by.status")
+    expect run_command("", input: with_status.replace("STATUS", `{"withdrew_on": "2027-03-09"}`))
+      == CommandResult {
+        exit_code: 1,
+        stderr: "settle: Ivan has a withdrew_on that's after settled_on\n",
+      }
+  })
+}
+
 test "a step is read and kept by --next, unless it isn't an amount above zero" with scenarios {
   with_tool(() => {
     with_step = example.replace(`"ceiling": 165`, `"ceiling": 165, "round_surcharge_to": STEP`)

@@ -138,8 +138,8 @@ fn check_earlier_rounds(trip: Trip) {
   claim never fails Mistake.discounts_above_costs
 
   for guest in trip.guests {
-    if guest.status is :withdrew_on(date) and date > trip.settled_on {
-      fail Mistake.withdrew_after_settling(guest.name)
+    if guest.attendance() is :withdrew_on(date) and date > trip.settled_on {
+      fail Mistake.withdrew_after_settling(guest.last_holder())
     }
 
     if guest.held() < 0 { fail Mistake.refunded_above_paid(guest.name) }

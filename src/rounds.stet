@@ -98,18 +98,17 @@ fn Changes.applied_to(self, take guest: Guest) -> Guest {
   claim if @stays_within_payments(old guest) { keeps_their_record(old guest, result, @date) }
 
   guest.refunded += @refund_to(guest.name)
-  var going = copy guest.name
   match edit guest.status {
     :replaced_by(substitute) => {
       substitute.refunded += @refund_to(substitute.name)
-      going = substitute.name
+      if substitute.status is :withdrew { substitute.status = :withdrew_on(@date) }
     }
     :withdrew => guest.status = :withdrew_on(@date)
     :attending | :withdrew_on(_) => {}
   }
 
-  if @moved_to.get((:room, going)) is some(room) { guest.room = room }
-  if @moved_to.get((:van, going)) is some(van) { guest.van = van }
+  if @moved_to.get((:room, guest.last_holder())) is some(room) { guest.room = room }
+  if @moved_to.get((:van, guest.last_holder())) is some(van) { guest.van = van }
   guest
 }
 

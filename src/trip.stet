@@ -100,15 +100,16 @@ pub fn Guest.has_withdrawn(self) -> Bool {
       @status is not :attending
     }
 
-  @status is :withdrew | :withdrew_on(_)
+  @attendance() is not :attending
 }
 
-// Returns the day on which vendors are told that the guest withdrew, or none if they haven't.
+// Returns the day on which vendors are told that the guest's place is given up, or none if it
+// isn't.
 pub fn Trip.withdrawal_day(self, guest: Guest) -> time.Date? {
-  match guest.status {
+  match guest.attendance() {
     :withdrew => @settled_on
     :withdrew_on(date) => date
-    :attending | :replaced_by(_) => none
+    :attending => none
   }
 }
 
@@ -124,6 +125,16 @@ pub data Substitute {
 // What the trip still holds of someone's money.
 pub fn Guest.held(self) -> Money { @paid - @refunded }
 pub fn Substitute.held(self) -> Money { @paid - @refunded }
+
+// What it still holds of the guest's and any substitute's together.
+pub fn Guest.held_for_place(self) -> Money {
+  if @status is :replaced_by(substitute) { @held() + substitute.held() } else { @held() }
+}
+
+// The name of the last person to have the guest's place.
+pub fn Guest.last_holder(self) -> Str {
+  if @status is :replaced_by(substitute) { substitute.name } else { @name }
+}
 
 // Neither the guest nor their substitute has had back more than they paid.
 pub spec fn Guest.is_refunded_within_payments(self) -> Bool {
@@ -173,11 +184,12 @@ pub fn Trip.travelers(self, kind: Kind) -> List<Traveler> {
 
 fn Guest.traveler(self, kind: Kind) -> Traveler? {
   booked = try @booked(kind)
-  match @status {
-    :attending => Traveler { name: @name, shares_with: @shares_with, booked }
-    :replaced_by(other) => Traveler { name: other.name, shares_with: other.shares_with, booked }
-    :withdrew | :withdrew_on(_) => none
+  if @has_withdrawn() { return none }
+  if @status is :replaced_by(other) {
+    return Traveler { name: other.name, shares_with: other.shares_with, booked }
   }
+
+  Traveler { name: @name, shares_with: @shares_with, booked }
 }
 
 // Reads a trip from JSON. An unknown field is refused, since a misspelled "families" or "status"
