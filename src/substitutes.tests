@@ -144,3 +144,13 @@ test "a place whose substitute withdrew is settled as one guest who withdrew" (s
     }
   }
 }
+
+test "a substitute who has paid the price bears the surcharge, and below it the guest's money does" {
+  (paid_by_s, to_c2, to_s, due_from_s): (Amount, Money, Money, Money) =
+    each((100, 100, 0, 5), (102, 100, 0, 3), (110, 100, 5, 0), (99, 94, 0, 0))
+  var trip = Trip { ..with_s("\"paid\": {paid_by_s}", day: 8), round_surcharge_to: 5 }
+  trip.extras = [Extra { name: "Speaker", per: :trip, cost: 19 }]
+  ledger = settle(trip).ledger
+  expect ledger is Ledger { surcharge: 5, leftover: 11, .. }
+  expect refunds_in_c(ledger) == [0, to_c2, to_s] and ledger.accounts[6].due == due_from_s
+}
