@@ -28,6 +28,7 @@
     later, moves nobody, refunds nothing and changes nobody's share.
 14. Rounding the surcharge adds less than one step to anyone's share, and changes nothing for those
     who withdrew. Every cent that it brings in is accounted for.
+15. A guest whose substitute has paid the price, and had none of it back, loses nothing.
 
 ## Other rules
 ### Decided by the owner

@@ -177,6 +177,19 @@ spec fn Account.is_for(self, name: Str, role: Role, paid: Money, refunded: Money
   @name == name and @role == role and @paid == paid and @refunded == refunded
 }
 
+// A guest gets all their money back once the trip holds the price from their substitute, whatever
+// the surcharge, and whether or not the substitute attends.
+pub spec fn spares_those_replaced(accounts: [Account], guests: [Guest], price: Money) -> Bool {
+  every at, guest in guests {
+    if guest.status is :replaced_by(substitute) and substitute.paid - substitute.refunded >= price {
+      accounts.get(account_index(guests, at)) is some(own)
+        and own.name == guest.name
+        and own.share == 0
+        and own.refund == guest.paid - guest.refunded
+    }
+  }
+}
+
 // What a guest and their substitute can count on when they look themselves up by name. This goes by
 // what was entered, and not by the role, payment or share that an account shows.
 pub spec fn keeps_promises_to(guest: Guest, accounts: [Account], ceiling: Money) -> Bool {
@@ -217,6 +230,7 @@ pub fn share_out(trip: Trip, cost: Money, saved: Money) -> Ledger {
   }
 
   claim charges_each_place(result.accounts, trip.guests, trip.price + result.surcharge)
+  claim spares_those_replaced(result.accounts, trip.guests, trip.price)
   claim 0 <= result.surcharge <= trip.ceiling - trip.price
   claim result.spares_the_fund(trip)
   claim result.refunds_the_savings(trip, saved)

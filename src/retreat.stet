@@ -91,6 +91,11 @@ pub fn settle(trip: Trip, effort: Size = default_effort) -> Settlement {
     result.ledger.refunds_the_savings(trip, saved) and result.ledger.takes_no_more_than_needed(trip)
   }
 
+  // Rule 15: a guest whose substitute has paid the price loses nothing.
+  claim if succeeds {
+    ledger.spares_those_replaced(result.ledger.accounts, trip.guests, trip.price)
+  }
+
   // Rule 6: the deadlines and the discounts' minimums.
   claim if succeeds { bill.is_itemized(result.bill, trip, result.remaining()) }
   claim if succeeds { result.counts_on_real_money(trip) }
