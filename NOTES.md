@@ -42,8 +42,8 @@
   still owes. What that brings in beyond the bill is left over, and doesn't go to those who withdrew.
 - A refund is owed even while there's a deficit. What the group saved on a place isn't held back to
   cover a price that was set too low, or someone else's unpaid share.
-- A guest who sends a substitute only gets their money back as far as the substitute has paid the
-  trip. The rest stays on the place, for the two of them to settle.
+- Until a substitute has paid the price, the guest only gets back what the two have paid beyond the
+  place's cost. The rest stays on the place, for the two of them to settle.
 - Money comes before moves. Among plans that cost the same, fewer moves win.
 - Each settlement starts from the trip as it's entered, which is the only record of earlier rounds.
   The bill as booked is still the original trip, and savings are measured from it.

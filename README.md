@@ -151,6 +151,12 @@ The bill is then covered in this order:
 4. The hardship fund gives what it can.
 5. What remains is stated as a deficit.
 
+A guest who sends a substitute gets all their money back once the trip holds the price from the
+substitute, who then bears the whole surcharge. Below the price, the guest's money stays on the place
+as far as it's needed, for the surcharge too, since the entries don't say what a part payment was
+for. So a surcharge that such a substitute paid, and that later falls, goes back to the guest, and
+the two have to settle it between them.
+
 If a substitute withdraws, the place counts as one guest who withdrew on the substitute's day, for
 beds, seats, extras, discounts and step 2. What the trip holds for it is what it holds of the two
 together. Its loss comes first from the substitute's money, and then from the guest's. Both keep
@@ -168,8 +174,10 @@ overflow or run on is only tested.
 - Each guest and each substitute has one account, with their name, role, payment and earlier refunds
   as entered.
 - Each place that's filled costs the price plus the stated surcharge, and no more than the ceiling,
-  even when a guest and their substitute both pay toward it (rule 4). The guest is the first to get
-  back what the two have paid beyond that.
+  even when a guest and their substitute both pay toward it (rule 4).
+- Once the trip holds the price from a substitute, the guest they replaced has a share of 0.00, and
+  gets back all that's left of theirs (rule 15). While it holds less from one who attends, the guest
+  gets back what the two have paid beyond the place's cost.
 - A guest or substitute who withdrew, or a guest who sent a substitute, is never asked for more, or
   to return a refund. With their earlier refunds, nobody gets back more than they paid (rule 7).
 - Payments (made and still due), the subsidy and the deficit equal vendor costs, refunds (earlier

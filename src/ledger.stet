@@ -144,26 +144,37 @@ pub spec fn account_index(guests: [Guest], at: Int) -> Int {
 }
 
 // Each guest and each substitute has an account, and there are no others. A place that's filled
-// costs `price` in all, however many people pay toward it.
-pub spec fn charges_each_place(accounts: [Account], guests: [Guest], price: Money) -> Bool {
-  accounts.size == account_index(guests, guests.size)
-    and every at, guest in guests { charges(accounts, account_index(guests, at), guest, price) }
+// costs `cost` in all, which is the price and the surcharge, however many people pay toward it.
+pub spec fn charges_each_place(
+  accounts: [Account],
+  guests: [Guest],
+  price: Money,
+  cost: Money,
+) -> Bool {
+  accounts.size == account_index(guests, guests.size) and every at, guest in guests {
+    charges(accounts, account_index(guests, at), guest, price, cost)
+  }
 }
 
-spec fn charges(accounts: [Account], at: Int, guest: Guest, price: Money) -> Bool {
+spec fn charges(accounts: [Account], at: Int, guest: Guest, price: Money, cost: Money) -> Bool {
   own = accounts.get(at) else return false
   match guest.status {
     :attending =>
-      own.is_for(guest.name, :attending, guest.paid, guest.refunded) and own.outlay() == price
+      own.is_for(guest.name, :attending, guest.paid, guest.refunded) and own.outlay() == cost
     :withdrew | :withdrew_on(_) => own.is_for(guest.name, :withdrew, guest.paid, guest.refunded)
     :replaced_by(substitute) => own.is_for(guest.name, :replaced, guest.paid, guest.refunded)
       and accounts.get(at + 1) is some(next)
       and if substitute.status is :attending {
         next.is_for(substitute.name, :substitute, substitute.paid, substitute.refunded)
-          and own.outlay() + next.outlay() == price
-          // The guest gets back what the two have paid beyond the price, before the substitute
-          // does.
-          and own.refund == min(own.held(), max(own.held() + next.held() - price, 0))
+          and own.outlay() + next.outlay() == cost
+          // Until the substitute has paid the price, the guest only gets back what the two have
+          // paid beyond the cost.
+          and own.refund
+            == if next.held() >= price {
+              own.held()
+            } else {
+              max(own.held() + next.held() - cost, 0)
+            }
       } else {
         next.is_for(substitute.name, :withdrew, substitute.paid, substitute.refunded)
           // The guest loses nothing until the substitute has lost all that the trip holds of
@@ -229,7 +240,7 @@ pub fn share_out(trip: Trip, cost: Money, saved: Money) -> Ledger {
     if account.role is :attending { account.outlay() == trip.price + result.surcharge }
   }
 
-  claim charges_each_place(result.accounts, trip.guests, trip.price + result.surcharge)
+  claim charges_each_place(result.accounts, trip.guests, trip.price, trip.price + result.surcharge)
   claim spares_those_replaced(result.accounts, trip.guests, trip.price)
   claim 0 <= result.surcharge <= trip.ceiling - trip.price
   claim result.spares_the_fund(trip)
@@ -260,7 +271,8 @@ pub fn share_out(trip: Trip, cost: Money, saved: Money) -> Ledger {
     max(-uncovered, 0).units < withdrawn
   }
 
-  accounts = open_accounts(trip.guests, Terms { price: trip.price + surcharge, forfeit })
+  terms = Terms { price: trip.price, cost: trip.price + surcharge, forfeit }
+  accounts = open_accounts(trip.guests, terms)
   prove if forfeit == 0 or withdrawn == 0 { lose(0, accounts, trip.guests) }
 
   Ledger {
@@ -332,8 +344,9 @@ proof fn a_larger_part_needs_more(trip: Trip, part: Money, larger: Money) {
   claim if part <= larger { savings_needed(trip, part) <= savings_needed(trip, larger) }
 }
 
-// The final price of a place, and the most that's kept from someone who withdrew.
-data Terms { price: Money, forfeit: Money } where 0 <= forfeit <= price
+// The price that was asked, what a place that's filled costs with the surcharge, and the most
+// that's kept for one that was given up.
+data Terms { price: Money, cost: Money, forfeit: Money } where 0 <= forfeit <= price <= cost
 
 // Returns how much of the savings each guest who withdrew gets, up to the price. Those who've
 // already had more keep it, which leaves less for the others.
@@ -419,11 +432,12 @@ fn surcharge_for(shortfall: Money, attending: Size, step: Step, limit: Money) ->
 
 fn open_accounts(guests: [Guest], terms: Terms) -> List<Account> {
   proved require every guest in guests { guest.is_refunded_within_payments() }
-  claim adds_up(result, guests, terms) and charges_each_place(result, guests, terms.price)
+  claim adds_up(result, guests, terms)
+    and charges_each_place(result, guests, terms.price, terms.cost)
   claim lose(terms.forfeit, result, guests)
   claim every account in result { account.follows(terms) }
   claim if have_distinct_names(guests) {
-    every guest in guests { keeps_promises_to(guest, result, terms.price) }
+    every guest in guests { keeps_promises_to(guest, result, terms.cost) }
   }
 
   var accounts = List<Account>()
@@ -431,7 +445,7 @@ fn open_accounts(guests: [Guest], terms: Terms) -> List<Account> {
     invariant adds_up(accounts, guests[..at], terms)
     invariant accounts.size == account_index(guests, at)
     invariant every done in 0..at {
-      charges(accounts, account_index(guests, done), guests[done], terms.price)
+      charges(accounts, account_index(guests, done), guests[done], terms.price, terms.cost)
         and loses(terms.forfeit, accounts, account_index(guests, done), guests[done])
     }
 
@@ -442,7 +456,7 @@ fn open_accounts(guests: [Guest], terms: Terms) -> List<Account> {
     }
 
     invariant if have_distinct_names(guests) {
-      every done in 0..at { keeps_promises_to(guests[done], accounts, terms.price) }
+      every done in 0..at { keeps_promises_to(guests[done], accounts, terms.cost) }
     }
 
     accounts.append(accounts_for(guest, terms))
@@ -451,7 +465,7 @@ fn open_accounts(guests: [Guest], terms: Terms) -> List<Account> {
   accounts
 }
 
-// The accounts hold every payment, and in the end bring in the price of each place that's filled
+// The accounts hold every payment, and in the end bring in the cost of each place that's filled
 // and the forfeit of each that isn't.
 spec fn adds_up(accounts: [Account], guests: [Guest], terms: Terms) -> Bool {
   accounts.sum(account => account.paid) == guests.sum(guest => received(guest))
@@ -460,32 +474,38 @@ spec fn adds_up(accounts: [Account], guests: [Guest], terms: Terms) -> Bool {
         - accounts.sum(account => account.refunded)
         + accounts.sum(account => account.due)
         - accounts.sum(account => account.refund)
-      == terms.price * guests.count(guest => not guest.has_withdrawn())
+      == terms.cost * guests.count(guest => not guest.has_withdrawn())
         + total_kept(guests, terms.forfeit)
 }
 
 spec fn Account.follows(self, terms: Terms) -> Bool {
-  @is_fair(terms.price) and (@role is not :attending or @outlay() == terms.price)
+  @is_fair(terms.cost) and (@role is not :attending or @outlay() == terms.cost)
 }
 
 fn accounts_for(guest: Guest, terms: Terms) -> List<Account> {
   proved require guest.is_refunded_within_payments()
-  claim adds_up(result, [guest], terms) and charges(result, 0, guest, terms.price)
+  claim adds_up(result, [guest], terms) and charges(result, 0, guest, terms.price, terms.cost)
   claim loses(terms.forfeit, result, 0, guest)
   claim every account in result { account.follows(terms) and guest.involves(account.name) }
 
   match guest.status {
-    :attending => [own_account(guest, :attending, terms.price)]
+    :attending => [own_account(guest, :attending, terms.cost)]
     :withdrew | :withdrew_on(_) => [own_account(guest, :withdrew, min(guest.held(), terms.forfeit))]
     :replaced_by(substitute) => {
       (role, cost): (Role, Money) = if substitute.status is :attending {
-        (:substitute, terms.price)
+        (:substitute, terms.cost)
       } else {
         (:withdrew, min(guest.held_for_place(), terms.forfeit))
       }
 
-      // The guest's money stays on the place, as far as the substitute hasn't paid for it.
-      passed_on = (cost - substitute.held()).clamp(0, guest.held())
+      // Until the substitute has paid the price, the guest's money stays on the place, as far as
+      // it's needed. That includes the surcharge, since nothing says what a part payment was for.
+      passed_on: Money = if substitute.held() >= terms.price {
+        0
+      } else {
+        (cost - substitute.held()).clamp(0, guest.held())
+      }
+
       [
         own_account(guest, :replaced, passed_on),
         account(substitute.name, role, substitute.paid, substitute.refunded, cost - passed_on),

@@ -76,6 +76,7 @@ pub fn settle(trip: Trip, effort: Size = default_effort) -> Settlement {
     ledger.charges_each_place(
       result.ledger.accounts,
       trip.guests,
+      trip.price,
       trip.price + result.ledger.surcharge,
     ) and 0 <= result.ledger.surcharge <= trip.ceiling - trip.price
   }

@@ -154,3 +154,10 @@ test "a substitute who has paid the price bears the surcharge, and below it the 
   expect ledger is Ledger { surcharge: 5, leftover: 11, .. }
   expect refunds_in_c(ledger) == [0, to_c2, to_s] and ledger.accounts[6].due == due_from_s
 }
+
+test "a surcharge that falls goes back to the substitute, unless they've paid less than the price" {
+  (paid_by_s, refunded, to_c2, to_s): (Amount, Amount, Money, Money) =
+    each((105, 100, 0, 5), (5, 0, 5, 0))
+  expect refunds_in_c(settle(with_s("\"paid\": {paid_by_s}", day: 8, refunded)).ledger)
+    == [0, to_c2, to_s]
+}
