@@ -2,7 +2,7 @@
 import server/scenarios { CommandResult, run_command, start_command }
 import ./ledger { Ledger }
 import ./retreat { Settlement }
-import ./samples { eight_rooms, five_rooms, march, men_and_sue, twenty_rooms }
+import ./samples { eight_labels, eight_rooms, five_rooms, march, men_and_sue, twenty_rooms }
 import ./trip { Money, Trip }
 
 const example: Str = embed "../examples/retreat.json"
@@ -116,6 +116,17 @@ test "with little effort a trip still settles, and says so if a cheaper plan may
       } else {
         "  A cheaper plan may exist. A larger --effort searches further."
       }
+  })
+}
+
+const warning = "settle: A cheaper plan may exist. A larger --effort searches further.\n"
+
+test "--next warns on standard error that a cheaper plan may exist" with scenarios {
+  with_tool(() => {
+    result = run_command("--next --effort 0", input: json.encode(eight_labels()))
+    expect result.exit_code == 0 and result.stderr == warning
+    expect trip.read_trip(result.stdout) == rounds.next_trip(eight_labels(), 0)
+    expect run_command("trip.json --next").stderr == ""
   })
 }
 

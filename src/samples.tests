@@ -121,6 +121,33 @@ pub fn twenty_rooms() -> Trip {
   full_house(lodges)
 }
 
+// 119 single guests in 20 rooms of different sizes, which cost 50.00 a bed. Each label's rooms are
+// given as guests/beds. The lowest bill is 5,950.00, with no bed empty.
+pub fn eight_labels() -> Trip {
+  var trip = Trip { ..trip_with([], []), settled_on: march(8), price: 50, ceiling: 55 }
+  for (label, rooms) in [
+    ("a", "6/7 10/14 2/2"),
+    ("b", "10/23 4/6 1/19"),
+    ("c", "3/8 11/16 3/4"),
+    ("d", "1/3 4/9 12/21"),
+    ("e", "9/24 8/17"),
+    ("f", "4/20 6/18"),
+    ("g", "6/11 5/5"),
+    ("h", "8/15 6/10"),
+  ] {
+    for room in rooms.words() {
+      numbers = room.split('/').map(word => word.to_int() else panic("it's a number"))
+      (people, beds) = (numbers[0], numbers[1])
+      trip.rooms.push(booking("R{beds}", u32(beds), Money.units(5000 * beds)))
+      for _ in 0..people {
+        trip.guests.push(guest("G{trip.guests.size}", "R{beds}", shares_with: label, paid: 50))
+      }
+    }
+  }
+
+  trip
+}
+
 // Books a family that has one label into a room.
 pub fn book_family(edit trip: Trip, room: Str, size: Int, label: Str, status: Status = :attending) {
   names = List.filled_by(size, at => "Guest {trip.guests.size + at}")
