@@ -1,5 +1,6 @@
 // These tests run the real main on a simulated machine.
 import server/scenarios { CommandResult, run_command, start_command }
+import ./drawn { drawn_retreat }
 import ./ledger { Ledger }
 import ./retreat { Settlement }
 import ./samples { eight_labels, eight_rooms, five_rooms, march, men_and_sue, twenty_rooms }
@@ -127,6 +128,25 @@ test "--next warns on standard error that a cheaper plan may exist" with scenari
     expect result.exit_code == 0 and result.stderr == warning
     expect trip.read_trip(result.stdout) == rounds.next_trip(eight_labels(), 0)
     expect run_command("trip.json --next").stderr == ""
+  })
+}
+
+test "every form of output says that a cheaper plan may exist, just when one may" with scenarios {
+  set_time_limit(120s)
+  (entered, effort) = (drawn_retreat(u64(each(0..20))), each(0, 1000, 100_000))
+  is_lowest = retreat.settle(entered, effort).bill_is_lowest
+  with_tool(() => {
+    form = each("", "--json", "--next", "--next --json")
+    result = run_command("{form} --effort {effort}", input: json.encode(entered))
+    is_next = form.starts_with("--next")
+    expect result.exit_code == 0
+    expect result.stderr == if is_next and not is_lowest { warning } else { "" }
+    if is_next {
+      expect trip.read_trip(result.stdout) == rounds.next_trip(entered, effort)
+    } else {
+      sign = if form == "" { "A cheaper plan may exist." } else { `"bill_is_lowest": false` }
+      expect result.stdout.contains(sign) != is_lowest
+    }
   })
 }
 
