@@ -69,6 +69,12 @@ In the JSON, such a booking has `was_released` true, as well as `is_released`. E
 ledger have `refunded`, while `refund` and `refunds` are only what's to be paid now. The surcharge,
 the draw on the fund and the deficit are totals for all rounds.
 
+Give `--next` the same `--effort` as the report that was carried out, or it may record another plan.
+If `bill_is_lowest` is false, it still prints the trip and exits with 0, but writes this line to
+standard error. Heed it before you tell the vendors, since a later round can't take back a release.
+
+    settle: A cheaper plan may exist. A larger --effort searches further.
+
 ## Calling the library
 
 `retreat.settle` takes a `Trip`, which you can build in code or read with `trip.read_trip`. It uses
@@ -88,6 +94,7 @@ fn main() {
 ```
 
 `rounds.next_trip(trip)` returns what `--next` prints, and fails as `retreat.settle` does.
+`rounds.carry_out(trip)` returns that with the settlement, whose `bill_is_lowest` you should check.
 `report.as_text(trip, settlement)` writes the report.
 
 ## Entering a trip
@@ -263,4 +270,4 @@ listed.
 - That an empty room or van is only kept for a lower bill, and that bookings that keep the rules are
   only regrouped for one, however little the effort.
 - Whom or what a refusal names, and refusing amounts that are too large.
-- Reading and writing the JSON, the report and the exit codes.
+- Reading and writing the JSON, the report, the warning from `--next` and the exit codes.

@@ -29,10 +29,21 @@ fn report_error(exit_code: u8, message: Str) -> u8 {
   io.report(exit_code, "settle: {system.unquoted_line(message)}")
 }
 
-fn output_for(entered: Trip, options: Options) -> Text {
-  if options.prints_next { return as_json(rounds.next_trip(entered, options.effort)) }
+// A settlement says for itself if a cheaper plan may exist, but a trip has no place for that.
+data Output { text: Text, needs_warning: Bool = false }
+
+fn output_for(entered: Trip, options: Options) -> Output {
+  if options.prints_next {
+    round = rounds.carry_out(entered, options.effort)
+    return Output {
+      text: as_json(round.next_trip),
+      needs_warning: not round.settlement.bill_is_lowest,
+    }
+  }
+
   settlement = retreat.settle(entered, options.effort)
-  if options.as_json { as_json(settlement) } else { report.as_text(entered, settlement) }
+  text = if options.as_json { as_json(settlement) } else { report.as_text(entered, settlement) }
+  Output { text }
 }
 
 fn as_json<T: json.Json>(value: T) -> Text { json.pretty(json.encode(value)) + "\n" }
@@ -41,9 +52,10 @@ fn main() -> u8 {
   options = cli.read<Options>("settle") catch e { return cli.report(e) }
   entered = trip.read_trip(read_input(options.file)) catch e { return report_error(2, "{e}") }
   output = output_for(entered, options) catch e { return report_error(1, "{e}") }
-  io.with_stdout(add => add(output)) catch e {
+  io.with_stdout(add => add(output.text)) catch e {
     return report_error(3, "the output is incomplete: {e}")
   }
 
+  if output.needs_warning { io.print_error("settle: {report.cheaper_plan_warning}") }
   0
 }

@@ -7,12 +7,13 @@ import ./regroup { Move }
 import ./retreat { Settlement }
 import ./trip { Booking, Money, Trip }
 
-const cheaper_plan_line = "  A cheaper plan may exist. A larger --effort searches further.\n"
+pub const cheaper_plan_warning = "A cheaper plan may exist. A larger --effort searches further."
 
 // The settlement has to be this trip's.
 pub fn as_text(trip: Trip, settlement: Settlement) -> Text {
   sections: List<Text> = [
-    summary(settlement.ledger) + if settlement.bill_is_lowest { "" } else { cheaper_plan_line },
+    summary(settlement.ledger)
+      + if settlement.bill_is_lowest { "" } else { "  {cheaper_plan_warning}\n" },
     section("Rooms", placement_rows(trip.rooms, settlement.rooms)),
     section("Vans", placement_rows(trip.vans, settlement.vans)),
     section("Moves", settlement.moves.map(move_row)),

@@ -4,38 +4,46 @@ import ./placement { Placement }
 import ./retreat { Settlement }
 import ./trip { Booking, Guest, Kind, Money, Name, Trip }
 
-// Returns the trip as it stands once its settlement is carried out. It settles the trip for itself,
-// so that no settlement can be carried out twice, and fails as `retreat.settle` does. What's still
-// due isn't marked as paid.
+// A settlement, and the trip as it stands once that's carried out. What's still due isn't marked as
+// paid.
+pub data Round { settlement: Settlement, next_trip: Trip }
+
+// This doesn't say whether the bill that it records is the lowest, which `carry_out` does.
 pub fn next_trip(trip: Trip, effort: Size = retreat.default_effort) -> Trip {
-  // Only the rooms, the vans and the guests change.
-  claim if succeeds {
-    result == Trip { ..trip, rooms: result.rooms, vans: result.vans, guests: result.guests }
-  }
+  claim if succeeds { follows(result, trip) }
 
-  // Rules 7 and 12 in NOTES.md: what's done is never undone, and nobody gets back more than they
-  // paid.
-  claim if succeeds {
-    keep_their_releases(trip.rooms, result.rooms, trip.settled_on)
-      and keep_their_releases(trip.vans, result.vans, trip.settled_on)
-  }
+  carry_out(trip, effort).next_trip
+}
 
-  claim if succeeds {
-    result.guests.size == trip.guests.size and every at, guest in trip.guests {
-      keeps_their_record(guest, result.guests[at], trip.settled_on)
-    }
-  }
+// It settles the trip for itself, so that no settlement can be carried out twice, and fails as
+// `retreat.settle` does.
+pub fn carry_out(trip: Trip, effort: Size = retreat.default_effort) -> Round {
+  claim if succeeds { follows(result.next_trip, trip) }
 
   settlement = retreat.settle(trip, effort)
   changes = Changes.new(trip.settled_on, settlement)
 
   prove every guest in trip.guests { changes.stays_within_payments(guest) }
-  Trip {
+  next = Trip {
     ..trip,
     rooms: with_releases(trip.rooms, settlement.rooms, trip.settled_on),
     vans: with_releases(trip.vans, settlement.vans, trip.settled_on),
     guests: trip.guests.map(guest => changes.applied_to(guest)),
   }
+
+  Round { settlement, next_trip: next }
+}
+
+// Only the rooms, the vans and the guests change. As rules 7 and 12 in NOTES.md say, what's done is
+// never undone, and nobody gets back more than they paid.
+spec fn follows(next: Trip, trip: Trip) -> Bool {
+  next == Trip { ..trip, rooms: next.rooms, vans: next.vans, guests: next.guests }
+    and keep_their_releases(trip.rooms, next.rooms, trip.settled_on)
+    and keep_their_releases(trip.vans, next.vans, trip.settled_on)
+    and next.guests.size == trip.guests.size
+    and every at, guest in trip.guests {
+      keeps_their_record(guest, next.guests[at], trip.settled_on)
+    }
 }
 
 // A booking only changes by being released today, and an earlier release keeps its date.
