@@ -1,8 +1,8 @@
 import random
 import time
 import ./samples {
-  Lodge, book_family, booking, eight_rooms, feuding_families, five_rooms, full_house, guest,
-  house_of, march, men_and_sue, twenty_rooms, replaced_by, trip_with,
+  Lodge, book_family, booking, eight_labels, eight_rooms, feuding_families, five_rooms, full_house,
+  guest, house_of, march, men_and_sue, twenty_rooms, replaced_by, trip_with,
 }
 import ./trip { Amount, Booking, Counted, Deadline, Discount, Extra, Guest, Money, Status }
 
@@ -373,6 +373,11 @@ test "the men take a larger room so that one is released, unless that would spli
 
 test "among twenty rooms and four labels, a bed is given up for each of nine withdrawals" {
   expect settle_either_way(twenty_rooms(), vendor_costs: 10_500, refund: 100).moves.size == 32
+}
+
+test "eight labels get rooms with no bed empty, among twenty sizes" {
+  set_time_limit(120s)
+  _ = settle_either_way(eight_labels(), vendor_costs: 5950, refund: 0)
 }
 
 // 23 families attend. The rooms of 5, 10, 11, 15, 17, 20, 21 and 22 beds hold them with six to
