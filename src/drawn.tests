@@ -119,6 +119,21 @@ pub fn family_camp(seed: u64, room_count: Int) -> Trip {
   trip
 }
 
+// Up to six guests for each room, of many labels, who are booked anywhere. The rooms all differ in
+// size, and are priced by the bed. Nobody is kept apart.
+pub fn many_labels(seed: u64, room_count: Int, largest_family: Int) -> Trip {
+  var rng = random.new(seed)
+  beds = rng.sample(List.filled_by(room_count + 3, at => at + 2), room_count)
+  var trip = trip_with(rooms_of(beds), [])
+  label_count = rng.between(room_count / 3, room_count / 2)
+  while trip.guests.size + largest_family <= 6 * room_count {
+    (room, size) = (rng.below(room_count), rng.between(1, largest_family))
+    book_family(edit trip, "Room {room}", size, "{rng.below(label_count)}")
+  }
+
+  trip
+}
+
 // A retreat of up to 120 guests, whose families are of few sizes, with up to `most_pairs` of them
 // kept apart. Its rooms, some of them large, are sized to an arrangement that keeps the rules, with
 // few beds to spare or none. Then the families are booked anywhere.

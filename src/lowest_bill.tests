@@ -1,7 +1,7 @@
 // Compares the bill of drawn retreats with the lowest that a slow, plain model can find.
 import ./bill
 import ./drawn {
-  drawn_retreat, family_camp, feuding_camp, hall_cost, in_another_order, tiny_retreat,
+  drawn_retreat, family_camp, feuding_camp, hall_cost, in_another_order, many_labels, tiny_retreat,
   untidy_retreat, with_earlier_rounds,
 }
 import ./model { lowest_bill, lowest_cost, lowest_cost_by_capacities }
@@ -49,6 +49,21 @@ test "a camp of families in 20 rooms gets a bill that's known to be the lowest, 
   trip = family_camp(u64(each(0..100)), room_count: 20)
   efforts = [100, 25, 10, 3, 1].map(divisor => default_effort / divisor)
   expect efforts.any(given => settle(trip, given).bill_is_lowest)
+}
+
+// A quarter of the default leaves a margin for the harder retreats that aren't drawn.
+test "many labels in 20 sizes of room get the lowest bill in any order, within a quarter of the default effort" {
+  set_time_limit(120s)
+  seed = u64(each(0..8))
+  trip = many_labels(seed, room_count: 20, largest_family: each(1, 4))
+  bills = [trip, in_another_order(trip, seed)].map(entered => {
+    quick = settle(entered, default_effort / 100)
+    settlement = if quick.bill_is_lowest { quick } else { settle(entered, default_effort / 4) }
+    expect settlement.bill_is_lowest
+    settlement.ledger.vendor_costs
+  })
+
+  expect bills[0] == bills[1]
 }
 
 test "a camp of families in 10 rooms gets the model's lowest bill" (seed: u64) {
