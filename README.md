@@ -134,6 +134,10 @@ pairs, and keeping two guests apart keeps their families apart too. So where mos
 families and the rooms or vans are of many sizes, a few long lists that overlap can be enough. Very
 rarely, so can a few dozen pairs.
 
+With nobody kept apart, there's one more exception: nearly all the guests are in large families of
+many sizes, with several labels, and the rooms nearly all differ in size. No such retreat is known to
+miss, but the hardest that was found takes five sixths of the default effort, so one may.
+
 On such a trip, or a larger one, the search may stop with the best plan so far and `bill_is_lowest`
 false. A larger `--effort N` then searches further. 10,000 guests take a few seconds. Beyond that,
 the time grows with the square of their number, whatever the effort.
@@ -253,10 +257,12 @@ listed.
   Those retreats have rooms of up to eight beds, and a few short lists to keep apart. Camps of
   families in larger rooms are compared with the last model at 10 rooms, or at 6 if many are kept
   apart. Others, of up to 20 large rooms or with long lists, are built around a known plan. They
-  all settle, but their bills aren't compared with a model's. Above 20 rooms, the bill is only
-  compared with the known best in like rooms, for up to 10,000 guests. Discounts that outgrow their
-  costs, of every kind, are compared with the first model. Retreats with earlier releases and
-  withdrawals are compared with the last two.
+  all settle, but their bills aren't compared with a model's. Retreats of many labels, in rooms that
+  all differ in size, are compared with the last model at 10 rooms. At 20, their bill has to be
+  called the lowest, and be the same in another order. Above 20 rooms, the bill is only compared with
+  the known best in like rooms, for up to 10,000 guests. Discounts that outgrow their costs, of every
+  kind, are compared with the first model. Retreats with earlier releases and withdrawals, and with
+  substitutes who withdrew, are compared with the last two.
 - That the next trip has just this round's moves, releases and refunds, and that settling it again
   moves nobody, refunds nothing and changes no share (rule 13). Random retreats are taken through
   four rounds, with a step and without.

@@ -4,6 +4,7 @@
 // It gives one group its spaces at a time. Spaces of one capacity, a class, are alike, so all that
 // matters to the next group is how many of each class are left. That keeps the search small.
 import ./group { Answer, Group, groups_of }
+import ./reach { Reach }
 import ./seating { Party, Puzzle }
 import ./trip { Money }
 
@@ -54,6 +55,8 @@ pub type Allotment {
   // The effort that one fit may take, for each party and space. It grows as fits go undecided.
   patience: Int = 64,
   effort: Int = 0,
+  // Made by `tabulate`. It takes the groups from the last, so it covers all those from any one on.
+  reach: Reach? = none,
 }
 
 // `lots` has a count for each of the lot sizes.
@@ -119,9 +122,26 @@ pub fn Allotment.supply_of(self, is_kept: [Bool]) -> Supply {
   @classes.map(class => class.spaces.count(space => is_kept[space]))
 }
 
+// Returns the effort that `tabulate` takes, or none if it would take too much memory.
+pub fn Allotment.effort_to_tabulate(self) -> Int? {
+  reach.effort_for(@party_sizes(), @classes, max_supplies: 4 * @puzzle.memory)
+}
+
+// Has later searches look up how many people a supply can hold, and skip those that are too small.
+pub fn Allotment.tabulate(edit self) { @reach = Reach.new(@party_sizes(), @classes) }
+
+fn Allotment.party_sizes(self) -> List<List<Int>> {
+  @groups.map(each => each.parties.map(party => Int(party.size()))).reversed()
+}
+
+// Returns false if the table shows that the supply can't hold all the groups from this one on.
+pub fn Allotment.may_reach(self, supply: [Size], group: Size = 0) -> Bool {
+  if @reach is some(table) { table.of(supply) >= @needs[group].people } else { true }
+}
+
 // Returns false if the numbers alone show that the supply can't hold everyone.
 pub fn Allotment.may_hold(self, supply: Supply, edit effort: Int) -> Bool {
-  if supply.sum() < @needs[0].spaces { return false }
+  if supply.sum() < @needs[0].spaces or not @may_reach(supply) { return false }
   for at, lot_size in reverse @lot_sizes {
     effort -= supply.size / 4
     if @lots_in(supply, lot_size) < @needs[0].lots[at] { return false }
@@ -244,7 +264,9 @@ fn Allotment.has_enough(self, step: Step) -> Bool {
     if short + later.lots[at] > @lots_in(step.left, lot_size) { return false }
   }
 
-  later.spaces <= step.left.sum() and all.spaces <= step.left.sum() + step.taken.sum()
+  later.spaces <= step.left.sum()
+    and all.spaces <= step.left.sum() + step.taken.sum()
+    and @may_reach(step.left, step.group + 1)
 }
 
 // Returns the steps that take one more space, with the most promising last: one where the group was

@@ -37,10 +37,20 @@ const first_allowance = 1_000_000
 // others, so it's left for another round, which allows more.
 fn Hunt.lower_the_cost(edit self, edit effort: Int) -> Bool {
   var allowance = first_allowance
+
+  // Most hunts are soon over, so the table is only made once one has taken as long as that would.
+  // It isn't charged to the effort, so that a hunt that it doesn't help gets no less far.
+  var table_effort = @allotment.effort_to_tabulate()
+  given = effort
   loop {
     var choices = Choices.new(@puzzle, @allotment.classes)
     var undecided = List<Supply>(), is_sure = true
     while choices.next(@best.cost - 0.01, edit effort) is some(choice) {
+      if table_effort is some(needed) and needed <= given - effort {
+        @allotment.tabulate()
+        table_effort = none
+      }
+
       if not @allotment.may_hold(choice.supply, edit effort) { continue }
       if is_within_any(choice.supply, edit @too_small, edit effort) { continue }
       if is_within_any(choice.supply, edit undecided, edit effort) { continue }
@@ -77,9 +87,8 @@ fn Hunt.lower_the_moves(edit self, effort: Size) {
   var choices = Choices.new(@puzzle, @allotment.classes), supplies = List<Supply>()
   var left = effort / 4
   while choices.next(@best.cost, edit left) is some(choice) {
-    if choice.cost < @best.cost or is_within_any(choice.supply, edit @too_small, edit left) {
-      continue
-    }
+    if choice.cost < @best.cost or not @allotment.may_reach(choice.supply) { continue }
+    if is_within_any(choice.supply, edit @too_small, edit left) { continue }
 
     supplies.push(moving.supply_of(@kept_in(choice.supply)))
     left -= 50 * @puzzle.spaces.size

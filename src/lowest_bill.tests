@@ -66,6 +66,14 @@ test "many labels in 20 sizes of room get the lowest bill in any order, within a
   expect bills[0] == bills[1]
 }
 
+test "many labels in 10 sizes of room get the model's lowest bill" {
+  set_time_limit(120s)
+  trip = many_labels(u64(each(0..40)), room_count: 10, largest_family: each(1, 4))
+  settlement = settle(trip, effort)
+  expect settlement.bill_is_lowest
+  expect settlement.ledger.vendor_costs == lowest_cost_by_capacities(trip, :room)
+}
+
 test "a camp of families in 10 rooms gets the model's lowest bill" (seed: u64) {
   set_time_limit(120s)
   trip = family_camp(seed, room_count: 10)
