@@ -37,8 +37,8 @@ over. A program can tell them apart by the library's failure, or by how standard
 
 | Standard error begins | The library fails with | It means |
 |-|-|-|
-| `settle: found no room for`, or `van` | `regroup.NoPlace` | There's no way to place everyone. |
-| `settle: gave up looking for` | `regroup.GaveUp` | There may be a way. A larger `--effort` searches further. |
+| `settle: found no room for`, or `van` | `retreat.NoPlace` | There's no way to place everyone. |
+| `settle: gave up looking for` | `retreat.GaveUp` | There may be a way. A larger `--effort` searches further. |
 
 ## Several rounds
 
@@ -77,25 +77,52 @@ standard error. Heed it before you tell the vendors, since a later round can't t
 
 ## Calling the library
 
-`retreat.settle` takes a `Trip`, which you can build in code or read with `trip.read_trip`. It uses
-no files and no clock. This is a program in src/:
+Add it to your own project, giving the folder that this file is in. The scope, `church`, can be any
+that you like. The library uses no files and no clock, so it needs no permissions.
+
+    stet new caller tool empty
+    cd caller
+    stet add PATH/TO/THIS/FOLDER church/retreat
+
+Put this in src/main.stet, and run it with `stet run < PATH/TO/THIS/FOLDER/examples/retreat.json`.
 
 ```stet
 import io
-import ./retreat
-import ./trip
+import church/retreat { GaveUp, Mistake, NoPlace }
 
-fn main() {
-  settlement = retreat.settle(trip.read_trip(io.read_stdin()))
+fn main() -> u8 {
+  trip = retreat.read_trip(io.read_stdin())
+  settlement = retreat.settle(trip) catch e {
+    match e {
+      Mistake(mistake) => io.print_error("Check the entries: {mistake}")
+      NoPlace(refusal) => io.print_error("There's no place for {refusal.people.join(", ")}")
+      GaveUp(_) => io.print_error("Try more effort than {retreat.default_effort}")
+    }
+
+    return 1
+  }
+
+  if not settlement.bill_is_lowest { io.print_error("A cheaper plan may exist") }
   for account in settlement.ledger.accounts {
     if account.refund > 0 { Console.print("Refund {account.refund} to {account.name}") }
   }
+
+  0
 }
 ```
 
-`rounds.next_trip(trip)` returns what `--next` prints, and fails as `retreat.settle` does.
-`rounds.carry_out(trip)` returns that with the settlement, whose `bill_is_lowest` you should check.
-`report.as_text(trip, settlement)` writes the report.
+| To | Write |
+|-|-|
+| Read a trip | `retreat.read_trip(bytes)`, which fails with a `json.Error` |
+| Build one in code | `retreat.Trip { … }`, with `retreat.Booking`, `retreat.Guest` and so on. The fields are those below |
+| Settle it | `retreat.settle(trip)`, or `retreat.settle(trip, effort)` |
+| Write the report | `retreat.as_text(trip, settlement)` |
+| Get the next trip, as `--next` prints it | `retreat.next_trip(trip)`, which takes an effort and fails as `settle` does |
+| Get both, to check `bill_is_lowest` first | `retreat.carry_out(trip)`, whose result has the `settlement` and the `next_trip` |
+| Write a trip or a settlement as JSON | `json.encode(value)` |
+
+[retreat.stet](retreat.stet) lists all that you can use, and
+[test/caller.tests](test/caller.tests) builds a trip in code.
 
 ## Entering a trip
 
@@ -177,8 +204,8 @@ their accounts, with the roles `replaced` and `withdrew`.
 
 ## How far it can be trusted
 
-The rules are numbered as in NOTES.md. The proofs are about `retreat.settle`, `ledger.share_out` and
-`rounds.next_trip`, and cover the calls that end in an answer or a refusal. That they don't panic,
+The rules are numbered as in NOTES.md. The proofs are about `settle`, `share_out`, `carry_out` and
+`next_trip` in src/, and cover the calls that end in an answer or a refusal. That they don't panic,
 overflow or run on is only tested.
 
 **Proved** for every settlement that's returned:
@@ -277,3 +304,5 @@ listed.
   only regrouped for one, however little the effort.
 - Whom or what a refusal names, and refusing amounts that are too large.
 - Reading and writing the JSON, the report, the warning from `--next` and the exit codes.
+- That another project can add the library and run the example above, and that retreat.stet passes
+  each call on to src/.

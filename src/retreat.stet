@@ -1,5 +1,5 @@
-// Settles the withdrawals from a group trip. This is the library's entry point: fill in a Trip, or
-// read one with `trip.read_trip`, and pass it to `settle`. It reads no files and no clock.
+// Settles the withdrawals from a group trip: fill in a Trip, or read one with `trip.read_trip`, and
+// pass it to `settle`. Other projects call it through the retreat.stet at the top of this one.
 import json { Json }
 import ./bill { Column, Line, Remaining }
 import ./ledger { Ledger }

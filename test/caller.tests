@@ -71,4 +71,6 @@ test "a caller can tell the refusals apart" {
   expect outcome(men_and_sue(0, 0), retreat.default_effort) == "no room for Sue"
   expect outcome(men_and_sue(2, 2), 0) == "gave up on Sue"
   expect outcome(men_and_sue(2, 2), retreat.default_effort) == "settled"
+  expect retreat.carry_out(men_and_sue(2, 2), 0) fails GaveUp { .. }
+  expect retreat.next_trip(men_and_sue(2, 2), 0) fails GaveUp { .. }
 }
