@@ -1,10 +1,7 @@
 # Notes
 
 ## Open questions about the spec
-- What should the surcharge be when rounding it up would pass the ceiling? The ticket for
-  `round_surcharge_to` doesn't say, and rule 4 comes first. So it stops at the ceiling, even if that
-  isn't a multiple of the step: with 28.00 allowed and a step of 5.00, 26.00 becomes 28.00. Rounding
-  down to 25.00 would be easier to collect, but would draw on the fund or leave a deficit.
+None.
 
 ## Rules that must always hold
 1. A family that's marked as staying together is never split.
@@ -40,6 +37,8 @@
   for every guest, whatever their room or van.
 - It's the surcharge that's rounded up to `round_surcharge_to`, and not the price or what someone
   still owes. What that brings in beyond the bill is left over, and doesn't go to those who withdrew.
+- A rounded surcharge stops at the ceiling, even if that isn't a multiple of the step: with 28.00
+  allowed and a step of 5.00, 26.00 becomes 28.00.
 - A refund is owed even while there's a deficit. What the group saved on a place isn't held back to
   cover a price that was set too low, or someone else's unpaid share.
 - Until a substitute has paid the price, the guest only gets back what the two have paid beyond the
@@ -55,6 +54,7 @@
   an earlier refund. But someone from an earlier round keeps what they've had, which is the price
   less what the trip still holds of theirs. If that's more than the equal part, the others share
   whatever savings remain.
+- Someone who withdraws having paid nothing still counts in the sharing of savings.
 - The surcharge, the draw on the fund and the deficit are totals for all rounds, as are
   `hardship_fund` and the ceiling.
 - The discounts on rooms together take off no more than the rooms cost, after any refunds for those
@@ -65,6 +65,8 @@
   for a part of a discount that can't be used.
 - A trip whose discounts, at face value, come to more than all of its costs as booked is refused as
   a slip in entry. No other trip is refused for its discounts.
+- Members of a family who were booked in different vans needn't end up in one. Those who were booked
+  in the same van stay together.
 - Drivers aren't modeled, so the coordinator has to check that each van that's kept still has one.
 
 ### Finer points
@@ -95,8 +97,6 @@
   right by moves. If that can't be done, nothing is settled, and the message names who has no place.
 - A refusal names those who were left over when everyone else was kept near their booking. Others
   might have been left over in their place. If rooms are refused, vans aren't looked at.
-- Members of a family who were booked in different vans needn't end up in one. Those who were booked
-  in the same van stay together.
 - A family has its room to itself if those of it who attend have different labels. Otherwise it may
   share with others of its label. Labels don't matter in vans.
 - A substitute starts in the bed and seat of the guest they replace, but is only in a family or kept

@@ -144,6 +144,10 @@ fn main() -> u8 {
 | [`families`] | Lists of names. The people in each stay together |
 | [`keep_apart`] | Lists of names. No two people in a list share a room or a van |
 
+Enter one payment for a family split among its members. Each account goes by that person's own
+`paid`, so otherwise the one who paid is refunded the others' part, even for someone who withdrew too
+late to save anything.
+
 ## How it settles
 
 It first finds everyone a place, in the rooms and vans that earlier rounds have left. An ordinary
