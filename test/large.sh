@@ -67,3 +67,11 @@ sed 's/{"name"/\n&/g' trip.json | sed -f releases.sed | "$PROGRAM" > report
 expect_count 936 '(released 2027-03-01)'
 expect_count 3744 ' -> '
 expect_count 0 '(release)\|cheaper plan'
+
+# Each guest who withdrew has sent a substitute instead, who paid 0.10 and then withdrew. The place
+# still loses 0.24, so the substitute gets nothing back, and the guest all but 0.14.
+sent='{"replaced_by": {"name": "S\1", "shares_with": "men", "paid": 0.10, "status": "withdrew"}}'
+sed "s/\"G\([0-9]*\)\"\(, [^}]*\)\"withdrew\"/\"G\1\"\2$sent/g" trip.json | "$PROGRAM" > report
+expect_count 936 '(release)'
+expect_count 2500 ' sent a substitute  *150\.00  *0\.14  *149\.86  *-$'
+expect_count 2500 ' withdrew  *0\.10  *0\.10  *-  *-$'
