@@ -83,6 +83,11 @@ pub type Attendance = attending | withdrew | withdrew_on(time.Date)
 // Says what has become of the guest's place. If they sent a substitute, that's up to the
 // substitute.
 pub fn Guest.attendance(self) -> Attendance {
+  // Other claims call this too, so they wouldn't notice a wrong day or round here.
+  claim if @status is :replaced_by(substitute) { result == substitute.status }
+  claim if @status is :withdrew { result is :withdrew }
+  claim if @status is :withdrew_on(date) { result == :withdrew_on(date) }
+
   match @status {
     :attending => :attending
     :withdrew => :withdrew
