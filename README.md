@@ -145,8 +145,8 @@ fn main() -> u8 {
 | [`keep_apart`] | Lists of names. No two people in a list share a room or a van |
 
 Enter one payment for a family split among its members. Each account goes by that person's own
-`paid`, so otherwise the one who paid is refunded the others' part, even for someone who withdrew too
-late to save anything.
+`paid`, so otherwise the one who paid is refunded the others' part, even for someone who withdrew
+too late to save anything.
 
 ## How it settles
 
@@ -166,8 +166,8 @@ families and the rooms or vans are of many sizes, a few long lists that overlap 
 rarely, so can a few dozen pairs.
 
 With nobody kept apart, there's one more exception: nearly all the guests are in large families of
-many sizes, with several labels, and the rooms nearly all differ in size. No such retreat is known to
-miss, but the hardest that was found takes five sixths of the default effort, so one may.
+many sizes, with several labels, and the rooms nearly all differ in size. No such retreat is known
+to miss, but the hardest that was found takes five sixths of the default effort, so one may.
 
 On such a trip, or a larger one, the search may stop with the best plan so far and `bill_is_lowest`
 false. A larger `--effort N` then searches further. 10,000 guests take a few seconds. Beyond that,
@@ -194,10 +194,10 @@ The bill is then covered in this order:
 5. What remains is stated as a deficit.
 
 A guest who sends a substitute gets all their money back once the trip holds the price from the
-substitute, who then bears the whole surcharge. Below the price, the guest's money stays on the place
-as far as it's needed, for the surcharge too, since the entries don't say what a part payment was
-for. So a surcharge that such a substitute paid, and that later falls, goes back to the guest, and
-the two have to settle it between them.
+substitute, who then bears the whole surcharge. Below the price, the guest's money stays on the
+place as far as it's needed, for the surcharge too, since the entries don't say what a part payment
+was for. So a surcharge that such a substitute paid, and that later falls, goes back to the guest,
+and the two have to settle it between them.
 
 If a substitute withdraws, the place counts as one guest who withdrew on the substitute's day, for
 beds, seats, extras, discounts and step 2. What the trip holds for it is what it holds of the two
@@ -290,10 +290,10 @@ listed.
   apart. Others, of up to 20 large rooms or with long lists, are built around a known plan. They
   all settle, but their bills aren't compared with a model's. Retreats of many labels, in rooms that
   all differ in size, are compared with the last model at 10 rooms. At 20, their bill has to be
-  called the lowest, and be the same in another order. Above 20 rooms, the bill is only compared with
-  the known best in like rooms, for up to 10,000 guests. Discounts that outgrow their costs, of every
-  kind, are compared with the first model. Retreats with earlier releases and withdrawals, and with
-  substitutes who withdrew, are compared with the last two.
+  called the lowest, and be the same in another order. Above 20 rooms, the bill is only compared
+  with the known best in like rooms, for up to 10,000 guests. Discounts that outgrow their costs, of
+  every kind, are compared with the first model. Retreats with earlier releases and withdrawals, and
+  with substitutes who withdrew, are compared with the last two.
 - That the next trip has just this round's moves, releases and refunds, and that settling it again
   moves nobody, refunds nothing and changes no share (rule 13). Random retreats are taken through
   four rounds, with a step and without.
