@@ -2,7 +2,7 @@ import random
 import time
 import ./samples {
   Lodge, book_family, booking, eight_labels, eight_rooms, feuding_families, five_rooms, full_house,
-  guest, house_of, march, men_and_sue, twenty_rooms, replaced_by, trip_with,
+  guest, house_of, march, men_and_sue, twenty_rooms, replaced_by, rooms_of, trip_with,
 }
 import ./trip { Amount, Booking, Counted, Deadline, Discount, Extra, Guest, Money, Status }
 
@@ -378,6 +378,20 @@ test "among twenty rooms and four labels, a bed is given up for each of nine wit
 test "eight labels get rooms with no bed empty, among twenty sizes" {
   set_time_limit(120s)
   _ = settle_either_way(eight_labels(), vendor_costs: 5950, refund: 0)
+}
+
+// It's the hardest retreat that a search found with nobody kept apart, which README.md mentions.
+test "large families of many sizes get a bill that's known to be the lowest" {
+  set_time_limit(120s)
+  beds = [2, 3, 4, 5, 6, 6, 7, 8, 9, 11, 12, 13, 13, 14, 15, 17, 18, 19, 24, 25]
+  var trip = trip_with(rooms_of(beds), [])
+  labels: List<List<Int>> = [[3, 4, 5, 9], [6, 7, 10, 10, 10, 10, 10], [2, 4, 8, 9], [2, 5, 6]]
+  for label, sizes in labels {
+    for size in sizes { book_family(edit trip, "Room 0", size, "{label}") }
+  }
+
+  settlement = settle(trip)
+  expect settlement.ledger.vendor_costs == 12_700 and settlement.bill_is_lowest
 }
 
 // 23 families attend. The rooms of 5, 10, 11, 15, 17, 20, 21 and 22 beds hold them with six to
