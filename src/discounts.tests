@@ -6,21 +6,13 @@ import ./drawn {
 import ./mistakes { Mistake }
 import ./model
 import ./retreat { settle }
-import ./samples { booking, guest, march, trip_with }
+import ./samples { booking, rooms_of_two }
 import ./trip { Amount, Counted, Discount, Extra, Guest, Kind, Money, Trip }
 
-// Rooms A, B and so on each have two guests, who paid the price. `withdrew` has a number for each.
-fn rooms_of_two(price: Amount, cost: Amount, withdrew: [Int], discounts: [Discount]) -> Trip {
-  var trip = Trip { ..trip_with([], []), settled_on: march(8), price, ceiling: price + 10 }
-  trip.discounts.extend(discounts)
-  for at, gone in withdrew {
-    room = ["A", "B", "C"][at]
-    trip.rooms.push(booking(room, 2, cost))
-    for bed in 1..=2 {
-      trip.guests.push(
-        guest("{room} {bed}", room, if bed <= gone { :withdrew } else { :attending }, paid: price)
-      )
-    }
+// `withdrew` says how many of each room's two guests do.
+fn after_withdrawals(take trip: Trip, withdrew: [Int]) -> Trip {
+  for room, gone in withdrew {
+    for bed in 0..gone { trip.guests[2 * room + bed].status = :withdrew }
   }
 
   trip
@@ -58,15 +50,17 @@ fn summary(trip: Trip) -> Summary {
   }
 }
 
-fn with_a_speaker(withdrew: [Int], discounts: [Discount]) -> Trip {
+fn two_rooms_and_speaker(withdrew: [Int], discounts: [Discount]) -> Trip {
+  booked = rooms_of_two(price: 75, ceiling: 85, room_cost: 225, names: "A B")
   Trip {
-    ..rooms_of_two(price: 75, cost: 225, withdrew, discounts),
+    ..after_withdrawals(booked, withdrew),
+    discounts: copy discounts,
     extras: [Extra { name: "Speaker", per: :trip, cost: 100 }],
   }
 }
 
 test "no empty room is kept to take a discount on rooms off the speaker's fee" {
-  expect summary(with_a_speaker([2, 2], [off(250, :rooms)])) == Summary {
+  expect summary(two_rooms_and_speaker([2, 2], [off(250, :rooms)])) == Summary {
     released: ["A", "B"],
     discounts: [(-250, 0)],
     vendor_costs: 100,
@@ -76,7 +70,7 @@ test "no empty room is kept to take a discount on rooms off the speaker's fee" {
 }
 
 test "a discount on rooms takes off no more than the room that's left costs" {
-  expect summary(with_a_speaker([0, 2], [off(250, :rooms)])) == Summary {
+  expect summary(two_rooms_and_speaker([0, 2], [off(250, :rooms)])) == Summary {
     released: ["B"],
     discounts: [(-250, -225)],
     vendor_costs: 100,
@@ -86,7 +80,8 @@ test "a discount on rooms takes off no more than the room that's left costs" {
 }
 
 test "nobody changes vans when a discount already pays for both" {
-  var trip = rooms_of_two(price: 100, cost: 200, [1, 1], [off(250, :vans)])
+  var trip = after_withdrawals(rooms_of_two(names: "A B"), [1, 1])
+  trip.discounts = [off(250, :vans)]
   for edit room in trip.rooms { room.deadlines.clear() }
   trip.vans = [booking("Van A", 2, 100), booking("Van B", 2, 100)]
   for edit rider in trip.guests { rider.van = "Van {rider.room}" }
@@ -99,8 +94,9 @@ test "nobody changes vans when a discount already pays for both" {
   }
 }
 
-fn six_guests(withdrew: [Int], discounts: [Discount]) -> Trip {
-  rooms_of_two(price: 50, cost: 200, withdrew, discounts)
+fn at_half_price(withdrew: [Int], discounts: [Discount]) -> Trip {
+  booked = rooms_of_two(price: 50, ceiling: 60)
+  Trip { ..after_withdrawals(booked, withdrew), discounts: copy discounts }
 }
 
 test "vouchers that outgrow the bill stop it at zero, and those who withdrew are refunded" {
@@ -109,21 +105,24 @@ test "vouchers that outgrow the bill stop it at zero, and those who withdrew are
     ([120, 180], [(-120, -120), (-180, -80)]),
     ([600], [(-600, -200)]),
   )
-  expect summary(six_guests([0, 2, 2], vouchers.map(amount => off(amount, :guests)))) == Summary {
-    released: ["B", "C"],
-    discounts,
-    vendor_costs: 0,
-    refunds: [50, 50, 50, 50],
-    leftover: 100,
-  }
+  expect summary(at_half_price([0, 2, 2], vouchers.map(amount => off(amount, :guests))))
+    == Summary {
+      released: ["B", "C"],
+      discounts,
+      vendor_costs: 0,
+      refunds: [50, 50, 50, 50],
+      leftover: 100,
+    }
 }
 
 test "a voucher that's above all the costs as booked is a slip in entry" {
-  expect settle(six_guests([0, 2, 2], [off(600.01, :guests)])) fails Mistake.discounts_above_costs
+  expect settle(
+    at_half_price([0, 2, 2], [off(600.01, :guests)])
+  ) fails Mistake.discounts_above_costs
 }
 
 test "when everyone withdraws, a voucher with no minimum takes nothing off" {
-  expect summary(six_guests([2, 2, 2], [off(300, :guests, minimum: 0)])) == Summary {
+  expect summary(at_half_price([2, 2, 2], [off(300, :guests, minimum: 0)])) == Summary {
     released: ["A", "B", "C"],
     discounts: [(-300, 0)],
     vendor_costs: 0,
@@ -134,13 +133,13 @@ test "when everyone withdraws, a voucher with no minimum takes nothing off" {
 
 test "someone only moves if the voucher doesn't already pay for both rooms" {
   (voucher, moves): (Amount, Int) = each((400, 0), (399.99, 1), (300, 1))
-  found = summary(six_guests([1, 1, 2], [off(voucher, :guests)]))
+  found = summary(at_half_price([1, 1, 2], [off(voucher, :guests)]))
   expect found.moves == moves and found.released.size == 1 + moves and found.released.has("C")
   expect found.vendor_costs == 0 and found.refunds == [50, 50, 50, 50] and found.leftover == 100
 }
 
 test "a discount on guests gets what the one on rooms leaves, though it's entered first" {
-  expect summary(with_a_speaker([0, 2], [off(150, :guests), off(250, :rooms)])) == Summary {
+  expect summary(two_rooms_and_speaker([0, 2], [off(150, :guests), off(250, :rooms)])) == Summary {
     released: ["B"],
     discounts: [(-150, -100), (-250, -225)],
     vendor_costs: 0,

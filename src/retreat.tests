@@ -9,7 +9,7 @@ import ./trip { Amount, Booking, Counted, Deadline, Discount, Extra, Guest, Mone
 const effort = 300_000
 
 // Six guests paid 100.00 each for three rooms at 220.00, less a discount of 10.00 each for five.
-fn six_guests(statuses: [Status]) -> Trip {
+fn at_a_group_rate(statuses: [Status]) -> Trip {
   rooms = ["Oak", "Elm", "Ash"].map(name => booking(name, 2, 220))
   names = ["Ann", "Bea", "Cat", "Dot", "Eve", "Fay"]
   guests =
@@ -19,18 +19,18 @@ fn six_guests(statuses: [Status]) -> Trip {
 }
 
 test "with no withdrawals, nothing changes" {
-  settlement = settle(six_guests([]))
+  settlement = settle(at_a_group_rate([]))
   expect settlement.moves == [] and settlement.rooms.all(room => not room.is_released)
   expect settlement.ledger is Ledger { vendor_costs: 600, refunds: 0, due: 0, leftover: 0, .. }
 }
 
 test "one withdrawal frees no room, so the others make up the discount on that place" {
-  expect settle(six_guests([:withdrew])).ledger
+  expect settle(at_a_group_rate([:withdrew])).ledger
     is Ledger { vendor_costs: 610, refunds: 0, surcharge: 2, .. }
 }
 
 test "two withdrawals free a room but lose the discount, and the refunds are what's left" {
-  settlement = settle(six_guests([:withdrew, :withdrew, replaced_by("Gia")]))
+  settlement = settle(at_a_group_rate([:withdrew, :withdrew, replaced_by("Gia")]))
   expect settlement.moves.size == 1 and settlement.rooms.count(room => room.is_released) == 1
   expect settlement.ledger.accounts.map(account => account.refund) == [80, 80, 0, 0, 0, 0, 0]
   expect settlement.ledger is Ledger { vendor_costs: 440, surcharge: 0, leftover: 0, .. }
@@ -38,7 +38,7 @@ test "two withdrawals free a room but lose the discount, and the refunds are wha
 
 test "after the deadline, the lost discount reaches the ceiling, the fund and a deficit" {
   trip = Trip {
-    ..six_guests([:withdrew, :withdrew]),
+    ..at_a_group_rate([:withdrew, :withdrew]),
     settled_on: march(11),
     ceiling: 110,
     hardship_fund: 15,
@@ -50,13 +50,13 @@ test "after the deadline, the lost discount reaches the ceiling, the fund and a 
 }
 
 test "when everyone withdraws in time, everyone is refunded" {
-  expect settle(six_guests([:withdrew; 6])).ledger
+  expect settle(at_a_group_rate([:withdrew; 6])).ledger
     is Ledger { vendor_costs: 0, refunds: 600, leftover: 0, .. }
   expect settle(trip_with([], [])).ledger.accounts == []
 }
 
 test "a vendor never pays the group" {
-  var trip = six_guests([])
+  var trip = at_a_group_rate([])
   trip.discounts[0].off_each = 110.01
   expect settle(trip) fails Mistake.discounts_above_costs
   trip.discounts[0].off_each = 110
@@ -64,7 +64,7 @@ test "a vendor never pays the group" {
 }
 
 test "a discount on rooms isn't refused for being above the costs that are left" {
-  var trip = six_guests([:withdrew; 6])
+  var trip = at_a_group_rate([:withdrew; 6])
   trip.discounts = [Discount { name: "Block", counts: :rooms, minimum: 1, off_once: 220.01 }]
   expect settle(trip).ledger is Ledger { vendor_costs: 0, refunds: 600, leftover: 0, .. }
 }

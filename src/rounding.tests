@@ -3,28 +3,16 @@ import ./ledger { Ledger }
 import ./report
 import ./retreat
 import ./rounds
-import ./samples { booking, guest, march, replaced_by, trip_with }
-import ./trip { Amount, Deadline, Extra, Money, Step, Trip }
+import ./samples { march, replaced_by, rooms_of_two, trip_with }
+import ./trip { Amount, Extra, Money, Step, Trip }
 
 // Rooms A, B and C each have two guests, who paid the price. That doesn't cover the speaker.
 fn with_a_speaker(cost: Amount = 19, step: Step = 5, price: Amount = 100) -> Trip {
-  var trip = Trip {
-    ..trip_with([], []),
-    settled_on: march(8),
-    price,
-    ceiling: 130,
+  Trip {
+    ..rooms_of_two(price: price),
     round_surcharge_to: step,
     extras: [Extra { name: "Speaker", per: :trip, cost }],
   }
-
-  for name in ["A", "B", "C"] {
-    var room = booking(name, 2)
-    room.deadlines.push(Deadline { by: march(17), refund: 100 })
-    trip.rooms.push(room)
-    for bed in 1..=2 { trip.guests.push(guest("{name}{bed}", name, paid: price)) }
-  }
-
-  trip
 }
 
 fn after_b_withdraws(take trip: Trip) -> Trip {

@@ -5,21 +5,8 @@ import ./drawn { drawn_retreat, untidy_retreat, with_an_extra, with_large_discou
 import ./ledger { Ledger }
 import ./mistakes { Mistake }
 import ./regroup { Move, NoPlace }
-import ./samples { booking, guest, march, replaced_by, trip_with }
+import ./samples { booking, guest, march, replaced_by, rooms_of_two }
 import ./trip { Amount, Counted, Deadline, Discount, Extra, Step }
-
-// Rooms A, B and C each have two guests, such as A1 and A2, who paid the price.
-fn six_guests(day: Int, price: Amount = 100) -> Trip {
-  var trip = Trip { ..trip_with([], []), settled_on: march(day), price, ceiling: price + 10 }
-  for name in ["A", "B", "C"] {
-    var room = booking(name, 2)
-    room.deadlines.push(Deadline { by: march(17), refund: 100 })
-    trip.rooms.push(room)
-    for bed in 1..=2 { trip.guests.push(guest("{name}{bed}", name, paid: price)) }
-  }
-
-  trip
-}
 
 fn Trip.guest(self, name: Str) -> edit Guest {
   @guests.first_where(one => one.name == name) else panic("that guest is on the trip")
@@ -52,7 +39,7 @@ fn Settlement.released(self) -> List<Text> {
 }
 
 test "a later saving adds to an earlier refund, unless it's too late to save anything" {
-  var trip = six_guests(day: 15, price: 140)
+  var trip = rooms_of_two(day: 15, price: 140, ceiling: 150)
   trip.extras = [
     Extra {
       name: "Meals",
@@ -73,7 +60,7 @@ test "a later saving adds to an earlier refund, unless it's too late to save any
 
 // B1 and B2 withdrew on the 8th, when B was released, and each has had the price back.
 fn without_b(day: Int, price: Amount = 100) -> Trip {
-  var trip = six_guests(day, price)
+  var trip = rooms_of_two(day, price)
   trip.rooms[1].released_on = march(8)
   trip.withdrew_earlier("B1 B2", day: 8, refunded: price)
   trip
@@ -99,7 +86,7 @@ test "those who withdraw later get what's saved later, and earlier refunds stand
 }
 
 test "a discount that's lost later falls on those who attend, and not on earlier refunds" {
-  var trip = Trip { ..without_b(day: 20, price: 90), hardship_fund: 6 }
+  var trip = Trip { ..without_b(day: 20, price: 90), ceiling: 100, hardship_fund: 6 }
   trip.discounts = [Discount { name: "Group", counts: :guests, minimum: 4, off_once: 60 }]
   trip.withdraw("C1")
   has_substitute = each(false, true)
@@ -124,7 +111,7 @@ test "a released room is no use to a substitute who needs one" {
 }
 
 test "someone who's still entered in a released room is moved" {
-  var trip = six_guests(day: 15)
+  var trip = rooms_of_two(day: 15)
   trip.rooms[1].released_on = march(8)
   trip.withdrew_earlier("B1 C1", day: 8)
   settlement = settle_evenly(trip, moves: 1, vendor_costs: 400)
@@ -145,7 +132,7 @@ test "the part of the price that an earlier guest never paid counts as what they
 }
 
 fn called_off() -> Trip {
-  var trip = six_guests(day: 20, price: 110)
+  var trip = rooms_of_two(day: 20, price: 110)
   trip.extras = [
     Extra {
       name: "Speaker",
@@ -186,7 +173,7 @@ test "a released room earns no discount, but what it still costs can have one ta
 }
 
 test "the next trip has this round's releases, withdrawals and refunds" {
-  var trip = six_guests(day: 8)
+  var trip = rooms_of_two(day: 8)
   trip.withdraw("B1 B2")
   settlement = settle_evenly(trip, moves: 0, vendor_costs: 400)
   expect settlement.released() == ["B"] and settlement.each_refund() == [0, 0, 100, 100, 0, 0]
@@ -205,7 +192,7 @@ test "the next trip keeps earlier dates, and adds to earlier refunds" {
 }
 
 test "the next trip has a substitute's move and refund, and what's due is still due" {
-  var trip = six_guests(day: 8)
+  var trip = rooms_of_two(day: 8)
   trip.vans = [booking("Red", 2, 0), booking("Blue", 2, 50)]
   trip.rooms[1].capacity = 1
   trip.withdraw("B1 C1")

@@ -1,7 +1,7 @@
 // Short ways to write a trip in a test.
 import random
 import time
-import ./trip { Amount, Booking, Deadline, Guest, Money, Status, Substitute, Trip }
+import ./trip { Amount, Attendance, Booking, Deadline, Guest, Money, Status, Substitute, Trip }
 
 pub fn march(day: Int) -> time.Date { time.Date.of(2027, 3, day) else panic("March has that day") }
 
@@ -26,13 +26,34 @@ pub fn replaced_by(
   shares_with: Str = "women",
   paid: Amount = 0,
   refunded: Amount = 0,
+  status: Attendance = :attending,
 ) -> Status {
-  :replaced_by(Substitute { name, shares_with, paid, refunded })
+  :replaced_by(Substitute { name, shares_with, paid, refunded, status })
 }
 
 // A trip at 100.00 each with a ceiling of 120.00, which is settled on 1 March.
 pub fn trip_with(rooms: [Booking], guests: [Guest]) -> Trip {
   Trip { settled_on: march(1), price: 100, ceiling: 120, rooms: copy rooms, guests: copy guests }
+}
+
+// Each room has two guests, such as A1 and A2, who paid the price. It's refunded in full until 10
+// March, and 100.00 until the 17th. The trip is settled on this day of March.
+pub fn rooms_of_two(
+  day: Int = 8,
+  price: Amount = 100,
+  ceiling: Amount = 130,
+  room_cost: Amount = 200,
+  names: Str = "A B C",
+) -> Trip {
+  var trip = Trip { ..trip_with([], []), settled_on: march(day), price, ceiling }
+  for name in names.words() {
+    var room = booking(name, 2, room_cost)
+    room.deadlines.push(Deadline { by: march(17), refund: 100 })
+    trip.rooms.push(room)
+    for bed in 1..=2 { trip.guests.push(guest("{name}{bed}", name, paid: price)) }
+  }
+
+  trip
 }
 
 // A room whose beds were all booked under one label. `substitute` is a name and a label.

@@ -1,33 +1,27 @@
-// Settles trips in which a guest has sent a substitute, as the coordinator would enter them.
-import json
+// Settles trips in which a guest has sent a substitute.
 import random
 import ./drawn { plain_retreat, with_an_extra }
 import ./ledger { Ledger, Role }
 import ./mistakes { Mistake }
 import ./retreat { Settlement, settle }
 import ./rounds
-import ./samples { booking, guest, march, trip_with }
-import ./trip { Amount, Attendance, Deadline, Discount, Extra, Money, Substitute, Trip, read_trip }
+import ./samples { guest, march, replaced_by, rooms_of_two }
+import ./trip { Amount, Attendance, Deadline, Discount, Extra, Money, Substitute, Trip }
 
-// Rooms A, B and C each have two guests, who paid the price. C2 sent S, whose further entries are
-// given as JSON, and has been refunded so much.
-fn with_s(entries: Str, day: Int, refunded: Amount = 0, price: Amount = 100) -> Trip {
-  var trip = Trip { ..trip_with([], []), settled_on: march(day), price, ceiling: 130 }
-  for name in ["A", "B", "C"] {
-    var room = booking(name, 2)
-    room.deadlines.push(Deadline { by: march(17), refund: 100 })
-    trip.rooms.push(room)
-    for bed in 1..=2 { trip.guests.push(guest("{name}{bed}", name, paid: price)) }
-  }
-
+// C2 sent S, and has been refunded so much. The status is S's.
+fn with_s(
+  take trip: Trip,
+  paid_by_s: Amount = 0,
+  refunded: Amount = 0,
+  status: Attendance = :attending,
+) -> Trip {
   trip.guests[5].refunded = refunded
-  trip.guests[5].status = :withdrew
-  sent = `{"replaced_by": {"name": "S", "shares_with": "women", ` + entries + "}}"
-  read_trip(json.encode(trip).replace(`"withdrew"`, sent))
+  trip.guests[5].status = replaced_by("S", paid: paid_by_s, status: status)
+  trip
 }
 
 fn after_c1_and_s_withdraw(day: Int, paid_by_s: Amount, refunded: Amount = 0) -> Trip {
-  var trip = with_s("\"status\": \"withdrew\", \"paid\": {paid_by_s}", day, refunded)
+  var trip = with_s(rooms_of_two(day), paid_by_s, refunded, :withdrew)
   trip.guests[4].status = :withdrew
   trip
 }
@@ -50,8 +44,8 @@ test "a substitute who withdraws gives up the bed, keeps their account and is re
 
 test "the next trip dates a substitute's withdrawal, and they aren't refunded twice" {
   var next = rounds.next_trip(after_c1_and_s_withdraw(day: 15, paid_by_s: 100, refunded: 100))
-  recorded = `"paid": 100, "refunded": 50, "status": {"withdrew_on": "2027-03-15"}`
-  expect next.guests[5] == with_s(recorded, day: 15, refunded: 100).guests[5]
+  recorded = replaced_by("S", paid: 100, refunded: 50, status: :withdrew_on(march(15)))
+  expect next.guests[5] == guest("C2", "C", recorded, refunded: 100)
   next.settled_on = march(20)
   expect settle(next).ledger is Ledger { vendor_costs: 500, refunds: 0, due: 0, .. }
 }
@@ -63,8 +57,8 @@ test "the place's loss comes first from the substitute's money, and then from th
 }
 
 test "a substitute's withdrawal counts for extras as of its day, and against a discount" {
-  entries = `"paid": 118, "status": {"withdrew_on": "2027-03-09"}`
-  var trip = with_s(entries, day: 20, refunded: 118, price: 118)
+  booked = rooms_of_two(day: 20, price: 118)
+  var trip = with_s(booked, paid_by_s: 118, refunded: 118, status: :withdrew_on(march(9)))
   deadlines: List<Deadline> = [Deadline { by: march(10), refund: 20 }]
   trip.extras = [Extra { name: "Meals", per: :guest, cost: 20, deadlines }]
   trip.discounts = [Discount { name: "Group", counts: :guests, minimum: 6, off_once: 12 }]
@@ -73,15 +67,10 @@ test "a substitute's withdrawal counts for extras as of its day, and against a d
   expect settlement.ledger is Ledger { vendor_costs: 700, surcharge: 0, .. }
 }
 
-test "a substitute can't send another" {
-  entries = `"status": {"replaced_by": {"name": "T", "shares_with": "women"}}`
-  expect with_s(entries, day: 9) fails json.Error { .. }
-}
-
 test "a substitute's withdrawal can't be dated after the settlement" {
-  entries = `"status": {"withdrew_on": "2027-03-10"}`
-  expect settle(with_s(entries, day: 9)) fails Mistake.withdrew_after_settling("S")
-  expect settle(with_s(entries, day: 10)) succeeds
+  trip = with_s(rooms_of_two(day: 9), status: :withdrew_on(march(10)))
+  expect settle(trip) fails Mistake.withdrew_after_settling("S")
+  expect settle(Trip { ..trip, settled_on: march(10) }) succeeds
 }
 
 fn amount_up_to(edit rng: random.Rng, most: Money) -> Amount {
@@ -148,7 +137,7 @@ test "a place whose substitute withdrew is settled as one guest who withdrew" (s
 test "a substitute who has paid the price bears the surcharge, and below it the guest's money does" {
   (paid_by_s, to_c2, to_s, due_from_s): (Amount, Money, Money, Money) =
     each((100, 100, 0, 5), (102, 100, 0, 3), (110, 100, 5, 0), (99, 94, 0, 0))
-  var trip = Trip { ..with_s("\"paid\": {paid_by_s}", day: 8), round_surcharge_to: 5 }
+  var trip = Trip { ..with_s(rooms_of_two(), paid_by_s), round_surcharge_to: 5 }
   trip.extras = [Extra { name: "Speaker", per: :trip, cost: 19 }]
   ledger = settle(trip).ledger
   expect ledger is Ledger { surcharge: 5, leftover: 11, .. }
@@ -158,6 +147,6 @@ test "a substitute who has paid the price bears the surcharge, and below it the 
 test "a surcharge that falls goes back to the substitute, unless they've paid less than the price" {
   (paid_by_s, refunded, to_c2, to_s): (Amount, Amount, Money, Money) =
     each((105, 100, 0, 5), (5, 0, 5, 0))
-  expect refunds_in_c(settle(with_s("\"paid\": {paid_by_s}", day: 8, refunded)).ledger)
+  expect refunds_in_c(settle(with_s(rooms_of_two(), paid_by_s, refunded)).ledger)
     == [0, to_c2, to_s]
 }

@@ -22,6 +22,26 @@ test "an earlier withdrawal and its refund are read" {
   expect trip.guests[0] == guest("Ann", "Oak", :withdrew_on(march(1)), paid: 99.95, refunded: 9.5)
 }
 
+// Reads the trip with further entries for Cal, the substitute.
+fn read_with_cal(entries: Str) -> Trip { read_trip(source.replace(`"men"`, `"men", ` + entries)) }
+
+test "a substitute's payment, refund and status are read" {
+  (entries, expected): (Str, Status) = each(
+    (`"paid": 99.50`, replaced_by("Cal", "men", paid: 99.50)),
+    (`"status": "withdrew", "paid": 30`, replaced_by("Cal", "men", paid: 30, status: :withdrew)),
+    (
+      `"paid": 100, "refunded": 50, "status": {"withdrew_on": "2027-03-15"}`,
+      replaced_by("Cal", "men", paid: 100, refunded: 50, status: :withdrew_on(march(15))),
+    ),
+  )
+  expect read_with_cal(entries).guests[1].status == expected
+}
+
+test "a substitute can't send another" {
+  entries = `"status": {"replaced_by": {"name": "T", "shares_with": "women"}}`
+  expect read_with_cal(entries) fails json.Error { .. }
+}
+
 test "an amount has to be whole cents, from nothing to a billion" {
   expect read_trip(
     source.replace("99.95", each("-0.01", "99.955", "1000000000.01"))
