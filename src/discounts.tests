@@ -5,6 +5,7 @@ import ./drawn {
 }
 import ./mistakes { Mistake }
 import ./model
+import ./results { each_refund, released_in }
 import ./retreat { settle }
 import ./samples { booking, rooms_of_two }
 import ./trip { Amount, Counted, Discount, Extra, Guest, Kind, Money, Trip }
@@ -37,15 +38,13 @@ fn summary(trip: Trip) -> Summary {
   expect settlement.bill_is_lowest
   expect settlement.ledger.surcharge == 0 and settlement.ledger.deficit == 0
   Summary {
-    released: (settlement.rooms + settlement.vans)
-      .filter(place => place.is_released)
-      .map(place => place.name),
+    released: released_in(settlement),
     moves: settlement.moves.size,
     discounts: settlement.bill
       .filter(line => line.item is :discount)
       .map(line => (line.as_booked, line.now)),
     vendor_costs: settlement.ledger.vendor_costs,
-    refunds: settlement.ledger.accounts.map(account => account.refund).filter(refund => refund > 0),
+    refunds: each_refund(settlement.ledger).filter(refund => refund > 0),
     leftover: settlement.ledger.leftover,
   }
 }

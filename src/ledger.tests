@@ -1,3 +1,4 @@
+import ./results { each_due, each_refund }
 import ./samples { guest, march, replaced_by, trip_with }
 import ./trip { Amount, Status }
 
@@ -15,19 +16,16 @@ fn two_dropouts() -> Trip {
   )
 }
 
-fn Ledger.each_refund(self) -> List<Money> { @accounts.map(account => account.refund) }
-fn Ledger.each_due(self) -> List<Money> { @accounts.map(account => account.due) }
-
 test "those who withdrew share what was saved, and the odd cent is left over" {
   ledger = share_out(two_dropouts(), cost: 379.99, saved: 120.01)
-  expect ledger.each_refund() == [0, 0, 0, 60, 60]
+  expect each_refund(ledger) == [0, 0, 0, 60, 60]
   expect ledger is Ledger { surcharge: 0, due: 0, subsidy: 0, deficit: 0, leftover: 0.01, .. }
 }
 
 test "a surplus goes to refunds before it's left over" {
-  expect share_out(two_dropouts(), cost: 450, saved: 0).each_refund() == [0, 0, 0, 25, 25]
+  expect each_refund(share_out(two_dropouts(), cost: 450, saved: 0)) == [0, 0, 0, 25, 25]
   ledger = share_out(two_dropouts(), cost: 270, saved: 0)
-  expect ledger.each_refund() == [0, 0, 0, 100, 100] and ledger.leftover == 30
+  expect each_refund(ledger) == [0, 0, 0, 100, 100] and ledger.leftover == 30
 }
 
 test "a lost discount falls on a surcharge, then the hardship fund, and then is a deficit" {
@@ -40,7 +38,7 @@ test "a lost discount falls on a surcharge, then the hardship fund, and then is 
     (85.01, 20, 25, 0.01, 0),
   )
   ledger = share_out(trip, cost: 500 + lost, saved: -lost)
-  expect ledger.each_due() == [surcharge, surcharge, surcharge, 0, 0] and ledger.refunds == 0
+  expect each_due(ledger) == [surcharge, surcharge, surcharge, 0, 0] and ledger.refunds == 0
   expect (ledger.subsidy, ledger.deficit, ledger.leftover) == (subsidy, deficit, leftover)
 }
 
@@ -48,13 +46,13 @@ test "someone who withdrew after a deposit isn't chased, and doesn't cost anothe
   var trip = two_dropouts()
   trip.guests[4].paid = 10
   ledger = share_out(trip, cost: 380, saved: 120)
-  expect ledger.each_refund() == [0, 0, 0, 60, 0] and ledger.each_due() == [10, 10, 10, 0, 0]
+  expect each_refund(ledger) == [0, 0, 0, 60, 0] and each_due(ledger) == [10, 10, 10, 0, 0]
 }
 
 test "an unpaid balance is due and an overpayment is refunded, with no surcharge" {
   trip = trip_with([], [guest("Ann", "Oak", paid: 40), guest("Bea", "Oak", paid: 130)])
   ledger = share_out(trip, cost: 200, saved: 0)
-  expect ledger.each_due() == [60, 0] and ledger.each_refund() == [0, 30] and ledger.surcharge == 0
+  expect each_due(ledger) == [60, 0] and each_refund(ledger) == [0, 30] and ledger.surcharge == 0
 }
 
 test "a guest who sends a substitute is refunded as far as the substitute has paid" {
@@ -66,7 +64,7 @@ test "a guest who sends a substitute is refunded as far as the substitute has pa
   )
   trip = trip_with([], [guest("Ann", "Oak", replaced_by("Bea", paid: substitute_paid), paid: paid)])
   ledger = share_out(trip, cost: 100, saved: 0)
-  expect ledger.each_refund() == refunds and ledger.each_due() == dues
+  expect each_refund(ledger) == refunds and each_due(ledger) == dues
 }
 
 test "what was already refunded isn't refunded again, or asked for from someone who withdrew" {
@@ -75,7 +73,7 @@ test "what was already refunded isn't refunded again, or asked for from someone 
   trip.guests[3].refunded = 25
   trip.guests[4].refunded = 70
   ledger = share_out(trip, cost: 380, saved: 120)
-  expect ledger.each_refund() == [0, 0, 0, 35, 0] and ledger.each_due() == [3.34, 3.34, 3.34, 0, 0]
+  expect each_refund(ledger) == [0, 0, 0, 35, 0] and each_due(ledger) == [3.34, 3.34, 3.34, 0, 0]
   expect ledger is Ledger { paid: 530, refunded: 125, refunds: 35, leftover: 0.02, .. }
 }
 
@@ -97,7 +95,7 @@ test "those from earlier rounds keep what they've had, and the others share what
     (-5, [0, 0, 0]),
   )
   ledger = share_out(trip, cost: 500 - saved, saved)
-  expect ledger.each_refund()[2..] == refunds and ledger.each_due()[2..] == [0, 0, 0]
+  expect each_refund(ledger)[2..] == refunds and each_due(ledger)[2..] == [0, 0, 0]
 }
 
 test "a place is paid for by what the trip still holds of the guest's and the substitute's" {
@@ -110,7 +108,7 @@ test "a place is paid for by what the trip still holds of the guest's and the su
   sent = replaced_by("Bea", paid: 110, refunded: substitute_refunded)
   ledger =
     share_out(trip_with([], [guest("Ann", "Oak", sent, refunded: refunded)]), cost: 100, saved: 0)
-  expect ledger.each_refund() == refunds and ledger.each_due() == dues
+  expect each_refund(ledger) == refunds and each_due(ledger) == dues
 }
 
 test "with nobody left to surcharge, the fund and the deficit take the rest" {

@@ -276,15 +276,15 @@ fn savings_from_empty_rooms(trip: Trip, is_used: fn(Str) -> Bool) -> List<Money>
 test "sound bookings are never refused, and only a saving keeps an empty room or moves anyone" {
   set_time_limit(120s)
   (given, count) = each((0, 1000), (10_000, 400), (effort, 100))
-  expect_nothing_needless(retreat_with_ties(u64(each(0..count))), given)
+  expect_only_savings(retreat_with_ties(u64(each(0..count))), given)
 }
 
 // In these, people move for a saving, and then the empty rooms are only worth releasing together.
 test "empty rooms are released after other moves, even with no effort" {
-  expect_nothing_needless(retreat_with_ties(each(9303, 18_413)), 0)
+  expect_only_savings(retreat_with_ties(each(9303, 18_413)), 0)
 }
 
-fn expect_nothing_needless(trip: Trip, given: Size) {
+fn expect_only_savings(trip: Trip, given: Size) {
   places = regroup(trip, :room, given).placements
   released = places.count(place => place.is_released)
   savings = savings_from_empty_rooms(

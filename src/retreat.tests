@@ -1,5 +1,6 @@
 import random
 import time
+import ./results { each_refund, released_in }
 import ./samples {
   Lodge, book_family, booking, eight_labels, eight_rooms, feuding_families, five_rooms, full_house,
   guest, house_of, march, men_and_sue, twenty_rooms, replaced_by, rooms_of, trip_with,
@@ -32,7 +33,7 @@ test "one withdrawal frees no room, so the others make up the discount on that p
 test "two withdrawals free a room but lose the discount, and the refunds are what's left" {
   settlement = settle(at_a_group_rate([:withdrew, :withdrew, replaced_by("Gia")]))
   expect settlement.moves.size == 1 and settlement.rooms.count(room => room.is_released) == 1
-  expect settlement.ledger.accounts.map(account => account.refund) == [80, 80, 0, 0, 0, 0, 0]
+  expect each_refund(settlement.ledger) == [80, 80, 0, 0, 0, 0, 0]
   expect settlement.ledger is Ledger { vendor_costs: 440, surcharge: 0, leftover: 0, .. }
 }
 
@@ -201,8 +202,7 @@ test "any sound trip is settled, for the right bill and no more than if nothing 
   set_time_limit(120s)
   trip = random_trip(seed)
   settlement = settle(trip, effort)
-  released =
-    (settlement.rooms + settlement.vans).filter(place => place.is_released).map(place => place.name)
+  released = released_in(settlement)
   cost = settlement.ledger.vendor_costs
   expect cost == plain_bill(trip, released)
   expect cost < plain_bill(trip, []) or (cost == plain_bill(trip, []) and settlement.moves == [])
@@ -237,7 +237,7 @@ test "in any sound trip, each guest has their own account, and is where the move
 }
 
 // Expects the trip to keep all its rooms, with nothing to refund or to make up.
-fn settle_evenly(trip: Trip, moves: Int, vendor_costs: Money) -> Settlement {
+fn settle_in_all_rooms(trip: Trip, moves: Int, vendor_costs: Money) -> Settlement {
   settlement = settle(trip)
   expect settlement.moves.size == moves and settlement.ledger.vendor_costs == vendor_costs
   expect settlement.rooms.all(room => not room.is_released)
@@ -258,13 +258,13 @@ test "two men take spare beds so that Sue can have their room, in whatever order
     trip.guests.reverse()
   }
 
-  settlement = settle_evenly(trip, moves: 3, vendor_costs: 2600)
+  settlement = settle_in_all_rooms(trip, moves: 3, vendor_costs: 2600)
   if (left_oak, left_elm) == (2, 2) { expect settlement.room_of("Sue").name == "Nook" }
 }
 
 test "a family moves as one so that Sue can have their room" {
   trip = Trip { ..men_and_sue(3, 3), families: [["Nook 1", "Nook 2"]] }
-  settlement = settle_evenly(trip, moves: 3, vendor_costs: 2600)
+  settlement = settle_in_all_rooms(trip, moves: 3, vendor_costs: 2600)
   expect settlement.room_of("Sue").name == "Nook"
   expect settlement.room_of("Nook 1").people.has("Nook 2")
   expect settlement.room_of("Nook 1").name is "Oak" | "Elm"
@@ -288,7 +288,7 @@ test "men who outgrow their room trade it for a larger one" {
     Lodge { name: "Yew", beds: 4, label: "women" },
     Lodge { name: "Ash", beds: 8, label: "women", withdrew: 2 },
   ])
-  room = settle_evenly(trip, moves: 7, vendor_costs: 3400).room_of("Tom")
+  room = settle_in_all_rooms(trip, moves: 7, vendor_costs: 3400).room_of("Tom")
   expect room.people == ["Nook 1", "Nook 2", "Tom"] and room.name is "Fir" | "Yew"
 }
 
@@ -302,7 +302,7 @@ test "two substitutes are placed among four labels" {
     Lodge { name: "F", beds: 4, label: "girls", substitute: ("Tim", "boys") },
     Lodge { name: "G", beds: 8, label: "boys", withdrew: 5 },
   ])
-  expect settle_evenly(trip, moves: 5, vendor_costs: 4600).room_of("Sue")
+  expect settle_in_all_rooms(trip, moves: 5, vendor_costs: 4600).room_of("Sue")
     == Placement { name: "A", is_released: false, people: ["Sue"] }
 }
 
@@ -319,10 +319,6 @@ fn settle_either_way(trip: Trip, vendor_costs: Money, refund: Money) -> Settleme
   settlement
 }
 
-fn Settlement.released(self) -> List<Text> {
-  @rooms.filter(room => room.is_released).map(room => room.name)
-}
-
 test "the men and the women trade rooms so that one is released, unless a discount is worth as much" {
   (off_once, is_released): (Amount, Bool) = each((0, true), (150, true), (200, false))
   var trip = five_rooms()
@@ -332,10 +328,10 @@ test "the men and the women trade rooms so that one is released, unless a discou
 
   settlement = settle_either_way(trip, vendor_costs: 2100, refund: 100)
   if is_released {
-    expect settlement.released() == ["A"] and settlement.moves.size == 13
+    expect released_in(settlement) == ["A"] and settlement.moves.size == 13
     expect settlement.room_of("A 1").name is "B" | "E"
   } else {
-    expect settlement.released() == [] and settlement.moves == []
+    expect released_in(settlement) == [] and settlement.moves == []
   }
 }
 
@@ -343,13 +339,13 @@ test "nobody trades rooms to release one whose deadline has passed" {
   var trip = five_rooms()
   trip.rooms[0].deadlines[0].by = march(7)
   settlement = settle_either_way(trip, vendor_costs: 2300, refund: 0)
-  expect settlement.released() == [] and settlement.moves == []
+  expect released_in(settlement) == [] and settlement.moves == []
 }
 
 test "the women take one room of three, so that the other can be released" {
   settlement = settle_either_way(eight_rooms(), vendor_costs: 2300, refund: 100)
   expect settlement.moves.size == 9
-  expect (settlement.released() + [settlement.room_of("E 1").name]).sorted() == ["G", "H"]
+  expect (released_in(settlement) + [settlement.room_of("E 1").name]).sorted() == ["G", "H"]
 }
 
 test "the men take a larger room so that one is released, unless that would split a family" {
@@ -363,10 +359,10 @@ test "the men take a larger room so that one is released, unless that would spli
   if each(false, true) {
     trip.families = ["B", "C"].map(room => List.filled_by(7, at => "{room} {at + 1}"))
     settlement = settle_either_way(trip, vendor_costs: 2800, refund: 0)
-    expect settlement.released() == [] and settlement.moves == []
+    expect released_in(settlement) == [] and settlement.moves == []
   } else {
     settlement = settle_either_way(trip, vendor_costs: 2600, refund: 66.66)
-    expect settlement.released() == ["D"] and settlement.moves.size == 17
+    expect released_in(settlement) == ["D"] and settlement.moves.size == 17
     expect settlement.room_of("A 2").name is "B" | "C" and settlement.ledger.leftover == 0.02
   }
 }

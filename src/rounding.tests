@@ -1,6 +1,7 @@
 // Settles trips whose surcharge is rounded up, so that it can be collected in cash.
 import ./ledger { Ledger }
 import ./report
+import ./results { each_due, each_refund, each_share }
 import ./retreat
 import ./rounds
 import ./samples { march, replaced_by, rooms_of_two, trip_with }
@@ -24,16 +25,12 @@ fn after_b_withdraws(take trip: Trip) -> Trip {
   trip
 }
 
-fn Ledger.each_share(self) -> List<Money> { @accounts.map(account => account.share) }
-fn Ledger.each_refund(self) -> List<Money> { @accounts.map(account => account.refund) }
-fn Ledger.each_due(self) -> List<Money> { @accounts.map(account => account.due) }
-
 test "the surcharge is rounded up to the step, and what that brings in is left over" {
   (step, surcharge, leftover): (Step, Money, Money) =
     each((5, 5, 11), (1, 4, 5), (0.25, 3.25, 0.50), (0.01, 3.17, 0.02))
   ledger = retreat.settle(with_a_speaker(step: step)).ledger
   expect ledger.surcharge == surcharge and ledger.leftover == leftover
-  expect ledger.each_due() == List.filled(6, surcharge)
+  expect each_due(ledger) == List.filled(6, surcharge)
 }
 
 test "without a step, the surcharge is in whole cents" {
@@ -58,7 +55,7 @@ test "a multiple of the step stays as it is, so no surcharge is still none" {
 test "the price isn't rounded" {
   ledger = retreat.settle(with_a_speaker(price: 99.50)).ledger
   expect ledger is Ledger { surcharge: 5, leftover: 8, .. }
-  expect ledger.each_share() == List.filled(6, Money(104.50))
+  expect each_share(ledger) == List.filled(6, Money(104.50))
 }
 
 test "what rounding brings in doesn't go to those who withdrew" {
@@ -67,7 +64,7 @@ test "what rounding brings in doesn't go to those who withdrew" {
   expect settlement.rooms.map(room => room.is_released) == [false, true, false]
   ledger = settlement.ledger
   expect ledger.vendor_costs == 519 and ledger.surcharge == surcharge
-  expect ledger.leftover == leftover and ledger.each_refund() == [0, 0, 50, 50, 0, 0]
+  expect ledger.leftover == leftover and each_refund(ledger) == [0, 0, 50, 50, 0, 0]
 }
 
 test "what someone owes isn't rounded, and a substitute is charged like anyone else" {
@@ -76,9 +73,9 @@ test "what someone owes isn't rounded, and a substitute is charged like anyone e
   trip.guests[1].paid = 110
   trip.guests[5].status = replaced_by("Sue")
   ledger = retreat.settle(trip).ledger
-  expect ledger.surcharge == 5 and ledger.each_share() == [105, 105, 105, 105, 105, 100, 5]
-  expect ledger.each_due() == [1, 0, 5, 5, 5, 0, 5]
-  expect ledger.each_refund() == [0, 5, 0, 0, 0, 0, 0]
+  expect ledger.surcharge == 5 and each_share(ledger) == [105, 105, 105, 105, 105, 100, 5]
+  expect each_due(ledger) == [1, 0, 5, 5, 5, 0, 5]
+  expect each_refund(ledger) == [0, 5, 0, 0, 0, 0, 0]
 }
 
 test "the next trip keeps the step, and a surcharge that was collected isn't asked for again" {
@@ -87,7 +84,7 @@ test "the next trip keeps the step, and a surcharge that was collected isn't ask
   for edit entered in next.guests { entered.paid = 105 }
   ledger = retreat.settle(after_b_withdraws(next)).ledger
   expect ledger is Ledger { surcharge: 5, due: 0, leftover: 1, .. }
-  expect ledger.each_refund() == [0, 0, 55, 55, 0, 0]
+  expect each_refund(ledger) == [0, 0, 55, 55, 0, 0]
 }
 
 test "with nobody to surcharge, the fund and the deficit aren't rounded" {
@@ -115,5 +112,5 @@ test "rounding stops at the ceiling, and doesn't fall on the fund" {
 test "the largest step takes the surcharge to the ceiling, wherever that is" {
   ceiling: Amount = each(100, 100.01, 130, 1_000_000_000)
   ledger = retreat.settle(Trip { ..with_a_speaker(step: 1_000_000_000), ceiling }).ledger
-  expect ledger.each_share() == List.filled(6, Money(ceiling))
+  expect each_share(ledger) == List.filled(6, Money(ceiling))
 }

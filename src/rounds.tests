@@ -5,6 +5,7 @@ import ./drawn { drawn_retreat, untidy_retreat, with_an_extra, with_large_discou
 import ./ledger { Ledger }
 import ./mistakes { Mistake }
 import ./regroup { Move, NoPlace }
+import ./results { each_refund, each_share, released_in }
 import ./samples { booking, guest, march, replaced_by, rooms_of_two }
 import ./trip { Amount, Counted, Deadline, Discount, Extra, Step }
 
@@ -24,18 +25,12 @@ fn Trip.withdrew_earlier(edit self, names: Str, day: Int, refunded: Amount = 0) 
 }
 
 // Expects the lowest bill, with nothing for anyone to make up.
-fn settle_evenly(trip: Trip, moves: Int, vendor_costs: Money) -> Settlement {
+fn settle_with_none_due(trip: Trip, moves: Int, vendor_costs: Money) -> Settlement {
   settlement = retreat.settle(trip)
   expect settlement.bill_is_lowest and settlement.moves.size == moves
   expect settlement.ledger.vendor_costs == vendor_costs
   expect settlement.ledger is Ledger { surcharge: 0, due: 0, subsidy: 0, deficit: 0, .. }
   settlement
-}
-
-fn Settlement.each_refund(self) -> List<Money> { @ledger.accounts.map(account => account.refund) }
-
-fn Settlement.released(self) -> List<Text> {
-  @rooms.filter(room => room.is_released).map(room => room.name)
 }
 
 test "a later saving adds to an earlier refund, unless it's too late to save anything" {
@@ -50,12 +45,12 @@ test "a later saving adds to an earlier refund, unless it's too late to save any
   ]
   trip.withdrew_earlier("B1", day: 1, refunded: 40)
   trip.withdraw("C1")
-  settlement = settle_evenly(trip, moves: 1, vendor_costs: 700)
-  expect settlement.released() == ["B"] or settlement.released() == ["C"]
-  expect settlement.each_refund() == [0, 0, 30, 0, 70, 0]
+  settlement = settle_with_none_due(trip, moves: 1, vendor_costs: 700)
+  expect released_in(settlement) == ["B"] or released_in(settlement) == ["C"]
+  expect each_refund(settlement.ledger) == [0, 0, 30, 0, 70, 0]
 
   trip.settled_on = march(20)
-  expect settle_evenly(trip, moves: 0, vendor_costs: 800).ledger.refunds == 0
+  expect settle_with_none_due(trip, moves: 0, vendor_costs: 800).ledger.refunds == 0
 }
 
 // B1 and B2 withdrew on the 8th, when B was released, and each has had the price back.
@@ -67,7 +62,7 @@ fn without_b(day: Int, price: Amount = 100) -> Trip {
 }
 
 test "a released room keeps the refund of its day, and nothing is refunded twice" {
-  settlement = settle_evenly(without_b(day: 20), moves: 0, vendor_costs: 400)
+  settlement = settle_with_none_due(without_b(day: 20), moves: 0, vendor_costs: 400)
   expect settlement.ledger.refunded == 200 and settlement.ledger.refunds == 0
   expect settlement.rooms.map(room => (room.is_released, room.was_released))
     == [(false, false), (true, true), (false, false)]
@@ -76,13 +71,13 @@ test "a released room keeps the refund of its day, and nothing is refunded twice
 test "those who withdraw later get what's saved later, and earlier refunds stand" {
   var trip = without_b(day: 15)
   trip.withdraw("C1 C2")
-  settlement = settle_evenly(trip, moves: 0, vendor_costs: 300)
-  expect settlement.released() == ["B", "C"] and not settlement.rooms[2].was_released
-  expect settlement.each_refund() == [0, 0, 0, 0, 50, 50]
-  expect settlement.ledger.accounts.map(account => account.share) == [100, 100, 0, 0, 50, 50]
+  settlement = settle_with_none_due(trip, moves: 0, vendor_costs: 300)
+  expect released_in(settlement) == ["B", "C"] and not settlement.rooms[2].was_released
+  expect each_refund(settlement.ledger) == [0, 0, 0, 0, 50, 50]
+  expect each_share(settlement.ledger) == [100, 100, 0, 0, 50, 50]
 
   trip.settled_on = march(20)
-  expect settle_evenly(trip, moves: 0, vendor_costs: 400).ledger.refunds == 0
+  expect settle_with_none_due(trip, moves: 0, vendor_costs: 400).ledger.refunds == 0
 }
 
 test "a discount that's lost later falls on those who attend, and not on earlier refunds" {
@@ -114,9 +109,9 @@ test "someone who's still entered in a released room is moved" {
   var trip = rooms_of_two(day: 15)
   trip.rooms[1].released_on = march(8)
   trip.withdrew_earlier("B1 C1", day: 8)
-  settlement = settle_evenly(trip, moves: 1, vendor_costs: 400)
+  settlement = settle_with_none_due(trip, moves: 1, vendor_costs: 400)
   expect settlement.moves == [Move { person: "B2", kind: :room, from: "B", to: "C" }]
-  expect settlement.each_refund() == [0, 0, 100, 0, 100, 0]
+  expect each_refund(settlement.ledger) == [0, 0, 100, 0, 100, 0]
 
   for edit room in trip.rooms { room.released_on = march(8) }
   expect retreat.settle(trip) fails NoPlace { kind: :room, people: ["A1", "A2", "B2", "C2"] }
@@ -128,7 +123,7 @@ test "the part of the price that an earlier guest never paid counts as what they
   trip.guest("B2").paid = paid
   trip.guest("B2").refunded = paid
   trip.withdraw("C1")
-  expect settle_evenly(trip, moves: 0, vendor_costs: 400).ledger.refunds == 0
+  expect settle_with_none_due(trip, moves: 0, vendor_costs: 400).ledger.refunds == 0
 }
 
 fn called_off() -> Trip {
@@ -150,7 +145,8 @@ test "once nobody attends, the speaker is canceled as of the latest withdrawal" 
   (day, vendor_costs, refund): (Int, Money, Money) = each((8, 0, 110), (12, 60, 100))
   var trip = called_off()
   trip.withdrew_earlier("C2", day)
-  expect settle_evenly(trip, moves: 0, vendor_costs).each_refund() == List.filled(6, refund)
+  settlement = settle_with_none_due(trip, moves: 0, vendor_costs)
+  expect each_refund(settlement.ledger) == List.filled(6, refund)
 }
 
 test "a date after the settlement, or more refunded than was paid, is refused" {
@@ -175,8 +171,9 @@ test "a released room earns no discount, but what it still costs can have one ta
 test "the next trip has this round's releases, withdrawals and refunds" {
   var trip = rooms_of_two(day: 8)
   trip.withdraw("B1 B2")
-  settlement = settle_evenly(trip, moves: 0, vendor_costs: 400)
-  expect settlement.released() == ["B"] and settlement.each_refund() == [0, 0, 100, 100, 0, 0]
+  settlement = settle_with_none_due(trip, moves: 0, vendor_costs: 400)
+  expect released_in(settlement) == ["B"]
+    and each_refund(settlement.ledger) == [0, 0, 100, 100, 0, 0]
   expect next_trip(trip) == without_b(day: 8)
 }
 
@@ -241,12 +238,12 @@ fn drawn_first_round(edit rng: random.Rng, seed: u64) -> Trip {
   trip
 }
 
-fn Settlement.shares(self) -> List<Money> { @ledger.accounts.map(account => account.share) }
-
 fn expect_nothing_more_to_do(take next: Trip, settlement: Settlement, day: Int) {
   next.settled_on = march(day)
   again = retreat.settle(next, effort)
-  expect again.moves == [] and again.ledger.refunds == 0 and again.shares() == settlement.shares()
+  expect again.moves == []
+    and again.ledger.refunds == 0
+    and each_share(again.ledger) == each_share(settlement.ledger)
   expect again.ledger == Ledger {
     ..settlement.ledger,
     accounts: again.ledger.accounts,
@@ -265,7 +262,7 @@ fn expect_only_rounding(trip: Trip, rounded: Settlement) {
   expect rounded.ledger.subsidy == exact.ledger.subsidy
   expect rounded.ledger.deficit == exact.ledger.deficit
   expect rounded.ledger.leftover - exact.ledger.leftover
-    == rounded.shares().sum() - exact.shares().sum()
+    == each_share(rounded.ledger).sum() - each_share(exact.ledger).sum()
   for at, account in rounded.ledger.accounts {
     unrounded = exact.ledger.accounts[at]
     expect 0 <= account.share - unrounded.share < trip.round_surcharge_to

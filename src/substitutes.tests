@@ -3,6 +3,7 @@ import random
 import ./drawn { plain_retreat, with_an_extra }
 import ./ledger { Ledger, Role }
 import ./mistakes { Mistake }
+import ./results { each_refund }
 import ./retreat { Settlement, settle }
 import ./rounds
 import ./samples { guest, march, replaced_by, rooms_of_two }
@@ -27,9 +28,7 @@ fn after_c1_and_s_withdraw(day: Int, paid_by_s: Amount, refunded: Amount = 0) ->
 }
 
 // The refunds of C1, C2 and S.
-fn refunds_in_c(ledger: Ledger) -> List<Money> {
-  ledger.accounts[4..].map(account => account.refund)
-}
+fn refunds_in_c(ledger: Ledger) -> List<Money> { copy each_refund(ledger)[4..] }
 
 test "a substitute who withdraws gives up the bed, keeps their account and is refunded" {
   (day, vendor_costs, refund): (Int, Money, Money) = each((9, 400, 100), (15, 500, 50))
