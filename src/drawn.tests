@@ -1,4 +1,4 @@
-// Draws retreats at random, to compare with `model`.
+// Draws retreats at random. The same seed gives the same trip.
 import random
 import ./samples { book_family, booking, guest, march, replaced_by, rooms_of, trip_with }
 import ./trip {
@@ -197,6 +197,137 @@ pub fn tiny_retreat(seed: u64) -> Trip {
   send_substitutes(edit rng, edit trip)
   break_rules(edit rng, edit trip)
   vary_terms(edit rng, edit trip)
+  trip
+}
+
+// A trip of up to 20 rooms, 20 vans and 120 guests in which everyone can be placed, since it's
+// drawn from an arrangement that keeps the rules. That has few places to spare, or none. Then some
+// or all of the guests are booked somewhere else.
+pub fn placeable_trip(seed: u64) -> Trip {
+  var rng = random.new(seed), trip = trip_with([], []), parties = List<List<Guest>>()
+  (label_count, largest_family) = (1 + rng.below(8), 1 + rng.below(6))
+  (largest_room, spare_odds) = (2 + rng.below(13), 1 + rng.below(12))
+  for at in 0..rng.between(3, 20) {
+    var people = min(1 + rng.below(largest_room), 120 - parties.sum(party => party.size))
+    if people == 0 { break }
+    room = booking("Room {at}", u32(people + if rng.below(spare_odds) == 0 { 1 } else { 0 }))
+    trip.rooms.push(room)
+    is_mixed_family = people <= largest_family and rng.below(4) == 0
+    var label = rng.below(label_count)
+    while people > 0 {
+      size = if is_mixed_family { people } else { 1 + rng.below(min(people, largest_family)) }
+      var members = List<Guest>()
+      for _ in 0..size {
+        members.push(guest("Guest {at}.{people}", room.name, shares_with: "{label}"))
+        people -= 1
+        if is_mixed_family { label += 1 }
+      }
+
+      parties.push(members)
+    }
+  }
+
+  rng.shuffle(edit parties)
+  for edit members in parties {
+    if trip.vans.is_empty() or (trip.vans.size < 20 and rng.below(parties.size) < 20) {
+      trip.vans.push(booking("Van {trip.vans.size}", u32(members.size)))
+    } else {
+      trip.vans[trip.vans.size - 1].capacity += u32(members.size)
+    }
+
+    for edit member in members { member.van = trip.vans[trip.vans.size - 1].name }
+  }
+
+  for _ in 0..rng.below(3) * rng.below(20) {
+    var apart = List<Guest>()
+    for _ in 0..2 + rng.below(3) * rng.below(6) {
+      other = parties[rng.below(parties.size)][0]
+      if apart.all(one => one.room != other.room and one.van != other.van) { apart.push(other) }
+    }
+
+    trip.keep_apart.push(apart.map(person => person.name))
+  }
+
+  rng.shuffle(edit parties)
+  rebooking_odds = 1 + rng.below(3) * rng.below(10)
+  for members in parties {
+    (room, van) = (trip.rooms[rng.below(trip.rooms.size)], trip.vans[rng.below(trip.vans.size)])
+    is_rebooked = rng.below(rebooking_odds) == 0
+    trip.families.push(members.map(member => member.name))
+    for member in members {
+      trip.guests.push(
+        if is_rebooked { Guest { ..member, room: room.name, van: van.name } } else { member }
+      )
+    }
+  }
+
+  trip
+}
+
+fn amount_below(edit rng: random.Rng, dollars: Int) -> Amount {
+  Money.units(rng.below(dollars * 100))
+}
+
+fn random_booking(edit rng: random.Rng, name: Str, capacity: u32) -> Booking {
+  var deadlines = List<Deadline>()
+  for _ in 0..rng.below(3) {
+    deadlines.push(Deadline { by: march(1 + rng.below(20)), refund: amount_below(edit rng, 200) })
+  }
+
+  Booking { name, capacity, cost: 300 + amount_below(edit rng, 100), deadlines }
+}
+
+// A trip whose bookings keep the rules, so it can always be settled.
+pub fn random_trip(seed: u64) -> Trip {
+  var rng = random.new(seed), trip = trip_with([], [])
+  trip.settled_on = march(1 + rng.below(20))
+  trip.price = amount_below(edit rng, 400)
+  trip.ceiling = trip.price + amount_below(edit rng, 50)
+  trip.hardship_fund = amount_below(edit rng, 300)
+  for at in 0..1 + rng.below(9) {
+    capacity = u32(1 + rng.below(6))
+    trip.rooms.push(random_booking(edit rng, "Room {at}", capacity))
+    trip.vans.push(random_booking(edit rng, "Van {at}", 7))
+    is_family = rng.below(3) == 0
+    var label = rng.below(2), names = List<Text>()
+    for bed in 0..rng.below(capacity + 1) {
+      if is_family { label = rng.below(2) }
+      name = "Guest {at}.{bed}"
+      status: Status = match rng.below(8) {
+        0 | 1 => :withdrew
+        2 => replaced_by("{name}'s friend", "{label}", amount_below(edit rng, 200))
+        else => :attending
+      }
+
+      paid = if rng.below(4) == 0 { amount_below(edit rng, 500) } else { trip.price }
+      van: Text? = if rng.below(4) == 0 { none } else { "Van {at}" }
+      trip.guests.push(Guest { ..guest(name, "Room {at}", status, "{label}", paid), van })
+      names.push(name)
+      if status is :replaced_by(substitute) { names.push(substitute.name) }
+    }
+
+    if is_family { trip.families.push(names) }
+  }
+
+  for _ in 0..3 {
+    first = rng.choice(trip.guests) else break
+    second = rng.choice(trip.guests) else break
+    if first.room != second.room { trip.keep_apart.push([first.name, second.name]) }
+  }
+
+  deadlines: List<Deadline> = [Deadline { by: march(10), refund: 20 }]
+  trip.extras.push(Extra { name: "Meals", per: :guest, cost: 30, deadlines })
+  for counts in Counted.all {
+    minimum = u32(rng.below(10))
+    trip.discounts.push(Discount {
+      name: counts.name,
+      counts,
+      minimum,
+      off_each: amount_below(edit rng, 10),
+      off_once: amount_below(edit rng, 60),
+    })
+  }
+
   trip
 }
 

@@ -1,10 +1,10 @@
 import random
 import ./allotment { Allotment, Purpose }
 import ./cheapest { Priced }
-import ./drawn { drawn_retreat, feuding_camp, untidy_retreat }
+import ./drawn { drawn_retreat, feuding_camp, placeable_trip, untidy_retreat }
 import ./model
 import ./retreat { default_effort }
-import ./samples { booking, guest, march, placeable_trip, replaced_by, trip_with, twenty_rooms }
+import ./samples { booking, guest, march, replaced_by, trip_with, twenty_rooms }
 import ./trip { Booking, Discount, Guest, Money }
 
 const effort = 1_000_000

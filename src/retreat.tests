@@ -1,11 +1,11 @@
-import random
 import time
+import ./drawn { random_trip }
 import ./results { each_refund, released_in }
 import ./samples {
   Lodge, book_family, booking, eight_labels, eight_rooms, feuding_families, five_rooms, full_house,
   guest, house_of, march, men_and_sue, twenty_rooms, replaced_by, rooms_of, trip_with,
 }
-import ./trip { Amount, Booking, Counted, Deadline, Discount, Extra, Guest, Money, Status }
+import ./trip { Amount, Booking, Deadline, Discount, Extra, Money, Status }
 
 const effort = 300_000
 
@@ -101,73 +101,6 @@ test "the largest amounts and capacities are settled, until the last day that th
   expect settlement.bill_is_lowest and settlement.ledger.vendor_costs == 117_000_000_000
   expect settlement.ledger.refunds == 9_000_000_000
   expect settlement.ledger.subsidy == most and settlement.ledger.deficit == 11_000_000_000
-}
-
-fn amount_below(edit rng: random.Rng, dollars: Int) -> Amount {
-  Money.units(rng.below(dollars * 100))
-}
-
-fn random_booking(edit rng: random.Rng, name: Str, capacity: u32) -> Booking {
-  var deadlines = List<Deadline>()
-  for _ in 0..rng.below(3) {
-    deadlines.push(Deadline { by: march(1 + rng.below(20)), refund: amount_below(edit rng, 200) })
-  }
-
-  Booking { name, capacity, cost: 300 + amount_below(edit rng, 100), deadlines }
-}
-
-// A trip whose bookings keep the rules, so it can always be settled.
-fn random_trip(seed: u64) -> Trip {
-  var rng = random.new(seed), trip = trip_with([], [])
-  trip.settled_on = march(1 + rng.below(20))
-  trip.price = amount_below(edit rng, 400)
-  trip.ceiling = trip.price + amount_below(edit rng, 50)
-  trip.hardship_fund = amount_below(edit rng, 300)
-  for at in 0..1 + rng.below(9) {
-    capacity = u32(1 + rng.below(6))
-    trip.rooms.push(random_booking(edit rng, "Room {at}", capacity))
-    trip.vans.push(random_booking(edit rng, "Van {at}", 7))
-    is_family = rng.below(3) == 0
-    var label = rng.below(2), names = List<Text>()
-    for bed in 0..rng.below(capacity + 1) {
-      if is_family { label = rng.below(2) }
-      name = "Guest {at}.{bed}"
-      status: Status = match rng.below(8) {
-        0 | 1 => :withdrew
-        2 => replaced_by("{name}'s friend", "{label}", amount_below(edit rng, 200))
-        else => :attending
-      }
-
-      paid = if rng.below(4) == 0 { amount_below(edit rng, 500) } else { trip.price }
-      van: Text? = if rng.below(4) == 0 { none } else { "Van {at}" }
-      trip.guests.push(Guest { ..guest(name, "Room {at}", status, "{label}", paid), van })
-      names.push(name)
-      if status is :replaced_by(substitute) { names.push(substitute.name) }
-    }
-
-    if is_family { trip.families.push(names) }
-  }
-
-  for _ in 0..3 {
-    first = rng.choice(trip.guests) else break
-    second = rng.choice(trip.guests) else break
-    if first.room != second.room { trip.keep_apart.push([first.name, second.name]) }
-  }
-
-  deadlines: List<Deadline> = [Deadline { by: march(10), refund: 20 }]
-  trip.extras.push(Extra { name: "Meals", per: :guest, cost: 30, deadlines })
-  for counts in Counted.all {
-    minimum = u32(rng.below(10))
-    trip.discounts.push(Discount {
-      name: counts.name,
-      counts,
-      minimum,
-      off_each: amount_below(edit rng, 10),
-      off_once: amount_below(edit rng, 60),
-    })
-  }
-
-  trip
 }
 
 // Works out the vendors' bill from the trip alone, given which bookings are released.

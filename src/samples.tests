@@ -1,5 +1,4 @@
 // Short ways to write a trip in a test.
-import random
 import time
 import ./trip { Amount, Attendance, Booking, Deadline, Guest, Money, Status, Substitute, Trip }
 
@@ -192,70 +191,6 @@ pub fn feuding_families(beds: [Int], sizes: [Int], pairs: Str) -> Trip {
   for pair in pairs.words() {
     positions = pair.split('-').map(word => word.to_int() else panic("it's a number"))
     trip.keep_apart.push(positions.map(at => trip.families[at][0]))
-  }
-
-  trip
-}
-
-// A trip of up to 20 rooms, 20 vans and 120 guests in which everyone can be placed, since it's
-// drawn from an arrangement that keeps the rules. That has few places to spare, or none. Then some
-// or all of the guests are booked somewhere else.
-pub fn placeable_trip(seed: u64) -> Trip {
-  var rng = random.new(seed), trip = trip_with([], []), parties = List<List<Guest>>()
-  (label_count, largest_family) = (1 + rng.below(8), 1 + rng.below(6))
-  (largest_room, spare_odds) = (2 + rng.below(13), 1 + rng.below(12))
-  for at in 0..rng.between(3, 20) {
-    var people = min(1 + rng.below(largest_room), 120 - parties.sum(party => party.size))
-    if people == 0 { break }
-    room = booking("Room {at}", u32(people + if rng.below(spare_odds) == 0 { 1 } else { 0 }))
-    trip.rooms.push(room)
-    is_mixed_family = people <= largest_family and rng.below(4) == 0
-    var label = rng.below(label_count)
-    while people > 0 {
-      size = if is_mixed_family { people } else { 1 + rng.below(min(people, largest_family)) }
-      var members = List<Guest>()
-      for _ in 0..size {
-        members.push(guest("Guest {at}.{people}", room.name, shares_with: "{label}"))
-        people -= 1
-        if is_mixed_family { label += 1 }
-      }
-
-      parties.push(members)
-    }
-  }
-
-  rng.shuffle(edit parties)
-  for edit members in parties {
-    if trip.vans.is_empty() or (trip.vans.size < 20 and rng.below(parties.size) < 20) {
-      trip.vans.push(booking("Van {trip.vans.size}", u32(members.size)))
-    } else {
-      trip.vans[trip.vans.size - 1].capacity += u32(members.size)
-    }
-
-    for edit member in members { member.van = trip.vans[trip.vans.size - 1].name }
-  }
-
-  for _ in 0..rng.below(3) * rng.below(20) {
-    var apart = List<Guest>()
-    for _ in 0..2 + rng.below(3) * rng.below(6) {
-      other = parties[rng.below(parties.size)][0]
-      if apart.all(one => one.room != other.room and one.van != other.van) { apart.push(other) }
-    }
-
-    trip.keep_apart.push(apart.map(person => person.name))
-  }
-
-  rng.shuffle(edit parties)
-  rebooking_odds = 1 + rng.below(3) * rng.below(10)
-  for members in parties {
-    (room, van) = (trip.rooms[rng.below(trip.rooms.size)], trip.vans[rng.below(trip.vans.size)])
-    is_rebooked = rng.below(rebooking_odds) == 0
-    trip.families.push(members.map(member => member.name))
-    for member in members {
-      trip.guests.push(
-        if is_rebooked { Guest { ..member, room: room.name, van: van.name } } else { member }
-      )
-    }
   }
 
   trip
