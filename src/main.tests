@@ -3,7 +3,10 @@ import server/scenarios { CommandResult, run_command, start_command }
 import ./drawn { drawn_retreat }
 import ./ledger { Ledger }
 import ./retreat { Settlement }
-import ./samples { eight_labels, eight_rooms, five_rooms, march, men_and_sue, twenty_rooms }
+import ./samples {
+  eight_labels, eight_rooms, five_rooms, march, men_and_sue, replaced_by, rooms_of_two,
+  twenty_rooms,
+}
 import ./trip { Money, Trip }
 
 const example: Str = embed "../examples/retreat.json"
@@ -79,6 +82,40 @@ test "a trip that can't be settled exits with 1, and says why" with scenarios {
     crowded = run_command("", input: example.replace(`"capacity": 8`, `"capacity": 1`))
     expect crowded.exit_code == 1 and crowded.stdout == ""
     expect crowded.stderr.starts_with("settle: found no van for ")
+  })
+}
+
+fn expect_refusal(entered: Trip, message: Str) {
+  expect run_command("", input: json.encode(entered))
+    == CommandResult { exit_code: 1, stdout: "", stderr: "settle: {message}\n" }
+}
+
+test "names that contradict each other are refused in one line, which says whose" with scenarios {
+  with_tool(() => {
+    var entered = rooms_of_two()
+    entered.guests[5].status = replaced_by("A1")
+    expect_refusal(entered, "two people are named A1")
+
+    entered = Trip { ..rooms_of_two(), families: [["A1", "A2"], ["A2", "B1"]] }
+    expect_refusal(entered, "A2 is in two families")
+
+    entered = Trip { ..rooms_of_two(), families: [["A1", "A2"]], keep_apart: [["A1", "A2"]] }
+    expect_refusal(entered, "A1 and A2 are marked both to stay together and to be kept apart")
+
+    entered = Trip { ..rooms_of_two(), keep_apart: [["A1", "Z"]] }
+    expect_refusal(entered, "Z is in a family or kept apart, but isn't on the trip")
+  })
+}
+
+test "a refund that's a cent too large is refused in one line, which says whose" with scenarios {
+  with_tool(() => {
+    var entered = rooms_of_two()
+    entered.rooms[0].deadlines[0].refund = 200.01
+    expect_refusal(entered, "a deadline for A refunds more than it costs")
+
+    entered = rooms_of_two()
+    entered.guests[0].refunded = 100.01
+    expect_refusal(entered, "A1 has been refunded more than they paid")
   })
 }
 

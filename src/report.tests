@@ -1,5 +1,6 @@
+import ./results { each_refund }
 import ./retreat { settle }
-import ./samples { booking, guest, march, replaced_by, trip_with }
+import ./samples { booking, guest, march, replaced_by, rooms_of_two, trip_with, withdraw }
 import ./trip { Booking, Discount, Trip }
 
 test "the report has each part of the settlement, and calls out a deficit" {
@@ -66,6 +67,20 @@ test "what was already refunded is in the accounts and in the balance" {
       Total          200.00  Total             200.00
 
     """)
+}
+
+test "a discount is lost if it has no costs left to come off, but not if it never applied" {
+  var trip = rooms_of_two()
+  trip.discounts = [
+    Discount { name: "Voucher", counts: :guests, minimum: 0, off_once: 50 },
+    Discount { name: "Group", counts: :guests, minimum: 7, off_once: 30 },
+  ]
+  withdraw(edit trip, "A1 A2 B1 B2 C1 C2")
+  settlement = settle(trip)
+  expect each_refund(settlement.ledger) == [100, 100, 100, 100, 100, 100]
+  lines = as_text(trip, settlement).lines()
+  expect lines.has("  Voucher  discount     -50.00  0.00  lost")
+  expect lines.has("  Group    discount       0.00  0.00")
 }
 
 test "an empty room that's kept says why" {

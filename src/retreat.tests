@@ -1,9 +1,10 @@
 import time
 import ./drawn { random_trip }
-import ./results { each_refund, released_in }
+import ./results { each_due, each_refund, released_in }
 import ./samples {
   Lodge, book_family, booking, eight_labels, eight_rooms, feuding_families, five_rooms, full_house,
-  guest, house_of, march, men_and_sue, twenty_rooms, replaced_by, rooms_of, trip_with,
+  guest, house_of, march, men_and_sue, twenty_rooms, replaced_by, rooms_of, rooms_of_two, trip_with,
+  withdraw,
 }
 import ./trip { Amount, Booking, Deadline, Discount, Extra, Money, Status }
 
@@ -68,6 +69,39 @@ test "a discount on rooms isn't refused for being above the costs that are left"
   var trip = at_a_group_rate([:withdrew; 6])
   trip.discounts = [Discount { name: "Block", counts: :rooms, minimum: 1, off_once: 220.01 }]
   expect settle(trip).ledger is Ledger { vendor_costs: 0, refunds: 600, leftover: 0, .. }
+}
+
+test "two guests only share a room if their labels are the same to the letter" {
+  (label, moves, vendor_costs, refund): (Str, Int, Money, Money) =
+    each(("women", 1, 400, 100), ("Women", 0, 600, 0))
+  var trip = rooms_of_two()
+  trip.guests[3] = guest("B2", "B", shares_with: label)
+  withdraw(edit trip, "B1 C1")
+  settlement = settle(trip)
+  expect settlement.moves.size == moves and settlement.ledger.vendor_costs == vendor_costs
+  expect each_refund(settlement.ledger) == [0, 0, refund, 0, refund, 0]
+  expect settlement.ledger.surcharge == 0
+}
+
+test "what's left of a family with different labels may share with others" {
+  var trip = Trip { ..rooms_of_two(), families: [["B1", "B2"]] }
+  trip.guests[2] = guest("B1", "B", shares_with: "men")
+  withdraw(edit trip, "B1 C1")
+  settlement = settle(trip)
+  expect settlement.moves.size == 1 and settlement.ledger.vendor_costs == 400
+  expect each_refund(settlement.ledger) == [0, 0, 100, 0, 100, 0]
+}
+
+test "one who's entered as paying for a family gets back the part of one who withdrew too late" {
+  var trip = Trip { ..rooms_of_two(day: 20), families: [["A1", "A2"]] }
+  withdraw(edit trip, "A2")
+  expect settle(trip).ledger is Ledger { refunds: 0, surcharge: 0, .. }
+
+  trip.guests[0].paid = 200
+  trip.guests[1].paid = 0
+  ledger = settle(trip).ledger
+  expect ledger.surcharge == 20 and each_refund(ledger) == [80, 0, 0, 0, 0, 0]
+  expect each_due(ledger) == [0, 0, 20, 20, 20, 20]
 }
 
 // The claims only cover calls that return, so they wouldn't notice an overflow.

@@ -4,7 +4,7 @@ import ./report
 import ./results { each_due, each_refund, each_share }
 import ./retreat
 import ./rounds
-import ./samples { march, replaced_by, rooms_of_two, trip_with }
+import ./samples { march, replaced_by, rooms_of_two, trip_with, withdraw }
 import ./trip { Amount, Extra, Money, Step, Trip }
 
 // Rooms A, B and C each have two guests, who paid the price. That doesn't cover the speaker.
@@ -18,10 +18,7 @@ fn with_a_speaker(cost: Amount = 19, step: Step = 5, price: Amount = 100) -> Tri
 
 fn after_b_withdraws(take trip: Trip) -> Trip {
   trip.settled_on = march(15)
-  for edit entered in trip.guests {
-    if entered.room == "B" { entered.status = :withdrew }
-  }
-
+  withdraw(edit trip, "B1 B2")
   trip
 }
 

@@ -6,15 +6,11 @@ import ./ledger { Ledger }
 import ./mistakes { Mistake }
 import ./regroup { Move, NoPlace }
 import ./results { each_refund, each_share, released_in }
-import ./samples { booking, guest, march, replaced_by, rooms_of_two }
+import ./samples { booking, guest, march, replaced_by, rooms_of_two, withdraw }
 import ./trip { Amount, Counted, Deadline, Discount, Extra, Step }
 
 fn Trip.guest(self, name: Str) -> edit Guest {
   @guests.first_where(one => one.name == name) else panic("that guest is on the trip")
-}
-
-fn Trip.withdraw(edit self, names: Str) {
-  for name in names.words() { @guest(name).status = :withdrew }
 }
 
 fn Trip.withdrew_earlier(edit self, names: Str, day: Int, refunded: Amount = 0) {
@@ -44,7 +40,7 @@ test "a later saving adds to an earlier refund, unless it's too late to save any
     },
   ]
   trip.withdrew_earlier("B1", day: 1, refunded: 40)
-  trip.withdraw("C1")
+  withdraw(edit trip, "C1")
   settlement = settle_with_none_due(trip, moves: 1, vendor_costs: 700)
   expect released_in(settlement) == ["B"] or released_in(settlement) == ["C"]
   expect each_refund(settlement.ledger) == [0, 0, 30, 0, 70, 0]
@@ -70,7 +66,7 @@ test "a released room keeps the refund of its day, and nothing is refunded twice
 
 test "those who withdraw later get what's saved later, and earlier refunds stand" {
   var trip = without_b(day: 15)
-  trip.withdraw("C1 C2")
+  withdraw(edit trip, "C1 C2")
   settlement = settle_with_none_due(trip, moves: 0, vendor_costs: 300)
   expect released_in(settlement) == ["B", "C"] and not settlement.rooms[2].was_released
   expect each_refund(settlement.ledger) == [0, 0, 0, 0, 50, 50]
@@ -83,7 +79,7 @@ test "those who withdraw later get what's saved later, and earlier refunds stand
 test "a discount that's lost later falls on those who attend, and not on earlier refunds" {
   var trip = Trip { ..without_b(day: 20, price: 90), ceiling: 100, hardship_fund: 6 }
   trip.discounts = [Discount { name: "Group", counts: :guests, minimum: 4, off_once: 60 }]
-  trip.withdraw("C1")
+  withdraw(edit trip, "C1")
   has_substitute = each(false, true)
   if has_substitute {
     trip.guest("A2").status = replaced_by("Sue", paid: 90)
@@ -122,7 +118,7 @@ test "the part of the price that an earlier guest never paid counts as what they
   paid: Amount = each(30, 0)
   trip.guest("B2").paid = paid
   trip.guest("B2").refunded = paid
-  trip.withdraw("C1")
+  withdraw(edit trip, "C1")
   expect settle_with_none_due(trip, moves: 0, vendor_costs: 400).ledger.refunds == 0
 }
 
@@ -170,7 +166,7 @@ test "a released room earns no discount, but what it still costs can have one ta
 
 test "the next trip has this round's releases, withdrawals and refunds" {
   var trip = rooms_of_two(day: 8)
-  trip.withdraw("B1 B2")
+  withdraw(edit trip, "B1 B2")
   settlement = settle_with_none_due(trip, moves: 0, vendor_costs: 400)
   expect released_in(settlement) == ["B"]
     and each_refund(settlement.ledger) == [0, 0, 100, 100, 0, 0]
@@ -180,7 +176,7 @@ test "the next trip has this round's releases, withdrawals and refunds" {
 test "the next trip keeps earlier dates, and adds to earlier refunds" {
   var trip = without_b(day: 15)
   trip.guest("B1").refunded = 60
-  trip.withdraw("C1 C2")
+  withdraw(edit trip, "C1 C2")
   var expected = without_b(day: 15)
   expected.rooms[2].released_on = march(15)
   expected.withdrew_earlier("B1", day: 8, refunded: 66.66)
@@ -192,7 +188,7 @@ test "the next trip has a substitute's move and refund, and what's due is still 
   var trip = rooms_of_two(day: 8)
   trip.vans = [booking("Red", 2, 0), booking("Blue", 2, 50)]
   trip.rooms[1].capacity = 1
-  trip.withdraw("B1 C1")
+  withdraw(edit trip, "B1 C1")
   trip.guest("A1").paid = 10
   trip.guest("A1").van = "Red"
   trip.guest("B2").van = "Blue"

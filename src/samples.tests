@@ -55,6 +55,14 @@ pub fn rooms_of_two(
   trip
 }
 
+// Has these guests withdraw in this round. The names are given as in "B1 C1".
+pub fn withdraw(edit trip: Trip, names: Str) {
+  for name in names.words() {
+    at = trip.guests.find_where(one => one.name == name) else panic("that guest is on the trip")
+    trip.guests[at].status = :withdrew
+  }
+}
+
 // A room whose beds were all booked under one label. `substitute` is a name and a label.
 pub data Lodge {
   name: Text,

@@ -72,6 +72,14 @@ test "a substitute's withdrawal can't be dated after the settlement" {
   expect settle(Trip { ..trip, settled_on: march(10) }) succeeds
 }
 
+test "a substitute is only kept apart from someone if their own name is listed" {
+  (listed, moves): (Text, Int) = each(("C2", 0), ("S", 2))
+  settlement =
+    settle(Trip { ..with_s(rooms_of_two(), paid_by_s: 100), keep_apart: [["C1", listed]] })
+  expect settlement.moves.size == moves and settlement.ledger.vendor_costs == 600
+  expect refunds_in_c(settlement.ledger) == [0, 100, 0]
+}
+
 fn amount_up_to(edit rng: random.Rng, most: Money) -> Amount {
   Money.units(rng.between(0, most.units))
 }

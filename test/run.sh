@@ -40,5 +40,13 @@ expect_text err "Lena Okafor's room, Cave, isn't booked"
 expect_exit 2 "$PROGRAM" missing
 expect_text err 'no such file or folder'
 
+onto_a_full_disk() { "$PROGRAM" "$@" > /dev/full; }
+
+for form in '' --json --next; do
+  expect_exit 3 onto_a_full_disk $form trip.json
+  [ "$(wc -l < err)" -eq 1 ] && grep -q '^settle: the output is incomplete:' err ||
+    { echo "expected one line about the output, but got: $(cat err)"; exit 1; }
+done
+
 expect_exit 0 "$PROGRAM" --help
 expect_text out usage
