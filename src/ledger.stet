@@ -1,7 +1,10 @@
-// Decides who pays the bill. It's covered, in order, by the price from each guest who attends, what
-// is kept from those who withdrew, a surcharge up to the ceiling and the hardship fund. Whatever
-// remains is the deficit.
-import ./trip { Guest, Money, Step, Trip, have_distinct_names }
+// Decides who pays the bill. Each guest has a place, which they may have passed to a substitute.
+// - A place that's filled pays the *charge*, which is the price and any surcharge.
+// - A place that was given up bears the *loss*, as far as the trip holds money for it.
+//
+// The bill is covered, in order, by the price of each place that's filled, the losses, a surcharge
+// up to the ceiling and the hardship fund. Whatever remains is the deficit.
+import ./trip { Guest, Money, Step, Substitute, Trip, have_distinct_names }
 
 part ledger_rules, ledger_rounding
 
@@ -31,11 +34,11 @@ pub data Account {
 
 pub type Role = attending | substitute | replaced | withdrew
 
-// Shares out `cost`, the vendors' bill, which the withdrawals have lowered by `saved`.
-pub fn share_out(trip: Trip, cost: Money, saved: Money) -> Ledger {
+// Shares out the vendors' bill, which the withdrawals have lowered by `saved`.
+pub fn share_out(trip: Trip, vendor_costs: Money, saved: Money) -> Ledger {
   require trip.price <= trip.ceiling
   proved require every guest in trip.guests { guest.is_refunded_within_payments() }
-  claim result.balances() and result.vendor_costs == cost
+  claim result.balances() and result.vendor_costs == vendor_costs
   claim result.paid == trip.guests.sum(guest => received(guest))
   claim result.refunded == trip.guests.sum(guest => returned(guest))
   claim every account in result.accounts { account.is_fair(trip.ceiling) }
@@ -54,29 +57,27 @@ pub fn share_out(trip: Trip, cost: Money, saved: Money) -> Ledger {
   }
 
   attending = trip.guests.count(guest => not guest.has_withdrawn())
-  gap = cost - trip.price * attending
-  largest = trip.price - equal_part(trip, saved)
-  forfeit = smallest_forfeit(trip.guests, gap, largest)
-  shortfall = gap - forfeited(trip.guests, forfeit)
+  gap = vendor_costs - trip.price * attending
+  largest_loss = trip.price - equal_part(trip, saved)
+  loss = smallest_loss(trip.guests, gap, largest_loss)
+  shortfall = gap - add_up_losses(trip.guests, loss)
   limit = trip.ceiling - trip.price
   surcharge = surcharge_for(shortfall, attending, trip.round_surcharge_to, limit)
   uncovered = shortfall - surcharge * attending
   subsidy = uncovered.clamp(0, trip.hardship_fund)
 
-  // Nobody else makes up the bill until the forfeit can't go any higher.
-  prove if surcharge > 0 or uncovered > 0 { forfeit == largest }
+  // Nobody else makes up the bill until the loss can't go any higher.
+  prove if surcharge > 0 or uncovered > 0 { loss == largest_loss }
 
-  // A cent less wouldn't cover the gap, so a forfeit leaves only odd cents over.
+  // A cent less wouldn't cover the gap, so a loss leaves only odd cents over.
   spec withdrawn = trip.guests.count(guest => guest.has_withdrawn())
-  proof a_cent_less(trip.guests, forfeit)
-  prove forfeit == 0 or -shortfall.units < withdrawn
-  prove if forfeit != 0 and surcharge <= 0 and withdrawn != 0 {
-    max(-uncovered, 0).units < withdrawn
-  }
+  proof a_cent_less(trip.guests, loss)
+  prove loss == 0 or -shortfall.units < withdrawn
+  prove if loss != 0 and surcharge <= 0 and withdrawn != 0 { max(-uncovered, 0).units < withdrawn }
 
-  terms = Terms { price: trip.price, cost: trip.price + surcharge, forfeit }
+  terms = Terms { price: trip.price, charge: trip.price + surcharge, loss }
   accounts = open_accounts(trip.guests, terms)
-  prove if forfeit == 0 or withdrawn == 0 { lose(0, accounts, trip.guests) }
+  prove if loss == 0 or withdrawn == 0 { every_place_loses(0, accounts, trip.guests) }
 
   Ledger {
     surcharge,
@@ -84,17 +85,13 @@ pub fn share_out(trip: Trip, cost: Money, saved: Money) -> Ledger {
     due: accounts.sum(account => account.due),
     subsidy,
     deficit: max(uncovered - subsidy, 0),
-    vendor_costs: cost,
+    vendor_costs,
     refunded: accounts.sum(account => account.refunded),
     refunds: accounts.sum(account => account.refund),
     leftover: max(-uncovered, 0),
     accounts,
   }
 }
-
-// The price that was asked, what a place that's filled costs with the surcharge, and the most
-// that's kept for one that was given up.
-data Terms { price: Money, cost: Money, forfeit: Money } where 0 <= forfeit <= price <= cost
 
 // Returns how much of the savings each guest who withdrew gets, up to the price. Those who've
 // already had more keep it, which leaves less for the others.
@@ -130,39 +127,41 @@ fn already_had(guest: Guest, price: Money) -> Money {
   if guest.attendance() is :withdrew_on(_) { price - guest.held_for_place() } else { 0 }
 }
 
-// Returns the smallest forfeit that covers the gap, or `largest` if none does. So if the price left
+// Returns the smallest loss that covers the gap, or `largest` if none does. So if the price left
 // a surplus, that goes to refunds, and the trip doesn't profit from a withdrawal.
-fn smallest_forfeit(guests: [Guest], gap: Money, largest: Money) -> Money {
+fn smallest_loss(guests: [Guest], gap: Money, largest: Money) -> Money {
   require largest >= 0
   claim 0 <= result <= largest
-  claim result == largest or total_kept(guests, result) >= gap
-  claim result == 0 or total_kept(guests, result - 0.01) < gap
+  claim result == largest or total_loss(guests, result) >= gap
+  claim result == 0 or total_loss(guests, result - 0.01) < gap
 
   var low: Money = 0, high = largest
   while low < high {
     middle = (low + high).div(2, :down)
-    if forfeited(guests, middle) >= gap { high = middle } else { low = middle + 0.01 }
+    if add_up_losses(guests, middle) >= gap { high = middle } else { low = middle + 0.01 }
   }
 
   high
 }
 
-spec fn total_kept(guests: [Guest], forfeit: Money) -> Money {
+fn add_up_losses(guests: [Guest], loss: Money) -> Money {
+  guests.sum(guest => if guest.has_withdrawn() { loss_of_place(guest, loss) } else { 0 })
+}
+
+// Nobody who withdrew is asked for more, so a place only loses what the trip still holds for it.
+fn loss_of_place(guest: Guest, loss: Money) -> Money { min(guest.held_for_place(), loss) }
+
+spec fn total_loss(guests: [Guest], loss: Money) -> Money {
   guests.sum(guest => if guest.has_withdrawn() {
-    min(received(guest) - returned(guest), forfeit)
+    min(received(guest) - returned(guest), loss)
   } else {
     0
   })
 }
 
-// Nobody who withdrew is asked for more, so a forfeit only takes what the trip still holds.
-fn forfeited(guests: [Guest], forfeit: Money) -> Money {
-  guests.sum(guest => if guest.has_withdrawn() { min(guest.held_for_place(), forfeit) } else { 0 })
-}
-
-// Lowering the forfeit by a cent gives back at most a cent to each guest who withdrew.
-proof fn a_cent_less(guests: [Guest], forfeit: Money) {
-  claim total_kept(guests, forfeit).units - total_kept(guests, forfeit - 0.01).units
+// Lowering the loss by a cent gives back at most a cent to each guest who withdrew.
+proof fn a_cent_less(guests: [Guest], loss: Money) {
+  claim total_loss(guests, loss).units - total_loss(guests, loss - 0.01).units
     <= guests.count(guest => guest.has_withdrawn())
 }
 
@@ -178,14 +177,16 @@ fn surcharge_for(shortfall: Money, attending: Size, step: Step, limit: Money) ->
   Money.units(needed.units.round_up(step.units)).clamp(0, limit)
 }
 
+data Terms { price: Money, charge: Money, loss: Money } where 0 <= loss <= price <= charge
+
 fn open_accounts(guests: [Guest], terms: Terms) -> List<Account> {
   proved require every guest in guests { guest.is_refunded_within_payments() }
   claim adds_up(result, guests, terms)
-    and charges_each_place(result, guests, terms.price, terms.cost)
-  claim lose(terms.forfeit, result, guests)
+    and charges_each_place(result, guests, terms.price, terms.charge)
+  claim every_place_loses(terms.loss, result, guests)
   claim every account in result { account.follows(terms) }
   claim if have_distinct_names(guests) {
-    every guest in guests { keeps_promises_to(guest, result, terms.cost) }
+    every guest in guests { keeps_promises_to(guest, result, terms.charge) }
   }
 
   var accounts = List<Account>()
@@ -193,8 +194,8 @@ fn open_accounts(guests: [Guest], terms: Terms) -> List<Account> {
     invariant adds_up(accounts, guests[..at], terms)
     invariant accounts.size == account_index(guests, at)
     invariant every done in 0..at {
-      charges(accounts, account_index(guests, done), guests[done], terms.price, terms.cost)
-        and loses(terms.forfeit, accounts, account_index(guests, done), guests[done])
+      charges_place(accounts, account_index(guests, done), guests[done], terms.price, terms.charge)
+        and place_loses(terms.loss, accounts, account_index(guests, done), guests[done])
     }
 
     invariant if have_distinct_names(guests) {
@@ -204,7 +205,7 @@ fn open_accounts(guests: [Guest], terms: Terms) -> List<Account> {
     }
 
     invariant if have_distinct_names(guests) {
-      every done in 0..at { keeps_promises_to(guests[done], accounts, terms.cost) }
+      every done in 0..at { keeps_promises_to(guests[done], accounts, terms.charge) }
     }
 
     accounts.append(accounts_for(guest, terms))
@@ -213,8 +214,8 @@ fn open_accounts(guests: [Guest], terms: Terms) -> List<Account> {
   accounts
 }
 
-// The accounts hold every payment, and in the end bring in the cost of each place that's filled
-// and the forfeit of each that isn't.
+// The accounts hold every payment, and in the end bring in the charge for each place that's filled
+// and the loss of each that isn't.
 spec fn adds_up(accounts: [Account], guests: [Guest], terms: Terms) -> Bool {
   accounts.sum(account => account.paid) == guests.sum(guest => received(guest))
     and accounts.sum(account => account.refunded) == guests.sum(guest => returned(guest))
@@ -222,48 +223,56 @@ spec fn adds_up(accounts: [Account], guests: [Guest], terms: Terms) -> Bool {
         - accounts.sum(account => account.refunded)
         + accounts.sum(account => account.due)
         - accounts.sum(account => account.refund)
-      == terms.cost * guests.count(guest => not guest.has_withdrawn())
-        + total_kept(guests, terms.forfeit)
+      == terms.charge * guests.count(guest => not guest.has_withdrawn())
+        + total_loss(guests, terms.loss)
 }
 
 spec fn Account.follows(self, terms: Terms) -> Bool {
-  @is_fair(terms.cost) and (@role is not :attending or @outlay() == terms.cost)
+  @is_fair(terms.charge) and (@role is not :attending or @outlay() == terms.charge)
 }
 
 fn accounts_for(guest: Guest, terms: Terms) -> List<Account> {
   proved require guest.is_refunded_within_payments()
-  claim adds_up(result, [guest], terms) and charges(result, 0, guest, terms.price, terms.cost)
-  claim loses(terms.forfeit, result, 0, guest)
+  claim adds_up(result, [guest], terms)
+    and charges_place(result, 0, guest, terms.price, terms.charge)
+  claim place_loses(terms.loss, result, 0, guest)
   claim every account in result { account.follows(terms) and guest.involves(account.name) }
 
+  share = share_of_place(guest, terms)
   match guest.status {
-    :attending => [own_account(guest, :attending, terms.cost)]
-    :withdrew | :withdrew_on(_) => [own_account(guest, :withdrew, min(guest.held(), terms.forfeit))]
+    :attending => [own_account(guest, :attending, share)]
+    :withdrew | :withdrew_on(_) => [own_account(guest, :withdrew, share)]
     :replaced_by(substitute) => {
-      (role, cost): (Role, Money) = if substitute.status is :attending {
-        (:substitute, terms.cost)
-      } else {
-        (:withdrew, min(guest.held_for_place(), terms.forfeit))
-      }
-
-      // Until the substitute has paid the price, the guest's money stays on the place, as far as
-      // it's needed. That includes the surcharge, since nothing says what a part payment was for.
-      passed_on: Money = if substitute.held() >= terms.price {
-        0
-      } else {
-        (cost - substitute.held()).clamp(0, guest.held())
-      }
-
-      [
-        own_account(guest, :replaced, passed_on),
-        account(substitute.name, role, substitute.paid, substitute.refunded, cost - passed_on),
-      ]
+      own_share = share_of_replaced_guest(guest, substitute, share, terms.price)
+      [own_account(guest, :replaced, own_share), substitute_account(substitute, share - own_share)]
     }
   }
 }
 
+// Returns what the guest and any substitute pay between them.
+fn share_of_place(guest: Guest, terms: Terms) -> Money {
+  if guest.has_withdrawn() { loss_of_place(guest, terms.loss) } else { terms.charge }
+}
+
+// Until the substitute has paid the price, the guest's money stays on the place, as far as it's
+// needed. That includes the surcharge, since nothing says what a part payment was for.
+fn share_of_replaced_guest(
+  guest: Guest,
+  substitute: Substitute,
+  place_share: Money,
+  price: Money,
+) -> Money {
+  if substitute.held() >= price { return 0 }
+  (place_share - substitute.held()).clamp(0, guest.held())
+}
+
 fn own_account(guest: Guest, role: Role, share: Money) -> Account {
   account(guest.name, role, guest.paid, guest.refunded, share)
+}
+
+fn substitute_account(substitute: Substitute, share: Money) -> Account {
+  role: Role = if substitute.status is :attending { :substitute } else { :withdrew }
+  account(substitute.name, role, substitute.paid, substitute.refunded, share)
 }
 
 fn account(name: Str, role: Role, paid: Money, refunded: Money, share: Money) -> Account {

@@ -2,10 +2,11 @@
 part of ledger
 
 // Rule 14 in NOTES.md. It compares a trip with the same one at the default step.
-pub proof fn rounding_does_no_harm(trip: Trip, cost: Money, saved: Money) {
+pub proof fn rounding_does_no_harm(trip: Trip, vendor_costs: Money, saved: Money) {
   require trip.price <= trip.ceiling
   require every guest in trip.guests { guest.is_refunded_within_payments() }
-  claim share_out(trip, cost, saved).is_rounded_from(share_out(unrounded(trip), cost, saved), trip)
+  claim share_out(trip, vendor_costs, saved)
+    .is_rounded_from(share_out(unrounded(trip), vendor_costs, saved), trip)
 
   // Only one equal part fits the savings, so both trips have the same.
   part = equal_part(trip, saved)
@@ -13,8 +14,8 @@ pub proof fn rounding_does_no_harm(trip: Trip, cost: Money, saved: Money) {
   a_larger_part_needs_more(trip, part + 0.01, other_part)
   a_larger_part_needs_more(trip, other_part + 0.01, part)
   prove part == other_part
-  rounded = share_out(trip, cost, saved)
-  exact = share_out(unrounded(trip), cost, saved)
+  rounded = share_out(trip, vendor_costs, saved)
+  exact = share_out(unrounded(trip), vendor_costs, saved)
   prove 0 <= rounded.surcharge - exact.surcharge < trip.round_surcharge_to
   prove rounded.subsidy == exact.subsidy and rounded.deficit == exact.deficit
 }

@@ -50,16 +50,20 @@ pub spec fn Ledger.refunds_the_savings(self, trip: Trip, saved: Money) -> Bool {
 spec fn Ledger.spreads(self, unrecovered: Money, guests: [Guest]) -> Bool {
   is_short = @surcharge + @subsidy + @deficit > 0
   any loss: Money {
-    loss <= unrecovered and (not is_short or loss == unrecovered) and lose(loss, @accounts, guests)
+    loss <= unrecovered
+      and (not is_short or loss == unrecovered)
+      and every_place_loses(loss, @accounts, guests)
   }
 }
 
 // Each place that was given up loses this much, or all that the trip holds for it if that's less.
-spec fn lose(loss: Money, accounts: [Account], guests: [Guest]) -> Bool {
-  every at, guest in guests { loses(loss, accounts, account_index(guests, at), guest) }
+spec fn every_place_loses(loss: Money, accounts: [Account], guests: [Guest]) -> Bool {
+  every at, guest in guests {
+    place_loses(loss, accounts, account_index(guests, at), guest)
+  }
 }
 
-spec fn loses(loss: Money, accounts: [Account], at: Int, guest: Guest) -> Bool {
+spec fn place_loses(loss: Money, accounts: [Account], at: Int, guest: Guest) -> Bool {
   if not guest.has_withdrawn() { return true }
   own = accounts.get(at) else return false
   lost = min(received(guest) - returned(guest), loss)
@@ -95,7 +99,7 @@ pub spec fn Ledger.takes_no_more_than_needed(self, trip: Trip) -> Bool {
       and @leftover.units < (@surcharge.units - multiple_below) * attending
   } else {
     @leftover.units < trip.guests.count(guest => guest.has_withdrawn())
-      or lose(0, @accounts, trip.guests)
+      or every_place_loses(0, @accounts, trip.guests)
   }
 }
 
@@ -117,36 +121,42 @@ pub spec fn account_index(guests: [Guest], at: Int) -> Int {
 }
 
 // Each guest and each substitute has an account, and there are no others. A place that's filled
-// costs `cost` in all, which is the price and the surcharge, however many people pay toward it.
+// pays the charge in all, however many people pay toward it.
 pub spec fn charges_each_place(
   accounts: [Account],
   guests: [Guest],
   price: Money,
-  cost: Money,
+  charge: Money,
 ) -> Bool {
   accounts.size == account_index(guests, guests.size) and every at, guest in guests {
-    charges(accounts, account_index(guests, at), guest, price, cost)
+    charges_place(accounts, account_index(guests, at), guest, price, charge)
   }
 }
 
-spec fn charges(accounts: [Account], at: Int, guest: Guest, price: Money, cost: Money) -> Bool {
+spec fn charges_place(
+  accounts: [Account],
+  at: Int,
+  guest: Guest,
+  price: Money,
+  charge: Money,
+) -> Bool {
   own = accounts.get(at) else return false
   match guest.status {
     :attending =>
-      own.is_for(guest.name, :attending, guest.paid, guest.refunded) and own.outlay() == cost
+      own.is_for(guest.name, :attending, guest.paid, guest.refunded) and own.outlay() == charge
     :withdrew | :withdrew_on(_) => own.is_for(guest.name, :withdrew, guest.paid, guest.refunded)
     :replaced_by(substitute) => own.is_for(guest.name, :replaced, guest.paid, guest.refunded)
       and accounts.get(at + 1) is some(next)
       and if substitute.status is :attending {
         next.is_for(substitute.name, :substitute, substitute.paid, substitute.refunded)
-          and own.outlay() + next.outlay() == cost
+          and own.outlay() + next.outlay() == charge
           // Until the substitute has paid the price, the guest only gets back what the two have
-          // paid beyond the cost.
+          // paid beyond the charge.
           and own.refund
             == if next.held() >= price {
               own.held()
             } else {
-              max(own.held() + next.held() - cost, 0)
+              max(own.held() + next.held() - charge, 0)
             }
       } else {
         next.is_for(substitute.name, :withdrew, substitute.paid, substitute.refunded)
