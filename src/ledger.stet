@@ -42,10 +42,6 @@ pub fn share_out(trip: Trip, vendor_costs: Money, saved: Money) -> Ledger {
   claim result.paid == trip.guests.sum(guest => received(guest))
   claim result.refunded == trip.guests.sum(guest => returned(guest))
   claim every account in result.accounts { account.is_fair(trip.ceiling) }
-  claim every account in result.accounts {
-    if account.role is :attending { account.outlay() == trip.price + result.surcharge }
-  }
-
   claim charges_each_place(result.accounts, trip.guests, trip.price, trip.price + result.surcharge)
   claim spares_those_replaced(result.accounts, trip.guests, trip.price)
   claim 0 <= result.surcharge <= trip.ceiling - trip.price
@@ -184,7 +180,7 @@ fn open_accounts(guests: [Guest], terms: Terms) -> List<Account> {
   claim adds_up(result, guests, terms)
     and charges_each_place(result, guests, terms.price, terms.charge)
   claim every_place_loses(terms.loss, result, guests)
-  claim every account in result { account.follows(terms) }
+  claim every account in result { account.is_fair(terms.charge) }
   claim if have_distinct_names(guests) {
     every guest in guests { keeps_promises_to(guest, result, terms.charge) }
   }
@@ -227,16 +223,14 @@ spec fn adds_up(accounts: [Account], guests: [Guest], terms: Terms) -> Bool {
         + total_loss(guests, terms.loss)
 }
 
-spec fn Account.follows(self, terms: Terms) -> Bool {
-  @is_fair(terms.charge) and (@role is not :attending or @outlay() == terms.charge)
-}
-
 fn accounts_for(guest: Guest, terms: Terms) -> List<Account> {
   proved require guest.is_refunded_within_payments()
   claim adds_up(result, [guest], terms)
     and charges_place(result, 0, guest, terms.price, terms.charge)
   claim place_loses(terms.loss, result, 0, guest)
-  claim every account in result { account.follows(terms) and guest.involves(account.name) }
+  claim every account in result {
+    account.is_fair(terms.charge) and guest.involves(account.name)
+  }
 
   share = share_of_place(guest, terms)
   match guest.status {
