@@ -10,8 +10,8 @@ import ./src/mistakes
 import ./src/placement
 import ./src/regroup
 import ./src/report
-import ./src/retreat as settling
 import ./src/rounds
+import ./src/settling
 import ./src/trip
 
 // What the coordinator enters.

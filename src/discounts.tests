@@ -6,8 +6,8 @@ import ./drawn {
 import ./mistakes { Mistake }
 import ./model
 import ./results { each_refund, released_in }
-import ./retreat { settle }
 import ./samples { booking, rooms_of_two }
+import ./settling { settle }
 import ./trip { Amount, Counted, Discount, Extra, Guest, Kind, Money, Trip }
 
 // `withdrew` says how many of each room's two guests do.

@@ -7,7 +7,7 @@ import ./drawn {
 import ./model { lowest_bill, lowest_cost, lowest_cost_by_capacities }
 import ./placement { Placement, is_allowed }
 import ./regroup { GaveUp, NoPlace }
-import ./retreat { default_effort, settle }
+import ./settling { default_effort, settle }
 import ./trip { Kind, Money, Trip }
 
 const effort = 1_000_000

@@ -6,8 +6,8 @@ import io
 import json
 import system
 import ./report
-import ./retreat
 import ./rounds
+import ./settling
 import ./trip { Trip }
 
 // Settles the withdrawals from a group trip, which is read as JSON from FILE or standard input.
@@ -15,7 +15,7 @@ data Options {
   file: cli.File?,
   as_json: Bool,  // print the settlement as JSON
   prints_next: Bool,  // print the trip as it stands afterward, in place of the settlement
-  effort: Size = retreat.default_effort,  // search for about N steps
+  effort: Size = settling.default_effort,  // search for about N steps
 }
 
 Options is cli.Cli {
@@ -41,7 +41,7 @@ fn output_for(entered: Trip, options: Options) -> Output {
     }
   }
 
-  settlement = retreat.settle(entered, options.effort)
+  settlement = settling.settle(entered, options.effort)
   text = if options.as_json { as_json(settlement) } else { report.as_text(entered, settlement) }
   Output { text }
 }

@@ -2,11 +2,11 @@
 import server/scenarios { CommandResult, run_command, start_command }
 import ./drawn { drawn_retreat }
 import ./ledger { Ledger }
-import ./retreat { Settlement }
 import ./samples {
   eight_labels, eight_rooms, five_rooms, march, men_and_sue, replaced_by, rooms_of_two,
   twenty_rooms,
 }
+import ./settling { Settlement }
 import ./trip { Money, Trip }
 
 const example: Str = embed "../examples/retreat.json"
@@ -29,7 +29,7 @@ test "the example is settled, from a file or from standard input" with scenarios
 test "--json prints what the library returns" with scenarios {
   with_tool(() => {
     printed = run_command("trip.json --json --effort 0").stdout
-    expect json.decode_strict<Settlement>(printed) == retreat.settle(trip.read_trip(example), 0)
+    expect json.decode_strict<Settlement>(printed) == settling.settle(trip.read_trip(example), 0)
   })
 }
 
@@ -171,7 +171,7 @@ test "--next warns on standard error that a cheaper plan may exist" with scenari
 test "every form of output says that a cheaper plan may exist, just when one may" with scenarios {
   set_time_limit(120s)
   (entered, effort) = (drawn_retreat(u64(each(0..20))), each(0, 1000, 100_000))
-  is_lowest = retreat.settle(entered, effort).bill_is_lowest
+  is_lowest = settling.settle(entered, effort).bill_is_lowest
   with_tool(() => {
     form = each("", "--json", "--next", "--next --json")
     result = run_command("{form} --effort {effort}", input: json.encode(entered))
@@ -231,7 +231,7 @@ test "damaged input is settled or refused, and never panics" (position: u16, new
   at = Int(position) % input.size
   if new_byte is some(byte) { input[at] = byte } else { input.truncate(at) }
   entered = trip.read_trip(input) catch _ { return }
-  _ = report.as_text(entered, retreat.settle(entered, 10_000)) catch _ { return }
+  _ = report.as_text(entered, settling.settle(entered, 10_000)) catch _ { return }
 }
 
 test "a reader that goes away ends the tool with 141" with scenarios {

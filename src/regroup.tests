@@ -3,8 +3,8 @@ import ./allotment { Allotment, Purpose }
 import ./cheapest { Priced }
 import ./drawn { drawn_retreat, feuding_camp, placeable_trip, untidy_retreat }
 import ./model
-import ./retreat { default_effort }
 import ./samples { booking, guest, march, replaced_by, trip_with, twenty_rooms }
+import ./settling { default_effort }
 import ./trip { Booking, Discount, Guest, Money }
 
 const effort = 1_000_000

@@ -4,7 +4,7 @@ import ./bill { Line }
 import ./ledger { Ledger, Role }
 import ./placement { Placement }
 import ./regroup { Move }
-import ./retreat { Settlement }
+import ./settling { Settlement }
 import ./trip { Booking, Money, Trip }
 
 pub const cheaper_plan_warning = "A cheaper plan may exist. A larger --effort searches further."

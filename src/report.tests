@@ -1,6 +1,6 @@
 import ./results { each_refund }
-import ./retreat { settle }
 import ./samples { booking, guest, march, replaced_by, rooms_of_two, trip_with, withdraw }
+import ./settling { settle }
 import ./trip { Booking, Discount, Trip }
 
 test "the report has each part of the settlement, and calls out a deficit" {

@@ -1,6 +1,6 @@
 // Short ways to read a settlement in a test.
 import ./ledger { Ledger }
-import ./retreat { Settlement }
+import ./settling { Settlement }
 import ./trip { Money }
 
 pub fn each_share(ledger: Ledger) -> List<Money> { ledger.accounts.map(account => account.share) }

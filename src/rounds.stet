@@ -1,7 +1,7 @@
 // Carries a settlement out, so that the next round of withdrawals can start from it.
 import time
 import ./placement { Placement }
-import ./retreat { Settlement }
+import ./settling { Settlement }
 import ./trip { Booking, Guest, Kind, Money, Name, Trip }
 
 // A settlement, and the trip as it stands once that's carried out. What's still due isn't marked as
@@ -9,18 +9,18 @@ import ./trip { Booking, Guest, Kind, Money, Name, Trip }
 pub data Round { settlement: Settlement, next_trip: Trip }
 
 // This doesn't say whether the bill that it records is the lowest, which `carry_out` does.
-pub fn next_trip(trip: Trip, effort: Size = retreat.default_effort) -> Trip {
+pub fn next_trip(trip: Trip, effort: Size = settling.default_effort) -> Trip {
   claim if succeeds { follows(result, trip) }
 
   carry_out(trip, effort).next_trip
 }
 
 // It settles the trip for itself, so that no settlement can be carried out twice, and fails as
-// `retreat.settle` does.
-pub fn carry_out(trip: Trip, effort: Size = retreat.default_effort) -> Round {
+// `settling.settle` does.
+pub fn carry_out(trip: Trip, effort: Size = settling.default_effort) -> Round {
   claim if succeeds { follows(result.next_trip, trip) }
 
-  settlement = retreat.settle(trip, effort)
+  settlement = settling.settle(trip, effort)
   changes = Changes.new(trip.settled_on, settlement)
 
   prove every guest in trip.guests { changes.stays_within_payments(guest) }

@@ -22,7 +22,7 @@ fn Trip.withdrew_earlier(edit self, names: Str, day: Int, refunded: Amount = 0) 
 
 // Expects the lowest bill, with nothing for anyone to make up.
 fn settle_with_none_due(trip: Trip, moves: Int, vendor_costs: Money) -> Settlement {
-  settlement = retreat.settle(trip)
+  settlement = settling.settle(trip)
   expect settlement.bill_is_lowest and settlement.moves.size == moves
   expect settlement.ledger.vendor_costs == vendor_costs
   expect settlement.ledger is Ledger { surcharge: 0, due: 0, subsidy: 0, deficit: 0, .. }
@@ -86,7 +86,7 @@ test "a discount that's lost later falls on those who attend, and not on earlier
     trip.guest("A2").refunded = 90
   }
 
-  settlement = retreat.settle(trip)
+  settlement = settling.settle(trip)
   expect settlement.bill_is_lowest and settlement.bill[3].now == 0
   expect settlement.ledger
     is Ledger { vendor_costs: 400, refunds: 0, surcharge: 10, subsidy: 6, deficit: 4, .. }
@@ -98,7 +98,7 @@ test "a discount that's lost later falls on those who attend, and not on earlier
 test "a released room is no use to a substitute who needs one" {
   var trip = without_b(day: 15)
   trip.guest("A2").status = replaced_by("Tom", "men")
-  expect retreat.settle(trip) fails NoPlace { kind: :room, people: ["Tom"] }
+  expect settling.settle(trip) fails NoPlace { kind: :room, people: ["Tom"] }
 }
 
 test "someone who's still entered in a released room is moved" {
@@ -110,7 +110,7 @@ test "someone who's still entered in a released room is moved" {
   expect each_refund(settlement.ledger) == [0, 0, 100, 0, 100, 0]
 
   for edit room in trip.rooms { room.released_on = march(8) }
-  expect retreat.settle(trip) fails NoPlace { kind: :room, people: ["A1", "A2", "B2", "C2"] }
+  expect settling.settle(trip) fails NoPlace { kind: :room, people: ["A1", "A2", "B2", "C2"] }
 }
 
 test "the part of the price that an earlier guest never paid counts as what they've had" {
@@ -148,12 +148,12 @@ test "once nobody attends, the speaker is canceled as of the latest withdrawal" 
 test "a date after the settlement, or more refunded than was paid, is refused" {
   var trip = called_off()
   trip.withdrew_earlier("C2", day: 21)
-  expect retreat.settle(trip) fails Mistake.withdrew_after_settling("C2")
+  expect settling.settle(trip) fails Mistake.withdrew_after_settling("C2")
   trip.withdrew_earlier("C2", day: 8, refunded: 110.01)
-  expect retreat.settle(trip) fails Mistake.refunded_above_paid("C2")
+  expect settling.settle(trip) fails Mistake.refunded_above_paid("C2")
   trip = called_off()
   trip.rooms[0].released_on = march(21)
-  expect retreat.settle(trip) fails Mistake.released_after_settling(:room, "A")
+  expect settling.settle(trip) fails Mistake.released_after_settling(:room, "A")
 }
 
 test "a released room earns no discount, but what it still costs can have one taken off" {
@@ -161,7 +161,7 @@ test "a released room earns no discount, but what it still costs can have one ta
   var trip = without_b(day: 20)
   trip.rooms[1].released_on = march(15)
   trip.discounts = [Discount { name: "Block", counts: :rooms, minimum, off_once: 450 }]
-  expect retreat.settle(trip).ledger.vendor_costs == vendor_costs
+  expect settling.settle(trip).ledger.vendor_costs == vendor_costs
 }
 
 test "the next trip has this round's releases, withdrawals and refunds" {
@@ -236,7 +236,7 @@ fn drawn_first_round(edit rng: random.Rng, seed: u64) -> Trip {
 
 fn expect_nothing_more_to_do(take next: Trip, settlement: Settlement, day: Int) {
   next.settled_on = march(day)
-  again = retreat.settle(next, effort)
+  again = settling.settle(next, effort)
   expect again.moves == []
     and again.ledger.refunds == 0
     and each_share(again.ledger) == each_share(settlement.ledger)
@@ -253,7 +253,7 @@ const effort = 1_000_000
 // Settles the trip again without its step. Rounding only adds to the shares of places that are
 // filled, and all that it adds is left over.
 fn expect_only_rounding(trip: Trip, rounded: Settlement) {
-  exact = retreat.settle(Trip { ..trip, round_surcharge_to: 0.01 }, effort)
+  exact = settling.settle(Trip { ..trip, round_surcharge_to: 0.01 }, effort)
   expect rounded == Settlement { ..exact, ledger: rounded.ledger }
   expect rounded.ledger.subsidy == exact.ledger.subsidy
   expect rounded.ledger.deficit == exact.ledger.deficit
@@ -278,7 +278,7 @@ test "over four rounds nothing is undone or refunded twice, and the money balanc
   var gone = Set<Text>(), paid_back = Map<Text, Money>()
   for day in [6, 8, 9, 11] {
     trip.settled_on = march(day)
-    settlement = retreat.settle(trip, effort) catch e {
+    settlement = settling.settle(trip, effort) catch e {
       expect day == 6 and e is NoPlace(_) | Mistake(:discounts_above_costs)
       return
     }

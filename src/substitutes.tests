@@ -4,9 +4,9 @@ import ./drawn { plain_retreat, with_an_extra }
 import ./ledger { Ledger, Role }
 import ./mistakes { Mistake }
 import ./results { each_refund }
-import ./retreat { Settlement, settle }
 import ./rounds
 import ./samples { guest, march, replaced_by, rooms_of_two }
+import ./settling { Settlement, settle }
 import ./trip { Amount, Attendance, Deadline, Discount, Extra, Money, Substitute, Trip }
 
 // C2 sent S, and has been refunded so much. The status is S's.

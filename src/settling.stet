@@ -1,5 +1,5 @@
 // Settles the withdrawals from a group trip: fill in a Trip, or read one with `trip.read_trip`, and
-// pass it to `settle`. Other projects call it through the retreat.stet at the top of this one.
+// pass it to `settle`. Other projects call it through retreat.stet.
 import json { Json }
 import ./bill { Column, Line, Remaining }
 import ./ledger { Ledger }
