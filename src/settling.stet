@@ -22,6 +22,9 @@ pub data Settlement is Json {
 // where the search gave up.
 pub const default_effort = 300_000_000
 
+// Checks the entries, regroups the rooms and the vans, itemizes the bill for what's left, and
+// shares that out.
+//
 // Fails with a `mistakes.Mistake` if the trip's entries contradict each other, with a
 // `regroup.NoPlace` if there's no way to place everyone, and with a `regroup.GaveUp` if the effort
 // ran out before that was known. The same trip and effort give the same settlement.
@@ -99,7 +102,7 @@ pub fn settle(trip: Trip, effort: Size = default_effort) -> Settlement {
 
   // Rule 6: the deadlines and the discounts' minimums.
   claim if succeeds { bill.is_itemized(result.bill, trip, result.remaining()) }
-  claim if succeeds { result.counts_on_real_money(trip) }
+  claim if succeeds { result.counts_on_real_money(trip) } by { each_line_is_backed(result, trip) }
 
   // Rule 10: no discount takes off more than the costs that it applies to, and no bill is below
   // zero.
@@ -115,48 +118,17 @@ pub fn settle(trip: Trip, effort: Size = default_effort) -> Settlement {
     released_vans: vans.placements.map(van => van.is_released),
   })
 
-  // The discounts count the very bookings that the settlement shows as kept.
-  prove rooms.placements.map(room => room.is_released).count(is_released => not is_released)
-    == rooms.placements.count(room => not room.is_released)
-  prove vans.placements.map(van => van.is_released).count(is_released => not is_released)
-    == vans.placements.count(van => not van.is_released)
-
-  // Each extra's line is backed by the extra at its own position.
-  spec first_extra = trip.rooms.size + trip.vans.size
-  prove every at, extra in trip.extras {
-    line = lines[first_extra + at]
-    line.item is :extra
-      and line.name == extra.name
-      and (line.now == line.as_booked or bill.met_a_deadline(extra, trip))
-  } by {
-    bill.needs_a_deadline(lines[first_extra + at], extra, trip)
-  }
-
-  // Each discount's line is backed by the discount at its own position.
-  spec first_discount = trip.rooms.size + trip.vans.size + trip.extras.size
-  prove every at, discount in trip.discounts {
-    line = lines[first_discount + at]
-    line.item is :discount
-      and line.name == discount.name
-      and (line.now == 0
-        or discount.minimum <= match discount.counts {
-          :guests => trip.guests.count(guest => not guest.has_withdrawn())
-          :rooms => rooms.placements.count(room => not room.is_released)
-          :vans => vans.placements.count(van => not van.is_released)
-        })
-  }
-
   as_booked = lines.sum(line => line.as_booked)
-  cost = lines.sum(line => line.now)
+  vendor_costs = lines.sum(line => line.now)
   Settlement {
     moves: regroup.moves(trip, :room, rooms.placements)
       + regroup.moves(trip, :van, vans.placements),
-    ledger: ledger.share_out(trip, cost, saved: as_booked - cost),
+    ledger: ledger.share_out(trip, vendor_costs, saved: as_booked - vendor_costs),
     rooms: rooms.placements,
     vans: vans.placements,
     bill: lines,
     // No bill is below zero. Above it, the cheapest rooms and the cheapest vans make the lowest.
-    bill_is_lowest: cost == 0 or (rooms.plan.is_cheapest and vans.plan.is_cheapest),
+    bill_is_lowest: vendor_costs == 0 or (rooms.plan.is_cheapest and vans.plan.is_cheapest),
   }
 }
 
@@ -199,5 +171,45 @@ spec fn is_backed(line: Line, bookings: [Booking], placements: [Placement], trip
     }
 
     booking.name == line.name and (line.now == booking.cost or (is_given_up and is_refunded))
+  }
+}
+
+proof fn each_line_is_backed(settlement: Settlement, trip: Trip) {
+  require bill.is_itemized(settlement.bill, trip, settlement.remaining())
+  require rules.none_is_overfilled(trip, :room, settlement.rooms)
+  require rules.none_is_overfilled(trip, :van, settlement.vans)
+  claim settlement.counts_on_real_money(trip)
+
+  (lines, rooms, vans) = (settlement.bill, settlement.rooms, settlement.vans)
+
+  // The discounts count the very bookings that the settlement shows as kept.
+  prove rooms.map(room => room.is_released).count(is_released => not is_released)
+    == rooms.count(room => not room.is_released)
+  prove vans.map(van => van.is_released).count(is_released => not is_released)
+    == vans.count(van => not van.is_released)
+
+  // Each extra's line is backed by the extra at its own position.
+  spec first_extra = trip.rooms.size + trip.vans.size
+  prove every at, extra in trip.extras {
+    line = lines[first_extra + at]
+    line.item is :extra
+      and line.name == extra.name
+      and (line.now == line.as_booked or bill.met_a_deadline(extra, trip))
+  } by {
+    bill.needs_a_deadline(lines[first_extra + at], extra, trip)
+  }
+
+  // Each discount's line is backed by the discount at its own position.
+  spec first_discount = trip.rooms.size + trip.vans.size + trip.extras.size
+  prove every at, discount in trip.discounts {
+    line = lines[first_discount + at]
+    line.item is :discount
+      and line.name == discount.name
+      and (line.now == 0
+        or discount.minimum <= match discount.counts {
+          :guests => trip.guests.count(guest => not guest.has_withdrawn())
+          :rooms => rooms.count(room => not room.is_released)
+          :vans => vans.count(van => not van.is_released)
+        })
   }
 }
