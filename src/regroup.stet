@@ -2,9 +2,9 @@
 import ./bill
 import ./placement { Placement, is_allowed }
 import ./rules
-import ./search { Plan }
-import ./seating { Party, Puzzle, Space }
-import ./slack { Side }
+import ./search/search { Plan }
+import ./search/seating { Party, Puzzle, Space }
+import ./search/zero_bill { Side }
 import ./trip { Booking, Guest, Kind, Money, Traveler, Trip }
 
 // There's no way to place everyone within the rules. `people` are those who were left over.
@@ -45,8 +45,8 @@ pub fn regroup_both(trip: Trip, effort: Size) -> (Regrouping, Regrouping) {
     Side { puzzle: puzzle_of(trip, :room), plan: rooms.plan },
     Side { puzzle: puzzle_of(trip, :van), plan: vans.plan },
   ]
-  if covered <= slack.cost_of(cheapest) { return (rooms, vans) }
-  eased = slack.spend(cheapest, covered, effort)
+  if covered <= zero_bill.cost_of(cheapest) { return (rooms, vans) }
+  eased = zero_bill.with_fewer_moves(cheapest, covered, effort)
   (carry_out(trip, :room, eased[0].plan), carry_out(trip, :van, eased[1].plan))
 }
 

@@ -1,9 +1,9 @@
 import random
-import ./allotment { Allotment, Purpose }
-import ./cheapest { Priced }
 import ./drawn { drawn_retreat, feuding_camp, placeable_trip, untidy_retreat }
 import ./model
 import ./samples { booking, guest, march, replaced_by, trip_with, twenty_rooms }
+import ./search/allotment { Allotment, Purpose }
+import ./search/cheapest { Priced }
 import ./settling { default_effort }
 import ./trip { Booking, Discount, Guest, Money }
 

@@ -2,10 +2,10 @@
 //
 // The bill is then zero for any plans whose rooms and vans together cost no more than those
 // discounts cover. So the two are no longer independent: each may cost what the other leaves.
+import ../trip { Money }
 import ./allotment
 import ./search { Plan }
 import ./seating { Puzzle }
-import ./trip { Money }
 
 // The rooms or the vans, with a plan that places everyone. The puzzle's `most_off` is what they
 // cost before this round releases any.
@@ -20,7 +20,7 @@ Upheaval is Ordered
 
 // Returns plans that together cost no more than `covered`, as the cheapest do. They have as few
 // moves as it readily finds, and keep no empty space that they can do without.
-pub fn spend(cheapest: Sides, covered: Money, effort: Size) -> Sides {
+pub fn with_fewer_moves(cheapest: Sides, covered: Money, effort: Size) -> Sides {
   require cost_of(cheapest) <= covered
 
   unmoved = [cheapest[0].unmoved(), cheapest[1].unmoved()]

@@ -86,7 +86,7 @@ fn fill_with(effort: Int, puzzle: Puzzle) -> Answer {
   }
 
   var left = effort
-  fitting.fill_tightly(group.cliques, edit left)
+  fitting.fill_space_by_space(group.cliques, edit left)
 }
 
 // It only starts from the largest space when the effort runs out from the smallest.

@@ -3,9 +3,9 @@
 //
 // Spaces of one capacity hold the same people, so of those it's always the ones that save the most
 // that are released. A choice is then just a supply: how many of each capacity are kept.
+import ../trip { Money }
 import ./allotment { Class, Supply }
 import ./seating { Puzzle }
-import ./trip { Money }
 
 // A cost is as in `Puzzle.cost`.
 pub data Choice { supply: Supply, cost: Money }

@@ -1,8 +1,8 @@
 // Fits one group, whose parties may share, into the spaces that it's given.
-import ./families
+import ./family_sizes
 import ./repair
 import ./seating { Party, Puzzle }
-import ./tight
+import ./space_by_space
 
 // `found` holds a space for each party. `unknown` means that the effort ran out.
 pub type Answer = found(List<Size>) | impossible | unknown
@@ -158,7 +158,7 @@ pub fn Group.fit(
   var answer = fitting.search(edit effort)
   effort += quarter
   if answer is :unknown and not spares_moves {
-    answer = fitting.fill_tightly(@cliques, edit effort)
+    answer = fitting.fill_space_by_space(@cliques, edit effort)
   }
 
   effort += 2 * quarter
@@ -196,7 +196,7 @@ fn Fitting.search(edit self, edit effort: Int) -> Answer {
     depth = untried.size
     sizes = order[depth..searched].map(at => Int(@parties[at].size())).filter(size => size > 1)
     effort -= searched - depth
-    if sizes.is_empty() or families.may_fit(sizes, @free, @memory, edit effort) {
+    if sizes.is_empty() or family_sizes.may_fit(sizes, @free, @memory, edit effort) {
       if depth == searched { return :found(@finish(order[depth..])) }
       untried.push(@choices(order[depth], edit effort))
     }
@@ -213,8 +213,8 @@ fn Fitting.search(edit self, edit effort: Int) -> Answer {
   :unknown
 }
 
-fn Fitting.fill_tightly(edit self, cliques: [List<Size>], edit effort: Int) -> Answer {
-  match tight.fill(@parties, cliques, @capacities, @memory, edit effort) {
+fn Fitting.fill_space_by_space(edit self, cliques: [List<Size>], edit effort: Int) -> Answer {
+  match space_by_space.fill(@parties, cliques, @capacities, @memory, edit effort) {
     :found(slots) => {
       for party, slot in slots { @place(party, slot) }
       :found(@finish(List.filled_by(slots.size, at => at).filter(at => slots[at] is none)))

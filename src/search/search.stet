@@ -6,10 +6,10 @@
 // search stops when its effort is spent. If that leaves someone without a place, it starts over
 // from an allotment, which is slower to find but misses nothing. Savings that take a wider
 // rearrangement are left to `cheapest`, whose plan is then tidied here.
+import ../trip { Money }
 import ./allotment
 import ./cheapest { Priced }
 import ./seating { Packing, Puzzle, Seating }
-import ./trip { Money }
 
 // A party's space is none if the search found nowhere for it. That may only be for lack of effort,
 // unless `is_impossible` says that there's no way to place everyone.

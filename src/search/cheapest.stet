@@ -2,10 +2,10 @@
 //
 // The bill only depends on which spaces are kept. So this goes through every choice of spaces that
 // would cost less than the best plan so far, and asks for an allotment within each.
+import ../trip { Money }
 import ./allotment { Allotment, Supply }
 import ./choices { Choices }
 import ./seating { Puzzle }
-import ./trip { Money }
 
 // A space for each party. With the right empty spaces kept, that costs no more than `cost`.
 pub data Priced { spaces: List<Size>, cost: Money }
@@ -87,7 +87,7 @@ fn Hunt.lower_the_moves(edit self, effort: Size) {
   var choices = Choices.new(@puzzle, @allotment.classes), supplies = List<Supply>()
   var left = effort / 4
   while choices.next(@best.cost, edit left) is some(choice) {
-    if choice.cost < @best.cost or not @allotment.may_reach(choice.supply) { continue }
+    if choice.cost < @best.cost or not @allotment.table_allows(choice.supply) { continue }
     if is_within_any(choice.supply, edit @too_small, edit left) { continue }
 
     supplies.push(moving.supply_of(@kept_in(choice.supply)))

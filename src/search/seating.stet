@@ -1,7 +1,7 @@
 // Tracks who is where during a search, and packs people into the spaces that are kept. A space is a
 // room or a van. Spaces and parties are known by their positions in the Puzzle.
-import ./families { max_remembered }
-import ./trip { Money }
+import ../trip { Money }
+import ./family_sizes { max_remembered }
 
 pub data Puzzle {
   spaces: List<Space>,

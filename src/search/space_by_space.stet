@@ -1,9 +1,9 @@
 // Decides whether one group fits, when there's little room to spare and many are kept apart.
 //
-// Like `families`, it fills one space at a time from the smallest, which has the fewest ways to be
-// filled. Placing one party at a time only finds out at the end that a small space goes to waste.
-// If that doesn't decide it, it starts from the largest, which needs the most who get along.
-import ./families
+// Like `family_sizes`, it fills one space at a time from the smallest, which has the fewest ways to
+// be filled. Placing one party at a time only finds out at the end that a small space goes to
+// waste. If that doesn't decide it, it starts from the largest, which needs the most who get along.
+import ./family_sizes
 import ./seating { Party }
 
 // `found` holds a slot, which is a position in the capacities, for each party. It's none for a
@@ -114,7 +114,7 @@ fn fill_from(
       if may_fit.size * parties.size >= 20 * memory { may_fit.clear() }
       has_room = may_fit.get_or_insert_by(
         (filling.slot, sizes),
-        () => families.may_fit(sizes, later, memory, edit effort),
+        () => family_sizes.may_fit(sizes, later, memory, edit effort),
       )
       if not has_room { continue }
     }

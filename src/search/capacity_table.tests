@@ -1,16 +1,16 @@
 import random
-import ./model
-import ./samples { book_family, trip_with }
+import ../model
+import ../samples { book_family, trip_with }
 
 fn class_of(capacity: Int, count: Size) -> Class {
   Class { capacity, spaces: List.filled(count, 0), holdings: [] }
 }
 
 test "a space holds just one group, and only as many as whole families add up to" {
-  reach = Reach.new([[5, 5], [1, 1]], [class_of(9, 2), class_of(2, 1)])
+  table = CapacityTable.new([[5, 5], [1, 1]], [class_of(9, 2), class_of(2, 1)])
   (supply, people): (List<Size>, Int) =
     each(([0, 0], 0), ([0, 1], 0), ([1, 1], 5), ([2, 0], 10), ([2, 1], 12))
-  expect reach.of(supply) == people
+  expect table.most_people(supply) == people
 }
 
 test "a supply that holds the first groups reaches them, and for single guests no other does" {
@@ -22,13 +22,13 @@ test "a supply that holds the first groups reaches them, and for single guests n
     rng.between(1, 3),
     _ => List.filled_by(rng.between(1, 6), _ => rng.between(1, largest_family)),
   )
-  reach = Reach.new(groups, classes)
+  table = CapacityTable.new(groups, classes)
   supply: List<Size> = classes.map(class => rng.between(0, class.spaces.size))
   var capacities = List<Int>(), trip = trip_with([], [])
   for at, class in classes { capacities.grow_by(supply[at], class.capacity) }
   for label, sizes in groups {
     for size in sizes { book_family(edit trip, "Room", size, "{label}") }
-    is_reached = reach.of(supply) >= trip.guests.size
+    is_reached = table.most_people(supply) >= trip.guests.size
     if model.can_hold(trip, :room, capacities) {
       expect is_reached
     } else if largest_family == 1 {

@@ -3,10 +3,10 @@
 //
 // It gives one group its spaces at a time. Spaces of one capacity, a class, are alike, so all that
 // matters to the next group is how many of each class are left. That keeps the search small.
+import ../trip { Money }
+import ./capacity_table { CapacityTable }
 import ./group { Answer, Group, groups_of }
-import ./reach { Reach }
 import ./seating { Party, Puzzle }
-import ./trip { Money }
 
 // Any plan that it finds has as few moves as the rest of the effort could get it down to.
 pub fn place_everyone(puzzle: Puzzle, effort: Size) -> Answer {
@@ -56,7 +56,7 @@ pub type Allotment {
   patience: Int = 64,
   effort: Int = 0,
   // Made by `tabulate`. It takes the groups from the last, so it covers all those from any one on.
-  reach: Reach? = none,
+  table: CapacityTable? = none,
 }
 
 // `lots` has a count for each of the lot sizes.
@@ -124,24 +124,24 @@ pub fn Allotment.supply_of(self, is_kept: [Bool]) -> Supply {
 
 // Returns the effort that `tabulate` takes, or none if it would take too much memory.
 pub fn Allotment.effort_to_tabulate(self) -> Int? {
-  reach.effort_for(@party_sizes(), @classes, max_supplies: 4 * @puzzle.memory)
+  capacity_table.effort_for(@party_sizes(), @classes, max_supplies: 4 * @puzzle.memory)
 }
 
 // Has later searches look up how many people a supply can hold, and skip those that are too small.
-pub fn Allotment.tabulate(edit self) { @reach = Reach.new(@party_sizes(), @classes) }
+pub fn Allotment.tabulate(edit self) { @table = CapacityTable.new(@party_sizes(), @classes) }
 
 fn Allotment.party_sizes(self) -> List<List<Int>> {
   @groups.map(each => each.parties.map(party => Int(party.size()))).reversed()
 }
 
 // Returns false if the table shows that the supply can't hold all the groups from this one on.
-pub fn Allotment.may_reach(self, supply: [Size], group: Size = 0) -> Bool {
-  if @reach is some(table) { table.of(supply) >= @needs[group].people } else { true }
+pub fn Allotment.table_allows(self, supply: [Size], group: Size = 0) -> Bool {
+  if @table is some(table) { table.most_people(supply) >= @needs[group].people } else { true }
 }
 
 // Returns false if the numbers alone show that the supply can't hold everyone.
 pub fn Allotment.may_hold(self, supply: Supply, edit effort: Int) -> Bool {
-  if supply.sum() < @needs[0].spaces or not @may_reach(supply) { return false }
+  if supply.sum() < @needs[0].spaces or not @table_allows(supply) { return false }
   for at, lot_size in reverse @lot_sizes {
     effort -= supply.size / 4
     if @lots_in(supply, lot_size) < @needs[0].lots[at] { return false }
@@ -266,7 +266,7 @@ fn Allotment.has_enough(self, step: Step) -> Bool {
 
   later.spaces <= step.left.sum()
     and all.spaces <= step.left.sum() + step.taken.sum()
-    and @may_reach(step.left, step.group + 1)
+    and @table_allows(step.left, step.group + 1)
 }
 
 // Returns the steps that take one more space, with the most promising last: one where the group was

@@ -5,12 +5,12 @@
 // has to be kept. It's exact for single guests who avoid nobody, and otherwise may be too high.
 import ./allotment { Class }
 
-pub type Reach {
+pub type CapacityTable {
   strides: List<Int>,  // What one space of each class adds to a supply's position in `people`.
   people: List<Int>,
 }
 
-// Returns the effort that a Reach would take to make, or none if there are too many supplies.
+// Returns the effort that a table would take to make, or none if there are too many supplies.
 pub fn effort_for(groups: [List<Int>], classes: [Class], max_supplies: Int) -> Int? {
   var supplies = 1
   for class in classes {
@@ -22,7 +22,7 @@ pub fn effort_for(groups: [List<Int>], classes: [Class], max_supplies: Int) -> I
 }
 
 // Each group is given as the sizes of its parties.
-pub fn Reach.new(groups: [List<Int>], classes: [Class]) -> Reach {
+pub fn CapacityTable.new(groups: [List<Int>], classes: [Class]) -> CapacityTable {
   var strides = List<Int>(), supplies = 1
   for class in classes {
     strides.push(supplies)
@@ -50,12 +50,12 @@ pub fn Reach.new(groups: [List<Int>], classes: [Class]) -> Reach {
     people[position] = most
   }
 
-  Reach { strides, people }
+  CapacityTable { strides, people }
 }
 
 // If this is below the number of people in the first few groups, the supply can't hold those
 // groups.
-pub fn Reach.of(self, supply: [Size]) -> Int {
+pub fn CapacityTable.most_people(self, supply: [Size]) -> Int {
   var position = 0
   for class, count in supply { position += count * @strides[class] }
   @people[position]
