@@ -188,7 +188,7 @@ pub fn Allotment.with_fewer_moves(
 }
 
 // The earlier groups are fitted, and this one has taken some spaces.
-data Step {
+data State {
   group: Size,
   taken: List<Size>,  // How many spaces of each class it has.
   left: List<Size>,
@@ -199,51 +199,51 @@ data Step {
 // A depth-first search. Without a limit on the moves, it's exact unless it answers `unknown`.
 fn Allotment.search(edit self, supplies: [Supply], max_moves: Int?) -> Answer {
   var fits = List<List<Size>>(), seen = Map<(Size, List<Size>), Int>(), is_sure = true
-  var to_try = supplies.map(supply => @first_step(0, supply, 0))
-  while to_try.pop() is some(step) {
-    fits.truncate(step.group)
-    if step.group == @groups.size {
+  var to_try = supplies.map(supply => @first_state(0, supply, 0))
+  while to_try.pop() is some(state) {
+    fits.truncate(state.group)
+    if state.group == @groups.size {
       spaces = @combine(fits)
       if max_moves is some(limit) and moves_in(@puzzle.parties, spaces) > limit { continue }
       return :found(spaces)
     }
 
-    if not @has_enough(step) { continue }
+    if not @has_enough(state) { continue }
     if @effort <= 0 { return :unknown }
     @effort -= 20 + 3 * @classes.size
-    if max_moves is some(limit) and @fewest_moves(step) > limit { continue }
-    answer = @fit(step.group, step.taken)
+    if max_moves is some(limit) and @fewest_moves(state) > limit { continue }
+    answer = @fit(state.group, state.taken)
     if answer is :unknown { is_sure = false }
 
     // A group that already fits only takes more spaces to save moves.
-    if answer is not :found(_) or max_moves is not none { to_try.append(@with_one_more(step)) }
+    if answer is not :found(_) or max_moves is not none { to_try.append(@with_one_more(state)) }
     :found(spaces) = answer else continue
-    if @purpose is :saving and @fits_in_less(step) { continue }
+    if @purpose is :saving and @fits_in_less(state) { continue }
 
     // What's left is only searched again if that's with fewer moves, and they count.
     moves = if max_moves is none {
       0
     } else {
-      step.moves + moves_in(@groups[step.group].parties, spaces)
+      state.moves + moves_in(@groups[state.group].parties, spaces)
     }
 
-    if seen.get((step.group, step.left)) is some(before) and before <= moves { continue }
+    if seen.get((state.group, state.left)) is some(before) and before <= moves { continue }
     if seen.size >= @puzzle.memory { seen.clear() }
-    if step.group + 1 < @groups.size { seen[(step.group, step.left)] = moves }
+    if state.group + 1 < @groups.size { seen[(state.group, state.left)] = moves }
     fits.push(spaces)
-    to_try.push(@first_step(step.group + 1, step.left, moves))
+    to_try.push(@first_state(state.group + 1, state.left, moves))
   }
 
   if is_sure { :impossible } else { :unknown }
 }
 
-fn Allotment.first_step(self, group: Size, left: [Size], moves: Int) -> Step {
+fn Allotment.first_state(self, group: Size, left: [Size], moves: Int) -> State {
   nothing = List.filled(left.size, Size(0))
   if group + 1 == @groups.size {
-    return Step { group, taken: copy left, left: nothing, moves }
+    return State { group, taken: copy left, left: nothing, moves }
   }
 
-  Step { group, taken: nothing, left: copy left, moves }
+  State { group, taken: nothing, left: copy left, moves }
 }
 
 // Adds up the places in so many spaces of each class.
@@ -256,39 +256,39 @@ fn Allotment.lots_in(self, counts: [Size], lot_size: Int, from: Size = 0) -> Int
 }
 
 // Returns false if the numbers alone leave this group or the later ones short.
-fn Allotment.has_enough(self, step: Step) -> Bool {
-  (all, later) = (@needs[step.group], @needs[step.group + 1])
+fn Allotment.has_enough(self, state: State) -> Bool {
+  (all, later) = (@needs[state.group], @needs[state.group + 1])
   for at, lot_size in reverse @lot_sizes {
-    short = max(all.lots[at] - later.lots[at] - @lots_in(step.taken, lot_size), 0)
-    if short > @lots_in(step.left, lot_size, step.from) { return false }
-    if short + later.lots[at] > @lots_in(step.left, lot_size) { return false }
+    short = max(all.lots[at] - later.lots[at] - @lots_in(state.taken, lot_size), 0)
+    if short > @lots_in(state.left, lot_size, state.from) { return false }
+    if short + later.lots[at] > @lots_in(state.left, lot_size) { return false }
   }
 
-  later.spaces <= step.left.sum()
-    and all.spaces <= step.left.sum() + step.taken.sum()
-    and @table_allows(step.left, step.group + 1)
+  later.spaces <= state.left.sum()
+    and all.spaces <= state.left.sum() + state.taken.sum()
+    and @table_allows(state.left, state.group + 1)
 }
 
-// Returns the steps that take one more space, with the most promising last: one where the group was
-// booked, and then the largest that it would fill, or else the smallest.
-fn Allotment.with_one_more(edit self, step: Step) -> List<Step> {
-  taking = @groups[step.group]
-  if step.taken.sum() >= taking.parties.size { return [] }
-  short = taking.people - @places(step.taken)
+// Returns the states that take one more space, with the most promising last: one where the group
+// was booked, and then the largest that it would fill, or else the smallest.
+fn Allotment.with_one_more(edit self, state: State) -> List<State> {
+  taking = @groups[state.group]
+  if state.taken.sum() >= taking.parties.size { return [] }
+  short = taking.people - @places(state.taken)
   var classes = List<Size>()
-  for class in step.from..@classes.size {
-    if step.left[class] > 0 { classes.push(class) }
+  for class in state.from..@classes.size {
+    if state.left[class] > 0 { classes.push(class) }
   }
 
   classes.sort_by(class => {
     capacity = @classes[class].capacity
-    is_home = step.taken[class] < (@homes.get((step.group, class))?.size else 0)
+    is_home = state.taken[class] < (@homes.get((state.group, class))?.size else 0)
     (is_home, capacity <= short, -(capacity - short).abs())
   })
 
   @effort -= 30 * classes.size
   classes.map(class => {
-    var next = Step { ..step, from: class }
+    var next = State { ..state, from: class }
     next.taken[class] += 1
     next.left[class] -= 1
     next
@@ -296,27 +296,27 @@ fn Allotment.with_one_more(edit self, step: Step) -> List<Step> {
 }
 
 // Says whether the group would also fit with the next smaller space in place of the last that it
-// took. The search tries that step too, and it leaves the later groups more.
-fn Allotment.fits_in_less(edit self, step: Step) -> Bool {
-  skipped = step.left[step.from + 1..].find_where(count => count > 0) else return false
-  smaller = step.from + 1 + skipped
-  var taken = copy step.taken
-  taken[step.from] -= 1
+// took. The search tries that state too, and it leaves the later groups more.
+fn Allotment.fits_in_less(edit self, state: State) -> Bool {
+  skipped = state.left[state.from + 1..].find_where(count => count > 0) else return false
+  smaller = state.from + 1 + skipped
+  var taken = copy state.taken
+  taken[state.from] -= 1
   taken[smaller] += 1
-  @fit(step.group, taken) is :found(_)
+  @fit(state.group, taken) is :found(_)
 }
 
-// Returns a number of moves that no plan from this step on is below. In each class, it supposes
+// Returns a number of moves that no plan from this state on is below. In each class, it supposes
 // that the spaces go to whoever has the most people booked in them.
-fn Allotment.fewest_moves(edit self, step: Step) -> Int {
-  var moves = step.moves + @needs[step.group].people
+fn Allotment.fewest_moves(edit self, state: State) -> Int {
+  var moves = state.moves + @needs[state.group].people
   for at, class in @classes {
-    var taken = step.taken[at], left = step.left[at]
+    var taken = state.taken[at], left = state.left[at]
     for holding in class.holdings {
-      if holding.group == step.group and taken > 0 {
+      if holding.group == state.group and taken > 0 {
         taken -= 1
       } else if left > 0
-          and (holding.group > step.group or (holding.group == step.group and at >= step.from)) {
+          and (holding.group > state.group or (holding.group == state.group and at >= state.from)) {
         left -= 1
       } else {
         continue

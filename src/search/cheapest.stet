@@ -30,11 +30,11 @@ type Hunt {
 }
 
 // The effort that one choice may take at first. It grows as choices go undecided, since on a large
-// trip they all take more, and a round may never end.
+// trip they all take more, and a pass may never end.
 const first_allowance = 1_000_000
 
 // Returns true once no plan can cost less. A choice that's hard to decide mustn't hold up the
-// others, so it's left for another round, which allows more.
+// others, so it's left for another pass, which allows more.
 fn Hunt.lower_the_cost(edit self, edit effort: Int) -> Bool {
   var allowance = first_allowance
 

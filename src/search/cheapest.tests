@@ -34,7 +34,7 @@ test "a plan isn't called the cheapest while one cent can be saved" {
 }
 
 // Guest n can have room n % 20, so one of the 21 can go. They're all booked in the first.
-test "a choice that's too hard for the first round is decided in a later one" {
+test "a choice that's too hard for the first pass is decided in a later one" {
   set_time_limit(120s)
   var rng = random.new(1), puzzle = rooms_with([(6, 120)] + List.filled(20, (6, 0)))
   for _ in 0..30 {
@@ -45,12 +45,12 @@ test "a choice that's too hard for the first round is decided in a later one" {
     }
   }
 
-  var first_round = Allotment.new(puzzle, :saving) else panic("everyone fits")
+  var first_pass = Allotment.new(puzzle, :saving) else panic("everyone fits")
   var allowed = first_allowance
-  expect first_round.place_within([20], edit allowed) == :unknown
+  expect first_pass.place_within([20], edit allowed) == :unknown
 
   start = Priced { spaces: List.filled_by(120, at => at % 20), cost: 0 }
-  var hunt = Hunt { puzzle, allotment: first_round, best: start }, effort = 300_000_000
+  var hunt = Hunt { puzzle, allotment: first_pass, best: start }, effort = 300_000_000
   expect hunt.lower_the_cost(edit effort)
   expect hunt.best.cost == -6
 }

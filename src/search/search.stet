@@ -2,7 +2,7 @@
 //
 // Finding the best plan is bin packing, so this starts from the bookings and improves on them. It
 // reconsiders each space alone, then each pair and each triple, and at last all of them at once. On
-// a small trip that last step finishes, and the plan is the best there is. On a large one, the
+// a small trip that last pass finishes, and the plan is the best there is. On a large one, the
 // search stops when its effort is spent. If that leaves someone without a place, it starts over
 // from an allotment, which is slower to find but misses nothing. Savings that take a wider
 // rearrangement are left to `cheapest`, whose plan is then tidied here.
@@ -105,7 +105,7 @@ type Search {
 }
 
 // How many spaces are reconsidered at once.
-type Round = singles | pairs | triples | all_quickly | all_patiently
+type Pass = singles | pairs | triples | all_quickly | all_patiently
 
 const unlimited = Int.max_value()
 
@@ -181,17 +181,17 @@ fn Search.keep_spaces_for_discounts(edit self) {
   for space in released[best_count..] { @seating.set_kept(space, false) }
 }
 
-// Goes through the rounds from the cheapest, and starts again whenever one improves the plan. If
+// Goes through the passes from the cheapest, and starts again whenever one improves the plan. If
 // it begins with people unplaced, it stops once they all have a place.
 fn Search.run(edit self, effort: Size) {
   stop_at = @seating.steps + effort
-  var round = Round.singles
+  var pass = Pass.singles
   loop {
     before = @score()
 
     // No effort is too small to release an empty room, or to look for a substitute's bed.
     is_placing = before.unplaced > 0
-    match round {
+    match pass {
       :singles => @sweep(1, if is_placing { stop_at + placing_allowance } else { unlimited })
       :pairs => @sweep(2, if is_placing { stop_at + placing_allowance } else { stop_at })
       :triples => @sweep(3, stop_at)
@@ -200,7 +200,7 @@ fn Search.run(edit self, effort: Size) {
     }
 
     if is_placing and @seating.unplaced == 0 { return }
-    round = if @score() < before { :singles } else { Round.all.get(Int(round) + 1) else return }
+    pass = if @score() < before { :singles } else { Pass.all.get(Int(pass) + 1) else return }
   }
 }
 
