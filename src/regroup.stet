@@ -2,8 +2,8 @@
 import ./bill
 import ./placement { Placement, is_allowed }
 import ./rules
+import ./search/puzzle { Party, Puzzle, Space }
 import ./search/search { Plan }
-import ./search/seating { Party, Puzzle, Space }
 import ./search/zero_bill { Side }
 import ./trip { Booking, Guest, Kind, Money, Traveler, Trip }
 

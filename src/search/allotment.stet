@@ -6,7 +6,7 @@
 import ../trip { Money }
 import ./capacity_table { CapacityTable }
 import ./group { Answer, Group, groups_of }
-import ./seating { Party, Puzzle }
+import ./puzzle { Party, Puzzle }
 
 // Any plan that it finds has as few moves as the rest of the effort could get it down to.
 pub fn place_everyone(puzzle: Puzzle, effort: Size) -> Answer {

@@ -1,4 +1,4 @@
-import ./seating { Space }
+import ./puzzle { Space }
 
 // Rooms 0 and 1 have two beds, and room 2 has three. Each has one guest, of a group of their own
 // in room 2.

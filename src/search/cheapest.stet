@@ -5,7 +5,7 @@
 import ../trip { Money }
 import ./allotment { Allotment, Supply }
 import ./choices { Choices }
-import ./seating { Puzzle }
+import ./puzzle { Puzzle }
 
 // A space for each party. With the right empty spaces kept, that costs no more than `cost`.
 pub data Priced { spaces: List<Size>, cost: Money }

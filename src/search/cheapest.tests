@@ -1,5 +1,5 @@
 import random
-import ./seating { Party, Space }
+import ./puzzle { Party, Space }
 
 // Each room has so many beds, which save 1.00 each, and so many guests, all of one group.
 fn rooms_with(rooms: [(Int, Size)]) -> Puzzle {

@@ -5,7 +5,7 @@
 // that are released. A choice is then just a supply: how many of each capacity are kept.
 import ../trip { Money }
 import ./allotment { Class, Supply }
-import ./seating { Puzzle }
+import ./puzzle { Puzzle }
 
 // A cost is as in `Puzzle.cost`.
 pub data Choice { supply: Supply, cost: Money }

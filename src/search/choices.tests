@@ -1,6 +1,6 @@
 import random
 import ./allotment { Allotment }
-import ./seating { Party, Space }
+import ./puzzle { Party, Space }
 
 // Tries every set of spaces, and returns the lowest cost of each supply that has enough places.
 fn costs_by_brute_force(puzzle: Puzzle, allotment: Allotment) -> Map<Supply, Money> {

@@ -4,9 +4,6 @@
 // of one size are alike, so all that matters at the next space is how many of each size still wait,
 // and an ordinary retreat has few such states.
 
-// A search forgets what it has seen beyond this many states, so that effort can't use up memory.
-pub const max_remembered = 500_000
-
 // The families that have yet to be placed, part of the way through filling a space.
 data Filling {
   waiting: List<Size>,  // How many there are of each size, from the largest.

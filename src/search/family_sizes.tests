@@ -1,4 +1,5 @@
 import random
+import ./puzzle { max_remembered }
 
 fn fits_with(effort: Int, sizes: [Int], frees: [Int], memory: Size = max_remembered) -> Bool {
   var left = effort

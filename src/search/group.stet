@@ -1,7 +1,7 @@
 // Fits one group, whose parties may share, into the spaces that it's given.
 import ./family_sizes
+import ./puzzle { Party, Puzzle }
 import ./repair
-import ./seating { Party, Puzzle }
 import ./space_by_space
 
 // `found` holds a space for each party. `unknown` means that the effort ran out.

@@ -1,5 +1,5 @@
 import random
-import ./seating { Space }
+import ./puzzle { Space }
 
 fn puzzle_with(capacities: [Int], parties: [Party]) -> Puzzle {
   spaces = capacities.sorted().reversed().map(capacity => Space { capacity, saving: 0 })

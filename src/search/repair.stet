@@ -4,7 +4,7 @@
 // Everyone starts somewhere, rules or no rules, and each broken rule has a penalty. Whoever breaks
 // one makes the move or the swap that helps most. When nothing helps, the rules that are still
 // broken get higher penalties, until it pays to break others in their place.
-import ./seating { Party }
+import ./puzzle { Party }
 
 // A slot is a position in `free`.
 type Repair {

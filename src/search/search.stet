@@ -9,7 +9,8 @@
 import ../trip { Money }
 import ./allotment
 import ./cheapest { Priced }
-import ./seating { Packing, Puzzle, Seating }
+import ./puzzle { Puzzle }
+import ./seating { Packing, Seating }
 
 // A party's space is none if the search found nowhere for it. That may only be for lack of effort,
 // unless `is_impossible` says that there's no way to place everyone.

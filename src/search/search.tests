@@ -1,5 +1,5 @@
 import random
-import ./seating { Party, Space }
+import ./puzzle { Party, Space }
 
 const effort = 2_000_000
 

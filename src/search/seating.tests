@@ -1,3 +1,5 @@
+import ./puzzle { Space }
+
 fn puzzle_with(capacities: [Int], parties: [Party]) -> Puzzle {
   spaces = capacities.map(capacity => Space { capacity, saving: 50 })
   Puzzle {

@@ -4,7 +4,7 @@
 // be filled. Placing one party at a time only finds out at the end that a small space goes to
 // waste. If that doesn't decide it, it starts from the largest, which needs the most who get along.
 import ./family_sizes
-import ./seating { Party }
+import ./puzzle { Party }
 
 // `found` holds a slot, which is a position in the capacities, for each party. It's none for a
 // single guest who avoids nobody, since any free place will do.

@@ -4,8 +4,8 @@
 // discounts cover. So the two are no longer independent: each may cost what the other leaves.
 import ../trip { Money }
 import ./allotment
+import ./puzzle { Puzzle }
 import ./search { Plan }
-import ./seating { Puzzle }
 
 // The rooms or the vans, with a plan that places everyone. The puzzle's `most_off` is what they
 // cost before this round releases any.
