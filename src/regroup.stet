@@ -174,7 +174,7 @@ fn puzzle_of(trip: Trip, kind: Kind) -> Puzzle {
     amount == bill.earned_by_keeping(trip, kind, kept)
   }
 
-  claim result.most_off == trip.bookings(kind).sum(booking => match booking.released_on {
+  claim result.full_cost == trip.bookings(kind).sum(booking => match booking.released_on {
     some(date) => booking.cost - bill.refund_on(date, booking.deadlines)
     none => booking.cost
   })
@@ -202,8 +202,8 @@ fn puzzle_of(trip: Trip, kind: Kind) -> Puzzle {
   }
 
   discounts = List.filled_by(spaces.size + 1, kept => bill.discounts_for_keeping(trip, kind, kept))
-  most_off = trip.bookings(kind).sum(cost_so_far)
-  Puzzle { spaces, parties, group_count: groups.size, discounts, most_off }
+  full_cost = trip.bookings(kind).sum(cost_so_far)
+  Puzzle { spaces, parties, group_count: groups.size, discounts, full_cost }
 }
 
 // Returns what a booking costs unless this round releases it.

@@ -207,7 +207,7 @@ test "from a plan that releases nothing, the lowest cost is found, and no other 
   start = Priced { spaces, cost: puzzle.cost(saved: 0, kept: puzzle.spaces.size) }
   for given in [0, 300, 1000, 3000, 10_000, 30_000, effort] {
     outcome = cheapest.improve(puzzle, start, given)
-    cost = trip.bookings(kind).sum(booked => booked.cost) + outcome.best.cost
+    cost = outcome.best.cost
     expect if outcome.is_lowest { cost == lowest } else { cost >= lowest and given < effort }
   }
 }
@@ -237,7 +237,7 @@ test "searches that keep forgetting what they've seen still agree with the model
   start = Priced { spaces, cost: puzzle.cost(saved: 0, kept: puzzle.spaces.size) }
   outcome = cheapest.improve(puzzle, start, effort)
   expect outcome.is_lowest
-  expect trip.bookings(kind).sum(booked => booked.cost) + outcome.best.cost == lowest
+  expect outcome.best.cost == lowest
 }
 
 // Its bookings keep the rules, many rooms are empty, and round amounts make plans tie.

@@ -1,9 +1,10 @@
 import ./puzzle { Space }
+import ./sample_puzzles { puzzle_from }
 
 // Rooms 0 and 1 have two beds, and room 2 has three. Each has one guest, of a group of their own
 // in room 2.
 fn three_rooms() -> Puzzle {
-  Puzzle {
+  puzzle_from(
     spaces: [
       Space { capacity: 2, saving: 10 },
       Space { capacity: 2, saving: 20 },
@@ -11,8 +12,7 @@ fn three_rooms() -> Puzzle {
     ],
     parties: [Party { booked: [0] }, Party { booked: [1] }, Party { booked: [2], group: 1 }],
     group_count: 2,
-    discounts: [0, 0, 0, 0],
-  }
+  )
 }
 
 test "everyone is placed within a supply, if it has enough spaces" {
@@ -39,12 +39,11 @@ test "of several supplies, the one that takes the fewest moves is used" {
 
 test "each of two groups can take many small spaces" {
   count = each(1..=10)
-  puzzle = Puzzle {
+  puzzle = puzzle_from(
     spaces: List.filled(2 * count, Space { capacity: 1, saving: 0 }),
     parties: List.filled_by(2 * count, at => Party { booked: [0], group: at % 2 }),
     group_count: 2,
-    discounts: List.filled(2 * count + 1, 0),
-  }
+  )
 
   expect place_everyone(puzzle, 100_000) is :found(spaces) and Set.of(spaces).size == 2 * count
 }

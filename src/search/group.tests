@@ -1,14 +1,10 @@
 import random
 import ./puzzle { Space }
+import ./sample_puzzles { puzzle_from }
 
-fn puzzle_with(capacities: [Int], parties: [Party]) -> Puzzle {
+fn one_group_in(capacities: [Int], parties: [Party]) -> Puzzle {
   spaces = capacities.sorted().reversed().map(capacity => Space { capacity, saving: 0 })
-  Puzzle {
-    spaces,
-    parties: copy parties,
-    group_count: 1,
-    discounts: List.filled(spaces.size + 1, 0),
-  }
+  puzzle_from(spaces, parties)
 }
 
 fn fit_with(effort: Int, puzzle: Puzzle) -> Answer {
@@ -55,7 +51,7 @@ fn small_puzzle(edit rng: random.Rng) -> Puzzle {
     keep_apart(edit parties, rng.sample(List.filled_by(parties.size, at => at), rng.between(1, 3)))
   }
 
-  puzzle_with(capacities, parties)
+  one_group_in(capacities, parties)
 }
 
 test "a group fits just when brute force says so, and too little effort leaves that unknown" {
@@ -122,7 +118,7 @@ test "forgetting what it has seen doesn't change whether a group fits" {
 test "21 people can't be kept apart in 20 spaces, which takes no effort to see" {
   var parties = List.filled(21, Party { booked: [0] })
   keep_apart(edit parties, List.filled_by(21, at => at))
-  expect fit_with(0, puzzle_with(List.filled_by(20, at => at + 1), parties)) == :impossible
+  expect fit_with(0, one_group_in(List.filled_by(20, at => at + 1), parties)) == :impossible
 }
 
 // Guest n can have space n % 20, though they're all booked in the first.
@@ -133,7 +129,7 @@ test "120 people fill 20 spaces, though most of them are on several lists to kee
     keep_apart(edit parties, spaces.map(space => Size(space + 20 * rng.below(6))))
   }
 
-  puzzle = puzzle_with(List.filled(20, 6), parties)
+  puzzle = one_group_in(List.filled(20, 6), parties)
   expect fit_with(10_000_000, puzzle) is :found(spaces) and keeps_the_rules(puzzle, spaces)
 }
 
@@ -143,9 +139,9 @@ test "a list needs a space for each family on it, though it overlaps another" {
   keep_apart(edit parties, [0, 1, 2, 3, 4])
   keep_apart(edit parties, [0, 5, 6])
   for other in 7..16 { keep_apart(edit parties, [5 + other % 2, other]) }
-  expect fit_with(0, puzzle_with([40, 40, 40, 40] + List.filled(each(0, 1), 1), parties))
+  expect fit_with(0, one_group_in([40, 40, 40, 40] + List.filled(each(0, 1), 1), parties))
     == :impossible
-  expect fit_with(1_000_000, puzzle_with([40, 40, 40, 40, 2], parties)) is :found(_)
+  expect fit_with(1_000_000, one_group_in([40, 40, 40, 40, 2], parties)) is :found(_)
 }
 
 test "it's soon decided whether families on overlapping lists fill spaces of many sizes" {
@@ -157,10 +153,10 @@ test "it's soon decided whether families on overlapping lists fill spaces of man
 
   capacities: List<Int> = [4, 5, 6, 7, 8, 10, 12, 14]
   rest = max(parties.sum(party => party.size()) - capacities.sum(), 1)
-  expect fit_with(2_000_000, puzzle_with(capacities + [rest], parties)) is not :unknown
+  expect fit_with(2_000_000, one_group_in(capacities + [rest], parties)) is not :unknown
 }
 
 test "thousands of families that fit at the first try take little effort each" {
   parties = List.filled_by(2000, at => Party { booked: List.filled(3 + at % 2, 0) })
-  expect fill_with(1_000_000, puzzle_with(List.filled(1000, 7), parties)) is :found(_)
+  expect fill_with(1_000_000, one_group_in(List.filled(1000, 7), parties)) is :found(_)
 }

@@ -9,17 +9,18 @@ pub data Puzzle {
   spaces: List<Space>,
   parties: List<Party>,
   group_count: Size,
-  discounts: List<Money>,         // discounts[n] comes off the bill if exactly n spaces are kept.
+  full_cost: Money,        // What the bookings cost if every space is kept, before any discount.
+  discounts: List<Money>,  // discounts[n] comes off the bill if exactly n spaces are kept.
+  // No plan counts as costing less than this, so nobody is moved to get below it.
+  cost_floor: Money = 0,
   memory: Size = max_remembered,  // How many states a search remembers. Tests make it small.
-  // Refunds and discounts together lower the bill by no more than this.
-  most_off: Money = Money.units(Int.max_value()),
 } where discounts.size == spaces.size + 1
 
-// Returns what a plan adds to the bill, over keeping every space with no discount.
+// Returns what the bookings cost if so many spaces are kept, and the others save so much.
 pub fn Puzzle.cost(self, saved: Money, kept: Size) -> Money { @cost_with(saved + @discounts[kept]) }
 
 // The same, for a plan whose refunds and discounts come to `off`.
-pub fn Puzzle.cost_with(self, off: Money) -> Money { -min(off, @most_off) }
+pub fn Puzzle.cost_with(self, off: Money) -> Money { max(@full_cost - off, @cost_floor) }
 
 // `saving` is what the vendor gives back if the space is released.
 pub data Space { capacity: Int, saving: Money }

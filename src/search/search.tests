@@ -1,5 +1,6 @@
 import random
 import ./puzzle { Party, Space }
+import ./sample_puzzles { full_cost, puzzle_from }
 
 const effort = 2_000_000
 
@@ -8,12 +9,18 @@ fn rooms_of_four(occupants: [Size], saving: Money = 100) -> Puzzle {
   var parties = List<Party>()
   for room, count in occupants { parties.grow_by(count, Party { booked: [room] }) }
   spaces = occupants.map(_ => Space { capacity: 4, saving })
-  Puzzle { spaces, parties, group_count: 1, discounts: List.filled(spaces.size + 1, 0) }
+  puzzle_from(spaces, parties)
 }
 
 // Scores a plan from scratch, or returns none if it breaks a rule.
 fn judge(puzzle: Puzzle, plan: Plan) -> Score? {
-  var score = Score { unplaced: plan.space_of.count(at => at is none), cost: 0, moves: 0, kept: 0 }
+  var score = Score {
+    unplaced: plan.space_of.count(at => at is none),
+    cost: full_cost,
+    moves: 0,
+    kept: 0,
+  }
+
   for at, space in puzzle.spaces {
     var here = List<Size>(), people = 0
     for index, party in puzzle.parties {
@@ -79,7 +86,7 @@ fn small_puzzle(seed: u64) -> Puzzle {
     spaces.size + 1,
     kept => Money.units(if kept >= minimum { rng.below(5) } else { 0 }),
   )
-  Puzzle { spaces, parties, group_count: 2, discounts }
+  Puzzle { spaces, parties, group_count: 2, full_cost, discounts }
 }
 
 // Takes away the last space, so that those who were booked in it have none.
@@ -150,7 +157,7 @@ test "among 200 like rooms, the fewest are kept with the fewest moves, even with
   kept = occupants.sum().ceil_div(4)
   moves = occupants.sorted()[..200 - kept].sum()
   expect judge(puzzle, find_plan(puzzle, each(0, effort)))
-    == Score { unplaced: 0, cost: Money.units(-10_000 * (200 - kept)), moves, kept }
+    == Score { unplaced: 0, cost: full_cost - Money.units(10_000 * (200 - kept)), moves, kept }
 }
 
 // Forty rooms have one guest each, so ten would do. Each saves 100.00.
@@ -190,19 +197,21 @@ test "those whose room is gone take the spare beds, and nobody else moves, even 
   var puzzle = rooms_of_four(List.filled(100, 3))
   puzzle.parties.grow_by(100, Party { booked: [], displaced: 1 })
   expect judge(puzzle, find_plan(puzzle, 0))
-    == Score { unplaced: 0, cost: 0, moves: 100, kept: 100 }
+    == Score { unplaced: 0, cost: full_cost, moves: 100, kept: 100 }
 }
 
 test "a room is cleared for someone of another group whose own is gone, even with no effort" {
   var puzzle = Puzzle { ..rooms_of_four([3, 1]), group_count: 2 }
   puzzle.parties.push(Party { booked: [], displaced: 1, group: 1 })
-  expect judge(puzzle, find_plan(puzzle, 0)) == Score { unplaced: 0, cost: 0, moves: 2, kept: 2 }
+  expect judge(puzzle, find_plan(puzzle, 0))
+    == Score { unplaced: 0, cost: full_cost, moves: 2, kept: 2 }
 }
 
 test "a room with three groups in it is sorted out, though that takes two more rooms" {
   var puzzle = Puzzle { ..rooms_of_four([2, 1, 1]), group_count: 3 }
   for group in 1..3 { puzzle.parties.push(Party { booked: [0], group }) }
-  expect judge(puzzle, find_plan(puzzle, 0)) == Score { unplaced: 0, cost: 0, moves: 4, kept: 3 }
+  expect judge(puzzle, find_plan(puzzle, 0))
+    == Score { unplaced: 0, cost: full_cost, moves: 4, kept: 3 }
 }
 
 // Its bookings are drawn with no regard for the rules, often among just a few of the spaces, and

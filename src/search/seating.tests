@@ -1,13 +1,8 @@
 import ./puzzle { Space }
+import ./sample_puzzles { puzzle_from }
 
-fn puzzle_with(capacities: [Int], parties: [Party]) -> Puzzle {
-  spaces = capacities.map(capacity => Space { capacity, saving: 50 })
-  Puzzle {
-    spaces,
-    parties: copy parties,
-    group_count: 2,
-    discounts: List.filled(spaces.size + 1, 0),
-  }
+fn two_groups_in(capacities: [Int], parties: [Party]) -> Puzzle {
+  puzzle_from(capacities.map(capacity => Space { capacity, saving: 50 }), parties, group_count: 2)
 }
 
 test "a booking that breaks a rule leaves its party unplaced" {
@@ -17,7 +12,7 @@ test "a booking that breaks a rule leaves its party unplaced" {
     Party { booked: [0], avoids: [0] },
     Party { booked: [1, 0] },  // A family in two rooms.
   )
-  puzzle = puzzle_with([2, 2], [Party { booked: [0] }, newcomer])
+  puzzle = two_groups_in([2, 2], [Party { booked: [0] }, newcomer])
   seating = Seating.as_booked(puzzle)
   expect seating.space_of == [0, none] and seating.unplaced == 1
 }
@@ -29,7 +24,7 @@ test "a single guest makes way for a family, and nobody else moves" {
     Party { booked: [1] },
     Party { booked: [2] },
   ]
-  puzzle = puzzle_with([2, 3, 2], parties)
+  puzzle = two_groups_in([2, 3, 2], parties)
   var seating = Seating.as_booked(puzzle)
   for party in 0..4 { seating.place(party, none) }
   seating.set_kept(0, false)
@@ -45,7 +40,7 @@ test "a single guest makes way for a family, and nobody else moves" {
 test "a free bed is no use to another group, or to someone who has to be kept apart" {
   (group, avoids, fits): (Size, List<Size>, Bool) =
     each((0, [], true), (1, [], false), (0, [0], false))
-  puzzle = puzzle_with([2, 2], [Party { booked: [0] }, Party { booked: [1], group, avoids }])
+  puzzle = two_groups_in([2, 2], [Party { booked: [0] }, Party { booked: [1], group, avoids }])
   var seating = Seating.as_booked(puzzle)
   seating.place(1, none)
   seating.set_kept(1, false)

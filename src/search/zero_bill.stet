@@ -7,8 +7,7 @@ import ./allotment
 import ./puzzle { Puzzle }
 import ./search { Plan }
 
-// The rooms or the vans, with a plan that places everyone. The puzzle's `most_off` is what they
-// cost before this round releases any.
+// The rooms or the vans, with a plan that places everyone.
 pub data Side { puzzle: Puzzle, plan: Plan }
 
 pub type Sides = [Side; 2]
@@ -82,7 +81,7 @@ fn Side.cost(self) -> Money {
     if not @plan.is_kept[at] { saved += space.saving }
   }
 
-  @puzzle.most_off + @puzzle.cost(saved, @kept())
+  @puzzle.cost(saved, @kept())
 }
 
 fn Side.kept(self) -> Size { @plan.is_kept.count(is_kept => is_kept) }
@@ -100,6 +99,6 @@ fn Side.unmoved(self) -> Side {
 fn Side.within(self, allowance: Money, effort: Size) -> Side {
   require @cost() <= allowance
 
-  relaxed = Puzzle { ..@puzzle, most_off: @puzzle.most_off - allowance }
+  relaxed = Puzzle { ..@puzzle, cost_floor: allowance }
   Side { puzzle: @puzzle, plan: search.find_plan(relaxed, effort, known: @plan) }
 }
