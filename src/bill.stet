@@ -63,6 +63,11 @@ fn face_value(discounts: [Discount], counted: Counted, count: Size) -> Money {
   })
 }
 
+// Returns what the rooms or the vans cost, before any discount, if this round releases none.
+pub fn cost_of_keeping_all(trip: Trip, kind: Kind) -> Money {
+  trip.bookings(kind).sum(booking => cost_now(booking, booking.was_released(), trip.settled_on))
+}
+
 // Returns how much the rooms and vans may cost, after their own discounts, with the bill still at
 // zero. It's negative if the discounts on guests don't even pay for the extras.
 pub fn covered_by_guest_discounts(trip: Trip) -> Money {
@@ -366,9 +371,14 @@ proof fn stays_within_costs(
 }
 
 fn booking_line(item: Item, booking: Booking, is_released: Bool, settled_on: time.Date) -> Line {
-  date = booking.released_on else settled_on
-  refund: Money = if is_released { refund_on(date, booking.deadlines) } else { 0 }
-  Line { item, name: booking.name, as_booked: booking.cost, now: booking.cost - refund }
+  now = cost_now(booking, is_released, settled_on)
+  Line { item, name: booking.name, as_booked: booking.cost, now }
+}
+
+// A booking that was released in an earlier round keeps the refund of that day.
+fn cost_now(booking: Booking, is_released: Bool, settled_on: time.Date) -> Money {
+  if not is_released { return booking.cost }
+  booking.cost - refund_on(booking.released_on else settled_on, booking.deadlines)
 }
 
 fn extra_line(trip: Trip, extra: Extra) -> Line {

@@ -29,8 +29,15 @@ GaveUp is Shown {
 
 pub data Move { person: Text, kind: Kind, from: Text, to: Text }
 
+// The puzzle for the rooms or the vans, and what its spaces and parties stand for.
+data Posed {
+  puzzle: Puzzle,
+  booking_of: List<Size>,            // Each space's position among the bookings.
+  members_of: List<List<Traveler>>,  // The people in each party.
+}
+
 // There's a placement for each booking, as the plan has it.
-pub data Regrouping { placements: List<Placement>, plan: Plan }
+pub type Regrouping { pub placements: List<Placement>, pub plan: Plan, posed: Posed }
 
 // Regroups the rooms and the vans for the lowest bill. The trip has to be free of mistakes.
 pub fn regroup_both(trip: Trip, effort: Size) -> (Regrouping, Regrouping) {
@@ -42,30 +49,36 @@ pub fn regroup_both(trip: Trip, effort: Size) -> (Regrouping, Regrouping) {
   covered = bill.covered_by_guest_discounts(trip)
   if covered <= 0 { return (rooms, vans) }
   cheapest = [
-    Side { puzzle: puzzle_of(trip, :room), plan: rooms.plan },
-    Side { puzzle: puzzle_of(trip, :van), plan: vans.plan },
+    Side { puzzle: rooms.posed.puzzle, plan: rooms.plan },
+    Side { puzzle: vans.posed.puzzle, plan: vans.plan },
   ]
   if covered <= zero_bill.cost_of(cheapest) { return (rooms, vans) }
   eased = zero_bill.with_fewer_moves(cheapest, covered, effort)
-  (carry_out(trip, :room, eased[0].plan), carry_out(trip, :van, eased[1].plan))
+  (adopt(trip, :room, rooms.posed, eased[0].plan), adopt(trip, :van, vans.posed, eased[1].plan))
 }
 
 // Regroups the bookings of this kind for their own lowest cost.
 fn regroup(trip: Trip, kind: Kind, effort: Size) -> Regrouping {
   claim if succeeds { is_allowed(trip, kind, result.placements) }
 
-  carry_out(trip, kind, search.find_plan(puzzle_of(trip, kind), effort))
+  posed = pose(trip, kind)
+  plan = search.find_plan(posed.puzzle, effort)
+  unplaced = posed.unplaced_in(plan)
+  if plan.is_impossible { fail NoPlace { kind, people: unplaced } }
+  if not unplaced.is_empty() { fail GaveUp { kind, people: unplaced } }
+  adopt(trip, kind, posed, plan)
 }
 
-fn carry_out(trip: Trip, kind: Kind, plan: Plan) -> Regrouping {
+// Turns a plan that places everyone into placements, and checks those against the rules.
+fn adopt(trip: Trip, kind: Kind, take posed: Posed, take plan: Plan) -> Regrouping {
   claim if succeeds { is_allowed(trip, kind, result.placements) }
 
-  placements = placements_in(trip, kind, plan)
+  placements = posed.placements_in(plan, trip.bookings(kind))
   if not is_allowed(trip, kind, placements) {
     panic("the search only makes plans within the rules")
   }
 
-  Regrouping { placements, plan }
+  Regrouping { placements, plan, posed }
 }
 
 // Each move takes someone from their booking to their place, and anyone without a move stays put.
@@ -111,29 +124,82 @@ pub fn moves(trip: Trip, kind: Kind, placements: [Placement]) -> List<Move> {
   moved
 }
 
-fn placements_in(trip: Trip, kind: Kind, plan: Plan) -> List<Placement> {
-  var placements = List<Placement>(), unplaced = List<Text>()
-  var position_of = List<Size>()  // Where each of the plan's spaces is among the bookings.
-  for at, booking in trip.bookings(kind) {
-    was_released = booking.was_released()
-    is_released = was_released or not plan.is_kept[position_of.size]
-    placements.push(Placement { name: booking.name, is_released, was_released, people: [] })
-    if not was_released { position_of.push(at) }
+fn Posed.placements_in(self, plan: Plan, bookings: [Booking]) -> List<Placement> {
+  // A booking is released unless it's a space that the plan keeps.
+  var placements = bookings.map(booking => Placement {
+    name: booking.name,
+    is_released: true,
+    was_released: booking.was_released(),
+    people: [],
+  })
+
+  for space, at in @booking_of { placements[at].is_released = not plan.is_kept[space] }
+  for party, members in @members_of {
+    space = plan.space_of[party] else panic("everyone has a place")
+    placements[@booking_of[space]].people.append(members.map(member => member.name))
   }
 
-  for at, members in form_parties(trip, kind) {
-    edit people = if plan.space_of[at] is some(space) {
-      placements[position_of[space]].people
-    } else {
-      unplaced
-    }
-
-    people.append(members.map(member => member.name))
-  }
-
-  if plan.is_impossible { fail NoPlace { kind, people: unplaced } }
-  if not unplaced.is_empty() { fail GaveUp { kind, people: unplaced } }
   placements
+}
+
+fn Posed.unplaced_in(self, plan: Plan) -> List<Text> {
+  var names = List<Text>()
+  for party, members in @members_of {
+    if plan.space_of[party] is none { names.append(members.map(member => member.name)) }
+  }
+
+  names
+}
+
+// A booking that was released in an earlier round isn't a space, so no plan can use it or count it
+// toward a discount.
+fn pose(trip: Trip, kind: Kind) -> Posed {
+  spec left = trip.bookings(kind).filter(booking => booking.released_on is none)
+
+  // The search weighs each choice at the amounts that the bill will charge for it.
+  claim result.puzzle.spaces.size == left.size and every at, booking in left {
+    result.puzzle.spaces[at].capacity == booking.capacity
+      and result.puzzle.spaces[at].saving == bill.refund_on(trip.settled_on, booking.deadlines)
+  }
+
+  claim every kept, amount in result.puzzle.discounts {
+    amount == bill.earned_by_keeping(trip, kind, kept)
+  }
+
+  claim result.puzzle.full_cost == trip.bookings(kind).sum(booking => match booking.released_on {
+    some(date) => booking.cost - bill.refund_on(date, booking.deadlines)
+    none => booking.cost
+  })
+
+  var spaces = List<Space>(), booking_of = List<Size>(), space_named = Map<Text, Size>()
+  for at, booking in trip.bookings(kind) {
+    if booking.was_released() { continue }
+    space_named[booking.name] = spaces.size
+    saving = bill.refund_on(trip.settled_on, booking.deadlines)
+    spaces.push(Space { capacity: booking.capacity, saving })
+    booking_of.push(at)
+  }
+
+  members_of = form_parties(trip, kind)
+  var parties = List<Party>(), groups = Map<Sharing, Size>(), party_of = Map<Text, Size>()
+  for at, members in members_of {
+    booked = members.filter_map(member => space_named.get(member.booked))
+    group = groups.get_or_insert(sharing(kind, members), groups.size)
+    parties.push(Party { booked, displaced: members.size - booked.size, group })
+    for member in members { party_of[member.name] = at }
+  }
+
+  for people in trip.keep_apart {
+    apart = people.filter_map(name => party_of.get(name))
+    for party in apart {
+      parties[party].avoids.append(apart.filter(other => other != party))
+    }
+  }
+
+  discounts = List.filled_by(spaces.size + 1, kept => bill.discounts_for_keeping(trip, kind, kept))
+  full_cost = bill.cost_of_keeping_all(trip, kind)
+  puzzle = Puzzle { spaces, parties, group_count: groups.size, full_cost, discounts }
+  Posed { puzzle, booking_of, members_of }
 }
 
 // Returns the members of each party. In vans, a family has a party for each van that it's booked
@@ -157,59 +223,6 @@ fn form_parties(trip: Trip, kind: Kind) -> List<List<Traveler>> {
   }
 
   parties
-}
-
-// A booking that was released in an earlier round isn't a space, so no plan can use it or count it
-// toward a discount.
-fn puzzle_of(trip: Trip, kind: Kind) -> Puzzle {
-  spec left = trip.bookings(kind).filter(booking => booking.released_on is none)
-
-  // The search weighs each choice at the amounts that the bill will charge for it.
-  claim result.spaces.size == left.size and every at, booking in left {
-    result.spaces[at].capacity == booking.capacity
-      and result.spaces[at].saving == bill.refund_on(trip.settled_on, booking.deadlines)
-  }
-
-  claim every kept, amount in result.discounts {
-    amount == bill.earned_by_keeping(trip, kind, kept)
-  }
-
-  claim result.full_cost == trip.bookings(kind).sum(booking => match booking.released_on {
-    some(date) => booking.cost - bill.refund_on(date, booking.deadlines)
-    none => booking.cost
-  })
-
-  var spaces = List<Space>(), space_named = Map<Text, Size>()
-  for at, booking in trip.bookings(kind).filter(one => not one.was_released()) {
-    saving = bill.refund_on(trip.settled_on, booking.deadlines)
-    spaces.push(Space { capacity: booking.capacity, saving })
-    space_named[booking.name] = at
-  }
-
-  var parties = List<Party>(), groups = Map<Sharing, Size>(), party_of = Map<Text, Size>()
-  for at, members in form_parties(trip, kind) {
-    booked = members.filter_map(member => space_named.get(member.booked))
-    group = groups.get_or_insert(sharing(kind, members), groups.size)
-    parties.push(Party { booked, displaced: members.size - booked.size, group })
-    for member in members { party_of[member.name] = at }
-  }
-
-  for people in trip.keep_apart {
-    apart = people.filter_map(name => party_of.get(name))
-    for party in apart {
-      parties[party].avoids.append(apart.filter(other => other != party))
-    }
-  }
-
-  discounts = List.filled_by(spaces.size + 1, kept => bill.discounts_for_keeping(trip, kind, kept))
-  full_cost = trip.bookings(kind).sum(cost_so_far)
-  Puzzle { spaces, parties, group_count: groups.size, discounts, full_cost }
-}
-
-// Returns what a booking costs unless this round releases it.
-fn cost_so_far(booking: Booking) -> Money {
-  date = booking.released_on else return booking.cost
-  booking.cost - bill.refund_on(date, booking.deadlines)
 }
 
 // Parties may share a space if this is the same for both.

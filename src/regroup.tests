@@ -158,7 +158,7 @@ test "some of a retreat's bookings are only called too few when the model agrees
   set_time_limit(120s)
   (seed, kind) = (u64(each(0..400)), each(Kind.all))
   trip = untidy_retreat(seed, most_rooms: 12, most_vans: 12)
-  puzzle = puzzle_of(trip, kind)
+  puzzle = pose(trip, kind).puzzle
 
   // Bookings are given up at random, for as long as there are enough places by numbers alone.
   var rng = random.new(seed), is_kept = puzzle.spaces.map(_ => true), kept = List<Int>()
@@ -194,7 +194,7 @@ test "an allotment never rules out a retreat that's built around a known plan" (
   kind: Kind,
 ) {
   set_time_limit(120s)
-  expect allotment.place_everyone(puzzle_of(placeable_trip(seed), kind), effort / 10)
+  expect allotment.place_everyone(pose(placeable_trip(seed), kind).puzzle, effort / 10)
     is not :impossible
 }
 
@@ -202,7 +202,7 @@ test "from a plan that releases nothing, the lowest cost is found, and no other 
   set_time_limit(120s)
   (trip, kind) = (untidy_retreat(u64(each(0..300)), most_rooms: 12, most_vans: 12), each(Kind.all))
   lowest = model.lowest_cost_by_capacities(trip, kind) else return
-  puzzle = puzzle_of(trip, kind)
+  puzzle = pose(trip, kind).puzzle
   :found(spaces) = allotment.place_everyone(puzzle, effort / 10) else panic("the model found a way")
   start = Priced { spaces, cost: puzzle.cost(saved: 0, kept: puzzle.spaces.size) }
   for given in [0, 300, 1000, 3000, 10_000, 30_000, effort] {
@@ -214,7 +214,7 @@ test "from a plan that releases nothing, the lowest cost is found, and no other 
 
 test "twenty rooms still cost 10,500.00 where a search remembers only 3 states" {
   trip = twenty_rooms()
-  plan = search.find_plan(Puzzle { ..puzzle_of(trip, :room), memory: 3 }, 10 * effort)
+  plan = search.find_plan(Puzzle { ..pose(trip, :room).puzzle, memory: 3 }, 10 * effort)
   var cost: Money = 0
   for at, room in trip.rooms {
     if plan.is_kept[at] { cost += room.cost }
@@ -226,7 +226,7 @@ test "twenty rooms still cost 10,500.00 where a search remembers only 3 states" 
 test "searches that keep forgetting what they've seen still agree with the model" {
   set_time_limit(120s)
   (trip, kind) = (untidy_retreat(u64(each(0..200))), each(Kind.all))
-  puzzle = Puzzle { ..puzzle_of(trip, kind), memory: each(0, 3) }
+  puzzle = Puzzle { ..pose(trip, kind).puzzle, memory: each(0, 3) }
   placed = allotment.place_everyone(puzzle, effort)
   lowest = model.lowest_cost_by_capacities(trip, kind) else {
     expect placed is :impossible
