@@ -4,6 +4,7 @@ import ./model
 import ./samples { booking, guest, march, replaced_by, trip_with, twenty_rooms }
 import ./search/allotment { Allotment, Purpose }
 import ./search/cheapest { Priced }
+import ./search/effort as efforts { Effort }
 import ./settling { default_effort }
 import ./trip { Booking, Discount, Guest, Money }
 
@@ -179,7 +180,7 @@ test "some of a retreat's bookings are only called too few when the model agrees
     // It's asked again and again, so that what it remembers from a hurried search is tested too.
     for given in [0, 300, 1000, 3000, 10_000, 100 * effort] {
       if given > effort { asked.grow_patience() }
-      var left = given
+      var left = Effort(given)
       match asked.place_within(asked.supply_of(is_kept), edit left) {
         :found(_) => expect can_hold
         :impossible => expect not can_hold

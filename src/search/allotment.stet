@@ -5,6 +5,7 @@
 // matters to the next group is how many of each class are left. That keeps the search small.
 import ../trip { Money }
 import ./capacity_table { CapacityTable }
+import ./effort { Effort }
 import ./group { Answer, Group, groups_of }
 import ./puzzle { Party, Puzzle }
 
@@ -12,15 +13,15 @@ import ./puzzle { Party, Puzzle }
 pub fn place_everyone(puzzle: Puzzle, effort: Size) -> Answer {
   var allotment = Allotment.new(puzzle, :placing) else return :impossible
   everything = allotment.supply_of(puzzle.spaces.map(_ => true))
-  var left: Int = effort
+  var left = Effort(effort)
   var answer = allotment.place_within(everything, edit left)
-  while answer is :unknown and left > 0 {
+  while answer is :unknown and not left.is_spent() {
     allotment.grow_patience()
     answer = allotment.place_within(everything, edit left)
   }
 
   :found(first) = answer else return answer
-  :found(allotment.with_fewer_moves(first, [everything], left))
+  :found(allotment.with_fewer_moves(first, [everything], edit left))
 }
 
 pub fn moves_in(parties: [Party], spaces: [Size]) -> Int {
@@ -54,7 +55,6 @@ pub type Allotment {
   fitted: Map<(Size, List<Size>), Answer> = Map(),  // By a group, and its spaces in each class.
   // The effort that one fit may take, for each party and space. It grows as fits go undecided.
   patience: Int = 64,
-  effort: Int = 0,
   // Made by `tabulate`. It takes the groups from the last, so it covers all those from any one on.
   table: CapacityTable? = none,
 }
@@ -140,10 +140,10 @@ pub fn Allotment.table_allows(self, supply: [Size], group: Size = 0) -> Bool {
 }
 
 // Returns false if the numbers alone show that the supply can't hold everyone.
-pub fn Allotment.may_hold(self, supply: Supply, edit effort: Int) -> Bool {
+pub fn Allotment.may_hold(self, supply: Supply, edit effort: Effort) -> Bool {
   if supply.sum() < @needs[0].spaces or not @table_allows(supply) { return false }
   for at, lot_size in reverse @lot_sizes {
-    effort -= supply.size / 4
+    effort.spend(supply.size / 4)
     if @lots_in(supply, lot_size) < @needs[0].lots[at] { return false }
   }
 
@@ -151,11 +151,8 @@ pub fn Allotment.may_hold(self, supply: Supply, edit effort: Int) -> Bool {
 }
 
 // Looks for any way to place everyone in the supply.
-pub fn Allotment.place_within(edit self, supply: Supply, edit effort: Int) -> Answer {
-  @effort = effort
-  answer = @search([supply], max_moves: none)
-  effort = @effort
-  answer
+pub fn Allotment.place_within(edit self, supply: Supply, edit effort: Effort) -> Answer {
+  @search([supply], edit effort, max_moves: none)
 }
 
 // Has later searches try harder at the fits that are still undecided.
@@ -169,15 +166,13 @@ pub fn Allotment.with_fewer_moves(
   edit self,
   first: [Size],
   supplies: [Supply],
-  effort: Int,
+  edit effort: Effort,
 ) -> List<Size> {
-  @effort = effort
-
   // A low limit is quick to try, so this works up from one until it can bisect.
   var best = copy first, fewest = 0
-  while fewest < moves_in(@puzzle.parties, best) and @effort > 0 {
+  while fewest < moves_in(@puzzle.parties, best) and not effort.is_spent() {
     max_moves = min(2 * fewest, (fewest + moves_in(@puzzle.parties, best)) / 2)
-    if @search(supplies, max_moves) is :found(better) {
+    if @search(supplies, edit effort, max_moves) is :found(better) {
       best = better
     } else {
       fewest = max_moves + 1
@@ -197,28 +192,31 @@ data State {
 }
 
 // A depth-first search. Without a limit on the moves, it's exact unless it answers `unknown`.
-fn Allotment.search(edit self, supplies: [Supply], max_moves: Int?) -> Answer {
+fn Allotment.search(edit self, supplies: [Supply], edit effort: Effort, max_moves: Int?) -> Answer {
   var fits = List<List<Size>>(), seen = Map<(Size, List<Size>), Int>(), is_sure = true
   var to_try = supplies.map(supply => @first_state(0, supply, 0))
   while to_try.pop() is some(state) {
     fits.truncate(state.group)
     if state.group == @groups.size {
-      spaces = @combine(fits)
+      spaces = @combine(fits, edit effort)
       if max_moves is some(limit) and moves_in(@puzzle.parties, spaces) > limit { continue }
       return :found(spaces)
     }
 
     if not @has_enough(state) { continue }
-    if @effort <= 0 { return :unknown }
-    @effort -= 20 + 3 * @classes.size
-    if max_moves is some(limit) and @fewest_moves(state) > limit { continue }
-    answer = @fit(state.group, state.taken)
+    if effort.is_spent() { return :unknown }
+    effort.spend(20 + 3 * @classes.size)
+    if max_moves is some(limit) and @fewest_moves(state, edit effort) > limit { continue }
+    answer = @fit(state.group, state.taken, edit effort)
     if answer is :unknown { is_sure = false }
 
     // A group that already fits only takes more spaces to save moves.
-    if answer is not :found(_) or max_moves is not none { to_try.append(@with_one_more(state)) }
+    if answer is not :found(_) or max_moves is not none {
+      to_try.append(@with_one_more(state, edit effort))
+    }
+
     :found(spaces) = answer else continue
-    if @purpose is :saving and @fits_in_less(state) { continue }
+    if @purpose is :saving and @fits_in_less(state, edit effort) { continue }
 
     // What's left is only searched again if that's with fewer moves, and they count.
     moves = if max_moves is none {
@@ -271,7 +269,7 @@ fn Allotment.has_enough(self, state: State) -> Bool {
 
 // Returns the states that take one more space, with the most promising last: one where the group
 // was booked, and then the largest that it would fill, or else the smallest.
-fn Allotment.with_one_more(edit self, state: State) -> List<State> {
+fn Allotment.with_one_more(self, state: State, edit effort: Effort) -> List<State> {
   taking = @groups[state.group]
   if state.taken.sum() >= taking.parties.size { return [] }
   short = taking.people - @places(state.taken)
@@ -286,7 +284,7 @@ fn Allotment.with_one_more(edit self, state: State) -> List<State> {
     (is_home, capacity <= short, -(capacity - short).abs())
   })
 
-  @effort -= 30 * classes.size
+  effort.spend(30 * classes.size)
   classes.map(class => {
     var next = State { ..state, from: class }
     next.taken[class] += 1
@@ -297,18 +295,18 @@ fn Allotment.with_one_more(edit self, state: State) -> List<State> {
 
 // Says whether the group would also fit with the next smaller space in place of the last that it
 // took. The search tries that state too, and it leaves the later groups more.
-fn Allotment.fits_in_less(edit self, state: State) -> Bool {
+fn Allotment.fits_in_less(edit self, state: State, edit effort: Effort) -> Bool {
   skipped = state.left[state.from + 1..].find_where(count => count > 0) else return false
   smaller = state.from + 1 + skipped
   var taken = copy state.taken
   taken[state.from] -= 1
   taken[smaller] += 1
-  @fit(state.group, taken) is :found(_)
+  @fit(state.group, taken, edit effort) is :found(_)
 }
 
 // Returns a number of moves that no plan from this state on is below. In each class, it supposes
 // that the spaces go to whoever has the most people booked in them.
-fn Allotment.fewest_moves(edit self, state: State) -> Int {
+fn Allotment.fewest_moves(self, state: State, edit effort: Effort) -> Int {
   var moves = state.moves + @needs[state.group].people
   for at, class in @classes {
     var taken = state.taken[at], left = state.left[at]
@@ -325,14 +323,14 @@ fn Allotment.fewest_moves(edit self, state: State) -> Int {
       moves -= min(holding.people, class.capacity)
     }
 
-    @effort -= class.holdings.size
+    effort.spend(class.holdings.size)
   }
 
   moves
 }
 
 // Fits the group in what it has taken, using the spaces where most of it was booked.
-fn Allotment.fit(edit self, group: Size, taken: List<Size>) -> Answer {
+fn Allotment.fit(edit self, group: Size, taken: List<Size>, edit effort: Effort) -> Answer {
   fitting = @groups[group]
   if @places(taken) < fitting.people { return :impossible }
   if @fitted.get((group, taken)) is some(answer) { return answer }
@@ -349,10 +347,12 @@ fn Allotment.fit(edit self, group: Size, taken: List<Size>) -> Answer {
   }
 
   // A fit that's hard to decide mustn't hold up the search, since another may be easy.
-  allowed = min(@effort, @patience * (fitting.parties.size + 20) * (spaces.size + 20))
-  var effort = allowed
-  answer = fitting.fit(@puzzle, spaces.keys(), edit effort, spares_moves: @purpose is :moving)
-  @effort -= allowed - effort
+  allowed = @patience * (fitting.parties.size + 20) * (spaces.size + 20)
+  spares_moves = @purpose is :moving
+  answer = effort.lend(
+    allowed,
+    (edit lent) => fitting.fit(@puzzle, spaces.keys(), edit lent, spares_moves),
+  )
   if answer is :unknown { @patience += 1 }
 
   // An answer grows with the trip, so a trip of over 100 parties keeps fewer.
@@ -363,7 +363,7 @@ fn Allotment.fit(edit self, group: Size, taken: List<Size>) -> Answer {
 
 // Each group was fitted as if it had first pick in each class. Where several picked one space,
 // those with the most people booked there get it, and the others get another of that class.
-fn Allotment.combine(edit self, fits: [List<Size>]) -> List<Size> {
+fn Allotment.combine(self, fits: [List<Size>], edit effort: Effort) -> List<Size> {
   var sharing = Map<(Size, Size), List<Size>>()  // By a group and a space.
   for at, spaces in fits {
     for member, space in spaces {
@@ -395,6 +395,6 @@ fn Allotment.combine(edit self, fits: [List<Size>]) -> List<Size> {
     for party in parties { space_of[party] = final }
   }
 
-  @effort -= 50 * (space_of.size + @puzzle.spaces.size)
+  effort.spend(50 * (space_of.size + @puzzle.spaces.size))
   space_of
 }

@@ -23,7 +23,7 @@ test "everyone is placed within a supply, if it has enough spaces" {
   )
   puzzle = three_rooms()
   var allotment = Allotment.new(puzzle, :moving) else panic("each group fits")
-  var effort = 100_000
+  var effort = Effort(100_000)
   answer = allotment.place_within(allotment.supply_of(is_kept), edit effort)
   expect answer == if spaces is some(found) { :found(found) } else { :impossible }
 }
@@ -34,7 +34,8 @@ test "of several supplies, the one that takes the fewest moves is used" {
   var supplies =
     [[true, true, false], [false, true, true]].map(is_kept => allotment.supply_of(is_kept))
   if each(false, true) { supplies.reverse() }
-  expect allotment.with_fewer_moves([1, 1, 0], supplies, 100_000) == [1, 1, 2]
+  var effort = Effort(100_000)
+  expect allotment.with_fewer_moves([1, 1, 0], supplies, edit effort) == [1, 1, 2]
 }
 
 test "each of two groups can take many small spaces" {

@@ -5,6 +5,7 @@
 import ../trip { Money }
 import ./allotment { Allotment, Supply }
 import ./choices { Choices }
+import ./effort { Effort }
 import ./puzzle { Puzzle }
 
 // A space for each party. With the right empty spaces kept, that costs no more than `cost`.
@@ -16,7 +17,7 @@ pub data Outcome { best: Priced, is_lowest: Bool }
 // Returns `start` unless it finds a better plan.
 pub fn improve(puzzle: Puzzle, start: Priced, effort: Size) -> Outcome {
   allotment = Allotment.new(puzzle, :saving) else panic("everyone has a place")
-  var hunt = Hunt { puzzle, allotment, best: start }, left: Int = effort
+  var hunt = Hunt { puzzle, allotment, best: start }, left = Effort(effort)
   is_lowest = hunt.lower_the_cost(edit left)
   hunt.lower_the_moves(effort / 4)
   Outcome { best: hunt.best, is_lowest }
@@ -35,18 +36,18 @@ const first_allowance = 1_000_000
 
 // Returns true once no plan can cost less. A choice that's hard to decide mustn't hold up the
 // others, so it's left for another pass, which allows more.
-fn Hunt.lower_the_cost(edit self, edit effort: Int) -> Bool {
+fn Hunt.lower_the_cost(edit self, edit effort: Effort) -> Bool {
   var allowance = first_allowance
 
   // Most hunts are soon over, so the table is only made once one has taken as long as that would.
   // It isn't charged to the effort, so that a hunt that it doesn't help gets no less far.
   var table_effort = @allotment.effort_to_tabulate()
-  given = effort
+  given = effort.left
   loop {
     var choices = Choices.new(@puzzle, @allotment.classes)
     var undecided = List<Supply>(), is_sure = true
     while choices.next(@best.cost - 0.01, edit effort) is some(choice) {
-      if table_effort is some(needed) and needed <= given - effort {
+      if table_effort is some(needed) and needed <= given - effort.left {
         @allotment.tabulate()
         table_effort = none
       }
@@ -54,13 +55,12 @@ fn Hunt.lower_the_cost(edit self, edit effort: Int) -> Bool {
       if not @allotment.may_hold(choice.supply, edit effort) { continue }
       if is_within_any(choice.supply, edit @too_small, edit effort) { continue }
       if is_within_any(choice.supply, edit undecided, edit effort) { continue }
-      allowed = min(allowance, effort)
-      var left = allowed
-      effort -= left
-      match @allotment.place_within(choice.supply, edit left) {
+      before = effort.left
+      allowed = min(allowance, before)
+      match effort.lend(allowed, (edit lent) => @allotment.place_within(choice.supply, edit lent)) {
         :found(spaces) => @best = Priced { spaces: @in_cheapest_spaces(spaces), cost: choice.cost }
         // If it was quick to decide, looking through a longer list would cost more than it saved.
-        :impossible => if allowed - left > 50 * @too_small.size {
+        :impossible => if before - effort.left > 50 * @too_small.size {
           remember(choice.supply, edit @too_small, @puzzle.memory)
         }
         :unknown => {
@@ -69,13 +69,11 @@ fn Hunt.lower_the_cost(edit self, edit effort: Int) -> Bool {
           allowance += allowed / 16
         }
       }
-
-      effort += left
     }
 
     if is_sure and choices.is_finished() { return true }
-    if effort <= 0 { return false }
-    allowance = min(2 * allowance, effort)
+    if effort.is_spent() { return false }
+    allowance = min(2 * allowance, effort.left)
     @allotment.grow_patience()
   }
 }
@@ -85,17 +83,18 @@ fn Hunt.lower_the_moves(edit self, effort: Size) {
   if allotment.moves_in(@puzzle.parties, @best.spaces) == 0 { return }
   var moving = Allotment.new(@puzzle, :moving) else panic("everyone has a place")
   var choices = Choices.new(@puzzle, @allotment.classes), supplies = List<Supply>()
-  var left = effort / 4
-  while choices.next(@best.cost, edit left) is some(choice) {
+  var listing = Effort(effort / 4)
+  while choices.next(@best.cost, edit listing) is some(choice) {
     if choice.cost < @best.cost or not @allotment.table_allows(choice.supply) { continue }
-    if is_within_any(choice.supply, edit @too_small, edit left) { continue }
+    if is_within_any(choice.supply, edit @too_small, edit listing) { continue }
 
     supplies.push(moving.supply_of(@kept_in(choice.supply)))
-    left -= 50 * @puzzle.spaces.size
+    listing.spend(50 * @puzzle.spaces.size)
     if supplies.size * @puzzle.spaces.size >= @puzzle.memory { break }
   }
 
-  @best.spaces = moving.with_fewer_moves(@best.spaces, supplies, effort)
+  var searching = Effort(effort)
+  @best.spaces = moving.with_fewer_moves(@best.spaces, supplies, edit searching)
 }
 
 // Says of each space whether it's kept, if the supply is made up of those that save the least.
@@ -116,9 +115,9 @@ fn remember(supply: Supply, edit known: List<Supply>, memory: Size) {
 
 // Says whether one of `known` is at least as roomy as this supply. That one goes to the end, which
 // is looked at first, since the next supply is likely to be much the same.
-fn is_within_any(supply: Supply, edit known: List<Supply>, edit effort: Int) -> Bool {
+fn is_within_any(supply: Supply, edit known: List<Supply>, edit effort: Effort) -> Bool {
   for at in reverse 0..known.size {
-    effort -= 1 + supply.size / 4
+    effort.spend(1 + supply.size / 4)
     if is_within(supply, known[at]) {
       known.push(known.remove(at))
       return true

@@ -48,11 +48,11 @@ test "a choice that's too hard for the first pass is decided in a later one" {
   }
 
   var first_pass = Allotment.new(puzzle, :saving) else panic("everyone fits")
-  var allowed = first_allowance
+  var allowed = Effort(first_allowance)
   expect first_pass.place_within([20], edit allowed) == :unknown
 
   start = Priced { spaces: List.filled_by(120, at => at % 20), cost: full_cost }
-  var hunt = Hunt { puzzle, allotment: first_pass, best: start }, effort = 300_000_000
+  var hunt = Hunt { puzzle, allotment: first_pass, best: start }, effort = Effort(300_000_000)
   expect hunt.lower_the_cost(edit effort)
   expect hunt.best.cost == full_cost - 6
 }

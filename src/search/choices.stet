@@ -5,6 +5,7 @@
 // that are released. A choice is then just a supply: how many of each capacity are kept.
 import ../trip { Money }
 import ./allotment { Class, Supply }
+import ./effort { Effort }
 import ./puzzle { Puzzle }
 
 // A cost is as in `Puzzle.cost`.
@@ -59,17 +60,17 @@ pub fn Choices.new(puzzle: Puzzle, classes: [Class]) -> Choices {
 // Returns the next choice that costs at most `max_cost`, which mustn't rise from call to call.
 // Those that keep more of the earlier classes come first. It returns none at the end, or when the
 // effort is spent.
-pub fn Choices.next(edit self, max_cost: Money, edit effort: Int) -> Choice? {
+pub fn Choices.next(edit self, max_cost: Money, edit effort: Effort) -> Choice? {
   while @to_try.pop() is some(partial) {
     if @lowest_cost(partial) > max_cost { continue }
-    if effort <= 0 {
+    if effort.is_spent() {
       @to_try.push(partial)
       return none
     }
 
-    effort -= 5
+    effort.spend(5)
     offer = @offers.get(partial.class) else {
-      effort -= 10 + @supply.size
+      effort.spend(10 + @supply.size)
       return Choice { supply: @supply, cost: @lowest_cost(partial) }
     }
 

@@ -45,7 +45,7 @@ test "every supply that's cheap enough comes up once, unless it says that it did
   for given in [rng.below(100), 100_000] {
     var choices = Choices.new(puzzle, allotment.classes)
     var found = Map<Supply, Money>()
-    var effort = given
+    var effort = Effort(given)
     while choices.next(max_cost, edit effort) is some(choice) {
       expect not found.has(choice.supply)
       found[choice.supply] = choice.cost

@@ -3,6 +3,7 @@
 // It fills one space at a time, from the smallest, which has the fewest ways to be filled. Families
 // of one size are alike, so all that matters at the next space is how many of each size still wait,
 // and an ordinary retreat has few such states.
+import ./effort { Effort }
 
 // The families that have yet to be placed, part of the way through filling a space.
 data Filling {
@@ -15,11 +16,11 @@ data Filling {
 
 // Returns false if the families can't fit. It's exact unless `effort` runs out, and then it's true.
 // It remembers up to `memory` states.
-pub fn may_fit(family_sizes: [Int], free_places: [Int], memory: Size, edit effort: Int) -> Bool {
+pub fn may_fit(family_sizes: [Int], free_places: [Int], memory: Size, edit effort: Effort) -> Bool {
   runs = family_sizes.sorted_by(size => -size).group_by(size => size).entry_list()
   sizes = runs.map(run => run.key)
   frees = free_places.filter(free => free > 0).sorted()
-  effort -= 50 + 10 * (family_sizes.size + free_places.size)
+  effort.spend(50 + 10 * (family_sizes.size + free_places.size))
 
   var seen = Set<(Size, List<Size>)>()
   var to_try: List<Filling> = [
@@ -33,8 +34,8 @@ pub fn may_fit(family_sizes: [Int], free_places: [Int], memory: Size, edit effor
   while to_try.pop() is some(filling) {
     largest = filling.waiting.find_where(count => count > 0) else return true
     if filling.spare < 0 or sizes[largest] > frees[frees.size - 1] { continue }
-    effort -= 15 + sizes.size
-    if effort < 0 { return true }
+    effort.spend(15 + sizes.size)
+    if effort.is_overspent() { return true }
 
     var is_full = true
     for at, size in reverse sizes {

@@ -2,7 +2,7 @@ import random
 import ./puzzle { max_remembered }
 
 fn fits_with(effort: Int, sizes: [Int], frees: [Int], memory: Size = max_remembered) -> Bool {
-  var left = effort
+  var left = Effort(effort)
   may_fit(sizes, frees, memory, edit left)
 }
 

@@ -1,4 +1,5 @@
 // Fits one group, whose parties may share, into the spaces that it's given.
+import ./effort { Effort }
 import ./family_sizes
 import ./puzzle { Party, Puzzle }
 import ./repair
@@ -132,11 +133,11 @@ pub fn Group.fit(
   self,
   puzzle: Puzzle,
   spaces: [Size],
-  edit effort: Int,
+  edit effort: Effort,
   spares_moves: Bool = false,
 ) -> Answer {
   capacities = spaces.map(space => puzzle.spaces[space].capacity)
-  effort -= 50 + spaces.size + @parties.size
+  effort.spend(50 + spaces.size + @parties.size)
   if @spaces_needed(capacities) is none { return :impossible }
 
   slot_at = Map.of_pairs(List.filled_by(spaces.size, slot => (spaces[slot], Size(slot))))
@@ -152,16 +153,17 @@ pub fn Group.fit(
   }
 
   // The first search soon decides most groups, and the second most tight ones. For the rest, a
-  // repair is the better hope.
-  quarter = effort / 4
-  effort -= 3 * quarter
-  var answer = fitting.search(edit effort)
-  effort += quarter
+  // repair is the better hope. So they get a quarter, a quarter and a half of the effort, and each
+  // passes on what it doesn't use.
+  quarter = effort.left / 4
+  var answer = effort.lend_all_but(3 * quarter, (edit lent) => fitting.search(edit lent))
   if answer is :unknown and not spares_moves {
-    answer = fitting.fill_space_by_space(@cliques, edit effort)
+    answer = effort.lend_all_but(
+      2 * quarter,
+      (edit lent) => fitting.fill_space_by_space(@cliques, edit lent),
+    )
   }
 
-  effort += 2 * quarter
   if answer is not :unknown { return answer }
   slots = repair.repair(@parties, capacities, homes, edit effort) else return :unknown
   :found(slots.map(slot => spaces[slot]))
@@ -181,21 +183,21 @@ type Fitting {
 // A depth-first search, which is exact unless the effort runs out. Only those who avoid
 // someone can lead it to a dead end, since the families' sizes are checked at each step. So they go
 // first.
-fn Fitting.search(edit self, edit effort: Int) -> Answer {
+fn Fitting.search(edit self, edit effort: Effort) -> Answer {
   order = List.filled_by(@parties.size, at => at).sorted_by(at => {
     party = @parties[at]
     (party.avoids.is_empty(), -party.size(), -party.avoids.size)
   })
 
   searched = order.count(at => not @parties[at].avoids.is_empty() or @parties[at].size() > 1)
-  effort -= 30 * order.size
+  effort.spend(30 * order.size)
 
   // untried[i] holds the slots that order[i] has yet to try.
   var untried = List<List<Size>>()
-  while effort > 0 {
+  while not effort.is_spent() {
     depth = untried.size
     sizes = order[depth..searched].map(at => Int(@parties[at].size())).filter(size => size > 1)
-    effort -= searched - depth
+    effort.spend(searched - depth)
     if sizes.is_empty() or family_sizes.may_fit(sizes, @free, @memory, edit effort) {
       if depth == searched { return :found(@finish(order[depth..])) }
       untried.push(@choices(order[depth], edit effort))
@@ -213,7 +215,7 @@ fn Fitting.search(edit self, edit effort: Int) -> Answer {
   :unknown
 }
 
-fn Fitting.fill_space_by_space(edit self, cliques: [List<Size>], edit effort: Int) -> Answer {
+fn Fitting.fill_space_by_space(edit self, cliques: [List<Size>], edit effort: Effort) -> Answer {
   match space_by_space.fill(@parties, cliques, @capacities, @memory, edit effort) {
     :found(slots) => {
       for party, slot in slots { @place(party, slot) }
@@ -232,7 +234,7 @@ fn Fitting.place(edit self, party: Size, slot: Size?) {
 
 // Returns the slots that a party can take, with the most promising last: where it was booked, and
 // then the roomiest.
-fn Fitting.choices(self, party: Size, edit effort: Int) -> List<Size> {
+fn Fitting.choices(self, party: Size, edit effort: Effort) -> List<Size> {
   moving = @parties[party]
   var is_open = @free.map(free => free >= moving.size())
   for other in moving.avoids {
@@ -245,7 +247,7 @@ fn Fitting.choices(self, party: Size, edit effort: Int) -> List<Size> {
     ranked.push((moving.moves_to(space), -@free[slot], slot))
   }
 
-  effort -= 20 + @spaces.size + moving.avoids.size + 10 * ranked.size
+  effort.spend(20 + @spaces.size + moving.avoids.size + 10 * ranked.size)
   ranked.sort()
 
   // Empty spaces of one size are alike, so one of them is enough to try.

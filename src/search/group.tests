@@ -8,7 +8,7 @@ fn one_group_in(capacities: [Int], parties: [Party]) -> Puzzle {
 }
 
 fn fit_with(effort: Int, puzzle: Puzzle) -> Answer {
-  var left = effort
+  var left = Effort(effort)
   groups_of(puzzle)[0].fit(puzzle, List.filled_by(puzzle.spaces.size, at => at), edit left)
 }
 
@@ -81,7 +81,7 @@ fn fill_with(effort: Int, puzzle: Puzzle) -> Answer {
     memory: puzzle.memory,
   }
 
-  var left = effort
+  var left = Effort(effort)
   fitting.fill_space_by_space(group.cliques, edit left)
 }
 

@@ -4,6 +4,7 @@
 // Everyone starts somewhere, rules or no rules, and each broken rule has a penalty. Whoever breaks
 // one makes the move or the swap that helps most. When nothing helps, the rules that are still
 // broken get higher penalties, until it pays to break others in their place.
+import ./effort { Effort }
 import ./puzzle { Party }
 
 // A slot is a position in `free`.
@@ -22,11 +23,11 @@ pub fn repair(
   parties: [Party],
   capacities: [Int],
   homes: [Size?],
-  edit effort: Int,
+  edit effort: Effort,
 ) -> List<Size>? {
   setup = 10 * parties.size * capacities.size
-  if effort < setup { return none }
-  effort -= setup
+  if effort.left < setup { return none }
+  effort.spend(setup)
   start: List<Size> = List.filled_by(parties.size, at => homes[at] else (at % capacities.size))
   var state = Repair {
     parties,
@@ -42,13 +43,13 @@ pub fn repair(
     for other in party.avoids { state.clashes_in[at][start[other]] += 1 }
   }
 
-  while effort > 0 {
+  while not effort.is_spent() {
     var is_sound = true, has_improved = false
-    effort -= 2 * parties.size
+    effort.spend(2 * parties.size)
     for party in 0..parties.size {
       if not state.breaks_a_rule(party) { continue }
       is_sound = false
-      effort -= 3 * (parties.size + capacities.size + parties[party].avoids.size)
+      effort.spend(3 * (parties.size + capacities.size + parties[party].avoids.size))
       if state.improve(party) { has_improved = true }
     }
 

@@ -1,5 +1,5 @@
 fn repair_with(parties: [Party], capacities: [Int]) -> List<Size>? {
-  var effort = 100_000
+  var effort = Effort(100_000)
   repair(parties, capacities, parties.map(party => some(party.booked[0])), edit effort)
 }
 

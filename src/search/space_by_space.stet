@@ -3,6 +3,7 @@
 // Like `family_sizes`, it fills one space at a time from the smallest, which has the fewest ways to
 // be filled. Placing one party at a time only finds out at the end that a small space goes to
 // waste. If that doesn't decide it, it starts from the largest, which needs the most who get along.
+import ./effort { Effort }
 import ./family_sizes
 import ./puzzle { Party }
 
@@ -30,12 +31,12 @@ pub fn fill(
   cliques: [List<Size>],
   capacities: [Int],
   memory: Size,
-  edit effort: Int,
+  edit effort: Effort,
 ) -> Filled {
-  half = effort / 2
-  effort -= half
-  filled = fill_from(:smallest, parties, cliques, capacities, memory, edit effort)
-  effort += half
+  filled = effort.lend_all_but(
+    effort.left / 2,
+    (edit lent) => fill_from(:smallest, parties, cliques, capacities, memory, edit lent),
+  )
   if filled is not :unknown { return filled }
   fill_from(:largest, parties, cliques, capacities, memory, edit effort)
 }
@@ -50,9 +51,9 @@ fn fill_from(
   cliques: [List<Size>],
   capacities: [Int],
   memory: Size,
-  edit effort: Int,
+  edit effort: Effort,
 ) -> Filled {
-  effort -= parties.sum(party => 50 + 5 * party.avoids.size)
+  effort.spend(parties.sum(party => 50 + 5 * party.avoids.size))
   (sorts, sort_of) = sorts_of(parties)
   lists = cliques
     .filter(clique => clique.size > 1)
@@ -73,8 +74,8 @@ fn fill_from(
     },
   ]
   while to_try.pop() is some(filling) {
-    effort -= 20 + 2 * sorts.size
-    if effort < 0 { return :unknown }
+    effort.spend(20 + 2 * sorts.size)
+    if effort.is_overspent() { return :unknown }
     is_open = filling.open_sorts(sorts)
     if is_open[filling.from..].find(true) is some(skipped) {
       sort = filling.from + skipped
@@ -95,7 +96,7 @@ fn fill_from(
       )
     }
 
-    effort -= lists.sum(list => list.size)
+    effort.spend(lists.sum(list => list.size))
     later = if start is :smallest {
       capacities[..filling.slot]
     } else {
@@ -110,7 +111,7 @@ fn fill_from(
     // stuck.
     if seen.size > capacities.size {
       sizes = filling.family_sizes(sorts)
-      effort -= sizes.size
+      effort.spend(sizes.size)
       if may_fit.size * parties.size >= 20 * memory { may_fit.clear() }
       has_room = may_fit.get_or_insert_by(
         (filling.slot, sizes),
