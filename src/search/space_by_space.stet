@@ -33,54 +33,59 @@ pub fn fill(
   memory: Size,
   edit effort: Effort,
 ) -> Filled {
-  filled = effort.lend_all_but(
-    effort.left / 2,
-    (edit lent) => fill_from(:smallest, parties, cliques, capacities, memory, edit lent),
-  )
+  filled = effort.lend_all_but(effort.left / 2, (edit lent) => {
+    var upward = Filler.new(:smallest, parties, cliques, capacities, memory, edit lent)
+    upward.search(edit lent)
+  })
+
   if filled is not :unknown { return filled }
-  fill_from(:largest, parties, cliques, capacities, memory, edit effort)
+  var downward = Filler.new(:largest, parties, cliques, capacities, memory, edit effort)
+  downward.search(edit effort)
 }
 
 // The space that's filled first.
 type Start = smallest | largest
 
-// A depth-first search, which is exact unless the effort runs out.
-fn fill_from(
+type Filler {
+  start: Start,
+  capacities: [Int],
+  party_count: Size,
+  sorts: List<Sort>,
+  lists: List<List<Size>>,  // The sorts in each clique of several parties, from the largest.
+  memory: Size,
+  seen: Set<(Size, List<Size>)> = Set(),  // Each slot that was filled, with who still waited.
+  families_fit: Map<(Size, List<Int>), Bool> = Map(),  // By a slot, and the families after it.
+}
+
+fn Filler.new(
   start: Start,
   parties: [Party],
   cliques: [List<Size>],
   capacities: [Int],
   memory: Size,
   edit effort: Effort,
-) -> Filled {
+) -> Filler {
+  from capacities
+
   effort.spend(parties.sum(party => 50 + 5 * party.avoids.size))
   (sorts, sort_of) = sorts_of(parties)
-  lists = cliques
-    .filter(clique => clique.size > 1)
-    .map(
-      clique => Set.of(clique.map(party => sort_of.get(party) else panic("they avoid someone")))
-        .keys()
-        .sorted()
-    )
-  var seen = Set<(Size, List<Size>)>(), taken = List.filled(capacities.size, List<Size>())
-  var may_fit = Map<(Size, List<Int>), Bool>()  // By a slot, and the families who wait after it.
-  (first, step) = if start is :smallest { (capacities.size - 1, -1) } else { (0, 1) }
-  var to_try: List<Filling> = [
-    Filling {
-      waiting: sorts.map(sort => sort.members.size),
-      slot: first,
-      free: capacities[first],
-      spare: capacities.sum() - sorts.sum(sort => sort.size * sort.members.size),
-    },
-  ]
+  lists =
+    cliques.filter(clique => clique.size > 1).map(clique => sorts_among(clique, sort_of).sorted())
+  Filler { start, capacities, party_count: parties.size, sorts, lists, memory }
+}
+
+// A depth-first search, which is exact unless the effort runs out.
+fn Filler.search(edit self, edit effort: Effort) -> Filled {
+  var taken = List.filled(@capacities.size, List<Size>())  // The sorts in each slot.
+  var to_try: List<Filling> = [@first_filling()]
   while to_try.pop() is some(filling) {
-    effort.spend(20 + 2 * sorts.size)
+    effort.spend(20 + 2 * @sorts.size)
     if effort.is_overspent() { return :unknown }
-    is_open = filling.open_sorts(sorts)
+    is_open = filling.open_sorts(@sorts)
     if is_open[filling.from..].find(true) is some(skipped) {
       sort = filling.from + skipped
       if is_open[sort + 1..].has(true) { to_try.push(Filling { ..filling, from: sort + 1 }) }
-      var next = Filling { ..filling, free: filling.free - sorts[sort].size, from: sort }
+      var next = Filling { ..filling, free: filling.free - @sorts[sort].size, from: sort }
       next.waiting[sort] -= 1
       next.here.push(sort)
       to_try.push(next)
@@ -90,42 +95,78 @@ fn fill_from(
     // It never helps to leave out a party that the slot could take.
     if is_open.has(true) or filling.free > filling.spare { continue }
     taken[filling.slot] = filling.here
-    if filling.waiting.all(count => count == 0) {
-      return :found(
-        slots_of(parties.size, sorts, taken, min(first, filling.slot), max(first, filling.slot))
-      )
-    }
+    if filling.waiting.all(count => count == 0) { return :found(@slots_of(taken, filling.slot)) }
+    if not @is_worth_going_on(filling, edit effort) { continue }
 
-    effort.spend(lists.sum(list => list.size))
-    later = if start is :smallest {
-      capacities[..filling.slot]
-    } else {
-      capacities[filling.slot + 1..]
-    }
-
-    if later.is_empty() or not lists.all(list => filling.can_part(list, sorts, later)) { continue }
-    if seen.size * sorts.size >= 20 * memory { seen.clear() }
-    if not seen.add((filling.slot, filling.waiting)) { continue }
-
-    // Checking the families' sizes is slow for a large group, so it waits until the search is
-    // stuck.
-    if seen.size > capacities.size {
-      sizes = filling.family_sizes(sorts)
-      effort.spend(sizes.size)
-      if may_fit.size * parties.size >= 20 * memory { may_fit.clear() }
-      has_room = may_fit.get_or_insert_by(
-        (filling.slot, sizes),
-        () => family_sizes.may_fit(sizes, later, memory, edit effort),
-      )
-      if not has_room { continue }
-    }
-
-    slot = filling.slot + step
+    slot = if @start is :smallest { filling.slot - 1 } else { filling.slot + 1 }
     spare = filling.spare - filling.free
-    to_try.push(Filling { waiting: filling.waiting, slot, free: capacities[slot], spare })
+    to_try.push(Filling { waiting: filling.waiting, slot, free: @capacities[slot], spare })
   }
 
   :impossible
+}
+
+fn Filler.first_slot(self) -> Size {
+  if @start is :smallest { @capacities.size - 1 } else { 0 }
+}
+
+fn Filler.first_filling(self) -> Filling {
+  Filling {
+    waiting: @sorts.map(sort => sort.members.size),
+    slot: @first_slot(),
+    free: @capacities[@first_slot()],
+    spare: @capacities.sum() - @sorts.sum(sort => sort.size * sort.members.size),
+  }
+}
+
+// The slot is full. Returns false if the later ones plainly can't hold those who wait, or if that's
+// been tried already.
+fn Filler.is_worth_going_on(edit self, filling: Filling, edit effort: Effort) -> Bool {
+  later = if @start is :smallest {
+    @capacities[..filling.slot]
+  } else {
+    @capacities[filling.slot + 1..]
+  }
+
+  effort.spend(@lists.sum(list => list.size))
+  not later.is_empty()
+    and @lists.all(list => filling.can_part(list, @sorts, later))
+    and @mark_as_seen(filling)
+    and @may_fit_families(filling, later, edit effort)
+}
+
+// Returns false if it was seen before.
+fn Filler.mark_as_seen(edit self, filling: Filling) -> Bool {
+  if @fills_memory(@seen.size * @sorts.size) { @seen.clear() }
+  @seen.add((filling.slot, filling.waiting))
+}
+
+// Checking the families' sizes is slow for a large group, so it waits until the search is stuck.
+fn Filler.may_fit_families(edit self, filling: Filling, later: [Int], edit effort: Effort) -> Bool {
+  if @seen.size <= @capacities.size { return true }
+  sizes = filling.family_sizes(@sorts)
+  effort.spend(sizes.size)
+  if @fills_memory(@families_fit.size * @party_count) { @families_fit.clear() }
+  @families_fit.get_or_insert_by(
+    (filling.slot, sizes),
+    () => family_sizes.may_fit(sizes, later, @memory, edit effort),
+  )
+}
+
+// What's remembered here grows with the group, so every 20 numbers count as one state.
+fn Filler.fills_memory(self, numbers: Int) -> Bool { numbers >= 20 * @memory }
+
+// Returns each party's slot, once the slots up to `last` have taken everyone.
+fn Filler.slots_of(self, taken: [List<Size>], last: Size) -> List<Size?> {
+  var slots: List<Size?> = List.filled(@party_count, none), used = List.filled(@sorts.size, 0)
+  for slot in min(@first_slot(), last)..=max(@first_slot(), last) {
+    for sort in taken[slot] {
+      slots[@sorts[sort].members[used[sort]]] = slot
+      used[sort] += 1
+    }
+  }
+
+  slots
 }
 
 // Returns the sorts from the largest, and the sort of each party that has one.
@@ -149,11 +190,14 @@ fn sorts_of(parties: [Party]) -> (List<Sort>, Map<Size, Size>) {
   sorts = entries.map(entry => Sort {
     size: entry.key.0,
     members: entry.value,
-    avoids: Set.of(entry.key.1.map(other => sort_of.get(other) else panic("they avoid someone")))
-      .keys(),
+    avoids: sorts_among(entry.key.1, sort_of),
   })
 
   (sorts, sort_of)
+}
+
+fn sorts_among(parties: [Size], sort_of: Map<Size, Size>) -> List<Size> {
+  Set.of(parties.map(party => sort_of.get(party) else panic("they avoid someone"))).keys()
 }
 
 // Says of each sort whether the slot could take one more.
@@ -187,22 +231,4 @@ fn Filling.can_part(self, list: [Size], sorts: [Sort], capacities: [Int]) -> Boo
   }
 
   true
-}
-
-fn slots_of(
-  party_count: Size,
-  sorts: [Sort],
-  taken: [List<Size>],
-  first: Size,
-  last: Size,
-) -> List<Size?> {
-  var slots: List<Size?> = List.filled(party_count, none), used = List.filled(sorts.size, 0)
-  for slot in first..=last {
-    for sort in taken[slot] {
-      slots[sorts[sort].members[used[sort]]] = slot
-      used[sort] += 1
-    }
-  }
-
-  slots
 }
