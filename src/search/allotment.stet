@@ -143,7 +143,7 @@ pub fn Allotment.table_allows(self, supply: [Size], group: Size = 0) -> Bool {
 pub fn Allotment.may_hold(self, supply: Supply, edit effort: Effort) -> Bool {
   if supply.sum() < @needs[0].spaces or not @table_allows(supply) { return false }
   for at, lot_size in reverse @lot_sizes {
-    effort.spend(supply.size / 4)
+    effort.spend(supply.size / 4)  // This is only arithmetic.
     if @lots_in(supply, lot_size) < @needs[0].lots[at] { return false }
   }
 
@@ -205,7 +205,7 @@ fn Allotment.search(edit self, supplies: [Supply], edit effort: Effort, max_move
 
     if not @has_enough(state) { continue }
     if effort.is_spent() { return :unknown }
-    effort.spend(20 + 3 * @classes.size)
+    effort.spend(20 + 3 * @classes.size)  // A state is checked, and looked up by its classes.
     if max_moves is some(limit) and @fewest_moves(state, edit effort) > limit { continue }
     answer = @fit(state.group, state.taken, edit effort)
     if answer is :unknown { is_sure = false }
@@ -284,7 +284,7 @@ fn Allotment.with_one_more(self, state: State, edit effort: Effort) -> List<Stat
     (is_home, capacity <= short, -(capacity - short).abs())
   })
 
-  effort.spend(30 * classes.size)
+  effort.spend(30 * classes.size)  // Each new state copies two lists.
   classes.map(class => {
     var next = State { ..state, from: class }
     next.taken[class] += 1
@@ -395,6 +395,6 @@ fn Allotment.combine(self, fits: [List<Size>], edit effort: Effort) -> List<Size
     for party in parties { space_of[party] = final }
   }
 
-  effort.spend(50 * (space_of.size + @puzzle.spaces.size))
+  effort.spend(50 * (space_of.size + @puzzle.spaces.size))  // Each goes through maps and a sort.
   space_of
 }

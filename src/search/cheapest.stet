@@ -89,7 +89,7 @@ fn Hunt.lower_the_moves(edit self, effort: Size) {
     if is_within_any(choice.supply, edit @too_small, edit listing) { continue }
 
     supplies.push(moving.supply_of(@kept_in(choice.supply)))
-    listing.spend(50 * @puzzle.spaces.size)
+    listing.spend(50 * @puzzle.spaces.size)  // `kept_in` sorts the spaces of every class.
     if supplies.size * @puzzle.spaces.size >= @puzzle.memory { break }
   }
 
@@ -117,7 +117,7 @@ fn remember(supply: Supply, edit known: List<Supply>, memory: Size) {
 // is looked at first, since the next supply is likely to be much the same.
 fn is_within_any(supply: Supply, edit known: List<Supply>, edit effort: Effort) -> Bool {
   for at in reverse 0..known.size {
-    effort.spend(1 + supply.size / 4)
+    effort.spend(1 + supply.size / 4)  // This is only arithmetic, and often stops early.
     if is_within(supply, known[at]) {
       known.push(known.remove(at))
       return true

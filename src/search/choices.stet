@@ -68,9 +68,9 @@ pub fn Choices.next(edit self, max_cost: Money, edit effort: Effort) -> Choice? 
       return none
     }
 
-    effort.spend(5)
+    effort.spend(5)  // A partial choice is priced, and leads to two more. None holds a list.
     offer = @offers.get(partial.class) else {
-      effort.spend(10 + @supply.size)
+      effort.spend(10 + @supply.size)  // The supply is copied.
       return Choice { supply: @supply, cost: @lowest_cost(partial) }
     }
 

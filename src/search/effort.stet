@@ -1,4 +1,12 @@
 // Limits a search by its work and not by the clock, so that a trip always gets the same answer.
+//
+// A step is about the work of looking at one party or one space, so a charge with no comment just
+// counts those. Other work is weighted by roughly how long it takes, so that a given effort lasts
+// about as long in any search. Making a list, using a map or sorting an item is tens of steps, and
+// arithmetic on one number is a fraction of one.
+//
+// The weights are estimates, and no plan's soundness rests on them. But changing one moves the
+// point at which a search stops, and so may change the answer at a given effort.
 
 // `left` may go below zero, since a search only looks at it between pieces of work.
 pub type Effort { pub readonly left: Int }

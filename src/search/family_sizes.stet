@@ -20,7 +20,7 @@ pub fn may_fit(family_sizes: [Int], free_places: [Int], memory: Size, edit effor
   runs = family_sizes.sorted_by(size => -size).group_by(size => size).entry_list()
   sizes = runs.map(run => run.key)
   frees = free_places.filter(free => free > 0).sorted()
-  effort.spend(50 + 10 * (family_sizes.size + free_places.size))
+  effort.spend(50 + 10 * (family_sizes.size + free_places.size))  // Both were copied and sorted.
 
   var seen = Set<(Size, List<Size>)>()
   var to_try: List<Filling> = [
@@ -34,7 +34,7 @@ pub fn may_fit(family_sizes: [Int], free_places: [Int], memory: Size, edit effor
   while to_try.pop() is some(filling) {
     largest = filling.waiting.find_where(count => count > 0) else return true
     if filling.spare < 0 or sizes[largest] > frees[frees.size - 1] { continue }
-    effort.spend(15 + sizes.size)
+    effort.spend(15 + sizes.size)  // A filling has its own list, and looks at each size.
     if effort.is_overspent() { return true }
 
     var is_full = true

@@ -137,7 +137,7 @@ pub fn Group.fit(
   spares_moves: Bool = false,
 ) -> Answer {
   capacities = spaces.map(space => puzzle.spaces[space].capacity)
-  effort.spend(50 + spaces.size + @parties.size)
+  effort.spend(50 + spaces.size + @parties.size)  // A fitting takes a map and several lists.
   if @spaces_needed(capacities) is none { return :impossible }
 
   slot_at = Map.of_pairs(List.filled_by(spaces.size, slot => (spaces[slot], Size(slot))))
@@ -190,7 +190,7 @@ fn Fitting.search(edit self, edit effort: Effort) -> Answer {
   })
 
   searched = order.count(at => not @parties[at].avoids.is_empty() or @parties[at].size() > 1)
-  effort.spend(30 * order.size)
+  effort.spend(30 * order.size)  // The parties were sorted, by three keys.
 
   // untried[i] holds the slots that order[i] has yet to try.
   var untried = List<List<Size>>()
@@ -247,6 +247,7 @@ fn Fitting.choices(self, party: Size, edit effort: Effort) -> List<Size> {
     ranked.push((moving.moves_to(space), -@free[slot], slot))
   }
 
+  // This makes a few lists, looks at each space and each party to avoid, and sorts the open slots.
   effort.spend(20 + @spaces.size + moving.avoids.size + 10 * ranked.size)
   ranked.sort()
 

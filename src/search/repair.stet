@@ -25,7 +25,7 @@ pub fn repair(
   homes: [Size?],
   edit effort: Effort,
 ) -> List<Size>? {
-  setup = 10 * parties.size * capacities.size
+  setup = 10 * parties.size * capacities.size  // There's a penalty for each party in each slot.
   if effort.left < setup { return none }
   effort.spend(setup)
   start: List<Size> = List.filled_by(parties.size, at => homes[at] else (at % capacities.size))
@@ -45,10 +45,12 @@ pub fn repair(
 
   while not effort.is_spent() {
     var is_sound = true, has_improved = false
-    effort.spend(2 * parties.size)
+    effort.spend(2 * parties.size)  // Each party is checked for crowding and for clashes.
     for party in 0..parties.size {
       if not state.breaks_a_rule(party) { continue }
       is_sound = false
+
+      // Each move and each swap is weighed, at up to three changes in the penalties.
       effort.spend(3 * (parties.size + capacities.size + parties[party].avoids.size))
       if state.improve(party) { has_improved = true }
     }

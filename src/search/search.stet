@@ -304,19 +304,20 @@ fn Search.parties_tied_to(edit self, spaces: [Size], for_party: Size?) -> List<S
     if is_wanted or party.booked.any(home => is_chosen[home]) { parties.push(at) }
   }
 
-  @seating.steps += @scan_steps + 20 * parties.size
+  @seating.steps += @scan_steps + 20 * parties.size  // Each will be taken out and put back.
   parties
 }
 
 // Large parties are placed first, and among equals those who can stay where they were booked.
 fn Search.hardest_first(edit self, parties: [Size]) -> List<Size> {
+  // Sorting takes about 20 steps for each party, and more for a large family.
   @seating.steps += parties.sum(party => 19 + @puzzle.parties[party].steps())
   parties.sorted_by(party => (-@puzzle.parties[party].size(), @seating.fewest_moves(party)))
 }
 
 // Counts down in binary from keeping all the spaces to keeping none. Returns false at the end.
 fn Search.next_choice(edit self, spaces: [Size]) -> Bool {
-  @seating.steps += 4
+  @seating.steps += 4  // A couple of spaces change, and the choice will be scored.
   for space in spaces {
     was_kept = @seating.is_kept[space]
     @seating.set_kept(space, not was_kept)

@@ -13,7 +13,7 @@ pub type Seating {
   pub readonly moves: Int = 0,
   pub readonly kept: Int,
   pub readonly saved: Money = 0,
-  pub steps: Int = 0,  // The work done so far, in parties and spaces looked at.
+  pub steps: Int = 0,  // The work done so far, in the same steps as an Effort.
 }
   claim @is_kept.size == @puzzle.spaces.size and @kept == @is_kept.count_of(true)
   claim @saved == range_list(0, @is_kept.size)
@@ -161,6 +161,7 @@ fn Seating.choices(edit self, party: Size, max_moves: Int) -> List<Size> {
       if not is_avoided[space] and @has_room_for(moving, space) { spaces.push(space) }
     }
 
+    // Every space is looked at, and those that are open are sorted by the party's moves.
     @steps += @load.size + (7 + moving.steps()) * spaces.size
   }
 

@@ -67,6 +67,7 @@ fn Filler.new(
 ) -> Filler {
   from capacities
 
+  // Each party goes into two maps, and the list of those that it avoids is sorted and hashed.
   effort.spend(parties.sum(party => 50 + 5 * party.avoids.size))
   (sorts, sort_of) = sorts_of(parties)
   lists =
@@ -79,7 +80,7 @@ fn Filler.search(edit self, edit effort: Effort) -> Filled {
   var taken = List.filled(@capacities.size, List<Size>())  // The sorts in each slot.
   var to_try: List<Filling> = [@first_filling()]
   while to_try.pop() is some(filling) {
-    effort.spend(20 + 2 * @sorts.size)
+    effort.spend(20 + 2 * @sorts.size)  // A filling has its own lists, two with every sort.
     if effort.is_overspent() { return :unknown }
     is_open = filling.open_sorts(@sorts)
     if is_open[filling.from..].find(true) is some(skipped) {
