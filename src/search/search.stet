@@ -1,4 +1,4 @@
-// Chooses which spaces to release, and where everyone goes.
+// Chooses which spaces to release, and where everyone goes. This folder's README.md is a map.
 //
 // Finding the best plan is bin packing, so this starts from the bookings and improves on them. It
 // reconsiders each space alone, then each pair and each triple, and at last all of them at once. On
