@@ -1,7 +1,7 @@
 // Proves that rounding the surcharge harms nobody.
 part of ledger
 
-// Rule 14 in NOTES.md. It compares a trip with the same one at the default step.
+// Rule 12 in NOTES.md. It compares a trip with the same one at the default step.
 pub proof fn rounding_does_no_harm(trip: Trip, vendor_costs: Money, saved: Money) {
   require trip.price <= trip.ceiling
   require every guest in trip.guests { guest.is_refunded_within_payments() }

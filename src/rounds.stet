@@ -34,7 +34,7 @@ pub fn carry_out(trip: Trip, effort: Size = settling.default_effort) -> Round {
   Round { settlement, next_trip: next }
 }
 
-// Only the rooms, the vans and the guests change. As rules 7 and 12 in NOTES.md say, what's done is
+// Only the rooms, the vans and the guests change. As rules 2 and 7 in NOTES.md say, what's done is
 // never undone, and nobody gets back more than they paid.
 spec fn follows(next: Trip, trip: Trip) -> Bool {
   next == Trip { ..trip, rooms: next.rooms, vans: next.vans, guests: next.guests }

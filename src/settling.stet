@@ -42,11 +42,11 @@ pub fn settle(trip: Trip, effort: Size = default_effort) -> Settlement {
       or fails Mistake.discounts_above_costs
   }
 
-  // Rule 11: only a slip in entry gets a trip refused for its discounts, and it's never settled.
+  // Rule 10: only a slip in entry gets a trip refused for its discounts, and it's never settled.
   claim if fails Mistake.discounts_above_costs { bill.is_overdiscounted(trip) }
   claim if succeeds { not bill.is_overdiscounted(trip) }
 
-  // Rules 1 to 3 and 12 in NOTES.md: families, capacity, sharing and earlier releases.
+  // Rules 1 to 3 in NOTES.md: families, capacity, sharing and earlier releases.
   claim if succeeds {
     rules.are_kept(trip, :room, result.rooms) and rules.are_kept(trip, :van, result.vans)
   }
@@ -95,17 +95,14 @@ pub fn settle(trip: Trip, effort: Size = default_effort) -> Settlement {
     result.ledger.refunds_the_savings(trip, saved) and result.ledger.takes_no_more_than_needed(trip)
   }
 
-  // Rule 15: a guest whose substitute has paid the price loses nothing.
+  // Rule 13: a guest whose substitute has paid the price loses nothing.
   claim if succeeds {
     ledger.spares_those_replaced(result.ledger.accounts, trip.guests, trip.price)
   }
 
-  // Rule 6: the deadlines and the discounts' minimums.
+  // Rule 6: the deadlines, and the discounts' minimums and limits.
   claim if succeeds { bill.is_itemized(result.bill, trip, result.remaining()) }
   claim if succeeds { result.counts_on_real_money(trip) } by { each_line_is_backed(result, trip) }
-
-  // Rule 10: no discount takes off more than the costs that it applies to, and no bill is below
-  // zero.
   claim if succeeds {
     every column: Column { bill.keeps_discounts_within_costs(result.bill, trip, column) }
   }
