@@ -130,14 +130,14 @@ searches further. Each refusal below names who was left over.
 | It says | In the library | It means |
 |-|-|-|
 | `settle: found no room for`, or `van` | `NoPlace` | There's no way to place everyone. |
-| `settle: gave up looking for` | `GaveUp` | There may or may not be a way. |
+| `settle: gave up looking for` | `GaveUp` | There may be a way, or the trip may be impossible without the search showing it. |
 | `A cheaper plan may exist.` | `bill_is_lowest` is false, as in the JSON | The trip is settled with the best plan so far. |
 
 The last ends the report's summary, and `--next` writes it to standard error. Heed it before you
 tell the vendors, since a later round can't take back a release.
 
-A retreat of up to 20 rooms, 20 vans and 120 guests gets the lowest bill within seconds, so the
-order of entry changes no amount. There are two known exceptions:
+If everyone can be placed, a retreat of up to 20 rooms, 20 vans and 120 guests gets the lowest bill
+within seconds at the default effort, in any order of entry. There are two known exceptions:
 
 - If hundreds of pairs are kept apart, and the cheapest plans have next to no spare places, it can
   take 15 seconds, give up or miss the lowest bill. A list of 15 names is 105 pairs, and keeps their
@@ -201,7 +201,7 @@ what `--next` prints, and `carry_out` returns the settlement with it, so that yo
 - Nobody who withdrew or sent a substitute is asked for more, or gets back more than they paid.
 - The bill follows the vendors' deadlines, and the discounts' minimums and limits.
 - It's covered in the order above, and a guest and a substitute split their share as described. The
-  surcharge is the smallest that covers it, and the fund is never overdrawn.
+  surcharge is no more steps than are needed, and the fund is never overdrawn.
 - For a given bill, rounding adds less than one step to anyone's share, and all of that is left
   over. It changes nothing for those who withdrew, the fund or the deficit.
 - Each move takes someone from their booking to their new place, and everyone else stays put.
@@ -212,8 +212,8 @@ what `--next` prints, and `carry_out` returns the settlement with it, so that yo
 
 **This is checked on every call:** no family is split, no room or van is overfilled or used after
 its release, no sharing restriction is broken, and everyone who attends has one bed, and one seat if
-they had one. The check is proved right, and a plan that failed it would stop the program. That the
-search's plans pass it is only tested.
+they had one. The check is proved to accept just the plans that keep those rules, and a plan that
+failed it would stop the program. That the search's plans pass it is only tested.
 
 **These are only tested:**
 
