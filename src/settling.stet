@@ -178,15 +178,18 @@ proof fn each_line_is_backed(settlement: Settlement, trip: Trip) {
   claim settlement.counts_on_real_money(trip)
 
   (lines, rooms, vans) = (settlement.bill, settlement.rooms, settlement.vans)
+  first_extra = trip.rooms.size + trip.vans.size
+  first_discount = trip.rooms.size + trip.vans.size + trip.extras.size
 
-  // The discounts count the very bookings that the settlement shows as kept.
+  // The discounts on rooms count the very bookings that the settlement shows as kept.
   prove rooms.map(room => room.is_released).count(is_released => not is_released)
     == rooms.count(room => not room.is_released)
+
+  // So do those on vans.
   prove vans.map(van => van.is_released).count(is_released => not is_released)
     == vans.count(van => not van.is_released)
 
   // Each extra's line is backed by the extra at its own position.
-  spec first_extra = trip.rooms.size + trip.vans.size
   prove every at, extra in trip.extras {
     line = lines[first_extra + at]
     line.item is :extra
@@ -197,7 +200,6 @@ proof fn each_line_is_backed(settlement: Settlement, trip: Trip) {
   }
 
   // Each discount's line is backed by the discount at its own position.
-  spec first_discount = trip.rooms.size + trip.vans.size + trip.extras.size
   prove every at, discount in trip.discounts {
     line = lines[first_discount + at]
     line.item is :discount
